@@ -1,0 +1,69 @@
+// The plain counter, which reads one byte at a time. It's the definition of the counts, so keep it
+// obvious, and share no code between it and the counter that is checked against it.
+import ./counts { Section }
+
+// Digits count as letters. A character outside ASCII is judged by its first byte, and is a letter
+// unless that is C2 or E2, which begin the curly quotes, dashes and other punctuation.
+pub fn is_letter(byte: u8) -> Bool {
+  byte is 'a'..='z' | 'A'..='Z' | '0'..='9' or (byte >= 0xc0 and byte != 0xc2 and byte != 0xe2)
+}
+
+// Whether the last of these bytes completes something that separates words.
+pub fn ends_gap(two_back: u8, one_back: u8, byte: u8) -> Bool {
+  match (two_back, one_back, byte) {
+    (_, _, ' ' | 0x09..=0x0d) => true  // A space, a tab or the end of a line.
+    (_, '-', '-') => true              // A typewriter's dash.
+    (_, 0xc2, 0xa0) => true            // A no-break space.
+    (0xe2, 0x80, 0x80..=0x8a) => true  // A typesetter's spaces, from an em space to a hair space.
+    (0xe2, 0x80, 0x93 | 0x94) => true  // An en dash or an em dash.
+    else => false
+  }
+}
+
+// Whether the last of these bytes completes something that can end a sentence.
+pub fn ends_stop(two_back: u8, one_back: u8, byte: u8) -> Bool {
+  byte is '.' | '!' | '?' or (two_back, one_back, byte) == (0xe2, 0x80, 0xa6)  // An ellipsis.
+}
+
+pub fn count(text: [u8]) -> List<Section> {
+  var sections = List<Section>(), section = Section {}
+  var two_back: u8 = '\n', one_back: u8 = '\n'
+  var in_hashes = false, in_heading = false
+  var in_word = false, stopped = false, line_has_word = false, in_paragraph = false
+
+  for byte in text {
+    if byte == '\n' {
+      if not line_has_word { in_paragraph = false }
+      line_has_word = false
+      in_heading = false
+      in_word = false
+    } else if in_heading {
+      section.heading.push(byte)
+    } else if ends_gap(two_back, one_back, byte) {
+      in_word = false
+      if in_hashes {
+        sections.push(replace(edit section, Section {}))
+        in_heading = true
+      }
+    } else if ends_stop(two_back, one_back, byte) {
+      stopped = true
+    } else if is_letter(byte) {
+      if not in_word {
+        section.counts.words += 1
+        if not in_paragraph { section.counts.paragraphs += 1 }
+        if not in_paragraph or (stopped and byte is not 'a'..='z') { section.counts.sentences += 1 }
+      }
+
+      in_word = true
+      stopped = false
+      line_has_word = true
+      in_paragraph = true
+    }
+
+    in_hashes = byte == '#' and (in_hashes or one_back == '\n')
+    (two_back, one_back) = (one_back, byte)
+  }
+
+  sections.push(section)
+  sections
+}

@@ -1,0 +1,66 @@
+import ./counts { Counts }
+
+// The words, sentences and paragraphs of a text that has no headings.
+fn tally(text: [u8]) -> (Int, Int, Int) {
+  [only] = count(text) else panic("the text has a heading")
+  (only.counts.words, only.counts.sentences, only.counts.paragraphs)
+}
+
+fn words(text: [u8]) -> Int { tally(text).0 }
+fn sentences(text: [u8]) -> Int { tally(text).1 }
+fn paragraphs(text: [u8]) -> Int { tally(text).2 }
+
+test "spaces and dashes separate words" {
+  gap = each(" ", "\t", "\n", "\r\n", "  ", "--", "—", "–", " - ", "\u{a0}", "\u{2009}")
+  expect words("one{gap}two") == 2
+}
+
+test "other punctuation doesn't split a word" {
+  expect words(each("don't", "don’t", "mother-in-law", "3.14", "1,000", "“Oh!”", "*very*")) == 1
+}
+
+test "punctuation alone isn't a word" {
+  expect tally(each("", "\n\n", "* * *", "…", "« »", "— “?”", "#")) == (0, 0, 0)
+}
+
+test "a word may be made of accented or foreign letters alone" {
+  expect words("voilà à Åsa, naïve cafe\u{301}s, Ελλάδα и Việt") == 8
+}
+
+test "a stop ends a sentence, even inside quotes" {
+  stop = each(".", "!", "?", "…", "...", "?!", ".”", "!\")", " ? »")
+  expect sentences("It rained{stop} “We left.”") == 2
+}
+
+test "a sentence goes on if a small letter follows the stop" {
+  expect sentences("“Why?” she asked, at 5 p.m. or... so.") == 1
+}
+
+expect sentences("It cost 3.50 in York.") == 1
+expect sentences("Dear Ann,\n\nno stop here") == 2
+
+// The report warns of these.
+expect sentences("Mr. Darcy bowed.") == 2
+expect sentences("“Why?” Ann asked.") == 2
+
+test "a line with no words ends a paragraph" {
+  separator = each("\n\n", "\r\n\r\n", "\n \t\n", "\n\n\n\n", "\n* * *\n", "\n#\n")
+  expect paragraphs("One{separator}Two") == 2
+}
+
+expect paragraphs("\n\nA wrapped\nline.\n\n\n") == 1
+
+test "a heading begins a section, and isn't counted" {
+  expect count("Before\n# One. Two\nIt rained. We left.\n### Last") == [
+    Section { counts: Counts { words: 1, sentences: 1, paragraphs: 1 } },
+    Section {
+      heading: copy "One. Two".bytes,
+      counts: Counts { words: 4, sentences: 2, paragraphs: 1 },
+    },
+    Section { heading: copy "Last".bytes },
+  ]
+}
+
+test "a # marks a heading only at the start of a line, and before a space" {
+  expect count(each("#1 fan", "Room # 4", " # indented", "#\nNext")).size == 1
+}
