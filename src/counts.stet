@@ -2,6 +2,12 @@
 
 pub data Counts { words: Int = 0, sentences: Int = 0, paragraphs: Int = 0 }
 
+pub fn Counts.add(edit self, other: Counts) {
+  @words += other.words
+  @sentences += other.sentences
+  @paragraphs += other.paragraphs
+}
+
 // A heading, and the prose from there to the next one. A manuscript's first section is whatever
 // comes before any heading.
 pub data Section {
