@@ -1,11 +1,12 @@
-// Lays out a book's counts for the writer.
+// Lays out the counts for the writer.
+import printf
 import unicode
 import ./book { Book, Chapter }
 import ./counts { Counts }
 
 const longest_bar = 16
 
-pub const caution = """
+const caution = """
   Sentence counts are estimates. A sentence ends at . ! ? or … unless a small
   letter comes next, so abbreviations such as "Mr. Darcy" can fool the count.
 
@@ -46,7 +47,7 @@ fn number_cells(counts: Counts) -> List<Text> {
 }
 
 // The titles come last, so that a long one doesn't push the numbers off the screen.
-pub fn book_table(book: Book) -> Text {
+fn book_table(book: Book) -> Text {
   median = median_words(book.chapters)
   most_words = book.chapters.map(chapter => chapter.counts.words).max() else 0
 
@@ -67,4 +68,23 @@ pub fn book_table(book: Book) -> Text {
 
   rows.push(number_cells(book.total) + ["", "", label])
   unicode.format_table(rows, [:right, :right, :right])
+}
+
+// The whole report, for books and their file names. The names are only shown if there are several.
+pub fn shelf(books: [(Text, Book)]) -> Text {
+  if books is [(_, only)] { return "{book_table(only)}\n{caution}" }
+
+  var text = "", total = Counts {}
+  for (name, book) in books {
+    text.add("{printf.replace_control_chars(name)}\n{book_table(book)}\n")
+    total.add(book.total)
+  }
+
+  rows: List<List<Text>> = [
+    ["Words", "Sentences", "Paragraphs"],
+    number_cells(total) + ["Total of {books.size.with_commas()} manuscripts"],
+  ]
+
+  text.add("{unicode.format_table(rows, [:right, :right, :right])}\n{caution}")
+  text
 }

@@ -1,0 +1,60 @@
+// These tests run the real main on a simulated machine.
+import server/scenarios { CommandResult, run_command }
+
+const storm = "# The Storm\nIt rained. We left.\n\n“Why?” she asked.\n\n# Après\nVoilà.\n"
+
+const storm_table = """
+  Words  Sentences  Paragraphs  Length                     Chapter
+      7          3           2  ████████████████  swollen  The Storm
+      1          1           1  ███               thin     Après
+      8          4           3                             Total (median chapter: 4)
+
+  """
+
+const caution = """
+  Sentence counts are estimates. A sentence ends at . ! ? or … unless a small
+  letter comes next, so abbreviations such as "Mr. Darcy" can fool the count.
+
+  """
+
+fn with_tool(scene: fn()) {
+  files: List<(Str, [u8])> = [("storm.md", storm), ("note.txt", "No headings"), ("empty.md", "")]
+  scenarios.run(main, autostart: false, files: files, scene)
+}
+
+test "it reports on a file or standard input, and warns of abbreviations" with scenarios {
+  with_tool(() => {
+    expected = CommandResult { stdout: "{storm_table}\n{caution}" }
+    expect run_command("storm.md") == expected
+    expect run_command("", input: storm) == expected
+  })
+}
+
+test "several manuscripts get a table each, and a total" with scenarios {
+  rest = """
+    note.txt
+    Words  Sentences  Paragraphs  Length              Chapter
+        2          1           1  ████████████████    (no heading)
+        2          1           1                      Total
+
+    empty.md
+    Words  Sentences  Paragraphs  Length    Chapter
+        0          0           0            Total
+
+    Words  Sentences  Paragraphs
+       10          5           4  Total of 3 manuscripts
+
+    """
+
+  with_tool(() => {
+    expect run_command("storm.md note.txt empty.md")
+      == CommandResult { stdout: "storm.md\n{storm_table}\n{rest}\n{caution}" }
+  })
+}
+
+test "no counts are shown if a manuscript can't be read" with scenarios {
+  with_tool(() => {
+    expect run_command("storm.md x")
+      == CommandResult { exit_code: 2, stderr: "chapters: \"x\": no such file or folder\n" }
+  })
+}
