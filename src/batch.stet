@@ -27,3 +27,16 @@ pub inline fn bits_where(window: Window, block: Block, test: fn(u8, u8, u8) -> B
   at = block * block_size
   masks.bitmask_x32(k => test(window[at + k], window[at + k + 1], window[at + k + 2]))
 }
+
+pub inline fn is_empty(mask: Mask) -> Bool {
+  var bits: u32 = 0
+  for block in 0..block_count { bits |= mask[block] }
+  bits == 0
+}
+
+pub inline fn count_bits(mask: Mask) -> Int {
+  // The lanes add up in u32s, as wider ones would take twice the instructions.
+  var total: u32 = 0
+  for block in 0..block_count { total += u32(mask[block].count_ones()) }
+  total
+}

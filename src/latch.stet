@@ -4,7 +4,9 @@ import ./batch { Mask, mask_by }
 
 // A flag, such as "in a word", that one class of byte turns on and another turns off. Other bytes
 // leave it alone. It lasts from one batch to the next.
-pub type Latch { pub readonly is_on: Bool = false }
+pub type Latch { pub readonly is_on: Bool }
+
+pub fn Latch.off() -> Latch { Latch { is_on: false } }
 
 // The flag after byte k, given the flag before each byte.
 spec fn flag_after(before: u32, on: u32, off: u32, k: Int) -> Bool {

@@ -1,0 +1,91 @@
+import random
+import ./book { Book }
+
+// Everything that the rules mention, and parts of characters that a damaged file could hold.
+table Token    | bytes: [u8] {
+  small        | "so"
+  capital      | "Ann"
+  digit        | "7"
+  accented     | "à"
+  space        | " "
+  newline      | "\n"
+  blank_line   | "\r\n\r\n"
+  stop         | "."
+  sentence_end | "?” "
+  ellipsis     | "…"
+  hyphen       | "-"
+  em_dash      | "—"
+  no_break     | "\u{a0}"
+  comma        | ","
+  hash         | "#"
+  heading      | "\n# "
+  cut_dash     | [0xe2, 0x80]
+  stray_ending | [0x94]
+}
+
+// A long run of one token can fill whole blocks and batches.
+type RunLength = Int where 0 <= it <= 1100
+type Part = one(Token) | run(Token, RunLength) | byte(u8)
+
+fn text_of(parts: [Part]) -> List<u8> {
+  var text = List<u8>()
+  for part in parts {
+    match part {
+      :one(token) => text.extend(token.bytes)
+      :run(token, length) => for _ in 0..length / token.bytes.size { text.extend(token.bytes) }
+      :byte(byte) => text.push(byte)
+    }
+  }
+
+  text
+}
+
+fn total(text: [u8]) -> Counts { Book(count(text, [])).total }
+
+test "matches the plain counter, however the text is cut" (parts: List<Part>, sizes: List<u16>) {
+  text = text_of(parts)
+  expect count(text, sizes) == plain.count(text)
+}
+
+test "matches the plain counter on dense text of several batches" (seed: u64) {
+  var rng = random.new(seed), text = List<u8>()
+  while text.size < 3 * batch.size { text.extend(Token.all[rng.below(Token.all.size)].bytes) }
+  expect count(text, [u16(rng.below(text.size))]) == plain.count(text)
+}
+
+test "matches the plain counter with a boundary at each byte of a sample" {
+  sample = "Été—a--b…” Next.\r\n \r\n## Two #2\r\n“Why?” she\u{a0}said.\n#\n#1 fan\n# End"
+  boundary = each(3 * batch.block_size, batch.size)
+  text = concat([" ".repeat(boundary - each(0..=sample.size)), sample])
+  expect count(text, []) == plain.count(text)
+}
+
+test "a word, a paragraph break or a heading may be longer than a batch" {
+  long = 2 * batch.size + 5
+  expect total("é".repeat(long)) == Counts { words: 1, sentences: 1, paragraphs: 1 }
+  expect total("a\n{" ".repeat(long)}\nb") == Counts { words: 2, sentences: 2, paragraphs: 2 }
+  expect count("{"#".repeat(long)} {"T".repeat(long)}\n", [])
+    == [Section {}, Section { heading: copy "T".repeat(long).bytes }]
+}
+
+test "an accented letter never splits a word, even across two batches" {
+  // Some of their bytes are also the last byte of a no-break space, a dash or an ellipsis.
+  letter = each("à", "Å", "Ó", "Ô", "æ", "Ā", "Š", "e\u{300}", "ệ", "Ạ", "ἀ")
+  expect total("{" ".repeat(batch.size - each(1..=4))}a{letter}B")
+    == Counts { words: 1, sentences: 1, paragraphs: 1 }
+}
+
+// No chapter depends on its neighbors, and the book counts the same with its headings taken out.
+test "the chapters add up to the whole book" (drafts: List<List<Token>>) {
+  var with_headings = List<u8>(), without_headings = List<u8>(), expected = List<Counts>()
+  for tokens in drafts {
+    prose = text_of(tokens.filter(token => token is not :heading | :hash).map(t => Part.one(t)))
+    with_headings.extend(concat(["# Title\n", prose, "\n"]))
+    without_headings.extend(concat([prose, "\n\n"]))
+    expected.push(total(prose))
+  }
+
+  book = Book(count(with_headings, []))
+  expect book.chapters.map(chapter => chapter.counts) == expected
+  expect book.total == total(without_headings)
+}
