@@ -106,11 +106,10 @@ simd fn Counter.count_batch(edit self) {
 }
 
 // Cuts each block at its headings, and gives each part to the section that it's in.
-inline fn Counter.share_among_sections(edit self, starts: Starts, headings: Headings) {
+fn Counter.share_among_sections(edit self, starts: Starts, headings: Headings) {
   for block in 0..batch.block_count {
-    var rest = u32.max_value()
-    while rest != 0 {
-      marks = headings.marks[block] & rest
+    var rest = u32.max_value(), marks = headings.marks[block]
+    loop {
       part = rest & (marks ^ (marks -% 1))  // As far as the first mark, or all if there's none.
       rest &= ~part
 
@@ -127,7 +126,9 @@ inline fn Counter.share_among_sections(edit self, starts: Starts, headings: Head
         text = masks.clear_first_set_bit(text)
       }
 
-      if marks != 0 { @finished.push(replace(edit @current, Section {})) }
+      if marks == 0 { break }
+      marks &= marks - 1
+      @finished.push(replace(edit @current, Section {}))
     }
   }
 }

@@ -2,20 +2,39 @@
 import cli
 import io
 import ./book { Book }
+import ./fast
 import ./plain
 import ./report
 
 // Shows the word, sentence and paragraph counts of each chapter in a manuscript. A chapter begins
 // at a line such as "# The Storm". With no FILE, it reads standard input.
-data Options { files: List<cli.File> }
+data Options {
+  files: List<cli.File>,
+  plain: Bool,  // count one byte at a time, which is slower and gives the same report
+}
 
 Options is cli.Cli { files as "FILE" }
 
-fn read_book(take reader: io.Reader) -> Book { Book(plain.count(reader.read_all())) }
+fn read_book(take reader: io.Reader, is_plain: Bool) -> Book {
+  if is_plain { return Book(plain.count(reader.read_all())) }
+
+  var counter = fast.Counter()
+  while reader.fill(1) > 0 {
+    counter.add(reader.buffered())
+    reader.skip(reader.buffered().size)
+  }
+
+  Book(counter.finish())
+}
 
 fn run(options: Options) -> Text {
-  if options.files.is_empty() { return report.shelf([("", read_book(io.stdin()))]) }
-  report.shelf(options.files.map(file => ("{file}", read_book(io.reader(file.path())))))
+  if options.files.is_empty() {
+    return report.shelf([("", read_book(io.stdin(), options.plain))])
+  }
+
+  report.shelf(
+    options.files.map(file => ("{file}", read_book(io.reader(file.path()), options.plain)))
+  )
 }
 
 fn main() -> u8 {

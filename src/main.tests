@@ -27,6 +27,7 @@ test "it reports on a file or standard input, and warns of abbreviations" with s
     expected = CommandResult { stdout: "{storm_table}\n{caution}" }
     expect run_command("storm.md") == expected
     expect run_command("", input: storm) == expected
+    expect run_command("--plain storm.md") == expected
   })
 }
 

@@ -1,0 +1,36 @@
+#!/usr/bin/env python3
+"""Runs the built program on a made-up shelf of 200 MB, and checks every chapter's counts."""
+import os
+import re
+import subprocess
+import sys
+import time
+from pathlib import Path
+
+sys.dont_write_bytecode = True
+from make_shelf import make_shelf
+
+ROW = re.compile(r"^ *([\d,]+) +([\d,]+) +([\d,]+)[ █]+(?:swollen|thin)? *(.*)$", re.MULTILINE)
+
+
+def run(label, arguments, piped=b""):
+    start = time.monotonic()
+    command = [os.environ["PROGRAM"], *arguments]
+    report = subprocess.run(command, input=piped, stdout=subprocess.PIPE, check=True).stdout
+    print(f"{label}: {time.monotonic() - start:.2f} s")
+    return report.decode()
+
+
+def check(report, chapters):
+    rows = [(title, *(int(n.replace(",", "")) for n in counts)) for *counts, title in ROW.findall(report)]
+    assert [row for row in rows if not row[0].startswith("Total")] == chapters
+    assert rows[-1][1:] == tuple(sum(chapter[i] for chapter in chapters) for i in (1, 2, 3))
+
+
+shelf = make_shelf(Path("shelf"))
+chapters = [chapter for novel in shelf.values() for chapter in novel]
+
+report = run("a file for each novel", shelf)
+check(report, chapters)
+assert run("the same, a byte at a time", ["--plain", *shelf]) == report
+check(run("all through one pipe", [], b"".join(path.read_bytes() for path in shelf)), chapters)
