@@ -2,6 +2,7 @@
 import cli
 import io
 import ./book { Book }
+import ./encoding
 import ./fast
 import ./plain
 import ./report
@@ -15,7 +16,21 @@ data Options {
 
 Options is cli.Cli { files as "FILE" }
 
+data NotText { name: Text, format: encoding.Unreadable }
+
+NotText is Shown {
+  fn text(self) -> LogLine {
+    "{@name} is {@format.description}. Save it as plain text, in UTF-8."
+  }
+}
+
 fn read_book(take reader: io.Reader, is_plain: Bool) -> Book {
+  _ = reader.fill(encoding.signature_size)
+  if encoding.unreadable_format(reader.buffered()) is some(format) {
+    fail NotText { name: reader.name, format }
+  }
+
+  reader.skip(encoding.text_offset(reader.buffered()))
   if is_plain { return Book(plain.count(reader.read_all())) }
 
   var counter = fast.Counter()

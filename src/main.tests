@@ -59,3 +59,30 @@ test "no counts are shown if a manuscript can't be read" with scenarios {
       == CommandResult { exit_code: 2, stderr: "chapters: \"x\": no such file or folder\n" }
   })
 }
+
+test "a byte-order mark doesn't hide the first heading" with scenarios {
+  with_tool(() => {
+    expect run_command(each("", "--plain"), input: "\u{feff}{storm}")
+      == CommandResult { stdout: "{storm_table}\n{caution}" }
+  })
+}
+
+table Signature | bytes: [u8]              | description: Str {
+  docx          | "PK\u{3}\u{4}"           | "a .docx, .odt or other zip file"
+  doc           | [0xd0, 0xcf, 0x11, 0xe0] | "a .doc file"
+  rtf           | `{\rtf1`                 | "rich text"
+  pdf           | "%PDF-1.7"               | "a PDF"
+  little_endian | [0xff, 0xfe, 0x23, 0]    | "UTF-16"
+  big_endian    | [0xfe, 0xff, 0, 0x23]    | "UTF-16"
+}
+
+test "a word processor's file is refused, and not miscounted" with scenarios {
+  signature = each(Signature.all)
+  with_tool(() => {
+    scenarios.write_file("draft", signature.bytes)
+    expect run_command("draft") == CommandResult {
+      exit_code: 2,
+      stderr: "chapters: \"draft\" is {signature.description}. Save it as plain text, in UTF-8.\n",
+    }
+  })
+}
