@@ -1,5 +1,6 @@
 // chapters [FILE]...
 import cli
+import cores
 import io
 import ./book { Book }
 import ./encoding
@@ -47,9 +48,9 @@ fn run(options: Options) -> Text {
     return report.shelf([("", read_book(io.stdin(), options.plain))])
   }
 
-  report.shelf(
-    options.files.map(file => ("{file}", read_book(io.reader(file.path()), options.plain)))
-  )
+  books =
+    cores.map(options.files, file => ("{file}", read_book(io.reader(file.path()), options.plain)))
+  report.shelf(books)
 }
 
 fn main() -> u8 {
