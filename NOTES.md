@@ -12,3 +12,14 @@
 4. Revising one chapter never changes another chapter's counts.
 5. I'm never shown counts for a manuscript that couldn't be read to its end.
 6. The report tells me that abbreviations can fool the sentence count.
+
+## Other rules
+- A line ends with LF or CR LF. A CR alone is only a space.
+- Characters from U+0080 to U+00BF and from U+2000 to U+2FFF are punctuation. Every other character
+  outside ASCII is a letter, so an emoji that stands alone is a word, and so is a run of Chinese.
+- Bytes that aren't valid UTF-8 are counted and not refused. In a title or a file's name, they and
+  control characters are shown as U+FFFD.
+- A byte-order mark is skipped at the start of a file, and nowhere else.
+- Headings of every level begin chapters, so a book's or a part's title is listed as an empty one.
+- The median of an even number of chapters is the mean of the middle two, rounded down.
+- A chapter's bar shows its words against the longest chapter's in the same manuscript.
