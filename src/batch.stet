@@ -1,42 +1,78 @@
 // The fast counter works on a batch of blocks at a time, and describes it by masks.
 import masks
 
-pub const block_size = 32
-pub const block_count = 32
+pub const block_size = 64
+pub const block_count = 64
 pub const size = block_size * block_count
 
-// A batch, after the two bytes that came before it. Those complete any dash or other mark that
-// straddles two batches.
-pub type Window = [u8; lookback + size]
-pub const lookback = 2
+pub type Position = Int where 0 <= it <= size
 
-// One bit for each byte of a batch. Bit k of item i stands for byte k of block i. A loop over the
-// items compiles to vector instructions, which handle eight blocks at once with AVX2.
-pub type Mask = [u32; block_count]
+// One bit for each byte of a batch, in an item for each block. A loop over the items compiles to
+// vector instructions, which handle eight blocks at once with AVX-512, and four with AVX2.
+//
+// The item before `first` holds the last block of the batch before, so that every block can look
+// back. The others before it only keep the vectors aligned.
+pub type Mask = [u64; end]
+pub type Item = Int where first <= it < end
+pub const first = 8
+pub const end = first + block_count
 
-pub type Block = Int where 0 <= it < block_count
+pub const blank: Mask = [0; end]
 
-pub inline fn mask_by(bits_of: fn(Block) -> u32) -> Mask {
-  var mask = [u32(0); block_count]
-  for block in 0..block_count { mask[block] = bits_of(block) }
-  mask
+// The bytes from `start` up to `stop` are in the items from `item_at(start)` up to
+// `item_after(stop)`.
+pub inline fn item_at(start: Position) -> Int { first + start / block_size }
+pub inline fn item_after(stop: Position) -> Int { first + (stop + block_size - 1) / block_size }
+
+pub inline fn start_of(item: Item) -> Int { (item - first) * block_size }
+
+// Readies a mask for the next batch.
+pub inline fn keep_last_block(edit mask: Mask) { mask[first - 1] = mask[end - 1] }
+
+// For each byte of a block, the bit of the byte that's `distance` places before it.
+pub inline fn bits_behind(mask: Mask, item: Item, distance: Int) -> u64 {
+  require 0 < distance < block_size
+
+  (mask[item] <<% distance) | (mask[item - 1] >> (block_size - distance))
 }
 
-// Tests all of a block's bytes at once. `test` is given each byte, after the two before it.
-pub inline fn bits_where(window: Window, block: Block, test: fn(u8, u8, u8) -> Bool) -> u32 {
-  at = block * block_size
-  masks.bitmask_x32(k => test(window[at + k], window[at + k + 1], window[at + k + 2]))
+// The bits of a block that stand for the bytes from `start` up to `stop`.
+pub inline fn bits_between(start: Position, stop: Position, item: Item) -> u64 {
+  bits_from(start - start_of(item)) & ~bits_from(stop - start_of(item))
 }
 
-pub inline fn is_empty(mask: Mask) -> Bool {
-  var bits: u32 = 0
-  for block in 0..block_count { bits |= mask[block] }
-  bits == 0
+inline fn bits_from(bit: Int) -> u64 {
+  if bit >= block_size { 0 } else { u64.max_value() <<% max(bit, 0) }
 }
 
-pub inline fn count_bits(mask: Mask) -> Int {
-  // The lanes add up in u32s, as wider ones would take twice the instructions.
-  var total: u32 = 0
-  for block in 0..block_count { total += u32(mask[block].count_ones()) }
-  total
+// Calls `visit` with the position of each bit that's set.
+pub inline fn each_position(mask: Mask, visit: fn(Int)) {
+  var blocks = masks.bitmask_x64(block => mask[first + block] != 0)
+  while blocks != 0 {
+    item = first + masks.first_set_bit(blocks)
+    blocks = masks.clear_first_set_bit(blocks)
+
+    var bits = mask[item]
+    while bits != 0 {
+      visit(start_of(item) + masks.first_set_bit(bits))
+      bits = masks.clear_first_set_bit(bits)
+    }
+  }
+}
+
+// AVX2 has no instruction for this, and `count_ones` would keep its caller's whole loop out of
+// vectors there. So it adds up neighboring bits, then pairs of bits, and so on.
+pub inline fn count_bits(bits: u64) -> u64 {
+  tested claim result == u64(bits.count_ones())
+  claim never panics
+  claim terminates
+
+  if has_avx512() { return u64(bits.count_ones()) }
+
+  by_2 = bits -% ((bits >> 1) & 0x5555_5555_5555_5555)
+  by_4 = (by_2 & 0x3333_3333_3333_3333) +% ((by_2 >> 2) & 0x3333_3333_3333_3333)
+  by_8 = (by_4 +% (by_4 >> 4)) & 0x0f0f_0f0f_0f0f_0f0f
+  by_16 = by_8 +% (by_8 >> 8)
+  by_32 = by_16 +% (by_16 >> 16)
+  (by_32 +% (by_32 >> 32)) & 0x7f
 }

@@ -1,5 +1,6 @@
 import random
 import ./book { Book }
+import ./counts { Counts }
 
 // Everything that the rules mention, and parts of characters that a damaged file could hold.
 table Token    | bytes: [u8] {
@@ -18,13 +19,14 @@ table Token    | bytes: [u8] {
   no_break     | "\u{a0}"
   comma        | ","
   hash         | "#"
+  dollar       | "$"
   heading      | "\n# "
   cut_dash     | [0xe2, 0x80]
   stray_ending | [0x94]
 }
 
 // A long run of one token can fill whole blocks and batches.
-type RunLength = Int where 0 <= it <= 1100
+type RunLength = Int where 0 <= it <= batch.size + 100
 type Part = one(Token) | run(Token, RunLength) | byte(u8)
 
 fn text_of(parts: [Part]) -> List<u8> {
@@ -51,6 +53,16 @@ test "matches the plain counter on dense text of several batches" (seed: u64) {
   var rng = random.new(seed), text = List<u8>()
   while text.size < 3 * batch.size { text.extend(Token.all[rng.below(Token.all.size)].bytes) }
   expect count(text, [u16(rng.below(text.size))]) == plain.count(text)
+}
+
+test "matches the plain counter where most blocks have no letter" (seed: u64) {
+  var rng = random.new(seed), text = List<u8>()
+  while text.size < 2 * batch.size {
+    text.extend(Token.all[rng.below(Token.all.size)].bytes)
+    if rng.below(2) == 0 { text.grow_by(rng.below(3 * batch.block_size), ',') }
+  }
+
+  expect count(text, []) == plain.count(text)
 }
 
 test "matches the plain counter with a boundary at each byte of a sample" {

@@ -1,21 +1,19 @@
-type Position = Int where 0 <= it < batch.size
+type Bit = Int where 0 <= it < 64
 
-// Few switches make long runs, which carry the flag across many blocks.
+// Few switches make long runs, which carry the flag a long way.
 test "agrees with a flag that's updated a byte at a time" (
-  switches: List<(Position, Bool)>,
+  switches: List<(Bit, Bool)>,
   starts_on: Bool,
 ) {
   turns_on = Map.of_pairs(switches)
-  var on = [u32(0); batch.block_count], off = [u32(0); batch.block_count]
-  var expected = [u32(0); batch.block_count], flag = starts_on
-  for at in 0..batch.size {
-    (block, bit) = (at / 32, u32(1) << (at % 32))
-    if flag { expected[block] |= bit }
+  var on: u64 = 0, off: u64 = 0, expected: u64 = 0, flag = starts_on
+  for at in 0..64 {
+    bit = u64(1) << at
+    if flag { expected |= bit }
     flag = turns_on.get(at) else continue
-    if flag { on[block] |= bit } else { off[block] |= bit }
+    if flag { on |= bit } else { off |= bit }
   }
 
-  var latch = Latch { is_on: starts_on }
-  expect latch.run(on, off) == expected
-  expect latch.is_on == flag
+  expect flags_before(on, off, starts_on) == expected
+  if not switches.is_empty() { expect ends_on(on, off) == flag }
 }

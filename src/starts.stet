@@ -1,0 +1,96 @@
+// Counts the letters that start a word, a sentence or a paragraph. That depends only on what lies
+// between a letter and the one before it: a gap, a stop, or two newlines, which enclose a line with
+// no words.
+import ./batch { Item, Position, count_bits }
+import ./classify { Classes }
+import ./counts { Counts }
+import ./latch { ends_on, flags_before }
+
+// What has come since the last letter, as a block begins.
+data Since { gap: Bool, stop: Bool, newline: Bool, two_newlines: Bool }
+
+// The newlines that have no letter between them and the one before.
+inline fn second_newlines(classes: Classes, item: Int, after_newline: Bool) -> u64 {
+  require 0 <= item < batch.end
+
+  classes.newlines[item]
+    & flags_before(classes.newlines[item], classes.letters[item], after_newline)
+}
+
+// This looks only one block back, so that block needs a letter, or `carry_past_letterless_blocks`.
+inline fn since_last_letter(classes: Classes, item: Item) -> Since {
+  letters = classes.letters[item - 1]
+  Since {
+    gap: ends_on(classes.gaps[item - 1], letters),
+    stop: ends_on(classes.stops[item - 1], letters),
+    newline: ends_on(classes.newlines[item - 1], letters),
+    two_newlines: ends_on(second_newlines(classes, item - 1, false), letters),
+  }
+}
+
+// Nothing starts in a block with no letters. So this marks its first bytes with whatever has come
+// since the last letter, where the next block will see it.
+pub fn carry_past_letterless_blocks(edit classes: Classes) {
+  for item in batch.first..batch.end {
+    if classes.letters[item] != 0 { continue }
+    since = since_last_letter(classes, item)
+    has_two = since.two_newlines | (since.newline & (classes.newlines[item] != 0))
+    classes.gaps[item] |= u64(since.gap)
+    classes.stops[item] |= u64(since.stop)
+    classes.newlines[item] |= u64(since.newline) | (u64(has_two) << 1)
+  }
+}
+
+// Each mask marks the first letter of what it counts.
+data Starts { words: u64, sentences: u64, paragraphs: u64 }
+
+inline fn starts_in(classes: Classes, item: Item) -> Starts {
+  letters = classes.letters[item]
+  since = since_last_letter(classes, item)
+  wordless_lines = second_newlines(classes, item, since.newline)
+
+  words = letters & flags_before(classes.gaps[item], letters, since.gap)
+  stopped = flags_before(classes.stops[item], letters, since.stop)
+  paragraphs = letters & flags_before(wordless_lines, letters, since.two_newlines)
+  Starts { words, sentences: paragraphs | (words & stopped & ~classes.small[item]), paragraphs }
+}
+
+// Blocks are counted in whole groups, which fill a vector, so that none is left for scalar code.
+const group_blocks = 8
+const group_size = group_blocks * batch.block_size
+const zeros: [u64; group_blocks] = [0; group_blocks]
+
+inline fn count_where(
+  classes: Classes,
+  start: Position,
+  stop: Position,
+  bits: fn(Item) -> u64,
+) -> Counts {
+  // A batch has only 4,096 bits, so these sums can't wrap. A guard would keep them out of vectors.
+  var words = zeros, sentences = zeros, paragraphs = zeros
+  for group in start / group_size..(stop + group_size - 1) / group_size {
+    for k in 0..group_blocks {
+      item = batch.first + group * group_blocks + k
+      starts = starts_in(classes, item)
+      words[k] +%= count_bits(starts.words & bits(item))
+      sentences[k] +%= count_bits(starts.sentences & bits(item))
+      paragraphs[k] +%= count_bits(starts.paragraphs & bits(item))
+    }
+  }
+
+  Counts { words: total(words), sentences: total(sentences), paragraphs: total(paragraphs) }
+}
+
+inline fn total(lanes: [u64; group_blocks]) -> Int {
+  var sum: u64 = 0
+  for k in 0..group_blocks { sum +%= lanes[k] }
+  Int(sum)
+}
+
+pub inline fn count_all(classes: Classes) -> Counts {
+  count_where(classes, 0, batch.size, _ => u64.max_value())
+}
+
+pub simd fn count_between(classes: Classes, start: Position, stop: Position) -> Counts {
+  count_where(classes, start, stop, item => batch.bits_between(start, stop, item))
+}
