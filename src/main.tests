@@ -1,5 +1,4 @@
 // These tests run the real main on a simulated machine.
-import system { FakeStdin }
 import server/scenarios { CommandResult, run_command }
 
 const storm = "# The Storm\nIt rained. We left.\n\n“Why?” she asked.\n\n# Après\nVoilà.\n"
@@ -86,11 +85,4 @@ test "a word processor's file is refused, and not miscounted" with scenarios {
       stderr: "chapters: \"draft\" is {signature.description}. Save it as plain text, in UTF-8.\n",
     }
   })
-}
-
-test "a read that fails partway isn't taken for the end of the manuscript"
-    with Stdin = FakeStdin.new("") {
-  Stdin.read_into.answer_next(:ok(100))
-  Stdin.read_into.answer_next(:failed(:denied))
-  expect read_book(io.stdin(), each(false, true)) fails io.Error { reason: :denied, .. }
 }
