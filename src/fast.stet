@@ -18,6 +18,32 @@ pub type Counter {
 
 pub fn Counter.new() -> Counter { Counter {} }
 
+// A counter for the part of a manuscript that comes after `lead_in`. Nothing before a whole line
+// can affect what comes after it, so this returns none only if `lead_in` doesn't hold one.
+pub fn Counter.after(lead_in: [u8]) -> Counter? {
+  require lead_in.size % batch.size == 0
+
+  if lead_in.find('\n') == lead_in.find_last('\n') { return none }
+  var counter = Counter()
+  counter.count_batches(lead_in)
+  counter.finished.clear()
+  counter.current = Section {}
+  counter
+}
+
+// Goes on as if this counter had been given the part that `later` was, which has to come next.
+pub fn Counter.join(edit self, take later: Counter) {
+  require @waiting.is_empty()
+
+  var earlier = replace(edit self, later)
+  edit straddling = if @finished.is_empty() { @current } else { @finished[0] }
+  earlier.current.heading.extend(straddling.heading)
+  earlier.current.counts.add(straddling.counts)
+  straddling = take earlier.current
+  earlier.finished.append(@finished.take())
+  @finished = take earlier.finished
+}
+
 // Whole batches are counted where they are, so it's quickest to add multiples of `batch.size`.
 pub fn Counter.add(edit self, piece: [u8]) {
   var rest = piece

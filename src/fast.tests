@@ -65,11 +65,46 @@ test "matches the plain counter where most blocks have no letter" (seed: u64) {
   expect count(text, []) == plain.count(text)
 }
 
+const sample = "Été—a--b…” Next.\r\n \r\n## Two #2\r\n“Why?” she\u{a0}said.\n#\n#1 fan\n# End"
+
 test "matches the plain counter with a boundary at each byte of a sample" {
-  sample = "Été—a--b…” Next.\r\n \r\n## Two #2\r\n“Why?” she\u{a0}said.\n#\n#1 fan\n# End"
   boundary = each(3 * batch.block_size, batch.size)
   text = concat([" ".repeat(boundary - each(0..=sample.size)), sample])
   expect count(text, []) == plain.count(text)
+}
+
+// Counts the text from `cut` on with a counter of its own, if the batch before has a whole line.
+fn count_in_two_parts(text: [u8], cut: Size) -> List<Section>? {
+  var earlier = Counter(), later = try Counter.after(text[cut - batch.size..cut])
+  earlier.add(text[..cut])
+  later.add(text[cut..])
+  earlier.join(later)
+  earlier.finish()
+}
+
+test "two parts match the plain counter, whatever came before the lead-in" (
+  before: List<Token>,
+  lines: (List<Token>, List<Token>, List<Token>),
+  after: List<Token>,
+) {
+  [head, first, second, third, tail] = [before, lines.0, lines.1, lines.2, after].map(
+    tokens => text_of(tokens.first_items(100).map(token => Part.one(token)))
+  ) else panic("there are five")
+
+  // Commas have no class, so they only move the lead-in's ends to where the tokens are.
+  ending = concat(["\n", second, "\n", third])
+  filler = ",".repeat(batch.size - first.size - ending.size)
+  text = concat([",".repeat(batch.size - head.size - 1), "\n", head, first, filler, ending, tail])
+  expect count_in_two_parts(text, 2 * batch.size) == plain.count(text)
+}
+
+test "two parts match the plain counter with the cut at each byte of a sample" {
+  text = concat(["a\nb\n".pad_end(batch.size - each(0..=sample.size)), sample])
+  expect count_in_two_parts(text, batch.size) == plain.count(text)
+}
+
+test "a part isn't counted alone without a whole line before it" {
+  expect Counter.after(each("", "\n", "a\nb").pad_end(batch.size)) is none
 }
 
 test "a word, a paragraph break or a heading may be longer than a batch" {

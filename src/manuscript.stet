@@ -11,6 +11,16 @@ import ./plain
 // This stays in a core's own cache between being read and being counted.
 const buffer_size = 32 * batch.size
 
+// A file of over `max_on_one_core` bytes is cut into parts, which the cores share. Each part's
+// counter begins by reading the `lead_in` bytes before it. Tests pass smaller sizes.
+type WholeBatches = Int where 0 < it <= 1 << 30 and it % batch.size == 0
+
+data Sharing {
+  max_on_one_core: Int = 8 << 20,
+  part: WholeBatches = 2 << 20,
+  lead_in: WholeBatches = 8 << 10,
+} where lead_in <= part
+
 pub data NotText { name: Text, format: encoding.Unreadable }
 
 pub NotText is Shown {
@@ -53,21 +63,76 @@ fn count_range(edit counter: fast.Counter, file: io.File, start: Int, stop: Int)
   }
 }
 
-fn read_file(take file: io.File, is_plain: Bool) -> Book {
-  // Pipes have no size, and the small files in /proc and /sys have a wrong one.
+// The range of a file that has its text. Returns none for what has to be read as a stream: a pipe
+// has no size, and the small files in /proc and /sys have a wrong one.
+fn text_range(file: io.File) -> (Int, Int)? {
   stat = file.stat()
-  if is_plain or stat.kind != :file or stat.size <= buffer_size {
-    return read_stream(file.into_reader(), is_plain)
-  }
+  if stat.kind != :file or stat.size <= buffer_size { return none }
 
-  var signature = [u8(0); encoding.signature_size], counter = fast.Counter()
+  var signature = [u8(0); encoding.signature_size]
   fill(file, 0, edit signature)
-  count_range(edit counter, file, text_offset(file.name, signature), stat.size)
+  (text_offset(file.name, signature), stat.size)
+}
+
+// Returns none for a file that's long enough to share among the cores.
+fn read_on_one_core(take file: io.File, sharing: Sharing) -> Book? {
+  (start, stop) = text_range(file) else return read_stream(file.into_reader(), false)
+  if stop > sharing.max_on_one_core { return none }
+
+  var counter = fast.Counter()
+  count_range(edit counter, file, start, stop)
   Book(counter.finish())
 }
 
-pub fn read_stdin(is_plain: Bool) -> Book { read_stream(io.stdin(), is_plain) }
+// Returns none if the lines are too long for this part to be counted without the one before.
+fn count_part(file: io.File, start: Int, stop: Int, sharing: Sharing) -> fast.Counter? {
+  // The first part has nothing before it but a byte-order mark.
+  var counter = fast.Counter()
+  if start >= sharing.part {
+    var lead_in = List<u8>.filled(sharing.lead_in, 0)
+    fill(file, start - lead_in.size, edit lead_in)
+    counter = try fast.Counter.after(lead_in)
+  }
 
+  count_range(edit counter, file, start, stop)
+  counter
+}
+
+fn read_on_all_cores(take file: io.File, sharing: Sharing) -> Book {
+  (start, stop) = text_range(file) else return read_stream(file.into_reader(), false)
+  parts = List.filled_by((stop - start).ceil_div(sharing.part), i => {
+    (start + i * sharing.part, min(start + (i + 1) * sharing.part, stop))
+  })
+
+  whole = cores.fold(
+    parts,
+    :in_order,
+    fast.Counter(),
+    ((from, to)) => (from, to, count_part(file, from, to, sharing)),
+    (edit counter, take counted) => match take counted {
+      (_, _, some(later)) => counter.join(later)
+      (from, to, none) => count_range(edit counter, file, from, to)
+    },
+  )
+
+  Book(whole.finish())
+}
+
+pub fn read_stdin(is_plain: Bool) -> Book {
+  if not is_plain and io.open_stdin() is some(file) { return read_on_all_cores(file, Sharing {}) }
+  read_stream(io.stdin(), is_plain)
+}
+
+// Each core takes a file at a time, and then they share each of the long ones.
 pub fn read_files(files: [cli.File], is_plain: Bool) -> List<Book> {
-  cores.map(files, file => read_file(io.open(file.path()), is_plain))
+  if is_plain {
+    return cores.map(files, file => read_stream(io.reader(file.path()), true))
+  }
+
+  var books = List<Book>()
+  for i, book in take cores.map(files, file => read_on_one_core(io.open(file.path()), Sharing {})) {
+    books.push(book else read_on_all_cores(io.open(files[i].path()), Sharing {}))
+  }
+
+  books
 }

@@ -3,6 +3,7 @@ import system { FakeDisk, FakeStdin }
 with Fs, Disk, FileInfo, FileControl = FakeDisk.new()
 
 const chapter = "# The Storm\nIt rained—we left.\n\n“Why?” she asked.\n"
+const small_parts = Sharing { max_on_one_core: 0, part: 2 * batch.size, lead_in: batch.size }
 
 // Enough to fill the buffer, and then part of a batch.
 fn long_text() -> Text { chapter.repeat(buffer_size / chapter.size + 2) }
@@ -13,12 +14,32 @@ fn open_draft(contents: [u8]) -> io.File {
 }
 
 test "a file that's longer than the buffer is counted from after its byte-order mark" {
-  expect read_file(open_draft(concat([each("", "\u{feff}"), long_text()])), false)
-    == Book(plain.count(long_text()))
+  contents = concat([each("", "\u{feff}"), long_text()])
+  expected = Book(plain.count(long_text()))
+  expect read_on_one_core(open_draft(contents), Sharing {}) == expected
+  expect read_on_all_cores(open_draft(contents), small_parts) == expected
+}
+
+test "a long file is left for all the cores" {
+  expect read_on_one_core(open_draft(long_text()), small_parts) is none
+}
+
+test "the parts of a file add up, even where a line is longer than a part" {
+  line = "It rained. We left ".repeat(3 * batch.size / 19)
+  text = "{chapter}{line}\n# {line}\n{chapter.repeat(200)}".repeat(4)
+  expect text.size > buffer_size
+  expect read_on_all_cores(open_draft(text), small_parts) == Book(plain.count(text))
+}
+
+test "a part that can't be read isn't left out" {
+  file = open_draft(long_text())
+  Disk.read_at_yielding.answer_next(:ok(encoding.signature_size))
+  Disk.read_at_yielding.answer_next(:failed(:other))
+  expect read_on_all_cores(file, small_parts) fails io.Error { reason: :other, .. }
 }
 
 test "a long file is refused if it isn't text" {
-  expect read_file(open_draft(concat(["%PDF-", long_text()])), false) fails NotText {
+  expect read_on_one_core(open_draft(concat(["%PDF-", long_text()])), small_parts) fails NotText {
     format: :pdf,
     ..,
   }

@@ -33,4 +33,16 @@ chapters = [chapter for novel in shelf.values() for chapter in novel]
 report = run("a file for each novel", shelf)
 check(report, chapters)
 assert run("the same, a byte at a time", ["--plain", *shelf]) == report
-check(run("all through one pipe", [], b"".join(path.read_bytes() for path in shelf)), chapters)
+
+text = b"".join(path.read_bytes() for path in shelf)
+joined = run("all through one pipe", [], text)
+check(joined, chapters)
+Path("joined.md").write_bytes(text)
+assert run("all in one file", ["joined.md"]) == joined
+with open("joined.md", "rb") as file:
+    assert subprocess.check_output([os.environ["PROGRAM"]], stdin=file).decode() == joined
+
+# Some parts of this file can't be counted alone, and its neighbors are too short to be cut up.
+Path("lines.md").write_bytes(text[:5_000_000] + text[:9_000_000].replace(b"\n", b" ") + text[:5_000_000])
+mixed = [min(shelf), "lines.md", max(shelf)]
+assert run("a line of 9 MB", mixed) == run("the same, a byte at a time", ["--plain", *mixed])
