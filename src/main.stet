@@ -1,6 +1,7 @@
 // chapters [FILE]...
 import cli
 import io
+import ./book { Book }
 import ./manuscript
 import ./report
 
@@ -13,20 +14,19 @@ data Options {
 
 Options is cli.Cli { files as "FILE" }
 
-fn run(options: Options) -> Text {
-  if options.files.is_empty() {
-    return report.shelf([("", manuscript.read_stdin(options.plain))])
-  }
-
-  books = manuscript.read_files(options.files, options.plain)
-  report.shelf(List.filled_by(books.size, i => ("{options.files[i]}", books[i])))
+fn read_books(options: Options) -> List<Book> {
+  if options.files.is_empty() { return [manuscript.read_stdin(options.plain)] }
+  manuscript.read_files(options.files, options.plain)
 }
 
 fn main() -> u8 {
   options = cli.read<Options>("chapters") catch e { return cli.report(e) }
 
   // Nothing is printed until every manuscript has been read to its end.
-  text = run(options) catch e { return io.report(2, "chapters: {e}") }
-  io.with_stdout(add => add(text)) catch e { return io.report(3, "chapters: output was lost: {e}") }
+  books = read_books(options) catch e { return io.report(2, "chapters: {e}") }
+  io.with_stdout(add => report.write_shelf(books, i => "{options.files[i]}", add)) catch e {
+    return io.report(3, "chapters: output was lost: {e}")
+  }
+
   0
 }

@@ -5,6 +5,11 @@ import ./book { Book, Chapter }
 import ./counts { Counts }
 
 const longest_bar = 16
+const block = "█"
+const full_bar: List<u8> = block.repeat(longest_bar).into_bytes()
+const gap = 2
+const printable = ascii_set_where(c => c is ' '..='~')
+const piece_size = 32 << 10
 
 const caution = """
   Sentence counts are estimates. A sentence ends at . ! ? or … unless a small
@@ -38,53 +43,127 @@ fn remark(chapter: Chapter, median: Int?) -> Str {
 }
 
 // Rounds up, so that any prose at all has a bar.
-fn bar(words: Int, most_words: Int) -> Text {
-  if words == 0 { "" } else { "█".repeat((words * longest_bar).ceil_div(most_words)) }
+fn bar_length(words: Int, most_words: Int) -> Int {
+  if words == 0 { 0 } else { (words * longest_bar).ceil_div(most_words) }
 }
 
-fn number_cells(counts: Counts) -> List<Text> {
-  [counts.words.with_commas(), counts.sentences.with_commas(), counts.paragraphs.with_commas()]
+// The columns' widths. No chapter's number is longer than the total, so these are known before any
+// row is written, and no row has to be kept.
+data Widths { words: Int, sentences: Int, paragraphs: Int, bar: Int, remark: Int }
+
+fn widths_for(book: Book, median: Int?) -> Widths {
+  var remark_width = 0
+  for chapter in book.chapters {
+    remark_width = max(remark_width, remark(chapter, median).size)
+  }
+
+  Widths {
+    words: max("Words".size, book.total.words.with_commas().size),
+    sentences: max("Sentences".size, book.total.sentences.with_commas().size),
+    paragraphs: max("Paragraphs".size, book.total.paragraphs.with_commas().size),
+    bar: if book.total.words == 0 { "Length".size } else { longest_bar },
+    remark: remark_width,
+  }
+}
+
+// Writes a number with commas over the spaces before `end`.
+inline fn write_number(edit out: [u8], end: Int, number: Int) {
+  var rest = u64(number), at = end
+  while rest >= 1000 {
+    group = rest % 1000
+    out[at - 4..at].copy_from([',', digit(group / 100), digit(group / 10), digit(group)])
+    (rest, at) = (rest / 1000, at - 4)
+  }
+
+  out[at - 1] = digit(rest)
+  if rest >= 10 { out[at - 2] = digit(rest / 10) }
+  if rest >= 100 { out[at - 3] = digit(rest / 100) }
+}
+
+inline fn digit(number: u64) -> u8 { '0' + u8(number % 10) }
+
+// Adds all of a row but its title.
+fn add_cells(edit out: List<u8>, widths: Widths, counts: Counts, blocks: Int, note: Str) {
+  words_end = out.size + widths.words
+  sentences_end = words_end + gap + widths.sentences
+  paragraphs_end = sentences_end + gap + widths.paragraphs
+  bar_start = paragraphs_end + gap
+  bar = full_bar[..blocks * block.size]
+  note_start = bar_start + bar.size + (widths.bar - blocks) + gap
+
+  out.grow_to(note_start + widths.remark + gap, ' ')
+  write_number(edit out, words_end, counts.words)
+  write_number(edit out, sentences_end, counts.sentences)
+  write_number(edit out, paragraphs_end, counts.paragraphs)
+  out[bar_start..bar_start + bar.size].copy_from(bar)
+  out[note_start..note_start + note.size].copy_from(note)
+}
+
+// Ends a row with a title, which mustn't be able to send commands to the terminal.
+fn add_title(edit out: List<u8>, title: Str) {
+  if title.bytes.skip(0, printable) == title.size
+      or not title.chars.any(c => c.is_unsafe_to_print()) {
+    out.extend(title)
+    return out.push('\n')
+  }
+
+  // A title of only invisible marks is left out, along with the padding before it.
+  line = unicode.format_table([[title]], [])
+  if line == "\n" { out.truncate(out.trim_end().size) }
+  out.extend(line)
 }
 
 // The titles come last, so that a long one doesn't push the numbers off the screen.
-fn book_table(book: Book) -> Text {
+fn write_table<E>(book: Book, edit out: List<u8>, write: fn([u8]) fails E) {
   median = median_words(book.chapters)
-  most_words = book.chapters.map(chapter => chapter.counts.words).max() else 0
+  widths = widths_for(book, median)
+  var most_words = 0
+  for chapter in book.chapters { most_words = max(most_words, chapter.counts.words) }
 
-  var rows: List<List<Text>> = [["Words", "Sentences", "Paragraphs", "Length", "", "Chapter"]]
+  out.extend("{"Words".pad_start(widths.words)}  {"Sentences".pad_start(widths.sentences)}  ")
+  out.extend("{"Paragraphs".pad_start(widths.paragraphs)}  {"Length".pad_end(widths.bar)}  ")
+  out.extend("{" ".repeat(widths.remark)}  Chapter\n")
+
   for chapter in book.chapters {
-    var row = number_cells(chapter.counts)
-    row.push(bar(chapter.counts.words, most_words))
-    row.push(remark(chapter, median))
-    row.push(if chapter.title.is_empty() { "(no heading)" } else { chapter.title })
-    rows.push(row)
+    blocks = bar_length(chapter.counts.words, most_words)
+    add_cells(edit out, widths, chapter.counts, blocks, remark(chapter, median))
+    add_title(edit out, if chapter.title.is_empty() { "(no heading)" } else { chapter.title })
+    write_if_full(edit out, write)
   }
 
-  label = if median is some(words) {
-    "Total (median chapter: {words.with_commas()})"
-  } else {
-    "Total"
-  }
-
-  rows.push(number_cells(book.total) + ["", "", label])
-  unicode.format_table(rows, [:right, :right, :right])
+  add_cells(edit out, widths, book.total, 0, "")
+  out.extend("Total")
+  if median is some(words) { out.extend(" (median chapter: {words.with_commas()})") }
+  out.extend("\n\n")
+  write_if_full(edit out, write)
 }
 
-// The whole report, for books and their file names. The names are only shown if there are several.
-pub fn shelf(books: [(Text, Book)]) -> Text {
-  if books is [(_, only)] { return "{book_table(only)}\n{caution}" }
+inline fn write_if_full<E>(edit out: List<u8>, write: fn([u8]) fails E) {
+  if out.size < piece_size { return }
+  write(out)
+  out.clear()
+}
 
-  var text = "", total = Counts {}
-  for (name, book) in books {
-    text.add("{printf.replace_control_chars(name)}\n{book_table(book)}\n")
+// Passes the whole report to `write`, a piece at a time. The books' names are only shown if there
+// are several.
+pub fn write_shelf<E>(books: [Book], name_of: fn(Int) -> Text, write: fn([u8]) fails E) {
+  var out = List<u8>(), total = Counts {}
+  for i, book in books {
+    if books.size > 1 { out.extend("{printf.replace_control_chars(name_of(i))}\n") }
+    write_table(book, edit out, write)
     total.add(book.total)
   }
 
-  rows: List<List<Text>> = [
-    ["Words", "Sentences", "Paragraphs"],
-    number_cells(total) + ["Total of {books.size.with_commas()} manuscripts"],
-  ]
+  if books.size > 1 {
+    numbers = [total.words, total.sentences, total.paragraphs].map(n => n.with_commas())
+    rows: List<List<Text>> = [
+      ["Words", "Sentences", "Paragraphs"],
+      numbers + ["Total of {books.size.with_commas()} manuscripts"],
+    ]
 
-  text.add("{unicode.format_table(rows, [:right, :right, :right])}\n{caution}")
-  text
+    out.extend("{unicode.format_table(rows, [:right, :right, :right])}\n")
+  }
+
+  out.extend(caution)
+  write(out)
 }

@@ -1,4 +1,13 @@
 import ./counts { Section }
+import ./plain_report
+
+fn shelf_text(books: [Book]) -> Text {
+  var bytes = List<u8>()
+  write_shelf(books, i => "book\t{i}", piece => bytes.extend(piece))
+  bytes.into_text() else panic("the report isn't UTF-8")
+}
+
+fn book_table(book: Book) -> Text { shelf_text([book]).trim_suffix("\n{caution}") }
 
 fn chapter_of(words: Int, title: Str = "A") -> Chapter {
   Chapter { title, counts: Counts { words } }
@@ -42,4 +51,49 @@ test "the table has a row for each chapter, and a total" {
 
 test "a title can't send commands to the terminal" {
   expect not book_table(Book([section("\u{1b}[2J", 1, 1, 1)])).contains("\u{1b}")
+}
+
+// Among these are wide and invisible characters, and some that aren't safe to print.
+table TitlePart | bytes: [u8] {
+  word          | "Storm"
+  space         | " "
+  hash          | "#"
+  accented      | "Été"
+  wide          | "嵐"
+  tab           | "\t"
+  delete        | "\u{7f}"
+  direction     | "\u{200e}"
+  override      | "\u{202e}"
+  invalid       | [0xe9]
+}
+
+type Digits = Int where 0 <= it <= 14
+data Draft { title: List<TitlePart>, counts: [(u64, Digits); 3] }
+
+fn book_of(drafts: [Draft]) -> Book {
+  Book(drafts.map(draft => {
+    numbers = draft.counts.map(((n, digits)) => Int(n % u64(10).pow(digits)))
+    Section {
+      heading: draft.title.first_items(3).flat_map(part => copy part.bytes),
+      counts: Counts { words: numbers[0], sentences: numbers[1], paragraphs: numbers[2] },
+    }
+  }))
+}
+
+fn expect_plain_report(books: [Book]) {
+  named = List.filled_by(books.size, i => ("book\t{i}", books[i]))
+  expect shelf_text(books) == plain_report.shelf(named)
+}
+
+test "matches the plain report" (first: List<Draft>, others: List<List<Draft>>) {
+  expect_plain_report([book_of(first)])
+  expect_plain_report(([first] + others.first_items(2)).map(book_of))
+}
+
+test "matches the plain report on a title that's all invisible" {
+  expect_plain_report([Book([section(each("\u{200e}", "a \u{200e}"), each(0, 1), 1, 1)])])
+}
+
+test "matches the plain report when it's written in several pieces" {
+  expect_plain_report([Book(List.filled_by(700, i => section("Chapter {i}", i * i % 1009, i, 1)))])
 }
