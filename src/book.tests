@@ -1,8 +1,12 @@
+import arrays
 import ./plain
+import ./plain_book
 
 // Each chapter's title and number of words.
 fn outline(text: [u8]) -> List<(Text, Int)> {
-  Book(plain.count(text)).chapters.map(chapter => (chapter.title, chapter.counts.words))
+  Book(plain.count(text))
+    .chapters()
+    .map(chapter => (chapter.title.utf8_lossy(), chapter.counts.words))
 }
 
 expect outline("") == []
@@ -19,10 +23,41 @@ test "an empty chapter is listed" {
 
 test "a scene break stays inside its chapter" {
   mark = each("#", "# ", "# # #", "#\r", "* * *")
-  expect Book(plain.count("# One\nShe left\n{mark}\nand so on")).chapters
+  expect Book(plain.count("# One\nShe left\n{mark}\nand so on")).chapters().list()
     == [Chapter { title: "One", counts: Counts { words: 5, sentences: 2, paragraphs: 2 } }]
 }
 
 test "a title needn't be valid UTF-8" {
   expect outline(concat(["# Caf", [u8(0xe9)]])) == [("Caf\u{fffd}", 0)]
+}
+
+const long_title: Text = "A title of over 127 bytes needs a second byte for its size. ".repeat(3)
+
+table Heading | text: Str {
+  absent      | ""
+  scene_break | " # #"
+  short       | " One\r"
+  long        | long_title
+}
+
+type Bits = Int where 0 <= it <= 48
+
+test "matches the plain book, however the sections arrive" (
+  drafts: List<(Heading, [Bits; 3])>,
+  cut: u8,
+) {
+  sections = drafts.map(((heading, bits)) => {
+    [words, sentences, paragraphs] = arrays.map(bits, n => (1 << n) - 1)
+    Section { heading: copy heading.text.bytes, counts: Counts { words, sentences, paragraphs } }
+  })
+
+  first = sections.first_items(cut % 8)
+  var book = Book(first)
+  book.add(sections[first.size..])
+
+  chapters = book.chapters().map(chapter => {
+    plain_book.Chapter { title: chapter.title.utf8_lossy(), counts: chapter.counts }
+  })
+
+  expect plain_book.Book { chapters, total: book.total } == plain_book.Book(sections)
 }

@@ -60,6 +60,9 @@ pub fn Counter.add(edit self, piece: [u8]) {
   @waiting.extend(rest[whole..])
 }
 
+// Removes the sections that have ended, so that a long manuscript's needn't all be kept.
+pub fn Counter.take_finished(edit self) -> List<Section> { @finished.take() }
+
 pub fn Counter.finish(take self) -> List<Section> {
   // Newlines at the end of a text change no count, so they can pad the last batch.
   if not @waiting.is_empty() { @waiting.grow_to(batch.size, '\n') }

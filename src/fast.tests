@@ -133,6 +133,6 @@ test "the chapters add up to the whole book" (drafts: List<List<Token>>) {
   }
 
   book = Book(count(with_headings, []))
-  expect book.chapters.map(chapter => chapter.counts) == expected
+  expect book.chapters().map(chapter => chapter.counts) == expected
   expect book.total == total(without_headings)
 }

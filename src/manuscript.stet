@@ -40,13 +40,15 @@ fn read_stream(take reader: io.Reader, is_plain: Bool) -> Book {
   reader.skip(text_offset(reader.name, reader.buffered()))
   if is_plain { return Book(plain.count(reader.read_all())) }
 
-  var counter = fast.Counter()
+  var counter = fast.Counter(), book = Book()
   while reader.fill(1) > 0 {
     counter.add(reader.buffered())
     reader.skip(reader.buffered().size)
+    book.add(counter.take_finished())
   }
 
-  Book(counter.finish())
+  book.add(counter.finish())
+  book
 }
 
 // Fails as an `io.Reader` does if the file has become shorter since its size was taken.
@@ -98,24 +100,31 @@ fn count_part(file: io.File, start: Int, stop: Int, sharing: Sharing) -> fast.Co
   counter
 }
 
+data Progress { counter: fast.Counter, book: Book }
+
 fn read_on_all_cores(take file: io.File, sharing: Sharing) -> Book {
   (start, stop) = text_range(file) else return read_stream(file.into_reader(), false)
   parts = List.filled_by((stop - start).ceil_div(sharing.part), i => {
     (start + i * sharing.part, min(start + (i + 1) * sharing.part, stop))
   })
 
-  whole = cores.fold(
+  var whole = cores.fold(
     parts,
     :in_order,
-    fast.Counter(),
+    Progress { counter: fast.Counter(), book: Book() },
     ((from, to)) => (from, to, count_part(file, from, to, sharing)),
-    (edit counter, take counted) => match take counted {
-      (_, _, some(later)) => counter.join(later)
-      (from, to, none) => count_range(edit counter, file, from, to)
+    (edit so_far, take counted) => {
+      match take counted {
+        (_, _, some(later)) => so_far.counter.join(later)
+        (from, to, none) => count_range(edit so_far.counter, file, from, to)
+      }
+
+      so_far.book.add(so_far.counter.take_finished())
     },
   )
 
-  Book(whole.finish())
+  whole.book.add(whole.counter.finish())
+  whole.book
 }
 
 pub fn read_stdin(is_plain: Bool) -> Book {

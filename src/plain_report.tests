@@ -2,8 +2,8 @@
 // tested against it, so they share no code.
 import printf
 import unicode
-import ./book { Book, Chapter }
 import ./counts { Counts }
+import ./plain_book { Book, Chapter }
 
 const longest_bar = 16
 

@@ -17,21 +17,34 @@ const caution = """
 
   """
 
-// The median of the chapters' words. It leaves out the opening, and headings with no prose, such as
-// the book's title, since those would make ordinary chapters look swollen.
-fn median_words(chapters: [Chapter]) -> Int? {
-  written = chapters
-    .filter_map(chapter => {
-      if chapter.title.is_empty() or chapter.counts.words == 0 {
-        none
-      } else {
-        chapter.counts.words
-      }
-    })
-    .sorted()
+// The median leaves out the opening, and headings with no prose, such as the book's title, since
+// those would make ordinary chapters look swollen.
+inline fn each_written_length(book: Book, visit: fn(Int)) {
+  for chapter in book.chapters() {
+    if not chapter.title.is_empty() and chapter.counts.words > 0 { visit(chapter.counts.words) }
+  }
+}
 
-  if written.is_empty() { return none }
-  (written[(written.size - 1) / 2] + written[written.size / 2]) / 2
+fn median_words(book: Book) -> Int? {
+  var count = 0
+  each_written_length(book, _ => { count += 1 })
+  if count == 0 { return none }
+  (low, high) = ((count - 1) / 2, count / 2)
+
+  // Fewer than half of the chapters can be longer than twice the mean. So if there are very many,
+  // a tally of each length up to that is smaller than a list of them, and needs no sorting.
+  twice_mean = 2 * book.total.words / count
+  if count > twice_mean {
+    var tally = List.filled(twice_mean + 1, 0)
+    each_written_length(book, words => if words <= twice_mean { tally[words] += 1 })
+    for words in 1..tally.size { tally[words] += tally[words - 1] }
+    return (tally.partition_point(n => n <= low) + tally.partition_point(n => n <= high)) / 2
+  }
+
+  var lengths = List<Int>()
+  each_written_length(book, words => lengths.push(words))
+  lengths.sort()
+  (lengths[low] + lengths[high]) / 2
 }
 
 fn remark(chapter: Chapter, median: Int?) -> Str {
@@ -53,7 +66,7 @@ data Widths { words: Int, sentences: Int, paragraphs: Int, bar: Int, remark: Int
 
 fn widths_for(book: Book, median: Int?) -> Widths {
   var remark_width = 0
-  for chapter in book.chapters {
+  for chapter in book.chapters() {
     remark_width = max(remark_width, remark(chapter, median).size)
   }
 
@@ -99,32 +112,36 @@ fn add_cells(edit out: List<u8>, widths: Widths, counts: Counts, blocks: Int, no
   out[note_start..note_start + note.size].copy_from(note)
 }
 
+fn is_safe_to_print(title: [u8]) -> Bool {
+  title.skip(0, printable) == title.size
+    or (title.utf8() is some(text) and not text.chars.any(c => c.is_unsafe_to_print()))
+}
+
 // Ends a row with a title, which mustn't be able to send commands to the terminal.
-fn add_title(edit out: List<u8>, title: Str) {
-  if title.bytes.skip(0, printable) == title.size
-      or not title.chars.any(c => c.is_unsafe_to_print()) {
+fn add_title(edit out: List<u8>, title: [u8]) {
+  if is_safe_to_print(title) {
     out.extend(title)
     return out.push('\n')
   }
 
   // A title of only invisible marks is left out, along with the padding before it.
-  line = unicode.format_table([[title]], [])
+  line = unicode.format_table([[title.utf8_lossy()]], [])
   if line == "\n" { out.truncate(out.trim_end().size) }
   out.extend(line)
 }
 
 // The titles come last, so that a long one doesn't push the numbers off the screen.
 fn write_table<E>(book: Book, edit out: List<u8>, write: fn([u8]) fails E) {
-  median = median_words(book.chapters)
+  median = median_words(book)
   widths = widths_for(book, median)
   var most_words = 0
-  for chapter in book.chapters { most_words = max(most_words, chapter.counts.words) }
+  for chapter in book.chapters() { most_words = max(most_words, chapter.counts.words) }
 
   out.extend("{"Words".pad_start(widths.words)}  {"Sentences".pad_start(widths.sentences)}  ")
   out.extend("{"Paragraphs".pad_start(widths.paragraphs)}  {"Length".pad_end(widths.bar)}  ")
   out.extend("{" ".repeat(widths.remark)}  Chapter\n")
 
-  for chapter in book.chapters {
+  for chapter in book.chapters() {
     blocks = bar_length(chapter.counts.words, most_words)
     add_cells(edit out, widths, chapter.counts, blocks, remark(chapter, median))
     add_title(edit out, if chapter.title.is_empty() { "(no heading)" } else { chapter.title })

@@ -1,4 +1,5 @@
 import ./counts { Section }
+import ./plain_book
 import ./plain_report
 
 fn shelf_text(books: [Book]) -> Text {
@@ -17,10 +18,23 @@ fn section(heading: Str, words: Int, sentences: Int, paragraphs: Int) -> Section
   Section { heading: copy heading.bytes, counts: Counts { words, sentences, paragraphs } }
 }
 
+fn median_of(chapters: [Chapter]) -> Int? {
+  median_words(Book(chapters.map(c => Section { heading: copy c.title, counts: c.counts })))
+}
+
 test "the median is of titled chapters that have prose" {
-  expect median_words([chapter_of(90), chapter_of(10), chapter_of(20)]) == 20
-  expect median_words([chapter_of(1, ""), chapter_of(0), chapter_of(30), chapter_of(10)]) == 20
-  expect median_words([chapter_of(5, ""), chapter_of(0)]) is none
+  expect median_of([chapter_of(90), chapter_of(10), chapter_of(20)]) == 20
+  expect median_of([chapter_of(1, ""), chapter_of(0), chapter_of(30), chapter_of(10)]) == 20
+  expect median_of([chapter_of(5, ""), chapter_of(0)]) is none
+}
+
+type Short = Int where 1 <= it <= 6
+
+test "the median of many short chapters is still the middle one" (short: List<Short>, long: u8) {
+  lengths = short.map(words => Int(words)).repeat(3) + [Int(long) + 1]
+  sorted = lengths.sorted()
+  expect median_of(lengths.map(words => chapter_of(words)))
+    == (sorted[(sorted.size - 1) / 2] + sorted[sorted.size / 2]) / 2
 }
 
 test "a chapter is swollen from one and a half times the median, and thin up to half of it" {
@@ -70,30 +84,30 @@ table TitlePart | bytes: [u8] {
 type Digits = Int where 0 <= it <= 14
 data Draft { title: List<TitlePart>, counts: [(u64, Digits); 3] }
 
-fn book_of(drafts: [Draft]) -> Book {
-  Book(drafts.map(draft => {
+fn sections_of(drafts: [Draft]) -> List<Section> {
+  drafts.map(draft => {
     numbers = draft.counts.map(((n, digits)) => Int(n % u64(10).pow(digits)))
     Section {
       heading: draft.title.first_items(3).flat_map(part => copy part.bytes),
       counts: Counts { words: numbers[0], sentences: numbers[1], paragraphs: numbers[2] },
     }
-  }))
+  })
 }
 
-fn expect_plain_report(books: [Book]) {
-  named = List.filled_by(books.size, i => ("book\t{i}", books[i]))
-  expect shelf_text(books) == plain_report.shelf(named)
+fn expect_plain_report(manuscripts: [List<Section>]) {
+  named = List.filled_by(manuscripts.size, i => ("book\t{i}", plain_book.Book(manuscripts[i])))
+  expect shelf_text(manuscripts.map(sections => Book(sections))) == plain_report.shelf(named)
 }
 
 test "matches the plain report" (first: List<Draft>, others: List<List<Draft>>) {
-  expect_plain_report([book_of(first)])
-  expect_plain_report(([first] + others.first_items(2)).map(book_of))
+  expect_plain_report([sections_of(first)])
+  expect_plain_report(([first] + others.first_items(2)).map(sections_of))
 }
 
 test "matches the plain report on a title that's all invisible" {
-  expect_plain_report([Book([section(each("\u{200e}", "a \u{200e}"), each(0, 1), 1, 1)])])
+  expect_plain_report([[section(each("\u{200e}", "a \u{200e}"), each(0, 1), 1, 1)]])
 }
 
 test "matches the plain report when it's written in several pieces" {
-  expect_plain_report([Book(List.filled_by(700, i => section("Chapter {i}", i * i % 1009, i, 1)))])
+  expect_plain_report([List.filled_by(700, i => section("Chapter {i}", i * i % 1009, i, 1))])
 }

@@ -1,0 +1,30 @@
+// The plain book, which keeps a list of chapters. The packed one is tested against it.
+import ./counts { Counts, Section }
+
+// The title is empty only for the opening, which is the prose before the first chapter's heading.
+pub data Chapter { title: Text, counts: Counts }
+
+pub data Book { chapters: List<Chapter>, total: Counts }
+
+// Returns none for a heading such as "# # #", which writers use to mark a scene break.
+fn title_of(heading: [u8]) -> Text? {
+  if heading.all(byte => byte == '#' or byte.is_space()) { return none }
+  heading.trim().utf8_lossy()
+}
+
+pub fn Book.new(sections: [Section]) -> Book {
+  var chapters = List<Chapter>(), total = Counts {}
+  for section in sections {
+    if title_of(section.heading) is some(title) {
+      chapters.push(Chapter { title, counts: section.counts })
+    } else if not chapters.is_empty() {
+      chapters[chapters.size - 1].counts.add(section.counts)
+    } else if section.counts != Counts {} {
+      chapters.push(Chapter { title: "", counts: section.counts })
+    }
+
+    total.add(section.counts)
+  }
+
+  Book { chapters, total }
+}
