@@ -11,6 +11,11 @@ const gap = 2
 const printable = ascii_set_where(c => c is ' '..='~')
 const piece_size = 32 << 10
 
+// From ",000" to ",999".
+const digit_groups: List<[u8; 4]> = List.filled_by(1000, n => {
+  [',', '0' + u8(n / 100), '0' + u8(n / 10 % 10), '0' + u8(n % 10)]
+})
+
 const caution = """
   Sentence counts are estimates. A sentence ends at . ! ? or … unless a small
   letter comes next, so abbreviations such as "Mr. Darcy" can fool the count.
@@ -19,15 +24,43 @@ const caution = """
 
 // The median leaves out the opening, and headings with no prose, such as the book's title, since
 // those would make ordinary chapters look swollen.
+inline fn is_written(chapter: Chapter) -> Bool {
+  not chapter.title.is_empty() and chapter.counts.words > 0
+}
+
+// What one pass finds out about a book's chapters. The shortest and longest are written ones.
+data Survey {
+  written: Int = 0,
+  shortest: Int = Int.max_value(),
+  longest: Int = 0,
+  most_words: Int = 0,
+  has_empty: Bool = false,
+}
+
+fn survey_of(book: Book) -> Survey {
+  var survey = Survey {}
+  for chapter in book.chapters() {
+    words = chapter.counts.words
+    survey.most_words = max(survey.most_words, words)
+    survey.has_empty |= words == 0
+    if is_written(chapter) {
+      survey.written += 1
+      survey.shortest = min(survey.shortest, words)
+      survey.longest = max(survey.longest, words)
+    }
+  }
+
+  survey
+}
+
 inline fn each_written_length(book: Book, visit: fn(Int)) {
   for chapter in book.chapters() {
-    if not chapter.title.is_empty() and chapter.counts.words > 0 { visit(chapter.counts.words) }
+    if is_written(chapter) { visit(chapter.counts.words) }
   }
 }
 
-fn median_words(book: Book) -> Int? {
-  var count = 0
-  each_written_length(book, _ => { count += 1 })
+// `count` is the number of written chapters.
+fn median_words(book: Book, count: Int) -> Int? {
   if count == 0 { return none }
   (low, high) = ((count - 1) / 2, count / 2)
 
@@ -47,12 +80,17 @@ fn median_words(book: Book) -> Int? {
   (lengths[low] + lengths[high]) / 2
 }
 
-fn remark(chapter: Chapter, median: Int?) -> Str {
-  words = chapter.counts.words
-  if words == 0 { return "empty" }
-  if chapter.title.is_empty() { return "" }
-  usual = median else return ""
-  if 2 * words >= 3 * usual { "swollen" } else if 2 * words <= usual { "thin" } else { "" }
+inline fn length_remark(words: Int, median: Int) -> Str {
+  if 2 * words >= 3 * median { "swollen" } else if 2 * words <= median { "thin" } else { "" }
+}
+
+inline fn remark(chapter: Chapter, median: Int?) -> Str {
+  if chapter.counts.words == 0 { return "empty" }
+  if is_written(chapter) and median is some(usual) {
+    length_remark(chapter.counts.words, usual)
+  } else {
+    ""
+  }
 }
 
 // Rounds up, so that any prose at all has a bar.
@@ -64,17 +102,19 @@ fn bar_length(words: Int, most_words: Int) -> Int {
 // row is written, and no row has to be kept.
 data Widths { words: Int, sentences: Int, paragraphs: Int, bar: Int, remark: Int }
 
-fn widths_for(book: Book, median: Int?) -> Widths {
-  var remark_width = 0
-  for chapter in book.chapters() {
-    remark_width = max(remark_width, remark(chapter, median).size)
+fn widths_for(total: Counts, survey: Survey, median: Int?) -> Widths {
+  var remark_width = if survey.has_empty { "empty".size } else { 0 }
+  if median is some(usual) {
+    for words in [survey.shortest, survey.longest] {
+      remark_width = max(remark_width, length_remark(words, usual).size)
+    }
   }
 
   Widths {
-    words: max("Words".size, book.total.words.with_commas().size),
-    sentences: max("Sentences".size, book.total.sentences.with_commas().size),
-    paragraphs: max("Paragraphs".size, book.total.paragraphs.with_commas().size),
-    bar: if book.total.words == 0 { "Length".size } else { longest_bar },
+    words: max("Words".size, total.words.with_commas().size),
+    sentences: max("Sentences".size, total.sentences.with_commas().size),
+    paragraphs: max("Paragraphs".size, total.paragraphs.with_commas().size),
+    bar: if total.words == 0 { "Length".size } else { longest_bar },
     remark: remark_width,
   }
 }
@@ -83,17 +123,15 @@ fn widths_for(book: Book, median: Int?) -> Widths {
 inline fn write_number(edit out: [u8], end: Int, number: Int) {
   var rest = u64(number), at = end
   while rest >= 1000 {
-    group = rest % 1000
-    out[at - 4..at].copy_from([',', digit(group / 100), digit(group / 10), digit(group)])
+    out[at - 4..at].copy_from(digit_groups[Int(rest % 1000)])
     (rest, at) = (rest / 1000, at - 4)
   }
 
-  out[at - 1] = digit(rest)
-  if rest >= 10 { out[at - 2] = digit(rest / 10) }
-  if rest >= 100 { out[at - 3] = digit(rest / 100) }
+  digits = digit_groups[Int(rest)]
+  out[at - 1] = digits[3]
+  if rest >= 10 { out[at - 2] = digits[2] }
+  if rest >= 100 { out[at - 3] = digits[1] }
 }
-
-inline fn digit(number: u64) -> u8 { '0' + u8(number % 10) }
 
 // Adds all of a row but its title.
 fn add_cells(edit out: List<u8>, widths: Widths, counts: Counts, blocks: Int, note: Str) {
@@ -132,17 +170,16 @@ fn add_title(edit out: List<u8>, title: [u8]) {
 
 // The titles come last, so that a long one doesn't push the numbers off the screen.
 fn write_table<E>(book: Book, edit out: List<u8>, write: fn([u8]) fails E) {
-  median = median_words(book)
-  widths = widths_for(book, median)
-  var most_words = 0
-  for chapter in book.chapters() { most_words = max(most_words, chapter.counts.words) }
+  survey = survey_of(book)
+  median = median_words(book, survey.written)
+  widths = widths_for(book.total, survey, median)
 
   out.extend("{"Words".pad_start(widths.words)}  {"Sentences".pad_start(widths.sentences)}  ")
   out.extend("{"Paragraphs".pad_start(widths.paragraphs)}  {"Length".pad_end(widths.bar)}  ")
   out.extend("{" ".repeat(widths.remark)}  Chapter\n")
 
   for chapter in book.chapters() {
-    blocks = bar_length(chapter.counts.words, most_words)
+    blocks = bar_length(chapter.counts.words, survey.most_words)
     add_cells(edit out, widths, chapter.counts, blocks, remark(chapter, median))
     add_title(edit out, if chapter.title.is_empty() { "(no heading)" } else { chapter.title })
     write_if_full(edit out, write)

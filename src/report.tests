@@ -19,7 +19,8 @@ fn section(heading: Str, words: Int, sentences: Int, paragraphs: Int) -> Section
 }
 
 fn median_of(chapters: [Chapter]) -> Int? {
-  median_words(Book(chapters.map(c => Section { heading: copy c.title, counts: c.counts })))
+  book = Book(chapters.map(c => Section { heading: copy c.title, counts: c.counts }))
+  median_words(book, survey_of(book).written)
 }
 
 test "the median is of titled chapters that have prose" {
@@ -106,6 +107,11 @@ test "matches the plain report" (first: List<Draft>, others: List<List<Draft>>) 
 
 test "matches the plain report on a title that's all invisible" {
   expect_plain_report([[section(each("\u{200e}", "a \u{200e}"), each(0, 1), 1, 1)]])
+}
+
+test "matches the plain report on a number that fills its column" {
+  number = each(1000, 99_999, 1_000_000, 1_000_000_000)
+  expect_plain_report([[section("A", number, number, number)]])
 }
 
 test "matches the plain report when it's written in several pieces" {
