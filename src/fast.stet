@@ -9,7 +9,7 @@ import ./starts
 
 // Counts a manuscript that arrives in pieces of any size.
 pub type Counter {
-  classifier: Classifier = Classifier(),
+  classifier: Box<Classifier> = Box.of(Classifier()),  // Its 8 KB would make each move slow.
   finder: headings.Finder = headings.Finder(),
   waiting: List<u8> = [],  // The start of a batch that isn't whole yet.
   finished: List<Section> = [],
