@@ -63,7 +63,7 @@ pub inline fn each_position(mask: Mask, visit: fn(Int)) {
 // AVX2 has no instruction for this, and `count_ones` would keep its caller's whole loop out of
 // vectors there. So it adds up neighboring bits, then pairs of bits, and so on.
 pub inline fn count_bits(bits: u64) -> u64 {
-  tested claim result == u64(bits.count_ones())
+  claim result == u64(bits.count_ones()) by bits
   claim never panics
   claim terminates
 

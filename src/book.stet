@@ -24,9 +24,9 @@ pub fn Book.new(sections: [Section] = []) -> Book {
     == result.chapters().list().sum(chapter => chapter.counts.paragraphs)
 
   // Nothing that was counted is lost, or counted twice.
-  tested claim result.total.words == sections.sum(section => section.counts.words)
-  tested claim result.total.sentences == sections.sum(section => section.counts.sentences)
-  tested claim result.total.paragraphs == sections.sum(section => section.counts.paragraphs)
+  claim result.total.words == sections.sum(section => section.counts.words)
+  claim result.total.sentences == sections.sum(section => section.counts.sentences)
+  claim result.total.paragraphs == sections.sum(section => section.counts.paragraphs)
 
   var book = Book {}
   book.add(sections)
@@ -39,6 +39,11 @@ fn is_untitled(heading: [u8]) -> Bool { heading.all(byte => byte == '#' or byte.
 
 // Adds the sections that come next in the manuscript.
 pub fn Book.add(edit self, sections: [Section]) {
+  claim @total.words == old @total.words + sections.sum(section => section.counts.words)
+  claim @total.sentences == old @total.sentences + sections.sum(section => section.counts.sentences)
+  claim @total.paragraphs
+    == old @total.paragraphs + sections.sum(section => section.counts.paragraphs)
+
   for section in sections {
     @total.add(section.counts)
     if not is_untitled(section.heading) {

@@ -1,4 +1,3 @@
-import arrays
 import ./plain
 import ./plain_book
 
@@ -43,11 +42,11 @@ table Heading | text: Str {
 type Bits = Int where 0 <= it <= 48
 
 test "matches the plain book, however the sections arrive" (
-  drafts: List<(Heading, [Bits; 3])>,
+  drafts: List<(Heading, Bits, Bits, Bits)>,
   cut: u8,
 ) {
-  sections = drafts.map(((heading, bits)) => {
-    [words, sentences, paragraphs] = arrays.map(bits, n => (1 << n) - 1)
+  sections = drafts.map(((heading, a, b, c)) => {
+    (words, sentences, paragraphs) = ((1 << a) - 1, (1 << b) - 1, (1 << c) - 1)
     Section { heading: copy heading.text.bytes, counts: Counts { words, sentences, paragraphs } }
   })
 

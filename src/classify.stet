@@ -177,19 +177,19 @@ inline fn Classifier.combine(edit self, item: Item) {
 fn bit_traits(byte: u8) -> Traits<u64> { traits_of(byte).map(has => u64(has)) }
 
 pub fn is_letter(byte: u8) -> Bool {
-  tested claim result == plain.is_letter(byte)
+  claim result == plain.is_letter(byte)
 
   letters(bit_traits(byte)) == 1
 }
 
 pub fn ends_gap(two_back: u8, one_back: u8, byte: u8) -> Bool {
-  tested claim result == plain.ends_gap(two_back, one_back, byte)
+  claim result == plain.ends_gap(two_back, one_back, byte)
 
   gaps(bit_traits(two_back), bit_traits(one_back), bit_traits(byte)) == 1
 }
 
 pub fn ends_stop(two_back: u8, one_back: u8, byte: u8) -> Bool {
-  tested claim result == plain.ends_stop(two_back, one_back, byte)
+  claim result == plain.ends_stop(two_back, one_back, byte)
 
   stops(bit_traits(two_back), bit_traits(one_back), bit_traits(byte)) == 1
 }

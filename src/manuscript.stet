@@ -11,10 +11,10 @@ import ./plain
 // This stays in a core's own cache between being read and being counted.
 const buffer_size = 32 * batch.size
 
-// A file of over `max_on_one_core` bytes is cut into parts, which the cores share. Each part's
-// counter begins by reading the `lead_in` bytes before it. Tests pass smaller sizes.
 type WholeBatches = Int where 0 < it <= 1 << 30 and it % batch.size == 0
 
+// A file of over `max_on_one_core` bytes is cut into parts, which the cores share. Each part's
+// counter begins by reading the `lead_in` bytes before it. Tests pass smaller sizes.
 data Sharing {
   max_on_one_core: Int = 8 << 20,
   part: WholeBatches = 2 << 20,
