@@ -33,31 +33,44 @@ with 2. It exits with 3 if the report can't be written.
   half. The median leaves out `(no heading)`, and chapters that are **empty**.
 
 ## How it works
-Each block of 32 bytes is classified through two 16-byte tables, one for each half of a byte
-(src/classify.stet). That gives a mask for each class, and adding two masks finds where one class
-gives way to another (src/latch.stet). The lookups, the additions and the counting are all vector
-instructions, except that a kilobyte that may hold part of a heading is added up a block at a time.
+Each block of 64 bytes is classified through two 16-byte tables, one for each half of a byte, and a
+few comparisons (src/classify.stet). That gives a mask for each class, and adding two masks finds
+where one class gives way to another (src/latch.stet, src/starts.stet). The lookups, the additions
+and the counting are all vector instructions, with AVX-512 or AVX2. Scalar code follows each line
+that begins with `#`, and carries the flags past a block that has no letter.
 `--plain` gives the same report from a version that reads one byte at a time (src/plain.stet).
 
-`python3 test/make_shelf.py tmp/shelf` makes up 227 novels, of 200 MB in all. On a four-core Xeon,
-`out/chapters tmp/shelf/*` takes about 0.05 s. As one file, on one core, they take 0.1 s and under
-20 MB of memory, against 1.4 s with `--plain`.
+The cores take a file each, and share a file of over 8 MB in parts (src/manuscript.stet). A pipe is
+counted on one core, and so is a part that comes after lines of several kilobytes. Memory grows only
+with the files and chapters. A chapter takes its title and about six bytes (src/book.stet).
+
+`python3 test/make_shelf.py tmp/shelf` makes up 227 novels, of 200 MB in all. These are its times on
+a shared four-core Xeon with AVX-512, with the files in the system's cache. About 40% of each is the
+system's reading. With only AVX2 they're 1.6 to 1.8 times as long, and `--plain` takes 2 s on the
+200 MB file.
+
+| The shelf        | As a file for each novel | As one file    |
+|-|-|-|
+| Once (200 MB)    | 0.025 s, 4 MB            | 0.022 s, 4 MB  |
+| 20 times (4 GB)  | 0.42 s, 14 MB            | 0.38 s, 9 MB   |
 
 ## What's proved, and what's tested
 Proved for every input:
-- A book's total is the sum of its chapters, and gathering what the counter found into chapters
-  loses nothing and counts nothing twice.
-- The fast version's tests for a letter, a gap between words and a sentence's stop agree with the
-  plain version's.
-- A letter from U+00C0 to U+1FFF, which covers accented Latin, Greek and Cyrillic and the combining
-  accents, is classified as a letter, and none of its bytes as a gap or a stop.
-- Within one block, the addition carries a flag such as "in a word" just as a loop would.
+- A book's total is the sum of what the counter passed to it, with nothing lost or counted twice.
+- The fast version's formulas for a letter, a gap between words and a sentence's stop agree with the
+  plain version's, for any byte and the two before it.
+- By those formulas, a letter from U+00C0 to U+1FFF, which covers accented Latin, Greek and Cyrillic
+  and the combining accents, is a letter, and none of its bytes is a gap or a stop.
+- Within one block, the addition carries a flag such as "after a gap" just as a loop would.
+- A mask's bits are counted correctly, with or without AVX-512.
 
 Only tested:
+- That the chapters add up to the book's total. The packed chapters are compared with a plain list.
 - That the fast counts as a whole match the plain ones, and so that an accented letter stays inside
-  its word. The tests use generated text that arrives in pieces of any size, and put the edge of a
-  block and of a batch at each byte of a sample.
+  its word. The tests use generated text that arrives in pieces of any size or is counted in two
+  parts, and put the edge of a block, of a batch and of a part at each byte of a sample.
 - That the plain version follows the rules above, and that no chapter's counts depend on another's.
-- Reading files, the report's layout and its grand total.
-- The built program on the 200 MB shelf, where each chapter has to match both `--plain` and the
-  counts that its generator knows.
+- Reading files and sharing them among cores.
+- The report's layout, median and grand total, which are compared with a plain version's.
+- The built program on the 200 MB shelf, as many files, one file and a pipe, where each chapter has
+  to match both `--plain` and the counts that its generator knows.
