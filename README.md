@@ -41,8 +41,9 @@ that begins with `#`, and carries the flags past a block that has no letter.
 `--plain` gives the same report from a version that reads one byte at a time (src/plain.stet).
 
 The cores take a file each, and share a file of over 8 MB in parts (src/manuscript.stet). A pipe is
-counted on one core, and so is a part that comes after lines of several kilobytes. Memory grows only
-with the files and chapters. A chapter takes its title and about six bytes (src/book.stet).
+counted on one core, and so is a part that comes after lines of several kilobytes. Without `--plain`,
+memory grows only with the number of files and chapters. A chapter takes its title and about six
+bytes (src/book.stet).
 
 `python3 test/make_shelf.py tmp/shelf` makes up 227 novels, of 200 MB in all. These are its times on
 a shared four-core Xeon with AVX-512, with the files in the system's cache. About 40% of each is the
