@@ -59,4 +59,5 @@ test "matches the plain book, however the sections arrive" (
   })
 
   expect plain_book.Book { chapters, total: book.total } == plain_book.Book(sections)
+  expect book.adds_up()
 }

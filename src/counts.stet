@@ -14,3 +14,35 @@ pub data Section {
   heading: List<u8> = [],  // The rest of the line, after the #s and the space that follows them.
   counts: Counts = Counts {},
 }
+
+// A section or a chapter as claims see it, with no limit on its numbers.
+pub spec data Tally {
+  heading: List<u8> = [],
+  words: Int = 0,
+  sentences: Int = 0,
+  paragraphs: Int = 0,
+}
+
+pub spec fn tally_of(heading: [u8], counts: Counts) -> Tally {
+  Tally { heading, words: counts.words, sentences: counts.sentences, paragraphs: counts.paragraphs }
+}
+
+pub spec fn Section.tally(self) -> Tally { tally_of(@heading, @counts) }
+
+pub spec fn tallies(sections: [Section]) -> List<Tally> { sections.map(section => section.tally()) }
+
+// Adds the other's counts, and keeps this heading.
+pub spec fn Tally.plus(self, other: Tally) -> Tally {
+  Tally {
+    heading: @heading,
+    words: @words + other.words,
+    sentences: @sentences + other.sentences,
+    paragraphs: @paragraphs + other.paragraphs,
+  }
+}
+
+pub spec fn Counts.is_sum_of(self, parts: [Tally]) -> Bool {
+  @words == parts.sum(part => part.words)
+    and @sentences == parts.sum(part => part.sentences)
+    and @paragraphs == parts.sum(part => part.paragraphs)
+}

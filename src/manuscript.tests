@@ -13,11 +13,17 @@ fn open_draft(contents: [u8]) -> io.File {
   io.open("draft")
 }
 
+fn expect_counts_of(text: [u8], book: Book?) {
+  expected = Book(plain.count(text))
+  expect book is some(found)
+    and found.chapters().list() == expected.chapters().list()
+    and found.total == expected.total
+}
+
 test "a file that's longer than the buffer is counted from after its byte-order mark" {
   contents = concat([each("", "\u{feff}"), long_text()])
-  expected = Book(plain.count(long_text()))
-  expect read_on_one_core(open_draft(contents), Sharing {}) == expected
-  expect read_on_all_cores(open_draft(contents), small_parts) == expected
+  expect_counts_of(long_text(), read_on_one_core(open_draft(contents), Sharing {}))
+  expect_counts_of(long_text(), read_on_all_cores(open_draft(contents), small_parts))
 }
 
 test "a long file is left for all the cores" {
@@ -28,7 +34,7 @@ test "the parts of a file add up, even where a line is longer than a part" {
   line = "It rained. We left ".repeat(3 * batch.size / 19)
   text = "{chapter}{line}\n# {line}\n{chapter.repeat(200)}".repeat(4)
   expect text.size > buffer_size
-  expect read_on_all_cores(open_draft(text), small_parts) == Book(plain.count(text))
+  expect_counts_of(text, read_on_all_cores(open_draft(text), small_parts))
 }
 
 test "a part that can't be read isn't left out" {
