@@ -1,6 +1,7 @@
 // The plain counter, which reads one byte at a time. It's the definition of the counts, so keep it
 // obvious, and share no code between it and the counter that is checked against it.
-import ./counts { Section }
+import ./counts { Section, tallies }
+import ./model { Reading }
 
 // Digits count as letters. A character outside ASCII is judged by its first byte, and is a letter
 // unless that is C2 or E2, which begin the curly quotes, dashes and other punctuation.
@@ -26,12 +27,26 @@ pub fn ends_stop(two_back: u8, one_back: u8, byte: u8) -> Bool {
 }
 
 pub fn count(text: [u8]) -> List<Section> {
+  claim tallies(result) == model.sections_of(text)
+
   var sections = List<Section>(), section = Section {}
   var two_back: u8 = '\n', one_back: u8 = '\n'
   var in_hashes = false, in_heading = false
   var in_word = false, stopped = false, line_has_word = false, in_paragraph = false
 
-  for byte in text {
+  for at, byte in text {
+    spec reading = Reading {}.after(text[..at])
+    spec state = reading.state
+
+    invariant tallies(sections) == reading.finished and section.tally() == reading.current
+    invariant state.at_line_start == (one_back == '\n'), state.after_hyphen == (one_back == '-')
+    invariant state.after_c2 == (one_back == 0xc2), state.after_e2 == (one_back == 0xe2)
+    invariant state.after_e2_80 == (two_back == 0xe2 and one_back == 0x80)
+    invariant state.in_hashes == in_hashes, state.in_heading == in_heading, state.in_word == in_word
+    invariant state.line_has_word == line_has_word, state.in_paragraph == in_paragraph
+    invariant in_heading or state.in_sentence == (in_paragraph and not stopped)
+
+    prove Reading {}.after(text[..at + 1]) == reading.next(byte)
     if byte == '\n' {
       if not line_has_word { in_paragraph = false }
       line_has_word = false

@@ -1,0 +1,116 @@
+// What the counts of a text are, in a form that proofs can take apart. The plain and the fast
+// counter are each proved to give `sections_of(text)`. None of this is compiled.
+import ./counts { Tally }
+
+// All that matters of the bytes so far.
+pub spec data State {
+  at_line_start: Bool = true,
+  after_hyphen: Bool = false,
+  after_c2: Bool = false,
+  after_e2: Bool = false,
+  after_e2_80: Bool = false,
+  in_hashes: Bool = false,
+  in_heading: Bool = false,
+  in_word: Bool = false,
+  line_has_word: Bool = false,
+  in_sentence: Bool = false,
+  in_paragraph: Bool = false,
+}
+  where Int(at_line_start) + Int(in_hashes) + Int(in_heading) + Int(line_has_word) <= 1,
+    line_has_word or not in_word,
+    in_paragraph or not (line_has_word or in_sentence),
+    not ((at_line_start or in_hashes) and (after_hyphen or after_c2 or after_e2 or after_e2_80))
+
+pub spec fn is_letter(byte: u8) -> Bool {
+  byte is 'a'..='z' | 'A'..='Z' | '0'..='9' or (byte >= 0xc0 and byte != 0xc2 and byte != 0xe2)
+}
+
+pub spec fn is_space(byte: u8) -> Bool { byte is ' ' | 0x09..=0x0d }
+
+pub spec fn State.ends_gap(self, byte: u8) -> Bool {
+  is_space(byte)
+    or (@after_hyphen and byte == '-')
+    or (@after_c2 and byte == 0xa0)
+    or (@after_e2_80 and byte is 0x80..=0x8a | 0x93 | 0x94)
+}
+
+pub spec fn State.ends_stop(self, byte: u8) -> Bool {
+  byte is '.' | '!' | '?' or (@after_e2_80 and byte == 0xa6)
+}
+
+pub spec fn State.ends_wordless_line(self, byte: u8) -> Bool { byte == '\n' and not @line_has_word }
+
+pub spec fn State.begins_heading(self, byte: u8) -> Bool {
+  @in_hashes and is_space(byte) and byte != '\n'
+}
+
+pub spec fn State.is_in_title(self, byte: u8) -> Bool { @in_heading and byte != '\n' }
+pub spec fn State.is_prose_letter(self, byte: u8) -> Bool { is_letter(byte) and not @in_heading }
+pub spec fn State.starts_word(self, byte: u8) -> Bool { @is_prose_letter(byte) and not @in_word }
+
+pub spec fn State.starts_paragraph(self, byte: u8) -> Bool {
+  @is_prose_letter(byte) and not @in_paragraph
+}
+
+pub spec fn State.starts_sentence(self, byte: u8) -> Bool {
+  @starts_paragraph(byte) or (@starts_word(byte) and not @in_sentence and byte is not 'a'..='z')
+}
+
+pub spec fn State.next(self, byte: u8) -> State {
+  letter = @is_prose_letter(byte)
+  State {
+    at_line_start: byte == '\n',
+    after_hyphen: byte == '-',
+    after_c2: byte == 0xc2,
+    after_e2: byte == 0xe2,
+    after_e2_80: @after_e2 and byte == 0x80,
+    in_hashes: byte == '#' and (@in_hashes or @at_line_start),
+    in_heading: @begins_heading(byte) or @is_in_title(byte),
+    in_word: letter or (@in_word and not @ends_gap(byte)),
+    line_has_word: letter or (@line_has_word and byte != '\n'),
+    in_sentence: letter
+      or (@in_sentence and not @ends_stop(byte) and not @ends_wordless_line(byte)),
+    in_paragraph: letter or (@in_paragraph and not @ends_wordless_line(byte)),
+  }
+}
+
+pub spec fn State.after(self, text: [u8]) -> State {
+  last = text.last() else return self
+  @after(text[..text.size - 1]).next(last)
+}
+
+// A count that's under way.
+pub spec data Reading {
+  state: State = State {},
+  finished: List<Tally> = [],
+  current: Tally = Tally {},
+}
+
+pub spec fn Reading.next(self, byte: u8) -> Reading {
+  opaque
+
+  claim result.state == @state.next(byte)
+
+  state = @state.next(byte)
+  if @state.begins_heading(byte) { return Reading { state, finished: @finished + [@current] } }
+
+  current = Tally {
+    heading: if @state.is_in_title(byte) { @current.heading + [byte] } else { @current.heading },
+    words: @current.words + Int(@state.starts_word(byte)),
+    sentences: @current.sentences + Int(@state.starts_sentence(byte)),
+    paragraphs: @current.paragraphs + Int(@state.starts_paragraph(byte)),
+  }
+
+  Reading { state, finished: @finished, current }
+}
+
+pub spec fn Reading.after(self, text: [u8]) -> Reading {
+  claim result.state == @state.after(text)
+
+  last = text.last() else return self
+  @after(text[..text.size - 1]).next(last)
+}
+
+pub spec fn Reading.sections(self) -> List<Tally> { @finished + [@current] }
+
+pub spec fn sections_of(text: [u8]) -> List<Tally> { Reading {}.after(text).sections() }
