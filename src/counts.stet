@@ -41,6 +41,10 @@ pub spec fn Tally.plus(self, other: Tally) -> Tally {
   }
 }
 
+pub spec fn Tally.extended(self, rest: Tally) -> Tally {
+  Tally { ..@plus(rest), heading: @heading + rest.heading }
+}
+
 pub spec fn Counts.is_sum_of(self, parts: [Tally]) -> Bool {
   @words == parts.sum(part => part.words)
     and @sentences == parts.sum(part => part.sentences)

@@ -1,5 +1,7 @@
 // What the counts of a text are, in a form that proofs can take apart. The plain and the fast
 // counter are each proved to give `sections_of(text)`. None of this is compiled.
+part proofs/model
+
 import ./counts { Tally }
 
 // All that matters of the bytes so far.
@@ -114,3 +116,13 @@ pub spec fn Reading.after(self, text: [u8]) -> Reading {
 pub spec fn Reading.sections(self) -> List<Tally> { @finished + [@current] }
 
 pub spec fn sections_of(text: [u8]) -> List<Tally> { Reading {}.after(text).sections() }
+
+// `later` goes on from where this one ends, so its first section is the rest of the current one.
+pub spec fn Reading.joined(self, later: Reading) -> Reading {
+  if later.finished.is_empty() {
+    Reading { ..later, finished: @finished, current: @current.extended(later.current) }
+  } else {
+    straddling = @current.extended(later.finished[0])
+    Reading { ..later, finished: @finished + [straddling] + later.finished[1..] }
+  }
+}
