@@ -2,8 +2,9 @@
 // counters are proved to give.
 part proofs/rules
 
+import ./book { chapters_of, has_title }
 import ./counts { Tally }
-import ./model { Reading, reads_in_pieces, reads_one_byte, sections_of }
+import ./model { Reading, State, reads_in_pieces, reads_one_byte, sections_of }
 
 // Accented Latin, Greek and Cyrillic, the combining accents and the other scripts.
 pub spec fn is_accented(letter: Char) -> Bool {
@@ -38,4 +39,58 @@ pub proof fn an_accent_never_splits_a_word(front: [u8], last: u8, letter: Char, 
   reads_like_x(before, letter)
   unfold before.next('X')
   differ_only_in_a_heading(front + [last], "{letter}".bytes, [], back)
+}
+
+pub spec fn is_whole_lines(text: [u8]) -> Bool { text.is_empty() or text[text.size - 1] == '\n' }
+
+// One or more #s, a space and then anything but a line's end.
+pub spec fn is_heading(line: [u8]) -> Bool {
+  hashes = line.skip(0, "#")
+  0 < hashes < line.size and model.is_space(line[hashes]) and every byte in line { byte != '\n' }
+}
+
+pub spec fn begins_a_chapter(text: [u8]) -> Bool {
+  line = text[..text.find_or_end('\n')]
+  is_heading(line) and has_title(line[line.skip(0, "#") + 1..])
+}
+
+pub spec fn chapters_in(text: [u8]) -> List<Tally> { chapters_of(sections_of(text)) }
+
+// Whatever a chapter is revised to, those before and after it have the titles and counts that they
+// would have alone. The prose before the first heading can be revised too.
+pub proof fn revising_a_chapter_changes_no_other(front: [u8], chapter: [u8], back: [u8]) {
+  require front.is_empty() or (is_whole_lines(front) and begins_a_chapter(chapter))
+  require back.is_empty() or (is_whole_lines(chapter) and begins_a_chapter(back))
+  claim chapters_in(front + chapter + back)
+    == chapters_in(front) + chapters_in(chapter) + chapters_in(back)
+
+  prove chapters_in([]) == []
+
+  if not front.is_empty() { cuts_at_a_chapter(front, chapter) }
+  if not back.is_empty() { cuts_at_a_chapter(front + chapter, back) }
+}
+
+pub spec fn total_of(sections: [Tally]) -> Tally {
+  Tally {
+    words: sections.sum(section => section.words),
+    sentences: sections.sum(section => section.sentences),
+    paragraphs: sections.sum(section => section.paragraphs),
+  }
+}
+
+// A book has the same total with a blank line in place of any heading.
+pub proof fn no_word_is_lost_at_a_heading(front: [u8], line: [u8], back: [u8]) {
+  require is_whole_lines(front), is_heading(line)
+  claim total_of(sections_of(front + line + ['\n'] + back))
+    == total_of(sections_of(front + ['\n'] + back))
+
+  before = Reading {}.after(front)
+  ends_a_line(front)
+  cuts_at_a_heading(front, line, ['\n'] + back)
+  reads_past_a_wordless_line(Reading {}, back)
+  reads_past_a_wordless_line(before, back)
+  reads_in_pieces(Reading {}, front, ['\n'] + back)
+  joining_adds_totals(before, Reading {}.after(back))
+  joining_adds_totals(Reading {}, Reading {}.after(back))
+  joining_adds_totals(titled(line), Reading {}.after(['\n'] + back))
 }

@@ -46,3 +46,94 @@ proof fn differ_only_in_a_heading(front: [u8], one: [u8], other: [u8], back: [u8
   model.a_part_counts_alone(Reading {}.after(front + one), back)
   model.a_part_counts_alone(Reading {}.after(front + other), back)
 }
+
+proof fn ends_a_line(text: [u8]) {
+  require is_whole_lines(text)
+  claim Reading {}.after(text).state.at_line_start
+}
+
+// Just a heading's title, with no prose yet.
+spec fn titled(line: [u8]) -> Reading {
+  Reading { current: Tally { heading: line[min(line.skip(0, "#") + 1, line.size)..] } }
+}
+
+proof fn reads_a_heading(before: Reading, line: [u8], size: Int) {
+  spec hashes = line.skip(0, "#")
+  spec now = before.after(line[..size])
+
+  require before.state.at_line_start, is_heading(line), 0 <= size <= line.size
+  decreases size
+
+  claim if size <= hashes {
+    now.finished == before.finished
+      and now.current == before.current
+      and if size == 0 { now.state.at_line_start } else { now.state.in_hashes }
+  } else {
+    now.finished == before.sections()
+      and now.current == Tally { heading: line[hashes + 1..size] }
+      and now.state.in_heading
+  }
+
+  if size > 0 {
+    reads_a_heading(before, line, size - 1)
+    prove now == before.after(line[..size - 1]).next(line[size - 1])
+    unfold before.after(line[..size - 1]).next(line[size - 1])
+  }
+}
+
+// After a line with no words, the text is read as if it began there.
+proof fn reads_past_a_wordless_line(before: Reading, back: [u8]) {
+  require not before.state.line_has_word
+  claim before.after(['\n'] + back) == before.joined(Reading {}.after(back))
+
+  reads_in_pieces(before, ['\n'], back)
+  reads_one_byte(before, '\n')
+  prove before.next('\n') == Reading { ..before, state: State {} }
+  model.a_part_counts_alone(before.next('\n'), back)
+}
+
+proof fn cuts_at_a_heading(front: [u8], line: [u8], rest: [u8]) {
+  require is_whole_lines(front), is_heading(line), rest.is_empty() or rest[0] == '\n'
+  claim sections_of(front + line + rest)
+    == sections_of(front) + titled(line).joined(Reading {}.after(rest)).sections()
+
+  ends_a_line(front)
+  reads_in_pieces(Reading {}, front, line)
+  reads_in_pieces(Reading {}, front + line, rest)
+  reads_a_heading(Reading {}.after(front), line, line.size)
+  if not rest.is_empty() {
+    prove rest == ['\n'] + rest[1..]
+    reads_past_a_wordless_line(Reading {}, rest[1..])
+    reads_past_a_wordless_line(Reading {}.after(front + line), rest[1..])
+  }
+}
+
+proof fn cuts_at_a_chapter(front: [u8], back: [u8]) {
+  require is_whole_lines(front), begins_a_chapter(back)
+  claim chapters_in(front + back) == chapters_in(front) + chapters_in(back)
+
+  line = back[..back.find_or_end('\n')]
+  rest = back[line.size..]
+  later = titled(line).joined(Reading {}.after(rest)).sections()
+  prove back == line + rest
+  cuts_at_a_heading(front, line, rest)
+  cuts_at_a_heading([], line, rest)
+  gathers_apart(sections_of(front), later)
+  gathers_apart(sections_of([]), later)
+  prove chapters_in([]) == []
+}
+
+proof fn gathers_apart(earlier: [Tally], later: [Tally]) {
+  require later.size > 0, has_title(later[0].heading)
+  claim chapters_of(earlier + later) == chapters_of(earlier) + chapters_of(later)
+  claim chapters_of(later).size > 0
+
+  most = later[..later.size - 1]
+  if later.size > 1 { gathers_apart(earlier, most) }
+  prove (earlier + later)[..earlier.size + later.size - 1] == earlier + most
+}
+
+proof fn joining_adds_totals(earlier: Reading, later: Reading) {
+  claim total_of(earlier.joined(later).sections())
+    == total_of(earlier.sections()).plus(total_of(later.sections()))
+}
