@@ -32,6 +32,14 @@ pub inline fn keep_last_block(edit mask: Mask) { mask[first - 1] = mask[end - 1]
 // For each byte of a block, the bit of the byte that's `distance` places before it.
 pub inline fn bits_behind(mask: Mask, item: Item, distance: Int) -> u64 {
   require 0 < distance < block_size
+  claim every k in 0..64 {
+    has_bit(result, k)
+      == if k >= distance {
+        has_bit(mask[item], k - distance)
+      } else {
+        has_bit(mask[item - 1], 64 + k - distance)
+      }
+  }
 
   (mask[item] <<% distance) | (mask[item - 1] >> (block_size - distance))
 }

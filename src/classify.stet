@@ -3,9 +3,12 @@
 // Making a mask from a block's bytes costs eight times as much as combining two masks. So the first
 // pass makes as few masks as it can, of traits that several kinds of byte share, and the second
 // combines those into the classes.
+part proofs/classify
+
 import masks
 import ./batch { Item, Mask, bits_behind, blank, keep_last_block }
-import ./plain
+import ./model { State }
+import ./passage { Passage, position, steps_at }
 
 // Each bit of the tables stands for a set of high halves and a set of low halves. A byte has the
 // bits that both of its halves have.
@@ -55,6 +58,8 @@ inline fn Traits.map<T: Plain, U: Plain>(self, f: fn(T) -> U) -> Traits<U> {
 // Two of these add a number and test the sign, where they could have compared. Intel's chips have
 // one unit for lookups and comparisons, and that gives the work to another, which saves a tenth.
 inline fn traits_of(byte: u8) -> Traits<Bool> {
+  claim are_traits_of(result, byte)
+
   bits = by_high_half[byte >> 4] & by_low_half[byte & 0x0f]
   Traits {
     like_letter: (bits & 0x27) != 0,
@@ -99,13 +104,56 @@ pub data Classes {
   openers: Mask = blank,  // Every # that begins a line, and some other bytes that do.
 }
 
+// The classes that one block passes on to the next.
+pub spec data Block { letters: u64, gaps: u64, stops: u64, newlines: u64 }
+
+pub spec fn Classes.block(self, item: Int) -> Block {
+  require 0 <= item < batch.end
+
+  Block {
+    letters: @letters[item],
+    gaps: @gaps[item],
+    stops: @stops[item],
+    newlines: @newlines[item],
+  }
+}
+
+// Every bit is right. The letters of any titles before `cleared` have been taken out.
+pub spec fn Classes.describe(self, passage: Passage, cleared: Int) -> Bool {
+  passage.is_mask(@letters, :letter(cleared))
+    and passage.is_mask(@small, :small)
+    and passage.is_mask(@gaps, :gap)
+    and passage.is_mask(@stops, :stop)
+    and passage.is_mask(@newlines, :newline)
+    and passage.is_mask(@openers, :opener)
+}
+
+pub spec fn Classes.has_letters_throughout(self) -> Bool {
+  every item in batch.first..batch.end { @letters[item] != 0 }
+}
+
 // The two things that are rare in a batch of prose, and take more work.
 pub data Rarities { has_opener: Bool, has_block_without_letters: Bool }
 
-pub type Classifier { traits: Traits<Mask>, pub classes: Classes }
+pub type Classifier {
+  traits: Traits<Mask>,
+  pub classes: Classes,
+  pub readonly state: ProofOnly<State> = proof_only(State {}),  // As the last batch left it.
+}
+
+// It knows of any dash or other character that the last batch left unfinished, or line that it
+// ended.
+pub spec fn Classifier.is_ready(self) -> Bool {
+  ends_in(traits_in(@traits, batch.end - 1), @state)
+    and has_bit(@classes.newlines[batch.end - 1], 63) == @state.at_line_start
+}
 
 // The text begins as if it came after a blank line.
 pub fn Classifier.new() -> Classifier {
+  claim result.is_ready(), result.state == State {}
+  claim result.classes.block(batch.end - 1)
+    == Block { letters: 0, gaps: u64.max_value(), stops: 0, newlines: u64.max_value() }
+
   var classes = Classes {}
   classes.newlines[batch.end - 1] = u64.max_value()
   classes.gaps[batch.end - 1] = u64.max_value()
@@ -114,18 +162,40 @@ pub fn Classifier.new() -> Classifier {
 
 // Classifies the text's next batch.
 pub inline fn Classifier.classify(edit self, text: [u8]) -> Rarities {
+  spec passage = Passage { from: old @state, text }
   require text.size == batch.size
+  proved require @is_ready()
+  claim @is_ready(), @state == passage.state(batch.size)
+  claim @classes.describe(passage, 0)
+  claim @classes.block(batch.first - 1) == (old @classes).block(batch.end - 1)
+  claim result.has_opener or every item in batch.first..batch.end { @classes.openers[item] == 0 }
+  claim result.has_block_without_letters or @classes.has_letters_throughout()
 
   @keep_last_blocks()
-  for item in batch.first..batch.end { @look_up(text, item) }
+  spec kept = @classes.block(batch.first - 1)
+  for item in batch.first..batch.end {
+    invariant @classes.block(batch.first - 1) == kept
+    invariant ends_in(traits_in(@traits, batch.first - 1), passage.from)
+    invariant every done in batch.first..item { @has_looked_up(passage, done) }
+
+    @look_up(text, item, proof_only(passage))
+  }
 
   var openers: u64 = 0, least_letters = u64.max_value()
   for item in batch.first..batch.end {
-    @combine(item)
+    invariant @classes.block(batch.first - 1) == kept
+    invariant every done in batch.first..item { @has_combined(passage, done) }
+    invariant openers != 0 or every done in batch.first..item { @classes.openers[done] == 0 }
+    invariant every done in batch.first..item { @classes.letters[done] >= least_letters }
+
+    proof if item > batch.first { a_block_ends_in_its_state(self, passage, item - 1) }
+    @combine(item, proof_only(passage))
     openers |= @classes.openers[item]
     least_letters = min(least_letters, @classes.letters[item])
   }
 
+  proof a_block_ends_in_its_state(self, passage, batch.end - 1)
+  @state = proof_only(passage.state(batch.size))
   Rarities { has_opener: openers != 0, has_block_without_letters: least_letters == 0 }
 }
 
@@ -143,8 +213,10 @@ inline fn Classifier.keep_last_blocks(edit self) {
 }
 
 // The compiler loads the block and looks it up once, for all of these.
-inline fn Classifier.look_up(edit self, text: [u8], item: Item) {
+inline fn Classifier.look_up(edit self, text: [u8], item: Item, passage: ProofOnly<Passage>) {
   require text.size == batch.size
+  proved require text == passage.text
+  claim @has_looked_up(passage, item)
 
   var bytes = [u8(0); batch.block_size]
   for k in 0..batch.block_size { bytes[k] = text[batch.start_of(item) + k] }
@@ -161,46 +233,31 @@ inline fn Classifier.look_up(edit self, text: [u8], item: Item) {
   @classes.newlines[item] = masks.bitmask_x64(k => bytes[k] == '\n')
 }
 
-inline fn Classifier.combine(edit self, item: Item) {
+inline fn Classifier.combine(edit self, item: Item, passage: ProofOnly<Passage>) {
+  spec state = passage.state(position(item, 0))
+  proved require @has_looked_up(passage, item), ends_in(traits_in(@traits, item - 1), state)
+  proved require has_bit(@classes.newlines[item - 1], 63) == state.at_line_start
+  claim @has_combined(passage, item)
+
   byte = @traits.map(mask => mask[item])
   one_back = @traits.map(mask => bits_behind(mask, item, 1))
   two_back = @traits.map(mask => bits_behind(mask, item, 2))
   line_starts = bits_behind(@classes.newlines, item, 1)
+  prove every k in 0..64 {
+    is_in_context(
+      bit_of(two_back, k),
+      bit_of(one_back, k),
+      has_bit(line_starts, k),
+      passage.state(position(item, k)),
+    )
+  } by {
+    looks_back(self, passage, item, k)
+  }
+
+  proof combines_right(two_back, one_back, byte, line_starts, passage, item)
 
   @classes.letters[item] = letters(byte)
   @classes.gaps[item] = gaps(two_back, one_back, byte)
   @classes.stops[item] = stops(two_back, one_back, byte)
   @classes.openers[item] = line_starts & byte.like_letter & byte.like_stop
-}
-
-// The claims below apply the masks' formulas to a single byte, in the lowest bit.
-fn bit_traits(byte: u8) -> Traits<u64> { traits_of(byte).map(has => u64(has)) }
-
-pub fn is_letter(byte: u8) -> Bool {
-  claim result == plain.is_letter(byte)
-
-  letters(bit_traits(byte)) == 1
-}
-
-pub fn ends_gap(two_back: u8, one_back: u8, byte: u8) -> Bool {
-  claim result == plain.ends_gap(two_back, one_back, byte)
-
-  gaps(bit_traits(two_back), bit_traits(one_back), bit_traits(byte)) == 1
-}
-
-pub fn ends_stop(two_back: u8, one_back: u8, byte: u8) -> Bool {
-  claim result == plain.ends_stop(two_back, one_back, byte)
-
-  stops(bit_traits(two_back), bit_traits(one_back), bit_traits(byte)) == 1
-}
-
-// A letter's first byte is a letter, and its other bytes neither separate words nor end a sentence,
-// whatever came before it. These are the letters of two bytes, which include the combining accents,
-// and those of three bytes that begin with E1, which include Vietnamese.
-pub proof fn an_accent_never_splits_a_word(two_back: u8, one_back: u8, a: u8, b: u8, c: u8) {
-  require 0xc3 <= a <= 0xe1, 0x80 <= b <= 0xbf, 0x80 <= c <= 0xbf
-  claim is_letter(a)
-  claim not ends_gap(two_back, one_back, a) and not ends_stop(two_back, one_back, a)
-  claim not ends_gap(one_back, a, b) and not ends_stop(one_back, a, b)
-  claim if a >= 0xe0 { not ends_gap(a, b, c) and not ends_stop(a, b, c) }
 }

@@ -1,3 +1,5 @@
+import ./plain
+
 // The positions in the batch whose bits are set.
 fn positions(mask: Mask) -> List<Int> {
   var found = List<Int>()

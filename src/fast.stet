@@ -15,6 +15,7 @@ pub type Counter {
   finished: List<Section> = [],
   current: Section = Section {},
 }
+  claim @classifier.is_ready()
 
 pub fn Counter.new() -> Counter { Counter {} }
 

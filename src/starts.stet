@@ -31,6 +31,9 @@ inline fn since_last_letter(classes: Classes, item: Item) -> Since {
 // Nothing starts in a block with no letters. So this marks its first bytes with whatever has come
 // since the last letter, where the next block will see it.
 pub fn carry_past_letterless_blocks(edit classes: Classes) {
+  claim has_bit(classes.newlines[batch.end - 1], 63)
+    == has_bit((old classes).newlines[batch.end - 1], 63)
+
   for item in batch.first..batch.end {
     if classes.letters[item] != 0 { continue }
     since = since_last_letter(classes, item)
