@@ -24,3 +24,18 @@ pub inline fn flags_before(on: u64, off: u64, first: Bool) -> u64 {
 // Whether a block leaves the flag on, if it has a bit of either kind. The last such bit decides,
 // and its mask is the larger number. So no block has to wait for the sum in the one before it.
 pub inline fn ends_on(on: u64, off: u64) -> Bool { on > off }
+
+// The flag before byte k of a block, or at its end if k is 64.
+pub spec fn flag_at(on: u64, off: u64, first: Bool, k: Int) -> Bool {
+  if k < 64 {
+    has_bit(flags_before(on, off, first), k)
+  } else {
+    ends_on(on, off) or (on == off and first)
+  }
+}
+
+pub proof fn a_flag_steps(on: u64, off: u64, first: Bool, k: Int) {
+  require (on & off) == 0, 0 <= k < 64
+  claim flag_at(on, off, first, k + 1)
+    == (has_bit(on, k) or (flag_at(on, off, first, k) and not has_bit(off, k)))
+}

@@ -1,13 +1,33 @@
 // Counts the letters that start a word, a sentence or a paragraph. That depends only on what lies
 // between a letter and the one before it: a gap, a stop, or two newlines, which enclose a line with
 // no words.
+part proofs/starts
+
 import ./batch { Item, Position, count_bits }
-import ./classify { Classes }
+import ./classify { Block, Classes }
 import ./counts { Counts }
-import ./latch { ends_on, flags_before }
+import ./latch { a_flag_steps, ends_on, flag_at, flags_before }
+import ./model { State }
+import ./passage { Passage, position, steps_at }
 
 // What has come since the last letter, as a block begins.
 data Since { gap: Bool, stop: Bool, newline: Bool, two_newlines: Bool }
+
+// The block after this one will find the flags of this state in it.
+pub spec fn leaves(block: Block, state: State) -> Bool { passed_on(block).matches(state) }
+
+pub spec fn are_carried(before: Classes, after: Classes) -> Bool {
+  after.small == before.small
+    and after.block(batch.first - 1) == before.block(batch.first - 1)
+    and every item in batch.first..batch.end { is_carried(before, after, item) }
+}
+
+// The masks have all that it takes to count this passage.
+pub spec fn are_ready(classes: Classes, passage: Passage) -> Bool {
+  opaque
+
+  every item in batch.first..batch.end { can_count(classes, passage, item) }
+}
 
 // The newlines that have no letter between them and the one before.
 inline fn second_newlines(classes: Classes, item: Int, after_newline: Bool) -> u64 {
@@ -19,6 +39,8 @@ inline fn second_newlines(classes: Classes, item: Int, after_newline: Bool) -> u
 
 // This looks only one block back, so that block needs a letter, or `carry_past_letterless_blocks`.
 inline fn since_last_letter(classes: Classes, item: Item) -> Since {
+  claim result == passed_on(classes.block(item - 1))
+
   letters = classes.letters[item - 1]
   Since {
     gap: ends_on(classes.gaps[item - 1], letters),
@@ -31,16 +53,22 @@ inline fn since_last_letter(classes: Classes, item: Item) -> Since {
 // Nothing starts in a block with no letters. So this marks its first bytes with whatever has come
 // since the last letter, where the next block will see it.
 pub fn carry_past_letterless_blocks(edit classes: Classes) {
+  claim are_carried(old classes, classes)
   claim has_bit(classes.newlines[batch.end - 1], 63)
     == has_bit((old classes).newlines[batch.end - 1], 63)
 
   for item in batch.first..batch.end {
+    invariant classes.block(batch.first - 1) == (old classes).block(batch.first - 1)
+    invariant every done in batch.first..item { is_carried(old classes, classes, done) }
+    invariant every later in item..batch.end { classes.block(later) == (old classes).block(later) }
+
     if classes.letters[item] != 0 { continue }
     since = since_last_letter(classes, item)
     has_two = since.two_newlines | (since.newline & (classes.newlines[item] != 0))
     classes.gaps[item] |= u64(since.gap)
     classes.stops[item] |= u64(since.stop)
     classes.newlines[item] |= u64(since.newline) | (u64(has_two) << 1)
+    prove classes.block(item) == carried((old classes).block(item), since)
   }
 }
 
