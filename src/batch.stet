@@ -46,10 +46,14 @@ pub inline fn bits_behind(mask: Mask, item: Item, distance: Int) -> u64 {
 
 // The bits of a block that stand for the bytes from `start` up to `stop`.
 pub inline fn bits_between(start: Position, stop: Position, item: Item) -> u64 {
+  claim every k in 0..block_size { has_bit(result, k) == (start <= start_of(item) + k < stop) }
+
   bits_from(start - start_of(item)) & ~bits_from(stop - start_of(item))
 }
 
 inline fn bits_from(bit: Int) -> u64 {
+  claim every k in 0..block_size { has_bit(result, k) == (k >= bit) }
+
   if bit >= block_size { 0 } else { u64.max_value() <<% max(bit, 0) }
 }
 

@@ -1,5 +1,6 @@
 // Says what a batch's masks stand for, in the model's terms. None of this is compiled.
 import ./batch { Mask, block_size }
+import ./counts { Tally }
 import ./model { State }
 
 // A batch's text, and the state that the text before it left.
@@ -63,4 +64,20 @@ pub spec fn Passage.is_block(self, bits: u64, mark: Mark, item: Int) -> Bool {
 
 pub spec fn Passage.is_mask(self, mask: Mask, mark: Mark) -> Bool {
   every item in batch.first..batch.end { @is_block(mask[item], mark, item) }
+}
+
+// How many of the bytes before `at` have this mark.
+pub spec fn Passage.count(self, mark: Mark, at: Int) -> Int {
+  opaque
+
+  if at <= 0 { 0 } else { @count(mark, at - 1) + Int(@has(mark, at - 1)) }
+}
+
+// The words, sentences and paragraphs that start in a range of bytes.
+pub spec fn Passage.tally(self, start: Int, stop: Int) -> Tally {
+  Tally {
+    words: @count(:word, stop) - @count(:word, start),
+    sentences: @count(:sentence, stop) - @count(:sentence, start),
+    paragraphs: @count(:paragraph, stop) - @count(:paragraph, start),
+  }
 }

@@ -1,14 +1,14 @@
 // Counts the letters that start a word, a sentence or a paragraph. That depends only on what lies
 // between a letter and the one before it: a gap, a stop, or two newlines, which enclose a line with
 // no words.
-part proofs/starts
+part proofs/flags, proofs/starts
 
 import ./batch { Item, Position, count_bits }
 import ./classify { Block, Classes }
-import ./counts { Counts }
+import ./counts { Counts, Tally, tally_of }
 import ./latch { a_flag_steps, ends_on, flag_at, flags_before }
 import ./model { State }
-import ./passage { Passage, position, steps_at }
+import ./passage { Mark, Passage, position, steps_at }
 
 // What has come since the last letter, as a block begins.
 data Since { gap: Bool, stop: Bool, newline: Bool, two_newlines: Bool }
@@ -76,6 +76,8 @@ pub fn carry_past_letterless_blocks(edit classes: Classes) {
 data Starts { words: u64, sentences: u64, paragraphs: u64 }
 
 inline fn starts_in(classes: Classes, item: Item) -> Starts {
+  claim result == starts_of(classes, item)
+
   letters = classes.letters[item]
   since = since_last_letter(classes, item)
   wordless_lines = second_newlines(classes, item, since.newline)
@@ -89,7 +91,9 @@ inline fn starts_in(classes: Classes, item: Item) -> Starts {
 // Blocks are counted in whole groups, which fill a vector, so that none is left for scalar code.
 const group_blocks = 8
 const group_size = group_blocks * batch.block_size
-const zeros: [u64; group_blocks] = [0; group_blocks]
+
+type Lanes = [u64; group_blocks]
+const zeros: Lanes = [0; group_blocks]
 
 inline fn count_where(
   classes: Classes,
@@ -97,31 +101,59 @@ inline fn count_where(
   stop: Position,
   bits: fn(Item) -> u64,
 ) -> Counts {
+  proved require every item in batch.first..batch.end {
+    bits(item) == range_bits(start, stop, item)
+  }
+
+  claim is_count(result, classes, start, stop)
+
   // A batch has only 4,096 bits, so these sums can't wrap. A guard would keep them out of vectors.
   var words = zeros, sentences = zeros, paragraphs = zeros
+  spec first = batch.first + start / group_size * group_blocks
   for group in start / group_size..(stop + group_size - 1) / group_size {
+    invariant lane_sums(words, sentences, paragraphs)
+      == ones_in(classes, start, stop, first, batch.first + group * group_blocks)
+
     for k in 0..group_blocks {
+      invariant lane_sums(words, sentences, paragraphs)
+        == ones_in(classes, start, stop, first, batch.first + group * group_blocks + k)
+
       item = batch.first + group * group_blocks + k
       starts = starts_in(classes, item)
-      words[k] +%= count_bits(starts.words & bits(item))
-      sentences[k] +%= count_bits(starts.sentences & bits(item))
-      paragraphs[k] +%= count_bits(starts.paragraphs & bits(item))
+      add_bits(edit words, k, starts.words & bits(item))
+      add_bits(edit sentences, k, starts.sentences & bits(item))
+      add_bits(edit paragraphs, k, starts.paragraphs & bits(item))
     }
   }
 
   Counts { words: total(words), sentences: total(sentences), paragraphs: total(paragraphs) }
 }
 
-inline fn total(lanes: [u64; group_blocks]) -> Int {
+inline fn add_bits(edit lanes: Lanes, k: Int, bits: u64) {
+  require 0 <= k < group_blocks
+  proved require lane_sum(lanes) <= batch.size
+  claim lane_sum(lanes) == lane_sum(old lanes) + ones(bits)
+
+  lanes[k] +%= count_bits(bits)
+}
+
+inline fn total(lanes: Lanes) -> Int {
+  proved require lane_sum(lanes) <= batch.size
+  claim result == lane_sum(lanes)
+
   var sum: u64 = 0
   for k in 0..group_blocks { sum +%= lanes[k] }
   Int(sum)
 }
 
 pub inline fn count_all(classes: Classes) -> Counts {
+  claim is_count(result, classes, 0, batch.size)
+
   count_where(classes, 0, batch.size, _ => u64.max_value())
 }
 
 pub simd fn count_between(classes: Classes, start: Position, stop: Position) -> Counts {
+  claim is_count(result, classes, start, stop)
+
   count_where(classes, start, stop, item => batch.bits_between(start, stop, item))
 }

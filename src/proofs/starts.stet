@@ -1,197 +1,206 @@
-// Why the flags follow the model's state through a block, and from one block to the next.
+// Why the bits that are counted are the model's words, sentences and paragraphs.
 part of starts
 
-spec fn Since.matches(self, state: State) -> Bool {
-  @gap == not state.in_word
-    and @newline == not state.line_has_word
-    and @two_newlines == not state.in_paragraph
-    and (@stop or @two_newlines) == not state.in_sentence
-}
-
-// What `flags_before` needs: no byte turns a flag both on and off.
-spec fn are_apart(block: Block) -> Bool {
-  (block.gaps & block.letters) == 0
-    and (block.stops & block.letters) == 0
-    and (block.newlines & block.letters) == 0
-}
-
-spec fn describes(block: Block, passage: Passage, item: Int) -> Bool {
-  passage.is_block(block.letters, :letter(batch.size), item)
-    and passage.is_block(block.gaps, :gap, item)
-    and passage.is_block(block.stops, :stop, item)
-    and passage.is_block(block.newlines, :newline, item)
-}
-
-spec fn wordless_lines_in(block: Block, after_newline: Bool) -> u64 {
-  block.newlines & flags_before(block.newlines, block.letters, after_newline)
-}
-
-// The flags before byte k, given those before the block.
-spec fn since_at(block: Block, first: Since, k: Int) -> Since {
+spec fn starts_of(classes: Classes, item: Item) -> Starts {
   opaque
 
-  Since {
-    gap: flag_at(block.gaps, block.letters, first.gap, k),
-    stop: flag_at(block.stops, block.letters, first.stop, k),
-    newline: flag_at(block.newlines, block.letters, first.newline, k),
-    two_newlines: flag_at(
-      wordless_lines_in(block, first.newline),
-      block.letters,
-      first.two_newlines,
-      k,
-    ),
+  block_starts(classes.block(item), classes.small[item], passed_on(classes.block(item - 1)))
+}
+
+spec fn block_starts(block: Block, small: u64, first: Since) -> Starts {
+  words = block.letters & flags_before(block.gaps, block.letters, first.gap)
+  stopped = flags_before(block.stops, block.letters, first.stop)
+  wordless_lines = wordless_lines_in(block, first.newline)
+  paragraphs = block.letters & flags_before(wordless_lines, block.letters, first.two_newlines)
+  Starts { words, sentences: paragraphs | (words & stopped & ~small), paragraphs }
+}
+
+spec fn range_bits(start: Position, stop: Position, item: Item) -> u64 {
+  opaque
+
+  batch.bits_between(start, stop, item)
+}
+
+spec fn ones(bits: u64) -> Int {
+  opaque
+
+  claim 0 <= result <= 64
+
+  bits.count_ones()
+}
+
+spec fn lane_sum(lanes: Lanes) -> Int {
+  opaque
+
+  Int(lanes[0])
+    + Int(lanes[1])
+    + Int(lanes[2])
+    + Int(lanes[3])
+    + Int(lanes[4])
+    + Int(lanes[5])
+    + Int(lanes[6])
+    + Int(lanes[7])
+}
+
+spec fn lane_sums(words: Lanes, sentences: Lanes, paragraphs: Lanes) -> Tally {
+  Tally { words: lane_sum(words), sentences: lane_sum(sentences), paragraphs: lane_sum(paragraphs) }
+}
+
+// The starts from `start` up to `stop` that are in the items from `first` up to `end`.
+spec fn ones_in(classes: Classes, start: Position, stop: Position, first: Int, end: Int) -> Tally {
+  require batch.first <= first, batch.first <= end <= batch.end
+  decreases end
+  claim result.heading == []
+  claim max(result.words, max(result.sentences, result.paragraphs)) <= position(end, 0)
+
+  if end <= first { return Tally {} }
+  starts = starts_of(classes, end - 1)
+  bits = range_bits(start, stop, end - 1)
+  ones_in(classes, start, stop, first, end - 1).plus(Tally {
+    words: ones(starts.words & bits),
+    sentences: ones(starts.sentences & bits),
+    paragraphs: ones(starts.paragraphs & bits),
+  })
+}
+
+spec fn first_item(start: Position) -> Int { batch.first + start / group_size * group_blocks }
+
+spec fn end_item(stop: Position) -> Int {
+  batch.first + (stop + group_size - 1) / group_size * group_blocks
+}
+
+pub spec fn is_count(counts: Counts, classes: Classes, start: Position, stop: Position) -> Bool {
+  opaque
+
+  tally_of([], counts) == ones_in(classes, start, stop, first_item(start), end_item(stop))
+}
+
+pub proof fn the_count_is_right(
+  counts: Counts,
+  classes: Classes,
+  passage: Passage,
+  start: Position,
+  stop: Position,
+) {
+  require are_ready(classes, passage), is_count(counts, classes, start, stop), start <= stop
+  claim tally_of([], counts) == passage.tally(start, stop)
+
+  counts_blocks(classes, passage, start, stop, first_item(start), end_item(stop))
+}
+
+proof fn counts_blocks(
+  classes: Classes,
+  passage: Passage,
+  start: Position,
+  stop: Position,
+  first: Int,
+  end: Int,
+) {
+  require are_ready(classes, passage), batch.first <= first <= end <= batch.end
+  require position(first, 0) <= start <= stop
+  decreases end
+  claim ones_in(classes, start, stop, first, end)
+    == passage.tally(start, position(end, 0).clamp(start, stop))
+
+  if end > first {
+    item = end - 1
+    counts_blocks(classes, passage, start, stop, first, item)
+    marks_the_starts(classes, passage, item)
+    counts_bits(starts_of(classes, item).words, :word, passage, start, stop, item)
+    counts_bits(starts_of(classes, item).sentences, :sentence, passage, start, stop, item)
+    counts_bits(starts_of(classes, item).paragraphs, :paragraph, passage, start, stop, item)
   }
 }
 
-// The flags that the next block reads from this one.
-spec fn passed_on(block: Block) -> Since {
-  opaque
+proof fn marks_the_starts(classes: Classes, passage: Passage, item: Item) {
+  spec starts = starts_of(classes, item)
 
-  Since {
-    gap: block.gaps > block.letters,
-    stop: block.stops > block.letters,
-    newline: block.newlines > block.letters,
-    two_newlines: wordless_lines_in(block, false) > block.letters,
-  }
-}
+  require can_count(classes, passage, item)
 
-// A block with no letters, once it has been marked with the flags before it.
-spec fn carried(block: Block, first: Since) -> Block {
-  opaque
+  claim passage.is_block(starts.words, :word, item)
+  claim passage.is_block(starts.sentences, :sentence, item)
+  claim passage.is_block(starts.paragraphs, :paragraph, item)
 
-  claim result.letters == 0, has_bit(result.newlines, 63) == has_bit(block.newlines, 63)
-
-  has_two = first.two_newlines or (first.newline and block.newlines != 0)
-  Block {
-    letters: 0,
-    gaps: block.gaps | u64(first.gap),
-    stops: block.stops | u64(first.stop),
-    newlines: block.newlines | u64(first.newline) | (u64(has_two) <<% 1),
-  }
-}
-
-proof fn a_letter_has_no_other_class(block: Block, passage: Passage, item: Item) {
-  require describes(block, passage, item)
-  claim are_apart(block)
-
-  prove every k in 0..64 { not (has_bit(block.gaps, k) and has_bit(block.letters, k)) }
-  prove every k in 0..64 { not (has_bit(block.stops, k) and has_bit(block.letters, k)) }
+  block = classes.block(item)
+  first = passed_on(classes.block(item - 1))
   prove every k in 0..64 {
-    not (has_bit(block.newlines, k) and has_bit(block.letters, k))
-  }
-
-  share_no_bit(block.gaps, block.letters)
-  share_no_bit(block.stops, block.letters)
-  share_no_bit(block.newlines, block.letters)
-}
-
-proof fn share_no_bit(a: u64, b: u64) {
-  require every k in 0..64 { not (has_bit(a, k) and has_bit(b, k)) }
-  claim (a & b) == 0 by bits
-}
-
-proof fn the_flags_follow(block: Block, first: Since, passage: Passage, item: Item, k: Int) {
-  require describes(block, passage, item), first.matches(passage.state(position(item, 0)))
-  require 0 <= k <= 64
-  decreases k
-  claim since_at(block, first, k).matches(passage.state(position(item, k)))
-
-  a_letter_has_no_other_class(block, passage, item)
-  if k == 0 {
-    prove since_at(block, first, 0) == first
-  } else {
-    the_flags_follow(block, first, passage, item, k - 1)
-    steps_at(passage, position(item, k - 1))
-    the_flags_step(block, first, k - 1)
-  }
-}
-
-proof fn the_flags_step(block: Block, first: Since, k: Int) {
-  spec was = since_at(block, first, k)
-  spec now = since_at(block, first, k + 1)
-  spec is_letter = has_bit(block.letters, k)
-
-  require are_apart(block), 0 <= k < 64
-
-  claim now.gap == (has_bit(block.gaps, k) or (was.gap and not is_letter))
-  claim now.stop == (has_bit(block.stops, k) or (was.stop and not is_letter))
-  claim now.newline == (has_bit(block.newlines, k) or (was.newline and not is_letter))
-  claim now.two_newlines
-    == ((has_bit(block.newlines, k) and was.newline) or (was.two_newlines and not is_letter))
-
-  a_flag_steps(block.gaps, block.letters, first.gap, k)
-  a_flag_steps(block.stops, block.letters, first.stop, k)
-  a_flag_steps(block.newlines, block.letters, first.newline, k)
-  a_flag_steps(wordless_lines_in(block, first.newline), block.letters, first.two_newlines, k)
-}
-
-// The next block finds the right flags in this one, whether or not this one has a letter.
-proof fn a_block_passes_its_flags_on(block: Block, first: Since, passage: Passage, item: Item) {
-  spec state = passage.state(position(item, 64))
-
-  require describes(block, passage, item), first.matches(passage.state(position(item, 0)))
-
-  claim if block.letters != 0 { passed_on(block).matches(state) }
-  claim if block.letters == 0 { passed_on(carried(block, first)).matches(state) }
-
-  a_letter_has_no_other_class(block, passage, item)
-  the_flags_follow(block, first, passage, item, 64)
-  the_last_flags(block, first)
-}
-
-proof fn the_last_flags(block: Block, first: Since) {
-  require are_apart(block), first.newline or not first.two_newlines
-  claim if block.letters != 0 { passed_on(block) == since_at(block, first, 64) } by bits
-  claim if block.letters == 0 {
-    passed_on(carried(block, first)) == since_at(block, first, 64)
+    has_bit(starts.words, k) == passage.has(:word, position(item, k))
+      and has_bit(starts.sentences, k) == passage.has(:sentence, position(item, k))
+      and has_bit(starts.paragraphs, k) == passage.has(:paragraph, position(item, k))
   } by {
-    unfold since_at(block, first, 64)
-    cases first.newline, first.two_newlines, block.newlines == 0
+    if block.letters != 0 { the_flags_follow(block, first, passage, item, k) }
+    a_start_follows_its_flags(classes, item, k)
   }
 }
 
-spec fn is_carried(before: Classes, after: Classes, item: Item) -> Bool {
-  block = before.block(item)
-  after.block(item)
-    == if block.letters != 0 { block } else { carried(block, passed_on(after.block(item - 1))) }
+proof fn a_start_follows_its_flags(classes: Classes, item: Item, k: Int) {
+  spec starts = starts_of(classes, item)
+  spec since = since_at(classes.block(item), passed_on(classes.block(item - 1)), k)
+  spec is_letter = has_bit(classes.letters[item], k)
+
+  require 0 <= k < 64
+
+  claim if is_letter { classes.letters[item] != 0 }
+  claim has_bit(starts.words, k) == (is_letter and since.gap)
+  claim has_bit(starts.paragraphs, k) == (is_letter and since.two_newlines)
+  claim has_bit(starts.sentences, k)
+    == (is_letter
+      and (since.two_newlines
+        or (since.gap and since.stop and not has_bit(classes.small[item], k))))
 }
 
-// Only a block with no letters is changed, and nothing starts in one.
-spec fn can_count(classes: Classes, passage: Passage, item: Item) -> Bool {
-  leaves(classes.block(item - 1), passage.state(position(item, 0)))
-    and passage.is_block(classes.letters[item], :letter(batch.size), item)
-    and passage.is_block(classes.small[item], :small, item)
-    and (classes.letters[item] == 0 or describes(classes.block(item), passage, item))
+proof fn counts_bits(
+  bits: u64,
+  mark: Mark,
+  passage: Passage,
+  start: Position,
+  stop: Position,
+  item: Item,
+) {
+  require passage.is_block(bits, mark, item), start <= stop
+  claim ones(bits & range_bits(start, stop, item))
+    == passage.count(mark, position(item, 64).clamp(start, stop))
+      - passage.count(mark, position(item, 0).clamp(start, stop))
+
+  counts_low_bits(bits, mark, passage, start, stop, item, 64)
 }
 
-// Every block begins with the right flags, and so does the next batch.
-pub proof fn the_flags_reach_every_block(before: Classes, after: Classes, passage: Passage) {
-  require before.describe(passage, batch.size), leaves(before.block(batch.first - 1), passage.from)
-  require are_carried(before, after) or (after == before and before.has_letters_throughout())
-  claim are_ready(after, passage), leaves(after.block(batch.end - 1), passage.state(batch.size))
+spec fn low_bits(bits: u64, k: Int) -> u64 {
+  opaque
 
-  prove are_carried(before, after)
-  prove every item in batch.first..batch.end { can_count(after, passage, item) } by {
-    the_flags_reach(before, after, passage, item)
+  require 0 <= k <= 64
+  claim if k == 64 { result == bits }
+  claim if k == 0 { ones(result) == 0 }
+
+  if k == 64 { bits } else { bits & ~(u64.max_value() <<% k) }
+}
+
+proof fn counts_low_bits(
+  bits: u64,
+  mark: Mark,
+  passage: Passage,
+  start: Position,
+  stop: Position,
+  item: Item,
+  k: Int,
+) {
+  require passage.is_block(bits, mark, item), start <= stop, 0 <= k <= 64
+  decreases k
+  claim ones(low_bits(bits & range_bits(start, stop, item), k))
+    == passage.count(mark, position(item, k).clamp(start, stop))
+      - passage.count(mark, position(item, 0).clamp(start, stop))
+
+  if k > 0 {
+    counts_low_bits(bits, mark, passage, start, stop, item, k - 1)
+    one_more_bit(bits & range_bits(start, stop, item), k - 1)
+    at = position(item, k - 1)
+    prove has_bit(range_bits(start, stop, item), k - 1) == (start <= at < stop)
+    prove has_bit(bits, k - 1) == passage.has(mark, at)
+    unfold passage.count(mark, at + 1)
   }
-
-  the_flags_reach(before, after, passage, batch.end)
 }
 
-proof fn the_flags_reach(before: Classes, after: Classes, passage: Passage, item: Int) {
-  require before.describe(passage, batch.size), leaves(before.block(batch.first - 1), passage.from)
-  require are_carried(before, after), batch.first <= item <= batch.end
-  decreases item
-  claim leaves(after.block(item - 1), passage.state(position(item, 0)))
-
-  if item > batch.first {
-    the_flags_reach(before, after, passage, item - 1)
-    prove is_carried(before, after, item - 1)
-    a_block_passes_its_flags_on(
-      before.block(item - 1),
-      passed_on(after.block(item - 2)),
-      passage,
-      item - 1,
-    )
-  }
+proof fn one_more_bit(bits: u64, k: Int) {
+  require 0 <= k < 64
+  claim ones(low_bits(bits, k + 1)) == ones(low_bits(bits, k)) + Int(has_bit(bits, k)) by bits
 }
