@@ -1,5 +1,4 @@
 // The fast counter works on a batch of blocks at a time, and describes it by masks.
-import masks
 
 pub const block_size = 64
 pub const block_count = 64
@@ -55,21 +54,6 @@ inline fn bits_from(bit: Int) -> u64 {
   claim every k in 0..block_size { has_bit(result, k) == (k >= bit) }
 
   if bit >= block_size { 0 } else { u64.max_value() <<% max(bit, 0) }
-}
-
-// Calls `visit` with the position of each bit that's set.
-pub inline fn each_position(mask: Mask, visit: fn(Int)) {
-  var blocks = masks.bitmask_x64(block => mask[first + block] != 0)
-  while blocks != 0 {
-    item = first + masks.first_set_bit(blocks)
-    blocks = masks.clear_first_set_bit(blocks)
-
-    var bits = mask[item]
-    while bits != 0 {
-      visit(start_of(item) + masks.first_set_bit(bits))
-      bits = masks.clear_first_set_bit(bits)
-    }
-  }
 }
 
 // AVX2 has no instruction for this, and `count_ones` would keep its caller's whole loop out of

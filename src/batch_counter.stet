@@ -4,6 +4,7 @@ import ./batch { Position }
 import ./classify { Classifier, Rarities }
 import ./counts { Section }
 import ./headings
+import ./passage { Passage }
 import ./starts
 
 pub type BatchCounter {
@@ -14,7 +15,9 @@ pub type BatchCounter {
 }
 
 // This holds between batches, and not in the middle of one.
-pub spec fn BatchCounter.is_ready(self) -> Bool { @classifier.is_ready() }
+pub spec fn BatchCounter.is_ready(self) -> Bool {
+  @classifier.is_ready() and @finder.is_at(@classifier.state)
+}
 
 pub fn BatchCounter.new() -> BatchCounter { BatchCounter {} }
 
@@ -24,13 +27,17 @@ pub simd fn BatchCounter.add(edit self, batches: [u8]) {
 
   var at: Size = 0
   while at + batch.size <= batches.size {
+    invariant @is_ready()
+
     text = batches[at..at + batch.size]
     at += batch.size
 
+    spec passage = Passage { from: @classifier.state, text }
     rarities = @classifier.classify(text)
     if rarities.has_opener or @finder.is_midway() {
-      @count_around_headings(text, rarities)
+      @count_around_headings(text, rarities, proof_only(passage))
     } else {
+      proof headings.has_no_title(passage, @classifier.classes.openers)
       @count_prose(rarities)
     }
   }
@@ -42,10 +49,20 @@ inline fn BatchCounter.count_prose(edit self, rarities: Rarities) {
   @current.counts.add(starts.count_all(classes))
 }
 
-inline fn BatchCounter.count_around_headings(edit self, text: [u8], rarities: Rarities) {
+inline fn BatchCounter.count_around_headings(
+  edit self,
+  text: [u8],
+  rarities: Rarities,
+  passage: ProofOnly<Passage>,
+) {
   require text.size == batch.size
+  proved require text == passage.text, @classifier.classes.describe(passage, 0)
+  proved require @classifier.is_ready(),
+    @classifier.state == passage.state(batch.size),
+    @finder.is_at(passage.from)
+  claim @is_ready()
 
-  @finder.find(text, @classifier.classes.openers)
+  @finder.find(text, @classifier.classes.openers, passage)
   if @finder.titles.is_empty() { return @count_prose(rarities) }
 
   // Without its letters, a heading is a line with no words.

@@ -3,7 +3,10 @@ import ./plain
 // The positions in the batch whose bits are set.
 fn positions(mask: Mask) -> List<Int> {
   var found = List<Int>()
-  batch.each_position(mask, at => found.push(at))
+  for at in 0..batch.size {
+    if (mask[batch.item_at(at)] >> (at % batch.block_size)) & 1 == 1 { found.push(at) }
+  }
+
   found
 }
 
