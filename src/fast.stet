@@ -10,7 +10,7 @@ pub type Counter {
   batches: BatchCounter = BatchCounter(),
   waiting: List<u8> = [],  // The start of a batch that isn't whole yet.
 }
-  claim @batches.is_ready()
+  claim @batches.is_ready(), @waiting.size < batch.size
 
 pub fn Counter.new() -> Counter { Counter {} }
 
