@@ -38,3 +38,58 @@ pub proof fn a_part_counts_alone(earlier: Reading, text: [u8]) {
 
   joins_at_any_time(earlier, Reading { state: earlier.state }, text)
 }
+
+pub proof fn reads_on_from(reading: Reading, text: [u8], from: Int, to: Int) {
+  require 0 <= from <= to <= text.size
+  claim reading.after(text[..to]) == reading.after(text[..from]).after(text[from..to])
+
+  reads_in_pieces(reading, text[..from], text[from..to])
+  prove text[..from] + text[from..to] == text[..to]
+}
+
+pub proof fn keeps_what_is_finished(reading: Reading, text: [u8]) {
+  spec rest = Reading { ..reading, finished: [] }.after(text)
+  claim reading.after(text) == Reading { ..rest, finished: reading.finished + rest.finished }
+
+  a_part_counts_alone(reading, text)
+  a_part_counts_alone(Reading { ..reading, finished: [] }, text)
+}
+
+pub proof fn newlines_change_no_section(reading: Reading, text: [u8], from: Int) {
+  require 0 <= from <= text.size, every at in from..text.size { text[at] == '\n' }
+  claim reading.after(text).sections() == reading.after(text[..from]).sections()
+
+  if from < text.size {
+    newlines_change_no_section(reading, text[..text.size - 1], from)
+    unfold reading.after(text[..text.size - 1]).next('\n')
+  }
+}
+
+// The state after a text with two newlines doesn't depend on the state before it.
+pub proof fn a_whole_line_hides_the_past(a: State, b: State, text: [u8], first: Int, second: Int) {
+  require 0 <= first < second < text.size, text[first] == '\n', text[second] == '\n'
+  claim a.after(text) == b.after(text)
+
+  most = text[..text.size - 1]
+  if second < most.size {
+    a_whole_line_hides_the_past(a, b, most, first, second)
+  } else {
+    a_newline_hides_most(a, b, most, first)
+  }
+}
+
+// After one, only an open sentence or paragraph can differ, and only until the next word.
+proof fn a_newline_hides_most(a: State, b: State, text: [u8], at: Int) {
+  spec one = a.after(text)
+  spec other = b.after(text)
+
+  require 0 <= at < text.size, text[at] == '\n'
+
+  claim one == other
+    or (not one.line_has_word
+      and not other.line_has_word
+      and State { ..one, in_sentence: false, in_paragraph: false }
+        == State { ..other, in_sentence: false, in_paragraph: false })
+
+  if at < text.size - 1 { a_newline_hides_most(a, b, text[..text.size - 1], at) }
+}
