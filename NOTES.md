@@ -3,6 +3,8 @@
 ## Open questions
 - SPEC.md doesn't say whether a chapter's heading counts toward its length. It doesn't here, so
   renaming a chapter changes no count, and the total is a little below a word processor's.
+- SPEC.md doesn't say what to do with a file that changes while it's read. It's refused here, by
+  rule 5, since an editor may be halfway through saving it. Running the command again counts it.
 
 ## Rules that must always hold
 1. My counts are the ones that I'd get by reading one byte at a time, wherever a word, a paragraph

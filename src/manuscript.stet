@@ -51,6 +51,20 @@ fn read_stream(take reader: io.Reader, is_plain: Bool) -> Book {
   book
 }
 
+// A file is only read up to the size that it had at the start. If an editor was saving it, that may
+// be half of a manuscript, or parts of two drafts.
+fn refuse_if_changed(file: io.File, at_start: io.Stat) {
+  if at_start.kind == :file and file.stat() != at_start { fail file.error(:changed) }
+}
+
+fn read_in_order(file: io.File, at_start: io.Stat, is_plain: Bool) -> Book {
+  book = read_stream(file.reader(), is_plain)
+  refuse_if_changed(file, at_start)
+  book
+}
+
+fn read_plainly(file: io.File) -> Book { read_in_order(file, file.stat(), true) }
+
 // Fails as an `io.Reader` does if the file has become shorter since its size was taken.
 fn fill(file: io.File, at: Int, edit buffer: [u8]) {
   if file.read_at(at, edit buffer) < buffer.size { fail file.error(:busy) }
@@ -67,8 +81,7 @@ fn count_range(edit counter: fast.Counter, file: io.File, start: Int, stop: Int)
 
 // The range of a file that has its text. Returns none for what has to be read as a stream: a pipe
 // has no size, and the small files in /proc and /sys have a wrong one.
-fn text_range(file: io.File) -> (Int, Int)? {
-  stat = file.stat()
+fn text_range(file: io.File, stat: io.Stat) -> (Int, Int)? {
   if stat.kind != :file or stat.size <= buffer_size { return none }
 
   var signature = [u8(0); encoding.signature_size]
@@ -77,12 +90,14 @@ fn text_range(file: io.File) -> (Int, Int)? {
 }
 
 // Returns none for a file that's long enough to share among the cores.
-fn read_on_one_core(take file: io.File, sharing: Sharing) -> Book? {
-  (start, stop) = text_range(file) else return read_stream(file.into_reader(), false)
+fn read_on_one_core(file: io.File, sharing: Sharing) -> Book? {
+  at_start = file.stat()
+  (start, stop) = text_range(file, at_start) else return read_in_order(file, at_start, false)
   if stop > sharing.max_on_one_core { return none }
 
   var counter = fast.Counter()
   count_range(edit counter, file, start, stop)
+  refuse_if_changed(file, at_start)
   Book(counter.finish())
 }
 
@@ -102,8 +117,9 @@ fn count_part(file: io.File, start: Int, stop: Int, sharing: Sharing) -> fast.Co
 
 data Progress { counter: fast.Counter, book: Book }
 
-fn read_on_all_cores(take file: io.File, sharing: Sharing) -> Book {
-  (start, stop) = text_range(file) else return read_stream(file.into_reader(), false)
+fn read_on_all_cores(file: io.File, sharing: Sharing) -> Book {
+  at_start = file.stat()
+  (start, stop) = text_range(file, at_start) else return read_in_order(file, at_start, false)
   parts = List.filled_by((stop - start).ceil_div(sharing.part), i => {
     (start + i * sharing.part, min(start + (i + 1) * sharing.part, stop))
   })
@@ -123,19 +139,20 @@ fn read_on_all_cores(take file: io.File, sharing: Sharing) -> Book {
     },
   )
 
+  refuse_if_changed(file, at_start)
   whole.book.add(whole.counter.finish())
   whole.book
 }
 
 pub fn read_stdin(is_plain: Bool) -> Book {
-  if not is_plain and io.open_stdin() is some(file) { return read_on_all_cores(file, Sharing {}) }
-  read_stream(io.stdin(), is_plain)
+  file = io.open_stdin() else return read_stream(io.stdin(), is_plain)
+  if is_plain { read_plainly(file) } else { read_on_all_cores(file, Sharing {}) }
 }
 
 // Each core takes a file at a time, and then they share each of the long ones.
 pub fn read_files(files: [cli.File], is_plain: Bool) -> List<Book> {
   if is_plain {
-    return cores.map(files, file => read_stream(io.reader(file.path()), true))
+    return cores.map(files, file => read_plainly(io.open(file.path())))
   }
 
   var books = List<Book>()

@@ -1,4 +1,5 @@
 import system { FakeDisk, FakeStdin }
+import tasks
 
 with Fs, Disk, FileInfo, FileControl = FakeDisk.new()
 
@@ -64,4 +65,29 @@ test "a read that fails partway isn't taken for the end of the manuscript"
   Stdin.read_into.answer_next(:ok(100))
   Stdin.read_into.answer_next(:failed(:denied))
   expect read_stream(io.stdin(), each(false, true)) fails io.Error { reason: :denied, .. }
+}
+
+type Way = plain | one_core | all_cores
+
+fn read_draft(way: Way) -> Book? {
+  file = io.open("draft")
+  match way {
+    :plain => read_plainly(file)
+    :one_core => read_on_one_core(file, Sharing {})
+    :all_cores => read_on_all_cores(file, small_parts)
+  }
+}
+
+test "a file that grows or is saved over while it's read is refused" {
+  text = each(copy chapter, long_text())
+  way = each(Way.all)
+  Fs.files["draft"] = copy text.bytes
+  expect_counts_of(text, read_draft(way))
+
+  // The editor writes just after the first look at the file.
+  at_start = io.open("draft").stat()
+  _ = tasks.sleep(1s)
+  io.open_to_write("draft").write_at(each(text.size, 0), "# Epilogue\n")
+  Disk.stat_file.answer_next(:ok(at_start))
+  expect read_draft(way) fails io.Error { reason: :changed, .. }
 }
