@@ -20,9 +20,11 @@ fn read_books(options: Options) -> List<Book> {
 }
 
 fn main() -> u8 {
-  options = cli.read<Options>("chapters") catch e { return cli.report(e) }
+  // Nothing is printed until every manuscript has been read.
+  claim before io.with_stdout { read_books returned _ }
+  claim never uses Stdout except [io.with_stdout, cli.read, cli.report]
 
-  // Nothing is printed until every manuscript has been read to its end.
+  options = cli.read<Options>("chapters") catch e { return cli.report(e) }
   books = read_books(options) catch e { return io.report(2, "chapters: {e}") }
   io.with_stdout(add => report.write_shelf(books, i => "{options.files[i]}", add)) catch e {
     return io.report(3, "chapters: output was lost: {e}")

@@ -198,26 +198,50 @@ inline fn write_if_full<E>(edit out: List<u8>, write: fn([u8]) fails E) {
   out.clear()
 }
 
+pub spec fn is_total_of(books: [Book], total: Counts) -> Bool {
+  total.words == books.sum(book => book.total.words)
+    and total.sentences == books.sum(book => book.total.sentences)
+    and total.paragraphs == books.sum(book => book.total.paragraphs)
+}
+
+fn add_grand_total(edit out: List<u8>, total: Counts, book_count: Int) {
+  numbers = [total.words, total.sentences, total.paragraphs].map(n => n.with_commas())
+  rows: List<List<Text>> = [
+    ["Words", "Sentences", "Paragraphs"],
+    numbers + ["Total of {book_count.with_commas()} manuscripts"],
+  ]
+
+  out.extend("{unicode.format_table(rows, [:right, :right, :right])}\n")
+}
+
+// A claim can't name the calls of `write` itself.
+fn write_last_piece<E>(piece: [u8], write: fn([u8]) fails E) { write(piece) }
+
 // Passes the whole report to `write`, a piece at a time. The books' names are only shown if there
 // are several.
 pub fn write_shelf<E>(books: [Book], name_of: fn(Int) -> Text, write: fn([u8]) fails E) {
+  // Several books get a grand total, which is the sum of theirs.
+  claim before add_grand_total(_, total, count) {
+    is_total_of(books, total) and count == books.size
+  }
+
+  claim if succeeds { add_grand_total.calls.size == Int(books.size > 1) }
+
+  // Every report ends with the warning about abbreviations.
+  claim if succeeds {
+    any write_last_piece(piece, _) returned _ { piece.ends_with(caution) }
+  }
+
   var out = List<u8>(), total = Counts {}
   for i, book in books {
+    invariant is_total_of(books[..i], total)
+
     if books.size > 1 { out.extend("{printf.replace_control_chars(name_of(i))}\n") }
     write_table(book, edit out, write)
     total.add(book.total)
   }
 
-  if books.size > 1 {
-    numbers = [total.words, total.sentences, total.paragraphs].map(n => n.with_commas())
-    rows: List<List<Text>> = [
-      ["Words", "Sentences", "Paragraphs"],
-      numbers + ["Total of {books.size.with_commas()} manuscripts"],
-    ]
-
-    out.extend("{unicode.format_table(rows, [:right, :right, :right])}\n")
-  }
-
+  if books.size > 1 { add_grand_total(edit out, total, books.size) }
   out.extend(caution)
-  write(out)
+  write_last_piece(out, write)
 }
