@@ -1,11 +1,16 @@
 // Reads manuscripts to their end, and counts them.
+part proofs/manuscript
+
 import cli
 import cores
 import io
+import system
 import ./batch
 import ./book { Book }
+import ./counts { Tally }
 import ./encoding
 import ./fast
+import ./model { Reading, sections_of }
 import ./plain
 
 // This stays in a core's own cache between being read and being counted.
@@ -29,26 +34,84 @@ pub NotText is Shown {
   }
 }
 
+// Every read of the file so far has agreed with `contents`, and so has its size.
+spec fn holds(file: io.File, contents: [u8]) -> Bool {
+  io.holds(file.name, contents)
+    and every io.File.stat(_) returned stat { stat.kind != :file or stat.size == contents.size }
+}
+
+spec fn text_start(contents: [u8]) -> Int {
+  if contents is [0xef, 0xbb, 0xbf, ..] { 3 } else { 0 }
+}
+
+// The book has the counts of all of these bytes, but for a byte-order mark.
+spec fn is_book_of(contents: [u8], book: Book) -> Bool {
+  book.sections == sections_of(contents[text_start(contents)..])
+}
+
 // Returns where the text begins, given at least `encoding.signature_size` bytes if there are any.
 fn text_offset(name: Str, start: [u8]) -> Size {
+  claim if succeeds { result == text_start(start) }
+
   if encoding.unreadable_format(start) is some(format) { fail NotText { name, format } }
   encoding.text_offset(start)
 }
 
-fn read_stream(take reader: io.Reader, is_plain: Bool) -> Book {
-  _ = reader.fill(encoding.signature_size)
-  reader.skip(text_offset(reader.name, reader.buffered()))
-  if is_plain { return Book(plain.count(reader.read_all())) }
+// A counter, and the book of the sections that it has finished.
+data Progress { counter: fast.Counter = fast.Counter(), book: Book = Book() }
 
-  var counter = fast.Counter(), book = Book()
-  while reader.fill(1) > 0 {
-    counter.add(reader.buffered())
-    reader.skip(reader.buffered().size)
-    book.add(counter.take_finished())
+spec fn Progress.reading(self) -> Reading { with_earlier(@book.sections, @counter.reading()) }
+
+fn Progress.pack_finished(edit self) {
+  claim @reading() == (old self).reading()
+
+  @book.add(@counter.take_finished())
+}
+
+fn Progress.finish(take self) -> Book {
+  claim result.sections == @reading().sections()
+
+  @book.add(@counter.finish())
+  @book
+}
+
+fn read_stream(take reader: io.Reader, is_plain: Bool) -> Book {
+  proved require reader.position() == 0, reader.end == system.no_limit
+  claim every contents: List<u8> {
+    if succeeds and not is_plain and io.holds(reader.name, contents) {
+      is_book_of(contents, result)
+    }
   }
 
-  book.add(counter.finish())
-  book
+  spec name = reader.name
+  _ = reader.fill(encoding.signature_size)
+  start = text_offset(reader.name, reader.buffered())
+  reader.skip(start)
+  if is_plain { return Book(plain.count(reader.read_all())) }
+
+  var progress = Progress {}
+  while reader.fill(1) > 0 {
+    invariant reader.name == name, reader.end == system.no_limit, start <= reader.position()
+    invariant every contents: List<u8> {
+      if io.holds(name, contents) {
+        start == text_start(contents)
+          and reader.position() <= contents.size
+          and progress.reading() == read_range(Reading {}, contents, start, reader.position())
+      }
+    }
+
+    proof reads_on_after_earlier(
+      progress.book.sections,
+      progress.counter.reading(),
+      reader.buffered(),
+    )
+    proof reads_a_piece(Reading {}, start, reader.position(), reader.buffered())
+    progress.counter.add(reader.buffered())
+    reader.skip(reader.buffered().size)
+    progress.pack_finished()
+  }
+
+  progress.finish()
 }
 
 // A file is only read up to the size that it had at the start. If an editor was saving it, that may
@@ -58,6 +121,10 @@ fn refuse_if_changed(file: io.File, at_start: io.Stat) {
 }
 
 fn read_in_order(file: io.File, at_start: io.Stat, is_plain: Bool) -> Book {
+  claim every contents: List<u8> {
+    if succeeds and not is_plain and holds(file, contents) { is_book_of(contents, result) }
+  }
+
   book = read_stream(file.reader(), is_plain)
   refuse_if_changed(file, at_start)
   book
@@ -67,21 +134,50 @@ fn read_plainly(file: io.File) -> Book { read_in_order(file, file.stat(), true) 
 
 // Fails as an `io.Reader` does if the file has become shorter since its size was taken.
 fn fill(file: io.File, at: Int, edit buffer: [u8]) {
+  claim every contents: List<u8> {
+    if succeeds and buffer.size > 0 and holds(file, contents) { is_at(contents, at, buffer) }
+  }
+
   if file.read_at(at, edit buffer) < buffer.size { fail file.error(:busy) }
 }
 
 fn count_range(edit counter: fast.Counter, file: io.File, start: Int, stop: Int) {
-  var buffer = List<u8>.filled(min(stop - start, buffer_size), 0)
-  for at in start..stop by buffer_size {
+  require 0 <= start <= stop
+  claim every contents: List<u8> {
+    if succeeds and holds(file, contents) {
+      counter.reading() == read_range((old counter).reading(), contents, start, stop)
+    }
+  }
+
+  var buffer = List<u8>.filled(min(stop - start, buffer_size), 0), at = start
+  while at < stop {
+    invariant start <= at <= stop
+    invariant every contents: List<u8> {
+      if holds(file, contents) {
+        counter.reading() == read_range((old counter).reading(), contents, start, at)
+      }
+    }
+
     edit piece = buffer.first_items(stop - at)
     fill(file, at, edit piece)
+    proof reads_a_piece((old counter).reading(), start, at, piece)
     counter.add(piece)
+    at += piece.size
   }
 }
 
 // The range of a file that has its text. Returns none for what has to be read as a stream: a pipe
 // has no size, and the small files in /proc and /sys have a wrong one.
 fn text_range(file: io.File, stat: io.Stat) -> (Int, Int)? {
+  claim if succeeds and result is some((start, stop)) {
+    stat.kind == :file
+      and stop == stat.size
+      and 0 <= start <= 3 < stop
+      and every contents: List<u8> {
+        if holds(file, contents) { start == text_start(contents) }
+      }
+  }
+
   if stat.kind != :file or stat.size <= buffer_size { return none }
 
   var signature = [u8(0); encoding.signature_size]
@@ -91,6 +187,10 @@ fn text_range(file: io.File, stat: io.Stat) -> (Int, Int)? {
 
 // Returns none for a file that's long enough to share among the cores.
 fn read_on_one_core(file: io.File, sharing: Sharing) -> Book? {
+  claim every contents: List<u8> {
+    if succeeds and holds(file, contents) and result is some(book) { is_book_of(contents, book) }
+  }
+
   at_start = file.stat()
   (start, stop) = text_range(file, at_start) else return read_in_order(file, at_start, false)
   if stop > sharing.max_on_one_core { return none }
@@ -115,8 +215,6 @@ fn count_part(file: io.File, start: Int, stop: Int, sharing: Sharing) -> fast.Co
   counter
 }
 
-data Progress { counter: fast.Counter, book: Book }
-
 fn read_on_all_cores(file: io.File, sharing: Sharing) -> Book {
   at_start = file.stat()
   (start, stop) = text_range(file, at_start) else return read_in_order(file, at_start, false)
@@ -124,10 +222,10 @@ fn read_on_all_cores(file: io.File, sharing: Sharing) -> Book {
     (start + i * sharing.part, min(start + (i + 1) * sharing.part, stop))
   })
 
-  var whole = cores.fold(
+  whole = cores.fold(
     parts,
     :in_order,
-    Progress { counter: fast.Counter(), book: Book() },
+    Progress {},
     ((from, to)) => (from, to, count_part(file, from, to, sharing)),
     (edit so_far, take counted) => {
       match take counted {
@@ -135,13 +233,12 @@ fn read_on_all_cores(file: io.File, sharing: Sharing) -> Book {
         (from, to, none) => count_range(edit so_far.counter, file, from, to)
       }
 
-      so_far.book.add(so_far.counter.take_finished())
+      so_far.pack_finished()
     },
   )
 
   refuse_if_changed(file, at_start)
-  whole.book.add(whole.counter.finish())
-  whole.book
+  whole.finish()
 }
 
 pub fn read_stdin(is_plain: Bool) -> Book {
