@@ -10,7 +10,7 @@ import ./book { Book }
 import ./counts { Tally }
 import ./encoding
 import ./fast
-import ./model { Reading, sections_of }
+import ./model { Reading, State, sections_of }
 import ./plain
 
 // This stays in a core's own cache between being read and being counted.
@@ -201,42 +201,80 @@ fn read_on_one_core(file: io.File, sharing: Sharing) -> Book? {
   Book(counter.finish())
 }
 
-// Returns none if the lines are too long for this part to be counted without the one before.
-fn count_part(file: io.File, start: Int, stop: Int, sharing: Sharing) -> fast.Counter? {
-  // The first part has nothing before it but a byte-order mark.
-  var counter = fast.Counter()
-  if start >= sharing.part {
-    var lead_in = List<u8>.filled(sharing.lead_in, 0)
-    fill(file, start - lead_in.size, edit lead_in)
-    counter = try fast.Counter.after(lead_in)
+// How the text from `start` up to `stop` is cut into parts.
+data Cuts { start: Int, stop: Int, sharing: Sharing } where 0 <= start <= stop
+
+fn Cuts.start_of(self, index: Size) -> Int {
+  claim result == cut_at(self, index)
+
+  min(@start + index * @sharing.part, @stop)
+}
+
+// It has no counter if the lines are too long for it to be counted without the part before.
+data Part { index: Size, counter: fast.Counter? }
+
+fn count_part(file: io.File, cuts: Cuts, index: Size) -> Part {
+  claim if succeeds { result.index == index }
+  claim every contents: List<u8> {
+    if succeeds and holds(file, contents) { is_counted_alone(result, cuts, contents) }
   }
 
-  count_range(edit counter, file, start, stop)
-  counter
+  // The first part has nothing before it but a byte-order mark.
+  start = cuts.start_of(index)
+  var counter = fast.Counter()
+  if index > 0 {
+    var lead_in = List<u8>.filled(cuts.sharing.lead_in, 0)
+    fill(file, start - lead_in.size, edit lead_in)
+    counter = fast.Counter.after(lead_in) else return Part { index, counter: none }
+    proof a_lead_in_gives_the_state(lead_in, cuts.start, start, counter.reading().state)
+  }
+
+  count_range(edit counter, file, start, cuts.start_of(index + 1))
+  Part { index, counter }
+}
+
+fn Progress.add_part(edit self, file: io.File, cuts: Cuts, take part: Part) {
+  claim every contents: List<u8> {
+    if succeeds
+        and holds(file, contents)
+        and is_counted_alone(part, cuts, contents)
+        and has_parts(old self, part.index, cuts, contents) {
+      has_parts(self, part.index + 1, cuts, contents)
+    }
+  }
+
+  (start, stop) = (cuts.start_of(part.index), cuts.start_of(part.index + 1))
+  proof adds_a_part(self, part, cuts)
+  match take part.counter {
+    some(later) => @counter.join(later)
+    none => count_range(edit @counter, file, start, stop)
+  }
+
+  @pack_finished()
+}
+
+fn count_parts(file: io.File, cuts: Cuts, count: Size) -> Progress {
+  claim every contents: List<u8> {
+    if succeeds and holds(file, contents) { has_parts(result, count, cuts, contents) }
+  }
+
+  cores.fold(
+    List.filled_by(count, index => Size(index)),
+    :in_order,
+    Progress {},
+    index => count_part(file, cuts, index),
+    (edit so_far, take part) => so_far.add_part(file, cuts, part),
+  )
 }
 
 fn read_on_all_cores(file: io.File, sharing: Sharing) -> Book {
+  claim every contents: List<u8> {
+    if succeeds and holds(file, contents) { is_book_of(contents, result) }
+  }
+
   at_start = file.stat()
   (start, stop) = text_range(file, at_start) else return read_in_order(file, at_start, false)
-  parts = List.filled_by((stop - start).ceil_div(sharing.part), i => {
-    (start + i * sharing.part, min(start + (i + 1) * sharing.part, stop))
-  })
-
-  whole = cores.fold(
-    parts,
-    :in_order,
-    Progress {},
-    ((from, to)) => (from, to, count_part(file, from, to, sharing)),
-    (edit so_far, take counted) => {
-      match take counted {
-        (_, _, some(later)) => so_far.counter.join(later)
-        (from, to, none) => count_range(edit so_far.counter, file, from, to)
-      }
-
-      so_far.pack_finished()
-    },
-  )
-
+  whole = count_parts(file, Cuts { start, stop, sharing }, (stop - start).ceil_div(sharing.part))
   refuse_if_changed(file, at_start)
   whole.finish()
 }

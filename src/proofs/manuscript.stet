@@ -44,3 +44,74 @@ proof fn reads_a_piece(reading: Reading, start: Int, at: Int, piece: [u8]) {
     joins_ranges(reading, contents, start, at, at + piece.size)
   }
 }
+
+spec fn cut_at(cuts: Cuts, index: Int) -> Int {
+  opaque
+
+  claim if index >= 0 { cuts.start <= result <= cuts.stop }
+  claim if index == 0 { result == cuts.start }
+
+  min(cuts.start + index * cuts.sharing.part, cuts.stop)
+}
+
+spec fn read_parts(count: Int, cuts: Cuts, contents: [u8]) -> Reading {
+  read_range(Reading {}, contents, cuts.start, cut_at(cuts, count))
+}
+
+// The file is long enough, and each of these parts begins inside it.
+spec fn are_inside(count: Int, cuts: Cuts, contents: [u8]) -> Bool {
+  cuts.start + (count - 1) * cuts.sharing.part <= cuts.stop <= contents.size
+}
+
+spec fn has_parts(progress: Progress, count: Int, cuts: Cuts, contents: [u8]) -> Bool {
+  opaque
+
+  if are_inside(count, cuts, contents) { progress.reading() == read_parts(count, cuts, contents) }
+}
+
+// The part's counter began in the state that all of the parts before it leave.
+spec fn is_counted_alone(part: Part, cuts: Cuts, contents: [u8]) -> Bool {
+  opaque
+
+  before = Reading { state: read_parts(part.index, cuts, contents).state }
+  if are_inside(part.index + 1, cuts, contents) and part.counter is some(counter) {
+    counter.reading()
+      == read_range(before, contents, cut_at(cuts, part.index), cut_at(cuts, part.index + 1))
+  }
+}
+
+proof fn a_lead_in_gives_the_state(lead_in: [u8], start: Int, at: Int, state: State) {
+  require 0 <= start, every before: State { before.after(lead_in) == state }
+  claim every contents: List<u8> {
+    if is_at(contents, at - lead_in.size, lead_in) and start <= at - lead_in.size {
+      read_range(Reading {}, contents, start, at).state == state
+    }
+  } by {
+    joins_ranges(Reading {}, contents, start, at - lead_in.size, at)
+  }
+}
+
+// Joining the part's counter and reading the part again both come to the same.
+proof fn adds_a_part(progress: Progress, part: Part, cuts: Cuts) {
+  spec start = cut_at(cuts, part.index)
+  spec stop = cut_at(cuts, part.index + 1)
+  spec before = progress.counter.reading()
+  claim every contents: List<u8> {
+    if are_inside(part.index + 1, cuts, contents)
+        and is_counted_alone(part, cuts, contents)
+        and has_parts(progress, part.index, cuts, contents) {
+      after = if part.counter is some(later) {
+        before.joined(later.reading())
+      } else {
+        read_range(before, contents, start, stop)
+      }
+
+      with_earlier(progress.book.sections, after) == read_parts(part.index + 1, cuts, contents)
+    }
+  } by {
+    prove start <= stop
+    joins_ranges(Reading {}, contents, cuts.start, start, stop)
+    reads_on_after_earlier(progress.book.sections, before, contents[start..stop])
+    model.a_part_counts_alone(before, contents[start..stop])
+  }
+}
