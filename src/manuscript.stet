@@ -35,9 +35,10 @@ pub NotText is Shown {
 }
 
 // Every read of the file so far has agreed with `contents`, and so has its size.
-spec fn holds(file: io.File, contents: [u8]) -> Bool {
-  io.holds(file.name, contents)
-    and every io.File.stat(_) returned stat { stat.kind != :file or stat.size == contents.size }
+spec fn holds(name: Str, contents: [u8]) -> Bool {
+  io.holds(name, contents) and every io.File.stat(file) returned stat {
+    file.name != name or stat.kind != :file or stat.size == contents.size
+  }
 }
 
 spec fn text_start(contents: [u8]) -> Int {
@@ -75,19 +76,43 @@ fn Progress.finish(take self) -> Book {
   @book
 }
 
+// This does what `read_all` does, whose result a proof can't tie to the file's contents.
+fn read_rest(take reader: io.Reader) -> List<u8> {
+  proved require reader.end == system.no_limit
+  claim every contents: List<u8> {
+    if succeeds and io.holds(reader.name, contents) and reader.position() <= contents.size {
+      result == contents[reader.position()..]
+    }
+  }
+
+  spec (name, start) = (reader.name, reader.position())
+  var text = List<u8>()
+  while reader.fill(1) > 0 {
+    invariant reader.name == name,
+      reader.end == system.no_limit,
+      reader.position() == start + text.size
+    invariant every contents: List<u8> {
+      if io.holds(name, contents) and start <= contents.size { is_at(contents, start, text) }
+    }
+
+    text.extend(reader.buffered())
+    reader.skip(reader.buffered().size)
+  }
+
+  text
+}
+
 fn read_stream(take reader: io.Reader, is_plain: Bool) -> Book {
   proved require reader.position() == 0, reader.end == system.no_limit
   claim every contents: List<u8> {
-    if succeeds and not is_plain and io.holds(reader.name, contents) {
-      is_book_of(contents, result)
-    }
+    if succeeds and io.holds(reader.name, contents) { is_book_of(contents, result) }
   }
 
   spec name = reader.name
   _ = reader.fill(encoding.signature_size)
   start = text_offset(reader.name, reader.buffered())
   reader.skip(start)
-  if is_plain { return Book(plain.count(reader.read_all())) }
+  if is_plain { return Book(plain.count(read_rest(reader))) }
 
   var progress = Progress {}
   while reader.fill(1) > 0 {
@@ -122,7 +147,7 @@ fn refuse_if_changed(file: io.File, at_start: io.Stat) {
 
 fn read_in_order(file: io.File, at_start: io.Stat, is_plain: Bool) -> Book {
   claim every contents: List<u8> {
-    if succeeds and not is_plain and holds(file, contents) { is_book_of(contents, result) }
+    if succeeds and holds(file.name, contents) { is_book_of(contents, result) }
   }
 
   book = read_stream(file.reader(), is_plain)
@@ -130,12 +155,18 @@ fn read_in_order(file: io.File, at_start: io.Stat, is_plain: Bool) -> Book {
   book
 }
 
-fn read_plainly(file: io.File) -> Book { read_in_order(file, file.stat(), true) }
+fn read_plainly(file: io.File) -> Book {
+  claim every contents: List<u8> {
+    if succeeds and holds(file.name, contents) { is_book_of(contents, result) }
+  }
+
+  read_in_order(file, file.stat(), true)
+}
 
 // Fails as an `io.Reader` does if the file has become shorter since its size was taken.
 fn fill(file: io.File, at: Int, edit buffer: [u8]) {
   claim every contents: List<u8> {
-    if succeeds and buffer.size > 0 and holds(file, contents) { is_at(contents, at, buffer) }
+    if succeeds and buffer.size > 0 and holds(file.name, contents) { is_at(contents, at, buffer) }
   }
 
   if file.read_at(at, edit buffer) < buffer.size { fail file.error(:busy) }
@@ -144,7 +175,7 @@ fn fill(file: io.File, at: Int, edit buffer: [u8]) {
 fn count_range(edit counter: fast.Counter, file: io.File, start: Int, stop: Int) {
   require 0 <= start <= stop
   claim every contents: List<u8> {
-    if succeeds and holds(file, contents) {
+    if succeeds and holds(file.name, contents) {
       counter.reading() == read_range((old counter).reading(), contents, start, stop)
     }
   }
@@ -153,7 +184,7 @@ fn count_range(edit counter: fast.Counter, file: io.File, start: Int, stop: Int)
   while at < stop {
     invariant start <= at <= stop
     invariant every contents: List<u8> {
-      if holds(file, contents) {
+      if holds(file.name, contents) {
         counter.reading() == read_range((old counter).reading(), contents, start, at)
       }
     }
@@ -174,7 +205,7 @@ fn text_range(file: io.File, stat: io.Stat) -> (Int, Int)? {
       and stop == stat.size
       and 0 <= start <= 3 < stop
       and every contents: List<u8> {
-        if holds(file, contents) { start == text_start(contents) }
+        if holds(file.name, contents) { start == text_start(contents) }
       }
   }
 
@@ -188,7 +219,9 @@ fn text_range(file: io.File, stat: io.Stat) -> (Int, Int)? {
 // Returns none for a file that's long enough to share among the cores.
 fn read_on_one_core(file: io.File, sharing: Sharing) -> Book? {
   claim every contents: List<u8> {
-    if succeeds and holds(file, contents) and result is some(book) { is_book_of(contents, book) }
+    if succeeds and holds(file.name, contents) and result is some(book) {
+      is_book_of(contents, book)
+    }
   }
 
   at_start = file.stat()
@@ -216,7 +249,7 @@ data Part { index: Size, counter: fast.Counter? }
 fn count_part(file: io.File, cuts: Cuts, index: Size) -> Part {
   claim if succeeds { result.index == index }
   claim every contents: List<u8> {
-    if succeeds and holds(file, contents) { is_counted_alone(result, cuts, contents) }
+    if succeeds and holds(file.name, contents) { is_counted_alone(result, cuts, contents) }
   }
 
   // The first part has nothing before it but a byte-order mark.
@@ -236,7 +269,7 @@ fn count_part(file: io.File, cuts: Cuts, index: Size) -> Part {
 fn Progress.add_part(edit self, file: io.File, cuts: Cuts, take part: Part) {
   claim every contents: List<u8> {
     if succeeds
-        and holds(file, contents)
+        and holds(file.name, contents)
         and is_counted_alone(part, cuts, contents)
         and has_parts(old self, part.index, cuts, contents) {
       has_parts(self, part.index + 1, cuts, contents)
@@ -255,7 +288,7 @@ fn Progress.add_part(edit self, file: io.File, cuts: Cuts, take part: Part) {
 
 fn count_parts(file: io.File, cuts: Cuts, count: Size) -> Progress {
   claim every contents: List<u8> {
-    if succeeds and holds(file, contents) { has_parts(result, count, cuts, contents) }
+    if succeeds and holds(file.name, contents) { has_parts(result, count, cuts, contents) }
   }
 
   cores.fold(
@@ -269,7 +302,7 @@ fn count_parts(file: io.File, cuts: Cuts, count: Size) -> Progress {
 
 fn read_on_all_cores(file: io.File, sharing: Sharing) -> Book {
   claim every contents: List<u8> {
-    if succeeds and holds(file, contents) { is_book_of(contents, result) }
+    if succeeds and holds(file.name, contents) { is_book_of(contents, result) }
   }
 
   at_start = file.stat()
@@ -280,18 +313,56 @@ fn read_on_all_cores(file: io.File, sharing: Sharing) -> Book {
 }
 
 pub fn read_stdin(is_plain: Bool) -> Book {
+  claim never uses files except [files.read]
+
+  // The book has the counts of all of the input, whether that's a file or a pipe.
+  claim every contents: List<u8> {
+    if succeeds
+        and (every io.open_stdin returned opened {
+          if opened is some(file) { holds(file.name, contents) }
+        })
+        and (every io.stdin returned reader { holds(reader.name, contents) }) {
+      is_book_of(contents, result)
+    }
+  }
+
   file = io.open_stdin() else return read_stream(io.stdin(), is_plain)
   if is_plain { read_plainly(file) } else { read_on_all_cores(file, Sharing {}) }
 }
 
+spec fn is_book_of_file(file: cli.File, book: Book) -> Bool {
+  every contents: List<u8> {
+    if holds(file.path().display(), contents) { is_book_of(contents, book) }
+  }
+}
+
 // Each core takes a file at a time, and then they share each of the long ones.
 pub fn read_files(files: [cli.File], is_plain: Bool) -> List<Book> {
+  claim never uses files except [files.read]
+
+  // Each file gets a book, in order, with the counts of all that it holds.
+  claim if succeeds { result.size == files.size }
+  claim if succeeds {
+    every i, book in result { is_book_of_file(files[i], book) }
+  }
+
   if is_plain {
     return cores.map(files, file => read_plainly(io.open(file.path())))
   }
 
+  counted = cores.map(files, file => read_on_one_core(io.open(file.path()), Sharing {}))
+  prove every i, maybe in counted {
+    if maybe is some(book) { is_book_of_file(files[i], book) }
+  }
+
   var books = List<Book>()
-  for i, book in take cores.map(files, file => read_on_one_core(io.open(file.path()), Sharing {})) {
+  spec all_counted = counted
+  for i, book in take counted {
+    invariant books.size == i, every done in 0..i { is_book_of_file(files[done], books[done]) }
+    invariant every at, maybe in all_counted {
+      if maybe is some(made) { is_book_of_file(files[at], made) }
+    }
+
     books.push(book else read_on_all_cores(io.open(files[i].path()), Sharing {}))
   }
 
