@@ -24,6 +24,11 @@ fn main() -> u8 {
   claim before io.with_stdout { read_books returned _ }
   claim never uses Stdout except [io.with_stdout, cli.read, cli.report]
 
+  // The report is of the books that were read.
+  claim before report.write_shelf(shown, _, _) {
+    any read_books returned found { found == shown }
+  }
+
   options = cli.read<Options>("chapters") catch e { return cli.report(e) }
   books = read_books(options) catch e { return io.report(2, "chapters: {e}") }
   io.with_stdout(add => report.write_shelf(books, i => "{options.files[i]}", add)) catch e {

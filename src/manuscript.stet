@@ -41,6 +41,8 @@ spec fn holds(name: Str, contents: [u8]) -> Bool {
   }
 }
 
+spec fn no_read_failed() -> Bool { not io.File.read_at failed and not io.Reader.fill failed }
+
 spec fn text_start(contents: [u8]) -> Int {
   if contents is [0xef, 0xbb, 0xbf, ..] { 3 } else { 0 }
 }
@@ -79,6 +81,7 @@ fn Progress.finish(take self) -> Book {
 // This does what `read_all` does, whose result a proof can't tie to the file's contents.
 fn read_rest(take reader: io.Reader) -> List<u8> {
   proved require reader.end == system.no_limit
+  claim if succeeds { no_read_failed() }
   claim every contents: List<u8> {
     if succeeds and io.holds(reader.name, contents) and reader.position() <= contents.size {
       result == contents[reader.position()..]
@@ -104,6 +107,7 @@ fn read_rest(take reader: io.Reader) -> List<u8> {
 
 fn read_stream(take reader: io.Reader, is_plain: Bool) -> Book {
   proved require reader.position() == 0, reader.end == system.no_limit
+  claim if succeeds { no_read_failed() }
   claim every contents: List<u8> {
     if succeeds and io.holds(reader.name, contents) { is_book_of(contents, result) }
   }
@@ -146,6 +150,7 @@ fn refuse_if_changed(file: io.File, at_start: io.Stat) {
 }
 
 fn read_in_order(file: io.File, at_start: io.Stat, is_plain: Bool) -> Book {
+  claim if succeeds { no_read_failed() }
   claim every contents: List<u8> {
     if succeeds and holds(file.name, contents) { is_book_of(contents, result) }
   }
@@ -156,6 +161,7 @@ fn read_in_order(file: io.File, at_start: io.Stat, is_plain: Bool) -> Book {
 }
 
 fn read_plainly(file: io.File) -> Book {
+  claim if succeeds { no_read_failed() }
   claim every contents: List<u8> {
     if succeeds and holds(file.name, contents) { is_book_of(contents, result) }
   }
@@ -165,6 +171,7 @@ fn read_plainly(file: io.File) -> Book {
 
 // Fails as an `io.Reader` does if the file has become shorter since its size was taken.
 fn fill(file: io.File, at: Int, edit buffer: [u8]) {
+  claim if succeeds { no_read_failed() }
   claim every contents: List<u8> {
     if succeeds and buffer.size > 0 and holds(file.name, contents) { is_at(contents, at, buffer) }
   }
@@ -174,6 +181,7 @@ fn fill(file: io.File, at: Int, edit buffer: [u8]) {
 
 fn count_range(edit counter: fast.Counter, file: io.File, start: Int, stop: Int) {
   require 0 <= start <= stop
+  claim if succeeds { no_read_failed() }
   claim every contents: List<u8> {
     if succeeds and holds(file.name, contents) {
       counter.reading() == read_range((old counter).reading(), contents, start, stop)
@@ -200,6 +208,7 @@ fn count_range(edit counter: fast.Counter, file: io.File, start: Int, stop: Int)
 // The range of a file that has its text. Returns none for what has to be read as a stream: a pipe
 // has no size, and the small files in /proc and /sys have a wrong one.
 fn text_range(file: io.File, stat: io.Stat) -> (Int, Int)? {
+  claim if succeeds { no_read_failed() }
   claim if succeeds and result is some((start, stop)) {
     stat.kind == :file
       and stop == stat.size
@@ -218,6 +227,7 @@ fn text_range(file: io.File, stat: io.Stat) -> (Int, Int)? {
 
 // Returns none for a file that's long enough to share among the cores.
 fn read_on_one_core(file: io.File, sharing: Sharing) -> Book? {
+  claim if succeeds { no_read_failed() }
   claim every contents: List<u8> {
     if succeeds and holds(file.name, contents) and result is some(book) {
       is_book_of(contents, book)
@@ -247,6 +257,7 @@ fn Cuts.start_of(self, index: Size) -> Int {
 data Part { index: Size, counter: fast.Counter? }
 
 fn count_part(file: io.File, cuts: Cuts, index: Size) -> Part {
+  claim if succeeds { no_read_failed() }
   claim if succeeds { result.index == index }
   claim every contents: List<u8> {
     if succeeds and holds(file.name, contents) { is_counted_alone(result, cuts, contents) }
@@ -267,6 +278,7 @@ fn count_part(file: io.File, cuts: Cuts, index: Size) -> Part {
 }
 
 fn Progress.add_part(edit self, file: io.File, cuts: Cuts, take part: Part) {
+  claim if succeeds { no_read_failed() }
   claim every contents: List<u8> {
     if succeeds
         and holds(file.name, contents)
@@ -287,6 +299,7 @@ fn Progress.add_part(edit self, file: io.File, cuts: Cuts, take part: Part) {
 }
 
 fn count_parts(file: io.File, cuts: Cuts, count: Size) -> Progress {
+  claim if succeeds { no_read_failed() }
   claim every contents: List<u8> {
     if succeeds and holds(file.name, contents) { has_parts(result, count, cuts, contents) }
   }
@@ -301,6 +314,7 @@ fn count_parts(file: io.File, cuts: Cuts, count: Size) -> Progress {
 }
 
 fn read_on_all_cores(file: io.File, sharing: Sharing) -> Book {
+  claim if succeeds { no_read_failed() }
   claim every contents: List<u8> {
     if succeeds and holds(file.name, contents) { is_book_of(contents, result) }
   }
@@ -313,6 +327,7 @@ fn read_on_all_cores(file: io.File, sharing: Sharing) -> Book {
 }
 
 pub fn read_stdin(is_plain: Bool) -> Book {
+  claim if succeeds { no_read_failed() }
   claim never uses files except [files.read]
 
   // The book has the counts of all of the input, whether that's a file or a pipe.
@@ -338,6 +353,7 @@ spec fn is_book_of_file(file: cli.File, book: Book) -> Bool {
 
 // Each core takes a file at a time, and then they share each of the long ones.
 pub fn read_files(files: [cli.File], is_plain: Bool) -> List<Book> {
+  claim if succeeds { no_read_failed() }
   claim never uses files except [files.read]
 
   // Each file gets a book, in order, with the counts of all that it holds.

@@ -91,3 +91,27 @@ test "a file that grows or is saved over while it's read is refused" {
   Disk.stat_file.answer_next(:ok(at_start))
   expect read_draft(way) fails io.Error { reason: :changed, .. }
 }
+
+test "there's a book only if every read succeeded" {
+  way = each(Way.all)
+  Fs.files["draft"] = long_text().into_bytes()
+
+  // One core makes only three reads of this file, so it never meets the last two faults.
+  Fs.failing_calls = [each(1..=5)]
+  book = read_draft(way) catch io.Error { .. } { none }
+  if Disk.read_at_yielding.calls.any(call => call.result is some(:failed(_))) {
+    expect book is none
+  } else {
+    expect way is :one_core and Disk.stat_file.calls.all(call => call.result is some(:ok(_)))
+    expect_counts_of(long_text(), book)
+  }
+}
+
+test "the parts add up in whatever order the cores finish them" {
+  set_time_limit(120s)
+  text = List.filled_by(40, i => "# {i}\n{"It rained. ".repeat(300 + i)}\n").join("")
+  expect text.size > buffer_size
+  file = open_draft(text)
+  sharing = Sharing { part: 8 * batch.size }
+  simulate(only: [], () => expect_counts_of(text, read_on_all_cores(file, sharing)))
+}
