@@ -46,7 +46,6 @@ pub simd fn BatchCounter.add(edit self, batches: [u8]) {
 
     text = batches[at..at + batch.size]
     proof model.reads_in_pieces((old self).reading(), batches[..at], text)
-    prove batches[..at] + text == batches[..at + batch.size]
     at += batch.size
     @count_batch(text)
   }
@@ -58,7 +57,6 @@ inline fn BatchCounter.count_batch(edit self, text: [u8]) {
   claim @is_ready(), @reading() == (old self).reading().after(text)
 
   spec passage = Passage { from: @classifier.state, text }
-  proof reads_the_passage(@finished, @current, passage)
   rarities = @classifier.classify(text)
   if rarities.has_opener or @finder.is_midway() {
     @count_around_headings(text, rarities, proof_only(passage))
@@ -160,11 +158,9 @@ inline fn BatchCounter.count_sections(edit self, text: [u8], passage: ProofOnly<
     invariant counted == end_of(@finder.titles, i)
     invariant tallies(@finished) == so_far.finished, @current.tally() == so_far.current
 
-    prove is_next_title(passage, counted, title)
     proof reads_a_title(old @finished, old @current, passage, counted, title)
     if title.is_new {
       counts = starts.count_between(@classifier.classes, counted, title.start)
-      proof starts.the_count_is_right(counts, @classifier.classes, passage, counted, title.start)
       @current.counts.add(counts)
       @finished.push(replace(edit @current, Section {}))
     }

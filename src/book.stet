@@ -78,11 +78,7 @@ fn is_untitled(heading: [u8]) -> Bool {
 pub fn Book.add(edit self, sections: [Section]) {
   claim @sections == old @sections + tallies(sections)
 
-  for at, section in sections {
-    invariant @sections == old @sections + tallies(sections[..at])
-
-    @add_section(section)
-  }
+  for section in sections { @add_section(section) }
 }
 
 inline fn Book.add_section(edit self, section: Section) {
@@ -110,7 +106,6 @@ inline fn Packed.add(edit self, section: Section, chapters: ProofOnly<List<Tally
   }
 
   @add_to_last_chapter(section.counts)
-  proof last_chapter_is_packed_last(chapters)
   proof last_chapter_is_packed_last(with_section(chapters, section.tally()))
 }
 

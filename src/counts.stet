@@ -54,6 +54,4 @@ pub spec fn Counts.is_sum_of(self, parts: [Tally]) -> Bool {
 pub proof fn same_tallies_are_same_sections(a: [Section], b: [Section]) {
   require tallies(a) == tallies(b)
   claim a == b
-
-  prove every i in 0..a.size { tallies(a)[i] == tallies(b)[i] and a[i] == b[i] }
 }

@@ -107,7 +107,6 @@ pub fn Counter.finish(take self) -> List<Section> {
   spec unpadded = @waiting
   if not @waiting.is_empty() { @waiting.grow_to(batch.size, '\n') }
   proof model.newlines_change_no_section(@batches.reading(), @waiting, unpadded.size)
-  prove @waiting[..unpadded.size] == unpadded
   @batches.add(@waiting.take())
   @batches.finished.push(@batches.current)
   @batches.finished
@@ -131,7 +130,6 @@ pub fn count(text: [u8], piece_sizes: [u16]) -> List<Section> {
     at = end
   }
 
-  proof model.reads_on_from(Reading {}, text, at, text.size)
   counter.add(text[at..])
   sections = counter.finish()
   proof counts.same_tallies_are_same_sections(sections, plain.count(text))

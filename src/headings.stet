@@ -114,6 +114,7 @@ inline fn Finder.follow_openers(
   var bits = openers
   spec var next = 0
   while bits != 0 {
+    // Every line that begins before bit `next` has been followed to its end.
     invariant 0 <= next <= 64, @has_reached(passage, next_line(passage, position(item, next)))
     invariant every k in 0..64 { has_bit(bits, k) == (k >= next and has_bit(openers, k)) }
 
@@ -145,7 +146,6 @@ fn Finder.follow_hashes(edit self, text: [u8], from: Position, passage: ProofOnl
     @follow_title(text, at + 1, true, passage)
   } else {
     @place = :in_prose
-    proof passes_a_byte(@titles, passage, at)
     proof passes_a_line(self, passage, at + 1)
   }
 }

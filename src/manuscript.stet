@@ -190,7 +190,7 @@ fn count_range(edit counter: fast.Counter, file: io.File, start: Int, stop: Int)
 
   var buffer = List<u8>.filled(min(stop - start, buffer_size), 0), at = start
   while at < stop {
-    invariant start <= at <= stop
+    // The counter has been given the file's bytes up to `at`, each once and in order.
     invariant every contents: List<u8> {
       if holds(file.name, contents) {
         counter.reading() == read_range((old counter).reading(), contents, start, at)

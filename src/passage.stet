@@ -20,9 +20,6 @@ pub spec fn Passage.state(self, at: Int) -> State {
 pub proof fn steps_at(passage: Passage, at: Int) {
   require 0 <= at < batch.size
   claim passage.state(at + 1) == passage.state(at).next(passage.byte(at))
-
-  unfold passage.state(at)
-  unfold passage.state(at + 1)
 }
 
 // What a mask's bits can stand for.

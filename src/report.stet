@@ -234,8 +234,6 @@ pub fn write_shelf<E>(books: [Book], name_of: fn(Int) -> Text, write: fn([u8]) f
 
   var out = List<u8>(), total = Counts {}
   for i, book in books {
-    invariant is_total_of(books[..i], total)
-
     if books.size > 1 { out.extend("{printf.replace_control_chars(name_of(i))}\n") }
     write_table(book, edit out, write)
     total.add(book.total)

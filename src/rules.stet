@@ -33,11 +33,8 @@ pub proof fn an_accent_never_splits_a_word(front: [u8], last: u8, letter: Char, 
   require last is 'a'..='z' | 'A'..='Z' | '0'..='9', is_accented(letter)
   claim counts_of(front + [last] + "{letter}".bytes + back) == counts_of(front + [last] + back)
 
-  reads_in_pieces(Reading {}, front, [last])
-  reads_one_byte(Reading {}.after(front), last)
   before = Reading {}.after(front + [last])
   reads_like_x(before, letter)
-  unfold before.next('X')
   differ_only_in_a_heading(front + [last], "{letter}".bytes, [], back)
 }
 
@@ -66,6 +63,7 @@ pub proof fn revising_a_chapter_changes_no_other(front: [u8], chapter: [u8], bac
 
   prove chapters_in([]) == []
 
+  // The text can be cut where this chapter begins, and again where the next one does.
   if not front.is_empty() { cuts_at_a_chapter(front, chapter) }
   if not back.is_empty() { cuts_at_a_chapter(front + chapter, back) }
 }

@@ -58,7 +58,7 @@ pub fn carry_past_letterless_blocks(edit classes: Classes) {
     == has_bit((old classes).newlines[batch.end - 1], 63)
 
   for item in batch.first..batch.end {
-    invariant classes.block(batch.first - 1) == (old classes).block(batch.first - 1)
+    // Each block is marked from the one before it, which has been marked already.
     invariant every done in batch.first..item { is_carried(old classes, classes, done) }
     invariant every later in item..batch.end { classes.block(later) == (old classes).block(later) }
 

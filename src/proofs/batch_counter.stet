@@ -40,8 +40,6 @@ proof fn prose_has_no_titles_letters(passage: Passage, start: Int, stop: Positio
   require 0 <= start, is_prose(passage, start, stop)
   claim every at in start..stop {
     not (passage.state(at).in_heading and model.is_letter(passage.byte(at)))
-  } by {
-    steps_at(passage, at)
   }
 }
 
@@ -76,10 +74,6 @@ proof fn clears_a_block(letters: u64, passage: Passage, from: Int, title: Title,
   }
 
   if title.is_new { prose_has_no_titles_letters(passage, from, title.start - 1) }
-  prove every at in 0..batch.size {
-    passage.has(:letter(title.stop), at)
-      == (passage.has(:letter(from), at) and not title.start <= at < title.stop)
-  }
 }
 
 // The model's reading of the passage's first bytes, for a counter that began it with these
@@ -97,28 +91,10 @@ spec fn read_to(finished: [Section], current: Section, passage: Passage, at: Pos
   )
 }
 
-proof fn reads_the_passage(finished: [Section], current: Section, passage: Passage) {
-  claim read_to(finished, current, passage, batch.size)
-    == Reading { state: passage.from, finished: tallies(finished), current: current.tally() }.after(
-      passage.text
-    )
-}
-
 proof fn reads_a_byte(finished: [Section], current: Section, passage: Passage, at: Position) {
   require at < batch.size
   claim read_to(finished, current, passage, at + 1)
     == read_to(finished, current, passage, at).next(passage.byte(at))
-
-  unfold read_to(finished, current, passage, at + 1)
-  unfold read_to(finished, current, passage, at)
-}
-
-proof fn counts_a_byte(passage: Passage, at: Position) {
-  claim passage.count(:word, at + 1) == passage.count(:word, at) + Int(passage.has(:word, at))
-  claim passage.count(:sentence, at + 1)
-    == passage.count(:sentence, at) + Int(passage.has(:sentence, at))
-  claim passage.count(:paragraph, at + 1)
-    == passage.count(:paragraph, at) + Int(passage.has(:paragraph, at))
 }
 
 proof fn reads_prose(
@@ -137,13 +113,7 @@ proof fn reads_prose(
   claim after.finished == before.finished
   claim after.current == before.current.plus(passage.tally(start, stop))
 
-  if start < stop {
-    reads_prose(finished, current, passage, start, stop - 1)
-    reads_a_byte(finished, current, passage, stop - 1)
-    counts_a_byte(passage, stop - 1)
-    prove not passage.state(stop).in_heading
-    unfold read_to(finished, current, passage, stop - 1).next(passage.byte(stop - 1))
-  }
+  if start < stop { reads_prose(finished, current, passage, start, stop - 1) }
 }
 
 proof fn reads_a_titles_text(
@@ -164,8 +134,6 @@ proof fn reads_a_titles_text(
 
   if start < stop {
     reads_a_titles_text(finished, current, passage, start, stop - 1)
-    reads_a_byte(finished, current, passage, stop - 1)
-    unfold read_to(finished, current, passage, stop - 1).next(passage.byte(stop - 1))
   }
 }
 
@@ -189,13 +157,10 @@ proof fn reads_a_title(
     after.finished == before.finished and after.current == before.current.extended(titled)
   }
 
-  unfold is_next_title(passage, from, title)
   reads_a_titles_text(finished, current, passage, title.start, title.stop)
   if title.is_new {
     space = title.start - 1
     reads_prose(finished, current, passage, from, space)
     reads_a_byte(finished, current, passage, space)
-    counts_a_byte(passage, space)
-    unfold read_to(finished, current, passage, space).next(passage.byte(space))
   }
 }

@@ -78,6 +78,7 @@ proof fn number_reads_back(bytes: [u8], at: Int, number: Int, rest: [u8]) {
   claim number_at(bytes, at) == number
   claim at <= number_end(bytes, at) <= bytes.size and bytes[number_end(bytes, at)..] == rest
 
+  // std proves this of its own format.
   leb128.reads_back(bytes[at..], u64(number))
 }
 
@@ -106,6 +107,8 @@ proof fn first_chapter_reads_back(bytes: [u8], at: Int, chapters: [Tally]) {
   after_sentences = packed_number(first.paragraphs) + rest
   after_words = packed_number(first.sentences) + after_sentences
   after_title = packed_number(first.words) + after_words
+
+  // Each of the four numbers reads back, and leaves the rest.
   number_reads_back(bytes, at, first.heading.size, first.heading + after_title)
   number_reads_back(bytes, words_at, first.words, after_words)
   number_reads_back(bytes, sentences_at, first.sentences, after_sentences)

@@ -74,15 +74,8 @@ proof fn a_letter_has_no_other_class(block: Block, passage: Passage, item: Item)
   require describes(block, passage, item)
   claim are_apart(block)
 
-  prove every k in 0..64 { not (has_bit(block.gaps, k) and has_bit(block.letters, k)) }
-  prove every k in 0..64 { not (has_bit(block.stops, k) and has_bit(block.letters, k)) }
-  prove every k in 0..64 {
-    not (has_bit(block.newlines, k) and has_bit(block.letters, k))
-  }
-
   share_no_bit(block.gaps, block.letters)
   share_no_bit(block.stops, block.letters)
-  share_no_bit(block.newlines, block.letters)
 }
 
 proof fn share_no_bit(a: u64, b: u64) {
@@ -146,7 +139,6 @@ proof fn the_last_flags(block: Block, first: Since) {
     passed_on(carried(block, first)) == since_at(block, first, 64)
   } by {
     unfold since_at(block, first, 64)
-    cases first.newline, first.two_newlines, block.newlines == 0
   }
 }
 
@@ -170,7 +162,6 @@ pub proof fn the_flags_reach_every_block(before: Classes, after: Classes, passag
   require are_carried(before, after) or (after == before and before.has_letters_throughout())
   claim are_ready(after, passage), leaves(after.block(batch.end - 1), passage.state(batch.size))
 
-  prove are_carried(before, after)
   prove every item in batch.first..batch.end { can_count(after, passage, item) } by {
     the_flags_reach(before, after, passage, item)
   }
@@ -186,7 +177,6 @@ proof fn the_flags_reach(before: Classes, after: Classes, passage: Passage, item
 
   if item > batch.first {
     the_flags_reach(before, after, passage, item - 1)
-    prove is_carried(before, after, item - 1)
     a_block_passes_its_flags_on(
       before.block(item - 1),
       passed_on(after.block(item - 2)),

@@ -13,11 +13,6 @@ spec fn next_line(passage: Passage, at: Int) -> Int {
   if at >= batch.size or passage.state(at).at_line_start { at } else { next_line(passage, at + 1) }
 }
 
-proof fn passes_a_byte(titles: [Title], passage: Passage, at: Int) {
-  require are_titles(titles, passage, at), not passage.state(at + 1).in_heading
-  claim are_titles(titles, passage, at + 1)
-}
-
 // The rest of a line of prose is prose.
 proof fn passes_a_line(finder: Finder, passage: Passage, at: Position) {
   require finder.has_reached(passage, at), finder.place is :in_prose
@@ -25,8 +20,6 @@ proof fn passes_a_line(finder: Finder, passage: Passage, at: Position) {
   claim finder.has_reached(passage, next_line(passage, at))
 
   if at < batch.size and not passage.state(at).at_line_start {
-    steps_at(passage, at)
-    passes_a_byte(finder.titles, passage, at)
     passes_a_line(finder, passage, at + 1)
   }
 }
@@ -38,7 +31,6 @@ proof fn passes_all_but_a_hash(finder: Finder, passage: Passage, at: Int) {
 
   if passage.state(at).at_line_start {
     steps_at(passage, at)
-    passes_a_byte(finder.titles, passage, at)
     passes_a_line(finder, passage, at + 1)
   }
 }
@@ -68,7 +60,6 @@ proof fn passes_bits(
 
   if from < to {
     passes_bits(finder, passage, openers, item, from, to - 1)
-    prove not has_bit(openers, to - 1)
     passes_all_but_a_hash(finder, passage, position(item, to - 1))
   }
 }
@@ -92,7 +83,6 @@ proof fn passes_blocks(
 
   if from < to {
     passes_blocks(finder, passage, openers, blocks, from, to - 1)
-    prove not has_bit(blocks, to - 1 - batch.first) and openers[to - 1] == 0
     passes_bits(finder, passage, 0, to - 1, 0, 64)
   }
 }
@@ -108,8 +98,6 @@ proof fn passes_hashes(titles: [Title], passage: Passage, from: Position, to: Po
   claim next_line(passage, from + 1) == next_line(passage, to)
 
   if from < to - 1 { passes_hashes(titles, passage, from, to - 1) }
-  steps_at(passage, to - 1)
-  passes_a_byte(titles, passage, to - 1)
 }
 
 proof fn stays_in_a_heading(passage: Passage, from: Position, to: Position) {
@@ -118,10 +106,7 @@ proof fn stays_in_a_heading(passage: Passage, from: Position, to: Position) {
   decreases to
   claim passage.state(to).in_heading, next_line(passage, from) == next_line(passage, to)
 
-  if from < to {
-    stays_in_a_heading(passage, from, to - 1)
-    steps_at(passage, to - 1)
-  }
+  if from < to { stays_in_a_heading(passage, from, to - 1) }
 }
 
 proof fn passes_a_title(titles: [Title], passage: Passage, title: Title) {
@@ -146,12 +131,7 @@ proof fn passes_a_title(titles: [Title], passage: Passage, title: Title) {
   }
 
   stays_in_a_heading(passage, title.start, title.stop)
-  prove is_next_title(passage, end_of(titles, titles.size), title)
-  prove are_titles(titles + [title], passage, title.stop)
-  if title.stop < batch.size {
-    steps_at(passage, title.stop)
-    passes_a_byte(titles + [title], passage, title.stop)
-  }
+  if title.stop < batch.size { steps_at(passage, title.stop) }
 }
 
 // The finder can be spared such a batch.

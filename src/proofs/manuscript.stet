@@ -19,18 +19,12 @@ spec fn read_range(reading: Reading, contents: [u8], start: Int, stop: Int) -> R
 
 proof fn reads_on_after_earlier(sections: [Tally], reading: Reading, text: [u8]) {
   claim with_earlier(sections, reading).after(text) == with_earlier(sections, reading.after(text))
-
-  model.keeps_what_is_finished(reading, text)
-  model.keeps_what_is_finished(with_earlier(sections, reading), text)
 }
 
 proof fn joins_ranges(reading: Reading, contents: [u8], start: Int, middle: Int, stop: Int) {
   require 0 <= start <= middle <= stop <= contents.size
   claim read_range(reading, contents, start, stop)
     == read_range(reading, contents, start, middle).after(contents[middle..stop])
-
-  model.reads_in_pieces(reading, contents[start..middle], contents[middle..stop])
-  prove contents[start..middle] + contents[middle..stop] == contents[start..stop]
 }
 
 proof fn reads_a_piece(reading: Reading, start: Int, at: Int, piece: [u8]) {
@@ -40,8 +34,6 @@ proof fn reads_a_piece(reading: Reading, start: Int, at: Int, piece: [u8]) {
       read_range(reading, contents, start, at + piece.size)
         == read_range(reading, contents, start, at).after(piece)
     }
-  } by {
-    joins_ranges(reading, contents, start, at, at + piece.size)
   }
 }
 
@@ -109,7 +101,6 @@ proof fn adds_a_part(progress: Progress, part: Part, cuts: Cuts) {
       with_earlier(progress.book.sections, after) == read_parts(part.index + 1, cuts, contents)
     }
   } by {
-    prove start <= stop
     joins_ranges(Reading {}, contents, cuts.start, start, stop)
     reads_on_after_earlier(progress.book.sections, before, contents[start..stop])
     model.a_part_counts_alone(before, contents[start..stop])

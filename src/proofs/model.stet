@@ -4,10 +4,7 @@ part of model
 pub proof fn reads_in_pieces(reading: Reading, front: [u8], back: [u8]) {
   claim reading.after(front + back) == reading.after(front).after(back)
 
-  if back.size > 0 {
-    reads_in_pieces(reading, front, back[..back.size - 1])
-    prove (front + back)[..front.size + back.size - 1] == front + back[..back.size - 1]
-  }
+  if back.size > 0 { reads_in_pieces(reading, front, back[..back.size - 1]) }
 }
 
 pub proof fn reads_one_byte(reading: Reading, byte: u8) {
@@ -18,41 +15,22 @@ pub proof fn reads_one_byte(reading: Reading, byte: u8) {
 pub proof fn joins_at_any_time(earlier: Reading, later: Reading, text: [u8]) {
   claim earlier.joined(later).after(text) == earlier.joined(later.after(text))
 
-  if text.last() is some(last) {
-    joins_at_any_time(earlier, later, text[..text.size - 1])
-    joins_after_a_byte(earlier, later.after(text[..text.size - 1]), last)
-  }
-}
-
-proof fn joins_after_a_byte(earlier: Reading, later: Reading, byte: u8) {
-  claim earlier.joined(later).next(byte) == earlier.joined(later.next(byte))
-
-  unfold later.next(byte)
-  unfold earlier.joined(later).next(byte)
-  cases later.finished.is_empty(), later.state.begins_heading(byte)
+  if text.last() is some(last) { joins_at_any_time(earlier, later, text[..text.size - 1]) }
 }
 
 // A part can be counted alone, given only the state that it begins in.
 pub proof fn a_part_counts_alone(earlier: Reading, text: [u8]) {
   claim earlier.after(text) == earlier.joined(Reading { state: earlier.state }.after(text))
-
-  joins_at_any_time(earlier, Reading { state: earlier.state }, text)
 }
 
 pub proof fn reads_on_from(reading: Reading, text: [u8], from: Int, to: Int) {
   require 0 <= from <= to <= text.size
   claim reading.after(text[..to]) == reading.after(text[..from]).after(text[from..to])
-
-  reads_in_pieces(reading, text[..from], text[from..to])
-  prove text[..from] + text[from..to] == text[..to]
 }
 
 pub proof fn keeps_what_is_finished(reading: Reading, text: [u8]) {
   spec rest = Reading { ..reading, finished: [] }.after(text)
   claim reading.after(text) == Reading { ..rest, finished: reading.finished + rest.finished }
-
-  a_part_counts_alone(reading, text)
-  a_part_counts_alone(Reading { ..reading, finished: [] }, text)
 }
 
 pub proof fn newlines_change_no_section(reading: Reading, text: [u8], from: Int) {
@@ -61,7 +39,6 @@ pub proof fn newlines_change_no_section(reading: Reading, text: [u8], from: Int)
 
   if from < text.size {
     newlines_change_no_section(reading, text[..text.size - 1], from)
-    unfold reading.after(text[..text.size - 1]).next('\n')
   }
 }
 

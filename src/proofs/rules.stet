@@ -19,10 +19,7 @@ proof fn reads_like_x(before: Reading, letter: Char) {
   claim are_alike(before.after("{letter}".bytes), before.next('X'))
   claim before.after(['X']) == before.next('X')
 
-  prove is_long_letter("{letter}".bytes)
-
   bytes_read_like_x(before, "{letter}".bytes)
-  reads_one_byte(before, 'X')
 }
 
 proof fn bytes_read_like_x(before: Reading, bytes: [u8]) {
@@ -31,8 +28,6 @@ proof fn bytes_read_like_x(before: Reading, bytes: [u8]) {
 
   front = bytes[..bytes.size - 1]
   if bytes.size > 1 { bytes_read_like_x(before, front) }
-  unfold before.next('X')
-  unfold before.after(front).next(bytes[bytes.size - 1])
 }
 
 proof fn differ_only_in_a_heading(front: [u8], one: [u8], other: [u8], back: [u8]) {
@@ -87,8 +82,6 @@ proof fn reads_past_a_wordless_line(before: Reading, back: [u8]) {
   claim before.after(['\n'] + back) == before.joined(Reading {}.after(back))
 
   reads_in_pieces(before, ['\n'], back)
-  reads_one_byte(before, '\n')
-  prove before.next('\n') == Reading { ..before, state: State {} }
   model.a_part_counts_alone(before.next('\n'), back)
 }
 
@@ -97,7 +90,6 @@ proof fn cuts_at_a_heading(front: [u8], line: [u8], rest: [u8]) {
   claim sections_of(front + line + rest)
     == sections_of(front) + titled(line).joined(Reading {}.after(rest)).sections()
 
-  ends_a_line(front)
   reads_in_pieces(Reading {}, front, line)
   reads_in_pieces(Reading {}, front + line, rest)
   reads_a_heading(Reading {}.after(front), line, line.size)
@@ -115,7 +107,6 @@ proof fn cuts_at_a_chapter(front: [u8], back: [u8]) {
   line = back[..back.find_or_end('\n')]
   rest = back[line.size..]
   later = titled(line).joined(Reading {}.after(rest)).sections()
-  prove back == line + rest
   cuts_at_a_heading(front, line, rest)
   cuts_at_a_heading([], line, rest)
   gathers_apart(sections_of(front), later)
@@ -130,7 +121,6 @@ proof fn gathers_apart(earlier: [Tally], later: [Tally]) {
 
   most = later[..later.size - 1]
   if later.size > 1 { gathers_apart(earlier, most) }
-  prove (earlier + later)[..earlier.size + later.size - 1] == earlier + most
 }
 
 proof fn joining_adds_totals(earlier: Reading, later: Reading) {

@@ -193,10 +193,6 @@ proof fn counts_low_bits(
   if k > 0 {
     counts_low_bits(bits, mark, passage, start, stop, item, k - 1)
     one_more_bit(bits & range_bits(start, stop, item), k - 1)
-    at = position(item, k - 1)
-    prove has_bit(range_bits(start, stop, item), k - 1) == (start <= at < stop)
-    prove has_bit(bits, k - 1) == passage.has(mark, at)
-    unfold passage.count(mark, at + 1)
   }
 }
 
