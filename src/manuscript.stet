@@ -90,6 +90,7 @@ fn read_rest(take reader: io.Reader) -> List<u8> {
 
   spec (name, start) = (reader.name, reader.position())
   var text = List<u8>()
+  text.reserve(reader.size() else 0)
   while reader.fill(1) > 0 {
     invariant reader.name == name,
       reader.end == system.no_limit,
