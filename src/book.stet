@@ -164,6 +164,8 @@ pub Chapters is Iterator {
       (old @unread).is_empty() and @unread.is_empty()
     }
 
+    claim never panics
+
     if @at == @packed.size { return none }
     proof first_chapter_reads_back(@packed, @at, @unread)
     size = read_number(@packed, edit @at)

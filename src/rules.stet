@@ -11,6 +11,8 @@ pub spec fn is_accented(letter: Char) -> Bool {
   Int(letter) >= 0xc0 and not 0x2000 <= Int(letter) <= 0x2fff
 }
 
+claim is_accented('À'), is_accented('é'), is_accented('\u{301}'), is_accented('ệ')
+
 // Each section's words, sentences and paragraphs, without its heading.
 pub spec fn counts_of(text: [u8]) -> List<Tally> { without_headings(sections_of(text)) }
 
@@ -28,7 +30,7 @@ pub proof fn an_accented_letter_is_a_letter(front: [u8], letter: Char, back: [u8
   differ_only_in_a_heading(front, "{letter}".bytes, ['X'], back)
 }
 
-// Putting one into a word, after any of its letters, changes no count.
+// Putting one into a word, after a plain letter or a digit, changes no count.
 pub proof fn an_accent_never_splits_a_word(front: [u8], last: u8, letter: Char, back: [u8]) {
   require last is 'a'..='z' | 'A'..='Z' | '0'..='9', is_accented(letter)
   claim counts_of(front + [last] + "{letter}".bytes + back) == counts_of(front + [last] + back)
@@ -49,6 +51,16 @@ pub spec fn is_heading(line: [u8]) -> Bool {
 pub spec fn begins_a_chapter(text: [u8]) -> Bool {
   line = text[..text.find_or_end('\n')]
   is_heading(line) and has_title(line[line.skip(0, "#") + 1..])
+}
+
+// So the rule below does apply to ordinary chapters.
+pub proof fn a_hash_and_a_title_begin_a_chapter(text: [u8]) {
+  require text is ['#', ' ', 'A'..='Z', ..]
+  claim begins_a_chapter(text)
+
+  // The title begins after one # and a space.
+  line = text[..text.find_or_end('\n')]
+  prove line.size > 2 and line[0] == '#' and line[1] == ' ' and line.skip(0, "#") == 1
 }
 
 pub spec fn chapters_in(text: [u8]) -> List<Tally> { chapters_of(sections_of(text)) }
