@@ -57,22 +57,39 @@ system's reading. With only AVX2 they're 1.6 to 1.8 times as long, and `--plain`
 | 20 times (4 GB)  | 0.42 s, 14 MB            | 0.38 s, 9 MB   |
 
 ## What's proved, and what's tested
+Both versions are proved to follow one model of the counts (src/model.stet). The claims stand beside
+the code, those that compare two manuscripts are in src/rules.stet, and the lemmas are in src/proofs/.
+
 Proved for every input:
-- A book's total is the sum of what the counter passed to it, with nothing lost or counted twice.
-- The fast version's formulas for a letter, a gap between words and a sentence's stop agree with the
-  plain version's, for any byte and the two before it.
-- By those formulas, a letter from U+00C0 to U+1FFF, which covers accented Latin, Greek and Cyrillic
-  and the combining accents, is a letter, and none of its bytes is a gap or a stop.
-- Within one block, the addition carries a flag such as "after a gap" just as a loop would.
-- A mask's bits are counted correctly, with or without AVX-512.
+- **The fast counts are the plain ones,** wherever a word, a paragraph break or a heading falls, and
+  however the text is cut into pieces. No text can crash or hang the fast counter.
+- **All of a manuscript is counted, once,** apart from a byte-order mark. That holds for a pipe, a
+  file on one core and a file that's cut into parts and joined, with or without `--plain`. It
+  supposes that the file stays the same while it's read, and that the size it reports is true.
+- **The chapters add up to the book,** in words, sentences and paragraphs, however the book was built.
+  The packed chapters read back exactly, and a blank line in place of a heading gives the same total.
+- **An accented letter never splits a word.** It counts just as an `X` would, and putting one after a
+  letter changes no count. That covers every character from U+00C0 up, except U+2000 to U+2FFF.
+- **Revising one chapter changes no other's** title or counts, as long as it keeps a heading with a
+  title, and the next heading still begins a line.
+- **The grand total** that's handed to the layout is the sum of the books' totals.
+- **No counts are printed** until every manuscript has been read, or if any read has failed.
+- **The warning** below the tables ends the last piece of every report that's written in full.
+
+The proofs stop at the numbers that the report is given, and say nothing of a file that's refused.
+They take Stet's compiler and library on trust, including that the cores' results come back in order.
+
+Checked as it runs:
+- That a file has the same size and modification time after it's read as before. A change that
+  keeps both goes unnoticed, and so does a pipe whose writer dies.
+- That a count fits in 64 bits, and that a part is joined at the end of a whole batch. So is the
+  other arithmetic of reading files and laying out the report.
 
 Only tested:
-- That the chapters add up to the book's total. The packed chapters are compared with a plain list.
-- That the fast counts as a whole match the plain ones, and so that an accented letter stays inside
-  its word. The tests use generated text that arrives in pieces of any size or is counted in two
-  parts, and put the edge of a block, of a batch and of a part at each byte of a sample.
-- That the plain version follows the rules above, and that no chapter's counts depend on another's.
-- Reading files and sharing them among cores.
-- The report's layout, median and grand total, which are compared with a plain version's.
+- That the plain version follows the rules under "How it counts".
+- That a readable manuscript is accepted, and that one is refused if it's a word processor's file,
+  or grows, shrinks or is saved over while it's read.
+- The report's rows, digits, bars, median and the warning's words, against a plain version's.
+- The exit codes, including those for a full disk and a closed pipe.
 - The built program on the 200 MB shelf, as many files, one file and a pipe, where each chapter has
   to match both `--plain` and the counts that its generator knows.
