@@ -58,7 +58,7 @@ system's reading. With only AVX2 they're 1.6 to 1.8 times as long, and `--plain`
 
 ## What's proved, and what's tested
 Both versions are proved to follow one model of the counts (src/model.stet). The claims stand beside
-the code, those that compare two manuscripts are in src/rules.stet, and the lemmas are in src/proofs/.
+the code, those that compare two manuscripts are in src/rules.stet, and the lemmas in src/proofs/.
 
 Proved for every input:
 - **The fast counts are the plain ones,** wherever a word, a paragraph break or a heading falls, and
@@ -74,7 +74,7 @@ Proved for every input:
   title, and the next heading still begins a line.
 - **The grand total** that's handed to the layout is the sum of the books' totals.
 - **No counts are printed** until every manuscript has been read, or if any read has failed.
-- **The warning** below the tables ends the last piece of every report that's written in full.
+- **The warning** about abbreviations is in every report that's written in full.
 
 The proofs stop at the numbers that the report is given, and say nothing of a file that's refused.
 They take Stet's compiler and library on trust, including that the cores' results come back in order.
