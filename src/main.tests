@@ -86,3 +86,23 @@ test "a word processor's file is refused, and not miscounted" with scenarios {
     }
   })
 }
+
+test "UTF-16 is refused even if it has no byte-order mark" with scenarios {
+  with_tool(() => {
+    scenarios.write_file("draft", "# One\nIt rained.\n".bytes.flat_map(byte => [byte, 0]))
+    expect run_command("draft") == CommandResult {
+      exit_code: 2,
+      stderr: "chapters: \"draft\" is UTF-16 or a binary file. Save it as plain text, in UTF-8.\n",
+    }
+  })
+}
+
+test "a word processor's XML is refused" with scenarios {
+  with_tool(() => {
+    scenarios.write_file("draft", `<?xml version="1.0"?><office:document><text:p>It rained.`)
+    expect run_command("draft") == CommandResult {
+      exit_code: 2,
+      stderr: "chapters: \"draft\" is a .fodt or other XML file. Save it as plain text, in UTF-8.\n",
+    }
+  })
+}
