@@ -115,3 +115,49 @@ test "the parts add up in whatever order the cores finish them" {
   sharing = Sharing { part: 8 * batch.size }
   simulate(only: [], () => expect_counts_of(text, read_on_all_cores(file, sharing)))
 }
+
+table Line | text: Str {
+  heading  | "# The Storm"
+  prose    | "It rained—we left. “Why?” she asked."
+  russian  | "Шёл дождь."
+  blank    | ""
+}
+
+table Encoding | unit_size: Int | is_big_endian: Bool {
+  utf8         | 1              | false
+  utf16_little | 2              | false
+  utf16_big    | 2              | true
+  utf32_little | 4              | false
+  utf32_big    | 4              | true
+}
+
+// In UTF-16, each character has to be below U+10000.
+fn encoded(text: Str, saved_as: Encoding) -> List<u8> {
+  if saved_as is :utf8 { return copy text.bytes }
+  text.char_list().flat_map(char => {
+    unit = copy u32(Int(char)).be_bytes()[4 - saved_as.unit_size..]
+    if saved_as.is_big_endian { unit } else { unit.reversed() }
+  })
+}
+
+test "however a manuscript was saved, it gets its own counts or none" (
+  lines: List<Line>,
+  saved_as: Encoding,
+  has_mark: Bool,
+  has_cr: Bool,
+  is_long: Bool,
+  way: Way,
+) {
+  page = lines.first_items(20).map(line => "{line.text}\n").join("") + "The end.\n"
+  saved_page = encoded(if has_cr { page.replace("\n", "\r\n") } else { page }, saved_as)
+  copies = if is_long { buffer_size / saved_page.size + 1 } else { 1 }
+  mark = encoded(if has_mark { "\u{feff}" } else { "" }, saved_as)
+  Fs.files["draft"] = mark + saved_page.repeat(copies)
+
+  book = read_draft(way) catch NotText { .. } {
+    expect saved_as is not :utf8
+    return
+  }
+
+  expect_counts_of(page.repeat(copies), book)
+}
