@@ -19,6 +19,8 @@
 - A line ends with LF or CR LF. A CR alone is only a space.
 - Characters from U+0080 to U+00BF and from U+2000 to U+2FFF are punctuation. Every other character
   outside ASCII is a letter, so an emoji that stands alone is a word, and so is a run of Chinese.
+- Whether a file is plain text is judged by its first 8 KB, where a zero byte means that it isn't.
+  Markup that isn't refused, such as HTML, is counted as if it were prose.
 - Bytes that aren't valid UTF-8 are counted and not refused. In a title or a file's name, they and
   control characters are shown as U+FFFD.
 - A byte-order mark is skipped at the start of a file, and nowhere else.

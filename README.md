@@ -15,9 +15,9 @@ plain text or Markdown file in UTF-8.
     letter comes next, so abbreviations such as "Mr. Darcy" can fool the count.
 
 Name several files to get a table for each and a grand total, or none to read standard input. If a
-file can't be read, changes while it's read, or is a word processor's file, a PDF or UTF-16, it
-prints no counts and exits with 2. It exits with 3 if the report can't be written, or quietly with
-141 if its reader has gone, as after `| head`.
+file can't be read, changes while it's read, or isn't plain text (a word processor's file, a PDF,
+XML, UTF-16 or a binary file), it prints no counts and exits with 2. It exits with 3 if the report
+can't be written, or quietly with 141 if its reader has gone, as after `| head`.
 
 ## How it counts
 - **A chapter** begins at a line that starts with one or more `#` and a space, such as

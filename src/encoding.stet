@@ -2,23 +2,31 @@
 
 const byte_order_mark = "\u{feff}"
 
-pub const signature_size = 5
+// A file is judged by this many bytes, however many more a pipe has delivered.
+pub const sample_size = 8 << 10
 
 // Writers are likely to have these, and their counts would look real but mean nothing.
 pub table Unreadable | description: LogLine {
   zip                | "a .docx, .odt or other zip file"
   old_word           | "a .doc file"
   rich_text          | "rich text"
+  xml                | "a .fodt or other XML file"
   pdf                | "a PDF"
   utf16              | "UTF-16"
+  binary             | "UTF-16 or a binary file"
 }
 
 pub fn unreadable_format(start: [u8]) -> Unreadable? {
-  if start.starts_with("PK\u{3}\u{4}") { return :zip }
-  if start.starts_with([0xd0, 0xcf, 0x11, 0xe0]) { return :old_word }
-  if start.starts_with(`{\rtf`) { return :rich_text }
-  if start.starts_with("%PDF-") { return :pdf }
-  if start.starts_with([0xff, 0xfe]) or start.starts_with([0xfe, 0xff]) { return :utf16 }
+  sample = start.first_items(sample_size)[text_offset(start)..]
+  if sample.starts_with("PK\u{3}\u{4}") { return :zip }
+  if sample.starts_with([0xd0, 0xcf, 0x11, 0xe0]) { return :old_word }
+  if sample.starts_with(`{\rtf`) { return :rich_text }
+  if sample.starts_with("<?xml") { return :xml }
+  if sample.starts_with("%PDF-") { return :pdf }
+  if sample.starts_with([0xff, 0xfe]) or sample.starts_with([0xfe, 0xff]) { return :utf16 }
+
+  // Prose in UTF-8 has no zero bytes, and in UTF-16 or UTF-32 every space and line end has one.
+  if sample.has(0) { return :binary }
   none
 }
 

@@ -52,7 +52,7 @@ spec fn is_book_of(contents: [u8], book: Book) -> Bool {
   book.sections == sections_of(contents[text_start(contents)..])
 }
 
-// Returns where the text begins, given at least `encoding.signature_size` bytes if there are any.
+// Returns where the text begins, given at least `encoding.sample_size` bytes if there are any.
 fn text_offset(name: Str, start: [u8]) -> Size {
   claim if succeeds { result == text_start(start) }
 
@@ -114,7 +114,7 @@ fn read_stream(take reader: io.Reader, is_plain: Bool) -> Book {
   }
 
   spec name = reader.name
-  _ = reader.fill(encoding.signature_size)
+  _ = reader.fill(encoding.sample_size)
   start = text_offset(reader.name, reader.buffered())
   reader.skip(start)
   if is_plain { return Book(plain.count(read_rest(reader))) }
@@ -221,9 +221,9 @@ fn text_range(file: io.File, stat: io.Stat) -> (Int, Int)? {
 
   if stat.kind != :file or stat.size <= buffer_size { return none }
 
-  var signature = [u8(0); encoding.signature_size]
-  fill(file, 0, edit signature)
-  (text_offset(file.name, signature), stat.size)
+  var sample = [u8(0); encoding.sample_size]
+  fill(file, 0, edit sample)
+  (text_offset(file.name, sample), stat.size)
 }
 
 // Returns none for a file that's long enough to share among the cores.

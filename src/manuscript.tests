@@ -40,8 +40,7 @@ test "the parts of a file add up, even where a line is longer than a part" {
 
 test "a part that can't be read isn't left out" {
   file = open_draft(long_text())
-  Disk.read_at_yielding.answer_next(:ok(encoding.signature_size))
-  Disk.read_at_yielding.answer_next(:failed(:other))
+  Fs.failing_calls = [2]  // The first read is of the sample that shows it to be text.
   expect read_on_all_cores(file, small_parts) fails io.Error { reason: :other, .. }
 }
 
@@ -50,6 +49,16 @@ test "a long file is refused if it isn't text" {
     format: :pdf,
     ..,
   }
+}
+
+test "a file is judged by its sample, however much more has been read" {
+  way = each(Way.all)
+  Fs.files["draft"] = concat([" ".repeat(encoding.sample_size - 1), "\u{0}", long_text()])
+  expect read_draft(way) fails NotText { format: :binary, .. }
+
+  text = concat([" ".repeat(encoding.sample_size), "\u{0}", each(copy chapter, long_text())])
+  Fs.files["draft"] = copy text
+  expect_counts_of(text, read_draft(way))
 }
 
 test "a file that has become shorter isn't taken for the whole manuscript" {
