@@ -106,3 +106,13 @@ test "a word processor's XML is refused" with scenarios {
     }
   })
 }
+
+test "a manuscript whose lines end with CR alone isn't shown as empty" with scenarios {
+  with_tool(() => {
+    scenarios.write_file("draft", storm.replace("\n", "\r"))
+    expect run_command("draft") == CommandResult {
+      exit_code: 2,
+      stderr: "chapters: \"draft\" has a line that ends with CR alone. Save it with LF or CR LF.\n",
+    }
+  })
+}
