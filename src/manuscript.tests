@@ -132,6 +132,13 @@ table Line | text: Str {
   blank    | ""
 }
 
+table LineEnd     | text: Str {
+  lf              | "\n"
+  cr_lf           | "\r\n"
+  converted_twice | "\r\r\n"
+  cr              | "\r"
+}
+
 table Encoding | unit_size: Int | is_big_endian: Bool {
   utf8         | 1              | false
   utf16_little | 2              | false
@@ -153,18 +160,18 @@ test "however a manuscript was saved, it gets its own counts or none" (
   lines: List<Line>,
   saved_as: Encoding,
   has_mark: Bool,
-  has_cr: Bool,
+  line_end: LineEnd,
   is_long: Bool,
   way: Way,
 ) {
   page = lines.first_items(20).map(line => "{line.text}\n").join("") + "The end.\n"
-  saved_page = encoded(if has_cr { page.replace("\n", "\r\n") } else { page }, saved_as)
+  saved_page = encoded(page.replace("\n", line_end.text), saved_as)
   copies = if is_long { buffer_size / saved_page.size + 1 } else { 1 }
   mark = encoded(if has_mark { "\u{feff}" } else { "" }, saved_as)
   Fs.files["draft"] = mark + saved_page.repeat(copies)
 
   book = read_draft(way) catch NotText { .. } {
-    expect saved_as is not :utf8
+    expect saved_as is not :utf8 or line_end is :cr
     return
   }
 
