@@ -7,13 +7,18 @@ pub const sample_size = 8 << 10
 
 // Writers are likely to have these, and their counts would look real but mean nothing.
 pub table Unreadable | description: LogLine {
-  zip                | "a .docx, .odt or other zip file"
-  old_word           | "a .doc file"
-  rich_text          | "rich text"
-  xml                | "a .fodt or other XML file"
-  pdf                | "a PDF"
-  utf16              | "UTF-16"
-  binary             | "UTF-16 or a binary file"
+  zip                | "is a .docx, .odt or other zip file"
+  old_word           | "is a .doc file"
+  rich_text          | "is rich text"
+  xml                | "is a .fodt or other XML file"
+  pdf                | "is a PDF"
+  utf16              | "is UTF-16"
+  binary             | "is UTF-16 or a binary file"
+  old_mac            | "has a line that ends with CR alone"
+}
+
+pub fn Unreadable.advice(self) -> LogLine {
+  if self is :old_mac { "Save it with LF or CR LF." } else { "Save it as plain text, in UTF-8." }
 }
 
 pub fn unreadable_format(start: [u8]) -> Unreadable? {
@@ -27,6 +32,9 @@ pub fn unreadable_format(start: [u8]) -> Unreadable? {
 
   // Prose in UTF-8 has no zero bytes, and in UTF-16 or UTF-32 every space and line end has one.
   if sample.has(0) { return :binary }
+
+  // The counters would take all of its lines for one, which may be a heading.
+  if sample[..sample.find_or_end('\n')].trim_end().has('\r') { return :old_mac }
   none
 }
 

@@ -29,9 +29,7 @@ data Sharing {
 pub data NotText { name: Text, format: encoding.Unreadable }
 
 pub NotText is Shown {
-  fn text(self) -> LogLine {
-    "{@name} is {@format.description}. Save it as plain text, in UTF-8."
-  }
+  fn text(self) -> LogLine { "{@name} {@format.description}. {@format.advice()}" }
 }
 
 // Every read of the file so far has agreed with `contents`, and so has its size.
