@@ -64,3 +64,7 @@ test "a heading begins a section, and isn't counted" {
 test "a # marks a heading only at the start of a line, and before a space" {
   expect count(each("#1 fan", "Room # 4", " # indented", "#\nNext")).size == 1
 }
+
+// Some editors write a line break inside a paragraph as U+2028.
+expect words("roses are red\u{2028}violets are blue") == 6
+expect words("M.\u{202f}Dupont") == 2
