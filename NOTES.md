@@ -5,6 +5,8 @@
   renaming a chapter changes no count, and the total is a little below a word processor's.
 - SPEC.md doesn't say what to do with a file that changes while it's read. It's refused here, by
   rule 5, since an editor may be halfway through saving it. Running the command again counts it.
+- Should U+0085, U+1680, U+205F or the ideographic space U+3000 separate words? They're Unicode's
+  only spaces that don't here, since each would slow the count of every manuscript.
 
 ## Rules that must always hold
 1. My counts are the ones that I'd get by reading one byte at a time, wherever a word, a paragraph
@@ -17,7 +19,7 @@
 
 ## Other rules
 - A line ends with LF or CR LF. A file is refused if its first line ends with CR alone, as on old
-  Macs, and more text follows. Further on, a CR alone is only a space.
+  Macs, and more text follows. Further on, a CR alone is only a space, as U+2028 and U+2029 are.
 - Characters from U+0080 to U+00BF and from U+2000 to U+2FFF are punctuation. Every other character
   outside ASCII is a letter, so an emoji that stands alone is a word, and so is a run of Chinese.
 - Whether a file is plain text is judged by its first 8 KB, where a zero byte means that it isn't.

@@ -40,6 +40,7 @@ data Traits<T> {
   c2: T,
   e2: T,
   a6: T,
+  separator: T,  // A8, A9 and AF, which end the separators that the tables have no bit for.
 }
 
 inline fn Traits.map<T: Plain, U: Plain>(self, f: fn(T) -> U) -> Traits<U> {
@@ -52,6 +53,7 @@ inline fn Traits.map<T: Plain, U: Plain>(self, f: fn(T) -> U) -> Traits<U> {
     c2: f(@c2),
     e2: f(@e2),
     a6: f(@a6),
+    separator: f(@separator),
   }
 }
 
@@ -70,6 +72,7 @@ inline fn traits_of(byte: u8) -> Traits<Bool> {
     c2: byte == 0xc2,
     e2: byte == 0xe2,
     a6: byte == 0xa6,
+    separator: (byte | 1) == 0xa9 or byte == 0xaf,
   }
 }
 
@@ -87,7 +90,7 @@ inline fn gaps(two_back: Traits<u64>, one_back: Traits<u64>, byte: Traits<u64>) 
   (byte.like_space & ~byte.trailing)
     | (one_back.hyphen & byte.hyphen)
     | (one_back.c2 & byte.like_space & ~byte.like_letter)
-    | (after_e2_80(two_back, one_back) & byte.like_letter & byte.trailing)
+    | (after_e2_80(two_back, one_back) & ((byte.like_letter & byte.trailing) | byte.separator))
 }
 
 inline fn stops(two_back: Traits<u64>, one_back: Traits<u64>, byte: Traits<u64>) -> u64 {
@@ -229,6 +232,7 @@ inline fn Classifier.look_up(edit self, text: [u8], item: Item, passage: ProofOn
   @traits.c2[item] = masks.bitmask_x64(k => traits_of(bytes[k]).c2)
   @traits.e2[item] = masks.bitmask_x64(k => traits_of(bytes[k]).e2)
   @traits.a6[item] = masks.bitmask_x64(k => traits_of(bytes[k]).a6)
+  @traits.separator[item] = masks.bitmask_x64(k => traits_of(bytes[k]).separator)
   @classes.small[item] = masks.bitmask_x64(k => i8.wrap(bytes[k]) >= 0x61)
   @classes.newlines[item] = masks.bitmask_x64(k => bytes[k] == '\n')
 }

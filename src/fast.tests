@@ -17,6 +17,7 @@ table Token    | bytes: [u8] {
   hyphen       | "-"
   em_dash      | "—"
   no_break     | "\u{a0}"
+  soft_break   | "\u{2028}"
   comma        | ","
   hash         | "#"
   dollar       | "$"

@@ -33,7 +33,7 @@ pub spec fn State.ends_gap(self, byte: u8) -> Bool {
   is_space(byte)
     or (@after_hyphen and byte == '-')
     or (@after_c2 and byte == 0xa0)
-    or (@after_e2_80 and byte is 0x80..=0x8a | 0x93 | 0x94)
+    or (@after_e2_80 and byte is 0x80..=0x8a | 0x93 | 0x94 | 0xa8 | 0xa9 | 0xaf)
 }
 
 pub spec fn State.ends_stop(self, byte: u8) -> Bool {

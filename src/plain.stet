@@ -17,6 +17,8 @@ pub fn ends_gap(two_back: u8, one_back: u8, byte: u8) -> Bool {
     (_, 0xc2, 0xa0) => true            // A no-break space.
     (0xe2, 0x80, 0x80..=0x8a) => true  // A typesetter's spaces, from an em space to a hair space.
     (0xe2, 0x80, 0x93 | 0x94) => true  // An en dash or an em dash.
+    (0xe2, 0x80, 0xa8 | 0xa9) => true  // A line or paragraph separator.
+    (0xe2, 0x80, 0xaf) => true         // A narrow no-break space.
     else => false
   }
 }

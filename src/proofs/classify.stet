@@ -13,6 +13,7 @@ spec fn traits_in(traits: Traits<Mask>, item: Int) -> Traits<u64> {
     c2: traits.c2[item],
     e2: traits.e2[item],
     a6: traits.a6[item],
+    separator: traits.separator[item],
   }
 }
 
@@ -26,6 +27,7 @@ spec fn bit_of(traits: Traits<u64>, k: Int) -> Traits<Bool> {
     c2: has_bit(traits.c2, k),
     e2: has_bit(traits.e2, k),
     a6: has_bit(traits.a6, k),
+    separator: has_bit(traits.separator, k),
   }
 }
 
@@ -41,6 +43,7 @@ spec fn are_traits_of(traits: Traits<Bool>, byte: u8) -> Bool {
     and traits.c2 == (byte == 0xc2)
     and traits.e2 == (byte == 0xe2)
     and traits.a6 == (byte == 0xa6)
+    and traits.separator == (byte is 0xa8 | 0xa9 | 0xaf)
 }
 
 spec fn are_block_traits(traits: Traits<u64>, passage: Passage, item: Int) -> Bool {
