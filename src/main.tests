@@ -67,6 +67,13 @@ test "a byte-order mark doesn't hide the first heading" with scenarios {
   })
 }
 
+test "files that each begin with a byte-order mark keep their chapters when joined" with scenarios {
+  with_tool(() => {
+    expect run_command(each("", "--plain"), input: "\u{feff}{storm.replace("\n#", "\n\u{feff}#")}")
+      == CommandResult { stdout: "{storm_table}\n{caution}" }
+  })
+}
+
 table Signature | bytes: [u8]              | description: Str {
   docx          | "PK\u{3}\u{4}"           | "a .docx, .odt or other zip file"
   doc           | [0xd0, 0xcf, 0x11, 0xe0] | "a .doc file"
