@@ -42,6 +42,13 @@ pub proof fn an_accent_never_splits_a_word(front: [u8], last: u8, letter: Char, 
 
 pub spec fn is_whole_lines(text: [u8]) -> Bool { text.is_empty() or text[text.size - 1] == '\n' }
 
+// Files that are joined count the same whether or not their editor began each with a byte-order
+// mark.
+pub proof fn a_mark_changes_nothing(front: [u8], back: [u8]) {
+  require is_whole_lines(front)
+  claim sections_of(front + [0xef, 0xbb, 0xbf] + back) == sections_of(front + back)
+}
+
 // One or more #s, a space and then anything but a line's end.
 pub spec fn is_heading(line: [u8]) -> Bool {
   hashes = line.skip(0, "#")
