@@ -26,7 +26,7 @@
   Markup that isn't refused, such as HTML, is counted as if it were prose.
 - Bytes that aren't valid UTF-8 are counted and not refused. In a title or a file's name, they and
   control characters are shown as U+FFFD.
-- A byte-order mark is skipped at the start of a file, and nowhere else.
+- A byte-order mark is never a word, and doesn't hide a heading that follows it at a line's start.
 - Headings of every level begin chapters, so a book's or a part's title is listed as an empty one.
 - The median of an even number of chapters is the mean of the middle two, rounded down.
 - A chapter's bar shows its words against the longest chapter's in the same manuscript.

@@ -38,7 +38,7 @@ Each block of 64 bytes is classified through two 16-byte tables, one for each ha
 few comparisons (src/classify.stet). That gives a mask for each class, and adding two masks finds
 where one class gives way to another (src/latch.stet, src/starts.stet). The lookups, the additions
 and the counting are all vector instructions, with AVX-512 or AVX2. Scalar code follows each line
-that begins with `#`, and carries the flags past a block that has no letter.
+that begins with `#` or a byte-order mark, and carries the flags past a block that has no letter.
 `--plain` gives the same report from a version that reads one byte at a time (src/plain.stet).
 
 The cores take a file each, and share a file of over 8 MB in parts (src/manuscript.stet). A pipe is
@@ -69,7 +69,10 @@ Proved for every input:
 - **The chapters add up to the book,** in words, sentences and paragraphs, however the book was built.
   The packed chapters read back exactly, and a blank line in place of a heading gives the same total.
 - **An accented letter never splits a word.** It counts just as an `X` would, and putting one after a
-  letter changes no count. That covers every character from U+00C0 up, except U+2000 to U+2FFF.
+  letter changes no count. That covers every character from U+00C0 up, except U+2000 to U+2FFF
+  and the byte-order mark.
+- **A byte-order mark at the start of a line changes nothing,** so files that each begin with one
+  and end with a line end can be joined.
 - **Revising one chapter changes no other's** title or counts, as long as it keeps a heading with a
   title, and the next heading still begins a line.
 - **The grand total** that's handed to the layout is the sum of the books' totals.

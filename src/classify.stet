@@ -41,6 +41,9 @@ data Traits<T> {
   e2: T,
   a6: T,
   separator: T,  // A8, A9 and AF, which end the separators that the tables have no bit for.
+  ef: T,
+  bb: T,
+  bf: T,
 }
 
 inline fn Traits.map<T: Plain, U: Plain>(self, f: fn(T) -> U) -> Traits<U> {
@@ -54,6 +57,9 @@ inline fn Traits.map<T: Plain, U: Plain>(self, f: fn(T) -> U) -> Traits<U> {
     e2: f(@e2),
     a6: f(@a6),
     separator: f(@separator),
+    ef: f(@ef),
+    bb: f(@bb),
+    bf: f(@bf),
   }
 }
 
@@ -73,11 +79,21 @@ inline fn traits_of(byte: u8) -> Traits<Bool> {
     e2: byte == 0xe2,
     a6: byte == 0xa6,
     separator: (byte | 1) == 0xa9 or byte == 0xaf,
+    ef: byte == 0xef,
+    bb: byte == 0xbb,
+    bf: byte == 0xbf,
   }
 }
 
-inline fn letters(byte: Traits<u64>) -> u64 {
-  byte.like_letter & ~byte.like_stop & ~byte.trailing & ~byte.c2 & ~byte.e2
+// A character that begins with EF is marked at the byte that shows it isn't a byte-order mark.
+inline fn letters(two_back: Traits<u64>, one_back: Traits<u64>, byte: Traits<u64>) -> u64 {
+  (byte.like_letter & ~byte.like_stop & ~byte.trailing & ~byte.c2 & ~byte.e2 & ~byte.ef)
+    | (one_back.ef & byte.trailing & ~byte.bb)
+    | (two_back.ef & one_back.bb & byte.trailing & ~byte.bf)
+}
+
+inline fn hashes_and_marks(byte: Traits<u64>) -> u64 {
+  (byte.like_letter & byte.like_stop) | byte.ef
 }
 
 // No table of single bytes can tell a dash from a curly quote, so those take the bytes before too.
@@ -97,14 +113,14 @@ inline fn stops(two_back: Traits<u64>, one_back: Traits<u64>, byte: Traits<u64>)
   (byte.like_stop & ~byte.like_letter) | (after_e2_80(two_back, one_back) & byte.a6)
 }
 
-// A gap or a stop of several bytes is marked at its last, and a letter at its first.
+// A gap or a stop of several bytes is marked at its last, and a letter usually at its first.
 pub data Classes {
   letters: Mask = blank,
   small: Mask = blank,  // Of the letters, it has just a to z. It has some other bytes too.
   gaps: Mask = blank,
   stops: Mask = blank,
   newlines: Mask = blank,
-  openers: Mask = blank,  // Every # that begins a line, and some other bytes that do.
+  openers: Mask = blank,  // Every # or byte-order mark that begins a line, and some other bytes.
 }
 
 // The classes that one block passes on to the next.
@@ -209,6 +225,8 @@ inline fn Classifier.keep_last_blocks(edit self) {
   keep_last_block(edit @traits.hyphen)
   keep_last_block(edit @traits.c2)
   keep_last_block(edit @traits.e2)
+  keep_last_block(edit @traits.ef)
+  keep_last_block(edit @traits.bb)
   keep_last_block(edit @classes.letters)
   keep_last_block(edit @classes.gaps)
   keep_last_block(edit @classes.stops)
@@ -233,6 +251,9 @@ inline fn Classifier.look_up(edit self, text: [u8], item: Item, passage: ProofOn
   @traits.e2[item] = masks.bitmask_x64(k => traits_of(bytes[k]).e2)
   @traits.a6[item] = masks.bitmask_x64(k => traits_of(bytes[k]).a6)
   @traits.separator[item] = masks.bitmask_x64(k => traits_of(bytes[k]).separator)
+  @traits.ef[item] = masks.bitmask_x64(k => traits_of(bytes[k]).ef)
+  @traits.bb[item] = masks.bitmask_x64(k => traits_of(bytes[k]).bb)
+  @traits.bf[item] = masks.bitmask_x64(k => traits_of(bytes[k]).bf)
   @classes.small[item] = masks.bitmask_x64(k => i8.wrap(bytes[k]) >= 0x61)
   @classes.newlines[item] = masks.bitmask_x64(k => bytes[k] == '\n')
 }
@@ -260,8 +281,8 @@ inline fn Classifier.combine(edit self, item: Item, passage: ProofOnly<Passage>)
 
   proof combines_right(two_back, one_back, byte, line_starts, passage, item)
 
-  @classes.letters[item] = letters(byte)
+  @classes.letters[item] = letters(two_back, one_back, byte)
   @classes.gaps[item] = gaps(two_back, one_back, byte)
   @classes.stops[item] = stops(two_back, one_back, byte)
-  @classes.openers[item] = line_starts & byte.like_letter & byte.like_stop
+  @classes.openers[item] = line_starts & hashes_and_marks(byte)
 }

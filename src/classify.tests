@@ -38,7 +38,15 @@ test "a dash or an ellipsis may begin in the block or the batch before" {
 }
 
 test "every byte gets the plain counter's class, after each prefix that matters" {
-  (two_back, one_back) = each((u8('a'), u8('-')), (0x20, 0xc2), (0xe2, 0x80), (0xe2, 0x81))
+  (two_back, one_back) = each(
+    (u8('a'), u8('-')),
+    (0x20, 0xc2),
+    (0xe2, 0x80),
+    (0xe2, 0x81),
+    (0x20, 0xef),
+    (0xef, 0xbb),
+    (0xef, 0xbc),
+  )
   var text = List<u8>()
   for byte in 0..256 { text.extend([u8(','), two_back, one_back, u8(byte)]) }
   classes = classes_of(text, 0)
@@ -48,7 +56,7 @@ test "every byte gets the plain counter's class, after each prefix that matters"
       mask => (mask[batch.item_at(at)] >> (at % batch.block_size)) & 1 == 1
     )
     expect marked == [
-      plain.is_letter(u8(byte)),
+      plain.is_letter(two_back, one_back, u8(byte)),
       plain.ends_gap(two_back, one_back, u8(byte)),
       plain.ends_stop(two_back, one_back, u8(byte)),
     ]

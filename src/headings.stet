@@ -7,12 +7,16 @@ import ./model { State }
 import ./passage { Passage, position, steps_at }
 
 const spaces = ascii_set(" \t\u{b}\u{c}\r")
+const byte_order_mark: [u8; 3] = [0xef, 0xbb, 0xbf]
+
+// How many bytes of a byte-order mark have come since the last whole one.
+type Matched = Int where 0 <= it < 3
 
 // The part of a heading's text that's in this batch. It isn't new if it began in an earlier one.
 pub data Title { start: Position, stop: Position, is_new: Bool } where start <= stop
 
 // Where the last batch ended.
-type Place = in_prose | in_hashes | in_title
+type Place = in_prose | in_marks(Matched) | in_hashes | in_title
 
 pub type Finder { place: Place = :in_prose, pub readonly titles: List<Title> = [] }
 
@@ -76,6 +80,7 @@ pub inline fn Finder.find(edit self, text: [u8], openers: Mask, passage: ProofOn
   proof if @place is :in_prose { passes_a_line(self, passage, 0) }
   match @place {
     :in_prose => {}
+    :in_marks(matched) => @follow_marks(text, 0, matched, passage)
     :in_hashes => @follow_hashes(text, 0, passage)
     :in_title => @follow_title(text, 0, false, passage)
   }
@@ -122,7 +127,7 @@ inline fn Finder.follow_openers(
     at = batch.start_of(item) + bit
     proof passes_bits(self, passage, openers, item, next, bit)
     proof reaches_an_opener(self, passage, at)
-    if text[at] == '#' { @follow_hashes(text, at, passage) }
+    if text[at] is '#' | 0xef { @follow_marks(text, at, 0, passage) }
     bits = masks.clear_first_set_bit(bits)
     spec next = bit + 1
   }
@@ -130,11 +135,50 @@ inline fn Finder.follow_openers(
   proof passes_bits(self, passage, openers, item, next, 64)
 }
 
+// Passes over any byte-order marks that begin a line, as they do where files were joined.
+fn Finder.follow_marks(
+  edit self,
+  text: [u8],
+  from: Position,
+  seen: Matched,
+  passage: ProofOnly<Passage>,
+) {
+  require text.size == batch.size
+  proved require text == passage.text, from < batch.size, are_titles(@titles, passage, from)
+  proved require place_of(passage.state(from)) == :in_marks(seen)
+    or (passage.state(from).at_line_start and seen == 0)
+  claim @has_reached(passage, next_line(passage, from + 1))
+
+  var at = from, matched = seen
+  while at < batch.size and text[at] == byte_order_mark[matched] {
+    invariant from <= at, are_titles(@titles, passage, at)
+    invariant if at == from {
+      matched == seen
+    } else {
+      place_of(passage.state(at)) == :in_marks(matched)
+        and next_line(passage, from + 1) == next_line(passage, at)
+    }
+
+    proof steps_at(passage, at)
+    (at, matched) = (at + 1, (matched + 1) % 3)
+  }
+
+  proof if at < batch.size { steps_at(passage, at) }
+  if at == batch.size {
+    @place = :in_marks(matched)
+  } else if matched == 0 and text[at] == '#' {
+    @follow_hashes(text, at, passage)
+  } else {
+    @place = :in_prose
+    proof passes_a_line(self, passage, at + 1)
+  }
+}
+
 fn Finder.follow_hashes(edit self, text: [u8], from: Position, passage: ProofOnly<Passage>) {
   spec state = passage.state(from)
   require text.size == batch.size
   proved require text == passage.text, from < batch.size, are_titles(@titles, passage, from)
-  proved require state.in_hashes or (state.at_line_start and text[from] == '#')
+  proved require state.in_hashes or (state.line_is_empty() and text[from] == '#')
   claim @has_reached(passage, next_line(passage, from + 1))
 
   at = text.skip(from, "#")

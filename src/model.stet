@@ -11,6 +11,10 @@ pub spec data State {
   after_c2: Bool = false,
   after_e2: Bool = false,
   after_e2_80: Bool = false,
+  after_ef: Bool = false,
+  after_ef_bb: Bool = false,
+  // The line has only byte-order marks so far, and the last may be unfinished.
+  in_marks: Bool = false,
   in_hashes: Bool = false,
   in_heading: Bool = false,
   in_word: Bool = false,
@@ -18,13 +22,27 @@ pub spec data State {
   in_sentence: Bool = false,
   in_paragraph: Bool = false,
 }
-  where Int(at_line_start) + Int(in_hashes) + Int(in_heading) + Int(line_has_word) <= 1,
+  where Int(at_line_start) + Int(in_marks) + Int(in_hashes) + Int(in_heading) + Int(line_has_word)
+      <= 1,
     line_has_word or not in_word,
     in_paragraph or not (line_has_word or in_sentence),
-    not ((at_line_start or in_hashes) and (after_hyphen or after_c2 or after_e2 or after_e2_80))
+    Int(at_line_start or in_hashes)
+        + Int(in_marks or after_ef or after_ef_bb)
+        + Int(after_hyphen or after_c2 or after_e2 or after_e2_80)
+      <= 1,
+    not (after_ef and after_ef_bb)
 
-pub spec fn is_letter(byte: u8) -> Bool {
-  byte is 'a'..='z' | 'A'..='Z' | '0'..='9' or (byte >= 0xc0 and byte != 0xc2 and byte != 0xe2)
+pub spec fn State.is_letter(self, byte: u8) -> Bool {
+  byte is 'a'..='z' | 'A'..='Z' | '0'..='9'
+    or (byte >= 0xc0 and byte is not 0xc2 | 0xe2 | 0xef)
+    or (byte is 0x80..=0xbf and ((@after_ef and byte != 0xbb) or (@after_ef_bb and byte != 0xbf)))
+}
+
+pub spec fn State.is_inside_mark(self) -> Bool { @after_ef or @after_ef_bb }
+
+// It has nothing so far, apart from any whole byte-order marks.
+pub spec fn State.line_is_empty(self) -> Bool {
+  @at_line_start or (@in_marks and not @is_inside_mark())
 }
 
 pub spec fn is_space(byte: u8) -> Bool { byte is ' ' | 0x09..=0x0d }
@@ -47,7 +65,7 @@ pub spec fn State.begins_heading(self, byte: u8) -> Bool {
 }
 
 pub spec fn State.is_in_title(self, byte: u8) -> Bool { @in_heading and byte != '\n' }
-pub spec fn State.is_prose_letter(self, byte: u8) -> Bool { is_letter(byte) and not @in_heading }
+pub spec fn State.is_prose_letter(self, byte: u8) -> Bool { @is_letter(byte) and not @in_heading }
 pub spec fn State.starts_word(self, byte: u8) -> Bool { @is_prose_letter(byte) and not @in_word }
 
 pub spec fn State.starts_paragraph(self, byte: u8) -> Bool {
@@ -66,7 +84,11 @@ pub spec fn State.next(self, byte: u8) -> State {
     after_c2: byte == 0xc2,
     after_e2: byte == 0xe2,
     after_e2_80: @after_e2 and byte == 0x80,
-    in_hashes: byte == '#' and (@in_hashes or @at_line_start),
+    after_ef: byte == 0xef,
+    after_ef_bb: @after_ef and byte == 0xbb,
+    in_marks: (@line_is_empty() and byte == 0xef)
+      or (@in_marks and ((@after_ef and byte == 0xbb) or (@after_ef_bb and byte == 0xbf))),
+    in_hashes: byte == '#' and (@in_hashes or @line_is_empty()),
     in_heading: @begins_heading(byte) or @is_in_title(byte),
     in_word: letter or (@in_word and not @ends_gap(byte)),
     line_has_word: letter or (@line_has_word and byte != '\n'),

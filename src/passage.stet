@@ -38,12 +38,12 @@ pub spec fn Passage.has(self, mark: Mark, at: Int) -> Bool {
   state = @state(at)
   byte = @byte(at)
   match mark {
-    :letter(cleared) => model.is_letter(byte) and not (at < cleared and state.in_heading)
+    :letter(cleared) => state.is_letter(byte) and not (at < cleared and state.in_heading)
     :small => 'a' <= byte <= 0x7f
     :gap => state.ends_gap(byte)
     :stop => state.ends_stop(byte)
     :newline => byte == '\n'
-    :opener => state.at_line_start and byte is '#' | '$' | 0x93 | 0x94
+    :opener => state.at_line_start and byte is '#' | '$' | 0x93 | 0x94 | 0xef
     :word => state.starts_word(byte)
     :sentence => state.starts_sentence(byte)
     :paragraph => state.starts_paragraph(byte)

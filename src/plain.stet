@@ -5,8 +5,16 @@ import ./model { Reading }
 
 // Digits count as letters. A character outside ASCII is judged by its first byte, and is a letter
 // unless that is C2 or E2, which begin the curly quotes, dashes and other punctuation.
-pub fn is_letter(byte: u8) -> Bool {
-  byte is 'a'..='z' | 'A'..='Z' | '0'..='9' or (byte >= 0xc0 and byte != 0xc2 and byte != 0xe2)
+// One that begins with EF is a letter from the byte that shows it isn't a byte-order mark, EF BB
+// BF.
+pub fn is_letter(two_back: u8, one_back: u8, byte: u8) -> Bool {
+  match (two_back, one_back, byte) {
+    (_, _, 0xc2 | 0xe2 | 0xef) => false
+    (_, _, 'a'..='z' | 'A'..='Z' | '0'..='9' | 0xc0..=0xff) => true
+    (_, 0xef, 0x80..=0xbf) => byte != 0xbb
+    (0xef, 0xbb, 0x80..=0xbf) => byte != 0xbf
+    else => false
+  }
 }
 
 // Whether the last of these bytes completes something that separates words.
@@ -33,7 +41,7 @@ pub fn count(text: [u8]) -> List<Section> {
 
   var sections = List<Section>(), section = Section {}
   var two_back: u8 = '\n', one_back: u8 = '\n'
-  var in_hashes = false, in_heading = false
+  var in_marks = false, in_hashes = false, in_heading = false
   var in_word = false, stopped = false, line_has_word = false, in_paragraph = false
 
   for at, byte in text {
@@ -44,6 +52,9 @@ pub fn count(text: [u8]) -> List<Section> {
     invariant state.at_line_start == (one_back == '\n'), state.after_hyphen == (one_back == '-')
     invariant state.after_c2 == (one_back == 0xc2), state.after_e2 == (one_back == 0xe2)
     invariant state.after_e2_80 == (two_back == 0xe2 and one_back == 0x80)
+    invariant state.after_ef == (one_back == 0xef), state.in_marks == in_marks
+    invariant state.after_ef_bb == (two_back == 0xef and one_back == 0xbb)
+    invariant if in_marks { state.is_inside_mark() == (one_back != 0xbf) }
     invariant state.in_hashes == in_hashes, state.in_heading == in_heading, state.in_word == in_word
     invariant state.line_has_word == line_has_word, state.in_paragraph == in_paragraph
     invariant in_heading or state.in_sentence == (in_paragraph and not stopped)
@@ -64,7 +75,7 @@ pub fn count(text: [u8]) -> List<Section> {
       }
     } else if ends_stop(two_back, one_back, byte) {
       stopped = true
-    } else if is_letter(byte) {
+    } else if is_letter(two_back, one_back, byte) {
       if not in_word {
         section.counts.words += 1
         if not in_paragraph { section.counts.paragraphs += 1 }
@@ -77,7 +88,11 @@ pub fn count(text: [u8]) -> List<Section> {
       in_paragraph = true
     }
 
-    in_hashes = byte == '#' and (in_hashes or one_back == '\n')
+    // Files that were joined may each begin with a byte-order mark, which mustn't hide a heading.
+    line_is_empty = one_back == '\n' or (in_marks and one_back == 0xbf)
+    in_hashes = byte == '#' and (in_hashes or line_is_empty)
+    in_marks = (line_is_empty and byte == 0xef)
+      or (in_marks and (one_back, byte) is (0xef, 0xbb) | (0xbb, 0xbf))
     (two_back, one_back) = (one_back, byte)
   }
 

@@ -71,6 +71,17 @@ test "a heading begins a section, and isn't counted" {
   ]
 }
 
+test "a byte-order mark isn't a word, doesn't split one, and doesn't hide a heading" {
+  marks = "\u{feff}".repeat(each(1, 2))
+  expect tally("{marks} sto{marks}rm {marks}") == (1, 1, 1)
+  expect count("a\n{marks}# Two\nb") == count("a\n# Two\nb")
+  expect count("a {marks}# Two").size == 1
+}
+
+test "the characters that begin as a byte-order mark does are still letters" {
+  expect words("{each("ﬁ", "\u{fefb}", "\u{feff}\u{fefb}")}# a") == 2
+}
+
 test "a # marks a heading only at the start of a line, and before a space" {
   expect count(each("#1 fan", "Room # 4", " # indented", "#\nNext")).size == 1
 }

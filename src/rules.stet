@@ -8,7 +8,7 @@ import ./model { Reading, State, reads_in_pieces, reads_one_byte, sections_of }
 
 // Accented Latin, Greek and Cyrillic, the combining accents and the other scripts.
 pub spec fn is_accented(letter: Char) -> Bool {
-  Int(letter) >= 0xc0 and not 0x2000 <= Int(letter) <= 0x2fff
+  Int(letter) >= 0xc0 and not 0x2000 <= Int(letter) <= 0x2fff and letter != '\u{feff}'
 }
 
 claim is_accented('À'), is_accented('é'), is_accented('\u{301}'), is_accented('ệ')
@@ -47,6 +47,12 @@ pub spec fn is_whole_lines(text: [u8]) -> Bool { text.is_empty() or text[text.si
 pub proof fn a_mark_changes_nothing(front: [u8], back: [u8]) {
   require is_whole_lines(front)
   claim sections_of(front + [0xef, 0xbb, 0xbf] + back) == sections_of(front + back)
+
+  ends_a_line(front)
+  reads_past_a_mark(Reading {}.after(front), back)
+  reads_in_pieces(Reading {}, front, [0xef, 0xbb, 0xbf])
+  reads_in_pieces(Reading {}, front + [0xef, 0xbb, 0xbf], back)
+  reads_in_pieces(Reading {}, front, back)
 }
 
 // One or more #s, a space and then anything but a line's end.

@@ -39,7 +39,7 @@ spec fn without_title(letters: u64, title: Title, item: Item) -> u64 {
 proof fn prose_has_no_titles_letters(passage: Passage, start: Int, stop: Position) {
   require 0 <= start, is_prose(passage, start, stop)
   claim every at in start..stop {
-    not (passage.state(at).in_heading and model.is_letter(passage.byte(at)))
+    not (passage.state(at).in_heading and passage.state(at).is_letter(passage.byte(at)))
   }
 }
 

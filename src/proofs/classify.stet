@@ -14,6 +14,9 @@ spec fn traits_in(traits: Traits<Mask>, item: Int) -> Traits<u64> {
     e2: traits.e2[item],
     a6: traits.a6[item],
     separator: traits.separator[item],
+    ef: traits.ef[item],
+    bb: traits.bb[item],
+    bf: traits.bf[item],
   }
 }
 
@@ -28,6 +31,9 @@ spec fn bit_of(traits: Traits<u64>, k: Int) -> Traits<Bool> {
     e2: has_bit(traits.e2, k),
     a6: has_bit(traits.a6, k),
     separator: has_bit(traits.separator, k),
+    ef: has_bit(traits.ef, k),
+    bb: has_bit(traits.bb, k),
+    bf: has_bit(traits.bf, k),
   }
 }
 
@@ -44,6 +50,9 @@ spec fn are_traits_of(traits: Traits<Bool>, byte: u8) -> Bool {
     and traits.e2 == (byte == 0xe2)
     and traits.a6 == (byte == 0xa6)
     and traits.separator == (byte is 0xa8 | 0xa9 | 0xaf)
+    and traits.ef == (byte == 0xef)
+    and traits.bb == (byte == 0xbb)
+    and traits.bf == (byte == 0xbf)
 }
 
 spec fn are_block_traits(traits: Traits<u64>, passage: Passage, item: Int) -> Bool {
@@ -69,6 +78,8 @@ spec fn is_in_context(
     and state.after_c2 == one_back.c2
     and state.after_e2 == one_back.e2
     and state.after_e2_80 == (two_back.e2 and one_back.like_letter and one_back.like_space)
+    and state.after_ef == one_back.ef
+    and state.after_ef_bb == (two_back.ef and one_back.bb)
 }
 
 spec fn Classifier.has_looked_up(self, passage: Passage, item: Item) -> Bool {
@@ -141,8 +152,8 @@ proof fn combines_right(
     )
   }
 
-  claim passage.is_block(letters(byte), :letter(0), item)
+  claim passage.is_block(letters(two_back, one_back, byte), :letter(0), item)
   claim passage.is_block(gaps(two_back, one_back, byte), :gap, item)
   claim passage.is_block(stops(two_back, one_back, byte), :stop, item)
-  claim passage.is_block(line_starts & byte.like_letter & byte.like_stop, :opener, item)
+  claim passage.is_block(line_starts & hashes_and_marks(byte), :opener, item)
 }

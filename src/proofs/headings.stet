@@ -1,7 +1,11 @@
-// Why following just the lines that begin with # finds every title.
+// Why following just the lines that begin with # or a byte-order mark finds every title.
 part of headings
 
 spec fn place_of(state: State) -> Place {
+  if state.in_marks {
+    return :in_marks(if state.after_ef { 1 } else if state.after_ef_bb { 2 } else { 0 })
+  }
+
   if state.in_heading { :in_title } else if state.in_hashes { :in_hashes } else { :in_prose }
 }
 
@@ -24,9 +28,9 @@ proof fn passes_a_line(finder: Finder, passage: Passage, at: Position) {
   }
 }
 
-proof fn passes_all_but_a_hash(finder: Finder, passage: Passage, at: Int) {
+proof fn passes_another_byte(finder: Finder, passage: Passage, at: Int) {
   require 0 <= at < batch.size, finder.has_reached(passage, next_line(passage, at))
-  require not (passage.state(at).at_line_start and passage.byte(at) == '#')
+  require not (passage.state(at).at_line_start and passage.byte(at) is '#' | 0xef)
   claim finder.has_reached(passage, next_line(passage, at + 1))
 
   if passage.state(at).at_line_start {
@@ -39,9 +43,9 @@ proof fn reaches_an_opener(finder: Finder, passage: Passage, at: Int) {
   require 0 <= at < batch.size, passage.has(:opener, at)
   require finder.has_reached(passage, next_line(passage, at))
   claim passage.state(at).at_line_start, finder.has_reached(passage, at)
-  claim passage.byte(at) == '#' or finder.has_reached(passage, next_line(passage, at + 1))
+  claim passage.byte(at) is '#' | 0xef or finder.has_reached(passage, next_line(passage, at + 1))
 
-  if passage.byte(at) != '#' { passes_all_but_a_hash(finder, passage, at) }
+  if passage.byte(at) is not '#' | 0xef { passes_another_byte(finder, passage, at) }
 }
 
 proof fn passes_bits(
@@ -60,7 +64,7 @@ proof fn passes_bits(
 
   if from < to {
     passes_bits(finder, passage, openers, item, from, to - 1)
-    passes_all_but_a_hash(finder, passage, position(item, to - 1))
+    passes_another_byte(finder, passage, position(item, to - 1))
   }
 }
 
@@ -90,7 +94,7 @@ proof fn passes_blocks(
 proof fn passes_hashes(titles: [Title], passage: Passage, from: Position, to: Position) {
   spec state = passage.state(from)
 
-  require from < to, are_titles(titles, passage, from), state.in_hashes or state.at_line_start
+  require from < to, are_titles(titles, passage, from), state.in_hashes or state.line_is_empty()
   require every at in from..to { passage.byte(at) == '#' }
   decreases to
 

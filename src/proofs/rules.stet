@@ -10,7 +10,7 @@ spec fn are_alike(a: Reading, b: Reading) -> Bool {
 spec fn is_long_letter(bytes: [u8]) -> Bool {
   bytes.size > 0
     and bytes[0] >= 0xc3
-    and bytes[0] != 0xe2
+    and bytes[0] is not 0xe2 | 0xef
     and every i in 1..bytes.size { 0x80 <= bytes[i] <= 0xbf }
 }
 
@@ -19,7 +19,13 @@ proof fn reads_like_x(before: Reading, letter: Char) {
   claim are_alike(before.after("{letter}".bytes), before.next('X'))
   claim before.after(['X']) == before.next('X')
 
-  bytes_read_like_x(before, "{letter}".bytes)
+  bytes = "{letter}".bytes
+  if bytes[0] == 0xef {
+    prove bytes.size == 3 and bytes == [bytes[0], bytes[1], bytes[2]]
+    reads_three_bytes(before, bytes[0], bytes[1], bytes[2])
+  } else {
+    bytes_read_like_x(before, bytes)
+  }
 }
 
 proof fn bytes_read_like_x(before: Reading, bytes: [u8]) {
@@ -28,6 +34,31 @@ proof fn bytes_read_like_x(before: Reading, bytes: [u8]) {
 
   front = bytes[..bytes.size - 1]
   if bytes.size > 1 { bytes_read_like_x(before, front) }
+}
+
+proof fn reads_three_bytes(before: Reading, a: u8, b: u8, c: u8) {
+  claim before.after([a, b, c]) == before.next(a).next(b).next(c)
+
+  reads_in_pieces(before, [a, b], [c])
+  reads_in_pieces(before, [a], [b])
+}
+
+proof fn reads_past_a_mark(before: Reading, back: [u8]) {
+  spec marked = before.after([0xef, 0xbb, 0xbf])
+
+  require before.state.at_line_start
+
+  claim marked.after(back).sections() == before.after(back).sections()
+
+  reads_three_bytes(before, 0xef, 0xbb, 0xbf)
+  prove marked
+    == Reading { ..before, state: State { ..before.state, at_line_start: false, in_marks: true } }
+  if back.size > 0 {
+    prove back == [back[0]] + back[1..]
+    prove marked.next(back[0]) == before.next(back[0])
+    reads_in_pieces(marked, [back[0]], back[1..])
+    reads_in_pieces(before, [back[0]], back[1..])
+  }
 }
 
 proof fn differ_only_in_a_heading(front: [u8], one: [u8], other: [u8], back: [u8]) {
