@@ -63,9 +63,9 @@ the code, those that compare two manuscripts are in src/rules.stet, and the lemm
 Proved for every input:
 - **The fast counts are the plain ones,** wherever a word, a paragraph break or a heading falls, and
   however the text is cut into pieces. No text can crash or hang the fast counter.
-- **All of a manuscript is counted, once,** apart from a byte-order mark. That holds for a pipe, a
-  file on one core and a file that's cut into parts and joined, with or without `--plain`. It
-  supposes that the file stays the same while it's read, and that the size it reports is true.
+- **All of a manuscript is counted, once.** That holds for a pipe, a file on one core and a file
+  that's cut into parts and joined, with or without `--plain`. It supposes that the file stays the
+  same while it's read, and that the size it reports is true.
 - **The chapters add up to the book,** in words, sentences and paragraphs, however the book was built.
   The packed chapters read back exactly, and a blank line in place of a heading gives the same total.
 - **An accented letter never splits a word.** It counts just as an `X` would, and putting one after a

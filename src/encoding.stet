@@ -22,7 +22,8 @@ pub fn Unreadable.advice(self) -> LogLine {
 }
 
 pub fn unreadable_format(start: [u8]) -> Unreadable? {
-  sample = start.first_items(sample_size)[text_offset(start)..]
+  first_bytes = start.first_items(sample_size)
+  sample = first_bytes.strip_prefix(byte_order_mark) else first_bytes
   if sample.starts_with("PK\u{3}\u{4}") { return :zip }
   if sample.starts_with([0xd0, 0xcf, 0x11, 0xe0]) { return :old_word }
   if sample.starts_with(`{\rtf`) { return :rich_text }
@@ -36,9 +37,4 @@ pub fn unreadable_format(start: [u8]) -> Unreadable? {
   // The counters would take all of its lines for one, which may be a heading.
   if sample[..sample.find_or_end('\n')].trim_end().has('\r') { return :old_mac }
   none
-}
-
-// Some editors begin a file with an invisible mark, which would hide a heading on its first line.
-pub fn text_offset(start: [u8]) -> Size {
-  if start.starts_with(byte_order_mark) { byte_order_mark.size } else { 0 }
 }

@@ -41,21 +41,12 @@ spec fn holds(name: Str, contents: [u8]) -> Bool {
 
 spec fn no_read_failed() -> Bool { not io.File.read_at failed and not io.Reader.fill failed }
 
-spec fn text_start(contents: [u8]) -> Int {
-  if contents is [0xef, 0xbb, 0xbf, ..] { 3 } else { 0 }
-}
+// The book has the counts of all of these bytes.
+spec fn is_book_of(contents: [u8], book: Book) -> Bool { book.sections == sections_of(contents) }
 
-// The book has the counts of all of these bytes, but for a byte-order mark.
-spec fn is_book_of(contents: [u8], book: Book) -> Bool {
-  book.sections == sections_of(contents[text_start(contents)..])
-}
-
-// Returns where the text begins, given at least `encoding.sample_size` bytes if there are any.
-fn text_offset(name: Str, start: [u8]) -> Size {
-  claim if succeeds { result == text_start(start) }
-
+// It needs at least `encoding.sample_size` bytes, if there are that many.
+fn refuse_unless_text(name: Str, start: [u8]) {
   if encoding.unreadable_format(start) is some(format) { fail NotText { name, format } }
-  encoding.text_offset(start)
 }
 
 // A counter, and the book of the sections that it has finished.
@@ -77,24 +68,20 @@ fn Progress.finish(take self) -> Book {
 }
 
 // This does what `read_all` does, whose result a proof can't tie to the file's contents.
-fn read_rest(take reader: io.Reader) -> List<u8> {
-  proved require reader.end == system.no_limit
+fn read_whole(take reader: io.Reader) -> List<u8> {
+  proved require reader.position() == 0, reader.end == system.no_limit
   claim if succeeds { no_read_failed() }
   claim every contents: List<u8> {
-    if succeeds and io.holds(reader.name, contents) and reader.position() <= contents.size {
-      result == contents[reader.position()..]
-    }
+    if succeeds and io.holds(reader.name, contents) { result == contents }
   }
 
-  spec (name, start) = (reader.name, reader.position())
+  spec name = reader.name
   var text = List<u8>()
   text.reserve(reader.size() else 0)
   while reader.fill(1) > 0 {
-    invariant reader.name == name,
-      reader.end == system.no_limit,
-      reader.position() == start + text.size
+    invariant reader.name == name, reader.end == system.no_limit, reader.position() == text.size
     invariant every contents: List<u8> {
-      if io.holds(name, contents) and start <= contents.size { is_at(contents, start, text) }
+      if io.holds(name, contents) { is_at(contents, 0, text) }
     }
 
     text.extend(reader.buffered())
@@ -113,18 +100,16 @@ fn read_stream(take reader: io.Reader, is_plain: Bool) -> Book {
 
   spec name = reader.name
   _ = reader.fill(encoding.sample_size)
-  start = text_offset(reader.name, reader.buffered())
-  reader.skip(start)
-  if is_plain { return Book(plain.count(read_rest(reader))) }
+  refuse_unless_text(reader.name, reader.buffered())
+  if is_plain { return Book(plain.count(read_whole(reader))) }
 
   var progress = Progress {}
   while reader.fill(1) > 0 {
-    invariant reader.name == name, reader.end == system.no_limit, start <= reader.position()
+    invariant reader.name == name, reader.end == system.no_limit, 0 <= reader.position()
     invariant every contents: List<u8> {
       if io.holds(name, contents) {
-        start == text_start(contents)
-          and reader.position() <= contents.size
-          and progress.reading() == read_range(Reading {}, contents, start, reader.position())
+        reader.position() <= contents.size
+          and progress.reading() == read_range(Reading {}, contents, 0, reader.position())
       }
     }
 
@@ -133,7 +118,7 @@ fn read_stream(take reader: io.Reader, is_plain: Bool) -> Book {
       progress.counter.reading(),
       reader.buffered(),
     )
-    proof reads_a_piece(Reading {}, start, reader.position(), reader.buffered())
+    proof reads_a_piece(Reading {}, 0, reader.position(), reader.buffered())
     progress.counter.add(reader.buffered())
     reader.skip(reader.buffered().size)
     progress.pack_finished()
@@ -204,24 +189,15 @@ fn count_range(edit counter: fast.Counter, file: io.File, start: Int, stop: Int)
   }
 }
 
-// The range of a file that has its text. Returns none for what has to be read as a stream: a pipe
-// has no size, and the small files in /proc and /sys have a wrong one.
-fn text_range(file: io.File, stat: io.Stat) -> (Int, Int)? {
-  claim if succeeds { no_read_failed() }
-  claim if succeeds and result is some((start, stop)) {
-    stat.kind == :file
-      and stop == stat.size
-      and 0 <= start <= 3 < stop
-      and every contents: List<u8> {
-        if holds(file.name, contents) { start == text_start(contents) }
-      }
-  }
+// A pipe has no size, and the small files in /proc and /sys have a wrong one.
+fn is_read_as_stream(stat: io.Stat) -> Bool { stat.kind != :file or stat.size <= buffer_size }
 
-  if stat.kind != :file or stat.size <= buffer_size { return none }
+fn check_sample(file: io.File) {
+  claim if succeeds { no_read_failed() }
 
   var sample = [u8(0); encoding.sample_size]
   fill(file, 0, edit sample)
-  (text_offset(file.name, sample), stat.size)
+  refuse_unless_text(file.name, sample)
 }
 
 // Returns none for a file that's long enough to share among the cores.
@@ -234,22 +210,23 @@ fn read_on_one_core(file: io.File, sharing: Sharing) -> Book? {
   }
 
   at_start = file.stat()
-  (start, stop) = text_range(file, at_start) else return read_in_order(file, at_start, false)
-  if stop > sharing.max_on_one_core { return none }
+  if is_read_as_stream(at_start) { return read_in_order(file, at_start, false) }
+  check_sample(file)
+  if at_start.size > sharing.max_on_one_core { return none }
 
   var counter = fast.Counter()
-  count_range(edit counter, file, start, stop)
+  count_range(edit counter, file, 0, at_start.size)
   refuse_if_changed(file, at_start)
   Book(counter.finish())
 }
 
-// How the text from `start` up to `stop` is cut into parts.
-data Cuts { start: Int, stop: Int, sharing: Sharing } where 0 <= start <= stop
+// How a file of this size is cut into parts.
+data Cuts { size: Int, sharing: Sharing } where size >= 0
 
 fn Cuts.start_of(self, index: Size) -> Int {
   claim result == cut_at(self, index)
 
-  min(@start + index * @sharing.part, @stop)
+  min(index * @sharing.part, @size)
 }
 
 // It has no counter if the lines are too long for it to be counted without the part before.
@@ -262,14 +239,13 @@ fn count_part(file: io.File, cuts: Cuts, index: Size) -> Part {
     if succeeds and holds(file.name, contents) { is_counted_alone(result, cuts, contents) }
   }
 
-  // The first part has nothing before it but a byte-order mark.
   start = cuts.start_of(index)
   var counter = fast.Counter()
   if index > 0 {
     var lead_in = List<u8>.filled(cuts.sharing.lead_in, 0)
     fill(file, start - lead_in.size, edit lead_in)
     counter = fast.Counter.after(lead_in) else return Part { index, counter: none }
-    proof a_lead_in_gives_the_state(lead_in, cuts.start, start, counter.reading().state)
+    proof a_lead_in_gives_the_state(lead_in, start, counter.reading().state)
   }
 
   count_range(edit counter, file, start, cuts.start_of(index + 1))
@@ -319,8 +295,10 @@ fn read_on_all_cores(file: io.File, sharing: Sharing) -> Book {
   }
 
   at_start = file.stat()
-  (start, stop) = text_range(file, at_start) else return read_in_order(file, at_start, false)
-  whole = count_parts(file, Cuts { start, stop, sharing }, (stop - start).ceil_div(sharing.part))
+  if is_read_as_stream(at_start) { return read_in_order(file, at_start, false) }
+  check_sample(file)
+  size = at_start.size
+  whole = count_parts(file, Cuts { size, sharing }, size.ceil_div(sharing.part))
   refuse_if_changed(file, at_start)
   whole.finish()
 }

@@ -21,7 +21,7 @@ fn expect_counts_of(text: [u8], book: Book?) {
     and found.total == expected.total
 }
 
-test "a file that's longer than the buffer is counted from after its byte-order mark" {
+test "a file that's longer than the buffer counts the same with a byte-order mark" {
   contents = concat([each("", "\u{feff}"), long_text()])
   expect_counts_of(long_text(), read_on_one_core(open_draft(contents), Sharing {}))
   expect_counts_of(long_text(), read_on_all_cores(open_draft(contents), small_parts))

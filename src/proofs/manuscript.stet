@@ -40,19 +40,19 @@ proof fn reads_a_piece(reading: Reading, start: Int, at: Int, piece: [u8]) {
 spec fn cut_at(cuts: Cuts, index: Int) -> Int {
   opaque
 
-  claim if index >= 0 { cuts.start <= result <= cuts.stop }
-  claim if index == 0 { result == cuts.start }
+  claim if index >= 0 { 0 <= result <= cuts.size }
+  claim if index == 0 { result == 0 }
 
-  min(cuts.start + index * cuts.sharing.part, cuts.stop)
+  min(index * cuts.sharing.part, cuts.size)
 }
 
 spec fn read_parts(count: Int, cuts: Cuts, contents: [u8]) -> Reading {
-  read_range(Reading {}, contents, cuts.start, cut_at(cuts, count))
+  read_range(Reading {}, contents, 0, cut_at(cuts, count))
 }
 
 // The file is long enough, and each of these parts begins inside it.
 spec fn are_inside(count: Int, cuts: Cuts, contents: [u8]) -> Bool {
-  cuts.start + (count - 1) * cuts.sharing.part <= cuts.stop <= contents.size
+  (count - 1) * cuts.sharing.part <= cuts.size <= contents.size
 }
 
 spec fn has_parts(progress: Progress, count: Int, cuts: Cuts, contents: [u8]) -> Bool {
@@ -72,14 +72,14 @@ spec fn is_counted_alone(part: Part, cuts: Cuts, contents: [u8]) -> Bool {
   }
 }
 
-proof fn a_lead_in_gives_the_state(lead_in: [u8], start: Int, at: Int, state: State) {
-  require 0 <= start, every before: State { before.after(lead_in) == state }
+proof fn a_lead_in_gives_the_state(lead_in: [u8], at: Int, state: State) {
+  require every before: State { before.after(lead_in) == state }
   claim every contents: List<u8> {
-    if is_at(contents, at - lead_in.size, lead_in) and start <= at - lead_in.size {
-      read_range(Reading {}, contents, start, at).state == state
+    if is_at(contents, at - lead_in.size, lead_in) {
+      read_range(Reading {}, contents, 0, at).state == state
     }
   } by {
-    joins_ranges(Reading {}, contents, start, at - lead_in.size, at)
+    joins_ranges(Reading {}, contents, 0, at - lead_in.size, at)
   }
 }
 
@@ -101,7 +101,7 @@ proof fn adds_a_part(progress: Progress, part: Part, cuts: Cuts) {
       with_earlier(progress.book.sections, after) == read_parts(part.index + 1, cuts, contents)
     }
   } by {
-    joins_ranges(Reading {}, contents, cuts.start, start, stop)
+    joins_ranges(Reading {}, contents, 0, start, stop)
     reads_on_after_earlier(progress.book.sections, before, contents[start..stop])
     model.a_part_counts_alone(before, contents[start..stop])
   }
