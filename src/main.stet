@@ -15,6 +15,17 @@ data Options {
 Options is cli.Cli { files as "FILE" }
 
 fn read_books(options: Options) -> List<Book> {
+  // These are the books of all the files that were named, and no failure is passed over.
+  claim if succeeds and options.files.is_empty() {
+    any manuscript.read_stdin returned found { result == [found] }
+  }
+
+  claim if succeeds and not options.files.is_empty() {
+    any manuscript.read_files(files, _) returned found {
+      files == options.files and result == found
+    }
+  }
+
   if options.files.is_empty() { return [manuscript.read_stdin(options.plain)] }
   manuscript.read_files(options.files, options.plain)
 }
@@ -27,6 +38,11 @@ fn main() -> u8 {
   // The report is of the books that were read.
   claim before report.write_shelf(shown, _, _) {
     any read_books returned found { found == shown }
+  }
+
+  // Apart from --help, it exits with 0 only if the whole report was written.
+  claim if result == 0 {
+    after cli.read returned _ { report.write_shelf returned _ and io.with_stdout returned _ }
   }
 
   options = cli.read<Options>("chapters") catch e { return cli.report(e) }
