@@ -26,6 +26,10 @@ test "a scene break stays inside its chapter" {
     == [Chapter { title: "One", counts: Counts { words: 5, sentences: 2, paragraphs: 2 } }]
 }
 
+test "a stray no-break space doesn't make a chapter of a scene break" {
+  expect outline("# One\nShe left\n# # #\u{a0}\nand so on") == [("One", 5)]
+}
+
 test "a title needn't be valid UTF-8" {
   expect outline(concat(["# Caf", [u8(0xe9)]])) == [("Caf\u{fffd}", 0)]
 }
