@@ -30,6 +30,15 @@ test "a stray no-break space doesn't make a chapter of a scene break" {
   expect outline("# One\nShe left\n# # #\u{a0}\nand so on") == [("One", 5)]
 }
 
+test "a heading begins a chapter just if it has something besides #s and Unicode's spaces" {
+  for code in 0..=0x3000 {
+    char = Char.of(u32(code)) else panic("the surrogates come later")
+    found = outline("# One\na\n# {char}#{char}\nb").map(((_, words)) => words)
+    expected: List<Int> = if char == '#' or char.is_space() { [2] } else { [1, 1] }
+    expect (code, found) == (code, expected)
+  }
+}
+
 test "a title needn't be valid UTF-8" {
   expect outline(concat(["# Caf", [u8(0xe9)]])) == [("Caf\u{fffd}", 0)]
 }
