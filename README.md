@@ -22,7 +22,7 @@ can't be written, or quietly with 141 if its reader has gone, as after `| head`.
 ## How it counts
 - **A chapter** begins at a line that starts with one or more `#` and a space, such as
   `# The Storm`. Headings aren't counted, and prose before the first is listed as `(no heading)`.
-  A line of only `#`s, such as `# # #`, is a scene break and doesn't begin a chapter.
+  A line of only `#`s and spaces, such as `# # #`, is a scene break and doesn't begin a chapter.
 - **A word** has at least one letter or digit. Spaces, line ends and dashes (`—`, `–` and `--`)
   separate words, so `don’t`, `mother-in-law` and `naïve` are one each.
 - **A sentence** ends with its paragraph, or at a `.`, `!`, `?` or `…` between two words, unless the

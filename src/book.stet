@@ -37,7 +37,11 @@ pub fn Book.adds_up(self) -> Bool {
 }
 
 pub spec fn has_title(heading: [u8]) -> Bool {
-  any byte in heading { byte != '#' and not byte.is_space() }
+  // A proof's list has no limit on its size, and `decode_char` needs the one that real lists have.
+  if heading.size > Size.max_items() or not is_utf8(heading) { return true }
+  any at in 0..heading.size {
+    heading.decode_char(at) is some((char, _)) and char != '#' and not char.is_space()
+  }
 }
 
 // A section with a title begins a chapter, and any other belongs to the chapter before it.
@@ -71,7 +75,12 @@ pub fn Book.new(sections: [Section] = []) -> Book {
 fn is_untitled(heading: [u8]) -> Bool {
   claim result == not has_title(heading)
 
-  heading.all(byte => byte == '#' or byte.is_space())
+  for at in 0..heading.size {
+    (char, _) = heading.decode_char(at) else continue
+    if char != '#' and not char.is_space() { return false }
+  }
+
+  heading.utf8() is not none
 }
 
 // Adds the sections that come next in the manuscript.

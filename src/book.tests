@@ -41,6 +41,7 @@ test "a heading begins a chapter just if it has something besides #s and Unicode
 
 test "a title needn't be valid UTF-8" {
   expect outline(concat(["# Caf", [u8(0xe9)]])) == [("Caf\u{fffd}", 0)]
+  expect outline(concat(["# ", [u8(0xe9)]])) == [("\u{fffd}", 0)]
 }
 
 const long_title: Text = "A title of over 127 bytes needs a second byte for its size. ".repeat(3)

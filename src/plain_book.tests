@@ -1,4 +1,5 @@
 // The plain book, which keeps a list of chapters. The packed one is tested against it.
+import unicode
 import ./counts { Counts, Section }
 
 // The title is empty only for the opening, which is the prose before the first chapter's heading.
@@ -8,7 +9,7 @@ pub data Book { chapters: List<Chapter>, total: Counts }
 
 // Returns none for a heading such as "# # #", which writers use to mark a scene break.
 fn title_of(heading: [u8]) -> Text? {
-  if heading.all(byte => byte == '#' or byte.is_space()) { return none }
+  if unicode.trim(heading.utf8_lossy().replace("#", "")).is_empty() { return none }
   heading.trim().utf8_lossy()
 }
 

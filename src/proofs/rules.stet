@@ -140,9 +140,17 @@ proof fn cuts_at_a_chapter(front: [u8], back: [u8]) {
   later = titled(line).joined(Reading {}.after(rest)).sections()
   cuts_at_a_heading(front, line, rest)
   cuts_at_a_heading([], line, rest)
+  the_opening_has_no_heading(rest)
   gathers_apart(sections_of(front), later)
   gathers_apart(sections_of([]), later)
   prove chapters_in([]) == []
+}
+
+proof fn the_opening_has_no_heading(text: [u8]) {
+  claim sections_of(text)[0].heading.is_empty()
+  claim if sections_of(text).size == 1 { not State {}.after(text).in_heading }
+
+  if not text.is_empty() { the_opening_has_no_heading(text[..text.size - 1]) }
 }
 
 proof fn gathers_apart(earlier: [Tally], later: [Tally]) {
