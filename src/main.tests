@@ -123,3 +123,13 @@ test "a manuscript whose lines end with CR alone isn't shown as empty" with scen
     }
   })
 }
+
+test "a later chapter whose lines end with CR alone isn't shown as empty" with scenarios {
+  with_tool(() => {
+    scenarios.write_file("draft", storm + storm.replace("\n", "\r"))
+    expect run_command("draft") == CommandResult {
+      exit_code: 2,
+      stderr: "chapters: \"draft\" has a line that ends with CR alone. Save it with LF or CR LF.\n",
+    }
+  })
+}
