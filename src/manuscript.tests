@@ -177,3 +177,19 @@ test "however a manuscript was saved, it gets its own counts or none" (
 
   expect_counts_of(page.repeat(copies), book)
 }
+
+test "chapters that were saved with different line ends get their own counts or none" (
+  line_ends: List<LineEnd>,
+  is_long: Bool,
+  way: Way,
+) {
+  opening = if is_long { long_text() } else { "" }
+  saved = line_ends.map(line_end => chapter.replace("\n", line_end.text))
+  Fs.files["draft"] = concat([opening, saved.join("")])
+
+  if line_ends.has(:cr) {
+    expect read_draft(way) fails NotText { format: :old_mac, .. }
+  } else {
+    expect_counts_of(opening + chapter.repeat(line_ends.size), read_draft(way))
+  }
+}
