@@ -49,6 +49,18 @@ fn refuse_unless_text(name: Str, start: [u8]) {
   if encoding.unreadable_format(start) is some(format) { fail NotText { name, format } }
 }
 
+// A heading that ends with CR alone takes the prose after it for its title. The sample can't show
+// that where an old chapter was joined to newer ones.
+fn with_titles_checked(name: Str, take book: Book) -> Book {
+  claim if succeeds { result.sections == book.sections }
+
+  for chapter in book.chapters() {
+    if chapter.title.has('\r') { fail NotText { name, format: :old_mac } }
+  }
+
+  book
+}
+
 // A counter, and the book of the sections that it has finished.
 data Progress { counter: fast.Counter = fast.Counter(), book: Book = Book() }
 
@@ -98,10 +110,12 @@ fn read_stream(take reader: io.Reader, is_plain: Bool) -> Book {
     if succeeds and io.holds(reader.name, contents) { is_book_of(contents, result) }
   }
 
-  spec name = reader.name
+  name = reader.name
   _ = reader.fill(encoding.sample_size)
-  refuse_unless_text(reader.name, reader.buffered())
-  if is_plain { return Book(plain.count(read_whole(reader))) }
+  refuse_unless_text(name, reader.buffered())
+  if is_plain {
+    return with_titles_checked(name, Book(plain.count(read_whole(reader))))
+  }
 
   var progress = Progress {}
   while reader.fill(1) > 0 {
@@ -124,7 +138,7 @@ fn read_stream(take reader: io.Reader, is_plain: Bool) -> Book {
     progress.pack_finished()
   }
 
-  progress.finish()
+  with_titles_checked(name, progress.finish())
 }
 
 // A file is only read up to the size that it had at the start. If an editor was saving it, that may
@@ -217,7 +231,7 @@ fn read_on_one_core(file: io.File, sharing: Sharing) -> Book? {
   var counter = fast.Counter()
   count_range(edit counter, file, 0, at_start.size)
   refuse_if_changed(file, at_start)
-  Book(counter.finish())
+  with_titles_checked(file.name, Book(counter.finish()))
 }
 
 // How a file of this size is cut into parts.
@@ -300,7 +314,7 @@ fn read_on_all_cores(file: io.File, sharing: Sharing) -> Book {
   size = at_start.size
   whole = count_parts(file, Cuts { size, sharing }, size.ceil_div(sharing.part))
   refuse_if_changed(file, at_start)
-  whole.finish()
+  with_titles_checked(file.name, whole.finish())
 }
 
 pub fn read_stdin(is_plain: Bool) -> Book {
