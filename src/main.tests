@@ -133,3 +133,11 @@ test "a later chapter whose lines end with CR alone isn't shown as empty" with s
     }
   })
 }
+
+test "the warning says which small letters carry a sentence on" with scenarios {
+  with_tool(() => {
+    lines = run_command("", input: "« Pourquoi ? » écrivit-elle.").stdout.lines()
+    expect lines[1].words().list()[..3] == ["2", "2", "1"]
+    expect lines.join(" ").contains("unless a small letter from a to z comes next")
+  })
+}
