@@ -12,7 +12,8 @@ plain text or Markdown file in UTF-8.
        73         11           6                             Total (median chapter: 22)
 
     Sentence counts are estimates. A sentence ends at . ! ? or … unless a small
-    letter comes next, so abbreviations such as "Mr. Darcy" can fool the count.
+    letter from a to z comes next, so abbreviations such as "Mr. Darcy" can fool
+    the count.
 
 Name several files to get a table for each and a grand total, or none to read standard input. If a
 file can't be read, changes while it's read, or isn't plain text (a word processor's file, a PDF,

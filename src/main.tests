@@ -13,7 +13,8 @@ const storm_table = """
 
 const caution = """
   Sentence counts are estimates. A sentence ends at . ! ? or … unless a small
-  letter comes next, so abbreviations such as "Mr. Darcy" can fool the count.
+  letter from a to z comes next, so abbreviations such as "Mr. Darcy" can fool
+  the count.
 
   """
 

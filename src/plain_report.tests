@@ -9,7 +9,8 @@ const longest_bar = 16
 
 const caution = """
   Sentence counts are estimates. A sentence ends at . ! ? or … unless a small
-  letter comes next, so abbreviations such as "Mr. Darcy" can fool the count.
+  letter from a to z comes next, so abbreviations such as "Mr. Darcy" can fool
+  the count.
 
   """
 

@@ -18,7 +18,8 @@ const digit_groups: List<[u8; 4]> = List.filled_by(1000, n => {
 
 const caution = """
   Sentence counts are estimates. A sentence ends at . ! ? or … unless a small
-  letter comes next, so abbreviations such as "Mr. Darcy" can fool the count.
+  letter from a to z comes next, so abbreviations such as "Mr. Darcy" can fool
+  the count.
 
   """
 
