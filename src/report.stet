@@ -221,6 +221,13 @@ fn write_last_piece<E>(piece: [u8], write: fn([u8]) fails E) { write(piece) }
 // Passes the whole report to `write`, a piece at a time. The books' names are only shown if there
 // are several.
 pub fn write_shelf<E>(books: [Book], name_of: fn(Int) -> Text, write: fn([u8]) fails E) {
+  // Each book gets one table, in order.
+  claim before write_table(book, _, _) {
+    write_table.calls.size < books.size and book.sections == books[write_table.calls.size].sections
+  }
+
+  claim if succeeds { write_table.calls.size == books.size }
+
   // Several books get a grand total, which is the sum of theirs.
   claim before add_grand_total(_, total, count) {
     is_total_of(books, total) and count == books.size
