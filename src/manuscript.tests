@@ -125,6 +125,14 @@ test "the parts add up in whatever order the cores finish them" {
   simulate(only: [], () => expect_counts_of(text, read_on_all_cores(file, sharing)))
 }
 
+// This one is short, so that many more orders are tried.
+test "three small parts add up in whatever order the cores finish them" {
+  text = "# 1\nIt\n{" ".repeat(batch.size - 20)}\nrained. We\n# 2\nleft".repeat(2)
+  file = open_draft(text)
+  cuts = Cuts { size: text.size, sharing: Sharing { part: batch.size, lead_in: batch.size } }
+  simulate(only: [], () => expect_counts_of(text, count_parts(file, cuts, 3).finish()))
+}
+
 table Line | text: Str {
   heading  | "# The Storm"
   prose    | "It rained—we left. “Why?” she asked."
