@@ -48,11 +48,8 @@ pub proof fn a_mark_changes_nothing(front: [u8], back: [u8]) {
   require is_whole_lines(front)
   claim sections_of(front + [0xef, 0xbb, 0xbf] + back) == sections_of(front + back)
 
-  ends_a_line(front)
   reads_past_a_mark(Reading {}.after(front), back)
   reads_in_pieces(Reading {}, front, [0xef, 0xbb, 0xbf])
-  reads_in_pieces(Reading {}, front + [0xef, 0xbb, 0xbf], back)
-  reads_in_pieces(Reading {}, front, back)
 }
 
 // One or more #s, a space and then anything but a line's end.

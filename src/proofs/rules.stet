@@ -21,7 +21,6 @@ proof fn reads_like_x(before: Reading, letter: Char) {
 
   bytes = "{letter}".bytes
   if bytes[0] == 0xef {
-    prove bytes.size == 3 and bytes == [bytes[0], bytes[1], bytes[2]]
     reads_three_bytes(before, bytes[0], bytes[1], bytes[2])
   } else {
     bytes_read_like_x(before, bytes)
@@ -38,9 +37,6 @@ proof fn bytes_read_like_x(before: Reading, bytes: [u8]) {
 
 proof fn reads_three_bytes(before: Reading, a: u8, b: u8, c: u8) {
   claim before.after([a, b, c]) == before.next(a).next(b).next(c)
-
-  reads_in_pieces(before, [a, b], [c])
-  reads_in_pieces(before, [a], [b])
 }
 
 proof fn reads_past_a_mark(before: Reading, back: [u8]) {
@@ -50,11 +46,9 @@ proof fn reads_past_a_mark(before: Reading, back: [u8]) {
 
   claim marked.after(back).sections() == before.after(back).sections()
 
-  reads_three_bytes(before, 0xef, 0xbb, 0xbf)
   prove marked
     == Reading { ..before, state: State { ..before.state, at_line_start: false, in_marks: true } }
   if back.size > 0 {
-    prove back == [back[0]] + back[1..]
     prove marked.next(back[0]) == before.next(back[0])
     reads_in_pieces(marked, [back[0]], back[1..])
     reads_in_pieces(before, [back[0]], back[1..])
@@ -103,7 +97,6 @@ proof fn reads_a_heading(before: Reading, line: [u8], size: Int) {
   if size > 0 {
     reads_a_heading(before, line, size - 1)
     prove now == before.after(line[..size - 1]).next(line[size - 1])
-    unfold before.after(line[..size - 1]).next(line[size - 1])
   }
 }
 
