@@ -16,9 +16,10 @@ plain text or Markdown file in UTF-8.
     the count.
 
 Name several files to get a table for each and a grand total, or none to read standard input. If a
-file can't be read, changes while it's read, or isn't plain text (a word processor's file, a PDF,
-XML, UTF-16 or a binary file), it prints no counts and exits with 2. It exits with 3 if the report
-can't be written, or quietly with 141 if its reader has gone, as after `| head`.
+file can't be read, changes while it's read, has an old Mac's line ends, or isn't plain text (a word
+processor's file, a PDF, XML, UTF-16 or a binary file), it prints no counts and exits with 2. It
+exits with 3 if the report can't be written, or quietly with 141 if its reader has gone, as after
+`| head`.
 
 ## How it counts
 - **A chapter** begins at a line that starts with one or more `#` and a space, such as
@@ -49,13 +50,12 @@ bytes (src/book.stet).
 
 `python3 test/make_shelf.py tmp/shelf` makes up 227 novels, of 200 MB in all. These are its times on
 a shared four-core Xeon with AVX-512, with the files in the system's cache. About 40% of each is the
-system's reading. With only AVX2 they're 1.6 to 1.8 times as long, and `--plain` takes 2 s on the
-200 MB file.
+system's reading. It's slower with only AVX2, and `--plain` takes 2 s on the 200 MB file.
 
 | The shelf        | As a file for each novel | As one file    |
 |-|-|-|
-| Once (200 MB)    | 0.025 s, 4 MB            | 0.022 s, 4 MB  |
-| 20 times (4 GB)  | 0.42 s, 14 MB            | 0.38 s, 9 MB   |
+| Once (200 MB)    | 0.026 s, 4 MB            | 0.024 s, 4 MB  |
+| 20 times (4 GB)  | 0.45 s, 14 MB            | 0.42 s, 9 MB   |
 
 ## What's proved, and what's tested
 Both versions are proved to follow one model of the counts (src/model.stet). The claims stand beside
@@ -76,9 +76,11 @@ Proved for every input:
   and end with a line end can be joined.
 - **Revising one chapter changes no other's** title or counts, as long as it keeps a heading with a
   title, and the next heading still begins a line.
-- **The grand total** that's handed to the layout is the sum of the books' totals.
+- **Each manuscript's counts are handed to the layout** once and in order, and so is a grand total
+  that's the sum of theirs.
 - **No counts are printed** until every manuscript has been read, or if any read has failed.
-- **The warning** about abbreviations is in every report that's written in full.
+- **The warning** about abbreviations ends the last piece of the report that's passed on for writing.
+- **Exit code 0** means that the report was laid out and written with no failure, apart from `--help`.
 
 The proofs stop at the numbers that the report is given, and say nothing of a file that's refused.
 They take Stet's compiler and library on trust, including that the cores' results come back in order.
@@ -92,8 +94,8 @@ Checked as it runs:
 Only tested:
 - That the plain version follows the rules under "How it counts".
 - That a readable manuscript is accepted, and that one is refused if it's a word processor's file,
-  or grows, shrinks or is saved over while it's read.
-- The report's rows, digits, bars, median and the warning's words, against a plain version's.
-- The exit codes, including those for a full disk and a closed pipe.
+  is in UTF-16 or UTF-32, has an old Mac's line ends, or changes while it's read.
+- The report's names, rows, digits, bars, median and printed warning, against a plain version's.
+- The other exit codes, including those for a full disk and a closed pipe.
 - The built program on the 200 MB shelf, as many files, one file and a pipe, where each chapter has
   to match both `--plain` and the counts that its generator knows.
