@@ -142,3 +142,16 @@ test "the warning says which small letters carry a sentence on" with scenarios {
     expect lines.join(" ").contains("unless a small letter from a to z comes next")
   })
 }
+
+// The words, sentences, paragraphs and title in each row of a report's first table.
+fn rows(report: Str) -> List<Text> {
+  cells = report.cut_text("\n\n").0.lines()[1..].map(line => line.replace("█", ""))
+  cells.map(line => line.words().list().join(" "))
+}
+
+test "an ellipsis doesn't join two words" with scenarios {
+  with_tool(() => {
+    ran = run_command(each("", "--plain"), input: "# One\nWait...what? I…I don’t know.\n")
+    expect rows(ran.stdout) == ["6 3 1 One", "6 3 1 Total (median chapter: 6)"]
+  })
+}
