@@ -42,6 +42,13 @@ test "a stop ends a sentence, even inside quotes" {
   expect sentences("It rained{stop} “We left.”") == 2
 }
 
+test "an ellipsis counts as it would with a space after it" {
+  sides = ["", "so", "Ann", "7", "é", "”she", ".", "-", "-x", " ", "\n", "\n#", "# x", "\u{feff}"]
+  (front, back) = (each(sides), each(sides))
+  ellipsis = each("…", "..", "...", "....")
+  expect tally("It{front}{ellipsis}{back}") == tally("It{front}{ellipsis} {back}")
+}
+
 test "a sentence goes on if a small letter follows the stop" {
   expect sentences("“Why?” she asked, at 5 p.m. or... so.") == 1
 }

@@ -40,6 +40,18 @@ pub proof fn an_accent_never_splits_a_word(front: [u8], last: u8, letter: Char, 
   differ_only_in_a_heading(front + [last], "{letter}".bytes, [], back)
 }
 
+pub spec fn is_ellipsis(bytes: [u8]) -> Bool {
+  bytes == [0xe2, 0x80, 0xa6] or (bytes.size >= 2 and every byte in bytes { byte == '.' })
+}
+
+claim is_ellipsis("…".bytes), is_ellipsis("..".bytes), is_ellipsis("....".bytes)
+
+// Anywhere in any text, an ellipsis counts just as it would with a space after it.
+pub proof fn an_ellipsis_needs_no_space(front: [u8], ellipsis: [u8], back: [u8]) {
+  require is_ellipsis(ellipsis)
+  claim counts_of(front + ellipsis + back) == counts_of(front + ellipsis + [' '] + back)
+}
+
 pub spec fn is_whole_lines(text: [u8]) -> Bool { text.is_empty() or text[text.size - 1] == '\n' }
 
 // Files that are joined count the same whether or not their editor began each with a byte-order
