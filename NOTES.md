@@ -15,7 +15,7 @@
   Greek counts high. Changing that means giving up the claim that such a letter counts as an `X`.
 - Should a bare `Chapter 1` or an underlined title begin a chapter, and an indented line a paragraph?
   They don't here. So a plain export with no `#`s or blank lines is one paragraph, with no heading.
-- Should an ellipsis with no space, or a rarer dash such as `―`, separate words? `I…I` is one here.
+- Should a rarer dash such as `―` separate words? It doesn't here.
 
 ## Rules that must always hold
 1. My counts are the ones that I'd get by reading one byte at a time, wherever a word, a paragraph

@@ -25,8 +25,9 @@ exits with 3 if the report can't be written, or quietly with 141 if its reader h
 - **A chapter** begins at a line that starts with one or more `#` and a space, such as
   `# The Storm`. Headings aren't counted, and prose before the first is listed as `(no heading)`.
   A line of only `#`s and spaces, such as `# # #`, is a scene break and doesn't begin a chapter.
-- **A word** has at least one letter or digit. Spaces, line ends and dashes (`—`, `–` and `--`)
-  separate words, so `don’t`, `mother-in-law` and `naïve` are one each.
+- **A word** has at least one letter or digit. Spaces, line ends, dashes (`—`, `–` and `--`) and
+  ellipses (`…`, or two or more dots) separate words. So `I…I` is two, and `don’t`, `mother-in-law`,
+  `naïve`, `3.14` and `a.m.` are one each.
 - **A sentence** ends with its paragraph, or at a `.`, `!`, `?` or `…` between two words, unless the
   second begins with a small letter from a to z. So `“Why?” she asked.` is one sentence.
   **Abbreviations can fool this rule:** `Mr. Darcy bowed.` counts as two, as does `“Why?” Ann asked.`
@@ -72,6 +73,7 @@ Proved for every input:
 - **An accented letter never splits a word.** It counts just as an `X` would, and putting one after a
   letter changes no count. That covers every character from U+00C0 up, except U+2000 to U+2FFF
   and the byte-order mark.
+- **An ellipsis counts just as it would with a space after it,** whether it's `…` or a run of dots.
 - **A byte-order mark at the start of a line changes nothing,** so files that each begin with one
   and end with a line end can be joined.
 - **Revising one chapter changes no other's** title or counts, as long as it keeps a heading with a

@@ -37,6 +37,7 @@ data Traits<T> {
   like_stop: T,
   trailing: T,  // From 80 to BF, which come after a character's first byte.
   hyphen: T,
+  dot: T,
   c2: T,
   e2: T,
   a6: T,
@@ -53,6 +54,7 @@ inline fn Traits.map<T: Plain, U: Plain>(self, f: fn(T) -> U) -> Traits<U> {
     like_stop: f(@like_stop),
     trailing: f(@trailing),
     hyphen: f(@hyphen),
+    dot: f(@dot),
     c2: f(@c2),
     e2: f(@e2),
     a6: f(@a6),
@@ -75,6 +77,7 @@ inline fn traits_of(byte: u8) -> Traits<Bool> {
     like_stop: i8.wrap(bits.saturating_add(0x60)) < 0,  // It has bit 20, 40 or 80.
     trailing: i8.wrap(byte).saturating_add(0x40) < 0,
     hyphen: byte == '-',
+    dot: byte == '.',
     c2: byte == 0xc2,
     e2: byte == 0xe2,
     a6: byte == 0xa6,
@@ -105,8 +108,10 @@ inline fn after_e2_80(two_back: Traits<u64>, one_back: Traits<u64>) -> u64 {
 inline fn gaps(two_back: Traits<u64>, one_back: Traits<u64>, byte: Traits<u64>) -> u64 {
   (byte.like_space & ~byte.trailing)
     | (one_back.hyphen & byte.hyphen)
+    | (one_back.dot & byte.dot)
     | (one_back.c2 & byte.like_space & ~byte.like_letter)
-    | (after_e2_80(two_back, one_back) & ((byte.like_letter & byte.trailing) | byte.separator))
+    | (after_e2_80(two_back, one_back)
+      & ((byte.like_letter & byte.trailing) | byte.separator | byte.a6))
 }
 
 inline fn stops(two_back: Traits<u64>, one_back: Traits<u64>, byte: Traits<u64>) -> u64 {
@@ -223,6 +228,7 @@ inline fn Classifier.keep_last_blocks(edit self) {
   keep_last_block(edit @traits.like_letter)
   keep_last_block(edit @traits.like_space)
   keep_last_block(edit @traits.hyphen)
+  keep_last_block(edit @traits.dot)
   keep_last_block(edit @traits.c2)
   keep_last_block(edit @traits.e2)
   keep_last_block(edit @traits.ef)
@@ -247,6 +253,7 @@ inline fn Classifier.look_up(edit self, text: [u8], item: Item, passage: ProofOn
   @traits.like_stop[item] = masks.bitmask_x64(k => traits_of(bytes[k]).like_stop)
   @traits.trailing[item] = masks.bitmask_x64(k => traits_of(bytes[k]).trailing)
   @traits.hyphen[item] = masks.bitmask_x64(k => traits_of(bytes[k]).hyphen)
+  @traits.dot[item] = masks.bitmask_x64(k => traits_of(bytes[k]).dot)
   @traits.c2[item] = masks.bitmask_x64(k => traits_of(bytes[k]).c2)
   @traits.e2[item] = masks.bitmask_x64(k => traits_of(bytes[k]).e2)
   @traits.a6[item] = masks.bitmask_x64(k => traits_of(bytes[k]).a6)

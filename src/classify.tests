@@ -35,11 +35,14 @@ test "a dash or an ellipsis may begin in the block or the batch before" {
   at = each(-2, -1, 62, 63)
   expect positions(classes_of("—", at).gaps) == [at + 2]
   expect positions(classes_of("…", at).stops) == [at + 2]
+  expect positions(classes_of("…", at).gaps) == [at + 2]
+  expect positions(classes_of("...", at + 1).gaps) == [at + 2, at + 3]
 }
 
 test "every byte gets the plain counter's class, after each prefix that matters" {
   (two_back, one_back) = each(
     (u8('a'), u8('-')),
+    ('a', '.'),
     (0x20, 0xc2),
     (0xe2, 0x80),
     (0xe2, 0x81),

@@ -70,7 +70,7 @@ test "matches the plain counter where most blocks have no letter" (seed: u64) {
 }
 
 const sample = "Été—a--b…” Next.\r\n \r\n## Two #2\r\n“Why?” she\u{a0}said.\n#\n#1 fan\n# End"
-  + "\n\u{feff}\u{feff}# Joined\n\u{fefb}# ﬁ"
+  + "\n\u{feff}\u{feff}# Joined\n\u{fefb}# ﬁ\nso..On…and.on"
 
 test "matches the plain counter with a boundary at each byte of a sample" {
   boundary = each(3 * batch.block_size, batch.size)

@@ -155,3 +155,18 @@ test "an ellipsis doesn't join two words" with scenarios {
     expect rows(ran.stdout) == ["6 3 1 One", "6 3 1 Total (median chapter: 6)"]
   })
 }
+
+test "an ellipsis separates words in prose, and a title keeps its own" with scenarios {
+  prose = "It was 3.14 a.m. in the U.S.A.\n...\n…and so..on\n\n# Two\n“No…”she said. Not.yet\n"
+  with_tool(() => {
+    expect rows(run_command(each("", "--plain"), input: "# Well…then...\n{prose}").stdout)
+      == ["10 2 2 Well…then...", "4 2 1 Two", "14 4 3 Total (median chapter: 7)"]
+  })
+}
+
+test "an ellipsis may straddle two blocks" with scenarios {
+  with_tool(() => {
+    ran = run_command("", input: "# Edge\n{"a".repeat(56)}..b {"c".repeat(59)}…D\n")
+    expect rows(ran.stdout) == ["4 2 1 Edge", "4 2 1 Total (median chapter: 4)"]
+  })
+}

@@ -8,6 +8,7 @@ import ./counts { Tally }
 pub spec data State {
   at_line_start: Bool = true,
   after_hyphen: Bool = false,
+  after_dot: Bool = false,
   after_c2: Bool = false,
   after_e2: Bool = false,
   after_e2_80: Bool = false,
@@ -28,7 +29,7 @@ pub spec data State {
     in_paragraph or not (line_has_word or in_sentence),
     Int(at_line_start or in_hashes)
         + Int(in_marks or after_ef or after_ef_bb)
-        + Int(after_hyphen or after_c2 or after_e2 or after_e2_80)
+        + Int(after_hyphen or after_dot or after_c2 or after_e2 or after_e2_80)
       <= 1,
     not (after_ef and after_ef_bb)
 
@@ -50,8 +51,9 @@ pub spec fn is_space(byte: u8) -> Bool { byte is ' ' | 0x09..=0x0d }
 pub spec fn State.ends_gap(self, byte: u8) -> Bool {
   is_space(byte)
     or (@after_hyphen and byte == '-')
+    or (@after_dot and byte == '.')
     or (@after_c2 and byte == 0xa0)
-    or (@after_e2_80 and byte is 0x80..=0x8a | 0x93 | 0x94 | 0xa8 | 0xa9 | 0xaf)
+    or (@after_e2_80 and byte is 0x80..=0x8a | 0x93 | 0x94 | 0xa6 | 0xa8 | 0xa9 | 0xaf)
 }
 
 pub spec fn State.ends_stop(self, byte: u8) -> Bool {
@@ -81,6 +83,7 @@ pub spec fn State.next(self, byte: u8) -> State {
   State {
     at_line_start: byte == '\n',
     after_hyphen: byte == '-',
+    after_dot: byte == '.',
     after_c2: byte == 0xc2,
     after_e2: byte == 0xe2,
     after_e2_80: @after_e2 and byte == 0x80,

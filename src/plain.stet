@@ -25,6 +25,8 @@ pub fn ends_gap(two_back: u8, one_back: u8, byte: u8) -> Bool {
     (_, 0xc2, 0xa0) => true            // A no-break space.
     (0xe2, 0x80, 0x80..=0x8a) => true  // A typesetter's spaces, from an em space to a hair space.
     (0xe2, 0x80, 0x93 | 0x94) => true  // An en dash or an em dash.
+    (_, '.', '.') => true              // A typewriter's ellipsis.
+    (0xe2, 0x80, 0xa6) => true         // An ellipsis.
     (0xe2, 0x80, 0xa8 | 0xa9) => true  // A line or paragraph separator.
     (0xe2, 0x80, 0xaf) => true         // A narrow no-break space.
     else => false
@@ -50,6 +52,7 @@ pub fn count(text: [u8]) -> List<Section> {
 
     invariant tallies(sections) == reading.finished and section.tally() == reading.current
     invariant state.at_line_start == (one_back == '\n'), state.after_hyphen == (one_back == '-')
+    invariant state.after_dot == (one_back == '.')
     invariant state.after_c2 == (one_back == 0xc2), state.after_e2 == (one_back == 0xe2)
     invariant state.after_e2_80 == (two_back == 0xe2 and one_back == 0x80)
     invariant state.after_ef == (one_back == 0xef), state.in_marks == in_marks
@@ -69,6 +72,7 @@ pub fn count(text: [u8]) -> List<Section> {
       section.heading.push(byte)
     } else if ends_gap(two_back, one_back, byte) {
       in_word = false
+      if ends_stop(two_back, one_back, byte) { stopped = true }  // An ellipsis is both.
       if in_hashes {
         sections.push(replace(edit section, Section {}))
         in_heading = true

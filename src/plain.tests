@@ -16,7 +16,7 @@ test "spaces and dashes separate words" {
 }
 
 test "each of Unicode's spaces separates words, and isn't one" {
-  // Each of these would cost the fast counter more masks. NOTES.md asks the owner about them.
+  // Each of these would cost the fast counter more masks. The owner chose to leave them out.
   left_out = "\u{85}\u{1680}\u{205f}\u{3000}".char_list()
   for code in 0..0x10000 {
     if Char.of(u32(code)) is some(space) and space.is_space() and not left_out.has(space) {
@@ -26,7 +26,8 @@ test "each of Unicode's spaces separates words, and isn't one" {
 }
 
 test "other punctuation doesn't split a word" {
-  expect words(each("don't", "don’t", "mother-in-law", "3.14", "1,000", "“Oh!”", "*very*")) == 1
+  expect words(each("don't", "don’t", "mother-in-law", "3.14", "a.m.", "1,000", "“Oh!”", "*very*"))
+    == 1
 }
 
 test "punctuation alone isn't a word" {

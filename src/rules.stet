@@ -50,6 +50,13 @@ claim is_ellipsis("…".bytes), is_ellipsis("..".bytes), is_ellipsis("....".byte
 pub proof fn an_ellipsis_needs_no_space(front: [u8], ellipsis: [u8], back: [u8]) {
   require is_ellipsis(ellipsis)
   claim counts_of(front + ellipsis + back) == counts_of(front + ellipsis + [' '] + back)
+
+  after = Reading {}.after(front + ellipsis)
+  ends_an_ellipsis(front, ellipsis)
+  a_space_adds_nothing(after, back)
+  reads_in_pieces(Reading {}, front + ellipsis, back)
+  reads_in_pieces(Reading {}, front + ellipsis, [' '])
+  reads_in_pieces(Reading {}, front + ellipsis + [' '], back)
 }
 
 pub spec fn is_whole_lines(text: [u8]) -> Bool { text.is_empty() or text[text.size - 1] == '\n' }

@@ -19,6 +19,8 @@ def sentence(rng):
     """Returns a sentence and its number of words."""
     words = rng.choices(WORDS, k=rng.randint(2, 24))
     text = rng.choice(OPENERS) + "".join(rng.choice(GAPS) + word for word in words)
+    if rng.random() < 0.05:
+        return f"{text}{rng.choice(['…', '..', '...'])}or not.", len(words) + 3
     if rng.random() < 0.15:
         return f"“{text}?” {rng.choice(TAGS)}.", len(words) + 3
     if rng.random() < 0.15:

@@ -10,6 +10,7 @@ spec fn traits_in(traits: Traits<Mask>, item: Int) -> Traits<u64> {
     like_stop: traits.like_stop[item],
     trailing: traits.trailing[item],
     hyphen: traits.hyphen[item],
+    dot: traits.dot[item],
     c2: traits.c2[item],
     e2: traits.e2[item],
     a6: traits.a6[item],
@@ -27,6 +28,7 @@ spec fn bit_of(traits: Traits<u64>, k: Int) -> Traits<Bool> {
     like_stop: has_bit(traits.like_stop, k),
     trailing: has_bit(traits.trailing, k),
     hyphen: has_bit(traits.hyphen, k),
+    dot: has_bit(traits.dot, k),
     c2: has_bit(traits.c2, k),
     e2: has_bit(traits.e2, k),
     a6: has_bit(traits.a6, k),
@@ -46,6 +48,7 @@ spec fn are_traits_of(traits: Traits<Bool>, byte: u8) -> Bool {
     and traits.like_stop == (is_both or byte is '.' | '!' | '?')
     and traits.trailing == (byte is 0x80..=0xbf)
     and traits.hyphen == (byte == '-')
+    and traits.dot == (byte == '.')
     and traits.c2 == (byte == 0xc2)
     and traits.e2 == (byte == 0xe2)
     and traits.a6 == (byte == 0xa6)
@@ -75,6 +78,7 @@ spec fn is_in_context(
 ) -> Bool {
   state.at_line_start == at_line_start
     and state.after_hyphen == one_back.hyphen
+    and state.after_dot == one_back.dot
     and state.after_c2 == one_back.c2
     and state.after_e2 == one_back.e2
     and state.after_e2_80 == (two_back.e2 and one_back.like_letter and one_back.like_space)

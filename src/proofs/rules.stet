@@ -67,6 +67,44 @@ proof fn differ_only_in_a_heading(front: [u8], one: [u8], other: [u8], back: [u8
   model.a_part_counts_alone(Reading {}.after(front + other), back)
 }
 
+// It's between two words, and only a dot could continue what it has just read.
+spec fn is_after_ellipsis(state: State) -> Bool {
+  not state.in_word
+    and State { ..state, after_dot: false } == state.next(' ')
+    and state.next('.') == state.next(' ').next('.')
+}
+
+proof fn ends_an_ellipsis(front: [u8], ellipsis: [u8]) {
+  require is_ellipsis(ellipsis)
+  claim is_after_ellipsis(Reading {}.after(front + ellipsis).state)
+
+  before = Reading {}.after(front)
+  reads_in_pieces(Reading {}, front, ellipsis)
+  if ellipsis[0] == '.' {
+    prove before.after(ellipsis) == before.after(ellipsis[..ellipsis.size - 2]).next('.').next('.')
+  } else {
+    reads_three_bytes(before, 0xe2, 0x80, 0xa6)
+  }
+}
+
+proof fn a_space_adds_nothing(before: Reading, back: [u8]) {
+  spec spaced = before.after([' '])
+
+  require is_after_ellipsis(before.state)
+
+  claim without_headings(before.after(back).sections())
+    == without_headings(spaced.after(back).sections())
+
+  reads_one_byte(before, ' ')
+  if back.size > 0 {
+    prove are_alike(before.next(back[0]), spaced.next(back[0]))
+    reads_in_pieces(before, [back[0]], back[1..])
+    reads_in_pieces(spaced, [back[0]], back[1..])
+    model.a_part_counts_alone(before.next(back[0]), back[1..])
+    model.a_part_counts_alone(spaced.next(back[0]), back[1..])
+  }
+}
+
 proof fn ends_a_line(text: [u8]) {
   require is_whole_lines(text)
   claim Reading {}.after(text).state.at_line_start
