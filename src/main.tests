@@ -170,3 +170,23 @@ test "an ellipsis may straddle two blocks" with scenarios {
     expect rows(ran.stdout) == ["4 2 1 Edge", "4 2 1 Total (median chapter: 4)"]
   })
 }
+
+// The manuscript is refused in the same words from a file and a pipe, with and without --plain.
+fn expect_refusal(contents: [u8], complaint: Str) {
+  option = each("", "--plain ")
+  scenarios.write_file("book.txt", contents)
+  expect run_command("{option}storm.md book.txt")
+    == CommandResult { exit_code: 2, stderr: "chapters: \"book.txt\" {complaint}\n" }
+  expect run_command(option, input: contents)
+    == CommandResult { exit_code: 2, stderr: "chapters: \"standard input\" {complaint}\n" }
+}
+
+test "Windows-1252 is refused, and doesn't lose words" with scenarios {
+  dash: [u8; 1] = [0x97]
+  with_tool(
+    () => expect_refusal(
+      concat(["# One\nShe ran", dash, "fast", dash, "home.\n"]),
+      "isn't UTF-8 in line 2. Save it as plain text, in UTF-8.",
+    )
+  )
+}
