@@ -41,8 +41,10 @@ spec fn holds(name: Str, contents: [u8]) -> Bool {
 
 spec fn no_read_failed() -> Bool { not io.File.read_at failed and not io.Reader.fill failed }
 
-// The book has the counts of all of these bytes.
-spec fn is_book_of(contents: [u8], book: Book) -> Bool { book.sections == sections_of(contents) }
+// These bytes are UTF-8, and the book has the counts of all of them.
+spec fn is_book_of(contents: [u8], book: Book) -> Bool {
+  is_utf8(contents) and book.sections == sections_of(contents)
+}
 
 // It needs at least `encoding.sample_size` bytes, if there are that many.
 fn refuse_unless_text(name: Str, start: [u8]) {

@@ -201,3 +201,43 @@ test "chapters that were saved with different line ends get their own counts or 
     expect_counts_of(opening + chapter.repeat(line_ends.size), read_draft(way))
   }
 }
+
+// Whole characters, and bytes at the edges of the ranges that UTF-8 gives a meaning.
+table Scrap  | bytes: [u8] {
+  letter     | "a"
+  newline    | "\n"
+  accented   | "é"
+  replaced   | "\u{fffd}"
+  highest    | "\u{10ffff}"
+  low_end    | [0x80]
+  high_end   | [0xbf]
+  overlong   | [0xc1]
+  first_of_2 | [0xc2]
+  first_of_3 | [0xe0]
+  surrogate  | [0xed]
+  first_of_4 | [0xf4]
+  too_high   | [0xf5]
+}
+
+// The scraps come just before the end of the sample, of a part, or of the buffer.
+fn draft_with(scraps: [Scrap], place: u8, is_at_end: Bool) -> List<u8> {
+  boundary = [encoding.sample_size, 3 * small_parts.part, buffer_size][place % 3]
+  front = "It rained.\n".repeat(boundary / 11 + 1).first_bytes(boundary - place / 3 % 8)
+  concat([
+    front,
+    scraps.flat_map(scrap => copy scrap.bytes),
+    if is_at_end { "" } else { long_text() },
+  ])
+}
+
+test "a manuscript gets its counts just if all of it is UTF-8" (
+  scraps: List<Scrap>,
+  place: u8,
+  is_at_end: Bool,
+  way: Way,
+) {
+  text = draft_with(scraps, place, is_at_end)
+  Fs.files["draft"] = copy text
+  book = read_draft(way) catch NotText { .. } { none }
+  if text.utf8() is none { expect book is none } else { expect_counts_of(text, book) }
+}
