@@ -1,6 +1,7 @@
 // The plain counter, which reads one byte at a time. It's the definition of the counts, so keep it
 // obvious, and share no code between it and the counter that is checked against it.
 import ./counts { Section, tallies }
+import ./faults { Fault, fault_from, fault_in, finding_of, line_of }
 import ./model { Reading }
 
 // Digits count as letters. A character outside ASCII is judged by its first byte, and is a letter
@@ -102,4 +103,22 @@ pub fn count(text: [u8]) -> List<Section> {
 
   sections.push(section)
   sections
+}
+
+// The plain checker, which reads one character at a time.
+pub fn first_fault(text: [u8]) -> Fault? {
+  claim finding_of(result) == fault_in(text)
+
+  var at = 0, line = 1
+  while at < text.size {
+    invariant 0 <= at <= text.size,
+      line == line_of(text, at),
+      fault_from(text, at) == fault_in(text)
+
+    (_, size) = text.decode_char(at) else return Fault { flaw: :not_utf8, line }
+    if text[at] == '\n' { line += 1 }
+    at += size
+  }
+
+  none
 }

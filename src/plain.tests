@@ -97,3 +97,27 @@ test "a # marks a heading only at the start of a line, and before a space" {
 // Some editors write a line break inside a paragraph as U+2028.
 expect words("roses are red\u{2028}violets are blue") == 6
 expect words("M.\u{202f}Dupont") == 2
+
+table Damage      | bytes: [u8] {
+  windows_dash    | [0x97]
+  windows_accent  | [0xe9]
+  overlong_2      | [0xc1, 0xbf]
+  overlong_3      | [0xe0, 0x9f, 0xbf]
+  overlong_4      | [0xf0, 0x8f, 0xbf, 0xbf]
+  first_surrogate | [0xed, 0xa0, 0x80]
+  last_surrogate  | [0xed, 0xbf, 0xbf]
+  above_unicode   | [0xf4, 0x90, 0x80, 0x80]
+  far_above       | [0xf5, 0x80, 0x80, 0x80]
+  cut_2           | [0xc3]
+  cut_3           | [0xe2, 0x80]
+  cut_4           | [0xf0, 0x9f, 0x98]
+  too_long        | [0xc3, 0xa9, 0xa9]
+}
+
+test "bytes that aren't UTF-8 are a fault of the line that they begin in" {
+  text = concat(["# Après\n\nvoilà", each(Damage.all).bytes, each("", "\n", "a\n")])
+  expect first_fault(text) == Fault { flaw: :not_utf8, line: 3 }
+}
+
+expect first_fault("") is none
+expect first_fault("\u{feff}naïve \u{800} \u{d7ff} \u{e000} \u{fffd} 😀 \u{10ffff}") is none
