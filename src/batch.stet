@@ -72,3 +72,26 @@ pub inline fn count_bits(bits: u64) -> u64 {
   by_32 = by_16 +% (by_16 >> 16)
   (by_32 +% (by_32 >> 32)) & 0x7f
 }
+
+pub spec fn ones(bits: u64) -> Int {
+  opaque
+
+  claim 0 <= result <= 64
+
+  bits.count_ones()
+}
+
+pub spec fn low_bits(bits: u64, k: Int) -> u64 {
+  opaque
+
+  require 0 <= k <= 64
+  claim if k == 64 { result == bits }
+  claim if k == 0 { ones(result) == 0 }
+
+  if k == 64 { bits } else { bits & ~(u64.max_value() <<% k) }
+}
+
+pub proof fn one_more_bit(bits: u64, k: Int) {
+  require 0 <= k < 64
+  claim ones(low_bits(bits, k + 1)) == ones(low_bits(bits, k)) + Int(has_bit(bits, k)) by bits
+}

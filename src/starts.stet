@@ -3,7 +3,7 @@
 // no words.
 part proofs/flags, proofs/starts
 
-import ./batch { Item, Position, count_bits }
+import ./batch { Item, Position, count_bits, low_bits, one_more_bit, ones }
 import ./classify { Block, Classes }
 import ./counts { Counts, Tally, tally_of }
 import ./latch { a_flag_steps, ends_on, flag_at, flags_before }

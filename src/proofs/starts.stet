@@ -21,14 +21,6 @@ spec fn range_bits(start: Position, stop: Position, item: Item) -> u64 {
   batch.bits_between(start, stop, item)
 }
 
-spec fn ones(bits: u64) -> Int {
-  opaque
-
-  claim 0 <= result <= 64
-
-  bits.count_ones()
-}
-
 spec fn lane_sum(lanes: Lanes) -> Int {
   opaque
 
@@ -165,16 +157,6 @@ proof fn counts_bits(
   counts_low_bits(bits, mark, passage, start, stop, item, 64)
 }
 
-spec fn low_bits(bits: u64, k: Int) -> u64 {
-  opaque
-
-  require 0 <= k <= 64
-  claim if k == 64 { result == bits }
-  claim if k == 0 { ones(result) == 0 }
-
-  if k == 64 { bits } else { bits & ~(u64.max_value() <<% k) }
-}
-
 proof fn counts_low_bits(
   bits: u64,
   mark: Mark,
@@ -194,9 +176,4 @@ proof fn counts_low_bits(
     counts_low_bits(bits, mark, passage, start, stop, item, k - 1)
     one_more_bit(bits & range_bits(start, stop, item), k - 1)
   }
-}
-
-proof fn one_more_bit(bits: u64, k: Int) {
-  require 0 <= k < 64
-  claim ones(low_bits(bits, k + 1)) == ones(low_bits(bits, k)) + Int(has_bit(bits, k)) by bits
 }
