@@ -7,9 +7,6 @@
   rule 5, since an editor may be halfway through saving it. Running the command again counts it.
 - Should U+0085, U+1680, U+205F or the ideographic space U+3000 separate words? They're Unicode's
   only spaces that don't here, since each would slow the count of every manuscript.
-- Should a file in Windows-1252, which Word may write as "plain text", be refused? It's counted here,
-  so that one stray byte can't block a book. But its dashes, ellipses and no-break spaces are missed
-  with no warning, which cost a made-up novel 4% of its words.
 - Should a small letter outside a to z carry a sentence on? It doesn't here, since a letter is judged
   by its first byte. So `« Pourquoi ? » écrivit-elle.` is two sentences, and dialogue in Russian or
   Greek counts high. Changing that means giving up the claim that such a letter counts as an `X`.
@@ -33,8 +30,7 @@
   outside ASCII is a letter, so an emoji that stands alone is a word, and so is a run of Chinese.
 - Whether a file is plain text is judged by its first 8 KB, where a zero byte means that it isn't.
   Markup that isn't refused, such as HTML, is counted as if it were prose.
-- Bytes that aren't valid UTF-8 are counted and not refused. In a title, they and control characters
-  are shown as U+FFFD, and in a file's name as escapes, such as `\x1b`.
+- Control characters are shown as U+FFFD in a title, and in a file's name as escapes, such as `\x1b`.
 - A byte-order mark is never a word, and doesn't hide a heading that follows it at a line's start.
 - Headings of every level begin chapters, so a book's or a part's title is listed as an empty one.
 - The median of an even number of chapters is the mean of the middle two, rounded down.

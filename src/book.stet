@@ -67,8 +67,15 @@ pub fn Book.new(sections: [Section] = []) -> Book {
 
   var book = Book {}
   book.add(sections)
-  book.packed.bytes.shrink_to_fit()
+  book.shrink_to_fit()
   book
+}
+
+// For a book that's complete, and has to be kept until the rest of the shelf is.
+pub fn Book.shrink_to_fit(edit self) {
+  claim @sections == old @sections
+
+  @packed.bytes.shrink_to_fit()
 }
 
 // Writers use a heading such as "# # #" to mark a scene break.

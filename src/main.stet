@@ -2,7 +2,7 @@
 import cli
 import io
 import ./book { Book }
-import ./manuscript
+import ./manuscript { Verdict }
 import ./report
 
 // Shows the word, sentence and paragraph counts of each chapter in a manuscript. A chapter begins
@@ -14,8 +14,8 @@ data Options {
 
 Options is cli.Cli { files as "FILE" }
 
-fn read_books(options: Options) -> List<Book> {
-  // These are the books of all the files that were named, and no failure is passed over.
+fn read_verdicts(options: Options) -> List<Verdict> {
+  // These are the verdicts on all the files that were named, and no failure is passed over.
   claim if succeeds and options.files.is_empty() {
     any manuscript.read_stdin returned found { result == [found] }
   }
@@ -30,14 +30,37 @@ fn read_books(options: Options) -> List<Book> {
   manuscript.read_files(options.files, options.plain)
 }
 
+// Every manuscript has been read by now, so the cores' timing can't change which one is named.
+fn books_of(take verdicts: List<Verdict>) -> List<Book> {
+  claim if succeeds { are_counted_as(verdicts, result) }
+  claim fails == any verdict in verdicts { verdict is :refused(_) }
+
+  var books = List<Book>()
+  for i, verdict in take verdicts {
+    invariant are_counted_as((old verdicts)[..i], books)
+
+    match take verdict {
+      :counted(book) => books.push(book)
+      :refused(refusal) => fail refusal
+    }
+  }
+
+  books
+}
+
+spec fn are_counted_as(verdicts: [Verdict], books: [Book]) -> Bool {
+  books.size == verdicts.size
+    and every i, verdict in verdicts { verdict is :counted(book) and book == books[i] }
+}
+
 fn main() -> u8 {
-  // Nothing is printed until every manuscript has been read.
-  claim before io.with_stdout { read_books returned _ }
+  // Nothing is printed until every manuscript has been read, and none has been refused.
+  claim before io.with_stdout { read_verdicts returned _ and books_of returned _ }
   claim never uses Stdout except [io.with_stdout, cli.read, cli.report]
 
   // The report is of the books that were read.
   claim before report.write_shelf(shown, _, _) {
-    any read_books returned found { found == shown }
+    any read_verdicts returned found { are_counted_as(found, shown) }
   }
 
   // Apart from --help, it exits with 0 only if the whole report was written.
@@ -46,7 +69,7 @@ fn main() -> u8 {
   }
 
   options = cli.read<Options>("chapters") catch e { return cli.report(e) }
-  books = read_books(options) catch e { return io.report(2, "chapters: {e}") }
+  books = books_of(read_verdicts(options)) catch e { return io.report(2, "chapters: {e}") }
   io.with_stdout(add => report.write_shelf(books, i => "{options.files[i]}", add)) catch e {
     return io.report(3, "chapters: output was lost: {e}")
   }

@@ -1,4 +1,4 @@
-// Reads manuscripts to their end, and counts them.
+// Reads manuscripts to their end, checks them and counts them.
 part proofs/manuscript
 
 import cli
@@ -7,9 +7,11 @@ import io
 import system
 import ./batch
 import ./book { Book }
+import ./checker { Checker, Scan }
 import ./counts { Tally }
 import ./encoding
 import ./fast
+import ./faults { Fault, fault_in, finding_of, is_sound }
 import ./model { Reading, State, sections_of }
 import ./plain
 
@@ -32,6 +34,16 @@ pub NotText is Shown {
   fn text(self) -> LogLine { "{@name} {@format.description}. {@format.advice()}" }
 }
 
+pub data Refusal { name: Text, fault: Fault }
+
+pub Refusal is Shown {
+  fn text(self) -> LogLine {
+    "{@name} {@fault.flaw.description} in line {@fault.line}. {@fault.flaw.advice}"
+  }
+}
+
+pub type Verdict = counted(Book) | refused(Refusal)
+
 // Every read of the file so far has agreed with `contents`, and so has its size.
 spec fn holds(name: Str, contents: [u8]) -> Bool {
   io.holds(name, contents) and every io.File.stat(file) returned stat {
@@ -41,9 +53,12 @@ spec fn holds(name: Str, contents: [u8]) -> Bool {
 
 spec fn no_read_failed() -> Bool { not io.File.read_at failed and not io.Reader.fill failed }
 
-// These bytes are UTF-8, and the book has the counts of all of them.
-spec fn is_book_of(contents: [u8], book: Book) -> Bool {
-  is_utf8(contents) and book.sections == sections_of(contents)
+// A sound manuscript gets the counts of all of its bytes, and any other gets its first fault.
+spec fn is_verdict_on(contents: [u8], verdict: Verdict) -> Bool {
+  match verdict {
+    :counted(book) => is_sound(contents) and book.sections == sections_of(contents)
+    :refused(refusal) => not is_sound(contents) and finding_of(refusal.fault) == fault_in(contents)
+  }
 }
 
 // It needs at least `encoding.sample_size` bytes, if there are that many.
@@ -63,22 +78,47 @@ fn with_titles_checked(name: Str, take book: Book) -> Book {
   book
 }
 
-// A counter, and the book of the sections that it has finished.
-data Progress { counter: fast.Counter = fast.Counter(), book: Book = Book() }
+// A checker and a counter, which are given the same bytes.
+data Pass { checker: Checker = Checker(), counter: fast.Counter = fast.Counter() }
 
-spec fn Progress.reading(self) -> Reading { with_earlier(@book.sections, @counter.reading()) }
+fn Pass.add(edit self, piece: [u8]) {
+  claim @checker.scan() == (old self).checker.scan().after(piece)
+  claim @counter.reading() == (old self).counter.reading().after(piece)
 
-fn Progress.pack_finished(edit self) {
-  claim @reading() == (old self).reading()
-
-  @book.add(@counter.take_finished())
+  @checker.add(piece)
+  @counter.add(piece)
 }
 
-fn Progress.finish(take self) -> Book {
-  claim result.sections == @reading().sections()
+// A pass, and the book of the sections that it has finished.
+data Progress { pass: Pass = Pass {}, book: Book = Book() }
 
-  @book.add(@counter.finish())
-  @book
+spec fn Progress.reading(self) -> Reading { with_earlier(@book.sections, @pass.counter.reading()) }
+spec fn Progress.scan(self) -> Scan { @pass.checker.scan() }
+
+fn Progress.pack_finished(edit self) {
+  claim @reading() == (old self).reading(), @scan() == (old self).scan()
+
+  @book.add(@pass.counter.take_finished())
+}
+
+fn Progress.finish(take self, name: Str) -> Verdict {
+  claim every contents: List<u8> {
+    if succeeds and @has_read(contents, contents.size) { is_verdict_on(contents, result) }
+  }
+
+  proof judges_every_text()
+  if @pass.checker.finish() is some(fault) { return :refused(Refusal { name, fault }) }
+  @book.add(@pass.counter.finish())
+  @book.shrink_to_fit()
+  :counted(with_titles_checked(name, @book))
+}
+
+fn judge_plainly(name: Str, text: [u8]) -> Verdict {
+  claim if succeeds { is_verdict_on(text, result) }
+
+  proof faults.only_a_sound_text_has_no_fault(text)
+  if plain.first_fault(text) is some(fault) { return :refused(Refusal { name, fault }) }
+  :counted(with_titles_checked(name, Book(plain.count(text))))
 }
 
 // This does what `read_all` does, whose result a proof can't tie to the file's contents.
@@ -105,42 +145,41 @@ fn read_whole(take reader: io.Reader) -> List<u8> {
   text
 }
 
-fn read_stream(take reader: io.Reader, is_plain: Bool) -> Book {
+fn read_stream(take reader: io.Reader, is_plain: Bool) -> Verdict {
   proved require reader.position() == 0, reader.end == system.no_limit
   claim if succeeds { no_read_failed() }
   claim every contents: List<u8> {
-    if succeeds and io.holds(reader.name, contents) { is_book_of(contents, result) }
+    if succeeds and io.holds(reader.name, contents) { is_verdict_on(contents, result) }
   }
 
   name = reader.name
   _ = reader.fill(encoding.sample_size)
   refuse_unless_text(name, reader.buffered())
-  if is_plain {
-    return with_titles_checked(name, Book(plain.count(read_whole(reader))))
-  }
+  if is_plain { return judge_plainly(name, read_whole(reader)) }
 
   var progress = Progress {}
-  while reader.fill(1) > 0 {
+  while not progress.pass.checker.has_fault() and reader.fill(1) > 0 {
     invariant reader.name == name, reader.end == system.no_limit, 0 <= reader.position()
     invariant every contents: List<u8> {
       if io.holds(name, contents) {
-        reader.position() <= contents.size
-          and progress.reading() == read_range(Reading {}, contents, 0, reader.position())
+        reader.position() <= contents.size and progress.has_read(contents, reader.position())
       }
     }
 
     proof reads_on_after_earlier(
       progress.book.sections,
-      progress.counter.reading(),
+      progress.pass.counter.reading(),
       reader.buffered(),
     )
     proof reads_a_piece(Reading {}, 0, reader.position(), reader.buffered())
-    progress.counter.add(reader.buffered())
+    proof scans_a_piece(Scan {}, 0, reader.position(), reader.buffered())
+    progress.pass.add(reader.buffered())
     reader.skip(reader.buffered().size)
     progress.pack_finished()
   }
 
-  with_titles_checked(name, progress.finish())
+  proof may_stop_at_a_fault(progress, reader.position())
+  progress.finish(name)
 }
 
 // A file is only read up to the size that it had at the start. If an editor was saving it, that may
@@ -149,21 +188,21 @@ fn refuse_if_changed(file: io.File, at_start: io.Stat) {
   if at_start.kind == :file and file.stat() != at_start { fail file.error(:changed) }
 }
 
-fn read_in_order(file: io.File, at_start: io.Stat, is_plain: Bool) -> Book {
+fn read_in_order(file: io.File, at_start: io.Stat, is_plain: Bool) -> Verdict {
   claim if succeeds { no_read_failed() }
   claim every contents: List<u8> {
-    if succeeds and holds(file.name, contents) { is_book_of(contents, result) }
+    if succeeds and holds(file.name, contents) { is_verdict_on(contents, result) }
   }
 
-  book = read_stream(file.reader(), is_plain)
+  verdict = read_stream(file.reader(), is_plain)
   refuse_if_changed(file, at_start)
-  book
+  verdict
 }
 
-fn read_plainly(file: io.File) -> Book {
+fn read_plainly(file: io.File) -> Verdict {
   claim if succeeds { no_read_failed() }
   claim every contents: List<u8> {
-    if succeeds and holds(file.name, contents) { is_book_of(contents, result) }
+    if succeeds and holds(file.name, contents) { is_verdict_on(contents, result) }
   }
 
   read_in_order(file, file.stat(), true)
@@ -179,28 +218,25 @@ fn fill(file: io.File, at: Int, edit buffer: [u8]) {
   if file.read_at(at, edit buffer) < buffer.size { fail file.error(:busy) }
 }
 
-fn count_range(edit counter: fast.Counter, file: io.File, start: Int, stop: Int) {
+fn count_range(edit pass: Pass, file: io.File, start: Int, stop: Int) {
   require 0 <= start <= stop
   claim if succeeds { no_read_failed() }
   claim every contents: List<u8> {
-    if succeeds and holds(file.name, contents) {
-      counter.reading() == read_range((old counter).reading(), contents, start, stop)
-    }
+    if succeeds and holds(file.name, contents) { pass.goes_on(old pass, contents, start, stop) }
   }
 
   var buffer = List<u8>.filled(min(stop - start, buffer_size), 0), at = start
   while at < stop {
-    // The counter has been given the file's bytes up to `at`, each once and in order.
+    // The pass has been given the file's bytes up to `at`, each once and in order.
     invariant every contents: List<u8> {
-      if holds(file.name, contents) {
-        counter.reading() == read_range((old counter).reading(), contents, start, at)
-      }
+      if holds(file.name, contents) { pass.goes_on(old pass, contents, start, at) }
     }
 
     edit piece = buffer.first_items(stop - at)
     fill(file, at, edit piece)
-    proof reads_a_piece((old counter).reading(), start, at, piece)
-    counter.add(piece)
+    proof reads_a_piece((old pass).counter.reading(), start, at, piece)
+    proof scans_a_piece((old pass).checker.scan(), start, at, piece)
+    pass.add(piece)
     at += piece.size
   }
 }
@@ -217,11 +253,11 @@ fn check_sample(file: io.File) {
 }
 
 // Returns none for a file that's long enough to share among the cores.
-fn read_on_one_core(file: io.File, sharing: Sharing) -> Book? {
+fn read_on_one_core(file: io.File, sharing: Sharing) -> Verdict? {
   claim if succeeds { no_read_failed() }
   claim every contents: List<u8> {
-    if succeeds and holds(file.name, contents) and result is some(book) {
-      is_book_of(contents, book)
+    if succeeds and holds(file.name, contents) and result is some(verdict) {
+      is_verdict_on(contents, verdict)
     }
   }
 
@@ -230,10 +266,10 @@ fn read_on_one_core(file: io.File, sharing: Sharing) -> Book? {
   check_sample(file)
   if at_start.size > sharing.max_on_one_core { return none }
 
-  var counter = fast.Counter()
-  count_range(edit counter, file, 0, at_start.size)
+  var progress = Progress {}
+  count_range(edit progress.pass, file, 0, at_start.size)
   refuse_if_changed(file, at_start)
-  with_titles_checked(file.name, Book(counter.finish()))
+  progress.finish(file.name)
 }
 
 // How a file of this size is cut into parts.
@@ -245,8 +281,8 @@ fn Cuts.start_of(self, index: Size) -> Int {
   min(index * @sharing.part, @size)
 }
 
-// It has no counter if the lines are too long for it to be counted without the part before.
-data Part { index: Size, counter: fast.Counter? }
+// It has no pass if the lines are too long for it to be counted without the part before.
+data Part { index: Size, pass: Pass? }
 
 fn count_part(file: io.File, cuts: Cuts, index: Size) -> Part {
   claim if succeeds { no_read_failed() }
@@ -256,16 +292,19 @@ fn count_part(file: io.File, cuts: Cuts, index: Size) -> Part {
   }
 
   start = cuts.start_of(index)
-  var counter = fast.Counter()
+  var pass = Pass {}
   if index > 0 {
     var lead_in = List<u8>.filled(cuts.sharing.lead_in, 0)
     fill(file, start - lead_in.size, edit lead_in)
-    counter = fast.Counter.after(lead_in) else return Part { index, counter: none }
-    proof a_lead_in_gives_the_state(lead_in, start, counter.reading().state)
+    counter = fast.Counter.after(lead_in) else return Part { index, pass: none }
+    pass = Pass { checker: Checker.after(lead_in), counter }
+    proof a_lead_in_gives_the_state(lead_in, start, pass.counter.reading().state)
+    proof a_lead_in_gives_the_scan(lead_in, start, pass.checker.scan())
   }
 
-  count_range(edit counter, file, start, cuts.start_of(index + 1))
-  Part { index, counter }
+  proof checks_alone(pass.checker.scan(), start, cut_at(cuts, index + 1))
+  count_range(edit pass, file, start, cuts.start_of(index + 1))
+  Part { index, pass }
 }
 
 fn Progress.add_part(edit self, file: io.File, cuts: Cuts, take part: Part) {
@@ -281,9 +320,16 @@ fn Progress.add_part(edit self, file: io.File, cuts: Cuts, take part: Part) {
 
   (start, stop) = (cuts.start_of(part.index), cuts.start_of(part.index + 1))
   proof adds_a_part(self, part, cuts)
-  match take part.counter {
-    some(later) => @counter.join(later)
-    none => count_range(edit @counter, file, start, stop)
+  proof checks_a_part(part.index, cuts)
+
+  // Nothing after a fault is kept, since all of it may be one title.
+  if @pass.checker.has_fault() { return }
+  match take part.pass {
+    some(later) => {
+      @pass.checker.join(later.checker)
+      @pass.counter.join(later.counter)
+    }
+    none => count_range(edit @pass, file, start, stop)
   }
 
   @pack_finished()
@@ -304,10 +350,10 @@ fn count_parts(file: io.File, cuts: Cuts, count: Size) -> Progress {
   )
 }
 
-fn read_on_all_cores(file: io.File, sharing: Sharing) -> Book {
+fn read_on_all_cores(file: io.File, sharing: Sharing) -> Verdict {
   claim if succeeds { no_read_failed() }
   claim every contents: List<u8> {
-    if succeeds and holds(file.name, contents) { is_book_of(contents, result) }
+    if succeeds and holds(file.name, contents) { is_verdict_on(contents, result) }
   }
 
   at_start = file.stat()
@@ -316,21 +362,21 @@ fn read_on_all_cores(file: io.File, sharing: Sharing) -> Book {
   size = at_start.size
   whole = count_parts(file, Cuts { size, sharing }, size.ceil_div(sharing.part))
   refuse_if_changed(file, at_start)
-  with_titles_checked(file.name, whole.finish())
+  whole.finish(file.name)
 }
 
-pub fn read_stdin(is_plain: Bool) -> Book {
+pub fn read_stdin(is_plain: Bool) -> Verdict {
   claim if succeeds { no_read_failed() }
   claim never uses files except [files.read]
 
-  // The book has the counts of all of the input, whether that's a file or a pipe.
+  // The verdict is on all of the input, whether that's a file or a pipe.
   claim every contents: List<u8> {
     if succeeds
         and (every io.open_stdin returned opened {
           if opened is some(file) { holds(file.name, contents) }
         })
         and (every io.stdin returned reader { holds(reader.name, contents) }) {
-      is_book_of(contents, result)
+      is_verdict_on(contents, result)
     }
   }
 
@@ -338,21 +384,21 @@ pub fn read_stdin(is_plain: Bool) -> Book {
   if is_plain { read_plainly(file) } else { read_on_all_cores(file, Sharing {}) }
 }
 
-spec fn is_book_of_file(file: cli.File, book: Book) -> Bool {
+spec fn is_verdict_on_file(file: cli.File, verdict: Verdict) -> Bool {
   every contents: List<u8> {
-    if holds(file.path().display(), contents) { is_book_of(contents, book) }
+    if holds(file.path().display(), contents) { is_verdict_on(contents, verdict) }
   }
 }
 
 // Each core takes a file at a time, and then they share each of the long ones.
-pub fn read_files(files: [cli.File], is_plain: Bool) -> List<Book> {
+pub fn read_files(files: [cli.File], is_plain: Bool) -> List<Verdict> {
   claim if succeeds { no_read_failed() }
   claim never uses files except [files.read]
 
-  // Each file gets a book, in order, with the counts of all that it holds.
+  // Each file gets a verdict, in order, on all that it holds.
   claim if succeeds { result.size == files.size }
   claim if succeeds {
-    every i, book in result { is_book_of_file(files[i], book) }
+    every i, verdict in result { is_verdict_on_file(files[i], verdict) }
   }
 
   if is_plain {
@@ -361,19 +407,20 @@ pub fn read_files(files: [cli.File], is_plain: Bool) -> List<Book> {
 
   counted = cores.map(files, file => read_on_one_core(io.open(file.path()), Sharing {}))
   prove every i, maybe in counted {
-    if maybe is some(book) { is_book_of_file(files[i], book) }
+    if maybe is some(verdict) { is_verdict_on_file(files[i], verdict) }
   }
 
-  var books = List<Book>()
+  var verdicts = List<Verdict>()
   spec all_counted = counted
-  for i, book in take counted {
-    invariant books.size == i, every done in 0..i { is_book_of_file(files[done], books[done]) }
+  for i, verdict in take counted {
+    invariant verdicts.size == i,
+      every done in 0..i { is_verdict_on_file(files[done], verdicts[done]) }
     invariant every at, maybe in all_counted {
-      if maybe is some(made) { is_book_of_file(files[at], made) }
+      if maybe is some(made) { is_verdict_on_file(files[at], made) }
     }
 
-    books.push(book else read_on_all_cores(io.open(files[i].path()), Sharing {}))
+    verdicts.push(verdict else read_on_all_cores(io.open(files[i].path()), Sharing {}))
   }
 
-  books
+  verdicts
 }

@@ -14,9 +14,9 @@ fn open_draft(contents: [u8]) -> io.File {
   io.open("draft")
 }
 
-fn expect_counts_of(text: [u8], book: Book?) {
+fn expect_counts_of(text: [u8], verdict: Verdict?) {
   expected = Book(plain.count(text))
-  expect book is some(found)
+  expect verdict is some(:counted(found))
     and found.chapters().list() == expected.chapters().list()
     and found.total == expected.total
 }
@@ -62,8 +62,8 @@ test "a file is judged by its sample, however much more has been read" {
 }
 
 test "a file that has become shorter isn't taken for the whole manuscript" {
-  var counter = fast.Counter()
-  expect count_range(edit counter, open_draft(chapter), 0, chapter.size + 1) fails io.Error {
+  var pass = Pass {}
+  expect count_range(edit pass, open_draft(chapter), 0, chapter.size + 1) fails io.Error {
     reason: :busy,
     ..,
   }
@@ -78,7 +78,7 @@ test "a read that fails partway isn't taken for the end of the manuscript"
 
 type Way = plain | one_core | all_cores
 
-fn read_draft(way: Way) -> Book? {
+fn read_draft(way: Way) -> Verdict? {
   file = io.open("draft")
   match way {
     :plain => read_plainly(file)
@@ -130,7 +130,7 @@ test "three small parts add up in whatever order the cores finish them" {
   text = "# 1\nIt\n{" ".repeat(batch.size - 20)}\nrained. We\n# 2\nleft".repeat(2)
   file = open_draft(text)
   cuts = Cuts { size: text.size, sharing: Sharing { part: batch.size, lead_in: batch.size } }
-  simulate(only: [], () => expect_counts_of(text, count_parts(file, cuts, 3).finish()))
+  simulate(only: [], () => expect_counts_of(text, count_parts(file, cuts, 3).finish("draft")))
 }
 
 table Line | text: Str {
@@ -238,6 +238,11 @@ test "a manuscript gets its counts just if all of it is UTF-8" (
 ) {
   text = draft_with(scraps, place, is_at_end)
   Fs.files["draft"] = copy text
-  book = read_draft(way) catch NotText { .. } { none }
-  if text.utf8() is none { expect book is none } else { expect_counts_of(text, book) }
+  verdict = read_draft(way)
+  if text.find_invalid_utf8() is some(at) {
+    line = 1 + text[..at].count(byte => byte == '\n')
+    expect verdict is some(:refused(refusal)) and refusal.fault == Fault { flaw: :not_utf8, line }
+  } else {
+    expect_counts_of(text, verdict)
+  }
 }

@@ -43,6 +43,7 @@ with open("joined.md", "rb") as file:
     assert subprocess.check_output([os.environ["PROGRAM"]], stdin=file).decode() == joined
 
 # Some parts of this file can't be counted alone, and its neighbors are too short to be cut up.
-Path("lines.md").write_bytes(text[:5_000_000] + text[:9_000_000].replace(b"\n", b" ") + text[:5_000_000])
+short, long = (text[:text.index(b"\n", size) + 1] for size in (5_000_000, 9_000_000))
+Path("lines.md").write_bytes(short + long.replace(b"\n", b" ") + short)
 mixed = [min(shelf), "lines.md", max(shelf)]
 assert run("a line of 9 MB", mixed) == run("the same, a byte at a time", ["--plain", *mixed])
