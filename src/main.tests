@@ -190,3 +190,11 @@ test "Windows-1252 is refused, and doesn't lose words" with scenarios {
     )
   )
 }
+
+fn lone_cr_in(line: Int) -> Text { "has a CR alone in line {line}. Save it with LF or CR LF." }
+
+test "a chapter after a lone CR doesn't vanish" with scenarios {
+  with_tool(
+    () => expect_refusal("# One\nIt rained.\r\r# Two\r\rIt snowed all day.\r", lone_cr_in(2))
+  )
+}
