@@ -219,15 +219,11 @@ table Scrap  | bytes: [u8] {
   too_high   | [0xf5]
 }
 
-// The scraps come just before the end of the sample, of a part, or of the buffer.
-fn draft_with(scraps: [Scrap], place: u8, is_at_end: Bool) -> List<u8> {
+// The middle begins just before the end of the sample, of a part, or of the buffer.
+fn draft_with(middle: [u8], place: u8, is_at_end: Bool) -> List<u8> {
   boundary = [encoding.sample_size, 3 * small_parts.part, buffer_size][place % 3]
   front = "It rained.\n".repeat(boundary / 11 + 1).first_bytes(boundary - place / 3 % 8)
-  concat([
-    front,
-    scraps.flat_map(scrap => copy scrap.bytes),
-    if is_at_end { "" } else { long_text() },
-  ])
+  concat([front, middle, if is_at_end { "" } else { long_text() }])
 }
 
 test "a manuscript gets its counts just if all of it is UTF-8" (
@@ -236,12 +232,35 @@ test "a manuscript gets its counts just if all of it is UTF-8" (
   is_at_end: Bool,
   way: Way,
 ) {
-  text = draft_with(scraps, place, is_at_end)
+  text = draft_with(scraps.flat_map(scrap => copy scrap.bytes), place, is_at_end)
   Fs.files["draft"] = copy text
   verdict = read_draft(way)
   if text.find_invalid_utf8() is some(at) {
     line = 1 + text[..at].count(byte => byte == '\n')
     expect verdict is some(:refused(refusal)) and refusal.fault == Fault { flaw: :not_utf8, line }
+  } else {
+    expect_counts_of(text, verdict)
+  }
+}
+
+// In any other line, all that follows a CR is more of them.
+fn line_with_lone_cr(text: [u8]) -> Int? {
+  lines = text.split('\n').list()
+  1 + try lines.find_where(line => line[line.find_or_end('\r')..].any(byte => byte != '\r'))
+}
+
+test "a manuscript gets its counts just if no line of it ends with CR alone" (
+  lines: List<(Line, LineEnd)>,
+  place: u8,
+  is_at_end: Bool,
+  way: Way,
+) {
+  page = lines.map(((line, line_end)) => "{line.text}{line_end.text}").join("")
+  text = draft_with(page, place, is_at_end)
+  Fs.files["draft"] = copy text
+  verdict = read_draft(way) catch NotText { .. } { none }
+  if line_with_lone_cr(text) is not none {
+    expect verdict is not some(:counted(_))
   } else {
     expect_counts_of(text, verdict)
   }
