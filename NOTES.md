@@ -24,8 +24,7 @@
 6. The report tells me that abbreviations can fool the sentence count.
 
 ## Other rules
-- A line ends with LF or CR LF. A file is refused if a CR alone, as on old Macs, comes in the middle
-  of its first line or of a title. Elsewhere a CR is only a space, as U+2028 and U+2029 always are.
+- A line ends at LF. A CR that isn't refused is only a space, as U+2028 and U+2029 always are.
 - Characters from U+0080 to U+00BF and from U+2000 to U+2FFF are punctuation. Every other character
   outside ASCII is a letter, so an emoji that stands alone is a word, and so is a run of Chinese.
 - Whether a file is plain text is judged by its first 8 KB, where a zero byte means that it isn't.

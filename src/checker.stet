@@ -4,7 +4,7 @@ part proofs/checker
 
 import masks
 import ./batch { block_size }
-import ./faults { Fault, Finding, Flaw, fault_from, fault_in, finding_of, line_of }
+import ./faults { Fault, Finding, Flaw, fault_from, fault_in, finding_of, is_lone_cr, line_of }
 
 // Keiser and Lemire's tables, from "Validating UTF-8 in less than one instruction per byte". Each
 // bit stands for some pairs of bytes, and a pair has the bits that its first three halves all have.
@@ -56,8 +56,13 @@ inline fn Recent.breaks_utf8(self, byte: u8) -> Bool {
   pair != (third_or_fourth & 0x80)
 }
 
+inline fn Recent.leaves_cr_alone(self, byte: u8) -> Bool {
+  (@one_back == '\r') & (byte != '\r') & (byte != '\n')
+}
+
+// If a byte shows both, the CR began first.
 inline fn Recent.flaw_shown_by(self, byte: u8) -> Flaw? {
-  if @breaks_utf8(byte) { :not_utf8 } else { none }
+  if @leaves_cr_alone(byte) { :lone_cr } else if @breaks_utf8(byte) { :not_utf8 } else { none }
 }
 
 // Checks a manuscript that arrives in pieces of any size. Once it has a flaw, it stays in that
@@ -154,7 +159,8 @@ simd fn pass_sound_blocks(piece: [u8]) -> (Int, Int) {
     ones = block_at(piece, at - 1)
     bytes = block_at(piece, at)
     flawed = masks.bitmask_x64(k => {
-      Recent { three_back: threes[k], two_back: twos[k], one_back: ones[k] }.breaks_utf8(bytes[k])
+      recent = Recent { three_back: threes[k], two_back: twos[k], one_back: ones[k] }
+      recent.leaves_cr_alone(bytes[k]) | recent.breaks_utf8(bytes[k])
     })
 
     if flawed != 0 { break }

@@ -24,8 +24,8 @@ fn check_in_two_parts(text: [u8], cut: Int) -> Fault? {
 
 // Each end of every range of bytes that the rules tell apart.
 const edges: List<u8> = [
-  '\n', 0x7f, 0x80, 0x8f, 0x90, 0x9f, 0xa0, 0xbf, 0xc0, 0xc1, 0xc2, 0xdf, 0xe0, 0xe1, 0xec, 0xed,
-  0xee, 0xef, 0xf0, 0xf1, 0xf3, 0xf4, 0xf5, 0xff,
+  '\n', '\r', 0x7f, 0x80, 0x8f, 0x90, 0x9f, 0xa0, 0xbf, 0xc0, 0xc1, 0xc2, 0xdf, 0xe0, 0xe1, 0xec,
+  0xed, 0xee, 0xef, 0xf0, 0xf1, 0xf3, 0xf4, 0xf5, 0xff,
 ]
 
 type Part = lines(u8) | char(Char) | edge(u8)
@@ -66,6 +66,7 @@ test "every character is accepted" {
   var text = ""
   for code in 0..=0x10ffff {
     if Char.of(u32(code)) is some(char) { text.push_char(char) }
+    if code == 0x0d { text.push('\n') }  // Before U+000E, it would be alone.
   }
 
   expect check(text) is none

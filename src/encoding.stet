@@ -14,11 +14,6 @@ pub table Unreadable | description: LogLine {
   pdf                | "is a PDF"
   utf16              | "is UTF-16"
   binary             | "is UTF-16 or a binary file"
-  old_mac            | "has a line that ends with CR alone"
-}
-
-pub fn Unreadable.advice(self) -> LogLine {
-  if self is :old_mac { "Save it with LF or CR LF." } else { "Save it as plain text, in UTF-8." }
 }
 
 pub fn unreadable_format(start: [u8]) -> Unreadable? {
@@ -33,8 +28,5 @@ pub fn unreadable_format(start: [u8]) -> Unreadable? {
 
   // Prose in UTF-8 has no zero bytes, and in UTF-16 or UTF-32 every space and line end has one.
   if sample.has(0) { return :binary }
-
-  // The counters would take all of its lines for one, which may be a heading.
-  if sample[..sample.find_or_end('\n')].trim_end().has('\r') { return :old_mac }
   none
 }

@@ -3,6 +3,7 @@
 
 pub table Flaw | description: LogLine | advice: LogLine {
   not_utf8     | "isn't UTF-8"        | "Save it as plain text, in UTF-8."
+  lone_cr      | "has a CR alone"     | "Save it with LF or CR LF."
 }
 
 // Lines are numbered from 1, and end at LF.
@@ -21,6 +22,10 @@ pub spec fn line_of(text: [u8], at: Int) -> Int {
   1 + text[..at].count(byte => byte == '\n')
 }
 
+pub spec fn is_lone_cr(text: [u8], at: Int) -> Bool {
+  0 <= at < text.size - 1 and text[at] == '\r' and text[at + 1] is not '\r' | '\n'
+}
+
 // The first fault from `at` on, where a character should begin. The rules of UTF-8 are std's.
 pub spec fn fault_from(text: [u8], at: Int) -> Finding? {
   require 0 <= at
@@ -28,6 +33,7 @@ pub spec fn fault_from(text: [u8], at: Int) -> Finding? {
 
   if at >= text.size { return none }
   if not utf8_whole(text, at) { return Finding { flaw: :not_utf8, line: line_of(text, at) } }
+  if is_lone_cr(text, at) { return Finding { flaw: :lone_cr, line: line_of(text, at) } }
   fault_from(text, at + utf8_width(text[at]))
 }
 
@@ -48,7 +54,8 @@ pub proof fn only_a_sound_text_has_no_fault(text: [u8]) {
 proof fn judges_the_rest(text: [u8], at: Int) {
   require 0 <= at <= text.size
   decreases text.size - at
-  claim (fault_from(text, at) is none) == is_sound(text[at..])
+  claim (fault_from(text, at) is none)
+    == (is_utf8(text[at..]) and every later in at..text.size { not is_lone_cr(text, later) })
 
   if at == text.size { return }
   if is_utf8(text[at..]) { utf8_rest(text[at..]) }

@@ -118,20 +118,16 @@ test "a word processor's XML is refused" with scenarios {
 test "a manuscript whose lines end with CR alone isn't shown as empty" with scenarios {
   with_tool(() => {
     scenarios.write_file("draft", storm.replace("\n", "\r"))
-    expect run_command("draft") == CommandResult {
-      exit_code: 2,
-      stderr: "chapters: \"draft\" has a line that ends with CR alone. Save it with LF or CR LF.\n",
-    }
+    expect run_command("draft")
+      == CommandResult { exit_code: 2, stderr: "chapters: \"draft\" {lone_cr_in(1)}\n" }
   })
 }
 
 test "a later chapter whose lines end with CR alone isn't shown as empty" with scenarios {
   with_tool(() => {
     scenarios.write_file("draft", storm + storm.replace("\n", "\r"))
-    expect run_command("draft") == CommandResult {
-      exit_code: 2,
-      stderr: "chapters: \"draft\" has a line that ends with CR alone. Save it with LF or CR LF.\n",
-    }
+    expect run_command("draft")
+      == CommandResult { exit_code: 2, stderr: "chapters: \"draft\" {lone_cr_in(8)}\n" }
   })
 }
 
@@ -197,4 +193,62 @@ test "a chapter after a lone CR doesn't vanish" with scenarios {
   with_tool(
     () => expect_refusal("# One\nIt rained.\r\r# Two\r\rIt snowed all day.\r", lone_cr_in(2))
   )
+}
+
+test "a lone CR among CR LFs is refused, in a line whose number has no commas" with scenarios {
+  with_tool(() => {
+    expect_refusal("# Two\r\n\r\nIt snowed.\r\nWe left.\rThey stayed.\r\n", lone_cr_in(4))
+    expect_refusal(
+      "{"\n".repeat(12_344)}\r ",
+      "has a CR alone in line 12345. Save it with LF or CR LF.",
+    )
+  })
+}
+
+test "a CR may come before another, an LF or the end" with scenarios {
+  text = "# One\r\nIt rained.\r\n\r\n# Two\r\r\nIt snowed\r\r\nall day.\r\r\n\r\r\nWe left.\r"
+  with_tool(() => {
+    expect rows(run_command(each("", "--plain"), input: text).stdout)
+      == ["2 1 1 thin One", "6 2 2 swollen Two", "8 3 3 Total (median chapter: 4)"]
+  })
+}
+
+test "the fault that begins first is reported, unless the file isn't plain text" with scenarios {
+  cut: [u8; 2] = [0xe2, 0x80]
+  with_tool(() => {
+    expect_refusal(concat(["a\n\r", cut]), lone_cr_in(2))
+    expect_refusal(
+      concat(["a\n", cut, "\rb"]),
+      "isn't UTF-8 in line 2. Save it as plain text, in UTF-8.",
+    )
+    expect_refusal(
+      concat(["a\rb", cut, "\n\u{0}"]),
+      "is UTF-16 or a binary file. Save it as plain text, in UTF-8.",
+    )
+  })
+}
+
+test "of several manuscripts with faults, the first is named" with scenarios {
+  with_tool(() => {
+    scenarios.write_file("long.md", "{storm.repeat(2000)}a\rb")
+    scenarios.write_file("short.md", "a\rb")
+    expect run_command("{each("", "--plain ")}storm.md long.md short.md")
+      == CommandResult { exit_code: 2, stderr: "chapters: \"long.md\" {lone_cr_in(14_001)}\n" }
+  })
+}
+
+test "the characters at the edges of UTF-8 are counted" with scenarios {
+  text = "\u{feff}# Après\nnaïve \u{800} \u{d7ff} \u{fffd} 😀 \u{10ffff}\n"
+  with_tool(() => {
+    expect rows(run_command(each("", "--plain"), input: text).stdout)
+      == ["6 1 1 Après", "6 1 1 Total (median chapter: 6)"]
+  })
+}
+
+test "a bare Chapter 1, an indent and a rare dash divide nothing" with scenarios {
+  text = "# A long title here\nChapter 1\n\n« Pourquoi ? » écrivit-elle.\n\tHe ran―fast.\n"
+  with_tool(() => {
+    expect rows(run_command("", input: text).stdout)
+      == ["6 4 2 A long title here", "6 4 2 Total (median chapter: 6)"]
+  })
 }

@@ -31,7 +31,9 @@ data Sharing {
 pub data NotText { name: Text, format: encoding.Unreadable }
 
 pub NotText is Shown {
-  fn text(self) -> LogLine { "{@name} {@format.description}. {@format.advice()}" }
+  fn text(self) -> LogLine {
+    "{@name} {@format.description}. Save it as plain text, in UTF-8."
+  }
 }
 
 pub data Refusal { name: Text, fault: Fault }
@@ -66,18 +68,6 @@ fn refuse_unless_text(name: Str, start: [u8]) {
   if encoding.unreadable_format(start) is some(format) { fail NotText { name, format } }
 }
 
-// A heading that ends with CR alone takes the prose after it for its title. The sample can't show
-// that where an old chapter was joined to newer ones.
-fn with_titles_checked(name: Str, take book: Book) -> Book {
-  claim if succeeds { result.sections == book.sections }
-
-  for chapter in book.chapters() {
-    if chapter.title.has('\r') { fail NotText { name, format: :old_mac } }
-  }
-
-  book
-}
-
 // A checker and a counter, which are given the same bytes.
 data Pass { checker: Checker = Checker(), counter: fast.Counter = fast.Counter() }
 
@@ -103,22 +93,22 @@ fn Progress.pack_finished(edit self) {
 
 fn Progress.finish(take self, name: Str) -> Verdict {
   claim every contents: List<u8> {
-    if succeeds and @has_read(contents, contents.size) { is_verdict_on(contents, result) }
+    if @has_read(contents, contents.size) { is_verdict_on(contents, result) }
   }
 
   proof judges_every_text()
   if @pass.checker.finish() is some(fault) { return :refused(Refusal { name, fault }) }
   @book.add(@pass.counter.finish())
   @book.shrink_to_fit()
-  :counted(with_titles_checked(name, @book))
+  :counted(@book)
 }
 
 fn judge_plainly(name: Str, text: [u8]) -> Verdict {
-  claim if succeeds { is_verdict_on(text, result) }
+  claim is_verdict_on(text, result)
 
   proof faults.only_a_sound_text_has_no_fault(text)
   if plain.first_fault(text) is some(fault) { return :refused(Refusal { name, fault }) }
-  :counted(with_titles_checked(name, Book(plain.count(text))))
+  :counted(Book(plain.count(text)))
 }
 
 // This does what `read_all` does, whose result a proof can't tie to the file's contents.

@@ -21,6 +21,10 @@ fn expect_counts_of(text: [u8], verdict: Verdict?) {
     and found.total == expected.total
 }
 
+fn expect_fault(flaw: faults.Flaw, line: Int, verdict: Verdict?) {
+  expect verdict is some(:refused(refusal)) and refusal.fault == Fault { flaw, line }
+}
+
 test "a file that's longer than the buffer counts the same with a byte-order mark" {
   contents = concat([each("", "\u{feff}"), long_text()])
   expect_counts_of(long_text(), read_on_one_core(open_draft(contents), Sharing {}))
@@ -178,12 +182,14 @@ test "however a manuscript was saved, it gets its own counts or none" (
   mark = encoded(if has_mark { "\u{feff}" } else { "" }, saved_as)
   Fs.files["draft"] = mark + saved_page.repeat(copies)
 
-  book = read_draft(way) catch NotText { .. } {
-    expect saved_as is not :utf8 or line_end is :cr
-    return
+  text = page.repeat(copies)
+  if saved_as is not :utf8 {
+    expect read_draft(way) fails NotText { .. }
+  } else if line_end is :cr and text != "The end.\n" {
+    expect_fault(:lone_cr, 1, read_draft(way))
+  } else {
+    expect_counts_of(text, read_draft(way))
   }
-
-  expect_counts_of(page.repeat(copies), book)
 }
 
 test "chapters that were saved with different line ends get their own counts or none" (
@@ -196,7 +202,8 @@ test "chapters that were saved with different line ends get their own counts or 
   Fs.files["draft"] = concat([opening, saved.join("")])
 
   if line_ends.has(:cr) {
-    expect read_draft(way) fails NotText { format: :old_mac, .. }
+    line = line_with_lone_cr(Fs.files["draft"]) else panic("the chapter has several")
+    expect_fault(:lone_cr, line, read_draft(way))
   } else {
     expect_counts_of(opening + chapter.repeat(line_ends.size), read_draft(way))
   }
@@ -236,8 +243,7 @@ test "a manuscript gets its counts just if all of it is UTF-8" (
   Fs.files["draft"] = copy text
   verdict = read_draft(way)
   if text.find_invalid_utf8() is some(at) {
-    line = 1 + text[..at].count(byte => byte == '\n')
-    expect verdict is some(:refused(refusal)) and refusal.fault == Fault { flaw: :not_utf8, line }
+    expect_fault(:not_utf8, 1 + text[..at].count(byte => byte == '\n'), verdict)
   } else {
     expect_counts_of(text, verdict)
   }
@@ -258,10 +264,28 @@ test "a manuscript gets its counts just if no line of it ends with CR alone" (
   page = lines.map(((line, line_end)) => "{line.text}{line_end.text}").join("")
   text = draft_with(page, place, is_at_end)
   Fs.files["draft"] = copy text
-  verdict = read_draft(way) catch NotText { .. } { none }
-  if line_with_lone_cr(text) is not none {
-    expect verdict is not some(:counted(_))
+  verdict = read_draft(way)
+  if line_with_lone_cr(text) is some(line) {
+    expect_fault(:lone_cr, line, verdict)
   } else {
     expect_counts_of(text, verdict)
   }
+}
+
+test "a file that's read halfway through a save is refused for that, and not for a cut character" {
+  way = each(Way.all)
+  at_start = open_draft(concat([each("", long_text()), [u8(0xe2)]])).stat()
+  _ = tasks.sleep(1s)
+  io.open_to_write("draft").write_at(0, "#")
+  Disk.stat_file.answer_next(:ok(at_start))
+  expect read_draft(way) fails io.Error { reason: :changed, .. }
+}
+
+test "the first fault is reported in whatever order the cores finish" {
+  text = concat(["\n".repeat(2 * batch.size - 1), "\rA\n", [u8(0x97)]])
+  file = open_draft(concat([text[..batch.size + 9], [u8(0x97)], text[batch.size + 10..]]))
+  cuts = Cuts { size: text.size, sharing: Sharing { part: batch.size, lead_in: batch.size } }
+  simulate(only: [], () => {
+    expect_fault(:not_utf8, batch.size + 10, count_parts(file, cuts, 3).finish("draft"))
+  })
 }

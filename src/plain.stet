@@ -116,6 +116,10 @@ pub fn first_fault(text: [u8]) -> Fault? {
       fault_from(text, at) == fault_in(text)
 
     (_, size) = text.decode_char(at) else return Fault { flaw: :not_utf8, line }
+    if text[at] == '\r' and text.get(at + 1) is some(next) and next is not '\r' | '\n' {
+      return Fault { flaw: :lone_cr, line }
+    }
+
     if text[at] == '\n' { line += 1 }
     at += size
   }

@@ -44,6 +44,28 @@ with open("joined.md", "rb") as file:
 
 # Some parts of this file can't be counted alone, and its neighbors are too short to be cut up.
 short, long = (text[:text.index(b"\n", size) + 1] for size in (5_000_000, 9_000_000))
-Path("lines.md").write_bytes(short + long.replace(b"\n", b" ") + short)
+Path("lines.md").write_bytes(short + long.replace(b"\r", b" ").replace(b"\n", b" ") + short)
 mixed = [min(shelf), "lines.md", max(shelf)]
 assert run("a line of 9 MB", mixed) == run("the same, a byte at a time", ["--plain", *mixed])
+
+
+def check_refusal(contents, complaint):
+    """It has to be the same from a file and a pipe, and come before a later file's."""
+    Path("bad.md").write_bytes(contents)
+    Path("later.md").write_bytes(b"a\rb")
+    for option in [], ["--plain"]:
+        for name, files, piped in ("bad.md", [min(shelf), "bad.md", "later.md"], b""), ("standard input", [], contents):
+            ran = subprocess.run([os.environ["PROGRAM"], *option, *files], input=piped, capture_output=True)
+            assert (ran.returncode, ran.stdout, ran.stderr.decode()) == (2, b"", f'chapters: "{name}" {complaint}\n'), ran
+
+
+NOT_UTF8 = "isn't UTF-8 in line {}. Save it as plain text, in UTF-8."
+LONE_CR = "has a CR alone in line {}. Save it with LF or CR LF."
+
+check_refusal(text + b"\x97", NOT_UTF8.format(text.count(b"\n") + 1))
+check_refusal(long + b"\xe2", NOT_UTF8.format(long.count(b"\n") + 1))
+check_refusal(long + b"\r#" + short + b"\x97", LONE_CR.format(long.count(b"\n") + 1))
+
+# The fault is in a part that can't be counted alone.
+one_line = long.replace(b"\r", b" ").replace(b"\n", b" ")
+check_refusal(short + one_line + b"\r" + one_line, LONE_CR.format(short.count(b"\n") + 1))

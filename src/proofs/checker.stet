@@ -123,38 +123,39 @@ pub proof fn finds_the_first_fault(text: [u8]) {
   finds_it_from(text, 0)
 }
 
-// No character is unfinished.
-spec fn Recent.is_between_chars(self) -> Bool {
-  @one_back < 0xc0 and @two_back < 0xe0 and @three_back < 0xf0
+// No fault begins before `at`, and a character should begin there.
+spec fn is_clear_to(text: [u8], at: Int) -> Bool {
+  require 0 <= at <= text.size
+
+  Scan { recent, line, flaw } = Scan {}.after(text[..at])
+  flaw is none
+    and line == line_of(text, at)
+    and recent.one_back < 0xc0
+    and recent.two_back < 0xe0
+    and recent.three_back < 0xf0
+    and not recent.leaves_cr_alone(text.get(at) else '\n')
 }
 
 proof fn finds_it_from(text: [u8], at: Int) {
-  spec scan = Scan {}.after(text[..at])
-
-  require 0 <= at <= text.size
-  require scan.flaw is none, scan.recent.is_between_chars(), scan.line == line_of(text, at)
+  require 0 <= at <= text.size, is_clear_to(text, at)
   decreases text.size - at
-
   claim Scan {}.after(text).finding() == fault_from(text, at)
 
   if at == text.size { return }
-  if utf8_whole(text, at) {
+  if utf8_whole(text, at) and not is_lone_cr(text, at) {
     passes_a_char(text, at)
     finds_it_from(text, at + utf8_width(text[at]))
   } else {
-    stops_at_a_broken_char(text, at)
+    stops_at_a_fault(text, at)
   }
 }
 
 proof fn passes_a_char(text: [u8], at: Int) {
-  spec before = Scan {}.after(text[..at])
   spec next = at + utf8_width(text[at])
-  spec after = Scan {}.after(text[..next])
 
-  require 0 <= at < text.size, utf8_whole(text, at)
-  require before.flaw is none, before.recent.is_between_chars(), before.line == line_of(text, at)
+  require 0 <= at < text.size, is_clear_to(text, at), utf8_whole(text, at), not is_lone_cr(text, at)
 
-  claim after.flaw is none, after.recent.is_between_chars(), after.line == line_of(text, next)
+  claim is_clear_to(text, next)
 
   scans_a_byte(Scan {}, text, at)
   if at + 1 < next { scans_a_byte(Scan {}, text, at + 1) }
@@ -162,13 +163,12 @@ proof fn passes_a_char(text: [u8], at: Int) {
   if at + 3 < next { scans_a_byte(Scan {}, text, at + 3) }
 }
 
-proof fn stops_at_a_broken_char(text: [u8], at: Int) {
-  spec before = Scan {}.after(text[..at])
-
-  require 0 <= at < text.size, not utf8_whole(text, at)
-  require before.flaw is none, before.recent.is_between_chars()
-
-  claim Scan {}.after(text).finding() == Finding { flaw: :not_utf8, line: before.line }
+// It shows within four bytes, or at the text's end.
+proof fn stops_at_a_fault(text: [u8], at: Int) {
+  require 0 <= at < text.size,
+    is_clear_to(text, at),
+    is_lone_cr(text, at) or not utf8_whole(text, at)
+  claim Scan {}.after(text).finding() == fault_from(text, at)
 
   scans_a_byte(Scan {}, text, at)
   if at + 1 < text.size { scans_a_byte(Scan {}, text, at + 1) }
