@@ -65,3 +65,14 @@ proof fn judges_the_rest(text: [u8], at: Int) {
     if is_utf8(text[next..]) { utf8_join(text[at..next], text[next..]) }
   }
 }
+
+pub proof fn passes_sound_text(text: [u8], start: Int, stop: Int) {
+  require 0 <= start <= stop <= text.size, is_utf8(text[start..stop])
+  require every at in start..stop { not is_lone_cr(text, at) }
+  decreases stop - start
+  claim fault_from(text, start) == fault_from(text, stop)
+
+  if start == stop { return }
+  utf8_rest(text[start..stop])
+  passes_sound_text(text, start + utf8_width(text[start]), stop)
+}

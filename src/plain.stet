@@ -1,7 +1,7 @@
 // The plain counter, which reads one byte at a time. It's the definition of the counts, so keep it
 // obvious, and share no code between it and the counter that is checked against it.
 import ./counts { Section, tallies }
-import ./faults { Fault, fault_from, fault_in, finding_of, line_of }
+import ./faults { Fault, fault_in, finding_of, is_lone_cr, line_of, passes_sound_text }
 import ./model { Reading }
 
 // Digits count as letters. A character outside ASCII is judged by its first byte, and is a letter
@@ -105,24 +105,24 @@ pub fn count(text: [u8]) -> List<Section> {
   sections
 }
 
-// The plain checker, which reads one character at a time.
+// The plain checker, which leaves the rules of UTF-8 to std.
 pub fn first_fault(text: [u8]) -> Fault? {
   claim finding_of(result) == fault_in(text)
 
-  var at = 0, line = 1
-  while at < text.size {
-    invariant 0 <= at <= text.size,
-      line == line_of(text, at),
-      fault_from(text, at) == fault_in(text)
+  valid_size = text.find_invalid_utf8() else text.size
+  var line = 1
+  for at, byte in text[..valid_size] {
+    invariant line == line_of(text, at), every before in 0..at { not is_lone_cr(text, before) }
 
-    (_, size) = text.decode_char(at) else return Fault { flaw: :not_utf8, line }
-    if text[at] == '\r' and text.get(at + 1) is some(next) and next is not '\r' | '\n' {
+    if byte == '\r' and text.get(at + 1) is some(next) and next is not '\r' | '\n' {
+      proof utf8_part(text[..valid_size], 0, at)
+      proof passes_sound_text(text, 0, at)
       return Fault { flaw: :lone_cr, line }
     }
 
-    if text[at] == '\n' { line += 1 }
-    at += size
+    line += Int(byte == '\n')
   }
 
-  none
+  proof passes_sound_text(text, 0, valid_size)
+  if valid_size < text.size { Fault { flaw: :not_utf8, line } } else { none }
 }
