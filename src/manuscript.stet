@@ -99,7 +99,6 @@ fn Progress.finish(take self, name: Str) -> Verdict {
   proof judges_every_text()
   if @pass.checker.finish() is some(fault) { return :refused(Refusal { name, fault }) }
   @book.add(@pass.counter.finish())
-  @book.shrink_to_fit()
   :counted(@book)
 }
 
@@ -259,7 +258,9 @@ fn read_on_one_core(file: io.File, sharing: Sharing) -> Verdict? {
   var progress = Progress {}
   count_range(edit progress.pass, file, 0, at_start.size)
   refuse_if_changed(file, at_start)
-  progress.finish(file.name)
+  var verdict = progress.finish(file.name)
+  if edit verdict is :counted(book) { book.shrink_to_fit() }
+  verdict
 }
 
 // How a file of this size is cut into parts.
