@@ -1,18 +1,7 @@
 # Notes
 
 ## Open questions
-- SPEC.md doesn't say whether a chapter's heading counts toward its length. It doesn't here, so
-  renaming a chapter changes no count, and the total is a little below a word processor's.
-- SPEC.md doesn't say what to do with a file that changes while it's read. It's refused here, by
-  rule 5, since an editor may be halfway through saving it. Running the command again counts it.
-- Should U+0085, U+1680, U+205F or the ideographic space U+3000 separate words? They're Unicode's
-  only spaces that don't here, since each would slow the count of every manuscript.
-- Should a small letter outside a to z carry a sentence on? It doesn't here, since a letter is judged
-  by its first byte. So `« Pourquoi ? » écrivit-elle.` is two sentences, and dialogue in Russian or
-  Greek counts high. Changing that means giving up the claim that such a letter counts as an `X`.
-- Should a bare `Chapter 1` or an underlined title begin a chapter, and an indented line a paragraph?
-  They don't here. So a plain export with no `#`s or blank lines is one paragraph, with no heading.
-- Should a rarer dash such as `―` separate words? It doesn't here.
+None.
 
 ## Rules that must always hold
 1. My counts are the ones that I'd get by reading one byte at a time, wherever a word, a paragraph
@@ -22,13 +11,25 @@
 4. Revising one chapter never changes another chapter's counts.
 5. I'm never shown counts for a manuscript that couldn't be read to its end.
 6. The report tells me that abbreviations can fool the sentence count.
+7. I'm never shown counts for a manuscript that isn't UTF-8 or has a lone CR, and neither rule ever
+   refuses a sound one.
+8. I get the same counts, or the same refusal and line, from a file, a pipe and `--plain`, wherever
+   the bytes fall.
 
 ## Other rules
+- A heading's words don't count, so the total is a little below a word processor's.
+- A file that changes while it's read is refused for that, even if what was read has a fault.
+- Only a to z carry a sentence on, so `« Pourquoi ? » écrivit-elle.` is two sentences.
+- Rarer dashes such as `―` don't separate words, and nor do U+0085, U+1680, U+205F and U+3000.
+- A bare `Chapter 1` or an underlined title begins no chapter, and an indent no paragraph.
+- Of several manuscripts with a bad byte or a lone CR, the first that was named is reported. But one
+  that can't be read or isn't plain text is reported ahead of them, wherever it was named.
 - A line ends at LF. A CR that isn't refused is only a space, as U+2028 and U+2029 always are.
 - Characters from U+0080 to U+00BF and from U+2000 to U+2FFF are punctuation. Every other character
   outside ASCII is a letter, so an emoji that stands alone is a word, and so is a run of Chinese.
 - Whether a file is plain text is judged by its first 8 KB, where a zero byte means that it isn't.
-  Markup that isn't refused, such as HTML, is counted as if it were prose.
+  That comes before any bad byte or lone CR. Markup that isn't refused, such as HTML, is
+  counted as if it were prose.
 - Control characters are shown as U+FFFD in a title, and in a file's name as escapes, such as `\x1b`.
 - A byte-order mark is never a word, and doesn't hide a heading that follows it at a line's start.
 - Headings of every level begin chapters, so a book's or a part's title is listed as an empty one.

@@ -16,10 +16,16 @@ plain text or Markdown file in UTF-8.
     the count.
 
 Name several files to get a table for each and a grand total, or none to read standard input. If a
-file can't be read, changes while it's read, has an old Mac's line ends, or isn't plain text (a word
-processor's file, a PDF, XML, UTF-16 or a binary file), it prints no counts and exits with 2. It
-exits with 3 if the report can't be written, or quietly with 141 if its reader has gone, as after
-`| head`.
+file can't be read, changes while it's read, has a fault, or isn't plain text (a word processor's
+file, a PDF, XML, UTF-16 or a binary file), it prints no counts and exits with 2. It exits with 3 if
+the report can't be written, or quietly with 141 if its reader has gone, as after `| head`.
+
+A **fault** is anything that isn't valid UTF-8, as in Windows-1252, or a CR that's followed by
+anything but another CR, an LF or the file's end, as on old Macs. The one that begins first is
+reported. Lines are numbered from 1, and end at LF.
+
+    chapters: "book.txt" isn't UTF-8 in line 2. Save it as plain text, in UTF-8.
+    chapters: "book.md" has a CR alone in line 2. Save it with LF or CR LF.
 
 ## How it counts
 - **A chapter** begins at a line that starts with one or more `#` and a space, such as
@@ -42,6 +48,8 @@ few comparisons (src/classify.stet). That gives a mask for each class, and addin
 where one class gives way to another (src/latch.stet, src/starts.stet). The lookups, the additions
 and the counting are all vector instructions, with AVX-512 or AVX2. Scalar code follows each line
 that begins with `#` or a byte-order mark, and carries the flags past a block that has no letter.
+Just before a piece is counted, three more tables check it for faults, again a block at a time, and
+its lines are counted (src/checker.stet).
 `--plain` gives the same report from a version that reads one byte at a time (src/plain.stet).
 
 The cores take a file each, and share a file of over 8 MB in parts (src/manuscript.stet). A pipe is
@@ -59,8 +67,9 @@ system's reading. It's slower with only AVX2, and `--plain` takes 2 s on the 200
 | 20 times (4 GB)  | 0.45 s, 14 MB            | 0.42 s, 9 MB   |
 
 ## What's proved, and what's tested
-Both versions are proved to follow one model of the counts (src/model.stet). The claims stand beside
-the code, those that compare two manuscripts are in src/rules.stet, and the lemmas in src/proofs/.
+Both versions are proved to follow one model of the counts (src/model.stet), and one of the faults
+(src/faults.stet). The claims stand beside the code, those that compare two manuscripts are in
+src/rules.stet, and most lemmas in src/proofs/.
 
 Proved for every input:
 - **The fast counts are the plain ones,** wherever a word, a paragraph break or a heading falls, and
@@ -68,6 +77,9 @@ Proved for every input:
 - **All of a manuscript is counted, once.** That holds for a pipe, a file on one core and a file
   that's cut into parts and joined, with or without `--plain`. It supposes that the file stays the
   same while it's read, and that the size it reports is true.
+- **A manuscript with a fault gets no counts, and a sound one is never said to have a fault.** The
+  fault that's found is the first, with its kind and line. That holds for each way of reading above,
+  and supposes the same. What's valid UTF-8 is taken from Stet's library.
 - **The chapters add up to the book,** in words, sentences and paragraphs, however the book was built.
   The packed chapters read back exactly, and a blank line in place of a heading gives the same total.
 - **An accented letter never splits a word.** It counts just as an `X` would, and putting one after a
@@ -80,24 +92,28 @@ Proved for every input:
   title, and the next heading still begins a line.
 - **Each manuscript's counts are handed to the layout** once and in order, and so is a grand total
   that's the sum of theirs.
-- **No counts are printed** until every manuscript has been read, or if any read has failed.
+- **No counts are printed** until every manuscript has been read, or if any read has failed or any
+  manuscript has a fault.
 - **The warning** about abbreviations ends the last piece of the report that's passed on for writing.
 - **Exit code 0** means that the report was laid out and written with no failure, apart from `--help`.
 
-The proofs stop at the numbers that the report is given, and say nothing of a file that's refused.
+The proofs stop at the numbers that the report is given, and at the fault that's found in each
+manuscript. They say nothing of a file that's refused for another reason.
 They take Stet's compiler and library on trust, including that the cores' results come back in order.
 
 Checked as it runs:
 - That a file has the same size and modification time after it's read as before. A change that
   keeps both goes unnoticed, and so does a pipe whose writer dies.
-- That a count fits in 64 bits, and that a part is joined at the end of a whole batch. So is the
-  other arithmetic of reading files and laying out the report.
+- That a count or a line's number fits in 64 bits, and that a part is joined at the end of a whole
+  batch. So is the other arithmetic of reading files and laying out the report.
 
 Only tested:
 - That the plain version follows the rules under "How it counts".
-- That a readable manuscript is accepted, and that one is refused if it's a word processor's file,
-  is in UTF-16 or UTF-32, has an old Mac's line ends, or changes while it's read.
+- That a manuscript is refused if it's a word processor's file, is in UTF-16 or UTF-32, or changes
+  while it's read, and that those rules refuse no other.
+- The words of a refusal, and which manuscript it names if several have faults.
 - The report's names, rows, digits, bars, median and printed warning, against a plain version's.
 - The other exit codes, including those for a full disk and a closed pipe.
 - The built program on the 200 MB shelf, as many files, one file and a pipe, where each chapter has
-  to match both `--plain` and the counts that its generator knows.
+  to match both `--plain` and the counts that its generator knows. It also has to refuse files of 9 to
+  200 MB for one fault, such as a bad last byte.
