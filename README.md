@@ -58,13 +58,14 @@ memory grows only with the number of files and chapters. A chapter takes its tit
 bytes (src/book.stet).
 
 `python3 test/make_shelf.py tmp/shelf` makes up 227 novels, of 200 MB in all. These are its times on
-a shared four-core Xeon with AVX-512, with the files in the system's cache. About 40% of each is the
-system's reading. It's slower with only AVX2, and `--plain` takes 2 s on the 200 MB file.
+a shared four-core Xeon with AVX-512, with the files in the system's cache. They were taken while it
+was busy, and the best runs take about half as long. Checking for faults is about a sixth of each.
+It's slower with only AVX2, and `--plain` takes 3 s on the 200 MB file.
 
 | The shelf        | As a file for each novel | As one file    |
 |-|-|-|
-| Once (200 MB)    | 0.026 s, 4 MB            | 0.024 s, 4 MB  |
-| 20 times (4 GB)  | 0.45 s, 14 MB            | 0.42 s, 9 MB   |
+| Once (200 MB)    | 0.046 s, 4 MB            | 0.042 s, 4 MB  |
+| 20 times (4 GB)  | 0.79 s, 14 MB            | 0.74 s, 9 MB   |
 
 ## What's proved, and what's tested
 Both versions are proved to follow one model of the counts (src/model.stet), and one of the faults
