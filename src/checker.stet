@@ -83,12 +83,6 @@ pub fn Checker.after(lead_in: [u8]) -> Checker {
   require lead_in.size >= look_back
   claim every before: Scan { result.scan().can_follow(before.after(lead_in)) }
 
-  prove every before: Scan {
-    Scan { recent: recent_at(lead_in, lead_in.size) }.can_follow(before.after(lead_in))
-  } by {
-    keeps_the_last_bytes(before, lead_in, lead_in.size)
-  }
-
   Checker { recent: recent_at(lead_in, lead_in.size) }
 }
 
@@ -123,10 +117,7 @@ fn Checker.add_bytes(edit self, bytes: [u8]) {
     invariant @scan() == (old self).scan().after(bytes[..at])
 
     if @flaw is none { @flaw = @recent.flaw_shown_by(byte) }
-    if @flaw is not none {
-      proof scans_on_from((old self).scan(), bytes, at + 1, bytes.size)
-      return
-    }
+    if @flaw is not none { return }
 
     @recent = @recent.with_byte(byte)
     if byte == '\n' { @line += 1 }
@@ -152,6 +143,8 @@ simd fn pass_sound_blocks(piece: [u8]) -> (Int, Int) {
   var at = look_back, line_ends = 0
   while at + block_size <= piece.size {
     invariant look_back <= at <= piece.size, shows_no_flaw(piece, at), 0 <= line_ends <= at
+
+    // The line ends before `at` have each been counted once.
     invariant line_ends == line_of(piece, at) - line_of(piece, look_back)
 
     threes = block_at(piece, at - 3)

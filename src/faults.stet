@@ -58,11 +58,9 @@ proof fn judges_the_rest(text: [u8], at: Int) {
     == (is_utf8(text[at..]) and every later in at..text.size { not is_lone_cr(text, later) })
 
   if at == text.size { return }
-  if is_utf8(text[at..]) { utf8_rest(text[at..]) }
   if utf8_whole(text, at) {
     next = at + utf8_width(text[at])
     judges_the_rest(text, next)
-    if is_utf8(text[next..]) { utf8_join(text[at..next], text[next..]) }
   }
 }
 
@@ -73,6 +71,5 @@ pub proof fn passes_sound_text(text: [u8], start: Int, stop: Int) {
   claim fault_from(text, start) == fault_from(text, stop)
 
   if start == stop { return }
-  utf8_rest(text[start..stop])
   passes_sound_text(text, start + utf8_width(text[start]), stop)
 }

@@ -36,9 +36,7 @@ fn books_of(take verdicts: List<Verdict>) -> List<Book> {
   claim fails == any verdict in verdicts { verdict is :refused(_) }
 
   var books = List<Book>()
-  for i, verdict in take verdicts {
-    invariant are_counted_as((old verdicts)[..i], books)
-
+  for verdict in take verdicts {
     match take verdict {
       :counted(book) => books.push(book)
       :refused(refusal) => fail refusal

@@ -148,7 +148,6 @@ fn read_stream(take reader: io.Reader, is_plain: Bool) -> Verdict {
 
   var progress = Progress {}
   while not progress.pass.checker.has_fault() and reader.fill(1) > 0 {
-    invariant reader.name == name, reader.end == system.no_limit, 0 <= reader.position()
     invariant every contents: List<u8> {
       if io.holds(name, contents) {
         reader.position() <= contents.size and progress.has_read(contents, reader.position())

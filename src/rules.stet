@@ -54,8 +54,6 @@ pub proof fn an_ellipsis_needs_no_space(front: [u8], ellipsis: [u8], back: [u8])
   after = Reading {}.after(front + ellipsis)
   ends_an_ellipsis(front, ellipsis)
   a_space_adds_nothing(after, back)
-  reads_in_pieces(Reading {}, front + ellipsis, back)
-  reads_in_pieces(Reading {}, front + ellipsis, [' '])
   reads_in_pieces(Reading {}, front + ellipsis + [' '], back)
 }
 

@@ -60,18 +60,6 @@ proof fn scans_a_byte(scan: Scan, text: [u8], at: Int) {
   claim line_of(text, at + 1) == line_of(text, at) + Int(text[at] == '\n')
 }
 
-proof fn keeps_the_last_bytes(scan: Scan, text: [u8], at: Int) {
-  spec now = scan.after(text[..at])
-
-  require look_back <= at <= text.size, text.size <= Size.max_items()
-
-  claim now.flaw is not none or now.recent == recent_at(text, at)
-
-  scans_a_byte(scan, text, at - 3)
-  scans_a_byte(scan, text, at - 2)
-  scans_a_byte(scan, text, at - 1)
-}
-
 spec fn shows_no_flaw(piece: [u8], stop: Int) -> Bool {
   require stop <= piece.size
 
@@ -95,11 +83,7 @@ proof fn passes_sound_bytes(scan: Scan, piece: [u8], stop: Int) {
   claim scan.after(piece[..stop])
     == Scan { recent: recent_at(piece, stop), line: first.line + line_ends }
 
-  keeps_the_last_bytes(scan, piece, stop)
-  if stop > look_back {
-    passes_sound_bytes(scan, piece, stop - 1)
-    scans_a_byte(scan, piece, stop - 1)
-  }
+  if stop > look_back { passes_sound_bytes(scan, piece, stop - 1) }
 }
 
 proof fn counts_line_ends(piece: [u8], at: Int, newlines: u64, count: Int) {
@@ -111,7 +95,6 @@ proof fn counts_line_ends(piece: [u8], at: Int, newlines: u64, count: Int) {
 
   if count > 0 {
     counts_line_ends(piece, at, newlines, count - 1)
-    scans_a_byte(Scan {}, piece, at + count - 1)
     batch.one_more_bit(newlines, count - 1)
   }
 }
@@ -160,7 +143,6 @@ proof fn passes_a_char(text: [u8], at: Int) {
   scans_a_byte(Scan {}, text, at)
   if at + 1 < next { scans_a_byte(Scan {}, text, at + 1) }
   if at + 2 < next { scans_a_byte(Scan {}, text, at + 2) }
-  if at + 3 < next { scans_a_byte(Scan {}, text, at + 3) }
 }
 
 // It shows within four bytes, or at the text's end.

@@ -49,8 +49,6 @@ proof fn joins_scans(scan: Scan, contents: [u8], start: Int, middle: Int, stop: 
   require 0 <= start <= middle <= stop <= contents.size
   claim scan_range(scan, contents, start, stop)
     == scan_range(scan, contents, start, middle).after(contents[middle..stop])
-
-  checker.scans_on_from(scan, contents[start..], middle - start, stop - start)
 }
 
 proof fn scans_a_piece(scan: Scan, start: Int, at: Int, piece: [u8]) {
@@ -60,8 +58,6 @@ proof fn scans_a_piece(scan: Scan, start: Int, at: Int, piece: [u8]) {
       scan_range(scan, contents, start, at + piece.size)
         == scan_range(scan, contents, start, at).after(piece)
     }
-  } by {
-    joins_scans(scan, contents, start, at, at + piece.size)
   }
 }
 
@@ -147,8 +143,6 @@ proof fn a_lead_in_gives_the_state(lead_in: [u8], at: Int, state: State) {
     if is_at(contents, at - lead_in.size, lead_in) {
       read_range(Reading {}, contents, 0, at).state == state
     }
-  } by {
-    joins_ranges(Reading {}, contents, 0, at - lead_in.size, at)
   }
 }
 

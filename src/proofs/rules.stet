@@ -46,8 +46,6 @@ proof fn reads_past_a_mark(before: Reading, back: [u8]) {
 
   claim marked.after(back).sections() == before.after(back).sections()
 
-  prove marked
-    == Reading { ..before, state: State { ..before.state, at_line_start: false, in_marks: true } }
   if back.size > 0 {
     prove marked.next(back[0]) == before.next(back[0])
     reads_in_pieces(marked, [back[0]], back[1..])
@@ -80,11 +78,7 @@ proof fn ends_an_ellipsis(front: [u8], ellipsis: [u8]) {
 
   before = Reading {}.after(front)
   reads_in_pieces(Reading {}, front, ellipsis)
-  if ellipsis[0] == '.' {
-    prove before.after(ellipsis) == before.after(ellipsis[..ellipsis.size - 2]).next('.').next('.')
-  } else {
-    reads_three_bytes(before, 0xe2, 0x80, 0xa6)
-  }
+  if ellipsis[0] != '.' { reads_three_bytes(before, 0xe2, 0x80, 0xa6) }
 }
 
 proof fn a_space_adds_nothing(before: Reading, back: [u8]) {
@@ -95,7 +89,6 @@ proof fn a_space_adds_nothing(before: Reading, back: [u8]) {
   claim without_headings(before.after(back).sections())
     == without_headings(spaced.after(back).sections())
 
-  reads_one_byte(before, ' ')
   if back.size > 0 {
     prove are_alike(before.next(back[0]), spaced.next(back[0]))
     reads_in_pieces(before, [back[0]], back[1..])
