@@ -15,6 +15,9 @@ None.
    refuses a sound one.
 8. I get the same counts, or the same refusal and line, from a file, a pipe and `--plain`, wherever
    the bytes fall.
+9. However I group my book, its total words, sentences and paragraphs are the same as without
+   `--level` and `--book`, and the rows add up to that total.
+10. A part's figures are exactly those of the rows in it.
 
 ## Other rules
 - A heading's words don't count, so the total is a little below a word processor's.
@@ -32,6 +35,11 @@ None.
   counted as if it were prose.
 - Control characters are shown as U+FFFD in a title, and in a file's name as escapes, such as `\x1b`.
 - A byte-order mark is never a word, and doesn't hide a heading that follows it at a line's start.
-- Headings of every level begin chapters, so a book's or a part's title is listed as an empty one.
+- Without `--level`, headings of every level begin chapters, so a book's or a part's title is listed
+  as an empty one.
+- With `--book`, scenes with no row above them make a plain `(no heading)` row, which names no file.
+- With `--book`, a file whose only `#` lines are scene breaks has no heading, so it's one chapter.
+- A `(no heading in 03.md)` row is in the parts that are open above it, even if that file's first
+  heading begins a new part. Without `--book`, a part ends with its file.
 - The median of an even number of chapters is the mean of the middle two, rounded down.
-- A chapter's bar shows its words against the longest chapter's in the same manuscript.
+- A row's bar shows its own words against the most that any row of the same table has.
