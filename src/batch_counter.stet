@@ -159,10 +159,10 @@ inline fn BatchCounter.count_sections(edit self, text: [u8], passage: ProofOnly<
     invariant tallies(@finished) == so_far.finished, @current.tally() == so_far.current
 
     proof reads_a_title(old @finished, old @current, passage, counted, title)
-    if title.is_new {
+    if title.is_new() {
       counts = starts.count_between(@classifier.classes, counted, title.start)
       @current.counts.add(counts)
-      @finished.push(replace(edit @current, Section {}))
+      @finished.push(replace(edit @current, Section { level: title.level }))
     }
 
     @current.heading.extend(text[title.start..title.stop])

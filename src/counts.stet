@@ -8,15 +8,22 @@ pub fn Counts.add(edit self, other: Counts) {
   @paragraphs += other.paragraphs
 }
 
+// A heading's number of #s, or 0 for no heading. One with more than six is a scene whichever level
+// the chapters have, so all of those count as seven.
+pub type Level = Int where 0 <= it <= deepest_level
+pub const deepest_level = 7
+
 // A heading, and the prose from there to the next one. A manuscript's first section is whatever
 // comes before any heading.
 pub data Section {
+  level: Level = 0,
   heading: List<u8> = [],  // The rest of the line, after the #s and the space that follows them.
   counts: Counts = Counts {},
 }
 
 // A section or a chapter as claims see it, with no limit on its numbers.
 pub spec data Tally {
+  level: Level = 0,
   heading: List<u8> = [],
   words: Int = 0,
   sentences: Int = 0,
@@ -27,13 +34,14 @@ pub spec fn tally_of(heading: [u8], counts: Counts) -> Tally {
   Tally { heading, words: counts.words, sentences: counts.sentences, paragraphs: counts.paragraphs }
 }
 
-pub spec fn Section.tally(self) -> Tally { tally_of(@heading, @counts) }
+pub spec fn Section.tally(self) -> Tally { Tally { ..tally_of(@heading, @counts), level: @level } }
 
 pub spec fn tallies(sections: [Section]) -> List<Tally> { sections.map(section => section.tally()) }
 
 // Adds the other's counts, and keeps this heading.
 pub spec fn Tally.plus(self, other: Tally) -> Tally {
   Tally {
+    level: @level,
     heading: @heading,
     words: @words + other.words,
     sentences: @sentences + other.sentences,

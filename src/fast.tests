@@ -108,6 +108,13 @@ test "two parts match the plain counter with the cut at each byte of a sample" {
   expect count_in_two_parts(text, batch.size) == plain.count(text)
 }
 
+test "a heading keeps its level when its #s straddle two batches or two parts" {
+  hashes = "#".repeat(each(1..=9))
+  text = "{"a\nb".pad_end(batch.size - each(1..=11))}\n{hashes} Title\n{" ".repeat(9)}"
+  expect count(text, []) == plain.count(text)
+  expect count_in_two_parts(text, batch.size) == plain.count(text)
+}
+
 test "a part isn't counted alone without a whole line before it" {
   expect Counter.after(each("", "\n", "a\nb").pad_end(batch.size)) is none
 }
@@ -117,7 +124,7 @@ test "a word, a paragraph break or a heading may be longer than a batch" {
   expect total("é".repeat(long)) == Counts { words: 1, sentences: 1, paragraphs: 1 }
   expect total("a\n{" ".repeat(long)}\nb") == Counts { words: 2, sentences: 2, paragraphs: 2 }
   expect count("{"#".repeat(long)} {"T".repeat(long)}\n", [])
-    == [Section {}, Section { heading: copy "T".repeat(long).bytes }]
+    == [Section {}, Section { level: 7, heading: copy "T".repeat(long).bytes }]
 }
 
 test "an accented letter never splits a word, even across two batches" {

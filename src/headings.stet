@@ -3,6 +3,7 @@ part proofs/headings
 
 import masks
 import ./batch { Item, Mask, Position }
+import ./counts { Level, deepest_level }
 import ./model { State }
 import ./passage { Passage, position, steps_at }
 
@@ -12,11 +13,13 @@ const byte_order_mark: [u8; 3] = [0xef, 0xbb, 0xbf]
 // How many bytes of a byte-order mark have come since the last whole one.
 type Matched = Int where 0 <= it < 3
 
-// The part of a heading's text that's in this batch. It isn't new if it began in an earlier one.
-pub data Title { start: Position, stop: Position, is_new: Bool } where start <= stop
+// The part of a heading's text that's in this batch. Its level is 0 if it began in an earlier one.
+pub data Title { start: Position, stop: Position, level: Level } where start <= stop
+
+pub inline fn Title.is_new(self) -> Bool { @level > 0 }
 
 // Where the last batch ended.
-type Place = in_prose | in_marks(Matched) | in_hashes | in_title
+type Place = in_prose | in_marks(Matched) | in_hashes(Level) | in_title
 
 pub type Finder { place: Place = :in_prose, pub readonly titles: List<Title> = [] }
 
@@ -37,10 +40,11 @@ pub spec fn is_next_title(passage: Passage, from: Int, title: Title) -> Bool {
 
   space = title.start - 1
   (every at in title.start..title.stop { passage.state(at).is_in_title(passage.byte(at)) })
-    and if title.is_new {
+    and if title.is_new() {
       from <= space
         and is_prose(passage, from, space)
         and passage.state(space).begins_heading(passage.byte(space))
+        and passage.state(space).hashes == title.level
     } else {
       from == title.start
     }
@@ -81,8 +85,8 @@ pub inline fn Finder.find(edit self, text: [u8], openers: Mask, passage: ProofOn
   match @place {
     :in_prose => {}
     :in_marks(matched) => @follow_marks(text, 0, matched, passage)
-    :in_hashes => @follow_hashes(text, 0, passage)
-    :in_title => @follow_title(text, 0, false, passage)
+    :in_hashes(seen) => @follow_hashes(text, 0, seen, passage)
+    :in_title => @follow_title(text, 0, 0, passage)
   }
 
   var blocks = masks.bitmask_x64(block => openers[batch.first + block] != 0)
@@ -167,27 +171,35 @@ fn Finder.follow_marks(
   if at == batch.size {
     @place = :in_marks(matched)
   } else if matched == 0 and text[at] == '#' {
-    @follow_hashes(text, at, passage)
+    @follow_hashes(text, at, 0, passage)
   } else {
     @place = :in_prose
     proof passes_a_line(self, passage, at + 1)
   }
 }
 
-fn Finder.follow_hashes(edit self, text: [u8], from: Position, passage: ProofOnly<Passage>) {
+fn Finder.follow_hashes(
+  edit self,
+  text: [u8],
+  from: Position,
+  seen: Level,
+  passage: ProofOnly<Passage>,
+) {
   spec state = passage.state(from)
   require text.size == batch.size
   proved require text == passage.text, from < batch.size, are_titles(@titles, passage, from)
-  proved require state.in_hashes or (state.line_is_empty() and text[from] == '#')
+  proved require state.in_hashes or (state.line_is_empty() and text[from] == '#'),
+    seen == state.hashes
   claim @has_reached(passage, next_line(passage, from + 1))
 
   at = text.skip(from, "#")
+  level = min(seen + (at - from), deepest_level)
   proof if from < at { passes_hashes(@titles, passage, from, at) }
   proof if at < batch.size { steps_at(passage, at) }
   if at == batch.size {
-    @place = :in_hashes
+    @place = :in_hashes(level)
   } else if spaces.has(text[at]) {
-    @follow_title(text, at + 1, true, passage)
+    @follow_title(text, at + 1, level, passage)
   } else {
     @place = :in_prose
     proof passes_a_line(self, passage, at + 1)
@@ -198,16 +210,16 @@ fn Finder.follow_title(
   edit self,
   text: [u8],
   start: Position,
-  is_new: Bool,
+  level: Level,
   passage: ProofOnly<Passage>,
 ) {
-  spec from = start - Int(is_new)
+  spec from = start - Int(level > 0)
   require text.size == batch.size
   proved require text == passage.text,
     passage.state(start).in_heading,
     are_titles(@titles, passage, from)
-  proved require if is_new {
-    passage.state(from).begins_heading(passage.byte(from))
+  proved require if level > 0 {
+    passage.state(from).begins_heading(passage.byte(from)) and passage.state(from).hashes == level
   } else {
     start == 0
   }
@@ -215,7 +227,7 @@ fn Finder.follow_title(
   claim @has_reached(passage, next_line(passage, start))
 
   stop = start + text[start..].find_or_end('\n')
-  proof passes_a_title(@titles, passage, Title { start, stop, is_new })
-  @titles.push(Title { start, stop, is_new })
+  proof passes_a_title(@titles, passage, Title { start, stop, level })
+  @titles.push(Title { start, stop, level })
   @place = if stop == batch.size { :in_title } else { :in_prose }
 }

@@ -2,7 +2,7 @@
 // counter are each proved to give `sections_of(text)`. None of this is compiled.
 part proofs/model
 
-import ./counts { Tally }
+import ./counts { Level, Tally, deepest_level }
 
 // All that matters of the bytes so far.
 pub spec data State {
@@ -17,6 +17,7 @@ pub spec data State {
   // The line has only byte-order marks so far, and the last may be unfinished.
   in_marks: Bool = false,
   in_hashes: Bool = false,
+  hashes: Level = 0,
   in_heading: Bool = false,
   in_word: Bool = false,
   line_has_word: Bool = false,
@@ -25,6 +26,7 @@ pub spec data State {
 }
   where Int(at_line_start) + Int(in_marks) + Int(in_hashes) + Int(in_heading) + Int(line_has_word)
       <= 1,
+    in_hashes == (hashes > 0),
     line_has_word or not in_word,
     in_paragraph or not (line_has_word or in_sentence),
     Int(at_line_start or in_hashes)
@@ -80,6 +82,7 @@ pub spec fn State.starts_sentence(self, byte: u8) -> Bool {
 
 pub spec fn State.next(self, byte: u8) -> State {
   letter = @is_prose_letter(byte)
+  in_hashes = byte == '#' and (@in_hashes or @line_is_empty())
   State {
     at_line_start: byte == '\n',
     after_hyphen: byte == '-',
@@ -91,7 +94,8 @@ pub spec fn State.next(self, byte: u8) -> State {
     after_ef_bb: @after_ef and byte == 0xbb,
     in_marks: (@line_is_empty() and byte == 0xef)
       or (@in_marks and ((@after_ef and byte == 0xbb) or (@after_ef_bb and byte == 0xbf))),
-    in_hashes: byte == '#' and (@in_hashes or @line_is_empty()),
+    in_hashes,
+    hashes: if in_hashes { min(@hashes + 1, deepest_level) } else { 0 },
     in_heading: @begins_heading(byte) or @is_in_title(byte),
     in_word: letter or (@in_word and not @ends_gap(byte)),
     line_has_word: letter or (@line_has_word and byte != '\n'),
@@ -119,9 +123,16 @@ pub spec fn Reading.next(self, byte: u8) -> Reading {
   claim result.state == @state.next(byte)
 
   state = @state.next(byte)
-  if @state.begins_heading(byte) { return Reading { state, finished: @finished + [@current] } }
+  if @state.begins_heading(byte) {
+    return Reading {
+      state,
+      finished: @finished + [@current],
+      current: Tally { level: @state.hashes },
+    }
+  }
 
   current = Tally {
+    level: @current.level,
     heading: if @state.is_in_title(byte) { @current.heading + [byte] } else { @current.heading },
     words: @current.words + Int(@state.starts_word(byte)),
     sentences: @current.sentences + Int(@state.starts_sentence(byte)),

@@ -1,6 +1,6 @@
 // The plain counter, which reads one byte at a time. It's the definition of the counts, so keep it
 // obvious, and share no code between it and the counter that is checked against it.
-import ./counts { Section, tallies }
+import ./counts { Level, Section, deepest_level, tallies }
 import ./faults { Fault, fault_in, finding_of, is_lone_cr, line_of, passes_sound_text }
 import ./model { Reading }
 
@@ -44,7 +44,7 @@ pub fn count(text: [u8]) -> List<Section> {
 
   var sections = List<Section>(), section = Section {}
   var two_back: u8 = '\n', one_back: u8 = '\n'
-  var in_marks = false, in_hashes = false, in_heading = false
+  var in_marks = false, hashes: Level = 0, in_heading = false
   var in_word = false, stopped = false, line_has_word = false, in_paragraph = false
 
   for at, byte in text {
@@ -59,7 +59,7 @@ pub fn count(text: [u8]) -> List<Section> {
     invariant state.after_ef == (one_back == 0xef), state.in_marks == in_marks
     invariant state.after_ef_bb == (two_back == 0xef and one_back == 0xbb)
     invariant if in_marks { state.is_inside_mark() == (one_back != 0xbf) }
-    invariant state.in_hashes == in_hashes, state.in_heading == in_heading, state.in_word == in_word
+    invariant state.hashes == hashes, state.in_heading == in_heading, state.in_word == in_word
     invariant state.line_has_word == line_has_word, state.in_paragraph == in_paragraph
     invariant in_heading or state.in_sentence == (in_paragraph and not stopped)
 
@@ -74,8 +74,8 @@ pub fn count(text: [u8]) -> List<Section> {
     } else if ends_gap(two_back, one_back, byte) {
       in_word = false
       if ends_stop(two_back, one_back, byte) { stopped = true }  // An ellipsis is both.
-      if in_hashes {
-        sections.push(replace(edit section, Section {}))
+      if hashes > 0 {
+        sections.push(replace(edit section, Section { level: hashes }))
         in_heading = true
       }
     } else if ends_stop(two_back, one_back, byte) {
@@ -95,7 +95,8 @@ pub fn count(text: [u8]) -> List<Section> {
 
     // Files that were joined may each begin with a byte-order mark, which mustn't hide a heading.
     line_is_empty = one_back == '\n' or (in_marks and one_back == 0xbf)
-    in_hashes = byte == '#' and (in_hashes or line_is_empty)
+    is_leading_hash = byte == '#' and (hashes > 0 or line_is_empty)
+    hashes = if is_leading_hash { min(hashes + 1, deepest_level) } else { 0 }
     in_marks = (line_is_empty and byte == 0xef)
       or (in_marks and (one_back, byte) is (0xef, 0xbb) | (0xbb, 0xbf))
     (two_back, one_back) = (one_back, byte)

@@ -72,11 +72,18 @@ test "a heading begins a section, and isn't counted" {
   expect count("Before\n# One. Two\nIt rained. We left.\n### Last") == [
     Section { counts: Counts { words: 1, sentences: 1, paragraphs: 1 } },
     Section {
+      level: 1,
       heading: copy "One. Two".bytes,
       counts: Counts { words: 4, sentences: 2, paragraphs: 1 },
     },
-    Section { heading: copy "Last".bytes },
+    Section { level: 3, heading: copy "Last".bytes },
   ]
+}
+
+test "a heading's level is its number of leading #s, and all above six are alike" {
+  (hashes, level) = each((1, 1), (2, 2), (6, 6), (7, 7), (8, 7), (257, 7))
+  text = "###x\n{each("", "\u{feff}")}{"#".repeat(hashes)} ## Title #\n# Next"
+  expect count(text).map(section => Int(section.level)) == [0, level, 1]
 }
 
 test "a byte-order mark isn't a word, doesn't split one, and doesn't hide a heading" {

@@ -73,7 +73,7 @@ proof fn clears_a_block(letters: u64, passage: Passage, from: Int, title: Title,
     passage.is_block(letters, :letter(title.stop), item)
   }
 
-  if title.is_new { prose_has_no_titles_letters(passage, from, title.start - 1) }
+  if title.is_new() { prose_has_no_titles_letters(passage, from, title.start - 1) }
 }
 
 // The model's reading of the passage's first bytes, for a counter that began it with these
@@ -150,15 +150,15 @@ proof fn reads_a_title(
 
   require is_next_title(passage, from, title)
 
-  claim if title.is_new {
+  claim if title.is_new() {
     after.finished == before.finished + [before.current.plus(passage.tally(from, title.start))]
-      and after.current == titled
+      and after.current == Tally { ..titled, level: title.level }
   } else {
     after.finished == before.finished and after.current == before.current.extended(titled)
   }
 
   reads_a_titles_text(finished, current, passage, title.start, title.stop)
-  if title.is_new {
+  if title.is_new() {
     space = title.start - 1
     reads_prose(finished, current, passage, from, space)
     reads_a_byte(finished, current, passage, space)

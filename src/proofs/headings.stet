@@ -6,7 +6,13 @@ spec fn place_of(state: State) -> Place {
     return :in_marks(if state.after_ef { 1 } else if state.after_ef_bb { 2 } else { 0 })
   }
 
-  if state.in_heading { :in_title } else if state.in_hashes { :in_hashes } else { :in_prose }
+  if state.in_heading {
+    :in_title
+  } else if state.in_hashes {
+    :in_hashes(state.hashes)
+  } else {
+    :in_prose
+  }
 }
 
 // The first byte from `at` on that begins a line, or else the batch's end. Once the finder has
@@ -99,6 +105,7 @@ proof fn passes_hashes(titles: [Title], passage: Passage, from: Position, to: Po
   decreases to
 
   claim are_titles(titles, passage, to), passage.state(to).in_hashes
+  claim passage.state(to).hashes == min(state.hashes + (to - from), deepest_level)
   claim next_line(passage, from + 1) == next_line(passage, to)
 
   if from < to - 1 { passes_hashes(titles, passage, from, to - 1) }
@@ -114,12 +121,13 @@ proof fn stays_in_a_heading(passage: Passage, from: Position, to: Position) {
 }
 
 proof fn passes_a_title(titles: [Title], passage: Passage, title: Title) {
-  spec from = title.start - Int(title.is_new)
+  spec from = title.start - Int(title.is_new())
   spec end = next_line(passage, title.start)
 
   require passage.state(title.start).in_heading, are_titles(titles, passage, from)
-  require if title.is_new {
+  require if title.is_new() {
     passage.state(from).begins_heading(passage.byte(from))
+      and passage.state(from).hashes == title.level
   } else {
     from == 0
   }
