@@ -23,7 +23,7 @@ test "an empty chapter is listed" {
 test "a scene break stays inside its chapter" {
   mark = each("#", "# ", "# # #", "#\r", "* * *")
   expect Book(plain.count("# One\nShe left\n{mark}\nand so on")).chapters().list()
-    == [Chapter { title: "One", counts: Counts { words: 5, sentences: 2, paragraphs: 2 } }]
+    == [Row { title: "One", counts: Counts { words: 5, sentences: 2, paragraphs: 2 } }]
 }
 
 test "a stray no-break space doesn't make a chapter of a scene break" {

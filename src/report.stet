@@ -1,8 +1,9 @@
 // Lays out the counts for the writer.
 import printf
 import unicode
-import ./book { Book, Chapter }
+import ./book { Book }
 import ./counts { Counts }
+import ./packed { Row }
 
 const longest_bar = 16
 const block = "█"
@@ -25,7 +26,7 @@ const caution = """
 
 // The median leaves out the opening, and headings with no prose, such as the book's title, since
 // those would make ordinary chapters look swollen.
-inline fn is_written(chapter: Chapter) -> Bool {
+inline fn is_written(chapter: Row) -> Bool {
   not chapter.title.is_empty() and chapter.counts.words > 0
 }
 
@@ -85,7 +86,7 @@ inline fn length_remark(words: Int, median: Int) -> Str {
   if 2 * words >= 3 * median { "swollen" } else if 2 * words <= median { "thin" } else { "" }
 }
 
-inline fn remark(chapter: Chapter, median: Int?) -> Str {
+inline fn remark(chapter: Row, median: Int?) -> Str {
   if chapter.counts.words == 0 { return "empty" }
   if is_written(chapter) and median is some(usual) {
     length_remark(chapter.counts.words, usual)

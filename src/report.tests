@@ -10,15 +10,13 @@ fn shelf_text(books: [Book]) -> Text {
 
 fn book_table(book: Book) -> Text { shelf_text([book]).trim_suffix("\n{caution}") }
 
-fn chapter_of(words: Int, title: Str = "A") -> Chapter {
-  Chapter { title, counts: Counts { words } }
-}
+fn chapter_of(words: Int, title: Str = "A") -> Row { Row { title, counts: Counts { words } } }
 
 fn section(heading: Str, words: Int, sentences: Int, paragraphs: Int) -> Section {
   Section { heading: copy heading.bytes, counts: Counts { words, sentences, paragraphs } }
 }
 
-fn median_of(chapters: [Chapter]) -> Int? {
+fn median_of(chapters: [Row]) -> Int? {
   book = Book(chapters.map(c => Section { heading: copy c.title, counts: c.counts }))
   median_words(book, survey_of(book).written)
 }
