@@ -95,7 +95,11 @@ inline fn Book.add_section(edit self, section: Section) {
   if is_untitled(section.heading) {
     @packed.add_to_last(section.counts)
   } else {
-    @packed.push(Row { title: section.heading.trim(), counts: section.counts })
+    @packed.push(Row {
+      level: section.level,
+      title: section.heading.trim(),
+      counts: section.counts,
+    })
   }
 
   @total.add(section.counts)

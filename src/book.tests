@@ -1,3 +1,4 @@
+import ./counts { Level }
 import ./plain
 import ./plain_book
 
@@ -23,7 +24,7 @@ test "an empty chapter is listed" {
 test "a scene break stays inside its chapter" {
   mark = each("#", "# ", "# # #", "#\r", "* * *")
   expect Book(plain.count("# One\nShe left\n{mark}\nand so on")).chapters().list()
-    == [Row { title: "One", counts: Counts { words: 5, sentences: 2, paragraphs: 2 } }]
+    == [Row { level: 1, title: "One", counts: Counts { words: 5, sentences: 2, paragraphs: 2 } }]
 }
 
 test "a stray no-break space doesn't make a chapter of a scene break" {
@@ -56,12 +57,16 @@ table Heading | text: Str {
 type Bits = Int where 0 <= it <= 48
 
 test "matches the plain book, however the sections arrive" (
-  drafts: List<(Heading, Bits, Bits, Bits)>,
+  drafts: List<(Level, Heading, Bits, Bits, Bits)>,
   cut: u8,
 ) {
-  sections = drafts.map(((heading, a, b, c)) => {
+  sections = drafts.map(((level, heading, a, b, c)) => {
     (words, sentences, paragraphs) = ((1 << a) - 1, (1 << b) - 1, (1 << c) - 1)
-    Section { heading: copy heading.text.bytes, counts: Counts { words, sentences, paragraphs } }
+    Section {
+      level,
+      heading: copy heading.text.bytes,
+      counts: Counts { words, sentences, paragraphs },
+    }
   })
 
   first = sections.first_items(cut % 8)
@@ -69,7 +74,11 @@ test "matches the plain book, however the sections arrive" (
   book.add(sections[first.size..])
 
   chapters = book.chapters().map(chapter => {
-    plain_book.Chapter { title: chapter.title.utf8_lossy(), counts: chapter.counts }
+    plain_book.Chapter {
+      level: chapter.level,
+      title: chapter.title.utf8_lossy(),
+      counts: chapter.counts,
+    }
   })
 
   expect plain_book.Book { chapters, total: book.total } == plain_book.Book(sections)

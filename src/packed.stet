@@ -1,14 +1,15 @@
-// A list of rows. They're nearly all of the program's memory, so they're packed. Each is its
-// title's size, its title and its three counts, and a number takes only the bytes that it needs.
+// A list of rows. They're nearly all of the program's memory, so they're packed. Each is its level,
+// its title's size, its title and its three counts, and a number takes only the bytes that it
+// needs.
 part proofs/packed
 
 import leb128
-import ./counts { Counts, Tally, tally_of }
+import ./counts { Counts, Level, Tally, tally_of }
 
 // The title may not be valid UTF-8.
-pub data Row { title: [u8], counts: Counts }
+pub data Row { level: Level, title: [u8], counts: Counts }
 
-pub spec fn Row.tally(self) -> Tally { tally_of(@title, @counts) }
+pub spec fn Row.tally(self) -> Tally { Tally { ..tally_of(@title, @counts), level: @level } }
 
 pub type Packed {
   bytes: List<u8> = [],
@@ -38,6 +39,7 @@ pub fn Packed.shrink_to_fit(edit self) {
 pub fn Packed.push(edit self, row: Row) {
   claim @tallies == old @tallies + [row.tally()]
 
+  put_number(edit @bytes, row.level)
   put_number(edit @bytes, row.title.size)
   @bytes.extend(row.title)
   @last_counts = row.counts
@@ -62,7 +64,7 @@ pub fn Packed.add_to_last(edit self, counts: Counts) {
   claim @tallies == added_to_last(old @tallies, tally_of([], counts))
 
   if @bytes.is_empty() {
-    if counts != Counts {} { @push(Row { title: "", counts }) }
+    if counts != Counts {} { @push(Row { level: 0, title: "", counts }) }
     return
   }
 
@@ -118,6 +120,7 @@ pub Rows is Iterator {
 
     if @at == @packed.size { return none }
     proof first_row_reads_back(@packed, @at, @unread)
+    level = Level(read_number(@packed, edit @at))
     size = read_number(@packed, edit @at)
     title = @packed[@at..@at + size]
     @at += size
@@ -125,6 +128,6 @@ pub Rows is Iterator {
     sentences = read_number(@packed, edit @at)
     paragraphs = read_number(@packed, edit @at)
     @unread = proof_only(@unread[1..])
-    Row { title, counts: Counts { words, sentences, paragraphs } }
+    Row { level, title, counts: Counts { words, sentences, paragraphs } }
   }
 }

@@ -1,9 +1,9 @@
 // The plain book, which keeps a list of chapters. The packed one is tested against it.
 import unicode
-import ./counts { Counts, Section }
+import ./counts { Counts, Level, Section }
 
 // The title is empty only for the opening, which is the prose before the first chapter's heading.
-pub data Chapter { title: Text, counts: Counts }
+pub data Chapter { level: Level, title: Text, counts: Counts }
 
 pub data Book { chapters: List<Chapter>, total: Counts }
 
@@ -17,11 +17,11 @@ pub fn Book.new(sections: [Section]) -> Book {
   var chapters = List<Chapter>(), total = Counts {}
   for section in sections {
     if title_of(section.heading) is some(title) {
-      chapters.push(Chapter { title, counts: section.counts })
+      chapters.push(Chapter { level: section.level, title, counts: section.counts })
     } else if not chapters.is_empty() {
       chapters[chapters.size - 1].counts.add(section.counts)
     } else if section.counts != Counts {} {
-      chapters.push(Chapter { title: "", counts: section.counts })
+      chapters.push(Chapter { level: 0, title: "", counts: section.counts })
     }
 
     total.add(section.counts)

@@ -10,14 +10,17 @@ fn shelf_text(books: [Book]) -> Text {
 
 fn book_table(book: Book) -> Text { shelf_text([book]).trim_suffix("\n{caution}") }
 
-fn chapter_of(words: Int, title: Str = "A") -> Row { Row { title, counts: Counts { words } } }
+fn chapter_of(words: Int, title: Str = "A") -> Row {
+  Row { level: 1, title, counts: Counts { words } }
+}
 
 fn section(heading: Str, words: Int, sentences: Int, paragraphs: Int) -> Section {
-  Section { heading: copy heading.bytes, counts: Counts { words, sentences, paragraphs } }
+  Section { level: 1, heading: copy heading.bytes, counts: Counts { words, sentences, paragraphs } }
 }
 
 fn median_of(chapters: [Row]) -> Int? {
-  book = Book(chapters.map(c => Section { heading: copy c.title, counts: c.counts }))
+  book =
+    Book(chapters.map(c => Section { level: c.level, heading: copy c.title, counts: c.counts }))
   median_words(book, survey_of(book).written)
 }
 
@@ -87,6 +90,7 @@ fn sections_of(drafts: [Draft]) -> List<Section> {
   drafts.map(draft => {
     numbers = draft.counts.map(((n, digits)) => Int(n % u64(10).pow(digits)))
     Section {
+      level: 1,
       heading: draft.title.first_items(3).flat_map(part => copy part.bytes),
       counts: Counts { words: numbers[0], sentences: numbers[1], paragraphs: numbers[2] },
     }

@@ -18,7 +18,9 @@ spec fn packed_number(number: Int) -> List<u8> {
   leb128.encoding(max(number, 0))
 }
 
-spec fn packed_title(title: [u8]) -> List<u8> { packed_number(title.size) + title }
+spec fn packed_heading(row: Tally) -> List<u8> {
+  packed_number(row.level) + packed_number(row.heading.size) + row.heading
+}
 
 spec fn packed_counts(row: Tally) -> List<u8> {
   packed_number(row.words) + packed_number(row.sentences) + packed_number(row.paragraphs)
@@ -28,13 +30,13 @@ spec fn packed_rows(rows: [Tally]) -> List<u8> {
   claim result.is_empty() == rows.is_empty()
 
   first = rows.first() else return []
-  packed_title(first.heading) + packed_counts(first) + packed_rows(rows[1..])
+  packed_heading(first) + packed_counts(first) + packed_rows(rows[1..])
 }
 
 proof fn last_row_is_packed_last(rows: [Tally]) {
   claim if rows.last() is some(last) {
     packed_rows(rows)
-      == packed_rows(rows[..rows.size - 1]) + packed_title(last.heading) + packed_counts(last)
+      == packed_rows(rows[..rows.size - 1]) + packed_heading(last) + packed_counts(last)
   }
 
   if rows.size > 1 { last_row_is_packed_last(rows[1..]) }
@@ -60,8 +62,9 @@ proof fn number_reads_back(bytes: [u8], at: Int, number: Int, rest: [u8]) {
 }
 
 proof fn first_row_reads_back(bytes: [u8], at: Int, rows: [Tally]) {
-  spec title_at = number_end(bytes, at)
-  spec words_at = title_at + number_at(bytes, at)
+  spec size_at = number_end(bytes, at)
+  spec title_at = number_end(bytes, size_at)
+  spec words_at = title_at + number_at(bytes, size_at)
   spec sentences_at = number_end(bytes, words_at)
   spec paragraphs_at = number_end(bytes, sentences_at)
   spec end = number_end(bytes, paragraphs_at)
@@ -69,8 +72,10 @@ proof fn first_row_reads_back(bytes: [u8], at: Int, rows: [Tally]) {
   require 0 <= at < bytes.size, bytes[at..] == packed_rows(rows)
   require rows.size > 0, fits(rows[0])
 
-  claim at <= title_at <= words_at <= sentences_at <= paragraphs_at <= end <= bytes.size
+  claim at <= size_at <= title_at <= words_at <= sentences_at <= paragraphs_at <= end <= bytes.size
+  claim rows[0].level == number_at(bytes, at)
   claim rows[0] == Tally {
+    level: rows[0].level,
     heading: bytes[title_at..words_at],
     words: number_at(bytes, words_at),
     sentences: number_at(bytes, sentences_at),
@@ -84,9 +89,11 @@ proof fn first_row_reads_back(bytes: [u8], at: Int, rows: [Tally]) {
   after_sentences = packed_number(first.paragraphs) + rest
   after_words = packed_number(first.sentences) + after_sentences
   after_title = packed_number(first.words) + after_words
+  after_level = packed_number(first.heading.size) + first.heading + after_title
 
-  // Each of the four numbers reads back, and leaves the rest.
-  number_reads_back(bytes, at, first.heading.size, first.heading + after_title)
+  // Each of the five numbers reads back, and leaves the rest.
+  number_reads_back(bytes, at, first.level, after_level)
+  number_reads_back(bytes, size_at, first.heading.size, first.heading + after_title)
   number_reads_back(bytes, words_at, first.words, after_words)
   number_reads_back(bytes, sentences_at, first.sentences, after_sentences)
   number_reads_back(bytes, paragraphs_at, first.paragraphs, rest)
