@@ -121,3 +121,9 @@ pub fn Book.chapters(self) -> Rows {
 
   @packed.rows()
 }
+
+pub fn Book.into_chapters(take self) -> Packed {
+  claim result.tallies == chapters_of(@sections)
+
+  @packed
+}

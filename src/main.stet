@@ -1,18 +1,23 @@
-// chapters [FILE]...
+// chapters [--level N] [FILE]...
 import cli
 import io
 import ./book { Book }
 import ./manuscript { Verdict }
+import ./outline { ChapterLevel, are_outlines_of, outlines_of }
 import ./report
 
 // Shows the word, sentence and paragraph counts of each chapter in a manuscript. A chapter begins
 // at a line such as "# The Storm". With no FILE, it reads standard input.
+//
+// With --level N, only a heading with N #s begins a chapter. One with more begins a scene, which is
+// added to the row above. One with fewer begins a part, which is left out of the median.
 data Options {
   files: List<cli.File>,
-  plain: Bool,  // count one byte at a time, which is slower and gives the same report
+  level: ChapterLevel?,  // the number of #s in a chapter's heading
+  plain: Bool,           // count one byte at a time, which is slower and gives the same report
 }
 
-Options is cli.Cli { files as "FILE" }
+Options is cli.Cli { files as "FILE", level as "--level N" }
 
 fn read_verdicts(options: Options) -> List<Verdict> {
   // These are the verdicts on all the files that were named, and no failure is passed over.
@@ -58,7 +63,11 @@ fn main() -> u8 {
 
   // The report is of the books that were read.
   claim before report.write_shelf(shown, _, _) {
-    any read_verdicts returned found { are_counted_as(found, shown) }
+    any read_verdicts(options) returned found {
+      any books_of returned books {
+        are_counted_as(found, books) and are_outlines_of(books, options.level, shown)
+      }
+    }
   }
 
   // Apart from --help, it exits with 0 only if the whole report was written.
@@ -68,7 +77,8 @@ fn main() -> u8 {
 
   options = cli.read<Options>("chapters") catch e { return cli.report(e) }
   books = books_of(read_verdicts(options)) catch e { return io.report(2, "chapters: {e}") }
-  io.with_stdout(add => report.write_shelf(books, i => "{options.files[i]}", add)) catch e {
+  outlines = outlines_of(books, options.level)
+  io.with_stdout(add => report.write_shelf(outlines, i => "{options.files[i]}", add)) catch e {
     return io.report(3, "chapters: output was lost: {e}")
   }
 

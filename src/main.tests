@@ -252,3 +252,37 @@ test "a bare Chapter 1, an indent and a rare dash divide nothing" with scenarios
       == ["6 4 2 A long title here", "6 4 2 Total (median chapter: 6)"]
   })
 }
+
+// With and without --plain, the command prints this and then the warning.
+fn expect_report(arguments: Str, tables: Str, input: Str = "") {
+  expect run_command("{each("", "--plain ")}{arguments}", input: input)
+    == CommandResult { stdout: "{tables}\n{caution}" }
+}
+
+test "scenes with no row above them make one, and any number of #s is a scene" with scenarios {
+  opening = "## Blank\n\n## Early\nIt rained.\n### Later\nWe left.\n"
+  text = "{opening}\u{feff}# One\r\nShe ran home.\r\n####### Deep\r\nHe did not.\r\n#hashtag\r\n"
+  expected = """
+    Words  Sentences  Paragraphs  Length              Chapter
+        4          2           2  ██████████          (no heading)
+        7          2           2  ████████████████    One
+       11          4           4                      Total (median chapter: 7)
+
+    """
+
+  with_tool(() => expect_report("--level 1", expected, input: text))
+}
+
+test "scenes with no words and no row above them make none" with scenarios {
+  with_tool(() => {
+    expect rows(run_command("--level 6", input: "####### Blank\n* * *\n###### One\nGo.").stdout)
+      == ["1 1 1 One", "1 1 1 Total (median chapter: 1)"]
+  })
+}
+
+test "a level that isn't from 1 to 6 is refused" with scenarios {
+  with_tool(() => {
+    ran = run_command("storm.md --level {each("0", "7", "-1", "2.0", "two", "257", "")}")
+    expect ran.exit_code == 2 and ran.stdout == "" and ran.stderr.contains("--level")
+  })
+}

@@ -3,7 +3,7 @@
 import printf
 import unicode
 import ./counts { Counts }
-import ./plain_book { Book, Chapter }
+import ./plain_outline { Outline, Row }
 
 const longest_bar = 16
 
@@ -14,27 +14,23 @@ const caution = """
 
   """
 
-// The median of the chapters' words. It leaves out the opening, and headings with no prose, such as
-// the book's title, since those would make ordinary chapters look swollen.
-fn median_words(chapters: [Chapter]) -> Int? {
-  written = chapters
-    .filter_map(chapter => {
-      if chapter.title.is_empty() or chapter.counts.words == 0 {
-        none
-      } else {
-        chapter.counts.words
-      }
-    })
+// The median of the chapters' words. It leaves out the other rows, and headings with no prose, such
+// as the book's title, since those would make ordinary chapters look swollen.
+fn median_words(rows: [Row]) -> Int? {
+  written = rows
+    .filter(row => row.kind is :chapter and row.counts.words > 0)
+    .map(row => row.counts.words)
     .sorted()
 
   if written.is_empty() { return none }
   (written[(written.size - 1) / 2] + written[written.size / 2]) / 2
 }
 
-fn remark(chapter: Chapter, median: Int?) -> Str {
-  words = chapter.counts.words
+fn remark(row: Row, median: Int?) -> Str {
+  if row.kind is :part { return "part" }
+  if row.kind is :other { return "" }
+  words = row.counts.words
   if words == 0 { return "empty" }
-  if chapter.title.is_empty() { return "" }
   usual = median else return ""
   if 2 * words >= 3 * usual { "swollen" } else if 2 * words <= usual { "thin" } else { "" }
 }
@@ -49,17 +45,17 @@ fn number_cells(counts: Counts) -> List<Text> {
 }
 
 // The titles come last, so that a long one doesn't push the numbers off the screen.
-fn book_table(book: Book) -> Text {
-  median = median_words(book.chapters)
-  most_words = book.chapters.map(chapter => chapter.counts.words).max() else 0
+fn book_table(book: Outline) -> Text {
+  median = median_words(book.rows)
+  most_words = book.rows.map(row => row.counts.words).max() else 0
 
   var rows: List<List<Text>> = [["Words", "Sentences", "Paragraphs", "Length", "", "Chapter"]]
-  for chapter in book.chapters {
-    var row = number_cells(chapter.counts)
-    row.push(bar(chapter.counts.words, most_words))
-    row.push(remark(chapter, median))
-    row.push(if chapter.title.is_empty() { "(no heading)" } else { chapter.title })
-    rows.push(row)
+  for row in book.rows {
+    var cells = number_cells(row.counts)
+    cells.push(bar(row.counts.words, most_words))
+    cells.push(remark(row, median))
+    cells.push(row.title)
+    rows.push(cells)
   }
 
   label = if median is some(words) {
@@ -73,7 +69,7 @@ fn book_table(book: Book) -> Text {
 }
 
 // The whole report, for books and their file names. The names are only shown if there are several.
-pub fn shelf(books: [(Text, Book)]) -> Text {
+pub fn shelf(books: [(Text, Outline)]) -> Text {
   if books is [(_, only)] { return "{book_table(only)}\n{caution}" }
 
   var text = "", total = Counts {}

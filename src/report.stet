@@ -1,9 +1,8 @@
 // Lays out the counts for the writer.
 import printf
 import unicode
-import ./book { Book }
 import ./counts { Counts }
-import ./packed { Row }
+import ./outline { Outline, Role }
 
 const longest_bar = 16
 const block = "█"
@@ -24,28 +23,28 @@ const caution = """
 
   """
 
-// The median leaves out the opening, and headings with no prose, such as the book's title, since
-// those would make ordinary chapters look swollen.
-inline fn is_written(chapter: Row) -> Bool {
-  not chapter.title.is_empty() and chapter.counts.words > 0
-}
+// The median leaves out openings, parts, and headings with no prose, such as the book's title,
+// since those would make ordinary chapters look swollen.
+inline fn is_written(role: Role, words: Int) -> Bool { role is :chapter and words > 0 }
 
-// What one pass finds out about a book's chapters. The shortest and longest are written ones.
+// What one pass finds out about a book's rows. The shortest and longest are written chapters.
 data Survey {
   written: Int = 0,
   shortest: Int = Int.max_value(),
   longest: Int = 0,
   most_words: Int = 0,
   has_empty: Bool = false,
+  has_part: Bool = false,
 }
 
-fn survey_of(book: Book) -> Survey {
+fn survey_of(book: Outline) -> Survey {
   var survey = Survey {}
-  for chapter in book.chapters() {
-    words = chapter.counts.words
+  for row in book.rows() {
+    (role, words) = (book.role_of(row.level), row.counts.words)
     survey.most_words = max(survey.most_words, words)
-    survey.has_empty |= words == 0
-    if is_written(chapter) {
+    survey.has_empty |= role is :chapter and words == 0
+    survey.has_part |= role is :part
+    if is_written(role, words) {
       survey.written += 1
       survey.shortest = min(survey.shortest, words)
       survey.longest = max(survey.longest, words)
@@ -55,14 +54,14 @@ fn survey_of(book: Book) -> Survey {
   survey
 }
 
-inline fn each_written_length(book: Book, visit: fn(Int)) {
-  for chapter in book.chapters() {
-    if is_written(chapter) { visit(chapter.counts.words) }
+inline fn each_written_length(book: Outline, visit: fn(Int)) {
+  for row in book.rows() {
+    if is_written(book.role_of(row.level), row.counts.words) { visit(row.counts.words) }
   }
 }
 
 // `count` is the number of written chapters.
-fn median_words(book: Book, count: Int) -> Int? {
+fn median_words(book: Outline, count: Int) -> Int? {
   if count == 0 { return none }
   (low, high) = ((count - 1) / 2, count / 2)
 
@@ -86,13 +85,10 @@ inline fn length_remark(words: Int, median: Int) -> Str {
   if 2 * words >= 3 * median { "swollen" } else if 2 * words <= median { "thin" } else { "" }
 }
 
-inline fn remark(chapter: Row, median: Int?) -> Str {
-  if chapter.counts.words == 0 { return "empty" }
-  if is_written(chapter) and median is some(usual) {
-    length_remark(chapter.counts.words, usual)
-  } else {
-    ""
-  }
+inline fn remark(role: Role, words: Int, median: Int?) -> Str {
+  if role is :part { return "part" }
+  if role is :chapter and words == 0 { return "empty" }
+  if is_written(role, words) and median is some(usual) { length_remark(words, usual) } else { "" }
 }
 
 // Rounds up, so that any prose at all has a bar.
@@ -100,12 +96,19 @@ fn bar_length(words: Int, most_words: Int) -> Int {
   if words == 0 { 0 } else { (words * longest_bar).ceil_div(most_words) }
 }
 
-// The columns' widths. No chapter's number is longer than the total, so these are known before any
+// The columns' widths. No row's number is longer than the total, so these are known before any
 // row is written, and no row has to be kept.
 data Widths { words: Int, sentences: Int, paragraphs: Int, bar: Int, remark: Int }
 
 fn widths_for(total: Counts, survey: Survey, median: Int?) -> Widths {
-  var remark_width = if survey.has_empty { "empty".size } else { 0 }
+  var remark_width = if survey.has_empty {
+    "empty".size
+  } else if survey.has_part {
+    "part".size
+  } else {
+    0
+  }
+
   if median is some(usual) {
     for words in [survey.shortest, survey.longest] {
       remark_width = max(remark_width, length_remark(words, usual).size)
@@ -171,7 +174,7 @@ fn add_title(edit out: List<u8>, title: [u8]) {
 }
 
 // The titles come last, so that a long one doesn't push the numbers off the screen.
-fn write_table<E>(book: Book, edit out: List<u8>, write: fn([u8]) fails E) {
+fn write_table<E>(book: Outline, edit out: List<u8>, write: fn([u8]) fails E) {
   survey = survey_of(book)
   median = median_words(book, survey.written)
   widths = widths_for(book.total, survey, median)
@@ -180,10 +183,11 @@ fn write_table<E>(book: Book, edit out: List<u8>, write: fn([u8]) fails E) {
   out.extend("{"Paragraphs".pad_start(widths.paragraphs)}  {"Length".pad_end(widths.bar)}  ")
   out.extend("{" ".repeat(widths.remark)}  Chapter\n")
 
-  for chapter in book.chapters() {
-    blocks = bar_length(chapter.counts.words, survey.most_words)
-    add_cells(edit out, widths, chapter.counts, blocks, remark(chapter, median))
-    add_title(edit out, if chapter.title.is_empty() { "(no heading)" } else { chapter.title })
+  for row in book.rows() {
+    role = book.role_of(row.level)
+    blocks = bar_length(row.counts.words, survey.most_words)
+    add_cells(edit out, widths, row.counts, blocks, remark(role, row.counts.words, median))
+    add_title(edit out, if row.title.is_empty() { "(no heading)" } else { row.title })
     write_if_full(edit out, write)
   }
 
@@ -200,7 +204,7 @@ inline fn write_if_full<E>(edit out: List<u8>, write: fn([u8]) fails E) {
   out.clear()
 }
 
-pub spec fn is_total_of(books: [Book], total: Counts) -> Bool {
+pub spec fn is_total_of(books: [Outline], total: Counts) -> Bool {
   total.words == books.sum(book => book.total.words)
     and total.sentences == books.sum(book => book.total.sentences)
     and total.paragraphs == books.sum(book => book.total.paragraphs)
@@ -221,10 +225,10 @@ fn write_last_piece<E>(piece: [u8], write: fn([u8]) fails E) { write(piece) }
 
 // Passes the whole report to `write`, a piece at a time. The books' names are only shown if there
 // are several.
-pub fn write_shelf<E>(books: [Book], name_of: fn(Int) -> Text, write: fn([u8]) fails E) {
+pub fn write_shelf<E>(books: [Outline], name_of: fn(Int) -> Text, write: fn([u8]) fails E) {
   // Each book gets one table, in order.
   claim before write_table(book, _, _) {
-    write_table.calls.size < books.size and book.sections == books[write_table.calls.size].sections
+    write_table.calls.size < books.size and book == books[write_table.calls.size]
   }
 
   claim if succeeds { write_table.calls.size == books.size }

@@ -1,14 +1,18 @@
+import ./book { Book }
 import ./counts { Section }
+import ./outline { ChapterLevel, outlines_of }
+import ./packed { Row }
 import ./plain_book
+import ./plain_outline
 import ./plain_report
 
-fn shelf_text(books: [Book]) -> Text {
+fn shelf_text(books: [Outline]) -> Text {
   var bytes = List<u8>()
   write_shelf(books, i => "book\t{i}", piece => bytes.extend(piece))
   bytes.into_text() else panic("the report isn't UTF-8")
 }
 
-fn book_table(book: Book) -> Text { shelf_text([book]).trim_suffix("\n{caution}") }
+fn book_table(book: Book) -> Text { shelf_text([Outline(book, none)]).trim_suffix("\n{caution}") }
 
 fn chapter_of(words: Int, title: Str = "A") -> Row {
   Row { level: 1, title, counts: Counts { words } }
@@ -21,7 +25,8 @@ fn section(heading: Str, words: Int, sentences: Int, paragraphs: Int) -> Section
 fn median_of(chapters: [Row]) -> Int? {
   book =
     Book(chapters.map(c => Section { level: c.level, heading: copy c.title, counts: c.counts }))
-  median_words(book, survey_of(book).written)
+  outline = Outline(book, none)
+  median_words(outline, survey_of(outline).written)
 }
 
 test "the median is of titled chapters that have prose" {
@@ -40,7 +45,7 @@ test "the median of many short chapters is still the middle one" (short: List<Sh
 }
 
 test "a chapter is swollen from one and a half times the median, and thin up to half of it" {
-  expect [0, 1, 50, 51, 149, 150].map(words => "{remark(chapter_of(words), 100)}")
+  expect [0, 1, 50, 51, 149, 150].map(words => "{remark(:chapter, words, 100)}")
     == ["empty", "thin", "thin", "", "", "swollen"]
 }
 
@@ -84,27 +89,38 @@ table TitlePart | bytes: [u8] {
 }
 
 type Digits = Int where 0 <= it <= 14
-data Draft { title: List<TitlePart>, counts: [(u64, Digits); 3] }
+type HeadingLevel = Int where 1 <= it <= counts.deepest_level
+data Draft { level: HeadingLevel, title: List<TitlePart>, counts: [(u64, Digits); 3] }
 
 fn sections_of(drafts: [Draft]) -> List<Section> {
   drafts.map(draft => {
     numbers = draft.counts.map(((n, digits)) => Int(n % u64(10).pow(digits)))
     Section {
-      level: 1,
+      level: draft.level,
       heading: draft.title.first_items(3).flat_map(part => copy part.bytes),
       counts: Counts { words: numbers[0], sentences: numbers[1], paragraphs: numbers[2] },
     }
   })
 }
 
-fn expect_plain_report(manuscripts: [List<Section>]) {
-  named = List.filled_by(manuscripts.size, i => ("book\t{i}", plain_book.Book(manuscripts[i])))
-  expect shelf_text(manuscripts.map(sections => Book(sections))) == plain_report.shelf(named)
+fn expect_plain_report(manuscripts: [List<Section>], level: ChapterLevel? = none) {
+  named = List.filled_by(manuscripts.size, i => {
+    ("book\t{i}", plain_outline.Outline(plain_book.Book(manuscripts[i]), level))
+  })
+
+  outlines = outlines_of(manuscripts.map(sections => Book(sections)), level)
+  expect shelf_text(outlines) == plain_report.shelf(named)
 }
 
 test "matches the plain report" (first: List<Draft>, others: List<List<Draft>>) {
   expect_plain_report([sections_of(first)])
   expect_plain_report(([first] + others.first_items(2)).map(sections_of))
+}
+
+test "matches the plain report at each level" (drafts: List<List<Draft>>, level: ChapterLevel) {
+  if not drafts.is_empty() {
+    expect_plain_report(drafts.first_items(3).map(sections_of), level)
+  }
 }
 
 test "matches the plain report on a title that's all invisible" {

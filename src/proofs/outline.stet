@@ -1,0 +1,17 @@
+// Why grouping keeps the counts.
+part of outline
+
+proof fn one_more_heading(headings: [Tally], heading: Tally, chapter_level: ChapterLevel?) {
+  spec before = rows_of(headings, chapter_level)
+  spec after = rows_of(headings + [heading], chapter_level)
+  claim after
+    == if is_scene(heading, chapter_level) {
+      added_to_last(before, heading)
+    } else {
+      before + [heading]
+    }
+
+  claim after.sum(row => row.words) == before.sum(row => row.words) + heading.words
+  claim after.sum(row => row.sentences) == before.sum(row => row.sentences) + heading.sentences
+  claim after.sum(row => row.paragraphs) == before.sum(row => row.paragraphs) + heading.paragraphs
+}
