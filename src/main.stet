@@ -10,7 +10,8 @@ import ./report
 // at a line such as "# The Storm". With no FILE, it reads standard input.
 //
 // With --level N, only a heading with N #s begins a chapter. One with more begins a scene, which is
-// added to the row above. One with fewer begins a part, which is left out of the median.
+// added to the row above. One with fewer begins a part, which is left out of the median, and shows
+// how many chapters and words it has up to the next heading with as many #s or fewer.
 data Options {
   files: List<cli.File>,
   level: ChapterLevel?,  // the number of #s in a chapter's heading

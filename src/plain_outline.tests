@@ -1,7 +1,7 @@
 // The plain outline, which keeps a list of rows. The packed one is tested against it, through the
 // report.
 import ./counts { Counts }
-import ./plain_book { Book }
+import ./plain_book { Book, Chapter }
 
 pub type Kind = chapter | part | other
 pub data Row { kind: Kind, title: Text, counts: Counts }
@@ -9,12 +9,12 @@ pub data Outline { rows: List<Row>, total: Counts }
 
 pub fn Outline.new(book: Book, chapter_level: Int?) -> Outline {
   var rows = List<Row>()
-  for heading in book.chapters {
+  for at, heading in book.chapters {
     (title, counts) = (heading.title, heading.counts)
     if title.is_empty() {
       rows.push(Row { kind: :other, title: "(no heading)", counts })
     } else if chapter_level is some(level) and heading.level < level {
-      rows.push(Row { kind: :part, title, counts })
+      rows.push(Row { kind: :part, title: part_title(book.chapters[at..], level), counts })
     } else if chapter_level is some(level) and heading.level > level {
       add_scene(edit rows, counts)
     } else {
@@ -23,6 +23,22 @@ pub fn Outline.new(book: Book, chapter_level: Int?) -> Outline {
   }
 
   Outline { rows, total: book.total }
+}
+
+// It goes by the headings from the part's own on, and not by the rows that they make.
+fn part_title(headings: [Chapter], chapter_level: Int) -> Text {
+  var chapters = 0, words = 0
+  for at, heading in headings {
+    if at > 0 and heading.level != 0 and heading.level <= headings[0].level { break }
+    if heading.level == chapter_level { chapters += 1 }
+    words += heading.counts.words
+  }
+
+  "{headings[0].title} ({counted(chapters, "chapter")}, {counted(words, "word")})"
+}
+
+fn counted(count: Int, noun: Str) -> Text {
+  if count == 1 { "1 {noun}" } else { "{count.with_commas()} {noun}s" }
 }
 
 fn add_scene(edit rows: List<Row>, counts: Counts) {

@@ -2,7 +2,7 @@
 import printf
 import unicode
 import ./counts { Counts }
-import ./outline { Outline, Role }
+import ./outline { Figures, Outline, Role }
 
 const longest_bar = 16
 const block = "█"
@@ -173,6 +173,10 @@ fn add_title(edit out: List<u8>, title: [u8]) {
   out.extend(line)
 }
 
+fn part_title(title: [u8], figures: Figures) -> List<u8> {
+  concat([title, " ({figures.chapters.with_noun("chapter")}, {figures.words.with_noun("word")})"])
+}
+
 // The titles come last, so that a long one doesn't push the numbers off the screen.
 fn write_table<E>(book: Outline, edit out: List<u8>, write: fn([u8]) fails E) {
   survey = survey_of(book)
@@ -183,11 +187,17 @@ fn write_table<E>(book: Outline, edit out: List<u8>, write: fn([u8]) fails E) {
   out.extend("{"Paragraphs".pad_start(widths.paragraphs)}  {"Length".pad_end(widths.bar)}  ")
   out.extend("{" ".repeat(widths.remark)}  Chapter\n")
 
-  for row in book.rows() {
+  var rows = book.rows()
+  while rows.next() is some(row) {
     role = book.role_of(row.level)
     blocks = bar_length(row.counts.words, survey.most_words)
     add_cells(edit out, widths, row.counts, blocks, remark(role, row.counts.words, median))
-    add_title(edit out, if row.title.is_empty() { "(no heading)" } else { row.title })
+    if role is :part {
+      add_title(edit out, part_title(row.title, book.figures_of(row, rows)))
+    } else {
+      add_title(edit out, if row.title.is_empty() { "(no heading)" } else { row.title })
+    }
+
     write_if_full(edit out, write)
   }
 

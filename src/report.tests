@@ -127,6 +127,11 @@ test "matches the plain report on a title that's all invisible" {
   expect_plain_report([[section(each("\u{200e}", "a \u{200e}"), each(0, 1), 1, 1)]])
 }
 
+test "matches the plain report on a part whose title isn't safe to print" {
+  title = each("\u{200e}", "a \u{200e}", "\u{1b}[2J", "a\tb")
+  expect_plain_report([[section(title, 1, 1, 1)]], 2)
+}
+
 test "matches the plain report on a number that fills its column" {
   number = each(1000, 99_999, 1_000_000, 1_000_000_000)
   expect_plain_report([[section("A", number, number, number)]])
