@@ -1,9 +1,9 @@
-// chapters [--level N] [FILE]...
+// chapters [--level N] [--book] [FILE]...
 import cli
 import io
 import ./book { Book }
 import ./manuscript { Verdict }
-import ./outline { ChapterLevel, are_outlines_of, outlines_of }
+import ./outline { ChapterLevel, Outline }
 import ./report
 
 // Shows the word, sentence and paragraph counts of each chapter in a manuscript. A chapter begins
@@ -12,9 +12,13 @@ import ./report
 // With --level N, only a heading with N #s begins a chapter. One with more begins a scene, which is
 // added to the row above. One with fewer begins a part, which is left out of the median, and shows
 // how many chapters and words it has up to the next heading with as many #s or fewer.
+//
+// With --book, the files share one table, in the order that you name them. A file with no heading
+// is one chapter, titled with its name, and parts and scenes run on from file to file.
 data Options {
   files: List<cli.File>,
   level: ChapterLevel?,  // the number of #s in a chapter's heading
+  book: Bool,            // count the files as one book
   plain: Bool,           // count one byte at a time, which is slower and gives the same report
 }
 
@@ -57,6 +61,29 @@ spec fn are_counted_as(verdicts: [Verdict], books: [Book]) -> Bool {
     and every i, verdict in verdicts { verdict is :counted(book) and book == books[i] }
 }
 
+fn tables_of(take books: List<Book>, options: Options) -> List<Outline> {
+  claim are_tables_of(books, options, result)
+
+  if not options.book or options.files.is_empty() {
+    return outline.outlines_of(books, options.level)
+  }
+
+  [Outline.joined(books, names_of(options.files), options.level)]
+}
+
+fn names_of(files: [cli.File]) -> List<Text> { files.map(file => "{file}") }
+
+spec fn are_tables_of(books: [Book], options: Options, tables: [Outline]) -> Bool {
+  if options.book and options.files.size > 0 {
+    tables is [whole]
+      and whole.chapter_level == options.level
+      and whole.headings == outline.headings_of_files(books, names_of(options.files), options.level)
+      and outline.is_total_of(books, whole.total)
+  } else {
+    outline.are_outlines_of(books, options.level, tables)
+  }
+}
+
 fn main() -> u8 {
   // Nothing is printed until every manuscript has been read, and none has been refused.
   claim before io.with_stdout { read_verdicts returned _ and books_of returned _ }
@@ -66,7 +93,7 @@ fn main() -> u8 {
   claim before report.write_shelf(shown, _, _) {
     any read_verdicts(options) returned found {
       any books_of returned books {
-        are_counted_as(found, books) and are_outlines_of(books, options.level, shown)
+        are_counted_as(found, books) and are_tables_of(books, options, shown)
       }
     }
   }
@@ -78,8 +105,8 @@ fn main() -> u8 {
 
   options = cli.read<Options>("chapters") catch e { return cli.report(e) }
   books = books_of(read_verdicts(options)) catch e { return io.report(2, "chapters: {e}") }
-  outlines = outlines_of(books, options.level)
-  io.with_stdout(add => report.write_shelf(outlines, i => "{options.files[i]}", add)) catch e {
+  tables = tables_of(books, options)
+  io.with_stdout(add => report.write_shelf(tables, i => "{options.files[i]}", add)) catch e {
     return io.report(3, "chapters: output was lost: {e}")
   }
 

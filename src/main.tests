@@ -270,7 +270,7 @@ test "scenes with no row above them make one, and any number of #s is a scene" w
 
     """
 
-  with_tool(() => expect_report("--level 1", expected, input: text))
+  with_tool(() => expect_report("{each("", "--book ")}--level 1", expected, input: text))
 }
 
 test "scenes with no words and no row above them make none" with scenarios {
@@ -393,5 +393,120 @@ test "with --level, several manuscripts still get a table each" with scenarios {
     scenarios.write_file("a.md", "# First\n## One\nIt rained.\n### Later\nWe left.\n")
     scenarios.write_file("b.md", "### Dawn\nThey stayed.\n# Second\nNo chapters yet.\n")
     expect_report("--level 2 a.md b.md", expected)
+  })
+}
+
+test "--book gives one table, in the order that the files were named" with scenarios {
+  expected = """
+    Words  Sentences  Paragraphs  Length                     Chapter
+        4          1           1  ██████████                 One
+        7          1           1  ████████████████  swollen  Two
+        1          1           1  ███               thin     Three
+        4          1           1  ██████████                 Four
+       16          4           4                             Total (median chapter: 4)
+
+    """
+
+  with_tool(() => {
+    scenarios.write_file("a.md", "# Two\nWe left at dawn and they stayed")
+    scenarios.write_file("b.md", "# One\nIt rained all day")
+    scenarios.write_file("c.md", "# Three\nGo.\n## Four\nShe never came back.\n")
+    expect_report("--book b.md a.md c.md", expected)
+  })
+}
+
+test "in a book, a file with no heading is a chapter, and an opening isn't" with scenarios {
+  expected = """
+    Words  Sentences  Paragraphs  Length                   Chapter
+        4          1           1  ████████                 ch/01.txt
+        4          2           2  ████████                 ch/02.txt
+        9          1           1  ████████████████         (no heading in ch/03.md)
+        3          1           1  ██████                   Three
+        0          0           0                    empty  ch/04.txt
+       20          5           5                           Total (median chapter: 4)
+
+    """
+
+  with_tool(() => {
+    scenarios.write_file("ch/01.txt", "It rained all da")
+    scenarios.write_file("ch/02.txt", "y long.\n\n# # #\n\nWe left.\n")
+    scenarios.write_file(
+      "ch/03.md",
+      "Fix the dates in this one before sending it.\n# Three\nThey stayed behind.\n",
+    )
+    scenarios.write_file("ch/04.txt", "")
+    expect_report("--book ch/01.txt ch/02.txt ch/03.md ch/04.txt", expected)
+  })
+}
+
+test "parts and scenes run on from file to file" with scenarios {
+  expected = """
+    Words  Sentences  Paragraphs  Length                     Chapter
+        0          0           0                    part     Part One (3 chapters, 16 words)
+        5          2           2  █                          Storm
+        3          1           1  █                          3.txt
+        4          2           2  █                          (no heading in 4.md)
+        4          1           1  █                          Calm
+        0          0           0                    part     Part Two (1 chapter, 1,200 words)
+    1,200        400           1  ████████████████  swollen  Home
+    1,216        406           7                             Total (median chapter: 4)
+
+    """
+
+  with_tool(() => {
+    scenarios.write_file("1.md", "# Part One\n## Storm\n### Dusk\nIt rained")
+    scenarios.write_file("2.md", "### Night\nall night long.\n")
+    scenarios.write_file("3.txt", "The wind dropped.\n")
+    scenarios.write_file("4.md", "To do.\n### Maybe\nCut this.\n## Calm\nWe left at dawn.\n")
+    scenarios.write_file("5.md", "# Part Two\n## Home\n{"We rowed on. ".repeat(400)}\n")
+    expect_report("--level 2 --book 1.md 2.md 3.txt 4.md 5.md", expected)
+  })
+}
+
+test "a single file is a book too, and standard input isn't changed" with scenarios {
+  level = each("", "--level 1", "--level 6")
+  with_tool(() => {
+    expect rows(run_command("--book note.txt {level}").stdout)
+      == ["2 1 1 note.txt", "2 1 1 Total (median chapter: 2)"]
+    expect rows(run_command("--book empty.md {level}").stdout)
+      == ["0 0 0 empty empty.md", "0 0 0 Total"]
+
+    input = each("", "No headings", "For Ann\n## One\nGo.")
+    expect run_command("--book {level}", input: input) == run_command(level, input: input)
+  })
+}
+
+test "scenes from several files make one row, if there's none above them" with scenarios {
+  with_tool(() => {
+    scenarios.write_file("scene.md", "## Dusk\nIt rained")
+    expect rows(run_command("--book --level 1 scene.md scene.md").stdout)
+      == ["4 2 2 (no heading)", "4 2 2 Total"]
+  })
+}
+
+test "a file's name is shown in a row as it is above a table" with scenarios {
+  name = each("#", "a\u{1b}[2J.md", "é\u{202e}.md")
+  with_tool(() => {
+    scenarios.write_file(name, "Go.")
+    shown = run_command("{name} {name}").stdout.lines()[0]
+    expect not shown.chars.any(char => char.is_unsafe_to_print())
+    expect rows(run_command("--book {name}").stdout)[0] == "1 1 1 {shown}"
+
+    scenarios.write_file(name, "Go.\n# One")
+    expect rows(run_command("--book {name}").stdout)[0] == "1 1 1 (no heading in {shown})"
+  })
+}
+
+test "each file of a book is judged by itself" with scenarios {
+  option = each("", "--plain ")
+  with_tool(() => {
+    scenarios.write_file("bad.md", "a\nb\rc")
+    expect run_command("{option}--book storm.md bad.md note.txt")
+      == CommandResult { exit_code: 2, stderr: "chapters: \"bad.md\" {lone_cr_in(2)}\n" }
+
+    // If the files were joined, this CR would be alone.
+    scenarios.write_file("sound.md", "a\r")
+    expect rows(run_command("{option}--book sound.md note.txt").stdout)
+      == ["1 1 1 sound.md", "2 1 1 swollen note.txt", "3 2 2 Total (median chapter: 1)"]
   })
 }

@@ -1,8 +1,9 @@
 // Groups a book's headings into the rows of a table, as the writer keeps the book.
 part proofs/outline
 
+import printf
 import ./book { Book, chapters_of }
-import ./counts { Counts, Level, Tally }
+import ./counts { Counts, Level, Tally, tally_of }
 import ./packed { Packed, Row, Rows, added_to_last }
 
 // The level of the headings that begin chapters. Where there's none, they all do.
@@ -53,6 +54,77 @@ pub fn Outline.new(take book: Book, chapter_level: ChapterLevel?) -> Outline {
   var outline = Outline { chapter_level }
   for heading in book.chapters() { outline.add(heading) }
   outline
+}
+
+// What a file adds to a book of several. With no heading it's a chapter, and otherwise its opening
+// says which file it's in.
+pub spec fn headings_of_file(file: Book, name: Str, chapter_level: ChapterLevel?) -> List<Tally> {
+  headings = chapters_of(file.sections)
+  if every heading in headings { heading.level == 0 } {
+    return [Tally { ..tally_of(name, file.total), level: chapter_level else 1 }]
+  }
+
+  headings.map(heading => {
+    if heading.level == 0 {
+      Tally { ..heading, heading: opening_title(name).bytes }
+    } else {
+      heading
+    }
+  })
+}
+
+pub spec fn headings_of_files(
+  files: [Book],
+  names: [Text],
+  chapter_level: ChapterLevel?,
+) -> List<Tally> {
+  last = files.last() else return []
+  name = printf.replace_control_chars(names.get(files.size - 1) else "")
+  headings_of_files(files[..files.size - 1], names, chapter_level)
+    + headings_of_file(last, name, chapter_level)
+}
+
+pub spec fn is_total_of(files: [Book], total: Counts) -> Bool {
+  total.words == files.sum(file => file.total.words)
+    and total.sentences == files.sum(file => file.total.sentences)
+    and total.paragraphs == files.sum(file => file.total.paragraphs)
+}
+
+// The files are one book, in this order.
+pub fn Outline.joined(
+  take files: List<Book>,
+  names: [Text],
+  chapter_level: ChapterLevel?,
+) -> Outline {
+  require names.size == files.size
+  claim result.chapter_level == chapter_level, is_total_of(files, result.total)
+  claim result.headings == headings_of_files(files, names, chapter_level)
+
+  var outline = Outline { chapter_level }
+  for i, file in take files {
+    outline.add_file(file, printf.replace_control_chars(names[i]))
+  }
+
+  outline
+}
+
+fn opening_title(name: Str) -> Text { "(no heading in {name})" }
+
+fn Outline.add_file(edit self, file: Book, name: Str) {
+  claim @chapter_level == old @chapter_level
+  claim @headings == old @headings + headings_of_file(file, name, @chapter_level)
+
+  if not file.chapters().any(heading => heading.level > 0) {
+    return @add(Row { level: @chapter_level else 1, title: name, counts: file.total })
+  }
+
+  for heading in file.chapters() {
+    if heading.level == 0 {
+      @add(Row { ..heading, title: opening_title(name) })
+    } else {
+      @add(heading)
+    }
+  }
 }
 
 pub inline fn Outline.role_of(self, level: Level) -> Role {
@@ -110,7 +182,7 @@ pub fn Outline.figures_of(self, part: Row, later: Rows) -> Figures {
   figures
 }
 
-// The tables of a report.
+// Each book has its own.
 pub fn outlines_of(take books: List<Book>, chapter_level: ChapterLevel?) -> List<Outline> {
   claim are_outlines_of(books, chapter_level, result)
 

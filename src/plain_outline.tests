@@ -1,6 +1,7 @@
 // The plain outline, which keeps a list of rows. The packed one is tested against it, through the
 // report.
-import ./counts { Counts }
+import printf
+import ./counts { Counts, Level }
 import ./plain_book { Book, Chapter }
 
 pub type Kind = chapter | part | other
@@ -11,8 +12,12 @@ pub fn Outline.new(book: Book, chapter_level: Int?) -> Outline {
   var rows = List<Row>()
   for at, heading in book.chapters {
     (title, counts) = (heading.title, heading.counts)
-    if title.is_empty() {
-      rows.push(Row { kind: :other, title: "(no heading)", counts })
+    if heading.level == 0 {
+      rows.push(Row {
+        kind: :other,
+        title: if title.is_empty() { "(no heading)" } else { title },
+        counts,
+      })
     } else if chapter_level is some(level) and heading.level < level {
       rows.push(Row { kind: :part, title: part_title(book.chapters[at..], level), counts })
     } else if chapter_level is some(level) and heading.level > level {
@@ -23,6 +28,24 @@ pub fn Outline.new(book: Book, chapter_level: Int?) -> Outline {
   }
 
   Outline { rows, total: book.total }
+}
+
+pub fn Outline.joined(files: [(Text, Book)], chapter_level: Int?) -> Outline {
+  var whole = Book { chapters: [], total: Counts {} }
+  for (typed, file) in files {
+    name = printf.replace_control_chars(typed)
+    var headings = copy file.chapters
+    if headings.all(heading => heading.title.is_empty()) {
+      headings = [Chapter { level: Level(chapter_level else 1), title: name, counts: file.total }]
+    } else if headings[0].title.is_empty() {
+      headings[0].title = "(no heading in {name})"
+    }
+
+    whole.chapters.append(headings)
+    whole.total.add(file.total)
+  }
+
+  Outline(whole, chapter_level)
 }
 
 // It goes by the headings from the part's own on, and not by the rows that they make.

@@ -140,3 +140,14 @@ test "matches the plain report on a number that fills its column" {
 test "matches the plain report when it's written in several pieces" {
   expect_plain_report([List.filled_by(700, i => section("Chapter {i}", i * i % 1009, i, 1))])
 }
+
+test "matches the plain report on files that are one book" (
+  drafts: List<List<Draft>>,
+  level: ChapterLevel?,
+) {
+  files = drafts.map(file => sections_of(file.first_items(file.size % 5)))
+  names = List.filled_by(files.size, i => if i == 1 { "#" } else { " file\t{i}" })
+  named = List.filled_by(files.size, i => (names[i], plain_book.Book(files[i])))
+  expect shelf_text([Outline.joined(files.map(sections => Book(sections)), names, level)])
+    == plain_report.shelf([("", plain_outline.Outline.joined(named, level.map(n => Int(n))))])
+}
