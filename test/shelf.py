@@ -10,7 +10,7 @@ from pathlib import Path
 sys.dont_write_bytecode = True
 from make_shelf import make_shelf
 
-ROW = re.compile(r"^ *([\d,]+) +([\d,]+) +([\d,]+)[ █]+(?:swollen|thin)? *(.*)$", re.MULTILINE)
+ROW = re.compile(r"^ *([\d,]+) +([\d,]+) +([\d,]+)[ █]+(?:swollen|thin|part)? *(.*)$", re.MULTILINE)
 
 
 def run(label, arguments, piped=b""):
@@ -41,6 +41,25 @@ Path("joined.md").write_bytes(text)
 assert run("all in one file", ["joined.md"]) == joined
 with open("joined.md", "rb") as file:
     assert subprocess.check_output([os.environ["PROGRAM"]], stdin=file).decode() == joined
+
+assert run("the files as one book", ["--book", *shelf]) == joined
+
+# Each novel becomes a part, and is kept in two files. The second begins with a scene.
+halves, rows = [], []
+for path, novel in shelf.items():
+    chaptered = path.read_bytes().replace(b"# Chapter", b"## Chapter")
+    front, scene, back = chaptered.replace(b"* * *", b"### Scene").partition(b"### Scene")
+    for suffix, half in (".1", f"# {path.stem}\n".encode() + front), (".2", scene + back):
+        halves.append(path.with_suffix(suffix))
+        halves[-1].write_bytes(half)
+    words = sum(chapter[1] for chapter in novel)
+    rows += [(f"{path.stem} ({len(novel)} chapters, {words:,} words)", 0, 0, 0), *novel]
+
+grouped = run("as one book, with parts and scenes", ["--book", "--level", "2", *halves])
+check(grouped, rows)
+assert run("the same, a byte at a time", ["--plain", "--book", "--level", "2", *halves]) == grouped
+Path("joined.md").write_bytes(b"".join(path.read_bytes() for path in halves))
+assert run("the same in one file", ["--level", "2", "joined.md"]) == grouped
 
 # Some parts of this file can't be counted alone, and its neighbors are too short to be cut up.
 short, long = (text[:text.index(b"\n", size) + 1] for size in (5_000_000, 9_000_000))
