@@ -130,6 +130,7 @@ pub fn count(text: [u8], piece_sizes: [u16]) -> List<Section> {
     at = end
   }
 
+  proof model.reads_on_from(Reading {}, text, at, text.size)
   counter.add(text[at..])
   sections = counter.finish()
   proof counts.same_tallies_are_same_sections(sections, plain.count(text))

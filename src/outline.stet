@@ -52,7 +52,13 @@ pub fn Outline.new(take book: Book, chapter_level: ChapterLevel?) -> Outline {
   }
 
   var outline = Outline { chapter_level }
-  for heading in book.chapters() { outline.add(heading) }
+  for heading in book.chapters() {
+    invariant outline.chapter_level == chapter_level
+    invariant outline.headings + _rest.unread == chapters_of(book.sections)
+
+    outline.add(heading)
+  }
+
   outline
 }
 
@@ -64,13 +70,11 @@ pub spec fn headings_of_file(file: Book, name: Str, chapter_level: ChapterLevel?
     return [Tally { ..tally_of(name, file.total), level: chapter_level else 1 }]
   }
 
-  headings.map(heading => {
-    if heading.level == 0 {
-      Tally { ..heading, heading: opening_title(name).bytes }
-    } else {
-      heading
-    }
-  })
+  headings.map(heading => in_file(heading, name))
+}
+
+pub spec fn in_file(heading: Tally, name: Str) -> Tally {
+  if heading.level == 0 { Tally { ..heading, heading: opening_title(name).bytes } } else { heading }
 }
 
 pub spec fn headings_of_files(
@@ -102,6 +106,9 @@ pub fn Outline.joined(
 
   var outline = Outline { chapter_level }
   for i, file in take files {
+    invariant outline.chapter_level == chapter_level, is_total_of((old files)[..i], outline.total)
+    invariant outline.headings == headings_of_files((old files)[..i], names, chapter_level)
+
     outline.add_file(file, printf.replace_control_chars(names[i]))
   }
 
@@ -110,15 +117,33 @@ pub fn Outline.joined(
 
 fn opening_title(name: Str) -> Text { "(no heading in {name})" }
 
+fn has_heading(file: Book) -> Bool {
+  claim result == any heading in chapters_of(file.sections) { heading.level > 0 }
+
+  for heading in file.chapters() {
+    invariant _rest.unread.count(other => other.level > 0)
+      == chapters_of(file.sections).count(other => other.level > 0)
+
+    if heading.level > 0 { return true }
+  }
+
+  false
+}
+
 fn Outline.add_file(edit self, file: Book, name: Str) {
   claim @chapter_level == old @chapter_level
   claim @headings == old @headings + headings_of_file(file, name, @chapter_level)
+  claim tally_of([], @total) == tally_of([], old @total).plus(tally_of([], file.total))
 
-  if not file.chapters().any(heading => heading.level > 0) {
+  if not has_heading(file) {
     return @add(Row { level: @chapter_level else 1, title: name, counts: file.total })
   }
 
   for heading in file.chapters() {
+    invariant @chapter_level == old @chapter_level
+    invariant @headings + _rest.unread.map(unread => in_file(unread, name))
+      == old @headings + headings_of_file(file, name, @chapter_level)
+
     if heading.level == 0 {
       @add(Row { ..heading, title: opening_title(name) })
     } else {
@@ -173,6 +198,13 @@ pub fn Outline.figures_of(self, part: Row, later: Rows) -> Figures {
 
   var figures = Figures { chapters: 0, words: part.counts.words }
   for row in copy later {
+    spec read = later.unread[..later.unread.size - _rest.unread.size]
+
+    invariant _rest.unread.size <= later.unread.size, later.unread == read + _rest.unread
+    invariant every other in read { not 0 < other.level <= part.level }
+    invariant figures.chapters == read.count(other => other.level == @chapter_level)
+    invariant figures.words == part.counts.words + read.sum(other => other.words)
+
     role = @role_of(row.level)
     if role is :part and row.level <= part.level { break }
     figures.chapters += Int(role is :chapter)

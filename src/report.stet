@@ -1,8 +1,8 @@
 // Lays out the counts for the writer.
 import printf
 import unicode
-import ./counts { Counts }
-import ./outline { Figures, Outline, Role }
+import ./counts { Counts, Tally, tally_of }
+import ./outline { Figures, Outline, Role, rows_of }
 
 const longest_bar = 16
 const block = "█"
@@ -179,6 +179,29 @@ fn part_title(title: [u8], figures: Figures) -> List<u8> {
 
 // The titles come last, so that a long one doesn't push the numbers off the screen.
 fn write_table<E>(book: Outline, edit out: List<u8>, write: fn([u8]) fails E) {
+  spec all_rows = rows_of(book.headings, book.chapter_level)
+
+  // Each row's counts are laid out once, in order, and then the total.
+  claim before add_cells(_, _, counts, _, _) {
+    if all_rows.get(add_cells.calls.size) is some(row) {
+      Tally {}.plus(row) == tally_of([], counts)
+    } else {
+      counts == book.total
+    }
+  }
+
+  claim if succeeds { add_cells.calls.size == all_rows.size + 1 }
+
+  // A part's figures are those of the row that was just laid out, and of the others in that part.
+  claim before part_title(_, figures) {
+    0 < add_cells.calls.size <= all_rows.size
+      and book.has_figures(
+        all_rows[add_cells.calls.size - 1],
+        all_rows[add_cells.calls.size..],
+        figures,
+      )
+  }
+
   survey = survey_of(book)
   median = median_words(book, survey.written)
   widths = widths_for(book.total, survey, median)
@@ -189,6 +212,8 @@ fn write_table<E>(book: Outline, edit out: List<u8>, write: fn([u8]) fails E) {
 
   var rows = book.rows()
   while rows.next() is some(row) {
+    invariant add_cells.calls.size <= all_rows.size, rows.unread == all_rows[add_cells.calls.size..]
+
     role = book.role_of(row.level)
     blocks = bar_length(row.counts.words, survey.most_words)
     add_cells(edit out, widths, row.counts, blocks, remark(role, row.counts.words, median))

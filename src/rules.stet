@@ -3,7 +3,8 @@
 part proofs/rules
 
 import ./book { chapters_of, has_title }
-import ./counts { Tally }
+import ./counts { Level, Tally, deepest_level }
+import ./outline { ChapterLevel, is_scene, rows_inside, rows_of }
 import ./model { Reading, State, reads_in_pieces, reads_one_byte, sections_of }
 
 // Accented Latin, Greek and Cyrillic, the combining accents and the other scripts.
@@ -75,6 +76,8 @@ pub spec fn is_heading(line: [u8]) -> Bool {
   0 < hashes < line.size and model.is_space(line[hashes]) and every byte in line { byte != '\n' }
 }
 
+pub spec fn heading_level(line: [u8]) -> Level { min(line.skip(0, "#"), deepest_level) }
+
 pub spec fn begins_a_chapter(text: [u8]) -> Bool {
   line = text[..text.find_or_end('\n')]
   is_heading(line) and has_title(line[line.skip(0, "#") + 1..])
@@ -105,6 +108,58 @@ pub proof fn revising_a_chapter_changes_no_other(front: [u8], chapter: [u8], bac
   // The text can be cut where this chapter begins, and again where the next one does.
   if not front.is_empty() { cuts_at_a_chapter(front, chapter) }
   if not back.is_empty() { cuts_at_a_chapter(front + chapter, back) }
+}
+
+// A chapter's level is the number of #s that begin its heading.
+pub proof fn a_chapter_has_its_headings_level(text: [u8]) {
+  require begins_a_chapter(text)
+  claim chapters_in(text).size > 0 and chapters_in(text)[0].level == heading_level(text)
+
+  cuts_at_a_chapter([], text)
+}
+
+pub spec fn begins_a_row(headings: [Tally], chapter_level: ChapterLevel?) -> Bool {
+  headings.size > 0 and not is_scene(headings[0], chapter_level)
+}
+
+// Nor does grouping let a chapter change another row, whatever scenes it's given. The headings may
+// be from one file or from several.
+pub proof fn regrouping_a_chapter_changes_no_other(
+  front: [Tally],
+  chapter: [Tally],
+  back: [Tally],
+  level: ChapterLevel?,
+) {
+  require begins_a_row(chapter, level), back.is_empty() or begins_a_row(back, level)
+  claim rows_of(front + chapter + back, level)
+    == rows_of(front, level) + rows_of(chapter, level) + rows_of(back, level)
+
+  groups_apart(front, chapter, level)
+  if not back.is_empty() { groups_apart(front + chapter, back, level) }
+}
+
+// A part has the chapters and words that were written below its heading, scenes included, up to the
+// next heading with as many #s or fewer.
+pub proof fn a_part_has_what_was_written_in_it(
+  part: Tally,
+  inside: [Tally],
+  back: [Tally],
+  level: ChapterLevel,
+) {
+  spec rows = rows_of([part] + inside + back, level)
+
+  require 0 < part.level < level, every heading in inside { not 0 < heading.level <= part.level }
+  require back.is_empty() or 0 < back[0].level <= part.level
+
+  claim rows.size > 0 and rows[0].level == part.level
+  claim rows[0].words + rows_inside(rows[0], rows[1..]).sum(row => row.words)
+    == part.words + inside.sum(heading => heading.words)
+  claim rows_inside(rows[0], rows[1..]).count(row => row.level == level)
+    == inside.count(heading => heading.level == level)
+
+  groups_a_part(part, inside, level)
+  if not back.is_empty() { groups_apart([part] + inside, back, level) }
+  prove rows_inside(rows[0], rows[1..]) == rows_of([part] + inside, level)[1..]
 }
 
 pub spec fn total_of(sections: [Tally]) -> Tally {

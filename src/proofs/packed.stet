@@ -55,7 +55,7 @@ spec fn number_end(bytes: [u8], at: Int) -> Int {
 proof fn number_reads_back(bytes: [u8], at: Int, number: Int, rest: [u8]) {
   require fits_number(number), 0 <= at <= bytes.size, bytes[at..] == packed_number(number) + rest
   claim number_at(bytes, at) == number
-  claim at <= number_end(bytes, at) <= bytes.size and bytes[number_end(bytes, at)..] == rest
+  claim at < number_end(bytes, at) <= bytes.size and bytes[number_end(bytes, at)..] == rest
 
   // std proves this of its own format.
   leb128.reads_back(bytes[at..], u64(number))
@@ -72,7 +72,7 @@ proof fn first_row_reads_back(bytes: [u8], at: Int, rows: [Tally]) {
   require 0 <= at < bytes.size, bytes[at..] == packed_rows(rows)
   require rows.size > 0, fits(rows[0])
 
-  claim at <= size_at <= title_at <= words_at <= sentences_at <= paragraphs_at <= end <= bytes.size
+  claim at < size_at < title_at <= words_at < sentences_at < paragraphs_at < end <= bytes.size
   claim rows[0].level == number_at(bytes, at)
   claim rows[0] == Tally {
     level: rows[0].level,

@@ -4,6 +4,7 @@ part of rules
 spec fn are_alike(a: Reading, b: Reading) -> Bool {
   a.state == b.state
     and a.finished == b.finished
+    and a.current.level == b.current.level
     and Tally {}.plus(a.current) == Tally {}.plus(b.current)
 }
 
@@ -105,7 +106,12 @@ proof fn ends_a_line(text: [u8]) {
 
 // Just a heading's title, with no prose yet.
 spec fn titled(line: [u8]) -> Reading {
-  Reading { current: Tally { heading: line[min(line.skip(0, "#") + 1, line.size)..] } }
+  Reading {
+    current: Tally {
+      level: heading_level(line),
+      heading: line[min(line.skip(0, "#") + 1, line.size)..],
+    },
+  }
 }
 
 proof fn reads_a_heading(before: Reading, line: [u8], size: Int) {
@@ -118,10 +124,14 @@ proof fn reads_a_heading(before: Reading, line: [u8], size: Int) {
   claim if size <= hashes {
     now.finished == before.finished
       and now.current == before.current
-      and if size == 0 { now.state.at_line_start } else { now.state.in_hashes }
+      and if size == 0 {
+        now.state.at_line_start
+      } else {
+        now.state.hashes == min(size, deepest_level)
+      }
   } else {
     now.finished == before.sections()
-      and now.current == Tally { heading: line[hashes + 1..size] }
+      and now.current == Tally { level: heading_level(line), heading: line[hashes + 1..size] }
       and now.state.in_heading
   }
 
@@ -158,6 +168,7 @@ proof fn cuts_at_a_heading(front: [u8], line: [u8], rest: [u8]) {
 proof fn cuts_at_a_chapter(front: [u8], back: [u8]) {
   require is_whole_lines(front), begins_a_chapter(back)
   claim chapters_in(front + back) == chapters_in(front) + chapters_in(back)
+  claim chapters_in(back).size > 0 and chapters_in(back)[0].level == heading_level(back)
 
   line = back[..back.find_or_end('\n')]
   rest = back[line.size..]
@@ -180,10 +191,31 @@ proof fn the_opening_has_no_heading(text: [u8]) {
 proof fn gathers_apart(earlier: [Tally], later: [Tally]) {
   require later.size > 0, has_title(later[0].heading)
   claim chapters_of(earlier + later) == chapters_of(earlier) + chapters_of(later)
-  claim chapters_of(later).size > 0
+  claim chapters_of(later).size > 0 and chapters_of(later)[0].level == later[0].level
 
   most = later[..later.size - 1]
   if later.size > 1 { gathers_apart(earlier, most) }
+}
+
+proof fn groups_apart(earlier: [Tally], later: [Tally], level: ChapterLevel?) {
+  require begins_a_row(later, level)
+  claim rows_of(earlier + later, level) == rows_of(earlier, level) + rows_of(later, level)
+  claim rows_of(later, level).size > 0 and rows_of(later, level)[0].level == later[0].level
+
+  if later.size > 1 { groups_apart(earlier, later[..later.size - 1], level) }
+}
+
+proof fn groups_a_part(part: Tally, inside: [Tally], level: ChapterLevel) {
+  spec rows = rows_of([part] + inside, level)
+
+  require 0 < part.level < level, every heading in inside { not 0 < heading.level <= part.level }
+
+  claim rows.size > 0 and rows[0].level == part.level
+  claim every at in 1..rows.size { not 0 < rows[at].level <= part.level }
+  claim rows.sum(row => row.words) == part.words + inside.sum(heading => heading.words)
+  claim rows.count(row => row.level == level) == inside.count(heading => heading.level == level)
+
+  if inside.size > 0 { groups_a_part(part, inside[..inside.size - 1], level) }
 }
 
 proof fn joining_adds_totals(earlier: Reading, later: Reading) {
