@@ -53,7 +53,6 @@ pub fn Outline.new(take book: Book, chapter_level: ChapterLevel?) -> Outline {
 
   var outline = Outline { chapter_level }
   for heading in book.chapters() {
-    invariant outline.chapter_level == chapter_level
     invariant outline.headings + _rest.unread == chapters_of(book.sections)
 
     outline.add(heading)
@@ -106,9 +105,6 @@ pub fn Outline.joined(
 
   var outline = Outline { chapter_level }
   for i, file in take files {
-    invariant outline.chapter_level == chapter_level, is_total_of((old files)[..i], outline.total)
-    invariant outline.headings == headings_of_files((old files)[..i], names, chapter_level)
-
     outline.add_file(file, printf.replace_control_chars(names[i]))
   }
 

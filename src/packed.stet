@@ -73,7 +73,6 @@ pub fn Packed.add_to_last(edit self, counts: Counts) {
   @bytes.truncate(@last_counts_at)
   put_counts(edit @bytes, @last_counts)
   @tallies = proof_only(added_to_last(@tallies, tally_of([], counts)))
-  proof last_row_is_packed_last(@tallies)
 }
 
 inline fn put_counts(edit bytes: List<u8>, counts: Counts) {

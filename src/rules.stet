@@ -53,6 +53,8 @@ pub proof fn an_ellipsis_needs_no_space(front: [u8], ellipsis: [u8], back: [u8])
   claim counts_of(front + ellipsis + back) == counts_of(front + ellipsis + [' '] + back)
 
   after = Reading {}.after(front + ellipsis)
+
+  // The ellipsis leaves the reading between two words, where a space changes nothing.
   ends_an_ellipsis(front, ellipsis)
   a_space_adds_nothing(after, back)
   reads_in_pieces(Reading {}, front + ellipsis + [' '], back)

@@ -91,6 +91,7 @@ proof fn the_flags_follow(block: Block, first: Since, passage: Passage, item: It
 
   a_letter_has_no_other_class(block, passage, item)
   if k == 0 {
+    // A block begins with the flags that it's given.
     prove since_at(block, first, 0) == first
   } else {
     the_flags_follow(block, first, passage, item, k - 1)
