@@ -27,6 +27,32 @@ reported. Lines are numbered from 1, and end at LF.
     chapters: "book.txt" isn't UTF-8 in line 2. Save it as plain text, in UTF-8.
     chapters: "book.md" has a CR alone in line 2. Save it with LF or CR LF.
 
+## Parts, scenes and a book in several files
+`--level N` says how many `#`s a chapter's heading has, from 1 to 6, and `--book` says that the files
+are one book. They work alone, together and with `--plain`. Here 01.md has `# Part One`, an epigraph
+and `## The Letter` with two `###` scenes, 02.md has no heading, and 03.md begins `# Part Two`.
+
+    $ out/chapters --book --level 2 samples/island/*.md
+    Words  Sentences  Paragraphs  Length                     Chapter
+        4          1           1  ███               part     Part One (2 chapters, 42 words)
+       13          2           2  █████████                  The Letter
+       25          3           2  ████████████████  swollen  samples/island/02.md
+        0          0           0                    part     Part Two (1 chapter, 2 words)
+        2          1           1  ██                thin     Morning
+       44          7           6                             Total (median chapter: 13)
+
+With `--level`:
+- A heading with more `#`s begins a **scene**, whose counts are added to the row above. Scenes with no
+  row above them make one `(no heading)` row, if they have any words.
+- One with fewer begins a **part**, which runs to the next heading with as many `#`s or fewer. Its
+  row has only its own prose. After its title come its chapters, even empty ones, and all its words.
+
+With `--book`:
+- The files get one table, in the order that you name them. A file's end ends its last word, sentence
+  and paragraph, but parts and scenes run on. With standard input, it changes nothing.
+- A file with no heading is one chapter, titled with its name. In any other, words before the first
+  heading get a row such as `(no heading in 03.md)`, which isn't a chapter.
+
 ## How it counts
 - **A chapter** begins at a line that starts with one or more `#` and a space, such as
   `# The Storm`. Headings aren't counted, and prose before the first is listed as `(no heading)`.
@@ -40,7 +66,7 @@ reported. Lines are numbered from 1, and end at LF.
 - **A paragraph** ends at a line with no words, such as a blank line or `* * *`. A line break alone
   doesn't end one.
 - **Swollen** means at least one and a half times the median chapter's words, and **thin** at most
-  half. The median leaves out `(no heading)`, and chapters that are **empty**.
+  half. The median leaves out parts, `(no heading)` rows and chapters that are **empty**.
 
 ## How it works
 Each block of 64 bytes is classified through two 16-byte tables, one for each half of a byte, and a
@@ -54,8 +80,9 @@ its lines are counted (src/checker.stet).
 
 The cores take a file each, and share a file of over 8 MB in parts (src/manuscript.stet). A pipe is
 counted on one core, and so is a part that comes after lines of several kilobytes. Without `--plain`,
-memory grows only with the number of files and chapters. A chapter takes its title and about six
-bytes (src/book.stet).
+memory grows only with the number of files and headings. A heading takes its title and about seven
+bytes (src/packed.stet). `--level` and `--book` regroup the headings once they've all been counted
+(src/outline.stet), which adds no noticeable time on the shelf below, and 4 MB on 4 GB of it.
 
 `python3 test/make_shelf.py tmp/shelf` makes up 227 novels, of 200 MB in all. These are its times on
 a shared four-core Xeon with AVX-512, with the files in the system's cache. They were taken while it
@@ -83,6 +110,11 @@ Proved for every input:
   and supposes the same. What's valid UTF-8 is taken from Stet's library.
 - **The chapters add up to the book,** in words, sentences and paragraphs, however the book was built.
   The packed chapters read back exactly, and a blank line in place of a heading gives the same total.
+- **However a book is grouped,** its total is the same as without `--level` and `--book`, and its rows
+  add up to that total. A scene is added to the row above, and every other heading gets a row, as
+  does a file with no heading under `--book`.
+- **The figures that a part is given are those of the rows in it,** which are the chapters and words
+  that were written from its heading up to the next with as many `#`s or fewer.
 - **An accented letter never splits a word.** It counts just as an `X` would, and putting one after a
   letter changes no count. That covers every character from U+00C0 up, except U+2000 to U+2FFF
   and the byte-order mark.
@@ -90,9 +122,10 @@ Proved for every input:
 - **A byte-order mark at the start of a line changes nothing,** so files that each begin with one
   and end with a line end can be joined.
 - **Revising one chapter changes no other's** title or counts, as long as it keeps a heading with a
-  title, and the next heading still begins a line.
-- **Each manuscript's counts are handed to the layout** once and in order, and so is a grand total
-  that's the sum of theirs.
+  title, and the next heading still begins a line. Grouping keeps that so, unless one of those two
+  headings is a scene's.
+- **Each table, and each row's counts, are handed to the layout** once and in order, and so is a grand
+  total that's the sum of the tables'.
 - **No counts are printed** until every manuscript has been read, or if any read has failed or any
   manuscript has a fault.
 - **The warning** about abbreviations ends the last piece of the report that's passed on for writing.
@@ -113,8 +146,9 @@ Only tested:
 - That a manuscript is refused if it's a word processor's file, is in UTF-16 or UTF-32, or changes
   while it's read, and that those rules refuse no other.
 - The words of a refusal, and which manuscript it names if several have faults.
-- The report's names, rows, digits, bars, median and printed warning, against a plain version's.
-- The other exit codes, including those for a full disk and a closed pipe.
-- The built program on the 200 MB shelf, as many files, one file and a pipe, where each chapter has
-  to match both `--plain` and the counts that its generator knows. It also has to refuse files of 9 to
-  200 MB for one fault, such as a bad last byte.
+- The report's names, titles, marks, digits, bars, median and printed warning, against a plain
+  version's. That includes that every part shows its figures.
+- The other exit codes, including those for a wrong level, a full disk and a closed pipe.
+- The built program on the 200 MB shelf, as many files, one file, a pipe and one book with parts and
+  scenes, where each row has to match both `--plain` and the counts that its generator knows. It also
+  has to refuse files of 9 to 200 MB for one fault, such as a bad last byte.

@@ -9,7 +9,7 @@ import ./packed { Packed, Row, Rows, added_to_last }
 // The level of the headings that begin chapters. Where there's none, they all do.
 pub type ChapterLevel = Int where 1 <= it <= 6
 
-// An opening is prose that's in no chapter or part of its own, since no heading begins it.
+// An opening is prose that comes before any heading, or scenes that have no row above them.
 pub type Role = opening | part | chapter | scene
 
 pub type Outline {
@@ -39,7 +39,7 @@ pub fn Outline.new(take book: Book, chapter_level: ChapterLevel?) -> Outline {
   claim result.chapter_level == chapter_level, result.total == book.total
   claim result.headings == chapters_of(book.sections)
 
-  // With no scenes, the chapters are the rows already, and needn't be copied.
+  // Without a level there are no scenes, so the chapters are the rows, and needn't be copied.
   if chapter_level is none {
     spec headings = chapters_of(book.sections)
     total = book.total
@@ -210,7 +210,7 @@ pub fn Outline.figures_of(self, part: Row, later: Rows) -> Figures {
   figures
 }
 
-// Each book has its own.
+// Without --book, each manuscript has an outline of its own.
 pub fn outlines_of(take books: List<Book>, chapter_level: ChapterLevel?) -> List<Outline> {
   claim are_outlines_of(books, chapter_level, result)
 

@@ -1,0 +1,5 @@
+# Part Two
+
+## Morning
+
+She stayed.
