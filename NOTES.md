@@ -1,7 +1,10 @@
 # Notes
 
 ## Open questions
-None.
+- Should `--skip` leave out a part or a scene? The ticket only leaves out chapters, and only refuses
+  a title that no heading has. So with `--level 2 --skip Notes`, a `# Notes` or a `### Notes` is
+  still counted, and nothing is refused. Leaving out the scene would change the counts of a chapter
+  that stays, against rule 11, and leaving out the part could take chapters that weren't named.
 
 ## Rules that must always hold
 1. My counts are the ones that I'd get by reading one byte at a time, wherever a word, a paragraph
@@ -16,8 +19,10 @@ None.
 8. I get the same counts, or the same refusal and line, from a file, a pipe and `--plain`, wherever
    the bytes fall.
 9. However I group my book, its total words, sentences and paragraphs are the same as without
-   `--level` and `--book`, and the rows add up to that total.
+   `--level` and `--book`, less any chapters that `--skip` leaves out. The rows add up to that total.
 10. A part's figures are exactly those of the rows in it.
+11. Leaving out one chapter never changes another chapter's counts.
+12. Without `--skip`, nothing is left out, and every report is as it was before that option.
 
 ## Other rules
 - A heading's words don't count, so the total is a little below a word processor's.
@@ -41,5 +46,12 @@ None.
 - With `--book`, a file whose only `#` lines are scene breaks has no heading, so it's one chapter.
 - A `(no heading in 03.md)` row is in the parts that are open above it, even if that file's first
   heading begins a new part. Without `--book`, a part ends with its file.
+- With `--book` and `--level`, a chapter that's left out takes along its scenes in later files. A
+  `(no heading in 03.md)` row ends it, so that row stays, and so do the scenes that are added to it.
+- Without `--level` there are no scenes, so `--skip Notes` keeps a `## Ideas` below `# Notes`.
+- `--skip` compares a title's bytes as they were written, not as they're shown. Only ASCII spaces,
+  tabs, form feeds and CRs around it are dropped, so a no-break space or a closing `#` is part of it.
+- A scene break has no title, so `--skip ""` and `--skip "# #"` are always refused.
+- A manuscript that's refused is reported ahead of a mistyped title.
 - The median of an even number of chapters is the mean of the middle two, rounded down.
 - A row's bar shows its own words against the most that any row of the same table has.
