@@ -66,7 +66,7 @@ pub fn Outline.new(take book: Book, chapter_level: ChapterLevel?) -> Outline {
 pub spec fn headings_of_file(file: Book, name: Str, chapter_level: ChapterLevel?) -> List<Tally> {
   headings = chapters_of(file.sections)
   if every heading in headings { heading.level == 0 } {
-    return [Tally { ..tally_of(name, file.total), level: chapter_level else 1 }]
+    return [Tally { ..tally_of(name, file.total), level: chapter_level else 1, is_file: true }]
   }
 
   headings.map(heading => in_file(heading, name))
@@ -132,7 +132,12 @@ fn Outline.add_file(edit self, file: Book, name: Str) {
   claim tally_of([], @total) == tally_of([], old @total).plus(tally_of([], file.total))
 
   if not has_heading(file) {
-    return @add(Row { level: @chapter_level else 1, title: name, counts: file.total })
+    return @add(Row {
+      level: @chapter_level else 1,
+      title: name,
+      counts: file.total,
+      is_file: true,
+    })
   }
 
   for heading in file.chapters() {
