@@ -1,6 +1,7 @@
-// chapters [--level N] [--book] [FILE]...
+// chapters [--level N] [--book] [--skip TITLE]... [FILE]...
 import cli
 import io
+import system
 import ./book { Book }
 import ./manuscript { Verdict }
 import ./outline { ChapterLevel, Outline }
@@ -15,14 +16,22 @@ import ./report
 //
 // With --book, the files share one table, in the order that you name them. A file with no heading
 // is one chapter, titled with its name, and parts and scenes run on from file to file.
+//
+// With --skip TITLE, every chapter with that title is left out, along with its scenes. It gets no
+// row, and has no share in a total, the median, the bars or a part's figures. TITLE is all that
+// follows a heading's #s, capitals included, and one that no heading has is refused. A part or a
+// scene with that title stays.
 data Options {
   files: List<cli.File>,
-  level: ChapterLevel?,  // the number of #s in a chapter's heading
-  book: Bool,            // count the files as one book
-  plain: Bool,           // count one byte at a time, which is slower and gives the same report
+  level: ChapterLevel?,     // the number of #s in a chapter's heading
+  book: Bool,               // count the files as one book
+  skip: List<cli.AnyText>,  // leave out the chapters with this title
+  plain: Bool,              // count one byte at a time, which is slower and gives the same report
 }
 
-Options is cli.Cli { files as "FILE", level as "--level N" }
+Options is cli.Cli {
+  files as "FILE", level as "--level N", skip as "--skip TITLE"
+}
 
 fn read_verdicts(options: Options) -> List<Verdict> {
   // These are the verdicts on all the files that were named, and no failure is passed over.
@@ -84,6 +93,14 @@ spec fn are_tables_of(books: [Book], options: Options, tables: [Outline]) -> Boo
   }
 }
 
+fn without_skipped(take tables: List<Outline>, options: Options) -> List<Outline> {
+  if options.skip.is_empty() { return tables }
+
+  titles = Set.of(options.skip.map(title => system.raw_name_bytes(title.text())))
+  for edit table in tables { table = table.without(titles) }
+  tables
+}
+
 fn main() -> u8 {
   // Nothing is printed until every manuscript has been read, and none has been refused.
   claim before io.with_stdout { read_verdicts returned _ and books_of returned _ }
@@ -105,7 +122,7 @@ fn main() -> u8 {
 
   options = cli.read<Options>("chapters") catch e { return cli.report(e) }
   books = books_of(read_verdicts(options)) catch e { return io.report(2, "chapters: {e}") }
-  tables = tables_of(books, options)
+  tables = without_skipped(tables_of(books, options), options)
   io.with_stdout(add => report.write_shelf(tables, i => "{options.files[i]}", add)) catch e {
     return io.report(3, "chapters: output was lost: {e}")
   }

@@ -510,3 +510,202 @@ test "each file of a book is judged by itself" with scenarios {
       == ["1 1 1 sound.md", "2 1 1 swollen note.txt", "3 2 2 Total (median chapter: 1)"]
   })
 }
+
+test "--skip leaves chapters out of the total, the bars and the median" with scenarios {
+  text = """
+    # Dedication
+    For Ann.
+
+    # The Letter
+    It came at dawn. She burned it.
+
+    # Cut, for now
+    The mate told a long story about a whale.
+
+    * * *
+
+    Nobody believed a word of it, and he sulked.
+
+    # The Crossing
+    The ferry left late. Nobody spoke.
+
+    Rain fell on them all night.
+
+    # Morning
+    They landed early.
+
+    """
+
+  expected = """
+    Words  Sentences  Paragraphs  Length                     Chapter
+        7          2           1  ██████████                 The Letter
+       12          3           2  ████████████████  swollen  The Crossing
+        3          1           1  ████              thin     Morning
+       22          6           4                             Total (median chapter: 7)
+
+    """
+
+  with_tool(() => {
+    scenarios.write_file("book.md", text)
+    expect_report("--skip Dedication --skip 'Cut, for now' book.md", expected)
+  })
+}
+
+test "--skip takes every chapter with just that title, and may repeat it" with scenarios {
+  text = """
+    Draft two.
+    #   Notes \u{20}
+    Check the tides.
+    # notes
+    She hummed three of them.
+    # Notes from Home
+    Mother wrote every week.
+    # Notes
+    Fix the ending
+    """
+
+  expected = """
+    Words  Sentences  Paragraphs  Length              Chapter
+        2          1           1  ███████             (no heading)
+        5          1           1  ████████████████    notes
+        4          1           1  █████████████       Notes from Home
+       11          3           3                      Total (median chapter: 4)
+
+    """
+
+  with_tool(() => {
+    expect_report("--skip Notes --skip Notes", expected, input: text.replace("\n", "\r\n"))
+  })
+}
+
+test "a chapter that's left out has no share in its part's figures" with scenarios {
+  text = """
+    # Part One
+    All ships come home.
+    ## One
+    ### Dawn
+    It rained.
+    ### Noon
+    It rained harder.
+    ## À revoir
+    Move the storm to the second part.
+    # Part Two
+    ## À revoir
+    ## Two
+    We left at dawn.
+    ## Three
+    They stayed.
+
+    """
+
+  expected = """
+    Words  Sentences  Paragraphs  Length                  Chapter
+        4          1           1  █████████████     part  Part One (1 chapter, 9 words)
+        5          2           2  ████████████████        One
+        0          0           0                    part  Part Two (2 chapters, 6 words)
+        4          1           1  █████████████           Two
+        2          1           1  ███████           thin  Three
+       15          5           5                          Total (median chapter: 4)
+
+    """
+
+  with_tool(() => {
+    scenarios.write_file("book.md", text)
+    expect_report("--level 2 --skip 'À revoir' book.md", expected)
+  })
+}
+
+test "in a book, a file whose chapters are all left out doesn't become one" with scenarios {
+  expected = """
+    Words  Sentences  Paragraphs  Length              Chapter
+        4          1           1  ███████████         01.md
+        6          2           1  ████████████████    The Crossing
+        2          1           1  ██████              (no heading in 03.md)
+       12          4           3                      Total (median chapter: 5)
+
+    """
+
+  with_tool(() => {
+    scenarios.write_file("00.md", "# Dedication\nFor Ann.\n")
+    scenarios.write_file("01.md", "It came at dawn.\n")
+    scenarios.write_file("02.md", "# The Crossing\nThe ferry left late. Nobody spoke.\n")
+    scenarios.write_file("03.md", "The end.\n# Thanks\nTo all who read it first.\n")
+    expect_report("--book --skip Dedication --skip Thanks 00.md 01.md 02.md 03.md", expected)
+  })
+}
+
+test "a file whose chapters are all left out still gets its table" with scenarios {
+  expected = """
+    a.md
+    Words  Sentences  Paragraphs  Length              Chapter
+        4          1           1  ████████████████    One
+        4          1           1                      Total (median chapter: 4)
+
+    b.md
+    Words  Sentences  Paragraphs  Length    Chapter
+        0          0           0            Total
+
+    c.md
+    Words  Sentences  Paragraphs  Length              Chapter
+        5          2           1  ████████████████    Two
+        5          2           1                      Total (median chapter: 5)
+
+    Words  Sentences  Paragraphs
+        9          3           2  Total of 3 manuscripts
+
+    """
+
+  with_tool(() => {
+    scenarios.write_file("a.md", "# One\nIt rained all day.\n# Notes\nMore rain?\n")
+    scenarios.write_file("b.md", "# Notes\nCheck the tides.\n")
+    scenarios.write_file("c.md", "# Two\nWe left. They stayed behind.\n")
+    expect_report("--skip Notes a.md b.md c.md", expected)
+  })
+}
+
+test "a chapter that's left out takes its scenes along, even from a later file" with scenarios {
+  with_tool(() => {
+    scenarios.write_file("1.md", "# One\nGo.\n# Notes\nTo do.\n## Tides\nCheck them.\n")
+    scenarios.write_file("2.md", "## Names\nChange them all.\n# Two\nStay.\n")
+    scenarios.write_file("3.md", "For Ann.\n## Dusk\nIt rained.\n")
+    expect rows(run_command("--book --level 1 --skip Notes 1.md 2.md").stdout)
+      == ["1 1 1 One", "1 1 1 Two", "2 2 2 Total (median chapter: 1)"]
+
+    // An opening ends the chapter, as it does without --skip.
+    expect rows(run_command("--book --level 1 --skip Notes 1.md 3.md").stdout)
+      == ["1 1 1 One", "4 2 2 (no heading in 3.md)", "5 3 3 Total (median chapter: 1)"]
+  })
+}
+
+test "--skip leaves a part or a scene with that title alone" with scenarios {
+  text = "# Notes\nAn epigraph.\n## One\nGo.\n### Ideas\nShe had none.\n"
+  with_tool(() => {
+    expect run_command("--level 2 --skip {each("Notes", "Ideas")}", input: text)
+      == run_command("--level 2", input: text)
+  })
+}
+
+test "without --level, a deeper heading is a chapter of its own, and stays" with scenarios {
+  with_tool(() => {
+    expect rows(run_command("--skip Notes", input: "# Notes\nTo do.\n## Ideas\nNone.\n").stdout)
+      == ["1 1 1 Ideas", "1 1 1 Total (median chapter: 1)"]
+  })
+}
+
+test "a row with no heading stays, even if a heading has the title that it shows" with scenarios {
+  skips = "--skip note.txt --skip '(no heading)' --skip '(no heading in a.md)'"
+  with_tool(() => {
+    scenarios.write_file("a.md", "Go.\n# note.txt\nA\n# (no heading)\nB\n# (no heading in a.md)\nC")
+    expect rows(run_command("{skips} a.md").stdout) == ["1 1 1 (no heading)", "1 1 1 Total"]
+    expect rows(run_command("{skips} --book a.md note.txt").stdout)
+      == ["1 1 1 (no heading in a.md)", "2 1 1 note.txt", "3 2 2 Total (median chapter: 2)"]
+  })
+}
+
+test "any title can be skipped, as it was written" with scenarios {
+  title = each("--Notes--", "Sonata in F#", "# Notes", "a\tb", "a\u{1b}[2J", "嵐")
+  with_tool(() => {
+    expect run_command("--skip '{title}'", input: "\u{feff}##\t{title}\t\r\nCut.\n{storm}")
+      == CommandResult { stdout: "{storm_table}\n{caution}" }
+  })
+}

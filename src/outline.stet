@@ -12,6 +12,8 @@ pub type ChapterLevel = Int where 1 <= it <= 6
 // An opening is prose that comes before any heading, or scenes that have no row above them.
 pub type Role = opening | part | chapter | scene
 
+pub type Titles = Set<List<u8>>
+
 pub type Outline {
   pub readonly chapter_level: ChapterLevel?,
   packed: Packed = Packed(),
@@ -177,6 +179,18 @@ pub fn Outline.rows(self) -> Rows {
   claim result.unread == rows_of(@headings, @chapter_level)
 
   @packed.rows()
+}
+
+// Leaves out the chapters with these titles. Their scenes are in their rows by now, so none can
+// fall to the row above.
+pub fn Outline.without(self, titles: Titles) -> Outline {
+  var rest = Outline { chapter_level: @chapter_level }
+  for row in @rows() {
+    is_titled_chapter = @role_of(row.level) is :chapter and not row.is_file
+    if not (is_titled_chapter and titles.has(row.title)) { rest.add(row) }
+  }
+
+  rest
 }
 
 pub data Figures { chapters: Int, words: Int }

@@ -8,7 +8,27 @@ pub type Kind = chapter | part | other
 pub data Row { kind: Kind, title: Text, counts: Counts }
 pub data Outline { rows: List<Row>, total: Counts }
 
-pub fn Outline.new(book: Book, chapter_level: Int?) -> Outline {
+pub fn Outline.new(book: Book, chapter_level: Int?, skipped: [Text] = []) -> Outline {
+  is_named = book.chapters.map(heading => skipped.has(heading.title))
+  grouped(cut_out(book.chapters, is_named, chapter_level), chapter_level)
+}
+
+// It does what the writer would by hand: it deletes each named chapter, from its heading up to the
+// next that isn't a scene's, before anything is grouped.
+fn cut_out(headings: [Chapter], is_named: [Bool], chapter_level: Int?) -> Book {
+  var rest = Book { chapters: [], total: Counts {} }, is_cutting = false
+  for at, heading in headings {
+    level = chapter_level else max(Int(heading.level), 1)
+    if heading.level <= level { is_cutting = heading.level == level and is_named[at] }
+    if is_cutting { continue }
+    rest.chapters.push(heading)
+    rest.total.add(heading.counts)
+  }
+
+  rest
+}
+
+fn grouped(book: Book, chapter_level: Int?) -> Outline {
   var rows = List<Row>()
   for at, heading in book.chapters {
     (title, counts) = (heading.title, heading.counts)
@@ -30,22 +50,23 @@ pub fn Outline.new(book: Book, chapter_level: Int?) -> Outline {
   Outline { rows, total: book.total }
 }
 
-pub fn Outline.joined(files: [(Text, Book)], chapter_level: Int?) -> Outline {
-  var whole = Book { chapters: [], total: Counts {} }
+pub fn Outline.joined(files: [(Text, Book)], chapter_level: Int?, skipped: [Text] = []) -> Outline {
+  var whole = List<Chapter>(), is_named = List<Bool>()
   for (typed, file) in files {
     name = printf.replace_control_chars(typed)
     var headings = copy file.chapters
-    if headings.all(heading => heading.title.is_empty()) {
+    has_heading = headings.any(heading => not heading.title.is_empty())
+    if not has_heading {
       headings = [Chapter { level: Level(chapter_level else 1), title: name, counts: file.total }]
     } else if headings[0].title.is_empty() {
       headings[0].title = "(no heading in {name})"
     }
 
-    whole.chapters.append(headings)
-    whole.total.add(file.total)
+    is_named.append(headings.map(heading => has_heading and skipped.has(heading.title)))
+    whole.append(headings)
   }
 
-  Outline(whole, chapter_level)
+  grouped(cut_out(whole, is_named, chapter_level), chapter_level)
 }
 
 // It goes by the headings from the part's own on, and not by the rows that they make.

@@ -151,3 +151,44 @@ test "matches the plain report on files that are one book" (
   expect shelf_text([Outline.joined(files.map(sections => Book(sections)), names, level)])
     == plain_report.shelf([("", plain_outline.Outline.joined(named, level.map(n => Int(n))))])
 }
+
+// There are few of these, so that headings and files often share one.
+table Name | text: Str {
+  notes    | "Notes"
+  small    | "notes"
+  longer   | "Notes from Home"
+  hash     | "#"
+}
+
+type Shallow = Int where 1 <= it <= 3
+data NamedFile { name: Name, opening_words: Short?, headings: List<(Shallow, Name, u8)> }
+
+fn NamedFile.sections(self) -> List<Section> {
+  var sections: List<Section> = [Section { counts: Counts { words: @opening_words else 0 } }]
+  for (level, title, words) in @headings.first_items(@headings.size % 5) {
+    sections.push(Section { ..section(title.text, words, words / 2, words / 3), level })
+  }
+
+  sections
+}
+
+test "matches the plain report when chapters are left out" (
+  files: List<NamedFile>,
+  level: Shallow?,
+  skipped: (Name, Name),
+) {
+  titles: List<Text> = [skipped.0.text, skipped.1.text]
+  title_set = Set.of(titles.map(title => copy title.bytes))
+  (chapter_level, plain_level) = (level.map(n => ChapterLevel(n)), level.map(n => Int(n)))
+  books = files.map(file => Book(file.sections()))
+  named = files.map(file => ("{file.name.text}", plain_book.Book(file.sections())))
+
+  for i, book in books {
+    expect shelf_text([Outline(book, chapter_level).without(title_set)])
+      == plain_report.shelf([("", plain_outline.Outline(named[i].1, plain_level, titles))])
+  }
+
+  whole = Outline.joined(books, named.map(((name, _)) => name), chapter_level)
+  expect shelf_text([whole.without(title_set)])
+    == plain_report.shelf([("", plain_outline.Outline.joined(named, plain_level, titles))])
+}
