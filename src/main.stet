@@ -4,8 +4,9 @@ import io
 import system
 import ./book { Book }
 import ./manuscript { Verdict }
-import ./outline { ChapterLevel, Outline }
+import ./outline { ChapterLevel, Outline, Titles }
 import ./report
+import ./titles
 
 // Shows the word, sentence and paragraph counts of each chapter in a manuscript. A chapter begins
 // at a line such as "# The Storm". With no FILE, it reads standard input.
@@ -93,11 +94,13 @@ spec fn are_tables_of(books: [Book], options: Options, tables: [Outline]) -> Boo
   }
 }
 
-fn without_skipped(take tables: List<Outline>, options: Options) -> List<Outline> {
-  if options.skip.is_empty() { return tables }
+fn Options.skipped(self) -> List<List<u8>> {
+  @skip.map(title => system.raw_name_bytes(title.text()))
+}
 
-  titles = Set.of(options.skip.map(title => system.raw_name_bytes(title.text())))
-  for edit table in tables { table = table.without(titles) }
+fn without_skipped(take tables: List<Outline>, skipped: Titles) -> List<Outline> {
+  if skipped.is_empty() { return tables }
+  for edit table in tables { table = table.without(skipped) }
   tables
 }
 
@@ -122,7 +125,9 @@ fn main() -> u8 {
 
   options = cli.read<Options>("chapters") catch e { return cli.report(e) }
   books = books_of(read_verdicts(options)) catch e { return io.report(2, "chapters: {e}") }
-  tables = without_skipped(tables_of(books, options), options)
+  skipped = options.skipped()
+  titles.refuse_unknown(skipped, books) catch e { return io.report(2, "chapters: {e}") }
+  tables = without_skipped(tables_of(books, options), Set.of(skipped))
   io.with_stdout(add => report.write_shelf(tables, i => "{options.files[i]}", add)) catch e {
     return io.report(3, "chapters: output was lost: {e}")
   }

@@ -709,3 +709,48 @@ test "any title can be skipped, as it was written" with scenarios {
       == CommandResult { stdout: "{storm_table}\n{caution}" }
   })
 }
+
+fn expect_unknown_title(arguments: Str, shown: Str, input: Str = "") {
+  expect run_command("{each("", "--plain ")}{arguments}", input: input)
+    == CommandResult { exit_code: 2, stderr: "chapters: no heading is titled \"{shown}\".\n" }
+}
+
+test "the first title that no heading has is refused" with scenarios {
+  text = "# One\nIt rained.\n# Notes\nNotez\n"
+  with_tool(() => {
+    scenarios.write_file("book.md", text)
+    file = each("book.md", "")
+    expect_unknown_title("--skip Notes --skip Notez --skip Index {file}", "Notez", input: text)
+  })
+}
+
+test "a file's name isn't a heading's title" with scenarios {
+  with_tool(() => {
+    scenarios.write_file("01.md", "# One\nIt rained.\n")
+    scenarios.write_file("02.md", "We left.\n")
+    expect_unknown_title("--book --skip 02.md 01.md 02.md", "02.md")
+  })
+}
+
+test "an opening and a scene break have no title, and a title has to be exact" with scenarios {
+  title = each("", "(no heading)", "(no heading in a.md)", "# #", "The", "the end", " The End")
+  with_tool(() => {
+    scenarios.write_file("a.md", "For Ann.\n# The End\nGo.\n# # #\nStay.\n")
+    expect_unknown_title("{each("", "--book")} --skip '{title}' a.md", title)
+  })
+}
+
+test "a mistyped title is escaped as a file's name is" with scenarios {
+  (typed, shown) = ("é \"a\\b\u{1b}\u{202e}", `é \x22a\x5cb\x1b\xe2\x80\xae`)
+  with_tool(() => {
+    expect run_command("'{typed}'").stderr == "chapters: \"{shown}\": no such file or folder\n"
+    expect_unknown_title("--skip '{typed}' storm.md", shown)
+  })
+}
+
+test "a fault is reported even in a skipped chapter, and ahead of a mistyped title" with scenarios {
+  with_tool(() => {
+    expect run_command("--skip {each("Notes", "Notez")}", input: "# Notes\na\rb")
+      == CommandResult { exit_code: 2, stderr: "chapters: \"standard input\" {lone_cr_in(2)}\n" }
+  })
+}
