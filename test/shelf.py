@@ -44,22 +44,34 @@ with open("joined.md", "rb") as file:
 
 assert run("the files as one book", ["--book", *shelf]) == joined
 
+# Every novel's second chapter is left out.
+skipped = {novel[1][0] for novel in shelf.values()}
+skips = [f"--skip={title}" for title in sorted(skipped)]
+check(run("with chapters left out", [*skips, *shelf]), [row for row in chapters if row[0] not in skipped])
+
+
+def part_rows(path, novel):
+    words = sum(chapter[1] for chapter in novel)
+    return [(f"{path.stem} ({len(novel)} chapters, {words:,} words)", 0, 0, 0), *novel]
+
+
 # Each novel becomes a part, and is kept in two files. The second begins with a scene.
-halves, rows = [], []
+halves, rows, kept_rows = [], [], []
 for path, novel in shelf.items():
     chaptered = path.read_bytes().replace(b"# Chapter", b"## Chapter")
     front, scene, back = chaptered.replace(b"* * *", b"### Scene").partition(b"### Scene")
     for suffix, half in (".1", f"# {path.stem}\n".encode() + front), (".2", scene + back):
         halves.append(path.with_suffix(suffix))
         halves[-1].write_bytes(half)
-    words = sum(chapter[1] for chapter in novel)
-    rows += [(f"{path.stem} ({len(novel)} chapters, {words:,} words)", 0, 0, 0), *novel]
+    rows += part_rows(path, novel)
+    kept_rows += part_rows(path, novel[:1] + novel[2:])
 
 grouped = run("as one book, with parts and scenes", ["--book", "--level", "2", *halves])
 check(grouped, rows)
 assert run("the same, a byte at a time", ["--plain", "--book", "--level", "2", *halves]) == grouped
 Path("joined.md").write_bytes(b"".join(path.read_bytes() for path in halves))
 assert run("the same in one file", ["--level", "2", "joined.md"]) == grouped
+check(run("as one book, with chapters left out", ["--book", "--level", "2", *skips, *halves]), kept_rows)
 
 # Some parts of this file can't be counted alone, and its neighbors are too short to be cut up.
 short, long = (text[:text.index(b"\n", size) + 1] for size in (5_000_000, 9_000_000))
