@@ -99,9 +99,16 @@ fn Options.skipped(self) -> List<List<u8>> {
 }
 
 fn without_skipped(take tables: List<Outline>, skipped: Titles) -> List<Outline> {
+  claim are_rests_of(old tables, skipped, result)
+  claim if skipped.is_empty() { result == old tables }
+
   if skipped.is_empty() { return tables }
   for edit table in tables { table = table.without(skipped) }
   tables
+}
+
+spec fn are_rests_of(wholes: [Outline], skipped: Titles, tables: [Outline]) -> Bool {
+  tables.size == wholes.size and every i, table in tables { table.is_rest_of(wholes[i], skipped) }
 }
 
 fn main() -> u8 {
@@ -109,11 +116,25 @@ fn main() -> u8 {
   claim before io.with_stdout { read_verdicts returned _ and books_of returned _ }
   claim never uses Stdout except [io.with_stdout, cli.read, cli.report]
 
-  // The report is of the books that were read.
+  // The report is of the books that were read, less the chapters that --skip names.
   claim before report.write_shelf(shown, _, _) {
     any read_verdicts(options) returned found {
       any books_of returned books {
-        are_counted_as(found, books) and are_tables_of(books, options, shown)
+        any tables_of returned wholes {
+          are_counted_as(found, books)
+            and are_tables_of(books, options, wholes)
+            and are_rests_of(wholes, Set.of(options.skipped()), shown)
+            and (options.skip.size > 0 or shown == wholes)
+        }
+      }
+    }
+  }
+
+  // Nothing is printed if a title was mistyped.
+  claim before io.with_stdout {
+    any read_verdicts(options) returned _ {
+      any books_of returned books {
+        every title in options.skipped() { titles.is_known(title, books) }
       }
     }
   }

@@ -132,7 +132,7 @@ pub spec fn Reading.next(self, byte: u8) -> Reading {
   }
 
   current = Tally {
-    level: @current.level,
+    ..@current,
     heading: if @state.is_in_title(byte) { @current.heading + [byte] } else { @current.heading },
     words: @current.words + Int(@state.starts_word(byte)),
     sentences: @current.sentences + Int(@state.starts_sentence(byte)),

@@ -181,15 +181,42 @@ pub fn Outline.rows(self) -> Rows {
   @packed.rows()
 }
 
+pub spec fn is_skipped(row: Tally, chapter_level: ChapterLevel?, titles: Titles) -> Bool {
+  row.level > 0
+    and (chapter_level is none or row.level == chapter_level)
+    and not row.is_file
+    and titles.has(row.heading)
+}
+
+pub spec fn kept_rows(rows: [Tally], chapter_level: ChapterLevel?, titles: Titles) -> List<Tally> {
+  rows.filter(row => not is_skipped(row, chapter_level, titles))
+}
+
+// It has the whole's other rows, in order, each with the title and counts that it had there.
+pub spec fn Outline.is_rest_of(self, whole: Outline, titles: Titles) -> Bool {
+  @chapter_level == whole.chapter_level
+    and rows_of(@headings, @chapter_level)
+      == kept_rows(rows_of(whole.headings, @chapter_level), @chapter_level, titles)
+}
+
 // Leaves out the chapters with these titles. Their scenes are in their rows by now, so none can
 // fall to the row above.
 pub fn Outline.without(self, titles: Titles) -> Outline {
+  claim result.is_rest_of(self, titles)
+
+  spec all_rows = rows_of(@headings, @chapter_level)
   var rest = Outline { chapter_level: @chapter_level }
   for row in @rows() {
+    invariant rest.chapter_level == @chapter_level
+    invariant rest.headings + kept_rows(_rest.unread, @chapter_level, titles)
+      == kept_rows(all_rows, @chapter_level, titles)
+
     is_titled_chapter = @role_of(row.level) is :chapter and not row.is_file
     if not (is_titled_chapter and titles.has(row.title)) { rest.add(row) }
   }
 
+  proof no_row_is_a_scene(@headings, @chapter_level)
+  proof only_scenes_are_folded(rest.headings, @chapter_level)
   rest
 }
 

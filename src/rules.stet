@@ -4,7 +4,7 @@ part proofs/rules
 
 import ./book { chapters_of, has_title }
 import ./counts { Level, Tally, deepest_level }
-import ./outline { ChapterLevel, is_scene, rows_inside, rows_of }
+import ./outline { ChapterLevel, Titles, is_scene, is_skipped, kept_rows, rows_inside, rows_of }
 import ./model { Reading, State, reads_in_pieces, reads_one_byte, sections_of }
 
 // Accented Latin, Greek and Cyrillic, the combining accents and the other scripts.
@@ -138,6 +138,26 @@ pub proof fn regrouping_a_chapter_changes_no_other(
 
   groups_apart(front, chapter, level)
   if not back.is_empty() { groups_apart(front + chapter, back, level) }
+}
+
+// Skipping a chapter gives the rows that deleting it and its scenes would, so nothing that was
+// written in it ends up in another row.
+pub proof fn skipping_a_chapter_is_deleting_it(
+  front: [Tally],
+  chapter: Tally,
+  scenes: [Tally],
+  back: [Tally],
+  level: ChapterLevel?,
+  titles: Titles,
+) {
+  require is_skipped(chapter, level, titles), every scene in scenes { is_scene(scene, level) }
+  require back.is_empty() or begins_a_row(back, level)
+  claim kept_rows(rows_of(front + [chapter] + scenes + back, level), level, titles)
+    == kept_rows(rows_of(front + back, level), level, titles)
+
+  groups_a_chapter(chapter, scenes, level)
+  regrouping_a_chapter_changes_no_other(front, [chapter] + scenes, back, level)
+  if not back.is_empty() { groups_apart(front, back, level) }
 }
 
 // A part has the chapters and words that were written below its heading, scenes included, up to the

@@ -4,8 +4,7 @@ part of rules
 spec fn are_alike(a: Reading, b: Reading) -> Bool {
   a.state == b.state
     and a.finished == b.finished
-    and a.current.level == b.current.level
-    and Tally {}.plus(a.current) == Tally {}.plus(b.current)
+    and Tally { ..a.current, heading: [] } == Tally { ..b.current, heading: [] }
 }
 
 spec fn is_long_letter(bytes: [u8]) -> Bool {
@@ -203,6 +202,13 @@ proof fn groups_apart(earlier: [Tally], later: [Tally], level: ChapterLevel?) {
   claim rows_of(later, level).size > 0 and rows_of(later, level)[0].level == later[0].level
 
   if later.size > 1 { groups_apart(earlier, later[..later.size - 1], level) }
+}
+
+proof fn groups_a_chapter(chapter: Tally, scenes: [Tally], level: ChapterLevel?) {
+  require not is_scene(chapter, level), every scene in scenes { is_scene(scene, level) }
+  claim rows_of([chapter] + scenes, level) == [chapter.plus(total_of(scenes))]
+
+  if scenes.size > 0 { groups_a_chapter(chapter, scenes[..scenes.size - 1], level) }
 }
 
 proof fn groups_a_part(part: Tally, inside: [Tally], level: ChapterLevel) {
