@@ -53,6 +53,28 @@ With `--book`:
 - A file with no heading is one chapter, titled with its name. In any other, words before the first
   heading get a row such as `(no heading in 03.md)`, which isn't a chapter.
 
+## Leaving out what isn't the story
+`--skip TITLE` leaves out every chapter with that title, in every file, along with its scenes. It gets
+no row, and has no share in a total, the median, the bars or a part's figures. Give the option once
+for each title. It works with standard input and all the other options.
+
+    $ out/chapters --skip Dedication --skip "My Notes" samples/draft.md
+    Words  Sentences  Paragraphs  Length                     Chapter
+       22          3           2  ████████                   The Letter
+       49          7           3  ████████████████  swollen  The Crossing
+        2          1           1  █                 thin     Morning
+       73         11           6                             Total (median chapter: 22)
+
+- TITLE is all that follows a heading's `#`s, without the spaces around it, and capitals matter. So
+  `--skip Notes` leaves `# notes` and `# Notes from Home` alone. A file's name or `(no heading)` isn't
+  a title.
+- If no heading has a TITLE, it prints no counts, exits with 2 and names the first such one:
+  `chapters: no heading is titled "Notez".`
+- **Only chapters are left out.** With `--level 2`, `# Notes` is a part and `### Notes` a scene, and
+  `--skip Notes` still counts both. Without `--level`, every heading begins a chapter of its own.
+- A file whose chapters are all left out still gets its table. With `--book`, it doesn't become a
+  chapter titled with its name.
+
 ## How it counts
 - **A chapter** begins at a line that starts with one or more `#` and a space, such as
   `# The Storm`. Headings aren't counted, and prose before the first is listed as `(no heading)`.
@@ -83,6 +105,7 @@ counted on one core, and so is a part that comes after lines of several kilobyte
 memory grows only with the number of files and headings. A heading takes its title and about seven
 bytes (src/packed.stet). `--level` and `--book` regroup the headings once they've all been counted
 (src/outline.stet), which adds no noticeable time on the shelf below, and 4 MB on 4 GB of it.
+`--skip` then takes rows out of the finished tables, which adds no noticeable time either.
 
 `python3 test/make_shelf.py tmp/shelf` makes up 227 novels, of 200 MB in all. These are its times on
 a shared four-core Xeon with AVX-512, with the files in the system's cache. They were taken while it
@@ -112,9 +135,14 @@ Proved for every input:
   The packed chapters read back exactly, and a blank line in place of a heading gives the same total.
 - **However a book is grouped,** its total is the same as without `--level` and `--book`, and its rows
   add up to that total. A scene is added to the row above, and every other heading gets a row, as
-  does a file with no heading under `--book`.
+  does a file with no heading under `--book`. That's before `--skip` leaves any out.
 - **The figures that a part is given are those of the rows in it,** which are the chapters and words
-  that were written from its heading up to the next with as many `#`s or fewer.
+  that were written from its heading up to the next with as many `#`s or fewer, if none is skipped.
+- **Leaving out a chapter changes no other row's counts.** `--skip` takes out just the chapters whose
+  headings have those titles, and the rows that are left add up to the new total. They're the rows
+  that grouping would give without that chapter and its scenes. Without `--skip`, no table changes.
+- **A title is refused just if no heading has it,** the first such one is picked, and no counts are
+  printed.
 - **An accented letter never splits a word.** It counts just as an `X` would, and putting one after a
   letter changes no count. That covers every character from U+00C0 up, except U+2000 to U+2FFF
   and the byte-order mark.
@@ -147,8 +175,11 @@ Only tested:
   while it's read, and that those rules refuse no other.
 - The words of a refusal, and which manuscript it names if several have faults.
 - The report's names, titles, marks, digits, bars, median and printed warning, against a plain
-  version's. That includes that every part shows its figures.
-- The other exit codes, including those for a wrong level, a full disk and a closed pipe.
+  version's. That includes that every part shows its figures, and that the median, marks and bars
+  ignore skipped chapters.
+- The other exit codes, including those for a wrong level, a mistyped title, a full disk and a
+  closed pipe.
 - The built program on the 200 MB shelf, as many files, one file, a pipe and one book with parts and
   scenes, where each row has to match both `--plain` and the counts that its generator knows. It also
-  has to refuse files of 9 to 200 MB for one fault, such as a bad last byte.
+  has to refuse files of 9 to 200 MB for one fault, such as a bad last byte. With chapters left out,
+  the rows have to match the generator's.

@@ -754,3 +754,9 @@ test "a fault is reported even in a skipped chapter, and ahead of a mistyped tit
       == CommandResult { exit_code: 2, stderr: "chapters: \"standard input\" {lone_cr_in(2)}\n" }
   })
 }
+
+test "--help explains --skip" with scenarios {
+  with_tool(() => {
+    expect run_command("--help").stdout.contains("With --skip TITLE, every chapter")
+  })
+}
