@@ -118,59 +118,56 @@ It's slower with only AVX2, and `--plain` takes 3 s on the 200 MB file.
 | 20 times (4 GB)  | 0.79 s, 14 MB            | 0.74 s, 9 MB   |
 
 ## What's proved, and what's tested
-Both versions are proved to follow one model of the counts (src/model.stet), and one of the faults
-(src/faults.stet). The claims stand beside the code, those that compare two manuscripts are in
-src/rules.stet, and most lemmas in src/proofs/.
+The proofs cover the way from a manuscript's bytes to the numbers in each row. Reading the command
+line, which comes before, and turning those numbers into text, which comes after, are only tested.
+The proofs suppose that a file stays the same while it's read, and that the size it reports is true.
+They trust Stet's compiler and library, including what it calls valid UTF-8, and that the cores'
+results come back in order.
 
 Proved for every input:
-- **The fast counts are the plain ones,** wherever a word, a paragraph break or a heading falls, and
-  however the text is cut into pieces. No text can crash or hang the fast counter.
-- **All of a manuscript is counted, once.** That holds for a pipe, a file on one core and a file
-  that's cut into parts and joined, with or without `--plain`. It supposes that the file stays the
-  same while it's read, and that the size it reports is true.
+- **The fast counts are the ones that `--plain` gives,** wherever a word, a paragraph break or a
+  heading falls. No text can crash or hang the fast counter.
+- **All of a manuscript is counted, once,** whether it comes from a pipe, a short file or a long one
+  that the cores share.
 - **A manuscript with a fault gets no counts, and a sound one is never said to have a fault.** The
-  fault that's found is the first, with its kind and line. That holds for each way of reading above,
-  and supposes the same. What's valid UTF-8 is taken from Stet's library.
-- **The chapters add up to the book,** in words, sentences and paragraphs, however the book was built.
-  The packed chapters read back exactly, and a blank line in place of a heading gives the same total.
-- **However a book is grouped,** its total is the same as without `--level` and `--book`, and its rows
-  add up to that total. A scene is added to the row above, and every other heading gets a row, as
-  does a file with no heading under `--book`. That's before `--skip` leaves any out.
-- **The figures that a part is given are those of the rows in it,** which are the chapters and words
-  that were written from its heading up to the next with as many `#`s or fewer, if none is skipped.
-- **Leaving out a chapter changes no other row's counts.** `--skip` takes out just the chapters whose
-  headings have those titles, and the rows that are left add up to the new total. They're the rows
-  that grouping would give without that chapter and its scenes. Without `--skip`, no table changes.
-- **A title is refused just if no heading has it,** the first such one is picked, and no counts are
-  printed.
-- **An accented letter never splits a word.** It counts just as an `X` would, and putting one after a
-  letter changes no count. That covers every character from U+00C0 up, except U+2000 to U+2FFF
-  and the byte-order mark.
+  fault that's found is the first, with its kind and line.
+- **No counts are printed** until every manuscript has been read, or if any read has failed.
+- **The chapters add up to the book,** in words, sentences and paragraphs. No word is lost at a
+  heading: a blank line in its place gives the same total.
+- **`--level` and `--book` never change the total,** and the rows add up to it. A scene is added to
+  the row above. Every other heading gets a row, as does a file with no heading under `--book`.
+- **A part's figures are those of the rows in it.** Unless `--skip` leaves some out, they cover all
+  that was written from its heading up to the next with as many `#`s or fewer.
+- **Leaving out a chapter changes no other row's own counts.** Just the chapters with those titles go,
+  along with their scenes, and the rows that are left add up to the new total. With no title to
+  skip, nothing is left out.
+- **No counts are printed if a title to skip isn't any heading's.** The check picks the first such
+  title. That the command never refuses a real title is only tested.
+- **Revising one chapter changes no other's title or counts,** as long as it keeps a heading with a
+  title, and the next heading still begins a line. With `--level`, neither heading may be a scene's.
+- **An accented letter never splits a word.** It counts just as a capital `X` would. That covers every
+  character from U+00C0 up, except U+2000 to U+2FFF and the byte-order mark.
 - **An ellipsis counts just as it would with a space after it,** whether it's `…` or a run of dots.
-- **A byte-order mark at the start of a line changes nothing,** so files that each begin with one
-  and end with a line end can be joined.
-- **Revising one chapter changes no other's** title or counts, as long as it keeps a heading with a
-  title, and the next heading still begins a line. Grouping keeps that so, unless one of those two
-  headings is a scene's.
-- **Each table, and each row's counts, are handed to the layout** once and in order, and so is a grand
-  total that's the sum of the tables'.
-- **No counts are printed** until every manuscript has been read, or if any read has failed or any
-  manuscript has a fault.
-- **The warning** about abbreviations ends the last piece of the report that's passed on for writing.
-- **Exit code 0** means that the report was laid out and written with no failure, apart from `--help`.
+- **A byte-order mark at the start of a line changes no count and hides no heading,** as where files
+  have been joined.
+- **Each table and each row is laid out once, in order.** The grand total is the sum of the tables',
+  and the warning about abbreviations is always sent to be printed.
+- **Exit code 0 means that printing the report ran to its end,** apart from `--help`. That none of
+  its text is lost on the way is only tested.
 
-The proofs stop at the numbers that the report is given, and at the fault that's found in each
-manuscript. They say nothing of a file that's refused for another reason.
-They take Stet's compiler and library on trust, including that the cores' results come back in order.
+Both counters are proved to follow one model of the counts (src/model.stet), and both checkers one of
+the faults (src/faults.stet). The claims stand beside the code, those that compare two manuscripts
+are in src/rules.stet, and most lemmas in src/proofs/.
 
 Checked as it runs:
 - That a file has the same size and modification time after it's read as before. A change that
   keeps both goes unnoticed, and so does a pipe whose writer dies.
-- That a count or a line's number fits in 64 bits, and that a part is joined at the end of a whole
-  batch. So is the other arithmetic of reading files and laying out the report.
+- That a count or a line's number fits in 64 bits, and that a long file's pieces are joined at the end
+  of a whole batch. So is the other arithmetic of reading files and laying out the report.
 
 Only tested:
-- That the plain version follows the rules under "How it counts".
+- That the counts follow the rules under "How it counts", apart from those proved above.
+- That the files, the level and each `--skip` title are taken from the command line as you typed them.
 - That a manuscript is refused if it's a word processor's file, is in UTF-16 or UTF-32, or changes
   while it's read, and that those rules refuse no other.
 - The words of a refusal, and which manuscript it names if several have faults.
