@@ -43,3 +43,47 @@ and no warning. The likeliest come first.
 
 Two blemishes: a file that's cut short while it's read is refused with `it's busy`, which doesn't say
 that it changed, and a tab in a title is shown as `�`.
+
+## 2027-01-07, at f183ef5 (a second look, where the first didn't)
+**No bug found.**
+
+### What I tried
+- The 16 cases of the two earlier tickets, and 4,000 random runs without `--skip`, in which the release
+  matched `--plain`, a build with only AVX2, and a build from before `--skip` (ee7d0b7). The first
+  three also agreed on 4,865 real files of documentation and source code.
+- Every Unicode character but NUL, CR and LF: inside a word, alone, before a capital, after a full
+  stop, in a title and in `--skip`. Each did what README.md and NOTES.md say.
+- One to four cores, and low limits on open files, stack, memory and the report's size. Closed,
+  non-blocking and socket streams, stopping and resuming, Ctrl-C, and a reader that stalls for 130 s.
+  Each gave the whole report, or didn't exit with 0.
+- About 35 odd command lines. Of two `--level`s, the last counts.
+- Fifteen 200 MB files of one thing repeated, for time and memory. Prose took under 0.2 s and 4 MB,
+  even as one line. The worst was 33 million chapters, at 11 s and 584 MB.
+
+### For the owner to decide
+The first five follow README.md or NOTES.md, but give counts that could mislead, with exit code 0 and
+no warning. The likeliest come first.
+
+1. **The same text can be counted twice.** `--book 01.md 0*.md` counts 01.md twice. So does
+   `--book *.md` if the folder also holds the chapters joined as book.md. Only the repeated rows show
+   it. Should a file that's named twice be refused?
+2. **Joining files can lose a chapter.** If 01.md is `# One\nIt rained.` with no line end, and 02.md is
+   `# Two\nWe left.\n`, then `cat 01.md 02.md | chapters` shows one chapter of 5 words. `--book` gives
+   the right two, of 2 each. A form feed (a page break) or a zero-width space before a `#` hides a
+   heading too. And U+2028 or U+2029 doesn't end one, so `# One<U+2028>It rained.` has no words.
+3. **A scene break such as `# * * *` begins a chapter,** though `* * *` and `# # #` don't. It splits
+   its chapter and shifts the median. With `--skip Notes`,
+   `# One\nIt rained.\n# Notes\nFix this.\n\n# * * *\n\nAdd a whale.\n` totals 5 words, and the story has 2.
+4. **Markdown's own marks are counted.** A line of `&nbsp;` adds a word, a sentence and a paragraph,
+   and `![A map of the bay](map.png)` adds 5 words. A scene break of `❄️`, with U+FE0F, counts as
+   `&nbsp;` does, though a plain `❄` adds nothing. `rained&mdash;hard` is one word.
+5. **Some scripts get wrong counts.** Hindi's `।` and Arabic's `؟` end no sentence, so
+   `वह गया। वह रुकी।` is one. Tifinagh's letters count as punctuation, so `ⴰⵣⵓⵍ ⴼⵍⵍⴰⵡⵏ` is `empty`.
+6. **Of two files that can't be read or aren't plain text, timing decides which is named.** With seven
+   novels, a PDF and then a missing file, 9 of 4,000 runs named the missing file, and the rest the
+   PDF. If the PDF comes through a slow pipe, it's the missing file each time. Either refusal is true,
+   with no counts and exit code 2. I took rule 8 in NOTES.md to be about one manuscript. If it covers
+   several, this breaks it.
+
+One blemish: a pipe that's named twice, as in `cat book.md | chapters /dev/stdin /dev/stdin`, is split
+between the two tables at random. That can cut a word, or cut a character and so be refused.
