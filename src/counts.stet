@@ -8,10 +8,9 @@ pub fn Counts.add(edit self, other: Counts) {
   @paragraphs += other.paragraphs
 }
 
-// A heading's number of #s, or 0 for no heading. One with more than six is a scene whichever level
-// the chapters have, so all of those count as seven.
+// A heading's number of #s, or 0 for no heading. No manuscript is long enough to reach the limit.
 pub type Level = Int where 0 <= it <= deepest_level
-pub const deepest_level = 7
+pub const deepest_level = 1 << 56
 
 // A heading, and the prose from there to the next one. A manuscript's first section is whatever
 // comes before any heading.

@@ -80,10 +80,10 @@ test "a heading begins a section, and isn't counted" {
   ]
 }
 
-test "a heading's level is its number of leading #s, and all above six are alike" {
-  (hashes, level) = each((1, 1), (2, 2), (6, 6), (7, 7), (8, 7), (257, 7))
+test "a heading's level is its number of leading #s, however many" {
+  hashes = each(1, 2, 6, 7, 8, 257)
   text = "###x\n{each("", "\u{feff}")}{"#".repeat(hashes)} ## Title #\n# Next"
-  expect count(text).map(section => Int(section.level)) == [0, level, 1]
+  expect count(text).map(section => Int(section.level)) == [0, hashes, 1]
 }
 
 test "a byte-order mark isn't a word, doesn't split one, and doesn't hide a heading" {

@@ -89,7 +89,7 @@ table TitlePart | bytes: [u8] {
 }
 
 type Digits = Int where 0 <= it <= 14
-type HeadingLevel = Int where 1 <= it <= counts.deepest_level
+type HeadingLevel = Int where 1 <= it <= 8
 data Draft { level: HeadingLevel, title: List<TitlePart>, counts: [(u64, Digits); 3] }
 
 fn sections_of(drafts: [Draft]) -> List<Section> {
