@@ -663,32 +663,113 @@ test "a file whose chapters are all left out still gets its table" with scenario
   })
 }
 
-test "a chapter that's left out takes its scenes along, even from a later file" with scenarios {
+test "--skip takes all that's below a heading, whatever the level" with scenarios {
+  text = "# One\nA b c.\n# Notes\nx y.\n## Ideas\np q r s.\n# Two\nD e f.\n"
+  expected = """
+    Words  Sentences  Paragraphs  Length              Chapter
+        3          1           1  ████████████████    One
+        3          1           1  ████████████████    Two
+        6          2           2                      Total (median chapter: 3)
+
+    """
+
+  with_tool(() => {
+    expect_report("--skip Notes {each("", "--level 1")}", expected, input: text)
+    expect rows(run_command("--skip Notes --level 2", input: text).stdout).last() == "6 2 2 Total"
+  })
+}
+
+test "--skip takes a part with its chapters, and a scene off its row" with scenarios {
+  text = """
+    # Dedication
+    For Ann.
+    # Part One
+    ## One
+    It rained.
+    ### Notes
+    Fix this.
+    #### Later
+    And this too.
+    ### Noon
+    It cleared up.
+    ## Two
+    We left at dawn.
+    # Notes
+    Check the tides.
+    ## Ideas
+    Add a whale.
+    # Part Two
+    ## Three
+    They stayed.
+
+    """
+
+  expected = """
+    Words  Sentences  Paragraphs  Length                  Chapter
+        0          0           0                    part  Part One (2 chapters, 9 words)
+        5          2           2  ████████████████        One
+        4          1           1  █████████████           Two
+        0          0           0                    part  Part Two (1 chapter, 2 words)
+        2          1           1  ███████           thin  Three
+       11          4           4                          Total (median chapter: 4)
+
+    """
+
+  with_tool(() => {
+    scenarios.write_file("book.md", text)
+    expect_report("--level 2 --skip Dedication --skip Notes book.md", expected)
+  })
+}
+
+test "what's skipped ends with its file, and parts have the rows that are left" with scenarios {
+  expected = """
+    Words  Sentences  Paragraphs  Length                  Chapter
+        0          0           0                    part  Part One (3 chapters, 15 words)
+        2          1           1  ██████                  One
+        6          2           2  ████████████████        (no heading)
+        3          1           1  ████████                Two
+        4          1           1  ███████████             Three
+       15          5           5                          Total (median chapter: 3)
+
+    """
+
+  with_tool(() => {
+    scenarios.write_file("01.md", "# Part One\n## One\nIt rained.\n## Notes\nFix this.\n")
+    scenarios.write_file(
+      "02.md",
+      "### Dawn\nWe left at dawn.\n### Noon\nWe ate.\n## Two\nThey stayed behind.\n"
+        + "# Notes\nCheck the tides.\n",
+    )
+    scenarios.write_file("03.md", "## Three\nIt all ended well.\n")
+    expect_report("--book --level 2 --skip Notes 01.md 02.md 03.md", expected)
+  })
+}
+
+test "a later file's scenes stay, and never join a row that they weren't in" with scenarios {
+  book = "--book --level 1 --skip Notes"
   with_tool(() => {
     scenarios.write_file("1.md", "# One\nGo.\n# Notes\nTo do.\n## Tides\nCheck them.\n")
-    scenarios.write_file("2.md", "## Names\nChange them all.\n# Two\nStay.\n")
+    scenarios.write_file("2.md", "## Dawn\nWe all left.\n## Notes\nCut it.\n")
     scenarios.write_file("3.md", "For Ann.\n## Dusk\nIt rained.\n")
-    expect rows(run_command("--book --level 1 --skip Notes 1.md 2.md").stdout)
-      == ["1 1 1 One", "1 1 1 Two", "2 2 2 Total (median chapter: 1)"]
-
-    // An opening ends the chapter, as it does without --skip.
-    expect rows(run_command("--book --level 1 --skip Notes 1.md 3.md").stdout)
+    scenarios.write_file("4.md", "## Noon\nStay.\n# Notes\n")
+    scenarios.write_file("5.md", "## Blank\n## Notes\nCut it.\n")
+    expect rows(run_command("{book} 1.md 5.md").stdout)
+      == ["1 1 1 One", "1 1 1 Total (median chapter: 1)"]
+    expect rows(run_command("{book} 1.md 5.md 2.md 4.md").stdout)
+      == ["1 1 1 One", "4 2 2 (no heading)", "5 3 3 Total (median chapter: 1)"]
+    expect rows(run_command("{book} 4.md 2.md").stdout)
+      == ["1 1 1 (no heading)", "3 1 1 (no heading)", "4 2 2 Total"]
+    expect rows(run_command("{book} 1.md 3.md").stdout)
       == ["1 1 1 One", "4 2 2 (no heading in 3.md)", "5 3 3 Total (median chapter: 1)"]
   })
 }
 
-test "--skip leaves a part or a scene with that title alone" with scenarios {
-  text = "# Notes\nAn epigraph.\n## One\nGo.\n### Ideas\nShe had none.\n"
+test "--skip tells levels apart, however many #s they have" with scenarios {
+  hashes = "#".repeat(each(6, 7, 8, 300))
+  text = "# One\nGo.\n{hashes} Notes\nTo do.\n{hashes}# Ideas\nNone.\n{hashes} Dusk\nIt rained.\n"
   with_tool(() => {
-    expect run_command("--level 2 --skip {each("Notes", "Ideas")}", input: text)
-      == run_command("--level 2", input: text)
-  })
-}
-
-test "without --level, a deeper heading is a chapter of its own, and stays" with scenarios {
-  with_tool(() => {
-    expect rows(run_command("--skip Notes", input: "# Notes\nTo do.\n## Ideas\nNone.\n").stdout)
-      == ["1 1 1 Ideas", "1 1 1 Total (median chapter: 1)"]
+    expect rows(run_command("{each("", "--plain ")}--level 1 --skip Notes", input: text).stdout)
+      == ["3 2 2 One", "3 2 2 Total (median chapter: 3)"]
   })
 }
 
