@@ -773,6 +773,62 @@ test "--skip tells levels apart, however many #s they have" with scenarios {
   })
 }
 
+type Depth = Int where 1 <= it <= 4
+data Draft { has_opening: Bool, headings: List<(Depth, Bool)> }
+
+// Writes three files. Each stretch of prose has twice the words of the one before, so the bits of a
+// number of words say which stretches are in it.
+fn write_drafts(drafts: [Draft; 3]) {
+  var words = 1
+  for i, draft in drafts {
+    var tops = draft.headings.first_items(3).map(((depth, is_notes)) => {
+      "{"#".repeat(depth)} {if is_notes { "Notes" } else { "Story" }}\n"
+    })
+
+    if draft.has_opening { tops.insert(0, "") }
+    var text = ""
+    for top in tops {
+      text.add("{top}{"Go. ".repeat(words)}\n")
+      words *= 2
+    }
+
+    // Some heading has to have the title.
+    scenarios.write_file("{i}.md", if i == 2 { "{text}# Notes\n" } else { text })
+  }
+}
+
+// The words, sentences and paragraphs in each row of every table, and in the last total.
+fn figures(arguments: Str) -> (List<List<Int>>, List<Int>) {
+  var found = List<List<Int>>(), total = List<Int>()
+  for line in run_command(arguments).stdout.lines() {
+    numbers = line.replace(",", "").words().list().first_items(3).filter_map(word => word.to_int())
+    if numbers.size < 3 { continue }
+    if line.contains("Total") { total = numbers } else { found.push(numbers) }
+  }
+
+  (found, total)
+}
+
+test "with --skip, no grouping changes the total, and no words move to another row" (
+  drafts: [Draft; 3],
+  level: Depth?,
+  is_book: Bool,
+) with scenarios {
+  files = "0.md 1.md 2.md"
+  grouping = "{if is_book { "--book" } else { "" }} {level.map(n => "--level {n}") else ""}"
+  with_tool(() => {
+    write_drafts(drafts)
+    (left, total) = figures("--skip Notes {grouping} {files}")
+    expect total == figures("--skip Notes {files}").1
+    expect total == List.filled_by(3, column => left.sum(row => row[column]))
+
+    // Each row has just those of its own stretches that are still in the total.
+    (whole, _) = figures("{grouping} {files}")
+    expect left.map(row => row[0]).filter(words => words > 0)
+      == whole.map(row => row[0] & total[0]).filter(words => words > 0)
+  })
+}
+
 test "a row with no heading stays, even if a heading has the title that it shows" with scenarios {
   skips = "--skip note.txt --skip '(no heading)' --skip '(no heading in a.md)'"
   with_tool(() => {

@@ -8,65 +8,74 @@ pub type Kind = chapter | part | other
 pub data Row { kind: Kind, title: Text, counts: Counts }
 pub data Outline { rows: List<Row>, total: Counts }
 
+// `is_gone` says that the writer has left it out.
+data Heading { chapter: Chapter, is_gone: Bool = false }
+
 pub fn Outline.new(book: Book, chapter_level: Int?, skipped: [Text] = []) -> Outline {
-  is_named = book.chapters.map(heading => skipped.has(heading.title))
-  grouped(cut_out(book.chapters, is_named, chapter_level), chapter_level)
+  grouped(marked(book, skipped), chapter_level)
 }
 
-// It does what the writer would by hand: it deletes each named chapter, from its heading up to the
-// next that isn't a scene's, before anything is grouped.
-fn cut_out(headings: [Chapter], is_named: [Bool], chapter_level: Int?) -> Book {
-  var rest = Book { chapters: [], total: Counts {} }, is_cutting = false
-  for at, heading in headings {
-    level = chapter_level else max(Int(heading.level), 1)
-    if heading.level <= level { is_cutting = heading.level == level and is_named[at] }
-    if is_cutting { continue }
-    rest.chapters.push(heading)
-    rest.total.add(heading.counts)
+// It does what the writer would by hand, and crosses out each named heading and all that's below.
+fn marked(file: Book, skipped: [Text]) -> List<Heading> {
+  var headings = file.chapters.map(chapter => Heading { chapter })
+  for top, named in file.chapters {
+    if named.level == 0 or not skipped.has(named.title) { continue }
+    for at in top..headings.size {
+      if at > top and file.chapters[at].level <= named.level { break }
+      headings[at].is_gone = true
+    }
   }
 
-  rest
+  headings
 }
 
-fn grouped(book: Book, chapter_level: Int?) -> Outline {
-  var rows = List<Row>()
-  for at, heading in book.chapters {
-    (title, counts) = (heading.title, heading.counts)
-    if heading.level == 0 {
+fn grouped(headings: [Heading], chapter_level: Int?) -> Outline {
+  var rows = List<Row>(), total = Counts {}, has_row = false
+  for at, heading in headings {
+    Chapter { level, title, counts } = heading.chapter
+    is_scene = chapter_level is some(chapters) and level > chapters
+    if not is_scene { has_row = not heading.is_gone }
+    if heading.is_gone { continue }
+
+    total.add(counts)
+    if level == 0 {
       rows.push(Row {
         kind: :other,
         title: if title.is_empty() { "(no heading)" } else { title },
         counts,
       })
-    } else if chapter_level is some(level) and heading.level < level {
-      rows.push(Row { kind: :part, title: part_title(book.chapters[at..], level), counts })
-    } else if chapter_level is some(level) and heading.level > level {
-      add_scene(edit rows, counts)
-    } else {
+    } else if chapter_level is some(chapters) and level < chapters {
+      left = headings[at..].filter(later => not later.is_gone).map(later => later.chapter)
+      rows.push(Row { kind: :part, title: part_title(left, chapters), counts })
+    } else if not is_scene {
       rows.push(Row { kind: :chapter, title, counts })
+    } else if has_row {
+      rows[rows.size - 1].counts.add(counts)
+    } else if counts != Counts {} {
+      rows.push(Row { kind: :other, title: "(no heading)", counts })
+      has_row = true
     }
   }
 
-  Outline { rows, total: book.total }
+  Outline { rows, total }
 }
 
 pub fn Outline.joined(files: [(Text, Book)], chapter_level: Int?, skipped: [Text] = []) -> Outline {
-  var whole = List<Chapter>(), is_named = List<Bool>()
+  var whole = List<Heading>()
   for (typed, file) in files {
     name = printf.replace_control_chars(typed)
-    var headings = copy file.chapters
-    has_heading = headings.any(heading => not heading.title.is_empty())
-    if not has_heading {
-      headings = [Chapter { level: Level(chapter_level else 1), title: name, counts: file.total }]
-    } else if headings[0].title.is_empty() {
-      headings[0].title = "(no heading in {name})"
+    var headings = marked(file, skipped)
+    if file.chapters.all(heading => heading.title.is_empty()) {
+      chapter = Chapter { level: Level(chapter_level else 1), title: name, counts: file.total }
+      headings = [Heading { chapter }]
+    } else if file.chapters[0].title.is_empty() {
+      headings[0].chapter.title = "(no heading in {name})"
     }
 
-    is_named.append(headings.map(heading => has_heading and skipped.has(heading.title)))
     whole.append(headings)
   }
 
-  grouped(cut_out(whole, is_named, chapter_level), chapter_level)
+  grouped(whole, chapter_level)
 }
 
 // It goes by the headings from the part's own on, and not by the rows that they make.
@@ -83,12 +92,4 @@ fn part_title(headings: [Chapter], chapter_level: Int) -> Text {
 
 fn counted(count: Int, noun: Str) -> Text {
   if count == 1 { "1 {noun}" } else { "{count.with_commas()} {noun}s" }
-}
-
-fn add_scene(edit rows: List<Row>, counts: Counts) {
-  if not rows.is_empty() {
-    rows[rows.size - 1].counts.add(counts)
-  } else if counts != Counts {} {
-    rows.push(Row { kind: :other, title: "(no heading)", counts })
-  }
 }
