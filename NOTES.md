@@ -1,10 +1,7 @@
 # Notes
 
 ## Open questions
-- Should `--skip` leave out a part or a scene? The ticket only leaves out chapters, and only refuses
-  a title that no heading has. So with `--level 2 --skip Notes`, a `# Notes` or a `### Notes` is
-  still counted, and nothing is refused. Leaving out the scene would change the counts of a chapter
-  that stays, against rule 11, and leaving out the part could take chapters that weren't named.
+None.
 
 ## Rules that must always hold
 1. My counts are the ones that I'd get by reading one byte at a time, wherever a word, a paragraph
@@ -18,10 +15,11 @@
    refuses a sound one.
 8. I get the same counts, or the same refusal and line, from a file, a pipe and `--plain`, wherever
    the bytes fall.
-9. However I group my book, its total words, sentences and paragraphs are the same as without
-   `--level` and `--book`, less any chapters that `--skip` leaves out. The rows add up to that total.
+9. With the same `--skip`s, my total words, sentences and paragraphs are the same with and without
+   `--level` and `--book`, and the rows add up to them.
 10. A part's figures are exactly those of the rows in it.
-11. Leaving out one chapter never changes another chapter's counts.
+11. Leaving something out never changes a remaining row's own counts, except to take off that row's
+    skipped scenes.
 12. Without `--skip`, nothing is left out, and every report is as it was before that option.
 
 ## Other rules
@@ -46,9 +44,8 @@
 - With `--book`, a file whose only `#` lines are scene breaks has no heading, so it's one chapter.
 - A `(no heading in 03.md)` row is in the parts that are open above it, even if that file's first
   heading begins a new part. Without `--book`, a part ends with its file.
-- With `--book` and `--level`, a chapter that's left out takes along its scenes in later files. A
-  `(no heading in 03.md)` row ends it, so that row stays, and so do the scenes that are added to it.
-- Without `--level` there are no scenes, so `--skip Notes` keeps a `## Ideas` below `# Notes`.
+- Each row that's skipped gives its own `(no heading)` row to the later files' scenes that it would
+  have had, so two such rows can stand together.
 - `--skip` compares a title's bytes as they were written, not as they're shown. Only ASCII spaces,
   tabs, form feeds and CRs around it are dropped, so a no-break space or a closing `#` is part of it.
 - A scene break has no title, so `--skip ""` and `--skip "# #"` are always refused.

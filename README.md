@@ -54,9 +54,10 @@ With `--book`:
   heading get a row such as `(no heading in 03.md)`, which isn't a chapter.
 
 ## Leaving out what isn't the story
-`--skip TITLE` leaves out every chapter with that title, in every file, along with its scenes. It gets
-no row, and has no share in a total, the median, the bars or a part's figures. Give the option once
-for each title. It works with standard input and all the other options.
+`--skip TITLE` leaves out every heading with that title, in every file and whatever its level. So
+goes all that's below it, up to the next heading with as many `#`s or fewer, or the end of its file.
+None of that gets a row, or has a share in a total, the median, the bars or a part's figures. Give
+the option once for each title. The total is the same with or without `--level` and `--book`.
 
     $ out/chapters --skip Dedication --skip "My Notes" samples/draft.md
     Words  Sentences  Paragraphs  Length                     Chapter
@@ -70,8 +71,12 @@ for each title. It works with standard input and all the other options.
   a title.
 - If no heading has a TITLE, it prints no counts, exits with 2 and names the first such one:
   `chapters: no heading is titled "Notez".`
-- **Only chapters are left out.** With `--level 2`, `# Notes` is a part and `### Notes` a scene, and
-  `--skip Notes` still counts both. Without `--level`, every heading begins a chapter of its own.
+- **Skipping a book's or a part's title takes the chapters under it.** If your chapters begin with
+  `##`, a `# Dedication` takes all of them up to the next `#`.
+- A skipped scene comes off the row that it was in, and parts are worked out from the rows that are
+  left.
+- With `--book` and `--level`, a later file's scenes stay. If the row that they'd have joined is gone,
+  they make one `(no heading)` row, if they have any words.
 - A file whose chapters are all left out still gets its table. With `--book`, it doesn't become a
   chapter titled with its name.
 
@@ -105,7 +110,7 @@ counted on one core, and so is a part that comes after lines of several kilobyte
 memory grows only with the number of files and headings. A heading takes its title and about seven
 bytes (src/packed.stet). `--level` and `--book` regroup the headings once they've all been counted
 (src/outline.stet), which adds no noticeable time on the shelf below, and 4 MB on 4 GB of it.
-`--skip` then takes rows out of the finished tables, which adds no noticeable time either.
+`--skip` judges each file's headings before that (src/skipping.stet), and adds none either.
 
 `python3 test/make_shelf.py tmp/shelf` makes up 227 novels, of 200 MB in all. These are its times on
 a shared four-core Xeon with AVX-512, with the files in the system's cache. They were taken while it
@@ -134,13 +139,14 @@ Proved for every input:
 - **No counts are printed** until every manuscript has been read, or if any read has failed.
 - **The chapters add up to the book,** in words, sentences and paragraphs. No word is lost at a
   heading: a blank line in its place gives the same total.
-- **`--level` and `--book` never change the total,** and the rows add up to it. A scene is added to
-  the row above. Every other heading gets a row, as does a file with no heading under `--book`.
+- **`--level` and `--book` never change the total,** with or without `--skip`, and the rows add up to
+  it. A scene is added to the row above. Every other heading that isn't skipped gets a row, as does a
+  file with no heading under `--book`.
 - **A part's figures are those of the rows in it.** Unless `--skip` leaves some out, they cover all
   that was written from its heading up to the next with as many `#`s or fewer.
-- **Leaving out a chapter changes no other row's own counts.** Just the chapters with those titles go,
-  along with their scenes, and the rows that are left add up to the new total. With no title to
-  skip, nothing is left out.
+- **`--skip` leaves out just the headings with those titles, and what's below them in their files.**
+  A row that stays loses only its skipped scenes, and gains nothing. With no title to skip, nothing is
+  left out.
 - **No counts are printed if a title to skip isn't any heading's.** The check picks the first such
   title. That the command never refuses a real title is only tested.
 - **Revising one chapter changes no other's title or counts,** as long as it keeps a heading with a

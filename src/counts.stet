@@ -52,6 +52,14 @@ pub spec fn Tally.extended(self, rest: Tally) -> Tally {
   Tally { ..@plus(rest), heading: @heading + rest.heading }
 }
 
+pub spec fn total_of(sections: [Tally]) -> Tally {
+  Tally {
+    words: sections.sum(section => section.words),
+    sentences: sections.sum(section => section.sentences),
+    paragraphs: sections.sum(section => section.paragraphs),
+  }
+}
+
 pub spec fn Counts.is_sum_of(self, parts: [Tally]) -> Bool {
   @words == parts.sum(part => part.words)
     and @sentences == parts.sum(part => part.sentences)

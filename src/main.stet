@@ -4,8 +4,9 @@ import io
 import system
 import ./book { Book }
 import ./manuscript { Verdict }
-import ./outline { ChapterLevel, Outline, Titles }
+import ./outline { ChapterLevel, Outline }
 import ./report
+import ./skipping { Titles }
 import ./titles
 
 // Shows the word, sentence and paragraph counts of each chapter in a manuscript. A chapter begins
@@ -18,15 +19,15 @@ import ./titles
 // With --book, the files share one table, in the order that you name them. A file with no heading
 // is one chapter, titled with its name, and parts and scenes run on from file to file.
 //
-// With --skip TITLE, every chapter with that title is left out, along with its scenes. It gets no
-// row, and has no share in a total, the median, the bars or a part's figures. TITLE is all that
-// follows a heading's #s, capitals included, and one that no heading has is refused. A part or a
-// scene with that title stays.
+// With --skip TITLE, every heading with that title is left out, whatever its level. So is all
+// that's below it, up to the next heading with as many #s or fewer, or the end of its file, so a
+// book's or a part's title takes the chapters under it. TITLE is all that follows a heading's #s,
+// capitals included, and one that no heading has is refused.
 data Options {
   files: List<cli.File>,
   level: ChapterLevel?,     // the number of #s in a chapter's heading
   book: Bool,               // count the files as one book
-  skip: List<cli.AnyText>,  // leave out the chapters with this title
+  skip: List<cli.AnyText>,  // leave out the headings with this title, and what's below them
   plain: Bool,              // count one byte at a time, which is slower and gives the same report
 }
 
@@ -71,26 +72,27 @@ spec fn are_counted_as(verdicts: [Verdict], books: [Book]) -> Bool {
     and every i, verdict in verdicts { verdict is :counted(book) and book == books[i] }
 }
 
-fn tables_of(take books: List<Book>, options: Options) -> List<Outline> {
-  claim are_tables_of(books, options, result)
+fn tables_of(take books: List<Book>, options: Options, skipped: Titles) -> List<Outline> {
+  claim are_tables_of(books, options, skipped, result)
 
   if not options.book or options.files.is_empty() {
-    return outline.outlines_of(books, options.level)
+    return outline.outlines_of(books, options.level, skipped)
   }
 
-  [Outline.joined(books, names_of(options.files), options.level)]
+  [Outline.joined(books, names_of(options.files), options.level, skipped)]
 }
 
 fn names_of(files: [cli.File]) -> List<Text> { files.map(file => "{file}") }
 
-spec fn are_tables_of(books: [Book], options: Options, tables: [Outline]) -> Bool {
+spec fn are_tables_of(books: [Book], options: Options, skipped: Titles, tables: [Outline]) -> Bool {
   if options.book and options.files.size > 0 {
     tables is [whole]
       and whole.chapter_level == options.level
-      and whole.headings == outline.headings_of_files(books, names_of(options.files), options.level)
-      and outline.is_total_of(books, whole.total)
+      and whole.headings
+        == outline.headings_of_files(books, names_of(options.files), options.level, skipped)
+      and outline.is_total_of(books, skipped, whole.total)
   } else {
-    outline.are_outlines_of(books, options.level, tables)
+    outline.are_outlines_of(books, options.level, skipped, tables)
   }
 }
 
@@ -98,17 +100,15 @@ fn Options.skipped(self) -> List<List<u8>> {
   @skip.map(title => system.raw_name_bytes(title.text()))
 }
 
-fn without_skipped(take tables: List<Outline>, skipped: Titles) -> List<Outline> {
-  claim are_rests_of(old tables, skipped, result)
-  claim if skipped.is_empty() { result == old tables }
+fn without_gaps(take tables: List<Outline>) -> List<Outline> {
+  claim are_rests_of(old tables, result)
 
-  if skipped.is_empty() { return tables }
-  for edit table in tables { table = table.without(skipped) }
+  for edit table in tables { table = table.without_gaps() }
   tables
 }
 
-spec fn are_rests_of(wholes: [Outline], skipped: Titles, tables: [Outline]) -> Bool {
-  tables.size == wholes.size and every i, table in tables { table.is_rest_of(wholes[i], skipped) }
+spec fn are_rests_of(wholes: [Outline], tables: [Outline]) -> Bool {
+  tables.size == wholes.size and every i, table in tables { table.is_rest_of(wholes[i]) }
 }
 
 fn main() -> u8 {
@@ -116,15 +116,14 @@ fn main() -> u8 {
   claim before io.with_stdout { read_verdicts returned _ and books_of returned _ }
   claim never uses Stdout except [io.with_stdout, cli.read, cli.report]
 
-  // The report is of the books that were read, less the chapters that --skip names.
+  // The report is of the books that were read, less what --skip leaves out.
   claim before report.write_shelf(shown, _, _) {
     any read_verdicts(options) returned found {
       any books_of returned books {
         any tables_of returned wholes {
           are_counted_as(found, books)
-            and are_tables_of(books, options, wholes)
-            and are_rests_of(wholes, Set.of(options.skipped()), shown)
-            and (options.skip.size > 0 or shown == wholes)
+            and are_tables_of(books, options, Set.of(options.skipped()), wholes)
+            and if options.skip.is_empty() { shown == wholes } else { are_rests_of(wholes, shown) }
         }
       }
     }
@@ -148,7 +147,8 @@ fn main() -> u8 {
   books = books_of(read_verdicts(options)) catch e { return io.report(2, "chapters: {e}") }
   skipped = options.skipped()
   titles.refuse_unknown(skipped, books) catch e { return io.report(2, "chapters: {e}") }
-  tables = without_skipped(tables_of(books, options), Set.of(skipped))
+  var tables = tables_of(books, options, Set.of(skipped))
+  if not skipped.is_empty() { tables = without_gaps(tables) }
   io.with_stdout(add => report.write_shelf(tables, i => "{options.files[i]}", add)) catch e {
     return io.report(3, "chapters: output was lost: {e}")
   }

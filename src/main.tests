@@ -894,6 +894,6 @@ test "a fault is reported even in a skipped chapter, and ahead of a mistyped tit
 
 test "--help explains --skip" with scenarios {
   with_tool(() => {
-    expect run_command("--help").stdout.contains("With --skip TITLE, every chapter")
+    expect run_command("--help").stdout.contains("With --skip TITLE, every heading")
   })
 }

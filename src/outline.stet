@@ -3,16 +3,15 @@ part proofs/outline
 
 import printf
 import ./book { Book, chapters_of }
-import ./counts { Counts, Level, Tally, tally_of }
+import ./counts { Counts, Level, Tally, tally_of, total_of }
 import ./packed { Packed, Row, Rows, added_to_last }
+import ./skipping { Skipper, Titles, is_last_skipped, kept_of }
 
 // The level of the headings that begin chapters. Where there's none, they all do.
 pub type ChapterLevel = Int where 1 <= it <= 6
 
 // An opening is prose that comes before any heading, or scenes that have no row above them.
 pub type Role = opening | part | chapter | scene
-
-pub type Titles = Set<List<u8>>
 
 pub type Outline {
   pub readonly chapter_level: ChapterLevel?,
@@ -37,12 +36,37 @@ pub spec fn rows_of(headings: [Tally], chapter_level: ChapterLevel?) -> List<Tal
   if is_scene(last, chapter_level) { added_to_last(above, last) } else { above + [last] }
 }
 
-pub fn Outline.new(take book: Book, chapter_level: ChapterLevel?) -> Outline {
-  claim result.chapter_level == chapter_level, result.total == book.total
-  claim result.headings == chapters_of(book.sections)
+// A heading that's skipped leaves a gap, which has no title and no counts. A scene's is an empty
+// scene. Any other's is an opening, so that a later file's scenes can't fall to the row above it.
+pub spec fn gap_for(heading: Tally, chapter_level: ChapterLevel?) -> Tally {
+  Tally { level: if is_scene(heading, chapter_level) { heading.level } else { 0 } }
+}
 
-  // Without a level there are no scenes, so the chapters are the rows, and needn't be copied.
-  if chapter_level is none {
+pub spec fn with_gaps(
+  headings: [Tally],
+  chapter_level: ChapterLevel?,
+  skipped: Titles,
+) -> List<Tally> {
+  claim if skipped.is_empty() { result == headings }
+
+  last = headings.last() else return []
+  with_gaps(headings[..headings.size - 1], chapter_level, skipped)
+    + [if is_last_skipped(headings, skipped) { gap_for(last, chapter_level) } else { last }]
+}
+
+// The counts of all that isn't skipped in a file. They don't depend on how it's grouped.
+pub spec fn kept_total(file: Book, skipped: Titles) -> Tally {
+  total_of(kept_of(chapters_of(file.sections), skipped))
+}
+
+pub fn Outline.new(take book: Book, chapter_level: ChapterLevel?, skipped: Titles) -> Outline {
+  claim result.chapter_level == chapter_level
+  claim tally_of([], result.total) == kept_total(book, skipped)
+  claim if skipped.is_empty() { result.total == book.total }
+  claim result.headings == with_gaps(chapters_of(book.sections), chapter_level, skipped)
+
+  // With no scenes and no gaps, the chapters are the rows, and needn't be copied.
+  if chapter_level is none and skipped.is_empty() {
     spec headings = chapters_of(book.sections)
     total = book.total
     return Outline {
@@ -53,11 +77,15 @@ pub fn Outline.new(take book: Book, chapter_level: ChapterLevel?) -> Outline {
     }
   }
 
-  var outline = Outline { chapter_level }
+  proof gaps_have_no_counts(chapters_of(book.sections), chapter_level, skipped)
+  var outline = Outline { chapter_level }, skipper = Skipper(skipped)
   for heading in book.chapters() {
-    invariant outline.headings + _rest.unread == chapters_of(book.sections)
+    invariant identical(skipper.titles, skipped),
+      skipper.seen + _rest.unread == chapters_of(book.sections)
+    invariant outline.chapter_level == chapter_level
+    invariant outline.headings == with_gaps(skipper.seen, chapter_level, skipped)
 
-    outline.add(heading)
+    outline.add_or_skip(heading, edit skipper)
   }
 
   outline
@@ -65,13 +93,18 @@ pub fn Outline.new(take book: Book, chapter_level: ChapterLevel?) -> Outline {
 
 // What a file adds to a book of several. With no heading it's a chapter, and otherwise its opening
 // says which file it's in.
-pub spec fn headings_of_file(file: Book, name: Str, chapter_level: ChapterLevel?) -> List<Tally> {
+pub spec fn headings_of_file(
+  file: Book,
+  name: Str,
+  chapter_level: ChapterLevel?,
+  skipped: Titles,
+) -> List<Tally> {
   headings = chapters_of(file.sections)
   if every heading in headings { heading.level == 0 } {
     return [Tally { ..tally_of(name, file.total), level: chapter_level else 1, is_file: true }]
   }
 
-  headings.map(heading => in_file(heading, name))
+  with_gaps(headings.map(heading => in_file(heading, name)), chapter_level, skipped)
 }
 
 pub spec fn in_file(heading: Tally, name: Str) -> Tally {
@@ -82,17 +115,18 @@ pub spec fn headings_of_files(
   files: [Book],
   names: [Text],
   chapter_level: ChapterLevel?,
+  skipped: Titles,
 ) -> List<Tally> {
   last = files.last() else return []
   name = printf.replace_control_chars(names.get(files.size - 1) else "")
-  headings_of_files(files[..files.size - 1], names, chapter_level)
-    + headings_of_file(last, name, chapter_level)
+  headings_of_files(files[..files.size - 1], names, chapter_level, skipped)
+    + headings_of_file(last, name, chapter_level, skipped)
 }
 
-pub spec fn is_total_of(files: [Book], total: Counts) -> Bool {
-  total.words == files.sum(file => file.total.words)
-    and total.sentences == files.sum(file => file.total.sentences)
-    and total.paragraphs == files.sum(file => file.total.paragraphs)
+pub spec fn is_total_of(files: [Book], skipped: Titles, total: Counts) -> Bool {
+  total.words == files.sum(file => kept_total(file, skipped).words)
+    and total.sentences == files.sum(file => kept_total(file, skipped).sentences)
+    and total.paragraphs == files.sum(file => kept_total(file, skipped).paragraphs)
 }
 
 // The files are one book, in this order.
@@ -100,14 +134,15 @@ pub fn Outline.joined(
   take files: List<Book>,
   names: [Text],
   chapter_level: ChapterLevel?,
+  skipped: Titles,
 ) -> Outline {
   require names.size == files.size
-  claim result.chapter_level == chapter_level, is_total_of(files, result.total)
-  claim result.headings == headings_of_files(files, names, chapter_level)
+  claim result.chapter_level == chapter_level, is_total_of(files, skipped, result.total)
+  claim result.headings == headings_of_files(files, names, chapter_level, skipped)
 
   var outline = Outline { chapter_level }
   for i, file in take files {
-    outline.add_file(file, printf.replace_control_chars(names[i]))
+    outline.add_file(file, printf.replace_control_chars(names[i]), skipped)
   }
 
   outline
@@ -128,10 +163,10 @@ fn has_heading(file: Book) -> Bool {
   false
 }
 
-fn Outline.add_file(edit self, file: Book, name: Str) {
+fn Outline.add_file(edit self, file: Book, name: Str, skipped: Titles) {
   claim @chapter_level == old @chapter_level
-  claim @headings == old @headings + headings_of_file(file, name, @chapter_level)
-  claim tally_of([], @total) == tally_of([], old @total).plus(tally_of([], file.total))
+  claim @headings == old @headings + headings_of_file(file, name, @chapter_level, skipped)
+  claim tally_of([], @total) == tally_of([], old @total).plus(kept_total(file, skipped))
 
   if not has_heading(file) {
     return @add(Row {
@@ -142,17 +177,28 @@ fn Outline.add_file(edit self, file: Book, name: Str) {
     })
   }
 
+  spec named = chapters_of(file.sections).map(heading => in_file(heading, name))
+  proof gaps_have_no_counts(named, @chapter_level, skipped)
+  proof naming_an_opening_keeps_the_total(chapters_of(file.sections), name, skipped)
+  var skipper = Skipper(skipped)
   for heading in file.chapters() {
-    invariant @chapter_level == old @chapter_level
-    invariant @headings + _rest.unread.map(unread => in_file(unread, name))
-      == old @headings + headings_of_file(file, name, @chapter_level)
+    invariant @chapter_level == old @chapter_level, identical(skipper.titles, skipped)
+    invariant skipper.seen + _rest.unread.map(unread => in_file(unread, name)) == named
+    invariant @headings == old @headings + with_gaps(skipper.seen, @chapter_level, skipped)
 
     if heading.level == 0 {
-      @add(Row { ..heading, title: opening_title(name) })
+      @add_or_skip(Row { ..heading, title: opening_title(name) }, edit skipper)
     } else {
-      @add(heading)
+      @add_or_skip(heading, edit skipper)
     }
   }
+}
+
+fn Outline.add_or_skip(edit self, heading: Row, edit skipper: Skipper) {
+  proof one_more_gap(skipper.seen, heading.tally(), @chapter_level, skipper.titles)
+  if not skipper.skips(heading) { return @add(heading) }
+  level = if @role_of(heading.level) is :scene { heading.level } else { 0 }
+  @add(Row { level, title: "", counts: Counts {} })
 }
 
 pub inline fn Outline.role_of(self, level: Level) -> Role {
@@ -181,40 +227,30 @@ pub fn Outline.rows(self) -> Rows {
   @packed.rows()
 }
 
-pub spec fn is_skipped(row: Tally, chapter_level: ChapterLevel?, titles: Titles) -> Bool {
-  row.level > 0
-    and (chapter_level is none or row.level == chapter_level)
-    and not row.is_file
-    and titles.has(row.heading)
-}
-
-pub spec fn kept_rows(rows: [Tally], chapter_level: ChapterLevel?, titles: Titles) -> List<Tally> {
-  rows.filter(row => not is_skipped(row, chapter_level, titles))
-}
+// A gap stays, as a row with no heading, only if scenes have given it some words.
+pub spec fn shown_rows(rows: [Tally]) -> List<Tally> { rows.filter(row => row != Tally {}) }
 
 // It has the whole's other rows, in order, each with the title and counts that it had there.
-pub spec fn Outline.is_rest_of(self, whole: Outline, titles: Titles) -> Bool {
+pub spec fn Outline.is_rest_of(self, whole: Outline) -> Bool {
   @chapter_level == whole.chapter_level
-    and rows_of(@headings, @chapter_level)
-      == kept_rows(rows_of(whole.headings, @chapter_level), @chapter_level, titles)
+    and @total == whole.total
+    and rows_of(@headings, @chapter_level) == shown_rows(rows_of(whole.headings, @chapter_level))
 }
 
-// Leaves out the chapters with these titles. Their scenes are in their rows by now, so none can
-// fall to the row above.
-pub fn Outline.without(self, titles: Titles) -> Outline {
-  claim result.is_rest_of(self, titles)
+// Every scene is in its row by now, so none can fall to the row above.
+pub fn Outline.without_gaps(self) -> Outline {
+  claim result.is_rest_of(self)
 
   spec all_rows = rows_of(@headings, @chapter_level)
   var rest = Outline { chapter_level: @chapter_level }
   for row in @rows() {
     invariant rest.chapter_level == @chapter_level
-    invariant rest.headings + kept_rows(_rest.unread, @chapter_level, titles)
-      == kept_rows(all_rows, @chapter_level, titles)
+    invariant rest.headings + shown_rows(_rest.unread) == shown_rows(all_rows)
 
-    is_titled_chapter = @role_of(row.level) is :chapter and not row.is_file
-    if not (is_titled_chapter and titles.has(row.title)) { rest.add(row) }
+    if row != Row { level: 0, title: "", counts: Counts {} } { rest.add(row) }
   }
 
+  proof only_gaps_are_hidden(all_rows)
   proof no_row_is_a_scene(@headings, @chapter_level)
   proof only_scenes_are_folded(rest.headings, @chapter_level)
   rest
@@ -257,22 +293,27 @@ pub fn Outline.figures_of(self, part: Row, later: Rows) -> Figures {
 }
 
 // Without --book, each manuscript has an outline of its own.
-pub fn outlines_of(take books: List<Book>, chapter_level: ChapterLevel?) -> List<Outline> {
-  claim are_outlines_of(books, chapter_level, result)
+pub fn outlines_of(
+  take books: List<Book>,
+  chapter_level: ChapterLevel?,
+  skipped: Titles,
+) -> List<Outline> {
+  claim are_outlines_of(books, chapter_level, skipped, result)
 
   var outlines = List<Outline>()
-  for book in take books { outlines.push(Outline(book, chapter_level)) }
+  for book in take books { outlines.push(Outline(book, chapter_level, skipped)) }
   outlines
 }
 
 pub spec fn are_outlines_of(
   books: [Book],
   chapter_level: ChapterLevel?,
+  skipped: Titles,
   outlines: [Outline],
 ) -> Bool {
   outlines.size == books.size and every i, outline in outlines {
     outline.chapter_level == chapter_level
-      and outline.headings == chapters_of(books[i].sections)
-      and outline.total == books[i].total
+      and outline.headings == with_gaps(chapters_of(books[i].sections), chapter_level, skipped)
+      and tally_of([], outline.total) == kept_total(books[i], skipped)
   }
 }

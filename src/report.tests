@@ -12,7 +12,9 @@ fn shelf_text(books: [Outline]) -> Text {
   bytes.into_text() else panic("the report isn't UTF-8")
 }
 
-fn book_table(book: Book) -> Text { shelf_text([Outline(book, none)]).trim_suffix("\n{caution}") }
+fn book_table(book: Book) -> Text {
+  shelf_text([Outline(book, none, Set())]).trim_suffix("\n{caution}")
+}
 
 fn chapter_of(words: Int, title: Str = "A") -> Row {
   Row { level: 1, title, counts: Counts { words } }
@@ -25,7 +27,7 @@ fn section(heading: Str, words: Int, sentences: Int, paragraphs: Int) -> Section
 fn median_of(chapters: [Row]) -> Int? {
   book =
     Book(chapters.map(c => Section { level: c.level, heading: copy c.title, counts: c.counts }))
-  outline = Outline(book, none)
+  outline = Outline(book, none, Set())
   median_words(outline, survey_of(outline).written)
 }
 
@@ -108,7 +110,7 @@ fn expect_plain_report(manuscripts: [List<Section>], level: ChapterLevel? = none
     ("book\t{i}", plain_outline.Outline(plain_book.Book(manuscripts[i]), level))
   })
 
-  outlines = outlines_of(manuscripts.map(sections => Book(sections)), level)
+  outlines = outlines_of(manuscripts.map(sections => Book(sections)), level, Set())
   expect shelf_text(outlines) == plain_report.shelf(named)
 }
 
@@ -148,7 +150,7 @@ test "matches the plain report on files that are one book" (
   files = drafts.map(file => sections_of(file.first_items(file.size % 5)))
   names = List.filled_by(files.size, i => if i == 1 { "#" } else { " file\t{i}" })
   named = List.filled_by(files.size, i => (names[i], plain_book.Book(files[i])))
-  expect shelf_text([Outline.joined(files.map(sections => Book(sections)), names, level)])
+  expect shelf_text([Outline.joined(files.map(sections => Book(sections)), names, level, Set())])
     == plain_report.shelf([("", plain_outline.Outline.joined(named, level.map(n => Int(n))))])
 }
 
@@ -184,11 +186,11 @@ test "matches the plain report when chapters are left out" (
   named = files.map(file => ("{file.name.text}", plain_book.Book(file.sections())))
 
   for i, book in books {
-    expect shelf_text([Outline(book, chapter_level).without(title_set)])
+    expect shelf_text([Outline(book, chapter_level, title_set).without_gaps()])
       == plain_report.shelf([("", plain_outline.Outline(named[i].1, plain_level, titles))])
   }
 
-  whole = Outline.joined(books, named.map(((name, _)) => name), chapter_level)
-  expect shelf_text([whole.without(title_set)])
+  whole = Outline.joined(books, named.map(((name, _)) => name), chapter_level, title_set)
+  expect shelf_text([whole.without_gaps()])
     == plain_report.shelf([("", plain_outline.Outline.joined(named, plain_level, titles))])
 }

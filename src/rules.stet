@@ -3,9 +3,10 @@
 part proofs/rules
 
 import ./book { chapters_of, has_title }
-import ./counts { Level, Tally, deepest_level }
-import ./outline { ChapterLevel, Titles, is_scene, is_skipped, kept_rows, rows_inside, rows_of }
+import ./counts { Level, Tally, deepest_level, total_of }
+import ./outline { ChapterLevel, gap_for, is_scene, rows_inside, rows_of, shown_rows, with_gaps }
 import ./model { Reading, State, reads_in_pieces, reads_one_byte, sections_of }
+import ./skipping { Titles, is_last_skipped }
 
 // Accented Latin, Greek and Cyrillic, the combining accents and the other scripts.
 pub spec fn is_accented(letter: Char) -> Bool {
@@ -140,24 +141,45 @@ pub proof fn regrouping_a_chapter_changes_no_other(
   if not back.is_empty() { groups_apart(front + chapter, back, level) }
 }
 
-// Skipping a chapter gives the rows that deleting it and its scenes would, so nothing that was
-// written in it ends up in another row.
-pub proof fn skipping_a_chapter_is_deleting_it(
+// A heading that isn't skipped keeps its row, with its own prose and what's left of its own scenes,
+// whatever has been skipped around it. The headings are those that `with_gaps` leaves.
+pub proof fn a_row_loses_only_its_skipped_scenes(
   front: [Tally],
-  chapter: Tally,
+  heading: Tally,
   scenes: [Tally],
   back: [Tally],
   level: ChapterLevel?,
-  titles: Titles,
 ) {
-  require is_skipped(chapter, level, titles), every scene in scenes { is_scene(scene, level) }
+  require not is_scene(heading, level), every scene in scenes { is_scene(scene, level) }
   require back.is_empty() or begins_a_row(back, level)
-  claim kept_rows(rows_of(front + [chapter] + scenes + back, level), level, titles)
-    == kept_rows(rows_of(front + back, level), level, titles)
+  claim shown_rows(rows_of(front + [heading] + scenes + back, level))
+    == shown_rows(rows_of(front, level))
+      + shown_rows([heading.plus(total_of(scenes))])
+      + shown_rows(rows_of(back, level))
 
-  groups_a_chapter(chapter, scenes, level)
-  regrouping_a_chapter_changes_no_other(front, [chapter] + scenes, back, level)
-  if not back.is_empty() { groups_apart(front, back, level) }
+  groups_a_chapter(heading, scenes, level)
+  regrouping_a_chapter_changes_no_other(front, [heading] + scenes, back, level)
+}
+
+// Skipping moves no scene to another row, since each heading is still a scene just if it was one.
+// One that's skipped has no counts, and any other is as it was.
+pub proof fn skipping_moves_no_scene(headings: [Tally], level: ChapterLevel?, titles: Titles) {
+  spec left = with_gaps(headings, level, titles)
+
+  claim left.size == headings.size
+  claim every at, heading in headings {
+    is_scene(left[at], level) == is_scene(heading, level)
+      and left[at]
+        == if is_last_skipped(headings[..at + 1], titles) {
+          gap_for(heading, level)
+        } else {
+          heading
+        }
+  }
+
+  if headings.size > 0 {
+    skipping_moves_no_scene(headings[..headings.size - 1], level, titles)
+  }
 }
 
 // A part has the chapters and words that were written below its heading, scenes included, up to the
@@ -182,14 +204,6 @@ pub proof fn a_part_has_what_was_written_in_it(
   groups_a_part(part, inside, level)
   if not back.is_empty() { groups_apart([part] + inside, back, level) }
   prove rows_inside(rows[0], rows[1..]) == rows_of([part] + inside, level)[1..]
-}
-
-pub spec fn total_of(sections: [Tally]) -> Tally {
-  Tally {
-    words: sections.sum(section => section.words),
-    sentences: sections.sum(section => section.sentences),
-    paragraphs: sections.sum(section => section.paragraphs),
-  }
 }
 
 // A book has the same total with a blank line in place of any heading.

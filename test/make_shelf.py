@@ -37,16 +37,24 @@ def paragraph(rng):
     return text, sum(words for _, words in sentences), len(sentences)
 
 
+class Chapter(tuple):
+    """A title, words, sentences and paragraphs. `after_stars` has the counts after its `* * *`, if any."""
+    after_stars = None
+
+
 def novel(rng, stock):
-    """Returns a novel, and each chapter's title, words, sentences and paragraphs."""
+    """Returns a novel and its chapters."""
     parts, chapters = [], []
     for number in range(1, rng.randint(20, 45)):
         title = f"Chapter {number}: The {rng.choice(WORDS[18:34]).title()}"
         paragraphs = rng.choices(stock, k=int(rng.lognormvariate(4.3, 0.35)))
         texts, words, sentences = zip(*paragraphs)
         middle = len(texts) // 2
-        parts += [f"# {title}", *texts[:middle], rng.choice(["* * *", "#", "# # #"]), *texts[middle:]]
-        chapters.append((title, sum(words), sum(sentences), len(paragraphs)))
+        scene_break = rng.choice(["* * *", "#", "# # #"])
+        parts += [f"# {title}", *texts[:middle], scene_break, *texts[middle:]]
+        chapters.append(Chapter((title, sum(words), sum(sentences), len(paragraphs))))
+        if scene_break == "* * *":
+            chapters[-1].after_stars = sum(words[middle:]), sum(sentences[middle:]), len(texts[middle:])
 
     text = "\n\n".join(parts) + "\n"
     return text.replace("\n", "\r\n") if rng.random() < 0.25 else text, chapters

@@ -51,12 +51,12 @@ check(run("with chapters left out", [*skips, *shelf]), [row for row in chapters 
 
 
 def part_rows(path, novel):
-    words = sum(chapter[1] for chapter in novel)
-    return [(f"{path.stem} ({len(novel)} chapters, {words:,} words)", 0, 0, 0), *novel]
+    count, words = sum(row[0] != "(no heading)" for row in novel), sum(row[1] for row in novel)
+    return [(f"{path.stem} ({count} chapters, {words:,} words)", 0, 0, 0), *novel]
 
 
 # Each novel becomes a part, and is kept in two files. The second begins with a scene.
-halves, rows, kept_rows = [], [], []
+halves, rows, kept_rows, sceneless_rows = [], [], [], []
 for path, novel in shelf.items():
     chaptered = path.read_bytes().replace(b"# Chapter", b"## Chapter")
     front, scene, back = chaptered.replace(b"* * *", b"### Scene").partition(b"### Scene")
@@ -64,7 +64,12 @@ for path, novel in shelf.items():
         halves.append(path.with_suffix(suffix))
         halves[-1].write_bytes(half)
     rows += part_rows(path, novel)
-    kept_rows += part_rows(path, novel[:1] + novel[2:])
+    # If the second file begins in the chapter that's left out, its scene stays.
+    is_cut_there = novel[1].after_stars and not novel[0].after_stars
+    stray = [("(no heading)", *novel[1].after_stars)] if is_cut_there else []
+    kept_rows += part_rows(path, novel[:1] + stray + novel[2:])
+    sceneless = [(row[0], *(n - cut for n, cut in zip(row[1:], row.after_stars or (0, 0, 0)))) for row in novel]
+    sceneless_rows += part_rows(path, sceneless)
 
 grouped = run("as one book, with parts and scenes", ["--book", "--level", "2", *halves])
 check(grouped, rows)
@@ -72,6 +77,7 @@ assert run("the same, a byte at a time", ["--plain", "--book", "--level", "2", *
 Path("joined.md").write_bytes(b"".join(path.read_bytes() for path in halves))
 assert run("the same in one file", ["--level", "2", "joined.md"]) == grouped
 check(run("as one book, with chapters left out", ["--book", "--level", "2", *skips, *halves]), kept_rows)
+check(run("as one book, with scenes left out", ["--book", "--level", "2", "--skip", "Scene", *halves]), sceneless_rows)
 
 # Some parts of this file can't be counted alone, and its neighbors are too short to be cut up.
 short, long = (text[:text.index(b"\n", size) + 1] for size in (5_000_000, 9_000_000))
