@@ -228,6 +228,36 @@ test "the fault that begins first is reported, unless the file isn't plain text"
   })
 }
 
+fn zero_byte_in(line: Int) -> Text { "has a zero byte in line {line}. It may be damaged." }
+
+test "a manuscript whose second half is zero bytes gets no counts" with scenarios {
+  half = "# One\n{"It rained. ".repeat(1800)}"
+  with_tool(() => expect_refusal(half + "\u{0}".repeat(half.size), zero_byte_in(2)))
+}
+
+test "a zero byte is a fault even in what's skipped" with scenarios {
+  text =
+    "# One\n{"It rained all day.\n".repeat(440)}# Notes\nFix th{"\u{0}".repeat(24)}\nand\rthis.\n"
+  with_tool(() => {
+    scenarios.write_file("book.md", text)
+    expect run_command("{each("", "--plain ")}--skip Notes book.md")
+      == CommandResult { exit_code: 2, stderr: "chapters: \"book.md\" {zero_byte_in(443)}\n" }
+  })
+}
+
+test "a zero byte is reported only if no other fault begins before it" with scenarios {
+  front = "{" ".repeat(8 << 10)}\n"
+  cut: [u8; 2] = [0xe2, 0x80]
+  with_tool(() => {
+    expect_refusal(concat([front, "\u{0}\r", cut]), zero_byte_in(2))
+    expect_refusal(concat([front, "\r\u{0}"]), lone_cr_in(2))
+    expect_refusal(
+      concat([front, cut, "\u{0}"]),
+      "isn't UTF-8 in line 2. Save it as plain text, in UTF-8.",
+    )
+  })
+}
+
 test "of several manuscripts with faults, the first is named" with scenarios {
   with_tool(() => {
     scenarios.write_file("long.md", "{storm.repeat(2000)}a\rb")
