@@ -39,9 +39,11 @@ pub spec fn fault_from(text: [u8], at: Int) -> Finding? {
 
 pub spec fn fault_in(text: [u8]) -> Finding? { fault_from(text, 0) }
 
-// It's UTF-8, and a CR comes only before another CR, an LF or the end.
+// It's UTF-8 with no zero byte, and a CR comes only before another CR, an LF or the end.
 pub spec fn is_sound(text: [u8]) -> Bool {
-  is_utf8(text) and every at in 1..text.size { text[at - 1] != '\r' or text[at] is '\r' | '\n' }
+  is_utf8(text)
+    and (every byte in text { byte != 0 })
+    and every at in 1..text.size { text[at - 1] != '\r' or text[at] is '\r' | '\n' }
 }
 
 // No damage is missed, and no sound text has a fault.
