@@ -11,8 +11,8 @@ None.
 4. Revising one chapter never changes another chapter's counts.
 5. I'm never shown counts for a manuscript that couldn't be read to its end.
 6. The report tells me that abbreviations can fool the sentence count.
-7. I'm never shown counts for a manuscript that isn't UTF-8 or has a lone CR, and neither rule ever
-   refuses a sound one.
+7. I'm never shown counts for a manuscript that isn't UTF-8, or has a lone CR or a zero byte, and none
+   of those rules ever refuses a sound one.
 8. I get the same counts, or the same refusal and line, from a file, a pipe and `--plain`, wherever
    the bytes fall.
 9. With the same `--skip`s, my total words, sentences and paragraphs are the same with and without
@@ -28,13 +28,13 @@ None.
 - Only a to z carry a sentence on, so `« Pourquoi ? » écrivit-elle.` is two sentences.
 - Rarer dashes such as `―` don't separate words, and nor do U+0085, U+1680, U+205F and U+3000.
 - A bare `Chapter 1` or an underlined title begins no chapter, and an indent no paragraph.
-- Of several manuscripts with a bad byte or a lone CR, the first that was named is reported. But one
+- Of several manuscripts with a fault, the first that was named is reported. But one
   that can't be read or isn't plain text is reported ahead of them, wherever it was named.
 - A line ends at LF. A CR that isn't refused is only a space, as U+2028 and U+2029 always are.
 - Characters from U+0080 to U+00BF and from U+2000 to U+2FFF are punctuation. Every other character
   outside ASCII is a letter, so an emoji that stands alone is a word, and so is a run of Chinese.
 - Whether a file is plain text is judged by its first 8 KB, where a zero byte means that it isn't.
-  That comes before any bad byte or lone CR. Markup that isn't refused, such as HTML, is
+  That comes before any fault. Markup that isn't refused, such as HTML, is
   counted as if it were prose.
 - Control characters are shown as U+FFFD in a title, and in a file's name as escapes, such as `\x1b`.
 - A byte-order mark is never a word, and doesn't hide a heading that follows it at a line's start.

@@ -20,12 +20,14 @@ file can't be read, changes while it's read, has a fault, or isn't plain text (a
 file, a PDF, XML, UTF-16 or a binary file), it prints no counts and exits with 2. It exits with 3 if
 the report can't be written, or quietly with 141 if its reader has gone, as after `| head`.
 
-A **fault** is anything that isn't valid UTF-8, as in Windows-1252, or a CR that's followed by
-anything but another CR, an LF or the file's end, as on old Macs. The one that begins first is
-reported. Lines are numbered from 1, and end at LF.
+A **fault** is anything that isn't valid UTF-8, as in Windows-1252, a CR that's followed by anything
+but another CR, an LF or the file's end, as on old Macs, or a zero byte past the first 8 KB, as after
+a crash. The one that begins first is reported, even if it's in what `--skip` leaves out. Lines are
+numbered from 1, and end at LF. A zero byte in the first 8 KB is taken for UTF-16 or a binary file.
 
     chapters: "book.txt" isn't UTF-8 in line 2. Save it as plain text, in UTF-8.
     chapters: "book.md" has a CR alone in line 2. Save it with LF or CR LF.
+    chapters: "book.md" has a zero byte in line 2. It may be damaged.
 
 ## Parts, scenes and a book in several files
 `--level N` says how many `#`s a chapter's heading has, from 1 to 6, and `--book` says that the files
@@ -135,7 +137,7 @@ Proved for every input:
 - **All of a manuscript is counted, once,** whether it comes from a pipe, a short file or a long one
   that the cores share.
 - **A manuscript with a fault gets no counts, and a sound one is never said to have a fault.** The
-  fault that's found is the first, with its kind and line.
+  fault that's found is the first, with its kind and line. Nothing with a zero byte is counted.
 - **No counts are printed** until every manuscript has been read, or if any read has failed.
 - **The chapters add up to the book,** in words, sentences and paragraphs. No word is lost at a
   heading: a blank line in its place gives the same total.

@@ -60,9 +60,11 @@ inline fn Recent.leaves_cr_alone(self, byte: u8) -> Bool {
   (@one_back == '\r') & (byte != '\r') & (byte != '\n')
 }
 
-// If a byte shows both, the CR began first.
+// If a byte shows several, this is the order in which they began.
 inline fn Recent.flaw_shown_by(self, byte: u8) -> Flaw? {
-  if @leaves_cr_alone(byte) { :lone_cr } else if @breaks_utf8(byte) { :not_utf8 } else { none }
+  if @leaves_cr_alone(byte) { return :lone_cr }
+  if @breaks_utf8(byte) { return :not_utf8 }
+  if byte == 0 { :zero_byte } else { none }
 }
 
 // Checks a manuscript that arrives in pieces of any size. Once it has a flaw, it stays in that
@@ -153,7 +155,7 @@ simd fn pass_sound_blocks(piece: [u8]) -> (Int, Int) {
     bytes = block_at(piece, at)
     flawed = masks.bitmask_x64(k => {
       recent = Recent { three_back: threes[k], two_back: twos[k], one_back: ones[k] }
-      recent.leaves_cr_alone(bytes[k]) | recent.breaks_utf8(bytes[k])
+      recent.leaves_cr_alone(bytes[k]) | recent.breaks_utf8(bytes[k]) | (bytes[k] == 0)
     })
 
     if flawed != 0 { break }

@@ -24,8 +24,8 @@ fn check_in_two_parts(text: [u8], cut: Int) -> Fault? {
 
 // Each end of every range of bytes that the rules tell apart.
 const edges: List<u8> = [
-  '\n', '\r', 0x7f, 0x80, 0x8f, 0x90, 0x9f, 0xa0, 0xbf, 0xc0, 0xc1, 0xc2, 0xdf, 0xe0, 0xe1, 0xec,
-  0xed, 0xee, 0xef, 0xf0, 0xf1, 0xf3, 0xf4, 0xf5, 0xff,
+  0, 1, '\n', '\r', 0x7f, 0x80, 0x8f, 0x90, 0x9f, 0xa0, 0xbf, 0xc0, 0xc1, 0xc2, 0xdf, 0xe0, 0xe1,
+  0xec, 0xed, 0xee, 0xef, 0xf0, 0xf1, 0xf3, 0xf4, 0xf5, 0xff,
 ]
 
 type Part = lines(u8) | char(Char) | edge(u8)
@@ -62,9 +62,15 @@ test "a fault has the same line at each place in a block" {
   expect check(text) == Fault { flaw: :not_utf8, line }
 }
 
-test "every character is accepted" {
+test "a zero byte is found at each place in a block" {
+  line = 1 + each(0..2 * block_size + 8)
+  text = "{"\n".repeat(line - 1)}\u{0}{"\n".repeat(each(0, 100))}"
+  expect check(text) == Fault { flaw: :zero_byte, line }
+}
+
+test "every character but U+0000 is accepted" {
   var text = ""
-  for code in 0..=0x10ffff {
+  for code in 1..=0x10ffff {
     if Char.of(u32(code)) is some(char) { text.push_char(char) }
     if code == 0x0d { text.push('\n') }  // Before U+000E, it would be alone.
   }

@@ -4,6 +4,7 @@
 pub table Flaw | description: LogLine | advice: LogLine {
   not_utf8     | "isn't UTF-8"        | "Save it as plain text, in UTF-8."
   lone_cr      | "has a CR alone"     | "Save it with LF or CR LF."
+  zero_byte    | "has a zero byte"    | "It may be damaged."
 }
 
 // Lines are numbered from 1, and end at LF.
@@ -34,6 +35,7 @@ pub spec fn fault_from(text: [u8], at: Int) -> Finding? {
   if at >= text.size { return none }
   if not utf8_whole(text, at) { return Finding { flaw: :not_utf8, line: line_of(text, at) } }
   if is_lone_cr(text, at) { return Finding { flaw: :lone_cr, line: line_of(text, at) } }
+  if text[at] == 0 { return Finding { flaw: :zero_byte, line: line_of(text, at) } }
   fault_from(text, at + utf8_width(text[at]))
 }
 
@@ -57,7 +59,8 @@ proof fn judges_the_rest(text: [u8], at: Int) {
   require 0 <= at <= text.size
   decreases text.size - at
   claim (fault_from(text, at) is none)
-    == (is_utf8(text[at..]) and every later in at..text.size { not is_lone_cr(text, later) })
+    == (is_utf8(text[at..])
+      and every later in at..text.size { text[later] != 0 and not is_lone_cr(text, later) })
 
   if at == text.size { return }
   if utf8_whole(text, at) {
@@ -68,7 +71,7 @@ proof fn judges_the_rest(text: [u8], at: Int) {
 
 pub proof fn passes_sound_text(text: [u8], start: Int, stop: Int) {
   require 0 <= start <= stop <= text.size, is_utf8(text[start..stop])
-  require every at in start..stop { not is_lone_cr(text, at) }
+  require every at in start..stop { text[at] != 0 and not is_lone_cr(text, at) }
   decreases stop - start
   claim fault_from(text, start) == fault_from(text, stop)
 

@@ -62,7 +62,7 @@ test "a file is judged by its sample, however much more has been read" {
 
   text = concat([" ".repeat(encoding.sample_size), "\u{0}", each(copy chapter, long_text())])
   Fs.files["draft"] = copy text
-  expect_counts_of(text, read_draft(way))
+  expect_fault(:zero_byte, 1, read_draft(way))
 }
 
 test "a file that has become shorter isn't taken for the whole manuscript" {

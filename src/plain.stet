@@ -113,12 +113,13 @@ pub fn first_fault(text: [u8]) -> Fault? {
   valid_size = text.find_invalid_utf8() else text.size
   var line = 1
   for at, byte in text[..valid_size] {
-    invariant line == line_of(text, at), every before in 0..at { not is_lone_cr(text, before) }
+    invariant line == line_of(text, at)
+    invariant every before in 0..at { text[before] != 0 and not is_lone_cr(text, before) }
 
-    if byte == '\r' and text.get(at + 1) is some(next) and next is not '\r' | '\n' {
+    if byte == 0 or (byte == '\r' and text.get(at + 1) is some(next) and next is not '\r' | '\n') {
       proof utf8_part(text[..valid_size], 0, at)
       proof passes_sound_text(text, 0, at)
-      return Fault { flaw: :lone_cr, line }
+      return Fault { flaw: if byte == 0 { :zero_byte } else { :lone_cr }, line }
     }
 
     line += Int(byte == '\n')

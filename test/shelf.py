@@ -98,10 +98,12 @@ def check_refusal(contents, complaint):
 
 NOT_UTF8 = "isn't UTF-8 in line {}. Save it as plain text, in UTF-8."
 LONE_CR = "has a CR alone in line {}. Save it with LF or CR LF."
+ZERO_BYTE = "has a zero byte in line {}. It may be damaged."
 
 check_refusal(text + b"\x97", NOT_UTF8.format(text.count(b"\n") + 1))
 check_refusal(long + b"\xe2", NOT_UTF8.format(long.count(b"\n") + 1))
 check_refusal(long + b"\r#" + short + b"\x97", LONE_CR.format(long.count(b"\n") + 1))
+check_refusal(long + bytes(len(short)) + b"\x97", ZERO_BYTE.format(long.count(b"\n") + 1))
 
 # The fault is in a part that can't be counted alone.
 one_line = long.replace(b"\r", b" ").replace(b"\n", b" ")

@@ -125,7 +125,7 @@ proof fn finds_it_from(text: [u8], at: Int) {
   claim Scan {}.after(text).finding() == fault_from(text, at)
 
   if at == text.size { return }
-  if utf8_whole(text, at) and not is_lone_cr(text, at) {
+  if utf8_whole(text, at) and not is_lone_cr(text, at) and text[at] != 0 {
     passes_a_char(text, at)
     finds_it_from(text, at + utf8_width(text[at]))
   } else {
@@ -137,6 +137,7 @@ proof fn passes_a_char(text: [u8], at: Int) {
   spec next = at + utf8_width(text[at])
 
   require 0 <= at < text.size, is_clear_to(text, at), utf8_whole(text, at), not is_lone_cr(text, at)
+  require text[at] != 0
 
   claim is_clear_to(text, next)
 
@@ -149,7 +150,7 @@ proof fn passes_a_char(text: [u8], at: Int) {
 proof fn stops_at_a_fault(text: [u8], at: Int) {
   require 0 <= at < text.size,
     is_clear_to(text, at),
-    is_lone_cr(text, at) or not utf8_whole(text, at)
+    is_lone_cr(text, at) or text[at] == 0 or not utf8_whole(text, at)
   claim Scan {}.after(text).finding() == fault_from(text, at)
 
   scans_a_byte(Scan {}, text, at)
