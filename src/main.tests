@@ -859,6 +859,62 @@ test "with --skip, no grouping changes the total, and no words move to another r
   })
 }
 
+test "a heading of only #s, *s and spaces is a scene break, and doesn't end what's skipped"
+    with scenarios {
+  text = """
+    # One
+    It rained
+    ### * * *
+    all day.
+    # Notes
+    Fix this.
+
+    # ***
+
+    Add a whale.
+    # *Storm*
+    The mast broke.
+    ## # * #
+    We swam.
+    # ?
+    Nobody knew.
+
+    """
+
+  expected = """
+    Words  Sentences  Paragraphs  Length                  Chapter
+        4          2           2  █████████████           One
+        5          2           2  ████████████████        *Storm*
+        2          1           1  ███████           thin  ?
+       11          5           5                          Total (median chapter: 4)
+
+    """
+
+  with_tool(() => {
+    scenarios.write_file("book.md", text)
+    expect_report("--skip Notes book.md", expected)
+    expect_unknown_title("--skip '* * *' book.md", "* * *")
+  })
+}
+
+test "files with only scene breaks are chapters, even if their text is the same" with scenarios {
+  expected = """
+    Words  Sentences  Paragraphs  Length              Chapter
+        4          2           2  ████████████████    a.md
+        4          2           2  ████████████████    b.md
+        8          4           4                      Total (median chapter: 4)
+
+    """
+
+  with_tool(() => {
+    for name in ["a.md", "b.md"] {
+      scenarios.write_file(name, "It rained.\n# * * *\nWe left.\n")
+    }
+
+    expect_report("--book a.md b.md", expected)
+  })
+}
+
 test "a row with no heading stays, even if a heading has the title that it shows" with scenarios {
   skips = "--skip note.txt --skip '(no heading)' --skip '(no heading in a.md)'"
   with_tool(() => {
