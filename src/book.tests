@@ -27,15 +27,34 @@ test "a scene break stays inside its chapter" {
     == [Row { level: 1, title: "One", counts: Counts { words: 5, sentences: 2, paragraphs: 2 } }]
 }
 
+table Ornament | text: Str {
+  hash         | "#"
+  star         | "*"
+  space        | " "
+  tab          | "\t"
+  no_break     | "\u{a0}"
+}
+
+test "any heading of ornaments is no more than a blank line" (
+  depth: u8,
+  ornaments: List<Ornament>,
+  is_in_chapter: Bool,
+) {
+  line = "#{"#".repeat(depth % 9)} {ornaments.map(ornament => ornament.text).join("")}"
+  above = if is_in_chapter { "# One\nShe left" } else { "" }
+  expect Book(plain.count("{above}\n{line}\nand so on")).chapters().list()
+    == Book(plain.count("{above}\n\nand so on")).chapters().list()
+}
+
 test "a stray no-break space doesn't make a chapter of a scene break" {
   expect outline("# One\nShe left\n# # #\u{a0}\nand so on") == [("One", 5)]
 }
 
-test "a heading begins a chapter just if it has something besides #s and Unicode's spaces" {
+test "a heading begins a chapter just if it has something besides #s, *s and Unicode's spaces" {
   for code in 0..=0x3000 {
     char = Char.of(u32(code)) else panic("the surrogates come later")
     found = outline("# One\na\n# {char}#{char}\nb").map(((_, words)) => words)
-    expected: List<Int> = if char == '#' or char.is_space() { [2] } else { [1, 1] }
+    expected: List<Int> = if char is '#' | '*' or char.is_space() { [2] } else { [1, 1] }
     expect (code, found) == (code, expected)
   }
 }

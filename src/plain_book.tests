@@ -7,9 +7,9 @@ pub data Chapter { level: Level, title: Text, counts: Counts }
 
 pub data Book { chapters: List<Chapter>, total: Counts }
 
-// Returns none for a heading such as "# # #", which writers use to mark a scene break.
+// Returns none for a heading such as "# # #" or "# * * *", which writers use to mark a scene break.
 fn title_of(heading: [u8]) -> Text? {
-  if unicode.trim(heading.utf8_lossy().replace("#", "")).is_empty() { return none }
+  if unicode.trim(heading.utf8_lossy().replace("#", "").replace("*", "")).is_empty() { return none }
   heading.trim().utf8_lossy()
 }
 

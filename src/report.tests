@@ -81,6 +81,7 @@ table TitlePart | bytes: [u8] {
   word          | "Storm"
   space         | " "
   hash          | "#"
+  star          | "*"
   accented      | "Été"
   wide          | "嵐"
   tab           | "\t"
