@@ -48,7 +48,7 @@ None.
   have had, so two such rows can stand together.
 - `--skip` compares a title's bytes as they were written, not as they're shown. Only ASCII spaces,
   tabs, form feeds and CRs around it are dropped, so a no-break space or a closing `#` is part of it.
-- A scene break has no title, so `--skip ""` and `--skip "# #"` are always refused.
+- A scene break has no title, so `--skip ""`, `--skip "# #"` and `--skip "* * *"` are always refused.
 - A manuscript that's refused is reported ahead of a mistyped title.
 - The median of an even number of chapters is the mean of the middle two, rounded down.
 - A row's bar shows its own words against the most that any row of the same table has.

@@ -85,7 +85,9 @@ the option once for each title. The total is the same with or without `--level` 
 ## How it counts
 - **A chapter** begins at a line that starts with one or more `#` and a space, such as
   `# The Storm`. Headings aren't counted, and prose before the first is listed as `(no heading)`.
-  A line of only `#`s and spaces, such as `# # #`, is a scene break and doesn't begin a chapter.
+- **A scene break** is a heading of only `#`s, `*`s and spaces, such as `# # #` or `### * * *`, at any
+  level. It begins nothing, has no title to skip, and doesn't end what's skipped. **Any other
+  character makes a title,** so `# *Storm*`, `# ?` and `### ---` aren't scene breaks.
 - **A word** has at least one letter or digit. Spaces, line ends, dashes (`—`, `–` and `--`) and
   ellipses (`…`, or two or more dots) separate words. So `I…I` is two, and `don’t`, `mother-in-law`,
   `naïve`, `3.14` and `a.m.` are one each.

@@ -35,7 +35,7 @@ pub spec fn has_title(heading: [u8]) -> Bool {
   // A proof's list has no limit on its size, and `decode_char` needs the one that real lists have.
   if heading.size > Size.max_items() or not is_utf8(heading) { return true }
   any at in 0..heading.size {
-    heading.decode_char(at) is some((char, _)) and char != '#' and not char.is_space()
+    heading.decode_char(at) is some((char, _)) and char is not '#' | '*' and not char.is_space()
   }
 }
 
@@ -69,13 +69,13 @@ pub fn Book.shrink_to_fit(edit self) {
   @packed.shrink_to_fit()
 }
 
-// Writers use a heading such as "# # #" to mark a scene break.
+// Writers use a heading such as "# # #" or "### * * *" to mark a scene break.
 fn is_untitled(heading: [u8]) -> Bool {
   claim result == not has_title(heading)
 
   for at in 0..heading.size {
     (char, _) = heading.decode_char(at) else continue
-    if char != '#' and not char.is_space() { return false }
+    if char is not '#' | '*' and not char.is_space() { return false }
   }
 
   heading.utf8() is not none

@@ -10,8 +10,9 @@ import ./skipping { Titles }
 import ./titles
 
 // Shows the word, sentence and paragraph counts of each chapter in a manuscript. A chapter begins
-// at a line such as "# The Storm". With no FILE, it reads standard input. A manuscript gets no
-// counts if it isn't plain text in UTF-8, or has a CR alone or a zero byte.
+// at a line such as "# The Storm", but one of only #s, *s and spaces is a scene break. With no
+// FILE, it reads standard input. A manuscript gets no counts if it isn't plain text in UTF-8, or
+// has a CR alone or a zero byte.
 //
 // With --level N, only a heading with N #s begins a chapter. One with more begins a scene, which is
 // added to the row above. One with fewer begins a part, which is left out of the median, and shows
