@@ -267,6 +267,29 @@ test "of several manuscripts with faults, the first is named" with scenarios {
   })
 }
 
+test "a file that's named twice is refused, ahead of any other refusal" with scenarios {
+  options = "{each("", "--plain")} {each("", "--book")}"
+  with_tool(() => {
+    scenarios.write_file("bad.md", "It\rrained.\n")
+    scenarios.write_file("01.md", "# One\nIt rained.\n")
+    scenarios.write_file("02.md", "# Two\nWe left.\n")
+    expect run_command("{options} {each("", "bad.md", "missing.md")} 01.md 02.md ./01.md 02.md")
+      == CommandResult {
+        exit_code: 2,
+        stderr: "chapters: \"./01.md\" is the same file as \"01.md\".\n",
+      }
+  })
+}
+
+test "both names of a file that's named twice are escaped" with scenarios {
+  (typed, shown) = ("é \"a\\b\u{1b}\u{202e}", `é \x22a\x5cb\x1b\xe2\x80\xae`)
+  with_tool(() => {
+    scenarios.write_file(typed, "Go.")
+    expect run_command("'{typed}' './{typed}'").stderr
+      == "chapters: \"./{shown}\" is the same file as \"{shown}\".\n"
+  })
+}
+
 test "the characters at the edges of UTF-8 are counted" with scenarios {
   text = "\u{feff}# Après\nnaïve \u{800} \u{d7ff} \u{fffd} 😀 \u{10ffff}\n"
   with_tool(() => {
