@@ -1,4 +1,5 @@
 // These tests run the real main on a simulated machine.
+import file_details
 import server/scenarios { CommandResult, run_command }
 
 const storm = "# The Storm\nIt rained. We left.\n\n“Why?” she asked.\n\n# Après\nVoilà.\n"
@@ -278,6 +279,45 @@ test "a file that's named twice is refused, ahead of any other refusal" with sce
         exit_code: 2,
         stderr: "chapters: \"./01.md\" is the same file as \"01.md\".\n",
       }
+  })
+}
+
+// Names with the same number lead to one file. The files all have the same text.
+table Alias  | path: Str         | file: Int {
+  first      | "1.md"            | 1
+  dotted     | "./1.md"          | 1
+  hard_link  | "hard.md"         | 1
+  second     | "2.md"            | 2
+  soft_link  | "soft.md"         | 2
+  third      | "old/1.md"        | 3
+  roundabout | "old/../old/1.md" | 3
+}
+
+test "however files are named, each is counted once, or the first repeat is refused" (
+  drawn: List<Alias>,
+  is_book: Bool,
+  is_plain: Bool,
+) with scenarios {
+  names = drawn.first_items(4)
+  if names.is_empty() { return }
+  options = "{if is_book { "--book" } else { "" }} {if is_plain { "--plain" } else { "" }}"
+  arguments = "{options} {names.map(name => name.path).join(" ")}"
+  with_tool(() => {
+    for path in ["1.md", "2.md", "old/1.md"] { scenarios.write_file(path, "Go.") }
+    file_details.make_hard_link("1.md", "hard.md")
+    file_details.make_symlink("2.md", "soft.md")
+
+    for at, name in names {
+      earliest = names[..at].first_where(other => other.file == name.file) else continue
+      expect run_command(arguments) == CommandResult {
+        exit_code: 2,
+        stderr: "chapters: \"{name.path}\" is the same file as \"{earliest.path}\".\n",
+      }
+
+      return
+    }
+
+    expect figures(arguments).1 == [names.size, names.size, names.size]
   })
 }
 
