@@ -21,6 +21,7 @@ None.
 11. Leaving something out never changes a remaining row's own counts, except to take off that row's
     skipped scenes.
 12. Without `--skip`, nothing is left out, and every report is as it was before that option.
+13. No file is counted twice, by whatever names I give it.
 
 ## Other rules
 - A heading's words don't count, so the total is a little below a word processor's.
@@ -30,6 +31,7 @@ None.
 - A bare `Chapter 1` or an underlined title begins no chapter, and an indent no paragraph.
 - Of several manuscripts with a fault, the first that was named is reported. But one
   that can't be read or isn't plain text is reported ahead of them, wherever it was named.
+- A name that leads to no file isn't a repeat, so `x.md x.md` is refused for being missing.
 - A line ends at LF. A CR that isn't refused is only a space, as U+2028 and U+2029 always are.
 - Characters from U+0080 to U+00BF and from U+2000 to U+2FFF are punctuation. Every other character
   outside ASCII is a letter, so an emoji that stands alone is a word, and so is a run of Chinese.

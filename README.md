@@ -29,6 +29,12 @@ numbered from 1, and end at LF. A zero byte in the first 8 KB is taken for UTF-1
     chapters: "book.md" has a CR alone in line 2. Save it with LF or CR LF.
     chapters: "book.md" has a zero byte in line 2. It may be damaged.
 
+A file or a pipe that you name twice gets no counts either, even if the second name is another path
+or a link to it. The first repeat is named, and then its earliest name. Separate files with the same
+text both count.
+
+    chapters: "./01.md" is the same file as "01.md".
+
 ## Parts, scenes and a book in several files
 `--level N` says how many `#`s a chapter's heading has, from 1 to 6, and `--book` says that the files
 are one book. They work alone, together and with `--plain`. Here 01.md has `# Part One`, an epigraph
@@ -141,6 +147,9 @@ Proved for every input:
 - **A manuscript with a fault gets no counts, and a sound one is never said to have a fault.** The
   fault that's found is the first, with its kind and line. Nothing with a zero byte is counted.
 - **No counts are printed** until every manuscript has been read, or if any read has failed.
+- **No counts are printed until every file has been looked up, to see if it's named twice.** The
+  search finds the first repeat, if there is one. Telling which file a name leads to, and refusing
+  the repeat, are only tested.
 - **The chapters add up to the book,** in words, sentences and paragraphs. No word is lost at a
   heading: a blank line in its place gives the same total.
 - **`--level` and `--book` never change the total,** with or without `--skip`, and the rows add up to

@@ -5,6 +5,7 @@ import system
 import ./book { Book }
 import ./manuscript { Verdict }
 import ./outline { ChapterLevel, Outline }
+import ./repeats
 import ./report
 import ./skipping { Titles }
 import ./titles
@@ -12,7 +13,8 @@ import ./titles
 // Shows the word, sentence and paragraph counts of each chapter in a manuscript. A chapter begins
 // at a line such as "# The Storm", but one of only #s, *s and spaces is a scene break. With no
 // FILE, it reads standard input. A manuscript gets no counts if it isn't plain text in UTF-8, or
-// has a CR alone or a zero byte.
+// has a CR alone or a zero byte. A file that's named twice is refused, even by another path or a
+// link.
 //
 // With --level N, only a heading with N #s begins a chapter. One with more begins a scene, which is
 // added to the row above. One with fewer begins a part, which is left out of the median, and shows
@@ -49,8 +51,20 @@ fn read_verdicts(options: Options) -> List<Verdict> {
     }
   }
 
+  // Each of those files was looked up, and none was refused as a repeat.
+  claim if succeeds and not options.files.is_empty() {
+    any repeats.refuse_repeats(files) returned failure {
+      files == options.files and failure is none
+    }
+  }
+
   if options.files.is_empty() { return [manuscript.read_stdin(options.plain)] }
-  manuscript.read_files(options.files, options.plain)
+  lookup_failure = repeats.refuse_repeats(options.files)
+  verdicts = manuscript.read_files(options.files, options.plain)
+
+  // Reading such a file nearly always fails too, in its turn. If not, it may still be a repeat.
+  if lookup_failure is some(error) { fail error }
+  verdicts
 }
 
 // Every manuscript has been read by now, so the cores' timing can't change which one is named.

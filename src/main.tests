@@ -321,6 +321,22 @@ test "however files are named, each is counted once, or the first repeat is refu
   })
 }
 
+test "a file isn't counted twice, whichever call to the disk fails" with scenarios {
+  failing = each(0..8)
+  with_tool(() => {
+    scenarios.main_host().edit_disk(disk => { disk.failing_calls = [failing] })
+    ran = run_command("storm.md ./storm.md")
+    expect ran.exit_code == 2 and ran.stdout == ""
+  })
+}
+
+test "a missing file that's named twice is refused for being missing" with scenarios {
+  with_tool(() => {
+    expect run_command("x x")
+      == CommandResult { exit_code: 2, stderr: "chapters: \"x\": no such file or folder\n" }
+  })
+}
+
 test "both names of a file that's named twice are escaped" with scenarios {
   (typed, shown) = ("é \"a\\b\u{1b}\u{202e}", `é \x22a\x5cb\x1b\xe2\x80\xae`)
   with_tool(() => {
@@ -572,7 +588,8 @@ test "a single file is a book too, and standard input isn't changed" with scenar
 test "scenes from several files make one row, if there's none above them" with scenarios {
   with_tool(() => {
     scenarios.write_file("scene.md", "## Dusk\nIt rained")
-    expect rows(run_command("--book --level 1 scene.md scene.md").stdout)
+    scenarios.write_file("copy.md", "## Dusk\nIt rained")
+    expect rows(run_command("--book --level 1 scene.md copy.md").stdout)
       == ["4 2 2 (no heading)", "4 2 2 Total"]
   })
 }
@@ -581,7 +598,7 @@ test "a file's name is shown in a row as it is above a table" with scenarios {
   name = each("#", "a\u{1b}[2J.md", "é\u{202e}.md")
   with_tool(() => {
     scenarios.write_file(name, "Go.")
-    shown = run_command("{name} {name}").stdout.lines()[0]
+    shown = run_command("{name} note.txt").stdout.lines()[0]
     expect not shown.chars.any(char => char.is_unsafe_to_print())
     expect rows(run_command("--book {name}").stdout)[0] == "1 1 1 {shown}"
 
