@@ -268,6 +268,20 @@ test "of several manuscripts with faults, the first is named" with scenarios {
   })
 }
 
+test "the first file that can't be read as text is named, ahead of any fault" with scenarios {
+  with_tool(() => {
+    scenarios.write_file("bad.md", "It\rrained.\n")
+    scenarios.write_file("good.md", "# One\nIt rained.\n")
+    scenarios.write_file("draft.pdf", "%PDF-1.4\n")
+    scenarios.set_disk_fault(each(:ok, :slow(10ms)))
+    expect run_command("{each("", "--plain ")}bad.md good.md draft.pdf missing.md")
+      == CommandResult {
+        exit_code: 2,
+        stderr: "chapters: \"draft.pdf\" is a PDF. Save it as plain text, in UTF-8.\n",
+      }
+  })
+}
+
 test "a file that's named twice is refused, ahead of any other refusal" with scenarios {
   options = "{each("", "--plain")} {each("", "--book")}"
   with_tool(() => {

@@ -2,6 +2,7 @@
 """Checks which of its files the built program refuses, when they're real links and pipes."""
 import os
 import subprocess
+import time
 from pathlib import Path
 
 PROGRAM = os.environ["PROGRAM"]
@@ -37,3 +38,22 @@ check_repeat("/dev/stdin", "/dev/fd/0", input=STORY)
 # Two pipes with the same text are two manuscripts.
 ran = subprocess.run(["bash", "-c", '"$0" --book <(cat 01.md) <(cat 01.md)', PROGRAM], capture_output=True, timeout=20)
 assert ran.returncode == 0 and ran.stdout.count(b" One\n") == 2, ran
+
+
+def check_slow_pipe(sent, later, complaint):
+    """Standard input is named first, and sends nothing until the later files have been tried."""
+    for option in [], ["--plain"]:
+        pipes = dict(stdin=subprocess.PIPE, stdout=subprocess.PIPE, stderr=subprocess.PIPE)
+        with subprocess.Popen([PROGRAM, *option, "/dev/stdin", *later], **pipes) as program:
+            time.sleep(0.3)
+            out, error = program.communicate(sent, timeout=20)
+        assert (program.returncode, out, error.decode()) == (2, b"", f"chapters: {complaint}\n"), error
+
+
+IS_PDF = "is a PDF. Save it as plain text, in UTF-8."
+check_slow_pipe(b"%PDF-1.4\n", ["missing.md"], f'"/dev/stdin" {IS_PDF}')
+check_slow_pipe(b"a\rb", ["missing.md"], '"missing.md": no such file or folder')
+
+# Once the refusal is certain, it doesn't wait for a later pipe.
+Path("draft.pdf").write_bytes(b"%PDF-1.4\n")
+check_refusal(["01.md", "draft.pdf", "idle"], f'"draft.pdf" {IS_PDF}')
