@@ -1,5 +1,7 @@
 // These tests run the real main on a simulated machine.
 import file_details
+import io
+import tasks
 import server/scenarios { CommandResult, run_command }
 
 const storm = "# The Storm\nIt rained. We left.\n\n“Why?” she asked.\n\n# Après\nVoilà.\n"
@@ -279,6 +281,63 @@ test "the first file that can't be read as text is named, ahead of any fault" wi
         exit_code: 2,
         stderr: "chapters: \"draft.pdf\" is a PDF. Save it as plain text, in UTF-8.\n",
       }
+  })
+}
+
+// Of the files with the highest rank, the first is named.
+table Kind | rank: Int | complaint: Str {
+  sound    | 0         | ""
+  lone_cr  | 1         | " has a CR alone in line 1. Save it with LF or CR LF."
+  zeroed   | 1         | " has a zero byte in line 1. It may be damaged."
+  pdf      | 2         | " is a PDF. Save it as plain text, in UTF-8."
+  missing  | 2         | ": no such file or folder"
+  folder   | 2         | ": it's a folder"
+}
+
+fn Kind.write(self, path: Str) {
+  match self {
+    :sound => scenarios.write_file(path, storm)
+    :lone_cr => scenarios.write_file(path, "a\rb")
+    :zeroed => scenarios.write_file(path, "{" ".repeat(8 << 10)}\u{0}")
+    :pdf => scenarios.write_file(path, "%PDF-1.4\n")
+    :missing => {}
+    :folder => scenarios.write_file("{path}/inside.md", storm)
+  }
+}
+
+test "the same files get the same refusal, in whatever order the cores finish" (
+  drawn: List<Kind>,
+  is_plain: Bool,
+) with scenarios {
+  kinds = drawn.first_items(6)
+  worst = kinds.map(kind => kind.rank).max() else return
+  if worst == 0 { return }
+  named = kinds.find_where(kind => kind.rank == worst) else panic("one has that rank")
+  files = List.filled_by(kinds.size, i => "{i}.md").join(" ")
+  with_tool(() => {
+    for i, kind in kinds { kind.write("{i}.md") }
+    simulate(only: [], () => {
+      expect run_command("{if is_plain { "--plain " } else { "" }}{files}") == CommandResult {
+        exit_code: 2,
+        stderr: "chapters: \"{named}.md\"{kinds[named].complaint}\n",
+      }
+    })
+  })
+}
+
+// The cores leave a file of over 8 MB until they've been through the others.
+test "a file that keeps changing is named ahead of a later one, however long it is" with scenarios {
+  size = each(100, 9 << 20)
+  with_tool(() => {
+    scenarios.write_file("book.md", " ".repeat(size))
+    command = scenarios.start_command("{each("", "--plain ")}storm.md book.md missing.md")
+    while command.exit_code() is none {
+      io.open_to_write("book.md").add("\n")
+      _ = tasks.sleep(1ms)
+    }
+
+    expect (command.exit_code(), command.stdout()) == (2, "")
+    expect command.stderr() == "chapters: \"book.md\": it has changed since it was read\n"
   })
 }
 
