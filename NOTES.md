@@ -13,8 +13,8 @@ None.
 6. The report tells me that abbreviations can fool the sentence count.
 7. I'm never shown counts for a manuscript that isn't UTF-8, or has a lone CR or a zero byte, and none
    of those rules ever refuses a sound one.
-8. I get the same counts, or the same refusal and line, from a file, a pipe and `--plain`, wherever
-   the bytes fall.
+8. The same manuscripts always get the same counts, or the same refusal and line, from files, pipes
+   and `--plain`, wherever the bytes fall and however fast they arrive.
 9. With the same `--skip`s, my total words, sentences and paragraphs are the same with and without
    `--level` and `--book`, and the rows add up to them.
 10. A part's figures are exactly those of the rows in it.
@@ -29,8 +29,7 @@ None.
 - Only a to z carry a sentence on, so `« Pourquoi ? » écrivit-elle.` is two sentences.
 - Rarer dashes such as `―` don't separate words, and nor do U+0085, U+1680, U+205F and U+3000.
 - A bare `Chapter 1` or an underlined title begins no chapter, and an indent no paragraph.
-- Of several manuscripts with a fault, the first that was named is reported. But one
-  that can't be read or isn't plain text is reported ahead of them, wherever it was named.
+- A refusal waits until the files and pipes that were named earlier have been read.
 - A name that leads to no file isn't a repeat, so `x.md x.md` is refused for being missing.
 - A line ends at LF. A CR that isn't refused is only a space, as U+2028 and U+2029 always are.
 - Characters from U+0080 to U+00BF and from U+2000 to U+2FFF are punctuation. Every other character
@@ -51,6 +50,5 @@ None.
 - `--skip` compares a title's bytes as they were written, not as they're shown. Only ASCII spaces,
   tabs, form feeds and CRs around it are dropped, so a no-break space or a closing `#` is part of it.
 - A scene break has no title, so `--skip ""`, `--skip "# #"` and `--skip "* * *"` are always refused.
-- A manuscript that's refused is reported ahead of a mistyped title.
 - The median of an even number of chapters is the mean of the middle two, rounded down.
 - A row's bar shows its own words against the most that any row of the same table has.

@@ -35,6 +35,12 @@ text both count.
 
     chapters: "./01.md" is the same file as "01.md".
 
+If there's more than one thing to refuse, it names the first that you gave of the first kind here:
+1. A file that's named twice.
+2. A file that can't be read, changes while it's read or isn't plain text.
+3. A file with a fault.
+4. A title to skip that no heading has.
+
 ## Parts, scenes and a book in several files
 `--level N` says how many `#`s a chapter's heading has, from 1 to 6, and `--book` says that the files
 are one book. They work alone, together and with `--plain`. Here 01.md has `# Part One`, an epigraph
@@ -189,7 +195,8 @@ Only tested:
 - That the files, the level and each `--skip` title are taken from the command line as you typed them.
 - That a manuscript is refused if it's a word processor's file, is in UTF-16 or UTF-32, or changes
   while it's read, and that those rules refuse no other.
-- The words of a refusal, and which manuscript it names if several have faults.
+- The words of a refusal, and which manuscript it names if several could be refused. That's tried
+  in many orders of the cores, and with real links and slow pipes.
 - The report's names, titles, marks, digits, bars, median and printed warning, against a plain
   version's. That includes that every part shows its figures, and that the median, marks and bars
   ignore skipped chapters.

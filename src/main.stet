@@ -12,9 +12,11 @@ import ./titles
 
 // Shows the word, sentence and paragraph counts of each chapter in a manuscript. A chapter begins
 // at a line such as "# The Storm", but one of only #s, *s and spaces is a scene break. With no
-// FILE, it reads standard input. A manuscript gets no counts if it isn't plain text in UTF-8, or
-// has a CR alone or a zero byte. A file that's named twice is refused, even by another path or a
-// link.
+// FILE, it reads standard input.
+//
+// It prints no counts if a file is named twice, even by another path or a link. Failing that, it
+// refuses the first file that can't be read or isn't plain text, and then the first that isn't
+// UTF-8, or has a CR alone or a zero byte.
 //
 // With --level N, only a heading with N #s begins a chapter. One with more begins a scene, which is
 // added to the row above. One with fewer begins a part, which is left out of the median, and shows

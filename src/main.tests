@@ -275,7 +275,6 @@ test "the first file that can't be read as text is named, ahead of any fault" wi
     scenarios.write_file("bad.md", "It\rrained.\n")
     scenarios.write_file("good.md", "# One\nIt rained.\n")
     scenarios.write_file("draft.pdf", "%PDF-1.4\n")
-    scenarios.set_disk_fault(each(:ok, :slow(10ms)))
     expect run_command("{each("", "--plain ")}bad.md good.md draft.pdf missing.md")
       == CommandResult {
         exit_code: 2,

@@ -5,6 +5,7 @@ import cli
 import cores
 import io
 import system
+import tasks
 import ./batch
 import ./book { Book }
 import ./checker { Checker, Scan }
@@ -14,6 +15,7 @@ import ./fast
 import ./faults { Fault, fault_in, finding_of, is_sound }
 import ./model { Reading, State, sections_of }
 import ./plain
+import ./turns { Stages, Turns }
 
 // This stays in a core's own cache between being read and being counted.
 const buffer_size = 32 * batch.size
@@ -380,7 +382,42 @@ spec fn is_verdict_on_file(file: cli.File, verdict: Verdict) -> Bool {
   }
 }
 
-// Each core takes a file at a time, and then they share each of the long ones.
+// Each core takes a file at a time. There's no verdict yet on those that are long enough to share.
+fn read_side_by_side(files: [cli.File], is_plain: Bool) -> List<Verdict?> {
+  claim if succeeds { no_read_failed() }
+  claim if succeeds { result.size == files.size }
+  claim if succeeds {
+    every i, maybe in result {
+      if maybe is some(verdict) { is_verdict_on_file(files[i], verdict) }
+    }
+  }
+
+  next_turn = tasks.Notify.new()
+  with Turns = Stages(files.size, next_turn) {
+    cores.map(List.filled_by(files.size, at => Size(at)), at => {
+      verdict: Verdict? = {
+        file = io.open(files[at].path())
+        if is_plain { read_plainly(file) } else { read_on_one_core(file, Sharing {}) }
+      } catch e {
+        // Failing cancels the other reads, so those of earlier files have to end first.
+        _ = next_turn.wait_until(() => Turns.is_turn_of(at))
+        fail e
+      }
+
+      Turns.record(at, if verdict is none { :put_off } else { :finished })
+      verdict
+    }) catch e {
+      // An earlier file that was put off may turn out to fail too.
+      for at in Turns.put_off_before_turn() {
+        _ = read_on_all_cores(io.open(files[at].path()), Sharing {})
+      }
+
+      fail e
+    }
+  }
+}
+
+// Of the files that can't be read or aren't plain text, it fails for the first.
 pub fn read_files(files: [cli.File], is_plain: Bool) -> List<Verdict> {
   claim if succeeds { no_read_failed() }
   claim never uses files except [files.read]
@@ -391,15 +428,7 @@ pub fn read_files(files: [cli.File], is_plain: Bool) -> List<Verdict> {
     every i, verdict in result { is_verdict_on_file(files[i], verdict) }
   }
 
-  if is_plain {
-    return cores.map(files, file => read_plainly(io.open(file.path())))
-  }
-
-  counted = cores.map(files, file => read_on_one_core(io.open(file.path()), Sharing {}))
-  prove every i, maybe in counted {
-    if maybe is some(verdict) { is_verdict_on_file(files[i], verdict) }
-  }
-
+  counted = read_side_by_side(files, is_plain)
   var verdicts = List<Verdict>()
   spec all_counted = counted
   for i, verdict in take counted {
