@@ -430,13 +430,9 @@ pub fn read_files(files: [cli.File], is_plain: Bool) -> List<Verdict> {
 
   counted = read_side_by_side(files, is_plain)
   var verdicts = List<Verdict>()
-  spec all_counted = counted
   for i, verdict in take counted {
     invariant verdicts.size == i,
       every done in 0..i { is_verdict_on_file(files[done], verdicts[done]) }
-    invariant every at, maybe in all_counted {
-      if maybe is some(made) { is_verdict_on_file(files[at], made) }
-    }
 
     verdicts.push(verdict else read_on_all_cores(io.open(files[i].path()), Sharing {}))
   }

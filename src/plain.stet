@@ -114,6 +114,8 @@ pub fn first_fault(text: [u8]) -> Fault? {
   var line = 1
   for at, byte in text[..valid_size] {
     invariant line == line_of(text, at)
+
+    // No fault begins before this byte.
     invariant every before in 0..at { text[before] != 0 and not is_lone_cr(text, before) }
 
     if byte == 0 or (byte == '\r' and text.get(at + 1) is some(next) and next is not '\r' | '\n') {

@@ -38,6 +38,7 @@ fn first_repeat(identities: [Identity?]) -> (Int, Int)? {
 
   var positions = Map<Identity, Int>()
   for at, maybe in identities {
+    // Nothing has been repeated so far, and `positions` says where each of those files is.
     invariant has_no_repeat(identities[..at])
     invariant every known, position in positions {
       0 <= position < at and identities[position] == known

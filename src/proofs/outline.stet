@@ -66,6 +66,4 @@ proof fn one_more_gap(seen: [Tally], next: Tally, chapter_level: ChapterLevel?, 
   claim with_gaps(seen + [next], chapter_level, skipped)
     == with_gaps(seen, chapter_level, skipped)
       + [if is_last_skipped(seen + [next], skipped) { gap_for(next, chapter_level) } else { next }]
-
-  prove (seen + [next])[..seen.size] == seen
 }
