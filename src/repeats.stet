@@ -59,8 +59,19 @@ fn first_repeat(identities: [Identity?]) -> (Int, Int)? {
 // It opens nothing, so it never waits for a pipe. If some file couldn't be looked up, it returns
 // why, since a later repeat has to be refused ahead of that.
 pub fn refuse_repeats(files: [cli.File]) -> io.Error? {
+  // Unless it refuses or returns a failure, it has an identity for each file, and no two are alike.
+  claim if succeeds and result is none {
+    any first_repeat(identities) returned _ {
+      identities.size == files.size
+        and has_no_repeat(identities)
+        and every identity in identities { identity is not none }
+    }
+  }
+
   var identities = List<Identity?>(), failure: io.Error? = none
   for file in files {
+    invariant failure is not none or every identity in identities { identity is not none }
+
     identities.push(identity_of(file) catch e {
       if failure is none { failure = e }
       none
