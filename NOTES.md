@@ -20,7 +20,7 @@ None.
 10. A part's figures are exactly those of the rows in it.
 11. Leaving something out never changes a remaining row's own counts, except to take off that row's
     skipped scenes.
-12. Without `--skip`, nothing is left out, and every report is as it was before that option.
+12. Without `--skip`, nothing is left out, and no report is changed by there being such an option.
 13. No file is counted twice, by whatever names I give it.
 
 ## Other rules

@@ -68,10 +68,10 @@ With `--book`:
   heading get a row such as `(no heading in 03.md)`, which isn't a chapter.
 
 ## Leaving out what isn't the story
-`--skip TITLE` leaves out every heading with that title, in every file and whatever its level. So
-goes all that's below it, up to the next heading with as many `#`s or fewer, or the end of its file.
-None of that gets a row, or has a share in a total, the median, the bars or a part's figures. Give
-the option once for each title. The total is the same with or without `--level` and `--book`.
+`--skip TITLE` leaves out every heading with that title, in every file and whatever its level. It
+also takes all that's below it, up to the next heading with as many `#`s or fewer, or the end of its
+file. None of that gets a row, or has a share in a total, the median, the bars or a part's figures.
+Give the option once for each title. The total is the same with or without `--level` and `--book`.
 
     $ out/chapters --skip Dedication --skip "My Notes" samples/draft.md
     Words  Sentences  Paragraphs  Length                     Chapter
@@ -170,6 +170,7 @@ Proved for every input:
   title. That the command never refuses a real title is only tested.
 - **Revising one chapter changes no other's title or counts,** as long as it keeps a heading with a
   title, and the next heading still begins a line. With `--level`, neither heading may be a scene's.
+  With `--skip`, a new title or level can change which chapters are left out.
 - **An accented letter never splits a word.** It counts just as a capital `X` would. That covers every
   character from U+00C0 up, except U+2000 to U+2FFF and the byte-order mark.
 - **An ellipsis counts just as it would with a space after it,** whether it's `…` or a run of dots.
@@ -204,5 +205,5 @@ Only tested:
   closed pipe.
 - The built program on the 200 MB shelf, as many files, one file, a pipe and one book with parts and
   scenes, where each row has to match both `--plain` and the counts that its generator knows. It also
-  has to refuse files of 9 to 200 MB for one fault, such as a bad last byte. With chapters left out,
-  the rows have to match the generator's.
+  has to refuse files of 9 to 200 MB for one fault, such as a bad last byte. With chapters or scenes
+  left out, the rows have to match the generator's.
