@@ -35,8 +35,8 @@ None.
 - Characters from U+0080 to U+00BF and from U+2000 to U+2FFF are punctuation. Every other character
   outside ASCII is a letter, so an emoji that stands alone is a word, and so is a run of Chinese.
 - Whether a file is plain text is judged by its first 8 KB, where a zero byte means that it isn't.
-  That comes before any fault. Markup that isn't refused, such as HTML, is
-  counted as if it were prose.
+  That comes before any fault. Markup that isn't refused, such as HTML, is counted as if it were
+  prose.
 - Control characters are shown as U+FFFD in a title, and in a file's name as escapes, such as `\x1b`.
 - A byte-order mark is never a word, and doesn't hide a heading that follows it at a line's start.
 - Without `--level`, headings of every level begin chapters, so a book's or a part's title is listed

@@ -27,7 +27,6 @@ pub spec data Tally {
   words: Int = 0,
   sentences: Int = 0,
   paragraphs: Int = 0,
-  is_file: Bool = false,
 }
 
 pub spec fn tally_of(heading: [u8], counts: Counts) -> Tally {
@@ -41,7 +40,8 @@ pub spec fn tallies(sections: [Section]) -> List<Tally> { sections.map(section =
 // Adds the other's counts, and keeps this heading.
 pub spec fn Tally.plus(self, other: Tally) -> Tally {
   Tally {
-    ..self,
+    level: @level,
+    heading: @heading,
     words: @words + other.words,
     sentences: @sentences + other.sentences,
     paragraphs: @paragraphs + other.paragraphs,

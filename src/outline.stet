@@ -101,7 +101,7 @@ pub spec fn headings_of_file(
 ) -> List<Tally> {
   headings = chapters_of(file.sections)
   if every heading in headings { heading.level == 0 } {
-    return [Tally { ..tally_of(name, file.total), level: chapter_level else 1, is_file: true }]
+    return [Tally { ..tally_of(name, file.total), level: chapter_level else 1 }]
   }
 
   with_gaps(headings.map(heading => in_file(heading, name)), chapter_level, skipped)
@@ -169,12 +169,7 @@ fn Outline.add_file(edit self, file: Book, name: Str, skipped: Titles) {
   claim tally_of([], @total) == tally_of([], old @total).plus(kept_total(file, skipped))
 
   if not has_heading(file) {
-    return @add(Row {
-      level: @chapter_level else 1,
-      title: name,
-      counts: file.total,
-      is_file: true,
-    })
+    return @add(Row { level: @chapter_level else 1, title: name, counts: file.total })
   }
 
   spec named = chapters_of(file.sections).map(heading => in_file(heading, name))

@@ -1,21 +1,15 @@
-// A list of rows. They're nearly all of the program's memory, so they're packed. Each is a tag for
-// its level and whether it's a file, then its title's size, its title and its three counts. A
-// number takes only the bytes that it needs.
+// A list of rows. They're nearly all of the program's memory, so they're packed. Each is its level,
+// its title's size, its title and its three counts, and a number takes only the bytes that it
+// needs.
 part proofs/packed
 
 import leb128
 import ./counts { Counts, Level, Tally, tally_of }
 
-pub data Row {
-  level: Level,
-  title: [u8],  // It may not be valid UTF-8.
-  counts: Counts,
-  is_file: Bool = false,  // It's a file with no heading, so its title is that file's name.
-}
+// The title may not be valid UTF-8.
+pub data Row { level: Level, title: [u8], counts: Counts }
 
-pub spec fn Row.tally(self) -> Tally {
-  Tally { ..tally_of(@title, @counts), level: @level, is_file: @is_file }
-}
+pub spec fn Row.tally(self) -> Tally { Tally { ..tally_of(@title, @counts), level: @level } }
 
 pub type Packed {
   bytes: List<u8> = [],
@@ -45,7 +39,7 @@ pub fn Packed.shrink_to_fit(edit self) {
 pub fn Packed.push(edit self, row: Row) {
   claim @tallies == old @tallies + [row.tally()]
 
-  put_number(edit @bytes, 2 * row.level + Int(row.is_file))
+  put_number(edit @bytes, row.level)
   put_number(edit @bytes, row.title.size)
   @bytes.extend(row.title)
   @last_counts = row.counts
@@ -125,7 +119,7 @@ pub Rows is Iterator {
 
     if @at == @packed.size { return none }
     proof first_row_reads_back(@packed, @at, @unread)
-    tag = read_number(@packed, edit @at)
+    level = Level(read_number(@packed, edit @at))
     size = read_number(@packed, edit @at)
     title = @packed[@at..@at + size]
     @at += size
@@ -133,7 +127,6 @@ pub Rows is Iterator {
     sentences = read_number(@packed, edit @at)
     paragraphs = read_number(@packed, edit @at)
     @unread = proof_only(@unread[1..])
-    counts = Counts { words, sentences, paragraphs }
-    Row { level: Level(tag / 2), title, counts, is_file: tag % 2 == 1 }
+    Row { level, title, counts: Counts { words, sentences, paragraphs } }
   }
 }

@@ -18,10 +18,8 @@ spec fn packed_number(number: Int) -> List<u8> {
   leb128.encoding(max(number, 0))
 }
 
-spec fn tag_of(row: Tally) -> Int { 2 * row.level + Int(row.is_file) }
-
 spec fn packed_heading(row: Tally) -> List<u8> {
-  packed_number(tag_of(row)) + packed_number(row.heading.size) + row.heading
+  packed_number(row.level) + packed_number(row.heading.size) + row.heading
 }
 
 spec fn packed_counts(row: Tally) -> List<u8> {
@@ -75,10 +73,9 @@ proof fn first_row_reads_back(bytes: [u8], at: Int, rows: [Tally]) {
   require rows.size > 0, fits(rows[0])
 
   claim at < size_at < title_at <= words_at < sentences_at < paragraphs_at < end <= bytes.size
-  claim tag_of(rows[0]) == number_at(bytes, at)
+  claim rows[0].level == number_at(bytes, at)
   claim rows[0] == Tally {
     level: rows[0].level,
-    is_file: rows[0].is_file,
     heading: bytes[title_at..words_at],
     words: number_at(bytes, words_at),
     sentences: number_at(bytes, sentences_at),
@@ -92,10 +89,10 @@ proof fn first_row_reads_back(bytes: [u8], at: Int, rows: [Tally]) {
   after_sentences = packed_number(first.paragraphs) + rest
   after_words = packed_number(first.sentences) + after_sentences
   after_title = packed_number(first.words) + after_words
-  after_tag = packed_number(first.heading.size) + first.heading + after_title
+  after_level = packed_number(first.heading.size) + first.heading + after_title
 
   // Each of the five numbers reads back, and leaves the rest.
-  number_reads_back(bytes, at, tag_of(first), after_tag)
+  number_reads_back(bytes, at, first.level, after_level)
   number_reads_back(bytes, size_at, first.heading.size, first.heading + after_title)
   number_reads_back(bytes, words_at, first.words, after_words)
   number_reads_back(bytes, sentences_at, first.sentences, after_sentences)
