@@ -404,8 +404,9 @@ test "a file isn't counted twice, whichever call to the disk fails" with scenari
 
 test "a missing file that's named twice is refused for being missing" with scenarios {
   with_tool(() => {
-    expect run_command("x x")
-      == CommandResult { exit_code: 2, stderr: "chapters: \"x\": no such file or folder\n" }
+    scenarios.write_file("good.md", "# One\nIt rained.\n")
+    expect run_command("{each("", "good.md")} x.md x.md")
+      == CommandResult { exit_code: 2, stderr: "chapters: \"x.md\": no such file or folder\n" }
   })
 }
 
@@ -1133,5 +1134,143 @@ test "a fault is reported even in a skipped chapter, and ahead of a mistyped tit
 test "--help explains --skip" with scenarios {
   with_tool(() => {
     expect run_command("--help").stdout.contains("With --skip TITLE, every heading")
+  })
+}
+
+test "the median of an even number of chapters is rounded down" with scenarios {
+  text = """
+    # One
+    It rained hard.
+    # Two
+    We left at dawn.
+    # Three
+    The ferry was very late.
+    # Four
+    Nobody spoke. The rain fell on them all.
+    # Five
+    She slept among the ropes until it cleared.
+    # Six
+    They landed at noon, and nobody came for them.
+
+    """
+
+  expected = """
+    Words  Sentences  Paragraphs  Length                     Chapter
+        3          1           1  ██████            thin     One
+        4          1           1  ████████                   Two
+        5          1           1  █████████                  Three
+        8          2           1  ███████████████            Four
+        8          1           1  ███████████████            Five
+        9          1           1  ████████████████  swollen  Six
+       37          7           6                             Total (median chapter: 6)
+
+    """
+
+  with_tool(() => {
+    scenarios.write_file("book.md", text)
+    expect_report("book.md", expected)
+  })
+}
+
+test "each skipped row gives later files' scenes a row of their own" with scenarios {
+  expected = """
+    Words  Sentences  Paragraphs  Length                  Chapter
+        0          0           0                    part  Part One (2 chapters, 11 words)
+        2          1           1  ████████                One
+        3          1           1  ████████████            (no heading)
+        4          1           1  ████████████████        (no heading)
+        2          1           1  ████████                Two
+       11          4           4                          Total (median chapter: 2)
+
+    """
+
+  with_tool(() => {
+    scenarios.write_file("1.md", "# Part One\n## One\nIt rained.\n## Notes\nFix this.\n")
+    scenarios.write_file("2.md", "### Dawn\nWe left early.\n## Notes\nAnd this.\n")
+    scenarios.write_file("3.md", "### Dusk\nIt rained all day.\n## Notes\nCut it.\n")
+    scenarios.write_file("4.md", "### Blank\n\n## Two\nThey stayed.\n")
+    expect_report("--book --level 2 --skip Notes 1.md 2.md 3.md 4.md", expected)
+  })
+}
+
+test "a skipped scene of seven #s takes one of eight, and not the next of seven" with scenarios {
+  text = """
+    # One
+    It rained.
+    ####### Notes
+    Fix this.
+    ######## Ideas
+    Add a whale.
+    ####### Dusk
+    We left at last.
+
+    """
+
+  expected = """
+    Words  Sentences  Paragraphs  Length              Chapter
+        6          2           2  ████████████████    One
+        6          2           2                      Total (median chapter: 6)
+
+    """
+
+  with_tool(() => expect_report("--level 1 --skip Notes", expected, input: text))
+}
+
+test "a tab and a closing # are part of a title, and so is a row of hyphens" with scenarios {
+  text = """
+    # One\tand all
+    It rained.
+    # Notes #
+    She hummed them.
+    # Notes
+    Fix this.
+    # To\tdo
+    Add a whale.
+    ### ---
+    We left.
+
+    """
+
+  expected = """
+    Words  Sentences  Paragraphs  Length                     Chapter
+        2          1           1  ███████████                One�and all
+        3          1           1  ████████████████  swollen  Notes #
+        5          2           2                             Total (median chapter: 2)
+
+    """
+
+  with_tool(() => {
+    scenarios.write_file("book.md", text)
+    expect_report("--skip Notes --skip 'To\tdo' book.md", expected)
+  })
+}
+
+test "empty input gets a table with only a total" with scenarios {
+  expected = """
+    Words  Sentences  Paragraphs  Length    Chapter
+        0          0           0            Total
+
+    """
+
+  with_tool(() => expect_report("", expected))
+}
+
+test "a zero byte in the first 8 KB is named ahead of an earlier file's fault" with scenarios {
+  with_tool(() => {
+    scenarios.write_file("bad.md", "It\rrained.\n")
+    scenarios.write_file("zero.md", "We\rleft.\n\u{0}\n")
+    expect run_command("bad.md zero.md") == CommandResult {
+      exit_code: 2,
+      stderr: "chapters: \"zero.md\" is UTF-16 or a binary file. Save it as plain text, in UTF-8.\n",
+    }
+  })
+}
+
+test "a later file's fault is reported ahead of a mistyped title" with scenarios {
+  with_tool(() => {
+    scenarios.write_file("good.md", "# Notes\nFix this.\n")
+    scenarios.write_file("bad.md", "# One\n\nIt\rrained.\n")
+    expect run_command("--skip Notez good.md bad.md")
+      == CommandResult { exit_code: 2, stderr: "chapters: \"bad.md\" {lone_cr_in(3)}\n" }
   })
 }
