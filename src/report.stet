@@ -2,7 +2,8 @@
 import printf
 import unicode
 import ./counts { Counts, Tally, tally_of }
-import ./outline { Figures, Outline, Role, rows_of }
+import ./figures { Figures, are_figures_of, figures_of }
+import ./outline { Outline, Role, rows_of }
 
 const longest_bar = 16
 const block = "█"
@@ -195,7 +196,8 @@ fn write_table<E>(book: Outline, edit out: List<u8>, write: fn([u8]) fails E) {
   // A part's figures are those of the row that was just laid out, and of the others in that part.
   claim before part_title(_, figures) {
     0 < add_cells.calls.size <= all_rows.size
-      and book.has_figures(
+      and are_figures_of(
+        book,
         all_rows[add_cells.calls.size - 1],
         all_rows[add_cells.calls.size..],
         figures,
@@ -218,7 +220,7 @@ fn write_table<E>(book: Outline, edit out: List<u8>, write: fn([u8]) fails E) {
     blocks = bar_length(row.counts.words, survey.most_words)
     add_cells(edit out, widths, row.counts, blocks, remark(role, row.counts.words, median))
     if role is :part {
-      add_title(edit out, part_title(row.title, book.figures_of(row, rows)))
+      add_title(edit out, part_title(row.title, figures_of(book, row, rows)))
     } else {
       add_title(edit out, if row.title.is_empty() { "(no heading)" } else { row.title })
     }

@@ -4,7 +4,8 @@ part proofs/rules
 
 import ./book { chapters_of, has_title }
 import ./counts { Level, Tally, deepest_level, total_of }
-import ./outline { ChapterLevel, gap_for, is_scene, rows_inside, rows_of, shown_rows, with_gaps }
+import ./figures { rows_inside }
+import ./outline { ChapterLevel, gap_for, is_scene, rows_of, shown_rows, with_gaps }
 import ./model { Reading, State, reads_in_pieces, reads_one_byte, sections_of }
 import ./skipping { Titles, is_last_skipped }
 
