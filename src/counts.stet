@@ -48,6 +48,8 @@ pub spec fn Tally.plus(self, other: Tally) -> Tally {
   }
 }
 
+pub spec fn Tally.has_prose(self) -> Bool { Tally {}.plus(self) != Tally {} }
+
 pub spec fn Tally.extended(self, rest: Tally) -> Tally {
   Tally { ..@plus(rest), heading: @heading + rest.heading }
 }

@@ -118,17 +118,6 @@ fn Options.skipped(self) -> List<List<u8>> {
   @skip.map(title => system.raw_name_bytes(title.text()))
 }
 
-fn without_gaps(take tables: List<Outline>) -> List<Outline> {
-  claim are_rests_of(old tables, result)
-
-  for edit table in tables { table = table.without_gaps() }
-  tables
-}
-
-spec fn are_rests_of(wholes: [Outline], tables: [Outline]) -> Bool {
-  tables.size == wholes.size and every i, table in tables { table.is_rest_of(wholes[i]) }
-}
-
 fn main() -> u8 {
   // Nothing is printed until every manuscript has been read, and none has been refused.
   claim before io.with_stdout { read_verdicts returned _ and books_of returned _ }
@@ -138,11 +127,8 @@ fn main() -> u8 {
   claim before report.write_shelf(shown, _, _) {
     any read_verdicts(options) returned found {
       any books_of returned books {
-        any tables_of returned wholes {
-          are_counted_as(found, books)
-            and are_tables_of(books, options, Set.of(options.skipped()), wholes)
-            and if options.skip.is_empty() { shown == wholes } else { are_rests_of(wholes, shown) }
-        }
+        are_counted_as(found, books)
+          and are_tables_of(books, options, Set.of(options.skipped()), shown)
       }
     }
   }
@@ -165,8 +151,7 @@ fn main() -> u8 {
   books = books_of(read_verdicts(options)) catch e { return io.report(2, "chapters: {e}") }
   skipped = options.skipped()
   titles.refuse_unknown(skipped, books) catch e { return io.report(2, "chapters: {e}") }
-  var tables = tables_of(books, options, Set.of(skipped))
-  if not skipped.is_empty() { tables = without_gaps(tables) }
+  tables = tables_of(books, options, Set.of(skipped))
   io.with_stdout(add => report.write_shelf(tables, i => "{options.files[i]}", add)) catch e {
     return io.report(3, "chapters: output was lost: {e}")
   }

@@ -5,7 +5,7 @@ import printf
 import ./book { Book, chapters_of }
 import ./counts { Counts, Level, Tally, tally_of, total_of }
 import ./packed { Packed, Row, Rows, added_to_last }
-import ./skipping { Skipper, Titles, is_last_skipped, kept_of }
+import ./skipping { Marked, Skipper, Titles, all_kept, kept_of, marked_of }
 
 // The level of the headings that begin chapters. Where there's none, they all do.
 pub type ChapterLevel = Int where 1 <= it <= 6
@@ -16,74 +16,71 @@ pub type Role = opening | part | chapter | scene
 pub type Outline {
   pub readonly chapter_level: ChapterLevel?,
   packed: Packed = Packed(),
+  is_row_open: Bool = false,  // A scene that came next would be added to the last row.
   pub readonly total: Counts = Counts {},
   // All that it has been given, each with the counts of its own prose.
-  pub readonly headings: ProofOnly<List<Tally>> = proof_only([]),
+  pub readonly headings: ProofOnly<List<Marked>> = proof_only([]),
 }
   // It holds those headings' rows, which `rows` reads back.
   claim @packed.tallies == rows_of(@headings, @chapter_level)
+  claim @chapter_level is none or @is_row_open == leaves_a_row_open(@headings, @chapter_level)
   // The rows add up to the total, and grouping loses nothing and counts nothing twice.
-  claim @total.is_sum_of(rows_of(@headings, @chapter_level)), @total.is_sum_of(@headings)
+  claim @total.is_sum_of(rows_of(@headings, @chapter_level)), @total.is_sum_of(kept_of(@headings))
 
 pub spec fn is_scene(heading: Tally, chapter_level: ChapterLevel?) -> Bool {
   chapter_level is some(level) and heading.level > level
 }
 
-// A scene is added to the row above, and any other heading gets a row.
-pub spec fn rows_of(headings: [Tally], chapter_level: ChapterLevel?) -> List<Tally> {
-  last = headings.last() else return []
-  above = rows_of(headings[..headings.size - 1], chapter_level)
-  if is_scene(last, chapter_level) { added_to_last(above, last) } else { above + [last] }
+// No row is open at the start, or after one that's skipped, until a scene has some prose.
+pub spec fn leaves_a_row_open(headings: [Marked], chapter_level: ChapterLevel?) -> Bool {
+  last = headings.last() else return false
+  if not is_scene(last.heading, chapter_level) { return not last.is_skipped }
+  leaves_a_row_open(headings[..headings.size - 1], chapter_level)
+    or (not last.is_skipped and last.heading.has_prose())
 }
 
-// A heading that's skipped leaves a gap, which has no title and no counts. A scene's is an empty
-// scene. Any other's is an opening, so that a later file's scenes can't fall to the row above it.
-pub spec fn gap_for(heading: Tally, chapter_level: ChapterLevel?) -> Tally {
-  Tally { level: if is_scene(heading, chapter_level) { heading.level } else { 0 } }
-}
-
-pub spec fn with_gaps(
-  headings: [Tally],
-  chapter_level: ChapterLevel?,
-  skipped: Titles,
-) -> List<Tally> {
-  claim if skipped.is_empty() { result == headings }
-
+// Of the headings that aren't skipped, a scene is added to the open row, and any other gets its
+// own. If no row is open, a scene's prose begins one that has no title.
+pub spec fn rows_of(headings: [Marked], chapter_level: ChapterLevel?) -> List<Tally> {
   last = headings.last() else return []
-  with_gaps(headings[..headings.size - 1], chapter_level, skipped)
-    + [if is_last_skipped(headings, skipped) { gap_for(last, chapter_level) } else { last }]
+  earlier = headings[..headings.size - 1]
+  above = rows_of(earlier, chapter_level)
+  if last.is_skipped { return above }
+  if not is_scene(last.heading, chapter_level) { return above + [last.heading] }
+  if leaves_a_row_open(earlier, chapter_level) { return added_to_last(above, last.heading) }
+  above + added_to_last([], last.heading)
 }
 
 // The counts of all that isn't skipped in a file. They don't depend on how it's grouped.
 pub spec fn kept_total(file: Book, skipped: Titles) -> Tally {
-  total_of(kept_of(chapters_of(file.sections), skipped))
+  total_of(kept_of(marked_of(chapters_of(file.sections), skipped)))
 }
 
 pub fn Outline.new(take book: Book, chapter_level: ChapterLevel?, skipped: Titles) -> Outline {
   claim result.chapter_level == chapter_level
   claim tally_of([], result.total) == kept_total(book, skipped)
   claim if skipped.is_empty() { result.total == book.total }
-  claim result.headings == with_gaps(chapters_of(book.sections), chapter_level, skipped)
+  claim result.headings == marked_of(chapters_of(book.sections), skipped)
 
-  // With no scenes and no gaps, the chapters are the rows, and needn't be copied.
+  // With no scenes and nothing to skip, the chapters are the rows, and needn't be copied.
   if chapter_level is none and skipped.is_empty() {
     spec headings = chapters_of(book.sections)
+    proof only_scenes_are_folded(headings, none)
     total = book.total
     return Outline {
       chapter_level,
       packed: book.into_chapters(),
       total,
-      headings: proof_only(headings),
+      headings: proof_only(all_kept(headings)),
     }
   }
 
-  proof gaps_have_no_counts(chapters_of(book.sections), chapter_level, skipped)
   var outline = Outline { chapter_level }, skipper = Skipper(skipped)
   for heading in book.chapters() {
     invariant identical(skipper.titles, skipped),
       skipper.seen + _rest.unread == chapters_of(book.sections)
     invariant outline.chapter_level == chapter_level
-    invariant outline.headings == with_gaps(skipper.seen, chapter_level, skipped)
+    invariant outline.headings == marked_of(skipper.seen, skipped)
 
     outline.add_or_skip(heading, edit skipper)
   }
@@ -98,13 +95,13 @@ pub spec fn headings_of_file(
   name: Str,
   chapter_level: ChapterLevel?,
   skipped: Titles,
-) -> List<Tally> {
+) -> List<Marked> {
   headings = chapters_of(file.sections)
   if every heading in headings { heading.level == 0 } {
-    return [Tally { ..tally_of(name, file.total), level: chapter_level else 1 }]
+    return all_kept([Tally { ..tally_of(name, file.total), level: chapter_level else 1 }])
   }
 
-  with_gaps(headings.map(heading => in_file(heading, name)), chapter_level, skipped)
+  marked_of(headings.map(heading => in_file(heading, name)), skipped)
 }
 
 pub spec fn in_file(heading: Tally, name: Str) -> Tally {
@@ -116,7 +113,7 @@ pub spec fn headings_of_files(
   names: [Text],
   chapter_level: ChapterLevel?,
   skipped: Titles,
-) -> List<Tally> {
+) -> List<Marked> {
   last = files.last() else return []
   name = printf.replace_control_chars(names.get(files.size - 1) else "")
   headings_of_files(files[..files.size - 1], names, chapter_level, skipped)
@@ -173,13 +170,13 @@ fn Outline.add_file(edit self, file: Book, name: Str, skipped: Titles) {
   }
 
   spec named = chapters_of(file.sections).map(heading => in_file(heading, name))
-  proof gaps_have_no_counts(named, @chapter_level, skipped)
+  proof keeps_in_pieces(@headings, marked_of(named, skipped))
   proof naming_an_opening_keeps_the_total(chapters_of(file.sections), name, skipped)
   var skipper = Skipper(skipped)
   for heading in file.chapters() {
     invariant @chapter_level == old @chapter_level, identical(skipper.titles, skipped)
     invariant skipper.seen + _rest.unread.map(unread => in_file(unread, name)) == named
-    invariant @headings == old @headings + with_gaps(skipper.seen, @chapter_level, skipped)
+    invariant @headings == old @headings + marked_of(skipper.seen, skipped)
 
     if heading.level == 0 {
       @add_or_skip(Row { ..heading, title: opening_title(name) }, edit skipper)
@@ -190,10 +187,7 @@ fn Outline.add_file(edit self, file: Book, name: Str, skipped: Titles) {
 }
 
 fn Outline.add_or_skip(edit self, heading: Row, edit skipper: Skipper) {
-  proof one_more_gap(skipper.seen, heading.tally(), @chapter_level, skipper.titles)
-  if not skipper.skips(heading) { return @add(heading) }
-  level = if @role_of(heading.level) is :scene { heading.level } else { 0 }
-  @add(Row { level, title: "", counts: Counts {} })
+  if skipper.skips(heading) { @skip(heading) } else { @add(heading) }
 }
 
 pub inline fn Outline.role_of(self, level: Level) -> Role {
@@ -203,52 +197,39 @@ pub inline fn Outline.role_of(self, level: Level) -> Role {
 }
 
 fn Outline.add(edit self, heading: Row) {
-  claim @chapter_level == old @chapter_level, @headings == old @headings + [heading.tally()]
+  spec marked = Marked { heading: heading.tally() }
+  claim @chapter_level == old @chapter_level, @headings == old @headings + [marked]
 
-  proof one_more_heading(@headings, heading.tally(), @chapter_level)
-  if @role_of(heading.level) is :scene {
-    @packed.add_to_last(heading.counts)
-  } else {
+  proof one_more_heading(@headings, marked, @chapter_level)
+  if @role_of(heading.level) is not :scene {
     @packed.push(heading)
+    @is_row_open = true
+  } else if @is_row_open {
+    @packed.add_to_last(heading.counts)
+  } else if heading.counts != Counts {} {
+    @packed.push(Row { level: 0, title: "", counts: heading.counts })
+    @is_row_open = true
   }
 
   @total.add(heading.counts)
-  @headings = proof_only(@headings + [heading.tally()])
+  @headings = proof_only(@headings + [marked])
+}
+
+// A heading that would have had a row still ends the one above, so that a later file's scenes can't
+// fall into it.
+fn Outline.skip(edit self, heading: Row) {
+  spec marked = Marked { heading: heading.tally(), is_skipped: true }
+  claim @chapter_level == old @chapter_level, @headings == old @headings + [marked]
+
+  proof one_more_heading(@headings, marked, @chapter_level)
+  if @role_of(heading.level) is not :scene { @is_row_open = false }
+  @headings = proof_only(@headings + [marked])
 }
 
 pub fn Outline.rows(self) -> Rows {
   claim result.unread == rows_of(@headings, @chapter_level)
 
   @packed.rows()
-}
-
-// A gap stays, as a row with no heading, only if scenes have given it some words.
-pub spec fn shown_rows(rows: [Tally]) -> List<Tally> { rows.filter(row => row != Tally {}) }
-
-// It has the whole's other rows, in order, each with the title and counts that it had there.
-pub spec fn Outline.is_rest_of(self, whole: Outline) -> Bool {
-  @chapter_level == whole.chapter_level
-    and @total == whole.total
-    and rows_of(@headings, @chapter_level) == shown_rows(rows_of(whole.headings, @chapter_level))
-}
-
-// Every scene is in its row by now, so none can fall to the row above.
-pub fn Outline.without_gaps(self) -> Outline {
-  claim result.is_rest_of(self)
-
-  spec all_rows = rows_of(@headings, @chapter_level)
-  var rest = Outline { chapter_level: @chapter_level }
-  for row in @rows() {
-    invariant rest.chapter_level == @chapter_level
-    invariant rest.headings + shown_rows(_rest.unread) == shown_rows(all_rows)
-
-    if row != Row { level: 0, title: "", counts: Counts {} } { rest.add(row) }
-  }
-
-  proof only_gaps_are_hidden(all_rows)
-  proof no_row_is_a_scene(@headings, @chapter_level)
-  proof only_scenes_are_folded(rest.headings, @chapter_level)
-  rest
 }
 
 // Without --book, each manuscript has an outline of its own.
@@ -272,7 +253,7 @@ pub spec fn are_outlines_of(
 ) -> Bool {
   outlines.size == books.size and every i, outline in outlines {
     outline.chapter_level == chapter_level
-      and outline.headings == with_gaps(chapters_of(books[i].sections), chapter_level, skipped)
+      and outline.headings == marked_of(chapters_of(books[i].sections), skipped)
       and tally_of([], outline.total) == kept_total(books[i], skipped)
   }
 }

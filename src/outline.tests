@@ -4,8 +4,6 @@ test "--skip tells a file's row from a heading's with the same title, even once 
   texts: List<Str> = ["Go.", "### Dusk\nIt rained.", "For Ann\n## 1.md\nWe left."]
   files = texts.map(text => Book(plain.count(text)))
   outline = Outline.joined(files, ["1.md", "2.md", "3.md"], 2, Set.of([copy "1.md".bytes]))
-  expect outline.without_gaps()
-      .rows()
-      .map(row => (row.title.utf8_lossy(), Int(row.level), row.counts.words))
+  expect outline.rows().map(row => (row.title.utf8_lossy(), Int(row.level), row.counts.words))
     == [("1.md", 2, 3), ("(no heading in 3.md)", 0, 2)]
 }

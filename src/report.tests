@@ -187,11 +187,11 @@ test "matches the plain report when chapters are left out" (
   named = files.map(file => ("{file.name.text}", plain_book.Book(file.sections())))
 
   for i, book in books {
-    expect shelf_text([Outline(book, chapter_level, title_set).without_gaps()])
+    expect shelf_text([Outline(book, chapter_level, title_set)])
       == plain_report.shelf([("", plain_outline.Outline(named[i].1, plain_level, titles))])
   }
 
   whole = Outline.joined(books, named.map(((name, _)) => name), chapter_level, title_set)
-  expect shelf_text([whole.without_gaps()])
+  expect shelf_text([whole])
     == plain_report.shelf([("", plain_outline.Outline.joined(named, plain_level, titles))])
 }

@@ -5,9 +5,9 @@ part proofs/rules
 import ./book { chapters_of, has_title }
 import ./counts { Level, Tally, deepest_level, total_of }
 import ./figures { rows_inside }
-import ./outline { ChapterLevel, gap_for, is_scene, rows_of, shown_rows, with_gaps }
+import ./outline { ChapterLevel, is_scene, leaves_a_row_open, rows_of }
 import ./model { Reading, State, reads_in_pieces, reads_one_byte, sections_of }
-import ./skipping { Titles, is_last_skipped }
+import ./skipping { Marked, Titles, is_last_skipped, kept_of, marked_of }
 
 // Accented Latin, Greek and Cyrillic, the combining accents and the other scripts.
 pub spec fn is_accented(letter: Char) -> Bool {
@@ -122,16 +122,17 @@ pub proof fn a_chapter_has_its_headings_level(text: [u8]) {
   cuts_at_a_chapter([], text)
 }
 
-pub spec fn begins_a_row(headings: [Tally], chapter_level: ChapterLevel?) -> Bool {
-  headings.size > 0 and not is_scene(headings[0], chapter_level)
+// The first heading has a row, or would have if it weren't skipped.
+pub spec fn begins_a_row(headings: [Marked], chapter_level: ChapterLevel?) -> Bool {
+  headings.size > 0 and not is_scene(headings[0].heading, chapter_level)
 }
 
 // Nor does grouping let a chapter change another row, whatever scenes it's given. The headings may
 // be from one file or from several.
 pub proof fn regrouping_a_chapter_changes_no_other(
-  front: [Tally],
-  chapter: [Tally],
-  back: [Tally],
+  front: [Marked],
+  chapter: [Marked],
+  back: [Marked],
   level: ChapterLevel?,
 ) {
   require begins_a_row(chapter, level), back.is_empty() or begins_a_row(back, level)
@@ -143,68 +144,87 @@ pub proof fn regrouping_a_chapter_changes_no_other(
 }
 
 // A heading that isn't skipped keeps its row, with its own prose and what's left of its own scenes,
-// whatever has been skipped around it. The headings are those that `with_gaps` leaves.
+// whatever has been skipped around it.
 pub proof fn a_row_loses_only_its_skipped_scenes(
-  front: [Tally],
+  front: [Marked],
   heading: Tally,
-  scenes: [Tally],
-  back: [Tally],
+  scenes: [Marked],
+  back: [Marked],
   level: ChapterLevel?,
 ) {
-  require not is_scene(heading, level), every scene in scenes { is_scene(scene, level) }
+  require not is_scene(heading, level), every scene in scenes { is_scene(scene.heading, level) }
   require back.is_empty() or begins_a_row(back, level)
-  claim shown_rows(rows_of(front + [heading] + scenes + back, level))
-    == shown_rows(rows_of(front, level))
-      + shown_rows([heading.plus(total_of(scenes))])
-      + shown_rows(rows_of(back, level))
+  claim rows_of(front + [Marked { heading }] + scenes + back, level)
+    == rows_of(front, level) + [heading.plus(total_of(kept_of(scenes)))] + rows_of(back, level)
 
   groups_a_chapter(heading, scenes, level)
-  regrouping_a_chapter_changes_no_other(front, [heading] + scenes, back, level)
+  regrouping_a_chapter_changes_no_other(front, [Marked { heading }] + scenes, back, level)
 }
 
-// Skipping moves no scene to another row, since each heading is still a scene just if it was one.
-// One that's skipped has no counts, and any other is as it was.
-pub proof fn skipping_moves_no_scene(headings: [Tally], level: ChapterLevel?, titles: Titles) {
-  spec left = with_gaps(headings, level, titles)
+// A heading that's skipped gets no row. The scenes after it that aren't skipped make one with no
+// title, if they have any prose, and never join another.
+pub proof fn a_skipped_row_leaves_only_its_kept_scenes(
+  front: [Marked],
+  skipped: Marked,
+  scenes: [Marked],
+  back: [Marked],
+  level: ChapterLevel?,
+) {
+  require skipped.is_skipped, not is_scene(skipped.heading, level)
+  require every scene in scenes { is_scene(scene.heading, level) }
+  require back.is_empty() or begins_a_row(back, level)
 
-  claim left.size == headings.size
+  spec left = total_of(kept_of(scenes))
+  spec own_rows = rows_of([skipped] + scenes, level)
+  claim rows_of(front + [skipped] + scenes + back, level)
+    == rows_of(front, level) + own_rows + rows_of(back, level)
+  claim own_rows == if kept_of(scenes).any(scene => scene.has_prose()) { [left] } else { [] }
+
+  groups_what_is_left(skipped, scenes, level)
+  regrouping_a_chapter_changes_no_other(front, [skipped] + scenes, back, level)
+}
+
+// Skipping moves no scene to another row, since it only marks headings. Each is as it was.
+pub proof fn skipping_moves_no_scene(headings: [Tally], titles: Titles) {
+  spec marked = marked_of(headings, titles)
+
+  claim marked.size == headings.size
   claim every at, heading in headings {
-    is_scene(left[at], level) == is_scene(heading, level)
-      and left[at]
-        == if is_last_skipped(headings[..at + 1], titles) {
-          gap_for(heading, level)
-        } else {
-          heading
-        }
+    marked[at] == Marked { heading, is_skipped: is_last_skipped(headings[..at + 1], titles) }
   }
 
   if headings.size > 0 {
-    skipping_moves_no_scene(headings[..headings.size - 1], level, titles)
+    skipping_moves_no_scene(headings[..headings.size - 1], titles)
   }
 }
 
 // A part has the chapters and words that were written below its heading, scenes included, up to the
-// next heading with as many #s or fewer.
+// next heading with as many #s or fewer. Those that are skipped don't count.
 pub proof fn a_part_has_what_was_written_in_it(
   part: Tally,
-  inside: [Tally],
-  back: [Tally],
+  inside: [Marked],
+  back: [Marked],
   level: ChapterLevel,
 ) {
-  spec rows = rows_of([part] + inside + back, level)
+  spec top = [Marked { heading: part }]
+  spec rows = rows_of(top + inside + back, level)
 
-  require 0 < part.level < level, every heading in inside { not 0 < heading.level <= part.level }
-  require back.is_empty() or 0 < back[0].level <= part.level
+  require 0 < part.level < level
+  require every marked in inside {
+    marked.is_skipped or not 0 < marked.heading.level <= part.level
+  }
+
+  require back.is_empty() or (not back[0].is_skipped and 0 < back[0].heading.level <= part.level)
 
   claim rows.size > 0 and rows[0].level == part.level
   claim rows[0].words + rows_inside(rows[0], rows[1..]).sum(row => row.words)
-    == part.words + inside.sum(heading => heading.words)
+    == part.words + kept_of(inside).sum(heading => heading.words)
   claim rows_inside(rows[0], rows[1..]).count(row => row.level == level)
-    == inside.count(heading => heading.level == level)
+    == kept_of(inside).count(heading => heading.level == level)
 
   groups_a_part(part, inside, level)
-  if not back.is_empty() { groups_apart([part] + inside, back, level) }
-  prove rows_inside(rows[0], rows[1..]) == rows_of([part] + inside, level)[1..]
+  if not back.is_empty() { groups_apart(top + inside, back, level) }
+  prove rows_inside(rows[0], rows[1..]) == rows_of(top + inside, level)[1..]
 }
 
 // A book has the same total with a blank line in place of any heading.

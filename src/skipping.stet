@@ -18,14 +18,27 @@ pub spec fn is_last_skipped(headings: [Tally], titles: Titles) -> Bool {
   any top in 0..headings.size { skips_the_rest(headings, top, titles) }
 }
 
-pub spec fn kept_of(headings: [Tally], titles: Titles) -> List<Tally> {
+// A heading, and whether it's left out.
+pub spec data Marked { heading: Tally, is_skipped: Bool = false }
+
+pub spec fn all_kept(headings: [Tally]) -> List<Marked> {
+  claim kept_of(result) == headings
+
+  headings.map(heading => Marked { heading })
+}
+
+pub spec fn marked_of(headings: [Tally], titles: Titles) -> List<Marked> {
   claim if titles.is_empty() or every heading in headings { heading.level == 0 } {
-    result == headings
+    result == all_kept(headings)
   }
 
   last = headings.last() else return []
-  earlier = kept_of(headings[..headings.size - 1], titles)
-  if is_last_skipped(headings, titles) { earlier } else { earlier + [last] }
+  marked_of(headings[..headings.size - 1], titles)
+    + [Marked { heading: last, is_skipped: is_last_skipped(headings, titles) }]
+}
+
+pub spec fn kept_of(headings: [Marked]) -> List<Tally> {
+  headings.filter(marked => not marked.is_skipped).map(marked => marked.heading)
 }
 
 // Follows one file's headings.

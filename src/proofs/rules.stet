@@ -196,30 +196,58 @@ proof fn gathers_apart(earlier: [Tally], later: [Tally]) {
   if later.size > 1 { gathers_apart(earlier, most) }
 }
 
-proof fn groups_apart(earlier: [Tally], later: [Tally], level: ChapterLevel?) {
+proof fn groups_apart(earlier: [Marked], later: [Marked], level: ChapterLevel?) {
+  spec rows = rows_of(later, level)
+
   require begins_a_row(later, level)
-  claim rows_of(earlier + later, level) == rows_of(earlier, level) + rows_of(later, level)
-  claim rows_of(later, level).size > 0 and rows_of(later, level)[0].level == later[0].level
+
+  claim rows_of(earlier + later, level) == rows_of(earlier, level) + rows
+  claim leaves_a_row_open(earlier + later, level) == leaves_a_row_open(later, level)
+  claim if leaves_a_row_open(later, level) { rows.size > 0 }
+  claim if not later[0].is_skipped { rows.size > 0 and rows[0].level == later[0].heading.level }
 
   if later.size > 1 { groups_apart(earlier, later[..later.size - 1], level) }
 }
 
-proof fn groups_a_chapter(chapter: Tally, scenes: [Tally], level: ChapterLevel?) {
-  require not is_scene(chapter, level), every scene in scenes { is_scene(scene, level) }
-  claim rows_of([chapter] + scenes, level) == [chapter.plus(total_of(scenes))]
+proof fn groups_a_chapter(chapter: Tally, scenes: [Marked], level: ChapterLevel?) {
+  spec headings = [Marked { heading: chapter }] + scenes
+
+  require not is_scene(chapter, level), every scene in scenes { is_scene(scene.heading, level) }
+
+  claim rows_of(headings, level) == [chapter.plus(total_of(kept_of(scenes)))]
+  claim leaves_a_row_open(headings, level)
 
   if scenes.size > 0 { groups_a_chapter(chapter, scenes[..scenes.size - 1], level) }
 }
 
-proof fn groups_a_part(part: Tally, inside: [Tally], level: ChapterLevel) {
-  spec rows = rows_of([part] + inside, level)
+proof fn groups_what_is_left(skipped: Marked, scenes: [Marked], level: ChapterLevel?) {
+  spec left = total_of(kept_of(scenes))
+  spec has_prose = kept_of(scenes).any(scene => scene.has_prose())
 
-  require 0 < part.level < level, every heading in inside { not 0 < heading.level <= part.level }
+  require skipped.is_skipped, not is_scene(skipped.heading, level)
+  require every scene in scenes { is_scene(scene.heading, level) }
+
+  claim rows_of([skipped] + scenes, level) == if has_prose { [left] } else { [] }
+  claim leaves_a_row_open([skipped] + scenes, level) == has_prose, has_prose or left == Tally {}
+
+  if scenes.size > 0 {
+    groups_what_is_left(skipped, scenes[..scenes.size - 1], level)
+  }
+}
+
+proof fn groups_a_part(part: Tally, inside: [Marked], level: ChapterLevel) {
+  spec rows = rows_of([Marked { heading: part }] + inside, level)
+
+  require 0 < part.level < level
+  require every marked in inside {
+    marked.is_skipped or not 0 < marked.heading.level <= part.level
+  }
 
   claim rows.size > 0 and rows[0].level == part.level
   claim every at in 1..rows.size { not 0 < rows[at].level <= part.level }
-  claim rows.sum(row => row.words) == part.words + inside.sum(heading => heading.words)
-  claim rows.count(row => row.level == level) == inside.count(heading => heading.level == level)
+  claim rows.sum(row => row.words) == part.words + kept_of(inside).sum(heading => heading.words)
+  claim rows.count(row => row.level == level)
+    == kept_of(inside).count(heading => heading.level == level)
 
   if inside.size > 0 { groups_a_part(part, inside[..inside.size - 1], level) }
 }
