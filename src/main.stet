@@ -5,9 +5,9 @@ import system
 import ./book { Book }
 import ./manuscript { Verdict }
 import ./outline { ChapterLevel, Outline }
+import ./plan { Plan }
 import ./repeats
 import ./report
-import ./skipping { Titles }
 import ./titles
 
 // Shows the word, sentence and paragraph counts of each chapter in a manuscript. A chapter begins
@@ -90,27 +90,22 @@ spec fn are_counted_as(verdicts: [Verdict], books: [Book]) -> Bool {
     and every i, verdict in verdicts { verdict is :counted(book) and book == books[i] }
 }
 
-fn tables_of(take books: List<Book>, options: Options, skipped: Titles) -> List<Outline> {
-  claim are_tables_of(books, options, skipped, result)
+fn tables_of(take books: List<Book>, options: Options) -> List<Outline> {
+  claim are_tables_of(books, options, result)
 
-  if not options.book or options.files.is_empty() {
-    return outline.outlines_of(books, options.level, skipped)
-  }
-
-  [Outline.joined(books, names_of(options.files), options.level, skipped)]
+  plan = Plan { chapter_level: options.level, skipped: Set.of(options.skipped()) }
+  if not options.book or options.files.is_empty() { return plan.outlines_of(books) }
+  [plan.outline_of_book(books, names_of(options.files))]
 }
 
 fn names_of(files: [cli.File]) -> List<Text> { files.map(file => "{file}") }
 
-spec fn are_tables_of(books: [Book], options: Options, skipped: Titles, tables: [Outline]) -> Bool {
+spec fn are_tables_of(books: [Book], options: Options, tables: [Outline]) -> Bool {
+  plan = Plan { chapter_level: options.level, skipped: Set.of(options.skipped()) }
   if options.book and options.files.size > 0 {
-    tables is [whole]
-      and whole.chapter_level == options.level
-      and whole.headings
-        == outline.headings_of_files(books, names_of(options.files), options.level, skipped)
-      and outline.is_total_of(books, skipped, whole.total)
+    tables is [only] and plan.is_outline_of_book(books, names_of(options.files), only)
   } else {
-    outline.are_outlines_of(books, options.level, skipped, tables)
+    plan.are_outlines_of(books, tables)
   }
 }
 
@@ -127,8 +122,7 @@ fn main() -> u8 {
   claim before report.write_shelf(shown, _, _) {
     any read_verdicts(options) returned found {
       any books_of returned books {
-        are_counted_as(found, books)
-          and are_tables_of(books, options, Set.of(options.skipped()), shown)
+        are_counted_as(found, books) and are_tables_of(books, options, shown)
       }
     }
   }
@@ -149,9 +143,8 @@ fn main() -> u8 {
 
   options = cli.read<Options>("chapters") catch e { return cli.report(e) }
   books = books_of(read_verdicts(options)) catch e { return io.report(2, "chapters: {e}") }
-  skipped = options.skipped()
-  titles.refuse_unknown(skipped, books) catch e { return io.report(2, "chapters: {e}") }
-  tables = tables_of(books, options, Set.of(skipped))
+  titles.refuse_unknown(options.skipped(), books) catch e { return io.report(2, "chapters: {e}") }
+  tables = tables_of(books, options)
   io.with_stdout(add => report.write_shelf(tables, i => "{options.files[i]}", add)) catch e {
     return io.report(3, "chapters: output was lost: {e}")
   }

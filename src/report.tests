@@ -1,10 +1,11 @@
 import ./book { Book }
 import ./counts { Section }
-import ./outline { ChapterLevel, outlines_of }
+import ./outline { ChapterLevel }
 import ./packed { Row }
 import ./plain_book
 import ./plain_outline
 import ./plain_report
+import ./plan { Plan }
 
 fn shelf_text(books: [Outline]) -> Text {
   var bytes = List<u8>()
@@ -13,7 +14,7 @@ fn shelf_text(books: [Outline]) -> Text {
 }
 
 fn book_table(book: Book) -> Text {
-  shelf_text([Outline(book, none, Set())]).trim_suffix("\n{caution}")
+  shelf_text([Plan {}.outline_of(book)]).trim_suffix("\n{caution}")
 }
 
 fn chapter_of(words: Int, title: Str = "A") -> Row {
@@ -27,7 +28,7 @@ fn section(heading: Str, words: Int, sentences: Int, paragraphs: Int) -> Section
 fn median_of(chapters: [Row]) -> Int? {
   book =
     Book(chapters.map(c => Section { level: c.level, heading: copy c.title, counts: c.counts }))
-  outline = Outline(book, none, Set())
+  outline = Plan {}.outline_of(book)
   median_words(outline, survey_of(outline).written)
 }
 
@@ -111,7 +112,7 @@ fn expect_plain_report(manuscripts: [List<Section>], level: ChapterLevel? = none
     ("book\t{i}", plain_outline.Outline(plain_book.Book(manuscripts[i]), level))
   })
 
-  outlines = outlines_of(manuscripts.map(sections => Book(sections)), level, Set())
+  outlines = Plan { chapter_level: level }.outlines_of(manuscripts.map(sections => Book(sections)))
   expect shelf_text(outlines) == plain_report.shelf(named)
 }
 
@@ -151,7 +152,8 @@ test "matches the plain report on files that are one book" (
   files = drafts.map(file => sections_of(file.first_items(file.size % 5)))
   names = List.filled_by(files.size, i => if i == 1 { "#" } else { " file\t{i}" })
   named = List.filled_by(files.size, i => (names[i], plain_book.Book(files[i])))
-  expect shelf_text([Outline.joined(files.map(sections => Book(sections)), names, level, Set())])
+  plan = Plan { chapter_level: level }
+  expect shelf_text([plan.outline_of_book(files.map(sections => Book(sections)), names)])
     == plain_report.shelf([("", plain_outline.Outline.joined(named, level.map(n => Int(n))))])
 }
 
@@ -181,17 +183,21 @@ test "matches the plain report when chapters are left out" (
   skipped: (Name, Name),
 ) {
   titles: List<Text> = [skipped.0.text, skipped.1.text]
-  title_set = Set.of(titles.map(title => copy title.bytes))
-  (chapter_level, plain_level) = (level.map(n => ChapterLevel(n)), level.map(n => Int(n)))
+  plan = Plan {
+    chapter_level: level.map(n => ChapterLevel(n)),
+    skipped: Set.of(titles.map(title => copy title.bytes)),
+  }
+
+  plain_level = level.map(n => Int(n))
   books = files.map(file => Book(file.sections()))
   named = files.map(file => ("{file.name.text}", plain_book.Book(file.sections())))
 
   for i, book in books {
-    expect shelf_text([Outline(book, chapter_level, title_set)])
+    expect shelf_text([plan.outline_of(book)])
       == plain_report.shelf([("", plain_outline.Outline(named[i].1, plain_level, titles))])
   }
 
-  whole = Outline.joined(books, named.map(((name, _)) => name), chapter_level, title_set)
-  expect shelf_text([whole])
+  outline = plan.outline_of_book(books, named.map(((name, _)) => name))
+  expect shelf_text([outline])
     == plain_report.shelf([("", plain_outline.Outline.joined(named, plain_level, titles))])
 }
