@@ -41,6 +41,33 @@ Options is cli.Cli {
   files as "FILE", level as "--level N", skip as "--skip TITLE"
 }
 
+// Returns the manuscripts, unless there's something to refuse. Each step fails for the first that
+// the writer gave of its kind, so this is the whole order of refusals.
+fn read_accepted(options: Options) -> List<Book> {
+  // Each file was looked up, and none is a repeat.
+  claim if succeeds {
+    any repeats.look_up(files) returned lookups {
+      files == options.files and lookups.are_distinct(files.size)
+    }
+  }
+
+  // 1. A file that's named twice.
+  lookups = repeats.look_up(options.files)
+  lookups.refuse_repeat(options.files)
+
+  // 2. A file that can't be read, changes while it's read or isn't plain text. One that couldn't be
+  // looked up nearly always fails to be read too, in its turn.
+  verdicts = read_verdicts(options)
+  lookups.refuse_failure()
+
+  // 3. A file with a fault.
+  books = refuse_faults(verdicts)
+
+  // 4. A title to skip that no heading has.
+  titles.refuse_unknown(options.skipped(), books)
+  books
+}
+
 fn read_verdicts(options: Options) -> List<Verdict> {
   // These are the verdicts on all the files that were named, and no failure is passed over.
   claim if succeeds and options.files.is_empty() {
@@ -53,24 +80,12 @@ fn read_verdicts(options: Options) -> List<Verdict> {
     }
   }
 
-  // Each of those files was looked up, and none was refused as a repeat.
-  claim if succeeds and not options.files.is_empty() {
-    any repeats.refuse_repeats(files) returned failure {
-      files == options.files and failure is none
-    }
-  }
-
   if options.files.is_empty() { return [manuscript.read_stdin(options.plain)] }
-  lookup_failure = repeats.refuse_repeats(options.files)
-  verdicts = manuscript.read_files(options.files, options.plain)
-
-  // Reading such a file nearly always fails too, in its turn. If not, it may still be a repeat.
-  if lookup_failure is some(error) { fail error }
-  verdicts
+  manuscript.read_files(options.files, options.plain)
 }
 
 // Every manuscript has been read by now, so the cores' timing can't change which one is named.
-fn books_of(take verdicts: List<Verdict>) -> List<Book> {
+fn refuse_faults(take verdicts: List<Verdict>) -> List<Book> {
   claim if succeeds { are_counted_as(verdicts, result) }
   claim fails == any verdict in verdicts { verdict is :refused(_) }
 
@@ -115,13 +130,16 @@ fn Options.skipped(self) -> List<List<u8>> {
 
 fn main() -> u8 {
   // Nothing is printed until every manuscript has been read, and none has been refused.
-  claim before io.with_stdout { read_verdicts returned _ and books_of returned _ }
+  claim before io.with_stdout {
+    read_accepted returned _ and read_verdicts returned _ and refuse_faults returned _
+  }
+
   claim never uses Stdout except [io.with_stdout, cli.read, cli.report]
 
   // The report is of the books that were read, less what --skip leaves out.
   claim before report.write_shelf(shown, _, _) {
     any read_verdicts(options) returned found {
-      any books_of returned books {
+      any refuse_faults returned books {
         are_counted_as(found, books) and are_tables_of(books, options, shown)
       }
     }
@@ -130,7 +148,7 @@ fn main() -> u8 {
   // Nothing is printed if a title was mistyped.
   claim before io.with_stdout {
     any read_verdicts(options) returned _ {
-      any books_of returned books {
+      any refuse_faults returned books {
         every title in options.skipped() { titles.is_known(title, books) }
       }
     }
@@ -142,8 +160,7 @@ fn main() -> u8 {
   }
 
   options = cli.read<Options>("chapters") catch e { return cli.report(e) }
-  books = books_of(read_verdicts(options)) catch e { return io.report(2, "chapters: {e}") }
-  titles.refuse_unknown(options.skipped(), books) catch e { return io.report(2, "chapters: {e}") }
+  books = read_accepted(options) catch e { return io.report(2, "chapters: {e}") }
   tables = tables_of(books, options)
   io.with_stdout(add => report.write_shelf(tables, i => "{options.files[i]}", add)) catch e {
     return io.report(3, "chapters: output was lost: {e}")

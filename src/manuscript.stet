@@ -12,9 +12,10 @@ import ./checker { Checker, Scan }
 import ./counts { Tally }
 import ./encoding
 import ./fast
-import ./faults { Fault, fault_in, finding_of, is_sound }
+import ./faults { fault_in, finding_of, is_sound }
 import ./model { Reading, State, sections_of }
 import ./plain
+import ./refusals { Faulty, NotText }
 import ./turns { Stages, Turns }
 
 // This stays in a core's own cache between being read and being counted.
@@ -30,23 +31,7 @@ data Sharing {
   lead_in: WholeBatches = 8 << 10,
 } where lead_in <= part
 
-pub data NotText { name: Text, format: encoding.Unreadable }
-
-pub NotText is Shown {
-  fn text(self) -> LogLine {
-    "{@name} {@format.description}. Save it as plain text, in UTF-8."
-  }
-}
-
-pub data Refusal { name: Text, fault: Fault }
-
-pub Refusal is Shown {
-  fn text(self) -> LogLine {
-    "{@name} {@fault.flaw.description} in line {@fault.line}. {@fault.flaw.advice}"
-  }
-}
-
-pub type Verdict = counted(Book) | refused(Refusal)
+pub type Verdict = counted(Book) | refused(Faulty)
 
 // Every read of the file so far has agreed with `contents`, and so has its size.
 spec fn holds(name: Str, contents: [u8]) -> Bool {
@@ -99,7 +84,7 @@ fn Progress.finish(take self, name: Str) -> Verdict {
   }
 
   proof judges_every_text()
-  if @pass.checker.finish() is some(fault) { return :refused(Refusal { name, fault }) }
+  if @pass.checker.finish() is some(fault) { return :refused(Faulty { name, fault }) }
   @book.add(@pass.counter.finish())
   :counted(@book)
 }
@@ -108,7 +93,7 @@ fn judge_plainly(name: Str, text: [u8]) -> Verdict {
   claim is_verdict_on(text, result)
 
   proof faults.only_a_sound_text_has_no_fault(text)
-  if plain.first_fault(text) is some(fault) { return :refused(Refusal { name, fault }) }
+  if plain.first_fault(text) is some(fault) { return :refused(Faulty { name, fault }) }
   :counted(Book(plain.count(text)))
 }
 

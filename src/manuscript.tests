@@ -1,5 +1,6 @@
 import system { FakeDisk, FakeStdin }
 import tasks
+import ./faults { Fault }
 
 with Fs, Disk, FileInfo, FileControl = FakeDisk.new()
 

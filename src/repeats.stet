@@ -1,14 +1,7 @@
 // Catches a file that the writer has named twice.
 import cli
 import io
-
-pub data Repeat { name: Text, earliest_name: Text }
-
-pub Repeat is Shown {
-  fn text(self) -> LogLine {
-    "{quoted_line(@name)} is the same file as {quoted_line(@earliest_name)}."
-  }
-}
+import ./refusals { Repeat }
 
 // It's the same for every path and link to a file or a pipe.
 data Identity { device: Int, inode: Int }
@@ -56,34 +49,51 @@ fn first_repeat(identities: [Identity?]) -> (Int, Int)? {
   none
 }
 
-// It opens nothing, so it never waits for a pipe. If some file couldn't be looked up, it returns
-// why, since a later repeat has to be refused ahead of that.
-pub fn refuse_repeats(files: [cli.File]) -> io.Error? {
-  // Unless it refuses or returns a failure, it has an identity for each file, and no two are alike.
-  claim if succeeds and result is none {
-    any first_repeat(identities) returned _ {
-      identities.size == files.size
-        and has_no_repeat(identities)
-        and every identity in identities { identity is not none }
-    }
-  }
+// What was found for each name. One that couldn't be looked up has no identity.
+pub type Lookups { identities: List<Identity?> = [], first_failure: io.Error? = none }
+  claim @first_failure is not none or every identity in @identities { identity is not none }
 
-  var identities = List<Identity?>(), failure: io.Error? = none
+// It has an identity for each of this many files, and no two are alike.
+pub spec fn Lookups.are_distinct(self, count: Int) -> Bool {
+  @identities.size == count
+    and has_no_repeat(@identities)
+    and every identity in @identities { identity is not none }
+}
+
+// It opens nothing, so it never waits for a pipe. It goes on past a name that can't be looked up,
+// since a later repeat has to be refused ahead of that.
+pub fn look_up(files: [cli.File]) -> Lookups {
+  claim result.identities.size == files.size
+
+  var identities = List<Identity?>(), first_failure: io.Error? = none
   for file in files {
-    invariant failure is not none or every identity in identities { identity is not none }
+    invariant first_failure is not none or every identity in identities { identity is not none }
 
     identities.push(identity_of(file) catch e {
-      if failure is none { failure = e }
+      if first_failure is none { first_failure = e }
       none
     })
   }
 
-  if first_repeat(identities) is some((at, earliest)) {
+  Lookups { identities, first_failure }
+}
+
+pub fn Lookups.refuse_repeat(self, files: [cli.File]) {
+  claim succeeds == has_no_repeat(@identities)
+
+  if first_repeat(@identities) is some((at, earliest)) {
     fail Repeat {
       name: files[at].path().display(),
       earliest_name: files[earliest].path().display(),
     }
   }
+}
 
-  failure
+// A file with no identity may be a repeat, so it gets no counts even if it can be read.
+pub fn Lookups.refuse_failure(self) {
+  claim if succeeds {
+    every identity in @identities { identity is not none }
+  }
+
+  if @first_failure is some(error) { fail error }
 }

@@ -1,14 +1,6 @@
 // Catches a title that the writer has mistyped.
-import system
 import ./book { Book, chapters_of }
-
-pub data UnknownTitle { title: List<u8> }
-
-pub UnknownTitle is Shown {
-  fn text(self) -> LogLine {
-    "no heading is titled {quoted_line(system.decode_file_name(@title))}."
-  }
-}
+import ./refusals { UnknownTitle }
 
 spec fn has_title(book: Book, title: [u8]) -> Bool {
   any heading in chapters_of(book.sections) { heading.level > 0 and heading.heading == title }
