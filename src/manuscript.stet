@@ -157,32 +157,6 @@ fn read_stream(take reader: io.Reader, is_plain: Bool) -> Verdict {
   progress.finish(name)
 }
 
-// A file is only read up to the size that it had at the start. If an editor was saving it, that may
-// be half of a manuscript, or parts of two drafts.
-fn refuse_if_changed(file: io.File, at_start: io.Stat) {
-  if at_start.kind == :file and file.stat() != at_start { fail file.error(:changed) }
-}
-
-fn read_in_order(file: io.File, at_start: io.Stat, is_plain: Bool) -> Verdict {
-  claim if succeeds { no_read_failed() }
-  claim every contents: List<u8> {
-    if succeeds and holds(file.name, contents) { is_verdict_on(contents, result) }
-  }
-
-  verdict = read_stream(file.reader(), is_plain)
-  refuse_if_changed(file, at_start)
-  verdict
-}
-
-fn read_plainly(file: io.File) -> Verdict {
-  claim if succeeds { no_read_failed() }
-  claim every contents: List<u8> {
-    if succeeds and holds(file.name, contents) { is_verdict_on(contents, result) }
-  }
-
-  read_in_order(file, file.stat(), true)
-}
-
 // Fails as an `io.Reader` does if the file has become shorter since its size was taken.
 fn fill(file: io.File, at: Int, edit buffer: [u8]) {
   claim if succeeds { no_read_failed() }
@@ -216,34 +190,16 @@ fn count_range(edit pass: Pass, file: io.File, start: Int, stop: Int) {
   }
 }
 
-// A pipe has no size, and the small files in /proc and /sys have a wrong one.
-fn is_read_as_stream(stat: io.Stat) -> Bool { stat.kind != :file or stat.size <= buffer_size }
-
-fn check_sample(file: io.File) {
-  claim if succeeds { no_read_failed() }
-
-  var sample = [u8(0); encoding.sample_size]
-  fill(file, 0, edit sample)
-  refuse_unless_text(file.name, sample)
-}
-
-// Returns none for a file that's long enough to share among the cores.
-fn read_on_one_core(file: io.File, sharing: Sharing) -> Verdict? {
+fn read_on_one_core(file: io.File, size: Int) -> Verdict {
   claim if succeeds { no_read_failed() }
   claim every contents: List<u8> {
-    if succeeds and holds(file.name, contents) and result is some(verdict) {
-      is_verdict_on(contents, verdict)
+    if succeeds and holds(file.name, contents) and size == contents.size {
+      is_verdict_on(contents, result)
     }
   }
 
-  at_start = file.stat()
-  if is_read_as_stream(at_start) { return read_in_order(file, at_start, false) }
-  check_sample(file)
-  if at_start.size > sharing.max_on_one_core { return none }
-
   var progress = Progress {}
-  count_range(edit progress.pass, file, 0, at_start.size)
-  refuse_if_changed(file, at_start)
+  count_range(edit progress.pass, file, 0, size)
   var verdict = progress.finish(file.name)
   if edit verdict is :counted(book) { book.shrink_to_fit() }
   verdict
@@ -327,19 +283,64 @@ fn count_parts(file: io.File, cuts: Cuts, count: Size) -> Progress {
   )
 }
 
-fn read_on_all_cores(file: io.File, sharing: Sharing) -> Verdict {
+fn read_on_all_cores(file: io.File, size: Int, sharing: Sharing) -> Verdict {
+  claim if succeeds { no_read_failed() }
+  claim every contents: List<u8> {
+    if succeeds and holds(file.name, contents) and size == contents.size {
+      is_verdict_on(contents, result)
+    }
+  }
+
+  count_parts(file, Cuts { size, sharing }, size.ceil_div(sharing.part)).finish(file.name)
+}
+
+type Way = plainly | as_stream | on_one_core | on_all_cores(Sharing)
+
+// What a first look at a file shows. Only a real file can be read by its size.
+data Look { stat: io.Stat, way: Way } where way is :plainly | :as_stream or stat.kind == :file
+
+fn look_at(file: io.File, is_plain: Bool, sharing: Sharing = Sharing {}) -> Look {
+  claim if succeeds { no_read_failed() }
+
+  stat = file.stat()
+  if is_plain { return Look { stat, way: :plainly } }
+
+  // A pipe has no size, and the small files in /proc and /sys have a wrong one.
+  if stat.kind != :file or stat.size <= buffer_size { return Look { stat, way: :as_stream } }
+
+  var sample = [u8(0); encoding.sample_size]
+  fill(file, 0, edit sample)
+  refuse_unless_text(file.name, sample)
+  is_long = stat.size > sharing.max_on_one_core
+  Look { stat, way: if is_long { :on_all_cores(sharing) } else { :on_one_core } }
+}
+
+fn read_after(file: io.File, look: Look) -> Verdict {
   claim if succeeds { no_read_failed() }
   claim every contents: List<u8> {
     if succeeds and holds(file.name, contents) { is_verdict_on(contents, result) }
   }
 
-  at_start = file.stat()
-  if is_read_as_stream(at_start) { return read_in_order(file, at_start, false) }
-  check_sample(file)
-  size = at_start.size
-  whole = count_parts(file, Cuts { size, sharing }, size.ceil_div(sharing.part))
-  refuse_if_changed(file, at_start)
-  whole.finish(file.name)
+  verdict = match look.way {
+    :plainly | :as_stream => read_stream(file.reader(), look.way is :plainly)
+    :on_one_core => read_on_one_core(file, look.stat.size)
+    :on_all_cores(sharing) => read_on_all_cores(file, look.stat.size, sharing)
+  }
+
+  // A file is only read up to the size that it had at the start. If an editor was saving it, that
+  // may be half of a manuscript, or parts of two drafts.
+  if look.stat.kind == :file and file.stat() != look.stat { fail file.error(:changed) }
+  verdict
+}
+
+// Reads a file while the cores have nothing else to do, so that even a fairly short one is shared.
+fn read_alone(file: io.File, is_plain: Bool) -> Verdict {
+  claim if succeeds { no_read_failed() }
+  claim every contents: List<u8> {
+    if succeeds and holds(file.name, contents) { is_verdict_on(contents, result) }
+  }
+
+  read_after(file, look_at(file, is_plain, Sharing { max_on_one_core: 0 }))
 }
 
 pub fn read_stdin(is_plain: Bool) -> Verdict {
@@ -358,7 +359,7 @@ pub fn read_stdin(is_plain: Bool) -> Verdict {
   }
 
   file = io.open_stdin() else return read_stream(io.stdin(), is_plain)
-  if is_plain { read_plainly(file) } else { read_on_all_cores(file, Sharing {}) }
+  read_alone(file, is_plain)
 }
 
 spec fn is_verdict_on_file(file: cli.File, verdict: Verdict) -> Bool {
@@ -382,7 +383,8 @@ fn read_side_by_side(files: [cli.File], is_plain: Bool) -> List<Verdict?> {
     cores.map(List.filled_by(files.size, at => Size(at)), at => {
       verdict: Verdict? = {
         file = io.open(files[at].path())
-        if is_plain { read_plainly(file) } else { read_on_one_core(file, Sharing {}) }
+        look = look_at(file, is_plain)
+        if look.way is :on_all_cores(_) { none } else { read_after(file, look) }
       } catch e {
         // Failing cancels the other reads, so those of earlier files have to end first.
         _ = next_turn.wait_until(() => Turns.is_turn_of(at))
@@ -393,9 +395,7 @@ fn read_side_by_side(files: [cli.File], is_plain: Bool) -> List<Verdict?> {
       verdict
     }) catch e {
       // An earlier file that was put off may turn out to fail too.
-      for at in Turns.put_off_before_turn() {
-        _ = read_on_all_cores(io.open(files[at].path()), Sharing {})
-      }
+      for at in Turns.put_off_before_turn() { _ = read_alone(io.open(files[at].path()), is_plain) }
 
       fail e
     }
@@ -419,7 +419,7 @@ pub fn read_files(files: [cli.File], is_plain: Bool) -> List<Verdict> {
     invariant verdicts.size == i,
       every done in 0..i { is_verdict_on_file(files[done], verdicts[done]) }
 
-    verdicts.push(verdict else read_on_all_cores(io.open(files[i].path()), Sharing {}))
+    verdicts.push(verdict else read_alone(io.open(files[i].path()), is_plain))
   }
 
   verdicts

@@ -15,6 +15,10 @@ fn open_draft(contents: [u8]) -> io.File {
   io.open("draft")
 }
 
+fn read_with(file: io.File, sharing: Sharing) -> Verdict {
+  read_after(file, look_at(file, false, sharing))
+}
+
 fn expect_counts_of(text: [u8], verdict: Verdict?) {
   expected = Book(plain.count(text))
   expect verdict is some(:counted(found))
@@ -28,42 +32,42 @@ fn expect_fault(flaw: faults.Flaw, line: Int, verdict: Verdict?) {
 
 test "a file that's longer than the buffer counts the same with a byte-order mark" {
   contents = concat([each("", "\u{feff}"), long_text()])
-  expect_counts_of(long_text(), read_on_one_core(open_draft(contents), Sharing {}))
-  expect_counts_of(long_text(), read_on_all_cores(open_draft(contents), small_parts))
+  expect_counts_of(long_text(), read_with(open_draft(contents), Sharing {}))
+  expect_counts_of(long_text(), read_with(open_draft(contents), small_parts))
 }
 
 test "a long file is left for all the cores" {
-  expect read_on_one_core(open_draft(long_text()), small_parts) is none
+  expect look_at(open_draft(long_text()), false, small_parts).way is :on_all_cores(_)
 }
 
 test "the parts of a file add up, even where a line is longer than a part" {
   line = "It rained. We left ".repeat(3 * batch.size / 19)
   text = "{chapter}{line}\n# {line}\n{chapter.repeat(200)}".repeat(4)
   expect text.size > buffer_size
-  expect_counts_of(text, read_on_all_cores(open_draft(text), small_parts))
+  expect_counts_of(text, read_with(open_draft(text), small_parts))
 }
 
 test "a part that can't be read isn't left out" {
   file = open_draft(long_text())
   Fs.failing_calls = [2]  // The first read is of the sample that shows it to be text.
-  expect read_on_all_cores(file, small_parts) fails io.Error { reason: :other, .. }
+  expect read_with(file, small_parts) fails io.Error { reason: :other, .. }
 }
 
 test "a long file is refused if it isn't text" {
-  expect read_on_one_core(open_draft(concat(["%PDF-", long_text()])), small_parts) fails NotText {
+  expect look_at(open_draft(concat(["%PDF-", long_text()])), false, small_parts) fails NotText {
     format: :pdf,
     ..,
   }
 }
 
 test "a file is judged by its sample, however much more has been read" {
-  way = each(Way.all)
+  method = each(Method.all)
   Fs.files["draft"] = concat([" ".repeat(encoding.sample_size - 1), "\u{0}", long_text()])
-  expect read_draft(way) fails NotText { format: :binary, .. }
+  expect read_draft(method) fails NotText { format: :binary, .. }
 
   text = concat([" ".repeat(encoding.sample_size), "\u{0}", each(copy chapter, long_text())])
   Fs.files["draft"] = copy text
-  expect_fault(:zero_byte, 1, read_draft(way))
+  expect_fault(:zero_byte, 1, read_draft(method))
 }
 
 test "a file that has become shorter isn't taken for the whole manuscript" {
@@ -81,42 +85,42 @@ test "a read that fails partway isn't taken for the end of the manuscript"
   expect read_stream(io.stdin(), each(false, true)) fails io.Error { reason: :denied, .. }
 }
 
-type Way = plain | one_core | all_cores
+type Method = plain | one_core | all_cores
 
-fn read_draft(way: Way) -> Verdict? {
+fn read_draft(method: Method) -> Verdict {
   file = io.open("draft")
-  match way {
-    :plain => read_plainly(file)
-    :one_core => read_on_one_core(file, Sharing {})
-    :all_cores => read_on_all_cores(file, small_parts)
+  match method {
+    :plain => read_alone(file, is_plain: true)
+    :one_core => read_with(file, Sharing {})
+    :all_cores => read_with(file, small_parts)
   }
 }
 
 test "a file that grows or is saved over while it's read is refused" {
   text = each(copy chapter, long_text())
-  way = each(Way.all)
+  method = each(Method.all)
   Fs.files["draft"] = copy text.bytes
-  expect_counts_of(text, read_draft(way))
+  expect_counts_of(text, read_draft(method))
 
   // The editor writes just after the first look at the file.
   at_start = io.open("draft").stat()
   _ = tasks.sleep(1s)
   io.open_to_write("draft").write_at(each(text.size, 0), "# Epilogue\n")
   Disk.stat_file.answer_next(:ok(at_start))
-  expect read_draft(way) fails io.Error { reason: :changed, .. }
+  expect read_draft(method) fails io.Error { reason: :changed, .. }
 }
 
 test "there's a book only if every read succeeded" {
-  way = each(Way.all)
+  method = each(Method.all)
   Fs.files["draft"] = long_text().into_bytes()
 
   // One core makes only three reads of this file, so it never meets the last two faults.
   Fs.failing_calls = [each(1..=5)]
-  book = read_draft(way) catch io.Error { .. } { none }
+  book: Verdict? = read_draft(method) catch io.Error { .. } { none }
   if Disk.read_at_yielding.calls.any(call => call.result is some(:failed(_))) {
     expect book is none
   } else {
-    expect way is :one_core and Disk.stat_file.calls.all(call => call.result is some(:ok(_)))
+    expect method is :one_core and Disk.stat_file.calls.all(call => call.result is some(:ok(_)))
     expect_counts_of(long_text(), book)
   }
 }
@@ -126,8 +130,8 @@ test "the parts add up in whatever order the cores finish them" {
   text = List.filled_by(40, i => "# {i}\n{"It rained. ".repeat(300 + i)}\n").join("")
   expect text.size > buffer_size
   file = open_draft(text)
-  sharing = Sharing { part: 8 * batch.size }
-  simulate(only: [], () => expect_counts_of(text, read_on_all_cores(file, sharing)))
+  sharing = Sharing { max_on_one_core: 0, part: 8 * batch.size }
+  simulate(only: [], () => expect_counts_of(text, read_with(file, sharing)))
 }
 
 // This one is short, so that many more orders are tried.
@@ -175,7 +179,7 @@ test "however a manuscript was saved, it gets its own counts or none" (
   has_mark: Bool,
   line_end: LineEnd,
   is_long: Bool,
-  way: Way,
+  method: Method,
 ) {
   page = lines.first_items(20).map(line => "{line.text}\n").join("") + "The end.\n"
   saved_page = encoded(page.replace("\n", line_end.text), saved_as)
@@ -185,18 +189,18 @@ test "however a manuscript was saved, it gets its own counts or none" (
 
   text = page.repeat(copies)
   if saved_as is not :utf8 {
-    expect read_draft(way) fails NotText { .. }
+    expect read_draft(method) fails NotText { .. }
   } else if line_end is :cr and text != "The end.\n" {
-    expect_fault(:lone_cr, 1, read_draft(way))
+    expect_fault(:lone_cr, 1, read_draft(method))
   } else {
-    expect_counts_of(text, read_draft(way))
+    expect_counts_of(text, read_draft(method))
   }
 }
 
 test "chapters that were saved with different line ends get their own counts or none" (
   line_ends: List<LineEnd>,
   is_long: Bool,
-  way: Way,
+  method: Method,
 ) {
   opening = if is_long { long_text() } else { "" }
   saved = line_ends.map(line_end => chapter.replace("\n", line_end.text))
@@ -204,9 +208,9 @@ test "chapters that were saved with different line ends get their own counts or 
 
   if line_ends.has(:cr) {
     line = line_with_lone_cr(Fs.files["draft"]) else panic("the chapter has several")
-    expect_fault(:lone_cr, line, read_draft(way))
+    expect_fault(:lone_cr, line, read_draft(method))
   } else {
-    expect_counts_of(opening + chapter.repeat(line_ends.size), read_draft(way))
+    expect_counts_of(opening + chapter.repeat(line_ends.size), read_draft(method))
   }
 }
 
@@ -238,11 +242,11 @@ test "a manuscript gets its counts just if all of it is UTF-8" (
   scraps: List<Scrap>,
   place: u8,
   is_at_end: Bool,
-  way: Way,
+  method: Method,
 ) {
   text = draft_with(scraps.flat_map(scrap => copy scrap.bytes), place, is_at_end)
   Fs.files["draft"] = copy text
-  verdict = read_draft(way)
+  verdict = read_draft(method)
   if text.find_invalid_utf8() is some(at) {
     expect_fault(:not_utf8, 1 + text[..at].count(byte => byte == '\n'), verdict)
   } else {
@@ -260,12 +264,12 @@ test "a manuscript gets its counts just if no line of it ends with CR alone" (
   lines: List<(Line, LineEnd)>,
   place: u8,
   is_at_end: Bool,
-  way: Way,
+  method: Method,
 ) {
   page = lines.map(((line, line_end)) => "{line.text}{line_end.text}").join("")
   text = draft_with(page, place, is_at_end)
   Fs.files["draft"] = copy text
-  verdict = read_draft(way)
+  verdict = read_draft(method)
   if line_with_lone_cr(text) is some(line) {
     expect_fault(:lone_cr, line, verdict)
   } else {
@@ -274,12 +278,12 @@ test "a manuscript gets its counts just if no line of it ends with CR alone" (
 }
 
 test "a file that's read halfway through a save is refused for that, and not for a cut character" {
-  way = each(Way.all)
+  method = each(Method.all)
   at_start = open_draft(concat([each("", long_text()), [u8(0xe2)]])).stat()
   _ = tasks.sleep(1s)
   io.open_to_write("draft").write_at(0, "#")
   Disk.stat_file.answer_next(:ok(at_start))
-  expect read_draft(way) fails io.Error { reason: :changed, .. }
+  expect read_draft(method) fails io.Error { reason: :changed, .. }
 }
 
 test "the first fault is reported in whatever order the cores finish" {
