@@ -10,13 +10,13 @@ import ./batch
 import ./book { Book }
 import ./checker { Checker, Scan }
 import ./counts { Tally }
+import ./cutoff { Cutoff, Watch }
 import ./encoding
 import ./fast
 import ./faults { fault_in, finding_of, is_sound }
 import ./model { Reading, State, sections_of }
 import ./plain
 import ./refusals { Faulty, NotText }
-import ./turns { Stages, Turns }
 
 // This stays in a core's own cache between being read and being counted.
 const buffer_size = 32 * batch.size
@@ -368,37 +368,45 @@ spec fn is_verdict_on_file(file: cli.File, verdict: Verdict) -> Bool {
   }
 }
 
-// Each core takes a file at a time. There's no verdict yet on those that are long enough to share.
-fn read_side_by_side(files: [cli.File], is_plain: Bool) -> List<Verdict?> {
-  claim if succeeds { no_read_failed() }
-  claim if succeeds { result.size == files.size }
-  claim if succeeds {
-    every i, maybe in result {
-      if maybe is some(verdict) { is_verdict_on_file(files[i], verdict) }
+// What one core made of a file. A long one is put off until the cores can share it.
+type Attempt = judged(Verdict) | put_off | unreadable(io.Error) | not_text(NotText)
+
+fn Attempt.has_failed(self) -> Bool { self is :unreadable(_) | :not_text(_) }
+
+fn attempt_on(named: cli.File, is_plain: Bool) -> Attempt {
+  claim result.has_failed() or no_read_failed()
+  claim if result is :judged(verdict) { is_verdict_on_file(named, verdict) }
+
+  {
+    file = io.open(named.path())
+    look = look_at(file, is_plain)
+    if look.way is :on_all_cores(_) { Attempt.put_off } else { :judged(read_after(file, look)) }
+  } catch e {
+    match e {
+      io.Error(error) => :unreadable(error)
+      NotText(refusal) => :not_text(refusal)
     }
   }
+}
 
-  next_turn = tasks.Notify.new()
-  with Turns = Stages(files.size, next_turn) {
-    cores.map(List.filled_by(files.size, at => Size(at)), at => {
-      verdict: Verdict? = {
-        file = io.open(files[at].path())
-        look = look_at(file, is_plain)
-        if look.way is :on_all_cores(_) { none } else { read_after(file, look) }
-      } catch e {
-        // Failing cancels the other reads, so those of earlier files have to end first.
-        _ = next_turn.wait_until(() => Turns.is_turn_of(at))
-        fail e
-      }
+// Each core takes a file at a time. At the cutoff, the reads that are under way are canceled, so
+// that a refusal doesn't wait for a later pipe, and the other files are put off.
+fn attempt_side_by_side(files: [cli.File], is_plain: Bool) -> List<Attempt> {
+  claim no_read_failed() or any attempt in result { attempt.has_failed() }
+  claim result.size == files.size
+  claim every i, attempt in result {
+    if attempt is :judged(verdict) { is_verdict_on_file(files[i], verdict) }
+  }
 
-      Turns.record(at, if verdict is none { :put_off } else { :finished })
-      verdict
-    }) catch e {
-      // An earlier file that was put off may turn out to fail too.
-      for at in Turns.put_off_before_turn() { _ = read_alone(io.open(files[at].path()), is_plain) }
-
-      fail e
-    }
+  positions = List.filled_by(files.size, at => Size(at))
+  reached = tasks.Notify.new()
+  with Cutoff = Watch(files.size, reached) {
+    tasks.cancel_on_wake(reached, () => cores.map(positions, at => {
+      if Cutoff.is_reached() { return Attempt.put_off }
+      attempt = attempt_on(files[at], is_plain)
+      Cutoff.record(at, attempt.has_failed())
+      attempt
+    }))
   }
 }
 
@@ -413,13 +421,18 @@ pub fn read_files(files: [cli.File], is_plain: Bool) -> List<Verdict> {
     every i, verdict in result { is_verdict_on_file(files[i], verdict) }
   }
 
-  counted = read_side_by_side(files, is_plain)
+  attempts = attempt_side_by_side(files, is_plain)
   var verdicts = List<Verdict>()
-  for i, verdict in take counted {
+  for i, attempt in take attempts {
     invariant verdicts.size == i,
       every done in 0..i { is_verdict_on_file(files[done], verdicts[done]) }
 
-    verdicts.push(verdict else read_alone(io.open(files[i].path()), is_plain))
+    match take attempt {
+      :judged(verdict) => verdicts.push(verdict)
+      :put_off => verdicts.push(read_alone(io.open(files[i].path()), is_plain))
+      :unreadable(error) => fail error
+      :not_text(refusal) => fail refusal
+    }
   }
 
   verdicts

@@ -30,6 +30,7 @@ fn first_repeat(identities: [Identity?]) -> (Int, Int)? {
   }
 
   var positions = Map<Identity, Int>()
+  positions.reserve(identities.size)
   for at, maybe in identities {
     // Nothing has been repeated so far, and `positions` says where each of those files is.
     invariant has_no_repeat(identities[..at])
