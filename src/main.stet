@@ -3,9 +3,11 @@ import cli
 import io
 import system
 import ./book { Book }
-import ./manuscript { Verdict }
 import ./outline { ChapterLevel, Outline }
 import ./plan { Plan }
+import ./reading/many_files
+import ./reading/one_file
+import ./reading/verdict { Verdict }
 import ./repeats
 import ./report
 import ./titles
@@ -71,17 +73,17 @@ fn read_accepted(options: Options) -> List<Book> {
 fn read_verdicts(options: Options) -> List<Verdict> {
   // These are the verdicts on all the files that were named, and no failure is passed over.
   claim if succeeds and options.files.is_empty() {
-    any manuscript.read_stdin returned found { result == [found] }
+    any one_file.read_stdin returned found { result == [found] }
   }
 
   claim if succeeds and not options.files.is_empty() {
-    any manuscript.read_files(files, _) returned found {
+    any many_files.read_files(files, _) returned found {
       files == options.files and result == found
     }
   }
 
-  if options.files.is_empty() { return [manuscript.read_stdin(options.plain)] }
-  manuscript.read_files(options.files, options.plain)
+  if options.files.is_empty() { return [one_file.read_stdin(options.plain)] }
+  many_files.read_files(options.files, options.plain)
 }
 
 // Every manuscript has been read by now, so the cores' timing can't change which one is named.

@@ -1,34 +1,11 @@
-import system { FakeDisk, FakeStdin }
+import system { FakeDisk }
 import tasks
-import ./faults { Fault }
+import ../refusals { NotText }
+import ./helpers {
+  chapter, expect_counts_of, expect_fault, long_text, open_draft, read_with, small_parts,
+}
 
 with Fs, Disk, FileInfo, FileControl = FakeDisk.new()
-
-const chapter = "# The Storm\nIt rained—we left.\n\n“Why?” she asked.\n"
-const small_parts = Sharing { max_on_one_core: 0, part: 2 * batch.size, lead_in: batch.size }
-
-// Enough to fill the buffer, and then part of a batch.
-fn long_text() -> Text { chapter.repeat(buffer_size / chapter.size + 2) }
-
-fn open_draft(contents: [u8]) -> io.File {
-  Fs.files["draft"] = copy contents
-  io.open("draft")
-}
-
-fn read_with(file: io.File, sharing: Sharing) -> Verdict {
-  read_after(file, look_at(file, false, sharing))
-}
-
-fn expect_counts_of(text: [u8], verdict: Verdict?) {
-  expected = Book(plain.count(text))
-  expect verdict is some(:counted(found))
-    and found.chapters().list() == expected.chapters().list()
-    and found.total == expected.total
-}
-
-fn expect_fault(flaw: faults.Flaw, line: Int, verdict: Verdict?) {
-  expect verdict is some(:refused(refusal)) and refusal.fault == Fault { flaw, line }
-}
 
 test "a file that's longer than the buffer counts the same with a byte-order mark" {
   contents = concat([each("", "\u{feff}"), long_text()])
@@ -38,19 +15,6 @@ test "a file that's longer than the buffer counts the same with a byte-order mar
 
 test "a long file is left for all the cores" {
   expect look_at(open_draft(long_text()), false, small_parts).way is :on_all_cores(_)
-}
-
-test "the parts of a file add up, even where a line is longer than a part" {
-  line = "It rained. We left ".repeat(3 * batch.size / 19)
-  text = "{chapter}{line}\n# {line}\n{chapter.repeat(200)}".repeat(4)
-  expect text.size > buffer_size
-  expect_counts_of(text, read_with(open_draft(text), small_parts))
-}
-
-test "a part that can't be read isn't left out" {
-  file = open_draft(long_text())
-  Fs.failing_calls = [2]  // The first read is of the sample that shows it to be text.
-  expect read_with(file, small_parts) fails io.Error { reason: :other, .. }
 }
 
 test "a long file is refused if it isn't text" {
@@ -68,21 +32,6 @@ test "a file is judged by its sample, however much more has been read" {
   text = concat([" ".repeat(encoding.sample_size), "\u{0}", each(copy chapter, long_text())])
   Fs.files["draft"] = copy text
   expect_fault(:zero_byte, 1, read_draft(method))
-}
-
-test "a file that has become shorter isn't taken for the whole manuscript" {
-  var pass = Pass {}
-  expect count_range(edit pass, open_draft(chapter), 0, chapter.size + 1) fails io.Error {
-    reason: :busy,
-    ..,
-  }
-}
-
-test "a read that fails partway isn't taken for the end of the manuscript"
-    with Stdin = FakeStdin.new("") {
-  Stdin.read_into.answer_next(:ok(100))
-  Stdin.read_into.answer_next(:failed(:denied))
-  expect read_stream(io.stdin(), each(false, true)) fails io.Error { reason: :denied, .. }
 }
 
 type Method = plain | one_core | all_cores
@@ -123,23 +72,6 @@ test "there's a book only if every read succeeded" {
     expect method is :one_core and Disk.stat_file.calls.all(call => call.result is some(:ok(_)))
     expect_counts_of(long_text(), book)
   }
-}
-
-test "the parts add up in whatever order the cores finish them" {
-  set_time_limit(120s)
-  text = List.filled_by(40, i => "# {i}\n{"It rained. ".repeat(300 + i)}\n").join("")
-  expect text.size > buffer_size
-  file = open_draft(text)
-  sharing = Sharing { max_on_one_core: 0, part: 8 * batch.size }
-  simulate(only: [], () => expect_counts_of(text, read_with(file, sharing)))
-}
-
-// This one is short, so that many more orders are tried.
-test "three small parts add up in whatever order the cores finish them" {
-  text = "# 1\nIt\n{" ".repeat(batch.size - 20)}\nrained. We\n# 2\nleft".repeat(2)
-  file = open_draft(text)
-  cuts = Cuts { size: text.size, sharing: Sharing { part: batch.size, lead_in: batch.size } }
-  simulate(only: [], () => expect_counts_of(text, count_parts(file, cuts, 3).finish("draft")))
 }
 
 table Line | text: Str {
@@ -284,13 +216,4 @@ test "a file that's read halfway through a save is refused for that, and not for
   io.open_to_write("draft").write_at(0, "#")
   Disk.stat_file.answer_next(:ok(at_start))
   expect read_draft(method) fails io.Error { reason: :changed, .. }
-}
-
-test "the first fault is reported in whatever order the cores finish" {
-  text = concat(["\n".repeat(2 * batch.size - 1), "\rA\n", [u8(0x97)]])
-  file = open_draft(concat([text[..batch.size + 9], [u8(0x97)], text[batch.size + 10..]]))
-  cuts = Cuts { size: text.size, sharing: Sharing { part: batch.size, lead_in: batch.size } }
-  simulate(only: [], () => {
-    expect_fault(:not_utf8, batch.size + 10, count_parts(file, cuts, 3).finish("draft"))
-  })
 }
