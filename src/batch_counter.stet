@@ -165,7 +165,7 @@ inline fn BatchCounter.count_sections(edit self, text: [u8], passage: ProofOnly<
       @finished.push(replace(edit @current, Section { level: title.level }))
     }
 
-    @current.heading.extend(text[title.start..title.stop])
+    @current.title.extend(text[title.start..title.stop])
     counted = title.stop
   }
 

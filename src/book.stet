@@ -31,18 +31,18 @@ pub fn Book.adds_up(self) -> Bool {
   sum == @total
 }
 
-pub spec fn has_title(heading: [u8]) -> Bool {
+pub spec fn is_title(text: [u8]) -> Bool {
   // A proof's list has no limit on its size, and `decode_char` needs the one that real lists have.
-  if heading.size > Size.max_items() or not is_utf8(heading) { return true }
-  any at in 0..heading.size {
-    heading.decode_char(at) is some((char, _)) and char is not '#' | '*' and not char.is_space()
+  if text.size > Size.max_items() or not is_utf8(text) { return true }
+  any at in 0..text.size {
+    text.decode_char(at) is some((char, _)) and char is not '#' | '*' and not char.is_space()
   }
 }
 
 // A section with a title begins a chapter, and any other belongs to the chapter before it.
 pub spec fn with_section(chapters: [Tally], section: Tally) -> List<Tally> {
-  if has_title(section.heading) {
-    chapters + [Tally { ..section, heading: section.heading.trim() }]
+  if is_title(section.title) {
+    chapters + [Tally { ..section, title: section.title.trim() }]
   } else {
     added_to_last(chapters, section)
   }
@@ -70,15 +70,15 @@ pub fn Book.shrink_to_fit(edit self) {
 }
 
 // Writers use a heading such as "# # #" or "### * * *" to mark a scene break.
-fn is_untitled(heading: [u8]) -> Bool {
-  claim result == not has_title(heading)
+fn is_untitled(text: [u8]) -> Bool {
+  claim result == not is_title(text)
 
-  for at in 0..heading.size {
-    (char, _) = heading.decode_char(at) else continue
+  for at in 0..text.size {
+    (char, _) = text.decode_char(at) else continue
     if char is not '#' | '*' and not char.is_space() { return false }
   }
 
-  heading.utf8() is not none
+  text.utf8() is not none
 }
 
 // Adds the sections that come next in the manuscript.
@@ -92,14 +92,10 @@ inline fn Book.add_section(edit self, section: Section) {
   claim @sections == old @sections + [section.tally()]
 
   proof one_more_section(@sections, section.tally())
-  if is_untitled(section.heading) {
+  if is_untitled(section.title) {
     @packed.add_to_last(section.counts)
   } else {
-    @packed.push(Row {
-      level: section.level,
-      title: section.heading.trim(),
-      counts: section.counts,
-    })
+    @packed.push(Row { level: section.level, title: section.title.trim(), counts: section.counts })
   }
 
   @total.add(section.counts)

@@ -66,7 +66,7 @@ test "a title needn't be valid UTF-8" {
 
 const long_title: Text = "A title of over 127 bytes needs a second byte for its size. ".repeat(3)
 
-table Heading | text: Str {
+table Title   | text: Str {
   absent      | ""
   scene_break | " # #"
   short       | " One\r"
@@ -76,16 +76,12 @@ table Heading | text: Str {
 type Bits = Int where 0 <= it <= 48
 
 test "matches the plain book, however the sections arrive" (
-  drafts: List<(Level, Heading, Bits, Bits, Bits)>,
+  drafts: List<(Level, Title, Bits, Bits, Bits)>,
   cut: u8,
 ) {
-  sections = drafts.map(((level, heading, a, b, c)) => {
+  sections = drafts.map(((level, title, a, b, c)) => {
     (words, sentences, paragraphs) = ((1 << a) - 1, (1 << b) - 1, (1 << c) - 1)
-    Section {
-      level,
-      heading: copy heading.text.bytes,
-      counts: Counts { words, sentences, paragraphs },
-    }
+    Section { level, title: copy title.text.bytes, counts: Counts { words, sentences, paragraphs } }
   })
 
   first = sections.first_items(cut % 8)

@@ -16,32 +16,32 @@ pub const deepest_level = 1 << 56
 // comes before any heading.
 pub data Section {
   level: Level = 0,
-  heading: List<u8> = [],  // The rest of the line, after the #s and the space that follows them.
+  title: List<u8> = [],  // The rest of the line, after the #s and the space that follows them.
   counts: Counts = Counts {},
 }
 
-// A section or a chapter as claims see it, with no limit on its numbers.
+// A section, a heading or a row as claims see it, with no limit on its numbers.
 pub spec data Tally {
   level: Level = 0,
-  heading: List<u8> = [],
+  title: List<u8> = [],
   words: Int = 0,
   sentences: Int = 0,
   paragraphs: Int = 0,
 }
 
-pub spec fn tally_of(heading: [u8], counts: Counts) -> Tally {
-  Tally { heading, words: counts.words, sentences: counts.sentences, paragraphs: counts.paragraphs }
+pub spec fn tally_of(title: [u8], counts: Counts) -> Tally {
+  Tally { title, words: counts.words, sentences: counts.sentences, paragraphs: counts.paragraphs }
 }
 
-pub spec fn Section.tally(self) -> Tally { Tally { ..tally_of(@heading, @counts), level: @level } }
+pub spec fn Section.tally(self) -> Tally { Tally { ..tally_of(@title, @counts), level: @level } }
 
 pub spec fn tallies(sections: [Section]) -> List<Tally> { sections.map(section => section.tally()) }
 
-// Adds the other's counts, and keeps this heading.
+// Adds the other's counts, and keeps this level and title.
 pub spec fn Tally.plus(self, other: Tally) -> Tally {
   Tally {
     level: @level,
-    heading: @heading,
+    title: @title,
     words: @words + other.words,
     sentences: @sentences + other.sentences,
     paragraphs: @paragraphs + other.paragraphs,
@@ -51,7 +51,7 @@ pub spec fn Tally.plus(self, other: Tally) -> Tally {
 pub spec fn Tally.has_prose(self) -> Bool { Tally {}.plus(self) != Tally {} }
 
 pub spec fn Tally.extended(self, rest: Tally) -> Tally {
-  Tally { ..@plus(rest), heading: @heading + rest.heading }
+  Tally { ..@plus(rest), title: @title + rest.title }
 }
 
 pub spec fn total_of(sections: [Tally]) -> Tally {

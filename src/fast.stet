@@ -63,7 +63,7 @@ pub fn Counter.join(edit self, take later: Counter) {
     @batches.finished[0]
   }
 
-  earlier.current.heading.extend(straddling.heading)
+  earlier.current.title.extend(straddling.title)
   earlier.current.counts.add(straddling.counts)
   straddling = take earlier.current
   earlier.finished.append(@batches.finished.take())

@@ -124,7 +124,7 @@ test "a word, a paragraph break or a heading may be longer than a batch" {
   expect total("é".repeat(long)) == Counts { words: 1, sentences: 1, paragraphs: 1 }
   expect total("a\n{" ".repeat(long)}\nb") == Counts { words: 2, sentences: 2, paragraphs: 2 }
   expect count("{"#".repeat(long)} {"T".repeat(long)}\n", [])
-    == [Section {}, Section { level: long, heading: copy "T".repeat(long).bytes }]
+    == [Section {}, Section { level: long, title: copy "T".repeat(long).bytes }]
 }
 
 test "an accented letter never splits a word, even across two batches" {

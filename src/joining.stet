@@ -24,7 +24,7 @@ pub spec fn has_heading(file: Book) -> Bool {
 // Without a name, as outside a book, the opening stays as it is.
 pub spec fn in_file(marked: Marked, name: Str?) -> Marked {
   if marked.heading.level == 0 and name is some(shown) {
-    Marked { ..marked, heading: Tally { ..marked.heading, heading: opening_title(shown).bytes } }
+    Marked { ..marked, heading: Tally { ..marked.heading, title: opening_title(shown).bytes } }
   } else {
     marked
   }

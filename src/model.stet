@@ -133,7 +133,7 @@ pub spec fn Reading.next(self, byte: u8) -> Reading {
 
   current = Tally {
     ..@current,
-    heading: if @state.is_in_title(byte) { @current.heading + [byte] } else { @current.heading },
+    title: if @state.is_in_title(byte) { @current.title + [byte] } else { @current.title },
     words: @current.words + Int(@state.starts_word(byte)),
     sentences: @current.sentences + Int(@state.starts_sentence(byte)),
     paragraphs: @current.paragraphs + Int(@state.starts_paragraph(byte)),

@@ -70,7 +70,7 @@ pub fn count(text: [u8]) -> List<Section> {
       in_heading = false
       in_word = false
     } else if in_heading {
-      section.heading.push(byte)
+      section.title.push(byte)
     } else if ends_gap(two_back, one_back, byte) {
       in_word = false
       if ends_stop(two_back, one_back, byte) { stopped = true }  // An ellipsis is both.

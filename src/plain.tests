@@ -73,10 +73,10 @@ test "a heading begins a section, and isn't counted" {
     Section { counts: Counts { words: 1, sentences: 1, paragraphs: 1 } },
     Section {
       level: 1,
-      heading: copy "One. Two".bytes,
+      title: copy "One. Two".bytes,
       counts: Counts { words: 4, sentences: 2, paragraphs: 1 },
     },
-    Section { level: 3, heading: copy "Last".bytes },
+    Section { level: 3, title: copy "Last".bytes },
   ]
 }
 

@@ -8,15 +8,15 @@ pub data Chapter { level: Level, title: Text, counts: Counts }
 pub data Book { chapters: List<Chapter>, total: Counts }
 
 // Returns none for a heading such as "# # #" or "# * * *", which writers use to mark a scene break.
-fn title_of(heading: [u8]) -> Text? {
-  if unicode.trim(heading.utf8_lossy().replace("#", "").replace("*", "")).is_empty() { return none }
-  heading.trim().utf8_lossy()
+fn title_of(text: [u8]) -> Text? {
+  if unicode.trim(text.utf8_lossy().replace("#", "").replace("*", "")).is_empty() { return none }
+  text.trim().utf8_lossy()
 }
 
 pub fn Book.new(sections: [Section]) -> Book {
   var chapters = List<Chapter>(), total = Counts {}
   for section in sections {
-    if title_of(section.heading) is some(title) {
+    if title_of(section.title) is some(title) {
       chapters.push(Chapter { level: section.level, title, counts: section.counts })
     } else if not chapters.is_empty() {
       chapters[chapters.size - 1].counts.add(section.counts)

@@ -21,13 +21,12 @@ fn chapter_of(words: Int, title: Str = "A") -> Row {
   Row { level: 1, title, counts: Counts { words } }
 }
 
-fn section(heading: Str, words: Int, sentences: Int, paragraphs: Int) -> Section {
-  Section { level: 1, heading: copy heading.bytes, counts: Counts { words, sentences, paragraphs } }
+fn section(title: Str, words: Int, sentences: Int, paragraphs: Int) -> Section {
+  Section { level: 1, title: copy title.bytes, counts: Counts { words, sentences, paragraphs } }
 }
 
 fn median_of(chapters: [Row]) -> Int? {
-  book =
-    Book(chapters.map(c => Section { level: c.level, heading: copy c.title, counts: c.counts }))
+  book = Book(chapters.map(c => Section { level: c.level, title: copy c.title, counts: c.counts }))
   outline = Plan {}.outline_of(book)
   median_words(outline, survey_of(outline).written)
 }
@@ -101,7 +100,7 @@ fn sections_of(drafts: [Draft]) -> List<Section> {
     numbers = draft.counts.map(((n, digits)) => Int(n % u64(10).pow(digits)))
     Section {
       level: draft.level,
-      heading: draft.title.first_items(3).flat_map(part => copy part.bytes),
+      title: draft.title.first_items(3).flat_map(part => copy part.bytes),
       counts: Counts { words: numbers[0], sentences: numbers[1], paragraphs: numbers[2] },
     }
   })

@@ -2,7 +2,7 @@
 // counters are proved to give.
 part proofs/rules
 
-import ./book { chapters_of, has_title }
+import ./book { chapters_of, is_title }
 import ./counts { Level, Tally, deepest_level, total_of }
 import ./figures { rows_inside }
 import ./outline { ChapterLevel, is_scene, leaves_a_row_open, rows_of }
@@ -16,11 +16,11 @@ pub spec fn is_accented(letter: Char) -> Bool {
 
 claim is_accented('À'), is_accented('é'), is_accented('\u{301}'), is_accented('ệ')
 
-// Each section's words, sentences and paragraphs, without its heading.
-pub spec fn counts_of(text: [u8]) -> List<Tally> { without_headings(sections_of(text)) }
+// Each section's words, sentences and paragraphs, without its title.
+pub spec fn counts_of(text: [u8]) -> List<Tally> { without_titles(sections_of(text)) }
 
-pub spec fn without_headings(sections: [Tally]) -> List<Tally> {
-  sections.map(section => Tally { ..section, heading: [] })
+pub spec fn without_titles(sections: [Tally]) -> List<Tally> {
+  sections.map(section => Tally { ..section, title: [] })
 }
 
 // Anywhere in any text, an accented letter counts just as an X would.
@@ -30,7 +30,7 @@ pub proof fn an_accented_letter_is_a_letter(front: [u8], letter: Char, back: [u8
 
   before = Reading {}.after(front)
   reads_like_x(before, letter)
-  differ_only_in_a_heading(front, "{letter}".bytes, ['X'], back)
+  differ_only_in_a_title(front, "{letter}".bytes, ['X'], back)
 }
 
 // Putting one into a word, after a plain letter or a digit, changes no count.
@@ -40,7 +40,7 @@ pub proof fn an_accent_never_splits_a_word(front: [u8], last: u8, letter: Char, 
 
   before = Reading {}.after(front + [last])
   reads_like_x(before, letter)
-  differ_only_in_a_heading(front + [last], "{letter}".bytes, [], back)
+  differ_only_in_a_title(front + [last], "{letter}".bytes, [], back)
 }
 
 pub spec fn is_ellipsis(bytes: [u8]) -> Bool {
@@ -84,7 +84,7 @@ pub spec fn heading_level(line: [u8]) -> Level { min(line.skip(0, "#"), deepest_
 
 pub spec fn begins_a_chapter(text: [u8]) -> Bool {
   line = text[..text.find_or_end('\n')]
-  is_heading(line) and has_title(line[line.skip(0, "#") + 1..])
+  is_heading(line) and is_title(line[line.skip(0, "#") + 1..])
 }
 
 // So the rule below does apply to ordinary chapters.

@@ -9,7 +9,7 @@ pub type Titles = Set<List<u8>>
 pub spec fn skips_the_rest(headings: [Tally], top: Int, titles: Titles) -> Bool {
   0 <= top < headings.size
     and headings[top].level > 0
-    and titles.has(headings[top].heading)
+    and titles.has(headings[top].title)
     and every at in top + 1..headings.size { headings[at].level > headings[top].level }
 }
 

@@ -3,7 +3,7 @@ import ./book { Book, chapters_of }
 import ./refusals { UnknownTitle }
 
 spec fn has_title(book: Book, title: [u8]) -> Bool {
-  any heading in chapters_of(book.sections) { heading.level > 0 and heading.heading == title }
+  any heading in chapters_of(book.sections) { heading.level > 0 and heading.title == title }
 }
 
 pub spec fn is_known(title: [u8], books: [Book]) -> Bool {
@@ -42,7 +42,7 @@ fn cross_off(edit unseen: Set<List<u8>>, book: Book) {
     invariant every title: List<u8> {
       unseen.has(title)
         == ((old unseen).has(title)
-          and not any other in read { other.level > 0 and other.heading == title })
+          and not any other in read { other.level > 0 and other.title == title })
     }
 
     if unseen.is_empty() { return }

@@ -130,7 +130,7 @@ proof fn reads_a_titles_text(
   decreases stop
 
   claim after.finished == before.finished
-  claim after.current == before.current.extended(Tally { heading: passage.text[start..stop] })
+  claim after.current == before.current.extended(Tally { title: passage.text[start..stop] })
 
   if start < stop {
     reads_a_titles_text(finished, current, passage, start, stop - 1)
@@ -146,7 +146,7 @@ proof fn reads_a_title(
 ) {
   spec before = read_to(finished, current, passage, from)
   spec after = read_to(finished, current, passage, title.stop)
-  spec titled = Tally { heading: passage.text[title.start..title.stop] }
+  spec titled = Tally { title: passage.text[title.start..title.stop] }
 
   require is_next_title(passage, from, title)
 

@@ -4,7 +4,7 @@ part of packed
 spec fn fits_number(number: Int) -> Bool { 0 <= number <= Int.max_value() }
 
 spec fn fits(row: Tally) -> Bool {
-  fits_number(row.heading.size)
+  fits_number(row.title.size)
     and fits_number(row.words)
     and fits_number(row.sentences)
     and fits_number(row.paragraphs)
@@ -19,7 +19,7 @@ spec fn packed_number(number: Int) -> List<u8> {
 }
 
 spec fn packed_heading(row: Tally) -> List<u8> {
-  packed_number(row.level) + packed_number(row.heading.size) + row.heading
+  packed_number(row.level) + packed_number(row.title.size) + row.title
 }
 
 spec fn packed_counts(row: Tally) -> List<u8> {
@@ -76,7 +76,7 @@ proof fn first_row_reads_back(bytes: [u8], at: Int, rows: [Tally]) {
   claim rows[0].level == number_at(bytes, at)
   claim rows[0] == Tally {
     level: rows[0].level,
-    heading: bytes[title_at..words_at],
+    title: bytes[title_at..words_at],
     words: number_at(bytes, words_at),
     sentences: number_at(bytes, sentences_at),
     paragraphs: number_at(bytes, paragraphs_at),
@@ -89,11 +89,11 @@ proof fn first_row_reads_back(bytes: [u8], at: Int, rows: [Tally]) {
   after_sentences = packed_number(first.paragraphs) + rest
   after_words = packed_number(first.sentences) + after_sentences
   after_title = packed_number(first.words) + after_words
-  after_level = packed_number(first.heading.size) + first.heading + after_title
+  after_level = packed_number(first.title.size) + first.title + after_title
 
   // Each of the five numbers reads back, and leaves the rest.
   number_reads_back(bytes, at, first.level, after_level)
-  number_reads_back(bytes, size_at, first.heading.size, first.heading + after_title)
+  number_reads_back(bytes, size_at, first.title.size, first.title + after_title)
   number_reads_back(bytes, words_at, first.words, after_words)
   number_reads_back(bytes, sentences_at, first.sentences, after_sentences)
   number_reads_back(bytes, paragraphs_at, first.paragraphs, rest)

@@ -1,10 +1,10 @@
 part of rules
 
-// They're the same but for the text of the current heading.
+// They're the same but for the current title.
 spec fn are_alike(a: Reading, b: Reading) -> Bool {
   a.state == b.state
     and a.finished == b.finished
-    and Tally { ..a.current, heading: [] } == Tally { ..b.current, heading: [] }
+    and Tally { ..a.current, title: [] } == Tally { ..b.current, title: [] }
 }
 
 spec fn is_long_letter(bytes: [u8]) -> Bool {
@@ -53,7 +53,7 @@ proof fn reads_past_a_mark(before: Reading, back: [u8]) {
   }
 }
 
-proof fn differ_only_in_a_heading(front: [u8], one: [u8], other: [u8], back: [u8]) {
+proof fn differ_only_in_a_title(front: [u8], one: [u8], other: [u8], back: [u8]) {
   require are_alike(Reading {}.after(front).after(one), Reading {}.after(front).after(other))
   claim counts_of(front + one + back) == counts_of(front + other + back)
 
@@ -86,8 +86,8 @@ proof fn a_space_adds_nothing(before: Reading, back: [u8]) {
 
   require is_after_ellipsis(before.state)
 
-  claim without_headings(before.after(back).sections())
-    == without_headings(spaced.after(back).sections())
+  claim without_titles(before.after(back).sections())
+    == without_titles(spaced.after(back).sections())
 
   if back.size > 0 {
     prove are_alike(before.next(back[0]), spaced.next(back[0]))
@@ -108,7 +108,7 @@ spec fn titled(line: [u8]) -> Reading {
   Reading {
     current: Tally {
       level: heading_level(line),
-      heading: line[min(line.skip(0, "#") + 1, line.size)..],
+      title: line[min(line.skip(0, "#") + 1, line.size)..],
     },
   }
 }
@@ -130,7 +130,7 @@ proof fn reads_a_heading(before: Reading, line: [u8], size: Int) {
       }
   } else {
     now.finished == before.sections()
-      and now.current == Tally { level: heading_level(line), heading: line[hashes + 1..size] }
+      and now.current == Tally { level: heading_level(line), title: line[hashes + 1..size] }
       and now.state.in_heading
   }
 
@@ -174,21 +174,21 @@ proof fn cuts_at_a_chapter(front: [u8], back: [u8]) {
   later = titled(line).joined(Reading {}.after(rest)).sections()
   cuts_at_a_heading(front, line, rest)
   cuts_at_a_heading([], line, rest)
-  the_opening_has_no_heading(rest)
+  the_opening_has_no_title(rest)
   gathers_apart(sections_of(front), later)
   gathers_apart(sections_of([]), later)
   prove chapters_in([]) == []
 }
 
-proof fn the_opening_has_no_heading(text: [u8]) {
-  claim sections_of(text)[0].heading.is_empty()
+proof fn the_opening_has_no_title(text: [u8]) {
+  claim sections_of(text)[0].title.is_empty()
   claim if sections_of(text).size == 1 { not State {}.after(text).in_heading }
 
-  if not text.is_empty() { the_opening_has_no_heading(text[..text.size - 1]) }
+  if not text.is_empty() { the_opening_has_no_title(text[..text.size - 1]) }
 }
 
 proof fn gathers_apart(earlier: [Tally], later: [Tally]) {
-  require later.size > 0, has_title(later[0].heading)
+  require later.size > 0, is_title(later[0].title)
   claim chapters_of(earlier + later) == chapters_of(earlier) + chapters_of(later)
   claim chapters_of(later).size > 0 and chapters_of(later)[0].level == later[0].level
 

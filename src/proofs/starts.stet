@@ -42,7 +42,7 @@ spec fn lane_sums(words: Lanes, sentences: Lanes, paragraphs: Lanes) -> Tally {
 spec fn ones_in(classes: Classes, start: Position, stop: Position, first: Int, end: Int) -> Tally {
   require batch.first <= first, batch.first <= end <= batch.end
   decreases end
-  claim result.heading == []
+  claim result.title == []
   claim max(result.words, max(result.sentences, result.paragraphs)) <= position(end, 0)
 
   if end <= first { return Tally {} }
