@@ -1,5 +1,5 @@
 import random
-import ./book { Book }
+import ./manuscript { Manuscript }
 import ./counts { Counts }
 
 // Everything that the rules mention, and parts of characters that a damaged file could hold.
@@ -46,7 +46,7 @@ fn text_of(parts: [Part]) -> List<u8> {
   text
 }
 
-fn total(text: [u8]) -> Counts { Book(count(text, [])).total }
+fn total(text: [u8]) -> Counts { Manuscript(count(text, [])).total }
 
 test "matches the plain counter, however the text is cut" (parts: List<Part>, sizes: List<u16>) {
   text = text_of(parts)
@@ -144,7 +144,7 @@ test "the chapters add up to the whole book" (drafts: List<List<Token>>) {
     expected.push(total(prose))
   }
 
-  book = Book(count(with_headings, []))
-  expect book.chapters().map(chapter => chapter.counts) == expected
-  expect book.total == total(without_headings)
+  manuscript = Manuscript(count(with_headings, []))
+  expect manuscript.headings().map(chapter => chapter.counts) == expected
+  expect manuscript.total == total(without_headings)
 }

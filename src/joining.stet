@@ -1,6 +1,6 @@
 // Says what --book makes of a file. One with no heading is a chapter, and any other's opening says
 // which file it's in.
-import ./book { Book, chapters_of }
+import ./manuscript { Manuscript, headings_of }
 import ./counts { Tally, tally_of }
 import ./outline { ChapterLevel }
 import ./packed { Row }
@@ -8,7 +8,7 @@ import ./skipping { Marked, all_kept }
 
 // What a file adds to the book, given its own headings.
 pub spec fn in_book(
-  file: Book,
+  file: Manuscript,
   headings: [Marked],
   name: Str,
   chapter_level: ChapterLevel?,
@@ -17,8 +17,8 @@ pub spec fn in_book(
   all_kept([Tally { ..tally_of(name, file.total), level: chapter_level else 1 }])
 }
 
-pub spec fn has_heading(file: Book) -> Bool {
-  any heading in chapters_of(file.sections) { heading.level > 0 }
+pub spec fn has_heading(file: Manuscript) -> Bool {
+  any heading in headings_of(file.sections) { heading.level > 0 }
 }
 
 // Without a name, as outside a book, the opening stays as it is.
@@ -33,15 +33,15 @@ pub spec fn in_file(marked: Marked, name: Str?) -> Marked {
 pub fn opening_title(name: Str) -> Text { "(no heading in {name})" }
 
 // Returns the chapter that a whole file is, or none if it has a heading.
-pub fn as_chapter(file: Book, name: Str, chapter_level: ChapterLevel?) -> Row? {
+pub fn as_chapter(file: Manuscript, name: Str, chapter_level: ChapterLevel?) -> Row? {
   claim (result is none) == has_heading(file)
   claim if result is some(row) {
     row.tally() == Tally { ..tally_of(name, file.total), level: chapter_level else 1 }
   }
 
-  for heading in file.chapters() {
+  for heading in file.headings() {
     invariant _rest.unread.count(other => other.level > 0)
-      == chapters_of(file.sections).count(other => other.level > 0)
+      == headings_of(file.sections).count(other => other.level > 0)
 
     if heading.level > 0 { return none }
   }

@@ -2,7 +2,7 @@
 import cli
 import io
 import system
-import ./book { Book }
+import ./manuscript { Manuscript }
 import ./outline { ChapterLevel, Outline }
 import ./plan { Plan }
 import ./reading/many_files
@@ -45,7 +45,7 @@ Options is cli.Cli {
 
 // Returns the manuscripts, unless there's something to refuse. Each step fails for the first that
 // the writer gave of its kind, so this is the whole order of refusals.
-fn read_accepted(options: Options) -> List<Book> {
+fn read_accepted(options: Options) -> List<Manuscript> {
   // Each file was looked up, and none is a repeat.
   claim if succeeds {
     any repeats.look_up(files) returned lookups {
@@ -63,11 +63,11 @@ fn read_accepted(options: Options) -> List<Book> {
   lookups.refuse_failure()
 
   // 3. A file with a fault.
-  books = refuse_faults(verdicts)
+  manuscripts = refuse_faults(verdicts)
 
   // 4. A title to skip that no heading has.
-  titles.refuse_unknown(options.skipped(), books)
-  books
+  titles.refuse_unknown(options.skipped(), manuscripts)
+  manuscripts
 }
 
 fn read_verdicts(options: Options) -> List<Verdict> {
@@ -87,42 +87,42 @@ fn read_verdicts(options: Options) -> List<Verdict> {
 }
 
 // Every manuscript has been read by now, so the cores' timing can't change which one is named.
-fn refuse_faults(take verdicts: List<Verdict>) -> List<Book> {
+fn refuse_faults(take verdicts: List<Verdict>) -> List<Manuscript> {
   claim if succeeds { are_counted_as(verdicts, result) }
   claim fails == any verdict in verdicts { verdict is :refused(_) }
 
-  var books = List<Book>()
+  var manuscripts = List<Manuscript>()
   for verdict in take verdicts {
     match take verdict {
-      :counted(book) => books.push(book)
+      :counted(manuscript) => manuscripts.push(manuscript)
       :refused(refusal) => fail refusal
     }
   }
 
-  books
+  manuscripts
 }
 
-spec fn are_counted_as(verdicts: [Verdict], books: [Book]) -> Bool {
-  books.size == verdicts.size
-    and every i, verdict in verdicts { verdict is :counted(book) and book == books[i] }
+spec fn are_counted_as(verdicts: [Verdict], manuscripts: [Manuscript]) -> Bool {
+  manuscripts.size == verdicts.size
+    and every i, verdict in verdicts { verdict is :counted(found) and found == manuscripts[i] }
 }
 
-fn tables_of(take books: List<Book>, options: Options) -> List<Outline> {
-  claim are_tables_of(books, options, result)
+fn tables_of(take manuscripts: List<Manuscript>, options: Options) -> List<Outline> {
+  claim are_tables_of(manuscripts, options, result)
 
   plan = Plan { chapter_level: options.level, skipped: Set.of(options.skipped()) }
-  if not options.book or options.files.is_empty() { return plan.outlines_of(books) }
-  [plan.outline_of_book(books, names_of(options.files))]
+  if not options.book or options.files.is_empty() { return plan.outlines_of(manuscripts) }
+  [plan.outline_of_book(manuscripts, names_of(options.files))]
 }
 
 fn names_of(files: [cli.File]) -> List<Text> { files.map(file => "{file}") }
 
-spec fn are_tables_of(books: [Book], options: Options, tables: [Outline]) -> Bool {
+spec fn are_tables_of(manuscripts: [Manuscript], options: Options, tables: [Outline]) -> Bool {
   plan = Plan { chapter_level: options.level, skipped: Set.of(options.skipped()) }
   if options.book and options.files.size > 0 {
-    tables is [only] and plan.is_outline_of_book(books, names_of(options.files), only)
+    tables is [only] and plan.is_outline_of_book(manuscripts, names_of(options.files), only)
   } else {
-    plan.are_outlines_of(books, tables)
+    plan.are_outlines_of(manuscripts, tables)
   }
 }
 
@@ -138,11 +138,11 @@ fn main() -> u8 {
 
   claim never uses Stdout except [io.with_stdout, cli.read, cli.report]
 
-  // The report is of the books that were read, less what --skip leaves out.
+  // The report is of the manuscripts that were read, less what --skip leaves out.
   claim before report.write_shelf(shown, _, _) {
     any read_verdicts(options) returned found {
-      any refuse_faults returned books {
-        are_counted_as(found, books) and are_tables_of(books, options, shown)
+      any refuse_faults returned manuscripts {
+        are_counted_as(found, manuscripts) and are_tables_of(manuscripts, options, shown)
       }
     }
   }
@@ -150,8 +150,8 @@ fn main() -> u8 {
   // Nothing is printed if a title was mistyped.
   claim before io.with_stdout {
     any read_verdicts(options) returned _ {
-      any refuse_faults returned books {
-        every title in options.skipped() { titles.is_known(title, books) }
+      any refuse_faults returned manuscripts {
+        every title in options.skipped() { titles.is_known(title, manuscripts) }
       }
     }
   }
@@ -162,8 +162,8 @@ fn main() -> u8 {
   }
 
   options = cli.read<Options>("chapters") catch e { return cli.report(e) }
-  books = read_accepted(options) catch e { return io.report(2, "chapters: {e}") }
-  tables = tables_of(books, options)
+  manuscripts = read_accepted(options) catch e { return io.report(2, "chapters: {e}") }
+  tables = tables_of(manuscripts, options)
   io.with_stdout(add => report.write_shelf(tables, i => "{options.files[i]}", add)) catch e {
     return io.report(3, "chapters: output was lost: {e}")
   }

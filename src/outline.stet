@@ -1,7 +1,7 @@
 // Groups headings into the rows of a table, as --level says.
 part proofs/outline
 
-import ./book { Book, chapters_of }
+import ./manuscript { Manuscript, headings_of }
 import ./counts { Counts, Level, Tally, total_of }
 import ./packed { Packed, Row, Rows, added_to_last }
 import ./skipping { Marked, all_kept, kept_of }
@@ -56,17 +56,17 @@ pub fn Outline.new(chapter_level: ChapterLevel?) -> Outline {
   Outline { chapter_level }
 }
 
-// With no scenes and nothing to skip, the chapters are the rows, and needn't be copied.
-pub fn Outline.ungrouped(take book: Book) -> Outline {
-  claim result.chapter_level is none, result.total == book.total
-  claim result.headings == all_kept(chapters_of(book.sections))
+// With no scenes and nothing to skip, the headings are the rows, and needn't be copied.
+pub fn Outline.ungrouped(take manuscript: Manuscript) -> Outline {
+  claim result.chapter_level is none, result.total == manuscript.total
+  claim result.headings == all_kept(headings_of(manuscript.sections))
 
-  spec headings = chapters_of(book.sections)
+  spec headings = headings_of(manuscript.sections)
   proof only_scenes_are_folded(headings, none)
-  total = book.total
+  total = manuscript.total
   Outline {
     chapter_level: none,
-    packed: book.into_chapters(),
+    packed: manuscript.into_headings(),
     total,
     headings: proof_only(all_kept(headings)),
   }

@@ -2,40 +2,40 @@
 // report.
 import printf
 import ./counts { Counts, Level }
-import ./plain_book { Book, Chapter }
+import ./plain_manuscript { Manuscript, Heading }
 
 pub type Kind = chapter | part | other
 pub data Row { kind: Kind, title: Text, counts: Counts }
 pub data Outline { rows: List<Row>, total: Counts }
 
 // `is_gone` says that the writer has left it out.
-data Heading { chapter: Chapter, is_gone: Bool = false }
+data Entry { heading: Heading, is_gone: Bool = false }
 
-pub fn Outline.new(book: Book, chapter_level: Int?, skipped: [Text] = []) -> Outline {
-  grouped(marked(book, skipped), chapter_level)
+pub fn Outline.new(manuscript: Manuscript, chapter_level: Int?, skipped: [Text] = []) -> Outline {
+  grouped(marked(manuscript, skipped), chapter_level)
 }
 
 // It does what the writer would by hand, and crosses out each named heading and all that's below.
-fn marked(file: Book, skipped: [Text]) -> List<Heading> {
-  var headings = file.chapters.map(chapter => Heading { chapter })
-  for top, named in file.chapters {
+fn marked(file: Manuscript, skipped: [Text]) -> List<Entry> {
+  var entries = file.headings.map(heading => Entry { heading })
+  for top, named in file.headings {
     if named.level == 0 or not skipped.has(named.title) { continue }
-    for at in top..headings.size {
-      if at > top and file.chapters[at].level <= named.level { break }
-      headings[at].is_gone = true
+    for at in top..entries.size {
+      if at > top and file.headings[at].level <= named.level { break }
+      entries[at].is_gone = true
     }
   }
 
-  headings
+  entries
 }
 
-fn grouped(headings: [Heading], chapter_level: Int?) -> Outline {
+fn grouped(entries: [Entry], chapter_level: Int?) -> Outline {
   var rows = List<Row>(), total = Counts {}, has_row = false
-  for at, heading in headings {
-    Chapter { level, title, counts } = heading.chapter
+  for at, entry in entries {
+    Heading { level, title, counts } = entry.heading
     is_scene = chapter_level is some(chapters) and level > chapters
-    if not is_scene { has_row = not heading.is_gone }
-    if heading.is_gone { continue }
+    if not is_scene { has_row = not entry.is_gone }
+    if entry.is_gone { continue }
 
     total.add(counts)
     if level == 0 {
@@ -45,7 +45,7 @@ fn grouped(headings: [Heading], chapter_level: Int?) -> Outline {
         counts,
       })
     } else if chapter_level is some(chapters) and level < chapters {
-      left = headings[at..].filter(later => not later.is_gone).map(later => later.chapter)
+      left = entries[at..].filter(later => not later.is_gone).map(later => later.heading)
       rows.push(Row { kind: :part, title: part_title(left, chapters), counts })
     } else if not is_scene {
       rows.push(Row { kind: :chapter, title, counts })
@@ -60,26 +60,30 @@ fn grouped(headings: [Heading], chapter_level: Int?) -> Outline {
   Outline { rows, total }
 }
 
-pub fn Outline.joined(files: [(Text, Book)], chapter_level: Int?, skipped: [Text] = []) -> Outline {
-  var whole = List<Heading>()
+pub fn Outline.joined(
+  files: [(Text, Manuscript)],
+  chapter_level: Int?,
+  skipped: [Text] = [],
+) -> Outline {
+  var book = List<Entry>()
   for (typed, file) in files {
     name = printf.replace_control_chars(typed)
-    var headings = marked(file, skipped)
-    if file.chapters.all(heading => heading.title.is_empty()) {
-      chapter = Chapter { level: Level(chapter_level else 1), title: name, counts: file.total }
-      headings = [Heading { chapter }]
-    } else if file.chapters[0].title.is_empty() {
-      headings[0].chapter.title = "(no heading in {name})"
+    var entries = marked(file, skipped)
+    if file.headings.all(heading => heading.title.is_empty()) {
+      heading = Heading { level: Level(chapter_level else 1), title: name, counts: file.total }
+      entries = [Entry { heading }]
+    } else if file.headings[0].title.is_empty() {
+      entries[0].heading.title = "(no heading in {name})"
     }
 
-    whole.append(headings)
+    book.append(entries)
   }
 
-  grouped(whole, chapter_level)
+  grouped(book, chapter_level)
 }
 
 // It goes by the headings from the part's own on, and not by the rows that they make.
-fn part_title(headings: [Chapter], chapter_level: Int) -> Text {
+fn part_title(headings: [Heading], chapter_level: Int) -> Text {
   var chapters = 0, words = 0
   for at, heading in headings {
     if at > 0 and heading.level != 0 and heading.level <= headings[0].level { break }

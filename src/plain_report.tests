@@ -45,12 +45,12 @@ fn number_cells(counts: Counts) -> List<Text> {
 }
 
 // The titles come last, so that a long one doesn't push the numbers off the screen.
-fn book_table(book: Outline) -> Text {
-  median = median_words(book.rows)
-  most_words = book.rows.map(row => row.counts.words).max() else 0
+fn table_of(outline: Outline) -> Text {
+  median = median_words(outline.rows)
+  most_words = outline.rows.map(row => row.counts.words).max() else 0
 
   var rows: List<List<Text>> = [["Words", "Sentences", "Paragraphs", "Length", "", "Chapter"]]
-  for row in book.rows {
+  for row in outline.rows {
     var cells = number_cells(row.counts)
     cells.push(bar(row.counts.words, most_words))
     cells.push(remark(row, median))
@@ -64,23 +64,24 @@ fn book_table(book: Outline) -> Text {
     "Total"
   }
 
-  rows.push(number_cells(book.total) + ["", "", label])
+  rows.push(number_cells(outline.total) + ["", "", label])
   unicode.format_table(rows, [:right, :right, :right])
 }
 
-// The whole report, for books and their file names. The names are only shown if there are several.
-pub fn shelf(books: [(Text, Outline)]) -> Text {
-  if books is [(_, only)] { return "{book_table(only)}\n{caution}" }
+// The whole report, for outlines and their file names. The names are only shown if there are
+// several.
+pub fn shelf(outlines: [(Text, Outline)]) -> Text {
+  if outlines is [(_, only)] { return "{table_of(only)}\n{caution}" }
 
   var text = "", total = Counts {}
-  for (name, book) in books {
-    text.add("{printf.replace_control_chars(name)}\n{book_table(book)}\n")
-    total.add(book.total)
+  for (name, outline) in outlines {
+    text.add("{printf.replace_control_chars(name)}\n{table_of(outline)}\n")
+    total.add(outline.total)
   }
 
   rows: List<List<Text>> = [
     ["Words", "Sentences", "Paragraphs"],
-    number_cells(total) + ["Total of {books.size.with_commas()} manuscripts"],
+    number_cells(total) + ["Total of {outlines.size.with_commas()} manuscripts"],
   ]
 
   text.add("{unicode.format_table(rows, [:right, :right, :right])}\n{caution}")

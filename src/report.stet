@@ -28,7 +28,7 @@ const caution = """
 // since those would make ordinary chapters look swollen.
 inline fn is_written(role: Role, words: Int) -> Bool { role is :chapter and words > 0 }
 
-// What one pass finds out about a book's rows. The shortest and longest are written chapters.
+// What one pass finds out about an outline's rows. The shortest and longest are written chapters.
 data Survey {
   written: Int = 0,
   shortest: Int = Int.max_value(),
@@ -38,10 +38,10 @@ data Survey {
   has_part: Bool = false,
 }
 
-fn survey_of(book: Outline) -> Survey {
+fn survey_of(outline: Outline) -> Survey {
   var survey = Survey {}
-  for row in book.rows() {
-    (role, words) = (book.role_of(row.level), row.counts.words)
+  for row in outline.rows() {
+    (role, words) = (outline.role_of(row.level), row.counts.words)
     survey.most_words = max(survey.most_words, words)
     survey.has_empty |= role is :chapter and words == 0
     survey.has_part |= role is :part
@@ -55,29 +55,29 @@ fn survey_of(book: Outline) -> Survey {
   survey
 }
 
-inline fn each_written_length(book: Outline, visit: fn(Int)) {
-  for row in book.rows() {
-    if is_written(book.role_of(row.level), row.counts.words) { visit(row.counts.words) }
+inline fn each_written_length(outline: Outline, visit: fn(Int)) {
+  for row in outline.rows() {
+    if is_written(outline.role_of(row.level), row.counts.words) { visit(row.counts.words) }
   }
 }
 
 // `count` is the number of written chapters.
-fn median_words(book: Outline, count: Int) -> Int? {
+fn median_words(outline: Outline, count: Int) -> Int? {
   if count == 0 { return none }
   (low, high) = ((count - 1) / 2, count / 2)
 
   // Fewer than half of the chapters can be longer than twice the mean. So if there are very many,
   // a tally of each length up to that is smaller than a list of them, and needs no sorting.
-  twice_mean = 2 * book.total.words / count
+  twice_mean = 2 * outline.total.words / count
   if count > twice_mean {
     var tally = List.filled(twice_mean + 1, 0)
-    each_written_length(book, words => if words <= twice_mean { tally[words] += 1 })
+    each_written_length(outline, words => if words <= twice_mean { tally[words] += 1 })
     for words in 1..tally.size { tally[words] += tally[words - 1] }
     return (tally.partition_point(n => n <= low) + tally.partition_point(n => n <= high)) / 2
   }
 
   var lengths = List<Int>()
-  each_written_length(book, words => lengths.push(words))
+  each_written_length(outline, words => lengths.push(words))
   lengths.sort()
   (lengths[low] + lengths[high]) / 2
 }
@@ -179,15 +179,15 @@ fn part_title(title: [u8], figures: Figures) -> List<u8> {
 }
 
 // The titles come last, so that a long one doesn't push the numbers off the screen.
-fn write_table<E>(book: Outline, edit out: List<u8>, write: fn([u8]) fails E) {
-  spec all_rows = rows_of(book.headings, book.chapter_level)
+fn write_table<E>(outline: Outline, edit out: List<u8>, write: fn([u8]) fails E) {
+  spec all_rows = rows_of(outline.headings, outline.chapter_level)
 
   // Each row's counts are laid out once, in order, and then the total.
   claim before add_cells(_, _, counts, _, _) {
     if all_rows.get(add_cells.calls.size) is some(row) {
       Tally {}.plus(row) == tally_of([], counts)
     } else {
-      counts == book.total
+      counts == outline.total
     }
   }
 
@@ -197,30 +197,30 @@ fn write_table<E>(book: Outline, edit out: List<u8>, write: fn([u8]) fails E) {
   claim before part_title(_, figures) {
     0 < add_cells.calls.size <= all_rows.size
       and are_figures_of(
-        book,
+        outline,
         all_rows[add_cells.calls.size - 1],
         all_rows[add_cells.calls.size..],
         figures,
       )
   }
 
-  survey = survey_of(book)
-  median = median_words(book, survey.written)
-  widths = widths_for(book.total, survey, median)
+  survey = survey_of(outline)
+  median = median_words(outline, survey.written)
+  widths = widths_for(outline.total, survey, median)
 
   out.extend("{"Words".pad_start(widths.words)}  {"Sentences".pad_start(widths.sentences)}  ")
   out.extend("{"Paragraphs".pad_start(widths.paragraphs)}  {"Length".pad_end(widths.bar)}  ")
   out.extend("{" ".repeat(widths.remark)}  Chapter\n")
 
-  var rows = book.rows()
+  var rows = outline.rows()
   while rows.next() is some(row) {
     invariant add_cells.calls.size <= all_rows.size, rows.unread == all_rows[add_cells.calls.size..]
 
-    role = book.role_of(row.level)
+    role = outline.role_of(row.level)
     blocks = bar_length(row.counts.words, survey.most_words)
     add_cells(edit out, widths, row.counts, blocks, remark(role, row.counts.words, median))
     if role is :part {
-      add_title(edit out, part_title(row.title, figures_of(book, row, rows)))
+      add_title(edit out, part_title(row.title, figures_of(outline, row, rows)))
     } else {
       add_title(edit out, if row.title.is_empty() { "(no heading)" } else { row.title })
     }
@@ -228,7 +228,7 @@ fn write_table<E>(book: Outline, edit out: List<u8>, write: fn([u8]) fails E) {
     write_if_full(edit out, write)
   }
 
-  add_cells(edit out, widths, book.total, 0, "")
+  add_cells(edit out, widths, outline.total, 0, "")
   out.extend("Total")
   if median is some(words) { out.extend(" (median chapter: {words.with_commas()})") }
   out.extend("\n\n")
@@ -241,17 +241,17 @@ inline fn write_if_full<E>(edit out: List<u8>, write: fn([u8]) fails E) {
   out.clear()
 }
 
-pub spec fn is_total_of(books: [Outline], total: Counts) -> Bool {
-  total.words == books.sum(book => book.total.words)
-    and total.sentences == books.sum(book => book.total.sentences)
-    and total.paragraphs == books.sum(book => book.total.paragraphs)
+pub spec fn is_total_of(outlines: [Outline], total: Counts) -> Bool {
+  total.words == outlines.sum(outline => outline.total.words)
+    and total.sentences == outlines.sum(outline => outline.total.sentences)
+    and total.paragraphs == outlines.sum(outline => outline.total.paragraphs)
 }
 
-fn add_grand_total(edit out: List<u8>, total: Counts, book_count: Int) {
+fn add_grand_total(edit out: List<u8>, total: Counts, count: Int) {
   numbers = [total.words, total.sentences, total.paragraphs].map(n => n.with_commas())
   rows: List<List<Text>> = [
     ["Words", "Sentences", "Paragraphs"],
-    numbers + ["Total of {book_count.with_commas()} manuscripts"],
+    numbers + ["Total of {count.with_commas()} manuscripts"],
   ]
 
   out.extend("{unicode.format_table(rows, [:right, :right, :right])}\n")
@@ -260,22 +260,22 @@ fn add_grand_total(edit out: List<u8>, total: Counts, book_count: Int) {
 // A claim can't name the calls of `write` itself.
 fn write_last_piece<E>(piece: [u8], write: fn([u8]) fails E) { write(piece) }
 
-// Passes the whole report to `write`, a piece at a time. The books' names are only shown if there
-// are several.
-pub fn write_shelf<E>(books: [Outline], name_of: fn(Int) -> Text, write: fn([u8]) fails E) {
-  // Each book gets one table, in order.
-  claim before write_table(book, _, _) {
-    write_table.calls.size < books.size and book == books[write_table.calls.size]
+// Passes the whole report to `write`, a piece at a time. The manuscripts' names are only shown if
+// there are several.
+pub fn write_shelf<E>(outlines: [Outline], name_of: fn(Int) -> Text, write: fn([u8]) fails E) {
+  // Each outline gets one table, in order.
+  claim before write_table(outline, _, _) {
+    write_table.calls.size < outlines.size and outline == outlines[write_table.calls.size]
   }
 
-  claim if succeeds { write_table.calls.size == books.size }
+  claim if succeeds { write_table.calls.size == outlines.size }
 
-  // Several books get a grand total, which is the sum of theirs.
+  // Several tables get a grand total, which is the sum of theirs.
   claim before add_grand_total(_, total, count) {
-    is_total_of(books, total) and count == books.size
+    is_total_of(outlines, total) and count == outlines.size
   }
 
-  claim if succeeds { add_grand_total.calls.size == Int(books.size > 1) }
+  claim if succeeds { add_grand_total.calls.size == Int(outlines.size > 1) }
 
   // Every report ends with the warning about abbreviations.
   claim if succeeds {
@@ -283,13 +283,13 @@ pub fn write_shelf<E>(books: [Outline], name_of: fn(Int) -> Text, write: fn([u8]
   }
 
   var out = List<u8>(), total = Counts {}
-  for i, book in books {
-    if books.size > 1 { out.extend("{printf.replace_control_chars(name_of(i))}\n") }
-    write_table(book, edit out, write)
-    total.add(book.total)
+  for i, outline in outlines {
+    if outlines.size > 1 { out.extend("{printf.replace_control_chars(name_of(i))}\n") }
+    write_table(outline, edit out, write)
+    total.add(outline.total)
   }
 
-  if books.size > 1 { add_grand_total(edit out, total, books.size) }
+  if outlines.size > 1 { add_grand_total(edit out, total, outlines.size) }
   out.extend(caution)
   write_last_piece(out, write)
 }

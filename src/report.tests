@@ -1,20 +1,20 @@
-import ./book { Book }
+import ./manuscript { Manuscript }
 import ./counts { Section }
 import ./outline { ChapterLevel }
 import ./packed { Row }
-import ./plain_book
+import ./plain_manuscript
 import ./plain_outline
 import ./plain_report
 import ./plan { Plan }
 
-fn shelf_text(books: [Outline]) -> Text {
+fn shelf_text(outlines: [Outline]) -> Text {
   var bytes = List<u8>()
-  write_shelf(books, i => "book\t{i}", piece => bytes.extend(piece))
+  write_shelf(outlines, i => "book\t{i}", piece => bytes.extend(piece))
   bytes.into_text() else panic("the report isn't UTF-8")
 }
 
-fn book_table(book: Book) -> Text {
-  shelf_text([Plan {}.outline_of(book)]).trim_suffix("\n{caution}")
+fn table_of(manuscript: Manuscript) -> Text {
+  shelf_text([Plan {}.outline_of(manuscript)]).trim_suffix("\n{caution}")
 }
 
 fn chapter_of(words: Int, title: Str = "A") -> Row {
@@ -26,8 +26,9 @@ fn section(title: Str, words: Int, sentences: Int, paragraphs: Int) -> Section {
 }
 
 fn median_of(chapters: [Row]) -> Int? {
-  book = Book(chapters.map(c => Section { level: c.level, title: copy c.title, counts: c.counts }))
-  outline = Plan {}.outline_of(book)
+  manuscript =
+    Manuscript(chapters.map(c => Section { level: c.level, title: copy c.title, counts: c.counts }))
+  outline = Plan {}.outline_of(manuscript)
   median_words(outline, survey_of(outline).written)
 }
 
@@ -60,7 +61,7 @@ test "the table has a row for each chapter, and a total" {
     section("To write", 0, 0, 0),
   ]
 
-  expect book_table(Book(sections)) == """
+  expect table_of(Manuscript(sections)) == """
      Words  Sentences  Paragraphs  Length                     Chapter
          2          1           1  █                          (no heading)
      4,000        300          90  ████████                   Arrival
@@ -73,7 +74,7 @@ test "the table has a row for each chapter, and a total" {
 }
 
 test "a title can't send commands to the terminal" {
-  expect not book_table(Book([section("\u{1b}[2J", 1, 1, 1)])).contains("\u{1b}")
+  expect not table_of(Manuscript([section("\u{1b}[2J", 1, 1, 1)])).contains("\u{1b}")
 }
 
 // Among these are wide and invisible characters, and some that aren't safe to print.
@@ -108,10 +109,11 @@ fn sections_of(drafts: [Draft]) -> List<Section> {
 
 fn expect_plain_report(manuscripts: [List<Section>], level: ChapterLevel? = none) {
   named = List.filled_by(manuscripts.size, i => {
-    ("book\t{i}", plain_outline.Outline(plain_book.Book(manuscripts[i]), level))
+    ("book\t{i}", plain_outline.Outline(plain_manuscript.Manuscript(manuscripts[i]), level))
   })
 
-  outlines = Plan { chapter_level: level }.outlines_of(manuscripts.map(sections => Book(sections)))
+  outlines =
+    Plan { chapter_level: level }.outlines_of(manuscripts.map(sections => Manuscript(sections)))
   expect shelf_text(outlines) == plain_report.shelf(named)
 }
 
@@ -150,9 +152,9 @@ test "matches the plain report on files that are one book" (
 ) {
   files = drafts.map(file => sections_of(file.first_items(file.size % 5)))
   names = List.filled_by(files.size, i => if i == 1 { "#" } else { " file\t{i}" })
-  named = List.filled_by(files.size, i => (names[i], plain_book.Book(files[i])))
+  named = List.filled_by(files.size, i => (names[i], plain_manuscript.Manuscript(files[i])))
   plan = Plan { chapter_level: level }
-  expect shelf_text([plan.outline_of_book(files.map(sections => Book(sections)), names)])
+  expect shelf_text([plan.outline_of_book(files.map(sections => Manuscript(sections)), names)])
     == plain_report.shelf([("", plain_outline.Outline.joined(named, level.map(n => Int(n))))])
 }
 
@@ -188,15 +190,15 @@ test "matches the plain report when chapters are left out" (
   }
 
   plain_level = level.map(n => Int(n))
-  books = files.map(file => Book(file.sections()))
-  named = files.map(file => ("{file.name.text}", plain_book.Book(file.sections())))
+  manuscripts = files.map(file => Manuscript(file.sections()))
+  named = files.map(file => ("{file.name.text}", plain_manuscript.Manuscript(file.sections())))
 
-  for i, book in books {
-    expect shelf_text([plan.outline_of(book)])
+  for i, manuscript in manuscripts {
+    expect shelf_text([plan.outline_of(manuscript)])
       == plain_report.shelf([("", plain_outline.Outline(named[i].1, plain_level, titles))])
   }
 
-  outline = plan.outline_of_book(books, named.map(((name, _)) => name))
+  outline = plan.outline_of_book(manuscripts, named.map(((name, _)) => name))
   expect shelf_text([outline])
     == plain_report.shelf([("", plain_outline.Outline.joined(named, plain_level, titles))])
 }

@@ -2,7 +2,7 @@
 // counters are proved to give.
 part proofs/rules
 
-import ./book { chapters_of, is_title }
+import ./manuscript { headings_of, is_title }
 import ./counts { Level, Tally, deepest_level, total_of }
 import ./figures { rows_inside }
 import ./outline { ChapterLevel, is_scene, leaves_a_row_open, rows_of }
@@ -97,17 +97,17 @@ pub proof fn a_hash_and_a_title_begin_a_chapter(text: [u8]) {
   prove line.size > 2 and line[0] == '#' and line[1] == ' ' and line.skip(0, "#") == 1
 }
 
-pub spec fn chapters_in(text: [u8]) -> List<Tally> { chapters_of(sections_of(text)) }
+pub spec fn headings_in(text: [u8]) -> List<Tally> { headings_of(sections_of(text)) }
 
 // Whatever a chapter is revised to, those before and after it have the titles and counts that they
 // would have alone. The prose before the first heading can be revised too.
 pub proof fn revising_a_chapter_changes_no_other(front: [u8], chapter: [u8], back: [u8]) {
   require front.is_empty() or (is_whole_lines(front) and begins_a_chapter(chapter))
   require back.is_empty() or (is_whole_lines(chapter) and begins_a_chapter(back))
-  claim chapters_in(front + chapter + back)
-    == chapters_in(front) + chapters_in(chapter) + chapters_in(back)
+  claim headings_in(front + chapter + back)
+    == headings_in(front) + headings_in(chapter) + headings_in(back)
 
-  prove chapters_in([]) == []
+  prove headings_in([]) == []
 
   // The text can be cut where this chapter begins, and again where the next one does.
   if not front.is_empty() { cuts_at_a_chapter(front, chapter) }
@@ -117,7 +117,7 @@ pub proof fn revising_a_chapter_changes_no_other(front: [u8], chapter: [u8], bac
 // A chapter's level is the number of #s that begin its heading.
 pub proof fn a_chapter_has_its_headings_level(text: [u8]) {
   require begins_a_chapter(text)
-  claim chapters_in(text).size > 0 and chapters_in(text)[0].level == heading_level(text)
+  claim headings_in(text).size > 0 and headings_in(text)[0].level == heading_level(text)
 
   cuts_at_a_chapter([], text)
 }
@@ -227,7 +227,7 @@ pub proof fn a_part_has_what_was_written_in_it(
   prove rows_inside(rows[0], rows[1..]) == rows_of(top + inside, level)[1..]
 }
 
-// A book has the same total with a blank line in place of any heading.
+// A manuscript has the same total with a blank line in place of any heading.
 pub proof fn no_word_is_lost_at_a_heading(front: [u8], line: [u8], back: [u8]) {
   require is_whole_lines(front), is_heading(line)
   claim total_of(sections_of(front + line + ['\n'] + back))

@@ -1,27 +1,27 @@
 // Catches a title that the writer has mistyped.
-import ./book { Book, chapters_of }
+import ./manuscript { Manuscript, headings_of }
 import ./refusals { UnknownTitle }
 
-spec fn has_title(book: Book, title: [u8]) -> Bool {
-  any heading in chapters_of(book.sections) { heading.level > 0 and heading.title == title }
+spec fn has_title(manuscript: Manuscript, title: [u8]) -> Bool {
+  any heading in headings_of(manuscript.sections) { heading.level > 0 and heading.title == title }
 }
 
-pub spec fn is_known(title: [u8], books: [Book]) -> Bool {
-  any book in books { has_title(book, title) }
+pub spec fn is_known(title: [u8], manuscripts: [Manuscript]) -> Bool {
+  any manuscript in manuscripts { has_title(manuscript, title) }
 }
 
-// It goes by the books and not their outlines, in which a scene has lost its title.
-pub fn refuse_unknown(titles: [List<u8>], books: [Book]) {
-  claim succeeds == every title in titles { is_known(title, books) }
+// It goes by the manuscripts and not their outlines, in which a scene has lost its title.
+pub fn refuse_unknown(titles: [List<u8>], manuscripts: [Manuscript]) {
+  claim succeeds == every title in titles { is_known(title, manuscripts) }
   claim if fails UnknownTitle { title: named } {
-    titles.first_where(title => not is_known(title, books)) == named
+    titles.first_where(title => not is_known(title, manuscripts)) == named
   }
 
   var unseen = Set.of(titles)
-  for at, book in books {
-    invariant every title in titles { unseen.has(title) == not is_known(title, books[..at]) }
+  for at, manuscript in manuscripts {
+    invariant every title in titles { unseen.has(title) == not is_known(title, manuscripts[..at]) }
 
-    cross_off(edit unseen, book)
+    cross_off(edit unseen, manuscript)
   }
 
   for title in titles {
@@ -29,13 +29,13 @@ pub fn refuse_unknown(titles: [List<u8>], books: [Book]) {
   }
 }
 
-fn cross_off(edit unseen: Set<List<u8>>, book: Book) {
+fn cross_off(edit unseen: Set<List<u8>>, manuscript: Manuscript) {
   claim every title: List<u8> {
-    unseen.has(title) == ((old unseen).has(title) and not has_title(book, title))
+    unseen.has(title) == ((old unseen).has(title) and not has_title(manuscript, title))
   }
 
-  spec headings = chapters_of(book.sections)
-  for heading in book.chapters() {
+  spec headings = headings_of(manuscript.sections)
+  for heading in manuscript.headings() {
     spec read = headings[..headings.size - _rest.unread.size]
 
     invariant _rest.unread.size <= headings.size, headings == read + _rest.unread

@@ -166,8 +166,8 @@ proof fn cuts_at_a_heading(front: [u8], line: [u8], rest: [u8]) {
 
 proof fn cuts_at_a_chapter(front: [u8], back: [u8]) {
   require is_whole_lines(front), begins_a_chapter(back)
-  claim chapters_in(front + back) == chapters_in(front) + chapters_in(back)
-  claim chapters_in(back).size > 0 and chapters_in(back)[0].level == heading_level(back)
+  claim headings_in(front + back) == headings_in(front) + headings_in(back)
+  claim headings_in(back).size > 0 and headings_in(back)[0].level == heading_level(back)
 
   line = back[..back.find_or_end('\n')]
   rest = back[line.size..]
@@ -177,7 +177,7 @@ proof fn cuts_at_a_chapter(front: [u8], back: [u8]) {
   the_opening_has_no_title(rest)
   gathers_apart(sections_of(front), later)
   gathers_apart(sections_of([]), later)
-  prove chapters_in([]) == []
+  prove headings_in([]) == []
 }
 
 proof fn the_opening_has_no_title(text: [u8]) {
@@ -189,8 +189,8 @@ proof fn the_opening_has_no_title(text: [u8]) {
 
 proof fn gathers_apart(earlier: [Tally], later: [Tally]) {
   require later.size > 0, is_title(later[0].title)
-  claim chapters_of(earlier + later) == chapters_of(earlier) + chapters_of(later)
-  claim chapters_of(later).size > 0 and chapters_of(later)[0].level == later[0].level
+  claim headings_of(earlier + later) == headings_of(earlier) + headings_of(later)
+  claim headings_of(later).size > 0 and headings_of(later)[0].level == later[0].level
 
   most = later[..later.size - 1]
   if later.size > 1 { gathers_apart(earlier, most) }

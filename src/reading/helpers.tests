@@ -2,7 +2,7 @@
 import io
 import system { FakeDisk }
 import ../batch
-import ../book { Book }
+import ../manuscript { Manuscript }
 import ../faults { Fault, Flaw }
 import ../plain
 import ./all_cores { Sharing }
@@ -28,9 +28,9 @@ pub fn read_with(file: io.File, sharing: Sharing) -> Verdict {
 }
 
 pub fn expect_counts_of(text: [u8], verdict: Verdict?) {
-  expected = Book(plain.count(text))
+  expected = Manuscript(plain.count(text))
   expect verdict is some(:counted(found))
-    and found.chapters().list() == expected.chapters().list()
+    and found.headings().list() == expected.headings().list()
     and found.total == expected.total
 }
 

@@ -51,6 +51,6 @@ pub fn read_on_one_core(file: io.File, size: Int) -> Verdict {
   var progress = Progress {}
   count_range(edit progress.pass, file, 0, size)
   var verdict = progress.finish(file.name)
-  if edit verdict is :counted(book) { book.shrink_to_fit() }
+  if edit verdict is :counted(manuscript) { manuscript.shrink_to_fit() }
   verdict
 }

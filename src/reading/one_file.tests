@@ -59,18 +59,18 @@ test "a file that grows or is saved over while it's read is refused" {
   expect read_draft(method) fails io.Error { reason: :changed, .. }
 }
 
-test "there's a book only if every read succeeded" {
+test "there's a verdict only if every read succeeded" {
   method = each(Method.all)
   Fs.files["draft"] = long_text().into_bytes()
 
   // One core makes only three reads of this file, so it never meets the last two faults.
   Fs.failing_calls = [each(1..=5)]
-  book: Verdict? = read_draft(method) catch io.Error { .. } { none }
+  verdict: Verdict? = read_draft(method) catch io.Error { .. } { none }
   if Disk.read_at_yielding.calls.any(call => call.result is some(:failed(_))) {
-    expect book is none
+    expect verdict is none
   } else {
     expect method is :one_core and Disk.stat_file.calls.all(call => call.result is some(:ok(_)))
-    expect_counts_of(long_text(), book)
+    expect_counts_of(long_text(), verdict)
   }
 }
 

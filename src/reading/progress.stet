@@ -1,7 +1,7 @@
 // Checks and counts a manuscript a piece at a time, wherever the pieces come from.
 part proofs/progress
 
-import ../book { Book }
+import ../manuscript { Manuscript }
 import ../checker { Checker, Scan }
 import ../counts { Tally }
 import ../fast
@@ -21,16 +21,19 @@ pub fn Pass.add(edit self, piece: [u8]) {
   @counter.add(piece)
 }
 
-// A pass, and the book of the sections that it has finished.
-pub data Progress { pass: Pass = Pass {}, book: Book = Book() }
+// A pass, and the sections that it has finished.
+pub data Progress { pass: Pass = Pass {}, manuscript: Manuscript = Manuscript() }
 
-spec fn Progress.reading(self) -> Reading { with_earlier(@book.sections, @pass.counter.reading()) }
+spec fn Progress.reading(self) -> Reading {
+  with_earlier(@manuscript.sections, @pass.counter.reading())
+}
+
 pub spec fn Progress.scan(self) -> Scan { @pass.checker.scan() }
 
 pub fn Progress.pack_finished(edit self) {
   claim @reading() == (old self).reading(), @scan() == (old self).scan()
 
-  @book.add(@pass.counter.take_finished())
+  @manuscript.add(@pass.counter.take_finished())
 }
 
 pub fn Progress.finish(take self, name: Str) -> Verdict {
@@ -40,6 +43,6 @@ pub fn Progress.finish(take self, name: Str) -> Verdict {
 
   proof judges_every_text()
   if @pass.checker.finish() is some(fault) { return :refused(Faulty { name, fault }) }
-  @book.add(@pass.counter.finish())
-  :counted(@book)
+  @manuscript.add(@pass.counter.finish())
+  :counted(@manuscript)
 }

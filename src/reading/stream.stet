@@ -1,7 +1,7 @@
 // Reads a manuscript from start to end without knowing its size, as a pipe has to be read.
 import io
 import system
-import ../book { Book }
+import ../manuscript { Manuscript }
 import ../checker { Scan }
 import ../encoding
 import ../faults
@@ -23,7 +23,7 @@ fn judge_plainly(name: Str, text: [u8]) -> Verdict {
 
   proof faults.only_a_sound_text_has_no_fault(text)
   if plain.first_fault(text) is some(fault) { return :refused(Faulty { name, fault }) }
-  :counted(Book(plain.count(text)))
+  :counted(Manuscript(plain.count(text)))
 }
 
 // This does what `read_all` does, whose result a proof can't tie to the file's contents.
@@ -71,7 +71,7 @@ pub fn read_stream(take reader: io.Reader, is_plain: Bool) -> Verdict {
     }
 
     proof reads_on_after_earlier(
-      progress.book.sections,
+      progress.manuscript.sections,
       progress.pass.counter.reading(),
       reader.buffered(),
     )

@@ -1,11 +1,11 @@
 // What reading a manuscript to its end gives, and the terms in which claims say that it's right.
 import io
-import ../book { Book }
+import ../manuscript { Manuscript }
 import ../faults { fault_in, finding_of, is_sound }
 import ../model { sections_of }
 import ../refusals { Faulty }
 
-pub type Verdict = counted(Book) | refused(Faulty)
+pub type Verdict = counted(Manuscript) | refused(Faulty)
 
 // Every read of the file so far has agreed with `contents`, and so has its size.
 pub spec fn holds(name: Str, contents: [u8]) -> Bool {
@@ -19,7 +19,7 @@ pub spec fn no_read_failed() -> Bool { not io.File.read_at failed and not io.Rea
 // A sound manuscript gets the counts of all of its bytes, and any other gets its first fault.
 pub spec fn is_verdict_on(contents: [u8], verdict: Verdict) -> Bool {
   match verdict {
-    :counted(book) => is_sound(contents) and book.sections == sections_of(contents)
+    :counted(manuscript) => is_sound(contents) and manuscript.sections == sections_of(contents)
     :refused(refusal) => not is_sound(contents) and finding_of(refusal.fault) == fault_in(contents)
   }
 }

@@ -105,11 +105,12 @@ proof fn adds_a_part(progress: Progress, part: Part, cuts: Cuts) {
         read_range(before, contents, start, stop)
       }
 
-      with_earlier(progress.book.sections, after) == read_parts(part.index + 1, cuts, contents)
+      with_earlier(progress.manuscript.sections, after)
+        == read_parts(part.index + 1, cuts, contents)
     }
   } by {
     joins_ranges(Reading {}, contents, 0, start, stop)
-    reads_on_after_earlier(progress.book.sections, before, contents[start..stop])
+    reads_on_after_earlier(progress.manuscript.sections, before, contents[start..stop])
     model.a_part_counts_alone(before, contents[start..stop])
   }
 }

@@ -1,31 +1,32 @@
-// Gathers a manuscript's sections into chapters, and totals them.
+// Gathers the sections of one file, or of standard input, under their headings, and totals them.
+// Whether a heading begins a part, a chapter or a scene is for outline.stet to say.
 import ./counts { Counts, Section, Tally, tallies }
 import ./packed { Packed, Row, Rows, added_to_last }
 
-// A title is empty only for the opening, which is the prose before the first chapter's heading.
-pub type Book {
+// A title is empty only for the opening, which is the prose before the first heading.
+pub type Manuscript {
   packed: Packed = Packed(),
   pub readonly total: Counts = Counts {},
   pub readonly sections: ProofOnly<List<Tally>> = proof_only([]),  // All that it has been given.
 }
-  // It holds those sections' chapters, which `chapters` reads back.
-  claim @packed.tallies == chapters_of(@sections)
-  // The chapters add up to the whole book.
-  claim @total.is_sum_of(chapters_of(@sections))
+  // It holds those sections' headings, each with its own prose, which `headings` reads back.
+  claim @packed.tallies == headings_of(@sections)
+  // The headings' counts add up to the whole manuscript.
+  claim @total.is_sum_of(headings_of(@sections))
   // Nothing that was counted is lost, or counted twice.
   claim @total.is_sum_of(@sections)
 
 // Read as the report reads them, the chapters add up to the total, however the book was built.
-pub fn Book.adds_up(self) -> Bool {
+pub fn Manuscript.adds_up(self) -> Bool {
   claim result
 
   var sum = Counts {}
-  for chapter in @chapters() {
+  for heading in @headings() {
     invariant sum.words + _rest.unread.sum(part => part.words) == @total.words
     invariant sum.sentences + _rest.unread.sum(part => part.sentences) == @total.sentences
     invariant sum.paragraphs + _rest.unread.sum(part => part.paragraphs) == @total.paragraphs
 
-    sum.add(chapter.counts)
+    sum.add(heading.counts)
   }
 
   sum == @total
@@ -39,31 +40,31 @@ pub spec fn is_title(text: [u8]) -> Bool {
   }
 }
 
-// A section with a title begins a chapter, and any other belongs to the chapter before it.
-pub spec fn with_section(chapters: [Tally], section: Tally) -> List<Tally> {
+// A section with a title has a heading of its own, and any other belongs to the one before it.
+pub spec fn with_section(headings: [Tally], section: Tally) -> List<Tally> {
   if is_title(section.title) {
-    chapters + [Tally { ..section, title: section.title.trim() }]
+    headings + [Tally { ..section, title: section.title.trim() }]
   } else {
-    added_to_last(chapters, section)
+    added_to_last(headings, section)
   }
 }
 
-pub spec fn chapters_of(sections: [Tally]) -> List<Tally> {
+pub spec fn headings_of(sections: [Tally]) -> List<Tally> {
   last = sections.last() else return []
-  with_section(chapters_of(sections[..sections.size - 1]), last)
+  with_section(headings_of(sections[..sections.size - 1]), last)
 }
 
-pub fn Book.new(sections: [Section] = []) -> Book {
+pub fn Manuscript.new(sections: [Section] = []) -> Manuscript {
   claim result.sections == tallies(sections)
 
-  var book = Book {}
-  book.add(sections)
-  book.shrink_to_fit()
-  book
+  var manuscript = Manuscript {}
+  manuscript.add(sections)
+  manuscript.shrink_to_fit()
+  manuscript
 }
 
-// For a book that's complete, and has to be kept until the rest of the shelf is.
-pub fn Book.shrink_to_fit(edit self) {
+// For a manuscript that's complete, and has to be kept until the rest of the shelf is.
+pub fn Manuscript.shrink_to_fit(edit self) {
   claim @sections == old @sections
 
   @packed.shrink_to_fit()
@@ -82,13 +83,13 @@ fn is_untitled(text: [u8]) -> Bool {
 }
 
 // Adds the sections that come next in the manuscript.
-pub fn Book.add(edit self, sections: [Section]) {
+pub fn Manuscript.add(edit self, sections: [Section]) {
   claim @sections == old @sections + tallies(sections)
 
   for section in sections { @add_section(section) }
 }
 
-inline fn Book.add_section(edit self, section: Section) {
+inline fn Manuscript.add_section(edit self, section: Section) {
   claim @sections == old @sections + [section.tally()]
 
   proof one_more_section(@sections, section.tally())
@@ -103,8 +104,8 @@ inline fn Book.add_section(edit self, section: Section) {
 }
 
 proof fn one_more_section(sections: [Tally], section: Tally) {
-  spec before = chapters_of(sections)
-  spec after = chapters_of(sections + [section])
+  spec before = headings_of(sections)
+  spec after = headings_of(sections + [section])
   claim after == with_section(before, section)
   claim after.sum(part => part.words) == before.sum(part => part.words) + section.words
   claim after.sum(part => part.sentences) == before.sum(part => part.sentences) + section.sentences
@@ -112,14 +113,14 @@ proof fn one_more_section(sections: [Tally], section: Tally) {
     == before.sum(part => part.paragraphs) + section.paragraphs
 }
 
-pub fn Book.chapters(self) -> Rows {
-  claim result.unread == chapters_of(@sections)
+pub fn Manuscript.headings(self) -> Rows {
+  claim result.unread == headings_of(@sections)
 
   @packed.rows()
 }
 
-pub fn Book.into_chapters(take self) -> Packed {
-  claim result.tallies == chapters_of(@sections)
+pub fn Manuscript.into_headings(take self) -> Packed {
+  claim result.tallies == headings_of(@sections)
 
   @packed
 }

@@ -1,29 +1,31 @@
 import ./counts { Level }
 import ./plain
-import ./plain_book
+import ./plain_manuscript
 
-// Each chapter's title and number of words.
-fn outline(text: [u8]) -> List<(Text, Int)> {
-  Book(plain.count(text))
-    .chapters()
-    .map(chapter => (chapter.title.utf8_lossy(), chapter.counts.words))
+// Each heading's title and number of words.
+fn titles_and_words(text: [u8]) -> List<(Text, Int)> {
+  Manuscript(plain.count(text))
+    .headings()
+    .map(heading => (heading.title.utf8_lossy(), heading.counts.words))
 }
 
-expect outline("") == []
-expect outline("#  One \r\na b\r\n## Sonata in F#\r\nc") == [("One", 2), ("Sonata in F#", 1)]
+expect titles_and_words("") == []
+
+expect titles_and_words("#  One \r\na b\r\n## Sonata in F#\r\nc")
+  == [("One", 2), ("Sonata in F#", 1)]
 
 test "the opening is listed only if it has words" {
-  expect outline("For Ann\n# One\na") == [("", 2), ("One", 1)]
-  expect outline("\n***\n# One\na") == [("One", 1)]
+  expect titles_and_words("For Ann\n# One\na") == [("", 2), ("One", 1)]
+  expect titles_and_words("\n***\n# One\na") == [("One", 1)]
 }
 
 test "an empty chapter is listed" {
-  expect outline("# One\n# Two\na") == [("One", 0), ("Two", 1)]
+  expect titles_and_words("# One\n# Two\na") == [("One", 0), ("Two", 1)]
 }
 
 test "a scene break stays inside its chapter" {
   mark = each("#", "# ", "# # #", "#\r", "* * *")
-  expect Book(plain.count("# One\nShe left\n{mark}\nand so on")).chapters().list()
+  expect Manuscript(plain.count("# One\nShe left\n{mark}\nand so on")).headings().list()
     == [Row { level: 1, title: "One", counts: Counts { words: 5, sentences: 2, paragraphs: 2 } }]
 }
 
@@ -42,26 +44,26 @@ test "any heading of ornaments is no more than a blank line" (
 ) {
   line = "#{"#".repeat(depth % 9)} {ornaments.map(ornament => ornament.text).join("")}"
   above = if is_in_chapter { "# One\nShe left" } else { "" }
-  expect Book(plain.count("{above}\n{line}\nand so on")).chapters().list()
-    == Book(plain.count("{above}\n\nand so on")).chapters().list()
+  expect Manuscript(plain.count("{above}\n{line}\nand so on")).headings().list()
+    == Manuscript(plain.count("{above}\n\nand so on")).headings().list()
 }
 
 test "a stray no-break space doesn't make a chapter of a scene break" {
-  expect outline("# One\nShe left\n# # #\u{a0}\nand so on") == [("One", 5)]
+  expect titles_and_words("# One\nShe left\n# # #\u{a0}\nand so on") == [("One", 5)]
 }
 
 test "a heading begins a chapter just if it has something besides #s, *s and Unicode's spaces" {
   for code in 0..=0x3000 {
     char = Char.of(u32(code)) else panic("the surrogates come later")
-    found = outline("# One\na\n# {char}#{char}\nb").map(((_, words)) => words)
+    found = titles_and_words("# One\na\n# {char}#{char}\nb").map(((_, words)) => words)
     expected: List<Int> = if char is '#' | '*' or char.is_space() { [2] } else { [1, 1] }
     expect (code, found) == (code, expected)
   }
 }
 
 test "a title needn't be valid UTF-8" {
-  expect outline(concat(["# Caf", [u8(0xe9)]])) == [("Caf\u{fffd}", 0)]
-  expect outline(concat(["# ", [u8(0xe9)]])) == [("\u{fffd}", 0)]
+  expect titles_and_words(concat(["# Caf", [u8(0xe9)]])) == [("Caf\u{fffd}", 0)]
+  expect titles_and_words(concat(["# ", [u8(0xe9)]])) == [("\u{fffd}", 0)]
 }
 
 const long_title: Text = "A title of over 127 bytes needs a second byte for its size. ".repeat(3)
@@ -75,7 +77,7 @@ table Title   | text: Str {
 
 type Bits = Int where 0 <= it <= 48
 
-test "matches the plain book, however the sections arrive" (
+test "matches the plain manuscript, however the sections arrive" (
   drafts: List<(Level, Title, Bits, Bits, Bits)>,
   cut: u8,
 ) {
@@ -85,17 +87,18 @@ test "matches the plain book, however the sections arrive" (
   })
 
   first = sections.first_items(cut % 8)
-  var book = Book(first)
-  book.add(sections[first.size..])
+  var manuscript = Manuscript(first)
+  manuscript.add(sections[first.size..])
 
-  chapters = book.chapters().map(chapter => {
-    plain_book.Chapter {
-      level: chapter.level,
-      title: chapter.title.utf8_lossy(),
-      counts: chapter.counts,
+  headings = manuscript.headings().map(heading => {
+    plain_manuscript.Heading {
+      level: heading.level,
+      title: heading.title.utf8_lossy(),
+      counts: heading.counts,
     }
   })
 
-  expect plain_book.Book { chapters, total: book.total } == plain_book.Book(sections)
-  expect book.adds_up()
+  expect plain_manuscript.Manuscript { headings, total: manuscript.total }
+    == plain_manuscript.Manuscript(sections)
+  expect manuscript.adds_up()
 }
