@@ -10,7 +10,7 @@ import ./reading/one_file
 import ./reading/verdict { Verdict }
 import ./repeats
 import ./report
-import ./titles
+import ./unknown_titles
 
 // Shows the word, sentence and paragraph counts of each chapter in a manuscript. A chapter begins
 // at a line such as "# The Storm", but one of only #s, *s and spaces is a scene break. With no
@@ -66,7 +66,7 @@ fn read_accepted(options: Options) -> List<Manuscript> {
   manuscripts = refuse_faults(verdicts)
 
   // 4. A title to skip that no heading has.
-  titles.refuse_unknown(options.skipped(), manuscripts)
+  unknown_titles.refuse_first(options.skipped(), manuscripts)
   manuscripts
 }
 
@@ -151,7 +151,7 @@ fn main() -> u8 {
   claim before io.with_stdout {
     any read_verdicts(options) returned _ {
       any refuse_faults returned manuscripts {
-        every title in options.skipped() { titles.is_known(title, manuscripts) }
+        every title in options.skipped() { unknown_titles.is_known(title, manuscripts) }
       }
     }
   }

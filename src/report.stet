@@ -8,7 +8,7 @@ import ./outline { Outline, Role, rows_of }
 const longest_bar = 16
 const block = "█"
 const full_bar: List<u8> = block.repeat(longest_bar).into_bytes()
-const gap = 2
+const spacing = 2  // This is between columns.
 const printable = ascii_set_where(c => c is ' '..='~')
 const piece_size = 32 << 10
 
@@ -142,13 +142,13 @@ inline fn write_number(edit out: [u8], end: Int, number: Int) {
 // Adds all of a row but its title.
 fn add_cells(edit out: List<u8>, widths: Widths, counts: Counts, blocks: Int, note: Str) {
   words_end = out.size + widths.words
-  sentences_end = words_end + gap + widths.sentences
-  paragraphs_end = sentences_end + gap + widths.paragraphs
-  bar_start = paragraphs_end + gap
+  sentences_end = words_end + spacing + widths.sentences
+  paragraphs_end = sentences_end + spacing + widths.paragraphs
+  bar_start = paragraphs_end + spacing
   bar = full_bar[..blocks * block.size]
-  note_start = bar_start + bar.size + (widths.bar - blocks) + gap
+  note_start = bar_start + bar.size + (widths.bar - blocks) + spacing
 
-  out.grow_to(note_start + widths.remark + gap, ' ')
+  out.grow_to(note_start + widths.remark + spacing, ' ')
   write_number(edit out, words_end, counts.words)
   write_number(edit out, sentences_end, counts.sentences)
   write_number(edit out, paragraphs_end, counts.paragraphs)
@@ -241,7 +241,7 @@ inline fn write_if_full<E>(edit out: List<u8>, write: fn([u8]) fails E) {
   out.clear()
 }
 
-pub spec fn is_total_of(outlines: [Outline], total: Counts) -> Bool {
+spec fn is_grand_total_of(outlines: [Outline], total: Counts) -> Bool {
   total.words == outlines.sum(outline => outline.total.words)
     and total.sentences == outlines.sum(outline => outline.total.sentences)
     and total.paragraphs == outlines.sum(outline => outline.total.paragraphs)
@@ -272,7 +272,7 @@ pub fn write_shelf<E>(outlines: [Outline], name_of: fn(Int) -> Text, write: fn([
 
   // Several tables get a grand total, which is the sum of theirs.
   claim before add_grand_total(_, total, count) {
-    is_total_of(outlines, total) and count == outlines.size
+    is_grand_total_of(outlines, total) and count == outlines.size
   }
 
   claim if succeeds { add_grand_total.calls.size == Int(outlines.size > 1) }

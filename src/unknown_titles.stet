@@ -1,17 +1,17 @@
-// Catches a title that the writer has mistyped.
+// Catches a title to skip that no heading has, which the writer has probably mistyped.
 import ./manuscript { Manuscript, headings_of }
 import ./refusals { UnknownTitle }
 
-spec fn has_title(manuscript: Manuscript, title: [u8]) -> Bool {
+spec fn has_heading_titled(manuscript: Manuscript, title: [u8]) -> Bool {
   any heading in headings_of(manuscript.sections) { heading.level > 0 and heading.title == title }
 }
 
 pub spec fn is_known(title: [u8], manuscripts: [Manuscript]) -> Bool {
-  any manuscript in manuscripts { has_title(manuscript, title) }
+  any manuscript in manuscripts { has_heading_titled(manuscript, title) }
 }
 
 // It goes by the manuscripts and not their outlines, in which a scene has lost its title.
-pub fn refuse_unknown(titles: [List<u8>], manuscripts: [Manuscript]) {
+pub fn refuse_first(titles: [List<u8>], manuscripts: [Manuscript]) {
   claim succeeds == every title in titles { is_known(title, manuscripts) }
   claim if fails UnknownTitle { title: named } {
     titles.first_where(title => not is_known(title, manuscripts)) == named
@@ -31,7 +31,7 @@ pub fn refuse_unknown(titles: [List<u8>], manuscripts: [Manuscript]) {
 
 fn cross_off(edit unseen: Set<List<u8>>, manuscript: Manuscript) {
   claim every title: List<u8> {
-    unseen.has(title) == ((old unseen).has(title) and not has_title(manuscript, title))
+    unseen.has(title) == ((old unseen).has(title) and not has_heading_titled(manuscript, title))
   }
 
   spec headings = headings_of(manuscript.sections)
