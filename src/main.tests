@@ -2,7 +2,7 @@
 import file_details
 import io
 import tasks
-import server/scenarios { CommandResult, run_command }
+import server/scenarios { CommandResult }
 
 const storm = "# The Storm\nIt rained. We left.\n\n“Why?” she asked.\n\n# Après\nVoilà.\n"
 
@@ -26,12 +26,84 @@ fn with_tool(scene: fn()) {
   scenarios.run(main, autostart: false, files: files, scene)
 }
 
+// --plain has to give the same answer to every command line, so the tests try each both ways.
+fn with_and_without_plain(arguments: Str) -> [Text; 2] { [arguments, "--plain {arguments}"] }
+
+fn run(arguments: Str, input: [u8] = "") -> CommandResult {
+  [fast, plain] = with_and_without_plain(arguments)
+  ran = scenarios.run_command(fast, input: input)
+  expect scenarios.run_command(plain, input: input) == ran
+  ran
+}
+
+// The command prints these tables, and then the warning.
+fn expect_report(arguments: Str, tables: Str, input: Str = "") {
+  expect run(arguments, input) == CommandResult { stdout: "{tables}\n{caution}" }
+}
+
+// Each row of each table, without its bar and with one space between its cells, as in "2 1 1 One".
+fn rows(arguments: Str, input: Str = "") -> List<Text> {
+  var found = List<Text>(), is_in_table = false
+  for line in run(arguments, input).stdout.lines() {
+    row = line.replace("█", "").words().list().join(" ")
+    if row.is_empty() { is_in_table = false }
+    if is_in_table { found.push(row) }
+    if row.starts_with("Words Sentences Paragraphs") { is_in_table = true }
+  }
+
+  found
+}
+
+// The words, sentences and paragraphs in each of those rows but the totals, and in the last total.
+fn figures(arguments: Str) -> (List<List<Int>>, List<Int>) {
+  var found = List<List<Int>>(), total = List<Int>()
+  for row in rows(arguments) {
+    numbers = row.replace(",", "").words().list()[..3].filter_map(cell => cell.to_int())
+    if row.contains("Total") { total = numbers } else { found.push(numbers) }
+  }
+
+  (found, total)
+}
+
+// The command prints no counts, and only this message.
+fn expect_refusal(arguments: Str, message: Str, input: [u8] = "") {
+  expect run(arguments, input) == CommandResult { exit_code: 2, stderr: "chapters: {message}\n" }
+}
+
+// The manuscript is refused in the same words by itself, after a sound one and from a pipe.
+fn expect_refusal_of(contents: [u8], message_about: fn(Str) -> Text) {
+  scenarios.write_file("book.txt", contents)
+  expect_refusal("book.txt", message_about("book.txt"))
+  expect_refusal("storm.md book.txt", message_about("book.txt"))
+  expect_refusal("", message_about("standard input"), input: contents)
+}
+
+fn repeat(name: Str, earliest: Str) -> Text { "\"{name}\" is the same file as \"{earliest}\"." }
+
+fn missing(name: Str) -> Text { "\"{name}\": no such file or folder" }
+
+fn not_text(name: Str, format: Str) -> Text {
+  "\"{name}\" is {format}. Save it as plain text, in UTF-8."
+}
+
+fn not_utf8(name: Str, line: Int) -> Text {
+  "\"{name}\" isn't UTF-8 in line {line}. Save it as plain text, in UTF-8."
+}
+
+fn lone_cr(name: Str, line: Int) -> Text {
+  "\"{name}\" has a CR alone in line {line}. Save it with LF or CR LF."
+}
+
+fn zero_byte(name: Str, line: Int) -> Text {
+  "\"{name}\" has a zero byte in line {line}. It may be damaged."
+}
+
+fn unknown_title(title: Str) -> Text { "no heading is titled \"{title}\"." }
+
 test "it reports on a file or standard input, and warns of abbreviations" with scenarios {
   with_tool(() => {
-    expected = CommandResult { stdout: "{storm_table}\n{caution}" }
-    expect run_command("storm.md") == expected
-    expect run_command("", input: storm) == expected
-    expect run_command("--plain storm.md") == expected
+    expect_report("storm.md", storm_table)
+    expect_report("", storm_table, input: storm)
   })
 }
 
@@ -51,31 +123,20 @@ test "several manuscripts get a table each, and a total" with scenarios {
 
     """
 
-  with_tool(() => {
-    expect run_command("storm.md note.txt empty.md")
-      == CommandResult { stdout: "storm.md\n{storm_table}\n{rest}\n{caution}" }
-  })
+  with_tool(() => expect_report("storm.md note.txt empty.md", "storm.md\n{storm_table}\n{rest}"))
 }
 
 test "no counts are shown if a manuscript can't be read" with scenarios {
-  with_tool(() => {
-    expect run_command("storm.md x")
-      == CommandResult { exit_code: 2, stderr: "chapters: \"x\": no such file or folder\n" }
-  })
+  with_tool(() => expect_refusal("storm.md x", missing("x")))
 }
 
 test "a byte-order mark doesn't hide the first heading" with scenarios {
-  with_tool(() => {
-    expect run_command(each("", "--plain"), input: "\u{feff}{storm}")
-      == CommandResult { stdout: "{storm_table}\n{caution}" }
-  })
+  with_tool(() => expect_report("", storm_table, input: "\u{feff}{storm}"))
 }
 
 test "files that each begin with a byte-order mark keep their chapters when joined" with scenarios {
-  with_tool(() => {
-    expect run_command(each("", "--plain"), input: "\u{feff}{storm.replace("\n#", "\n\u{feff}#")}")
-      == CommandResult { stdout: "{storm_table}\n{caution}" }
-  })
+  joined = "\u{feff}{storm.replace("\n#", "\n\u{feff}#")}"
+  with_tool(() => expect_report("", storm_table, input: joined))
 }
 
 table Signature | bytes: [u8]              | description: Str {
@@ -89,129 +150,80 @@ table Signature | bytes: [u8]              | description: Str {
 
 test "a word processor's file is refused, and not miscounted" with scenarios {
   signature = each(Signature.all)
-  with_tool(() => {
-    scenarios.write_file("draft", signature.bytes)
-    expect run_command("draft") == CommandResult {
-      exit_code: 2,
-      stderr: "chapters: \"draft\" is {signature.description}. Save it as plain text, in UTF-8.\n",
-    }
-  })
+  with_tool(() => expect_refusal_of(signature.bytes, name => not_text(name, signature.description)))
 }
 
 test "UTF-16 is refused even if it has no byte-order mark" with scenarios {
-  with_tool(() => {
-    scenarios.write_file("draft", "# One\nIt rained.\n".bytes.flat_map(byte => [byte, 0]))
-    expect run_command("draft") == CommandResult {
-      exit_code: 2,
-      stderr: "chapters: \"draft\" is UTF-16 or a binary file. Save it as plain text, in UTF-8.\n",
-    }
-  })
+  draft = "# One\nIt rained.\n".bytes.flat_map(byte => [byte, 0])
+  with_tool(() => expect_refusal_of(draft, name => not_text(name, "UTF-16 or a binary file")))
 }
 
 test "a word processor's XML is refused" with scenarios {
-  with_tool(() => {
-    scenarios.write_file("draft", `<?xml version="1.0"?><office:document><text:p>It rained.`)
-    expect run_command("draft") == CommandResult {
-      exit_code: 2,
-      stderr: "chapters: \"draft\" is a .fodt or other XML file. Save it as plain text, in UTF-8.\n",
-    }
-  })
+  draft = `<?xml version="1.0"?><office:document><text:p>It rained.`
+  with_tool(() => expect_refusal_of(draft, name => not_text(name, "a .fodt or other XML file")))
 }
 
 test "a manuscript whose lines end with CR alone isn't shown as empty" with scenarios {
-  with_tool(() => {
-    scenarios.write_file("draft", storm.replace("\n", "\r"))
-    expect run_command("draft")
-      == CommandResult { exit_code: 2, stderr: "chapters: \"draft\" {lone_cr_in(1)}\n" }
-  })
+  with_tool(() => expect_refusal_of(storm.replace("\n", "\r"), name => lone_cr(name, 1)))
 }
 
 test "a later chapter whose lines end with CR alone isn't shown as empty" with scenarios {
-  with_tool(() => {
-    scenarios.write_file("draft", storm + storm.replace("\n", "\r"))
-    expect run_command("draft")
-      == CommandResult { exit_code: 2, stderr: "chapters: \"draft\" {lone_cr_in(8)}\n" }
-  })
+  with_tool(() => expect_refusal_of(storm + storm.replace("\n", "\r"), name => lone_cr(name, 8)))
 }
 
 test "the warning says which small letters carry a sentence on" with scenarios {
   with_tool(() => {
-    lines = run_command("", input: "« Pourquoi ? » écrivit-elle.").stdout.lines()
+    lines = run("", input: "« Pourquoi ? » écrivit-elle.").stdout.lines()
     expect lines[1].words().list()[..3] == ["2", "2", "1"]
     expect lines.join(" ").contains("unless a small letter from a to z comes next")
   })
 }
 
-// The words, sentences, paragraphs and title in each row of a report's first table.
-fn rows(report: Str) -> List<Text> {
-  cells = report.cut_text("\n\n").0.lines()[1..].map(line => line.replace("█", ""))
-  cells.map(line => line.words().list().join(" "))
-}
-
 test "an ellipsis doesn't join two words" with scenarios {
   with_tool(() => {
-    ran = run_command(each("", "--plain"), input: "# One\nWait...what? I…I don’t know.\n")
-    expect rows(ran.stdout) == ["6 3 1 One", "6 3 1 Total (median chapter: 6)"]
+    expect rows("", input: "# One\nWait...what? I…I don’t know.\n")
+      == ["6 3 1 One", "6 3 1 Total (median chapter: 6)"]
   })
 }
 
 test "an ellipsis separates words in prose, and a title keeps its own" with scenarios {
   prose = "It was 3.14 a.m. in the U.S.A.\n...\n…and so..on\n\n# Two\n“No…”she said. Not.yet\n"
   with_tool(() => {
-    expect rows(run_command(each("", "--plain"), input: "# Well…then...\n{prose}").stdout)
+    expect rows("", input: "# Well…then...\n{prose}")
       == ["10 2 2 Well…then...", "4 2 1 Two", "14 4 3 Total (median chapter: 7)"]
   })
 }
 
 test "an ellipsis may straddle two blocks" with scenarios {
   with_tool(() => {
-    ran = run_command("", input: "# Edge\n{"a".repeat(56)}..b {"c".repeat(59)}…D\n")
-    expect rows(ran.stdout) == ["4 2 1 Edge", "4 2 1 Total (median chapter: 4)"]
+    expect rows("", input: "# Edge\n{"a".repeat(56)}..b {"c".repeat(59)}…D\n")
+      == ["4 2 1 Edge", "4 2 1 Total (median chapter: 4)"]
   })
-}
-
-// The manuscript is refused in the same words from a file and a pipe, with and without --plain.
-fn expect_refusal(contents: [u8], complaint: Str) {
-  option = each("", "--plain ")
-  scenarios.write_file("book.txt", contents)
-  expect run_command("{option}storm.md book.txt")
-    == CommandResult { exit_code: 2, stderr: "chapters: \"book.txt\" {complaint}\n" }
-  expect run_command(option, input: contents)
-    == CommandResult { exit_code: 2, stderr: "chapters: \"standard input\" {complaint}\n" }
 }
 
 test "Windows-1252 is refused, and doesn't lose words" with scenarios {
   dash: [u8; 1] = [0x97]
-  with_tool(
-    () => expect_refusal(
-      concat(["# One\nShe ran", dash, "fast", dash, "home.\n"]),
-      "isn't UTF-8 in line 2. Save it as plain text, in UTF-8.",
-    )
-  )
+  draft = concat(["# One\nShe ran", dash, "fast", dash, "home.\n"])
+  with_tool(() => expect_refusal_of(draft, name => not_utf8(name, 2)))
 }
 
-fn lone_cr_in(line: Int) -> Text { "has a CR alone in line {line}. Save it with LF or CR LF." }
-
 test "a chapter after a lone CR doesn't vanish" with scenarios {
-  with_tool(
-    () => expect_refusal("# One\nIt rained.\r\r# Two\r\rIt snowed all day.\r", lone_cr_in(2))
-  )
+  draft = "# One\nIt rained.\r\r# Two\r\rIt snowed all day.\r"
+  with_tool(() => expect_refusal_of(draft, name => lone_cr(name, 2)))
 }
 
 test "a lone CR among CR LFs is refused, in a line whose number has no commas" with scenarios {
+  draft = "# Two\r\n\r\nIt snowed.\r\nWe left.\rThey stayed.\r\n"
   with_tool(() => {
-    expect_refusal("# Two\r\n\r\nIt snowed.\r\nWe left.\rThey stayed.\r\n", lone_cr_in(4))
-    expect_refusal(
-      "{"\n".repeat(12_344)}\r ",
-      "has a CR alone in line 12345. Save it with LF or CR LF.",
-    )
+    expect_refusal_of(draft, name => lone_cr(name, 4))
+    expect_refusal_of("{"\n".repeat(12_344)}\r ", name => lone_cr(name, 12345))
   })
 }
 
 test "a CR may come before another, an LF or the end" with scenarios {
   text = "# One\r\nIt rained.\r\n\r\n# Two\r\r\nIt snowed\r\r\nall day.\r\r\n\r\r\nWe left.\r"
   with_tool(() => {
-    expect rows(run_command(each("", "--plain"), input: text).stdout)
+    expect rows("", input: text)
       == ["2 1 1 thin One", "6 2 2 swollen Two", "8 3 3 Total (median chapter: 4)"]
   })
 }
@@ -219,23 +231,16 @@ test "a CR may come before another, an LF or the end" with scenarios {
 test "the fault that begins first is reported, unless the file isn't plain text" with scenarios {
   cut: [u8; 2] = [0xe2, 0x80]
   with_tool(() => {
-    expect_refusal(concat(["a\n\r", cut]), lone_cr_in(2))
-    expect_refusal(
-      concat(["a\n", cut, "\rb"]),
-      "isn't UTF-8 in line 2. Save it as plain text, in UTF-8.",
-    )
-    expect_refusal(
-      concat(["a\rb", cut, "\n\u{0}"]),
-      "is UTF-16 or a binary file. Save it as plain text, in UTF-8.",
-    )
+    expect_refusal_of(concat(["a\n\r", cut]), name => lone_cr(name, 2))
+    expect_refusal_of(concat(["a\n", cut, "\rb"]), name => not_utf8(name, 2))
+    binary = concat(["a\rb", cut, "\n\u{0}"])
+    expect_refusal_of(binary, name => not_text(name, "UTF-16 or a binary file"))
   })
 }
 
-fn zero_byte_in(line: Int) -> Text { "has a zero byte in line {line}. It may be damaged." }
-
 test "a manuscript whose second half is zero bytes gets no counts" with scenarios {
   half = "# One\n{"It rained. ".repeat(1800)}"
-  with_tool(() => expect_refusal(half + "\u{0}".repeat(half.size), zero_byte_in(2)))
+  with_tool(() => expect_refusal_of(half + "\u{0}".repeat(half.size), name => zero_byte(name, 2)))
 }
 
 test "a zero byte is a fault even in what's skipped" with scenarios {
@@ -243,8 +248,7 @@ test "a zero byte is a fault even in what's skipped" with scenarios {
     "# One\n{"It rained all day.\n".repeat(440)}# Notes\nFix th{"\u{0}".repeat(24)}\nand\rthis.\n"
   with_tool(() => {
     scenarios.write_file("book.md", text)
-    expect run_command("{each("", "--plain ")}--skip Notes book.md")
-      == CommandResult { exit_code: 2, stderr: "chapters: \"book.md\" {zero_byte_in(443)}\n" }
+    expect_refusal("--skip Notes book.md", zero_byte("book.md", 443))
   })
 }
 
@@ -252,12 +256,9 @@ test "a zero byte is reported only if no other fault begins before it" with scen
   front = "{" ".repeat(8 << 10)}\n"
   cut: [u8; 2] = [0xe2, 0x80]
   with_tool(() => {
-    expect_refusal(concat([front, "\u{0}\r", cut]), zero_byte_in(2))
-    expect_refusal(concat([front, "\r\u{0}"]), lone_cr_in(2))
-    expect_refusal(
-      concat([front, cut, "\u{0}"]),
-      "isn't UTF-8 in line 2. Save it as plain text, in UTF-8.",
-    )
+    expect_refusal_of(concat([front, "\u{0}\r", cut]), name => zero_byte(name, 2))
+    expect_refusal_of(concat([front, "\r\u{0}"]), name => lone_cr(name, 2))
+    expect_refusal_of(concat([front, cut, "\u{0}"]), name => not_utf8(name, 2))
   })
 }
 
@@ -265,8 +266,7 @@ test "of several manuscripts with faults, the first is named" with scenarios {
   with_tool(() => {
     scenarios.write_file("long.md", "{storm.repeat(2000)}a\rb")
     scenarios.write_file("short.md", "a\rb")
-    expect run_command("{each("", "--plain ")}storm.md long.md short.md")
-      == CommandResult { exit_code: 2, stderr: "chapters: \"long.md\" {lone_cr_in(14_001)}\n" }
+    expect_refusal("storm.md long.md short.md", lone_cr("long.md", 14_001))
   })
 }
 
@@ -275,22 +275,29 @@ test "the first file that can't be read as text is named, ahead of any fault" wi
     scenarios.write_file("bad.md", "It\rrained.\n")
     scenarios.write_file("good.md", "# One\nIt rained.\n")
     scenarios.write_file("draft.pdf", "%PDF-1.4\n")
-    expect run_command("{each("", "--plain ")}bad.md good.md draft.pdf missing.md")
-      == CommandResult {
-        exit_code: 2,
-        stderr: "chapters: \"draft.pdf\" is a PDF. Save it as plain text, in UTF-8.\n",
-      }
+    expect_refusal("bad.md good.md draft.pdf missing.md", not_text("draft.pdf", "a PDF"))
   })
 }
 
 // Of the files with the highest rank, the first is named.
-table Kind | rank: Int | complaint: Str {
-  sound    | 0         | ""
-  lone_cr  | 1         | " has a CR alone in line 1. Save it with LF or CR LF."
-  zeroed   | 1         | " has a zero byte in line 1. It may be damaged."
-  pdf      | 2         | " is a PDF. Save it as plain text, in UTF-8."
-  missing  | 2         | ": no such file or folder"
-  folder   | 2         | ": it's a folder"
+table Kind | rank: Int {
+  sound    | 0
+  lone_cr  | 1
+  zeroed   | 1
+  pdf      | 2
+  missing  | 2
+  folder   | 2
+}
+
+fn Kind.refusal(self, path: Str) -> Text {
+  match self {
+    :sound => panic("it isn't refused")
+    :lone_cr => lone_cr(path, 1)
+    :zeroed => zero_byte(path, 1)
+    :pdf => not_text(path, "a PDF")
+    :missing => missing(path)
+    :folder => "\"{path}\": it's a folder"
+  }
 }
 
 fn Kind.write(self, path: Str) {
@@ -304,10 +311,8 @@ fn Kind.write(self, path: Str) {
   }
 }
 
-test "the same files get the same refusal, in whatever order the cores finish" (
-  drawn: List<Kind>,
-  is_plain: Bool,
-) with scenarios {
+test "the same files get the same refusal, in whatever order the cores finish" (drawn: List<Kind>)
+    with scenarios {
   kinds = drawn.first_items(6)
   worst = kinds.map(kind => kind.rank).max() else return
   if worst == 0 { return }
@@ -315,12 +320,7 @@ test "the same files get the same refusal, in whatever order the cores finish" (
   files = List.filled_by(kinds.size, i => "{i}.md").join(" ")
   with_tool(() => {
     for i, kind in kinds { kind.write("{i}.md") }
-    simulate(only: [], () => {
-      expect run_command("{if is_plain { "--plain " } else { "" }}{files}") == CommandResult {
-        exit_code: 2,
-        stderr: "chapters: \"{named}.md\"{kinds[named].complaint}\n",
-      }
-    })
+    simulate(only: [], () => expect_refusal(files, kinds[named].refusal("{named}.md")))
   })
 }
 
@@ -329,28 +329,26 @@ test "a file that keeps changing is named ahead of a later one, however long it 
   size = each(100, 9 << 20)
   with_tool(() => {
     scenarios.write_file("book.md", " ".repeat(size))
-    command = scenarios.start_command("{each("", "--plain ")}storm.md book.md missing.md")
-    while command.exit_code() is none {
-      io.open_to_write("book.md").add("\n")
-      _ = tasks.sleep(1ms)
-    }
+    for arguments in with_and_without_plain("storm.md book.md missing.md") {
+      command = scenarios.start_command(arguments)
+      while command.exit_code() is none {
+        io.open_to_write("book.md").add("\n")
+        _ = tasks.sleep(1ms)
+      }
 
-    expect (command.exit_code(), command.stdout()) == (2, "")
-    expect command.stderr() == "chapters: \"book.md\": it has changed since it was read\n"
+      expect (command.exit_code(), command.stdout()) == (2, "")
+      expect command.stderr() == "chapters: \"book.md\": it has changed since it was read\n"
+    }
   })
 }
 
 test "a file that's named twice is refused, ahead of any other refusal" with scenarios {
-  options = "{each("", "--plain")} {each("", "--book")}"
+  options = "{each("", "--book")} {each("", "bad.md", "missing.md")}"
   with_tool(() => {
     scenarios.write_file("bad.md", "It\rrained.\n")
     scenarios.write_file("01.md", "# One\nIt rained.\n")
     scenarios.write_file("02.md", "# Two\nWe left.\n")
-    expect run_command("{options} {each("", "bad.md", "missing.md")} 01.md 02.md ./01.md 02.md")
-      == CommandResult {
-        exit_code: 2,
-        stderr: "chapters: \"./01.md\" is the same file as \"01.md\".\n",
-      }
+    expect_refusal("{options} 01.md 02.md ./01.md 02.md", repeat("./01.md", "01.md"))
   })
 }
 
@@ -368,12 +366,10 @@ table Alias  | path: Str         | file: Int {
 test "however files are named, each is counted once, or the first repeat is refused" (
   drawn: List<Alias>,
   is_book: Bool,
-  is_plain: Bool,
 ) with scenarios {
   names = drawn.first_items(4)
   if names.is_empty() { return }
-  options = "{if is_book { "--book" } else { "" }} {if is_plain { "--plain" } else { "" }}"
-  arguments = "{options} {names.map(name => name.path).join(" ")}"
+  arguments = "{if is_book { "--book" } else { "" }} {names.map(name => name.path).join(" ")}"
   with_tool(() => {
     for path in ["1.md", "2.md", "old/1.md"] { scenarios.write_file(path, "Go.") }
     file_details.make_hard_link("1.md", "hard.md")
@@ -381,12 +377,7 @@ test "however files are named, each is counted once, or the first repeat is refu
 
     for at, name in names {
       earliest = names[..at].first_where(other => other.file == name.file) else continue
-      expect run_command(arguments) == CommandResult {
-        exit_code: 2,
-        stderr: "chapters: \"{name.path}\" is the same file as \"{earliest.path}\".\n",
-      }
-
-      return
+      return expect_refusal(arguments, repeat(name.path, earliest.path))
     }
 
     expect figures(arguments).1 == [names.size, names.size, names.size]
@@ -397,7 +388,7 @@ test "a file isn't counted twice, whichever call to the disk fails" with scenari
   failing = each(0..8)
   with_tool(() => {
     scenarios.main_host().edit_disk(disk => { disk.failing_calls = [failing] })
-    ran = run_command("storm.md ./storm.md")
+    ran = scenarios.run_command("storm.md ./storm.md")
     expect ran.exit_code == 2 and ran.stdout == ""
   })
 }
@@ -405,8 +396,7 @@ test "a file isn't counted twice, whichever call to the disk fails" with scenari
 test "a missing file that's named twice is refused for being missing" with scenarios {
   with_tool(() => {
     scenarios.write_file("good.md", "# One\nIt rained.\n")
-    expect run_command("{each("", "good.md")} x.md x.md")
-      == CommandResult { exit_code: 2, stderr: "chapters: \"x.md\": no such file or folder\n" }
+    expect_refusal("{each("", "good.md")} x.md x.md", missing("x.md"))
   })
 }
 
@@ -414,31 +404,22 @@ test "both names of a file that's named twice are escaped" with scenarios {
   (typed, shown) = ("é \"a\\b\u{1b}\u{202e}", `é \x22a\x5cb\x1b\xe2\x80\xae`)
   with_tool(() => {
     scenarios.write_file(typed, "Go.")
-    expect run_command("'{typed}' './{typed}'").stderr
-      == "chapters: \"./{shown}\" is the same file as \"{shown}\".\n"
+    expect_refusal("'{typed}' './{typed}'", repeat("./{shown}", shown))
   })
 }
 
 test "the characters at the edges of UTF-8 are counted" with scenarios {
   text = "\u{feff}# Après\nnaïve \u{800} \u{d7ff} \u{fffd} 😀 \u{10ffff}\n"
   with_tool(() => {
-    expect rows(run_command(each("", "--plain"), input: text).stdout)
-      == ["6 1 1 Après", "6 1 1 Total (median chapter: 6)"]
+    expect rows("", input: text) == ["6 1 1 Après", "6 1 1 Total (median chapter: 6)"]
   })
 }
 
 test "a bare Chapter 1, an indent and a rare dash divide nothing" with scenarios {
   text = "# A long title here\nChapter 1\n\n« Pourquoi ? » écrivit-elle.\n\tHe ran―fast.\n"
   with_tool(() => {
-    expect rows(run_command("", input: text).stdout)
-      == ["6 4 2 A long title here", "6 4 2 Total (median chapter: 6)"]
+    expect rows("", input: text) == ["6 4 2 A long title here", "6 4 2 Total (median chapter: 6)"]
   })
-}
-
-// With and without --plain, the command prints this and then the warning.
-fn expect_report(arguments: Str, tables: Str, input: Str = "") {
-  expect run_command("{each("", "--plain ")}{arguments}", input: input)
-    == CommandResult { stdout: "{tables}\n{caution}" }
 }
 
 test "scenes with no row above them make one, and any number of #s is a scene" with scenarios {
@@ -457,14 +438,14 @@ test "scenes with no row above them make one, and any number of #s is a scene" w
 
 test "scenes with no words and no row above them make none" with scenarios {
   with_tool(() => {
-    expect rows(run_command("--level 6", input: "####### Blank\n* * *\n###### One\nGo.").stdout)
+    expect rows("--level 6", input: "####### Blank\n* * *\n###### One\nGo.")
       == ["1 1 1 One", "1 1 1 Total (median chapter: 1)"]
   })
 }
 
 test "a level that isn't from 1 to 6 is refused" with scenarios {
   with_tool(() => {
-    ran = run_command("storm.md --level {each("0", "7", "-1", "2.0", "two", "257", "")}")
+    ran = run("storm.md --level {each("0", "7", "-1", "2.0", "two", "257", "")}")
     expect ran.exit_code == 2 and ran.stdout == "" and ran.stderr.contains("--level")
   })
 }
@@ -648,13 +629,11 @@ test "parts and scenes run on from file to file" with scenarios {
 test "a single file is a book too, and standard input isn't changed" with scenarios {
   level = each("", "--level 1", "--level 6")
   with_tool(() => {
-    expect rows(run_command("--book note.txt {level}").stdout)
-      == ["2 1 1 note.txt", "2 1 1 Total (median chapter: 2)"]
-    expect rows(run_command("--book empty.md {level}").stdout)
-      == ["0 0 0 empty empty.md", "0 0 0 Total"]
+    expect rows("--book note.txt {level}") == ["2 1 1 note.txt", "2 1 1 Total (median chapter: 2)"]
+    expect rows("--book empty.md {level}") == ["0 0 0 empty empty.md", "0 0 0 Total"]
 
     input = each("", "No headings", "For Ann\n## One\nGo.")
-    expect run_command("--book {level}", input: input) == run_command(level, input: input)
+    expect run("--book {level}", input: input) == run(level, input: input)
   })
 }
 
@@ -662,8 +641,7 @@ test "scenes from several files make one row, if there's none above them" with s
   with_tool(() => {
     scenarios.write_file("scene.md", "## Dusk\nIt rained")
     scenarios.write_file("copy.md", "## Dusk\nIt rained")
-    expect rows(run_command("--book --level 1 scene.md copy.md").stdout)
-      == ["4 2 2 (no heading)", "4 2 2 Total"]
+    expect rows("--book --level 1 scene.md copy.md") == ["4 2 2 (no heading)", "4 2 2 Total"]
   })
 }
 
@@ -671,25 +649,23 @@ test "a file's name is shown in a row as it is above a table" with scenarios {
   name = each("#", "a\u{1b}[2J.md", "é\u{202e}.md")
   with_tool(() => {
     scenarios.write_file(name, "Go.")
-    shown = run_command("{name} note.txt").stdout.lines()[0]
+    shown = run("{name} note.txt").stdout.lines()[0]
     expect not shown.chars.any(char => char.is_unsafe_to_print())
-    expect rows(run_command("--book {name}").stdout)[0] == "1 1 1 {shown}"
+    expect rows("--book {name}")[0] == "1 1 1 {shown}"
 
     scenarios.write_file(name, "Go.\n# One")
-    expect rows(run_command("--book {name}").stdout)[0] == "1 1 1 (no heading in {shown})"
+    expect rows("--book {name}")[0] == "1 1 1 (no heading in {shown})"
   })
 }
 
 test "each file of a book is judged by itself" with scenarios {
-  option = each("", "--plain ")
   with_tool(() => {
     scenarios.write_file("bad.md", "a\nb\rc")
-    expect run_command("{option}--book storm.md bad.md note.txt")
-      == CommandResult { exit_code: 2, stderr: "chapters: \"bad.md\" {lone_cr_in(2)}\n" }
+    expect_refusal("--book storm.md bad.md note.txt", lone_cr("bad.md", 2))
 
     // If the files were joined, this CR would be alone.
     scenarios.write_file("sound.md", "a\r")
-    expect rows(run_command("{option}--book sound.md note.txt").stdout)
+    expect rows("--book sound.md note.txt")
       == ["1 1 1 sound.md", "2 1 1 swollen note.txt", "3 2 2 Total (median chapter: 1)"]
   })
 }
@@ -858,7 +834,7 @@ test "--skip takes all that's below a heading, whatever the level" with scenario
 
   with_tool(() => {
     expect_report("--skip Notes {each("", "--level 1")}", expected, input: text)
-    expect rows(run_command("--skip Notes --level 2", input: text).stdout).last() == "6 2 2 Total"
+    expect rows("--skip Notes --level 2", input: text).last() == "6 2 2 Total"
   })
 }
 
@@ -936,13 +912,11 @@ test "a later file's scenes stay, and never join a row that they weren't in" wit
     scenarios.write_file("3.md", "For Ann.\n## Dusk\nIt rained.\n")
     scenarios.write_file("4.md", "## Noon\nStay.\n# Notes\n")
     scenarios.write_file("5.md", "## Blank\n## Notes\nCut it.\n")
-    expect rows(run_command("{book} 1.md 5.md").stdout)
-      == ["1 1 1 One", "1 1 1 Total (median chapter: 1)"]
-    expect rows(run_command("{book} 1.md 5.md 2.md 4.md").stdout)
+    expect rows("{book} 1.md 5.md") == ["1 1 1 One", "1 1 1 Total (median chapter: 1)"]
+    expect rows("{book} 1.md 5.md 2.md 4.md")
       == ["1 1 1 One", "4 2 2 (no heading)", "5 3 3 Total (median chapter: 1)"]
-    expect rows(run_command("{book} 4.md 2.md").stdout)
-      == ["1 1 1 (no heading)", "3 1 1 (no heading)", "4 2 2 Total"]
-    expect rows(run_command("{book} 1.md 3.md").stdout)
+    expect rows("{book} 4.md 2.md") == ["1 1 1 (no heading)", "3 1 1 (no heading)", "4 2 2 Total"]
+    expect rows("{book} 1.md 3.md")
       == ["1 1 1 One", "4 2 2 (no heading in 3.md)", "5 3 3 Total (median chapter: 1)"]
   })
 }
@@ -951,7 +925,7 @@ test "--skip tells levels apart, however many #s they have" with scenarios {
   hashes = "#".repeat(each(6, 7, 8, 300))
   text = "# One\nGo.\n{hashes} Notes\nTo do.\n{hashes}# Ideas\nNone.\n{hashes} Dusk\nIt rained.\n"
   with_tool(() => {
-    expect rows(run_command("{each("", "--plain ")}--level 1 --skip Notes", input: text).stdout)
+    expect rows("--level 1 --skip Notes", input: text)
       == ["3 2 2 One", "3 2 2 Total (median chapter: 3)"]
   })
 }
@@ -978,18 +952,6 @@ fn write_drafts(drafts: [Draft; 3]) {
     // Some heading has to have the title.
     scenarios.write_file("{i}.md", if i == 2 { "{text}# Notes\n" } else { text })
   }
-}
-
-// The words, sentences and paragraphs in each row of every table, and in the last total.
-fn figures(arguments: Str) -> (List<List<Int>>, List<Int>) {
-  var found = List<List<Int>>(), total = List<Int>()
-  for line in run_command(arguments).stdout.lines() {
-    numbers = line.replace(",", "").words().list().first_items(3).filter_map(word => word.to_int())
-    if numbers.size < 3 { continue }
-    if line.contains("Total") { total = numbers } else { found.push(numbers) }
-  }
-
-  (found, total)
 }
 
 test "with --skip, no grouping changes the total, and no words move to another row" (
@@ -1046,7 +1008,7 @@ test "a heading of only #s, *s and spaces is a scene break, and doesn't end what
   with_tool(() => {
     scenarios.write_file("book.md", text)
     expect_report("--skip Notes book.md", expected)
-    expect_unknown_title("--skip '* * *' book.md", "* * *")
+    expect_refusal("--skip '* * *' book.md", unknown_title("* * *"))
   })
 }
 
@@ -1072,23 +1034,16 @@ test "a row with no heading stays, even if a heading has the title that it shows
   skips = "--skip note.txt --skip '(no heading)' --skip '(no heading in a.md)'"
   with_tool(() => {
     scenarios.write_file("a.md", "Go.\n# note.txt\nA\n# (no heading)\nB\n# (no heading in a.md)\nC")
-    expect rows(run_command("{skips} a.md").stdout) == ["1 1 1 (no heading)", "1 1 1 Total"]
-    expect rows(run_command("{skips} --book a.md note.txt").stdout)
+    expect rows("{skips} a.md") == ["1 1 1 (no heading)", "1 1 1 Total"]
+    expect rows("{skips} --book a.md note.txt")
       == ["1 1 1 (no heading in a.md)", "2 1 1 note.txt", "3 2 2 Total (median chapter: 2)"]
   })
 }
 
 test "any title can be skipped, as it was written" with scenarios {
   title = each("--Notes--", "Sonata in F#", "# Notes", "a\tb", "a\u{1b}[2J", "嵐")
-  with_tool(() => {
-    expect run_command("--skip '{title}'", input: "\u{feff}##\t{title}\t\r\nCut.\n{storm}")
-      == CommandResult { stdout: "{storm_table}\n{caution}" }
-  })
-}
-
-fn expect_unknown_title(arguments: Str, shown: Str, input: Str = "") {
-  expect run_command("{each("", "--plain ")}{arguments}", input: input)
-    == CommandResult { exit_code: 2, stderr: "chapters: no heading is titled \"{shown}\".\n" }
+  text = "\u{feff}##\t{title}\t\r\nCut.\n{storm}"
+  with_tool(() => expect_report("--skip '{title}'", storm_table, input: text))
 }
 
 test "the first title that no heading has is refused" with scenarios {
@@ -1096,7 +1051,11 @@ test "the first title that no heading has is refused" with scenarios {
   with_tool(() => {
     scenarios.write_file("book.md", text)
     file = each("book.md", "")
-    expect_unknown_title("--skip Notes --skip Notez --skip Index {file}", "Notez", input: text)
+    expect_refusal(
+      "--skip Notes --skip Notez --skip Index {file}",
+      unknown_title("Notez"),
+      input: text,
+    )
   })
 }
 
@@ -1104,7 +1063,7 @@ test "a file's name isn't a heading's title" with scenarios {
   with_tool(() => {
     scenarios.write_file("01.md", "# One\nIt rained.\n")
     scenarios.write_file("02.md", "We left.\n")
-    expect_unknown_title("--book --skip 02.md 01.md 02.md", "02.md")
+    expect_refusal("--book --skip 02.md 01.md 02.md", unknown_title("02.md"))
   })
 }
 
@@ -1112,28 +1071,28 @@ test "an opening and a scene break have no title, and a title has to be exact" w
   title = each("", "(no heading)", "(no heading in a.md)", "# #", "The", "the end", " The End")
   with_tool(() => {
     scenarios.write_file("a.md", "For Ann.\n# The End\nGo.\n# # #\nStay.\n")
-    expect_unknown_title("{each("", "--book")} --skip '{title}' a.md", title)
+    expect_refusal("{each("", "--book")} --skip '{title}' a.md", unknown_title(title))
   })
 }
 
 test "a mistyped title is escaped as a file's name is" with scenarios {
   (typed, shown) = ("é \"a\\b\u{1b}\u{202e}", `é \x22a\x5cb\x1b\xe2\x80\xae`)
   with_tool(() => {
-    expect run_command("'{typed}'").stderr == "chapters: \"{shown}\": no such file or folder\n"
-    expect_unknown_title("--skip '{typed}' storm.md", shown)
+    expect_refusal("'{typed}'", missing(shown))
+    expect_refusal("--skip '{typed}' storm.md", unknown_title(shown))
   })
 }
 
 test "a fault is reported even in a skipped chapter, and ahead of a mistyped title" with scenarios {
-  with_tool(() => {
-    expect run_command("--skip {each("Notes", "Notez")}", input: "# Notes\na\rb")
-      == CommandResult { exit_code: 2, stderr: "chapters: \"standard input\" {lone_cr_in(2)}\n" }
-  })
+  title = each("Notes", "Notez")
+  with_tool(
+    () => expect_refusal("--skip {title}", lone_cr("standard input", 2), input: "# Notes\na\rb")
+  )
 }
 
 test "--help explains --skip" with scenarios {
   with_tool(() => {
-    expect run_command("--help").stdout.contains("With --skip TITLE, every heading")
+    expect run("--help").stdout.contains("With --skip TITLE, every heading")
   })
 }
 
@@ -1259,10 +1218,7 @@ test "a zero byte in the first 8 KB is named ahead of an earlier file's fault" w
   with_tool(() => {
     scenarios.write_file("bad.md", "It\rrained.\n")
     scenarios.write_file("zero.md", "We\rleft.\n\u{0}\n")
-    expect run_command("bad.md zero.md") == CommandResult {
-      exit_code: 2,
-      stderr: "chapters: \"zero.md\" is UTF-16 or a binary file. Save it as plain text, in UTF-8.\n",
-    }
+    expect_refusal("bad.md zero.md", not_text("zero.md", "UTF-16 or a binary file"))
   })
 }
 
@@ -1270,7 +1226,6 @@ test "a later file's fault is reported ahead of a mistyped title" with scenarios
   with_tool(() => {
     scenarios.write_file("good.md", "# Notes\nFix this.\n")
     scenarios.write_file("bad.md", "# One\n\nIt\rrained.\n")
-    expect run_command("--skip Notez good.md bad.md")
-      == CommandResult { exit_code: 2, stderr: "chapters: \"bad.md\" {lone_cr_in(3)}\n" }
+    expect_refusal("--skip Notez good.md bad.md", lone_cr("bad.md", 3))
   })
 }
