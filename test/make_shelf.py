@@ -6,6 +6,7 @@ import random
 import sys
 import textwrap
 from pathlib import Path
+from typing import NamedTuple
 
 WORDS = """the a and of to in she he was had her his that with for at not but rain house letter door
     night river garden window silence morning remembered whispered waited lantern harbor orchard
@@ -37,9 +38,10 @@ def paragraph(rng):
     return text, sum(words for _, words in sentences), len(sentences)
 
 
-class Chapter(tuple):
-    """A title, words, sentences and paragraphs. `after_stars` has the counts after its `* * *`, if any."""
-    after_stars = None
+class Chapter(NamedTuple):
+    title: str
+    counts: tuple  # Its words, sentences and paragraphs.
+    after_stars: tuple | None  # The same for what follows its `* * *`, if it has one.
 
 
 def novel(rng, stock):
@@ -52,9 +54,9 @@ def novel(rng, stock):
         middle = len(texts) // 2
         scene_break = rng.choice(["* * *", "#", "# # #"])
         parts += [f"# {title}", *texts[:middle], scene_break, *texts[middle:]]
-        chapters.append(Chapter((title, sum(words), sum(sentences), len(paragraphs))))
-        if scene_break == "* * *":
-            chapters[-1].after_stars = sum(words[middle:]), sum(sentences[middle:]), len(texts[middle:])
+        second_half = sum(words[middle:]), sum(sentences[middle:]), len(texts[middle:])
+        counts = sum(words), sum(sentences), len(texts)
+        chapters.append(Chapter(title, counts, second_half if scene_break == "* * *" else None))
 
     text = "\n\n".join(parts) + "\n"
     return text.replace("\n", "\r\n") if rng.random() < 0.25 else text, chapters
