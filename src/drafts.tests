@@ -23,7 +23,6 @@ pub table TitlePart | bytes: [u8] {
   delete            | "\u{7f}"
   direction         | "\u{200e}"
   override          | "\u{202e}"
-  invalid           | [0xe9]
 }
 
 pub type Digits = Int where 0 <= it <= 14

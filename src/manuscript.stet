@@ -70,7 +70,9 @@ pub fn Manuscript.shrink_to_fit(edit self) {
   @packed.shrink_to_fit()
 }
 
-// Writers use a heading such as "# # #" or "### * * *" to mark a scene break.
+// Writers use a heading such as "# # #" or "### * * *" to mark a scene break. A piece is added
+// before its manuscript can be refused, so the text may not be UTF-8, and is then taken for a
+// title.
 fn is_untitled(text: [u8]) -> Bool {
   claim result == not is_title(text)
 

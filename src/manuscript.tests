@@ -61,18 +61,19 @@ test "a heading begins a chapter just if it has something besides #s, *s and Uni
   }
 }
 
-test "a title needn't be valid UTF-8" {
+test "a title that isn't UTF-8 is gathered like any other, until its manuscript is refused" {
   expect titles_and_words(concat(["# Caf", [u8(0xe9)]])) == [("Caf\u{fffd}", 0)]
   expect titles_and_words(concat(["# ", [u8(0xe9)]])) == [("\u{fffd}", 0)]
 }
 
 const long_title: Text = "A title of over 127 bytes needs a second byte for its size. ".repeat(3)
 
-table Title   | text: Str {
+table Title   | bytes: [u8] {
   absent      | ""
   scene_break | " # #"
   short       | " One\r"
   long        | long_title
+  not_utf8    | ['#', 0xe9]
 }
 
 type Bits = Int where 0 <= it <= 48
@@ -83,7 +84,7 @@ test "matches the plain manuscript, however the sections arrive" (
 ) {
   sections = drafts.map(((level, title, a, b, c)) => {
     (words, sentences, paragraphs) = ((1 << a) - 1, (1 << b) - 1, (1 << c) - 1)
-    Section { level, title: copy title.text.bytes, counts: Counts { words, sentences, paragraphs } }
+    Section { level, title: copy title.bytes, counts: Counts { words, sentences, paragraphs } }
   })
 
   first = sections.first_items(cut % 8)

@@ -6,7 +6,8 @@ part proofs/packed
 import leb128
 import ./counts { Counts, Level, Tally, tally_of }
 
-// The title may not be valid UTF-8.
+// A manuscript's heading or an outline's row. The title is bytes, since a piece's headings are
+// packed before its manuscript can be refused for not being UTF-8.
 pub data Row { level: Level, title: [u8], counts: Counts }
 
 pub spec fn Row.tally(self) -> Tally { Tally { ..tally_of(@title, @counts), level: @level } }

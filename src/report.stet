@@ -156,9 +156,13 @@ fn add_cells(edit out: List<u8>, widths: Widths, counts: Counts, blocks: Int, no
   out[note_start..note_start + note.size].copy_from(note)
 }
 
+fn text_of(title: [u8]) -> Str {
+  title.utf8() else panic("a manuscript that isn't UTF-8 should have been refused")
+}
+
 fn is_safe_to_print(title: [u8]) -> Bool {
   title.skip(0, printable) == title.size
-    or (title.utf8() is some(text) and not text.chars.any(c => c.is_unsafe_to_print()))
+    or not text_of(title).chars.any(c => c.is_unsafe_to_print())
 }
 
 // Ends a row with a title, which mustn't be able to send commands to the terminal.
@@ -169,7 +173,7 @@ fn add_title(edit out: List<u8>, title: [u8]) {
   }
 
   // A title of only invisible marks is left out, along with the padding before it.
-  line = unicode.format_table([[title.utf8_lossy()]], [])
+  line = unicode.format_table([[text_of(title)]], [])
   if line == "\n" { out.truncate(out.trim_end().size) }
   out.extend(line)
 }

@@ -10,6 +10,11 @@ test "Windows-1252 is refused, and doesn't lose words" with scenarios {
   with_tool(() => expect_refusal_of(draft, name => not_utf8(name, 2)))
 }
 
+test "a title that isn't UTF-8 is refused, and never reaches the report" with scenarios {
+  draft = concat(["# One\nGo.\n# ", each("Caf", ""), [u8(0xe9)], each("", "\nStay.\n# Two\n")])
+  with_tool(() => expect_refusal_of(draft, name => not_utf8(name, 3)))
+}
+
 test "a manuscript whose lines end with CR alone isn't shown as empty" with scenarios {
   with_tool(() => expect_refusal_of(storm.replace("\n", "\r"), name => lone_cr(name, 1)))
 }
