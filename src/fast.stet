@@ -112,7 +112,8 @@ pub fn Counter.finish(take self) -> List<Section> {
   @batches.finished
 }
 
-// Counts a text that arrives in pieces of these sizes, and then one piece with the rest.
+// Counts a text that arrives in pieces of these sizes, and then one piece with the rest. The
+// command doesn't call this. It's here for its claims, which say that the two counters agree.
 pub fn count(text: [u8], piece_sizes: [u16]) -> List<Section> {
   claim result == plain.count(text)
 

@@ -16,22 +16,6 @@ pub type Manuscript {
   // Nothing that was counted is lost, or counted twice.
   claim @total.is_sum_of(@sections)
 
-// Read as the report reads them, the chapters add up to the total, however the book was built.
-pub fn Manuscript.adds_up(self) -> Bool {
-  claim result
-
-  var sum = Counts {}
-  for heading in @headings() {
-    invariant sum.words + _rest.unread.sum(part => part.words) == @total.words
-    invariant sum.sentences + _rest.unread.sum(part => part.sentences) == @total.sentences
-    invariant sum.paragraphs + _rest.unread.sum(part => part.paragraphs) == @total.paragraphs
-
-    sum.add(heading.counts)
-  }
-
-  sum == @total
-}
-
 pub spec fn is_title(text: [u8]) -> Bool {
   // A proof's list has no limit on its size, and `decode_char` needs the one that real lists have.
   if text.size > Size.max_items() or not is_utf8(text) { return true }

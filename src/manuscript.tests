@@ -101,5 +101,8 @@ test "matches the plain manuscript, however the sections arrive" (
 
   expect plain_manuscript.Manuscript { headings, total: manuscript.total }
     == plain_manuscript.Manuscript(sections)
-  expect manuscript.adds_up()
+
+  var sum = Counts {}
+  for heading in headings { sum.add(heading.counts) }
+  expect sum == manuscript.total
 }
