@@ -1,6 +1,6 @@
 import random
-import ./manuscript { Manuscript }
 import ./counts { Counts }
+import ./manuscript { Manuscript }
 
 // Everything that the rules mention, and parts of characters that a damaged file could hold.
 table Token    | bytes: [u8] {

@@ -1,7 +1,7 @@
 // Says what --book makes of a file. One with no heading is a chapter, and any other's opening says
 // which file it's in.
-import ./manuscript { Manuscript, headings_of }
 import ./counts { Tally, tally_of }
+import ./manuscript { Manuscript, headings_of }
 import ./outline { ChapterLevel }
 import ./packed { Row }
 import ./skipping { Marked, all_kept }

@@ -1,8 +1,8 @@
 // Groups headings into the rows of a table, as --level says.
 part proofs/outline
 
-import ./manuscript { Manuscript, headings_of }
 import ./counts { Counts, Level, Tally, total_of }
+import ./manuscript { Manuscript, headings_of }
 import ./packed { Packed, Row, Rows, added_to_last }
 import ./skipping { Marked, all_kept, kept_of }
 

@@ -2,7 +2,7 @@
 // report.
 import printf
 import ./counts { Counts, Level }
-import ./plain_manuscript { Manuscript, Heading }
+import ./plain_manuscript { Heading, Manuscript }
 
 pub type Kind = chapter | part | other
 pub data Row { kind: Kind, title: Text, counts: Counts }

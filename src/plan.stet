@@ -1,9 +1,9 @@
 // Turns manuscripts into outlines, as the options ask. Each heading is judged by skipping.stet, and
 // then grouped by outline.stet. With --book, joining.stet says what each file adds.
 import printf
-import ./manuscript { Manuscript, headings_of }
 import ./counts { Counts, Tally, tally_of, total_of }
 import ./joining { in_book, in_file }
+import ./manuscript { Manuscript, headings_of }
 import ./outline { ChapterLevel, Outline }
 import ./packed { Row }
 import ./skipping { Marked, Skipper, Titles, kept_of, marked_of }

@@ -1,5 +1,5 @@
-import ./drafts { Draft, section, sections_of }
 import ./counts { Section }
+import ./drafts { Draft, section, sections_of }
 import ./manuscript { Manuscript }
 import ./outline { ChapterLevel }
 import ./plain_manuscript

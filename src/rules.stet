@@ -2,11 +2,11 @@
 // counters are proved to give.
 part proofs/rules
 
-import ./manuscript { headings_of, is_title }
 import ./counts { Level, Tally, deepest_level, total_of }
 import ./figures { rows_inside }
-import ./outline { ChapterLevel, is_scene, leaves_a_row_open, rows_of }
+import ./manuscript { headings_of, is_title }
 import ./model { Reading, State, reads_in_pieces, reads_one_byte, sections_of }
+import ./outline { ChapterLevel, is_scene, leaves_a_row_open, rows_of }
 import ./skipping { Marked, Titles, is_last_skipped, kept_of, marked_of }
 
 // Accented Latin, Greek and Cyrillic, the combining accents and the other scripts.

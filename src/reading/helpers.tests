@@ -2,8 +2,8 @@
 import io
 import system { FakeDisk }
 import ../batch
-import ../manuscript { Manuscript }
 import ../faults { Fault, Flaw }
+import ../manuscript { Manuscript }
 import ../plain
 import ./all_cores { Sharing }
 import ./one_core { buffer_size }

@@ -1,11 +1,11 @@
 // Checks and counts a manuscript a piece at a time, wherever the pieces come from.
 part proofs/progress
 
-import ../manuscript { Manuscript }
 import ../checker { Checker, Scan }
 import ../counts { Tally }
 import ../fast
 import ../faults { fault_in, is_sound }
+import ../manuscript { Manuscript }
 import ../model { Reading }
 import ../refusals { Faulty }
 import ./verdict { Verdict, is_at, is_verdict_on }

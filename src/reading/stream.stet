@@ -1,10 +1,10 @@
 // Reads a manuscript from start to end without knowing its size, as a pipe has to be read.
 import io
 import system
-import ../manuscript { Manuscript }
 import ../checker { Scan }
 import ../encoding
 import ../faults
+import ../manuscript { Manuscript }
 import ../model { Reading }
 import ../plain
 import ../refusals { Faulty, NotText }

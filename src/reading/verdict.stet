@@ -1,7 +1,7 @@
 // What reading a manuscript to its end gives, and the terms in which claims say that it's right.
 import io
-import ../manuscript { Manuscript }
 import ../faults { fault_in, finding_of, is_sound }
+import ../manuscript { Manuscript }
 import ../model { sections_of }
 import ../refusals { Faulty }
 
