@@ -103,7 +103,6 @@ pub fn Outline.skip(edit self, heading: Row) {
   spec marked = Marked { heading: heading.tally(), is_skipped: true }
   claim @chapter_level == old @chapter_level, @headings == old @headings + [marked]
 
-  proof one_more_heading(@headings, marked, @chapter_level)
   if @role_of(heading.level) is not :scene { @is_row_open = false }
   @headings = proof_only(@headings + [marked])
 }

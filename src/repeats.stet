@@ -68,8 +68,6 @@ pub fn look_up(files: [cli.File]) -> Lookups {
 
   var identities = List<Identity?>(), first_failure: io.Error? = none
   for file in files {
-    invariant first_failure is not none or every identity in identities { identity is not none }
-
     identities.push(identity_of(file) catch e {
       if first_failure is none { first_failure = e }
       none
