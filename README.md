@@ -188,7 +188,7 @@ that the cores' results come back in order.
   it. A scene is added to the row above, unless that's skipped. Every other heading that isn't
   skipped gets a row, as does a file with no heading under `--book`.
 - **A part's figures are those of the rows in it.** Apart from what's skipped, they cover all that was
-  written from its heading up to the next with as many `#`s or fewer.
+  written from its heading up to the next remaining one with as many `#`s or fewer.
 - **`--skip` leaves out just the headings with those titles, and what's below them in their files.**
   A row that stays loses only its skipped scenes, and gains nothing. With no title to skip, nothing is
   left out.
